@@ -1,0 +1,35 @@
+# Notes
+
+## Open questions
+The brief leaves these open. Each says what the app does today.
+
+1. **What does the remainder cost?** The price of the round before the last, since that's the highest price at which those buyers asked for those tons. The last round's price would charge them what they had just turned down.
+2. **How is the remainder shared** if several buyers cut back in the last round? In proportion to their cuts, in whole tons.
+3. **What if a buyer doesn't answer?** Their demand falls to what they've secured, which counts as cutting back. Carrying their last quantity forward would bind them to a price that they never accepted.
+4. **May a buyer correct an answer?** Yes, up or down, while the round is taking answers. An answer becomes their demand when the round closes, and it's that which never rises.
+5. **What if demand fits in the first round?** Everyone gets what they asked for at the opening price. Nobody has cut back, so the rest is unsold.
+6. **How private is "privately"?** Rivals never see a buyer's quantity, and auctioneers see it once the round has closed. Tons that a buyer secures do tell them their rivals' combined demand, which with one rival is that rival's.
+
+## Rules that must always hold
+### Who may see and do what
+- A visitor sees nothing but how the auction works and how to sign in.
+- A buyer sees every auction's terms, and may ask to take part. Once admitted, they see the prices, and their own quantities and tons. They never see who their rivals are, or any one rival's figures.
+- Only a buyer can answer for themselves.
+- An auctioneer sets the terms, admits buyers, and opens and closes rounds. They see who has answered, but no quantity until its round has closed.
+- Nobody both bids in an auction and runs it. A buyer who is made an auctioneer stays a buyer in the auctions that they had entered.
+- An admin is an auctioneer who also gives out roles.
+
+### The auction
+- Each round's price is higher than the last.
+- A buyer's demand never rises, and never drops below what they've secured.
+- A quantity that's sent for any round but the open one is refused, and so is one that comes after the deadline.
+- When a round closes, each buyer has secured the supply less their rivals' combined demand, up to what they asked for. Any new tons cost that round's price.
+- Secured tons keep their price, and are never taken away.
+- Total sales never exceed the supply.
+- The auction ends in the first round in which demand fits. Unless that's round 1, the whole supply is sold.
+- Nobody is sold a ton at a price at which they didn't ask for it.
+- A round isn't closed on a buyer who still has time to answer.
+- Once round 1 has opened, the terms and the buyers are fixed, and the auction can't be deleted.
+
+## Other rules
+- Quantities are whole tons, up to 10,000,000. Prices are dollars and cents for a ton, up to $10,000.
