@@ -1,0 +1,12 @@
+.listings {
+  display: grid;
+  grid-template-columns: repeat(auto-fill, minmax(min(20rem, 100%), 1fr));
+  gap: 1rem;
+  padding: 0;
+  list-style: none;
+}
+
+.listing { position: relative; display: flex; flex-direction: column; gap: .5rem; margin: 0 }
+.listing h3 { overflow-wrap: anywhere }
+.supply { font-size: 1.5rem; font-weight: 650 }
+.supply small { font-size: .875rem; font-weight: 400; color: var(--muted-foreground) }

@@ -1,0 +1,61 @@
+// The screens where an auctioneer writes an auction's terms.
+import editing { Draft }
+import router
+import ../../src/auctions
+import ../../src/terms { Terms }
+import ./layout { Field, Shell }
+
+view NewAuctionScreen() at "/auctions/new" in Shell {
+  var draft = Draft<Terms>.blank()
+
+  <title>"New auction"</title>
+  <h1>"New auction"</h1>
+  <form
+    class="card long-form"
+    edits={edit @draft}
+    key={1}
+    on.submit={
+      _ = await Server.auctions.add(form)
+      router.push("/")
+    }
+  >
+    <TermsFields terms={edit @draft}/>
+    <footer>
+      <button class="primary">"Publish"</button>
+      <button type="button" on.click={router.push("/")}>"Cancel"</button>
+    </footer>
+  </form>
+}
+
+view TermsFields(edit terms: Draft<Terms>) {
+  <Field label="Title" value={edit @terms.title} placeholder="Summer crushed limestone" required/>
+  <div class="pair">
+    <Field label="Tons for sale" inputmode="numeric" value={edit @terms.supply} required/>
+    <Field
+      label="Opening price ($ a ton)"
+      inputmode="decimal"
+      value={edit @terms.opening_price}
+      required
+    />
+  </div>
+  <div>
+    <label>
+      "Description"
+      <textarea
+        rows="3"
+        placeholder="The grade of stone, when it can be collected, and how it's paid for"
+        value={edit @terms.description}
+      ></textarea>
+    </label>
+  </div>
+  <Field
+    label="Starts"
+    hint="Optional. You open round 1 yourself, at this time or later."
+    type="datetime-local"
+    value={edit @terms.starts}
+  />
+  <label>
+    <input type="checkbox" checked={edit @terms.shows_total_demand}/>
+    "Tell buyers the total demand after each round"
+  </label>
+}

@@ -1,0 +1,41 @@
+import test_tabs { css }
+import server/scenarios { anonymous }
+import ./account { joined, signed_in }
+import ./main { play }
+
+with scenarios
+
+pub const limestone = Terms { title: "Limestone", supply: 1_000, opening_price: 10 }
+
+test "an auctioneer publishes an auction, and buyers see it" with test_tabs {
+  play(() => {
+    (office, buyer) = (signed_in("admin").open_tab("/"), joined("ann").open_tab("/"))
+    expect buyer.has_text(css(".empty"), "Nothing is for sale yet.")
+    office.click("New auction")
+    office.type("Title", "Limestone")
+    office.type("Tons for sale", "0")
+    office.type("Opening price ($ a ton)", "12.5")
+    office.click("Publish")
+    expect office.is_visible("Enter whole tons, from 1 to 10,000,000.")
+    office.type("Tons for sale", "40000")
+    office.click("Publish")
+    buyer.reload()
+    expect buyer.texts(css(".supply")) == ["40,000 t from $12.50 a ton"]
+    expect not buyer.is_visible("New auction")
+  })
+}
+
+test "a buyer can't publish an auction, and a visitor can't list them" {
+  play(() => {
+    expect joined("ann").send(Server.auctions.add(limestone)) fails e and e.kind is :forbidden
+    expect anonymous().send(Server.auctions.list()) fails e and e.kind is :signed_out
+  })
+}
+
+test "an auction can't be set to start in the past" {
+  play(() => {
+    terms = Terms { ..limestone, starts: Clock.now() - 1m }
+    expect signed_in("admin").send(Server.auctions.add(terms)) fails e
+      and e.message == "That time has already passed."
+  })
+}

@@ -1,0 +1,16 @@
+// What an auction offers. Everyone who is signed in can read this.
+import ../share/units { Price, SomeTons }
+
+pub type Title = Text
+  where not it.is_blank() and it.char_count() <= 100, "Enter a title of up to 100 characters."
+
+pub type Description = Text where it.char_count() <= 2_000, "Keep this to 2,000 characters."
+
+pub data Terms {
+  title: Title,
+  description: Description = "",
+  supply: SomeTons,
+  opening_price: Price,
+  starts: Moment? = none,            // Round 1 can't open before this.
+  shows_total_demand: Bool = false,  // Whether buyers learn each closed round's total.
+}
