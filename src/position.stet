@@ -1,0 +1,87 @@
+// One buyer's part in an auction: what they've asked for and secured in each round.
+import ../share/units { Price, Tons }
+
+// How a round ended for one buyer. `secured` is a running total, so the tons that cost this line's
+// price are those that it has over the line before.
+pub data Line { price: Price, asked: Tons, secured: Tons } where secured <= asked
+
+// Tons that were won at one price.
+pub data Lot { round: Int, tons: Tons, price: Price, is_remainder: Bool = false }
+
+pub data Position {
+  buyer_id: Text,
+  limit: Tons,  // The most that they may ask for in round 1.
+  history: List<Line> = [],  // One for each closed round.
+  answer: Tons? = none,  // What they've sent in the open round.
+  remainder: Tons = 0,  // Their share of it, which costs the price of the line before the last.
+}
+  where is_in_order(history),
+    if answer is some(tons) { secured_in(history) <= tons <= demand_in(history, limit) },
+    remainder <= last_cut(history)
+
+// From each round to the next, the price rises, demand doesn't, and no secured ton is lost.
+fn is_in_order(history: [Line]) -> Bool {
+  every i in 1..history.size {
+    history[i].price > history[i - 1].price
+      and history[i].asked <= history[i - 1].asked
+      and history[i].secured >= history[i - 1].secured
+  }
+}
+
+fn secured_in(history: [Line]) -> Tons { history.last()?.secured else 0 }
+fn demand_in(history: [Line], limit: Tons) -> Tons { history.last()?.asked else limit }
+
+fn last_cut(history: [Line]) -> Int {
+  if history.size < 2 { return 0 }
+  history[history.size - 2].asked - history[history.size - 1].asked
+}
+
+pub fn Position.secured(self) -> Tons { secured_in(@history) }
+pub fn Position.demand(self) -> Tons { demand_in(@history, @limit) }
+pub fn Position.won(self) -> Tons { @secured() + @remainder }
+
+// A buyer who has secured all that they still want has only one possible answer.
+pub fn Position.has_choice(self) -> Bool { @secured() < @demand() }
+pub fn Position.owes_answer(self) -> Bool { @has_choice() and @answer is none }
+
+// What they ask for if the open round closes now. Silence never commits them to more.
+pub fn Position.asking(self) -> Tons {
+  claim @secured() <= result <= @demand()
+  claim if @answer is some(tons) { result == tons } else { result == @secured() }
+
+  @answer else @secured()
+}
+
+// The tons that they've won at each price, in the order of the rounds that set those prices.
+pub fn Position.lots(self) -> List<Lot> {
+  claim result.sum(lot => lot.tons) == @won()
+
+  // Nobody is sold a ton at a price at which they didn't ask for it.
+  claim every lot in result {
+    1 <= lot.round <= @history.size
+      and lot.price == @history[lot.round - 1].price
+      and lot.tons <= @history[lot.round - 1].asked
+  }
+
+  var lots = List<Lot>()
+  for i, line in @history {
+    invariant lots.sum(lot => lot.tons)
+      == secured_in(@history[..i]) + if i + 1 >= @history.size { @remainder } else { 0 }
+
+    tons = line.secured - secured_in(@history[..i])
+    if tons > 0 { lots.push(Lot { round: i + 1, tons, price: line.price }) }
+    if @remainder > 0 and i + 2 == @history.size {
+      lots.push(Lot { round: i + 1, tons: @remainder, price: line.price, is_remainder: true })
+    }
+  }
+
+  lots
+}
+
+// Whether this keeps all that `earlier` had settled.
+pub fn Position.builds_on(self, earlier: Position) -> Bool {
+  @buyer_id == earlier.buyer_id
+    and @limit == earlier.limit
+    and @history.size >= earlier.history.size
+    and @history[..earlier.history.size] == earlier.history
+}
