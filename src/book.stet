@@ -1,0 +1,147 @@
+// An auction from its first round to its last. These are plain values and functions, which know
+// nothing of accounts or the store.
+import calls
+import server/store
+import ../share/securing { secured_tons }
+import ../share/units { Price, SomeTons, Tons }
+import ./position { Position }
+
+// Every answer saves the whole book, so its size has to be bounded.
+pub const max_buyers = 200
+
+pub data Buyer { id: Text, limit: Tons }
+
+pub type Stage = open | between_rounds | finished
+
+// `round`, `price` and `deadline` are the latest round's. A buyer's seat is their place in
+// `positions`.
+pub type Book {
+  pub readonly supply: SomeTons,
+  pub readonly positions: List<Position>,
+  pub readonly round: Size = 1,
+  pub readonly price: Price,
+  pub readonly deadline: Moment,
+  pub readonly stage: Stage = :open,
+}
+  claim @round >= 1 and @positions.size <= max_buyers
+  claim every position in @positions { is_in_step(position, @stage, @round, @price) }
+  // Total sales never exceed the supply.
+  claim @positions.sum(position => position.won()) <= @supply
+  claim @stage is :finished or is_contested(@positions, @supply, rounds_closed(@stage, @round))
+
+pub Book is store.Row
+
+fn rounds_closed(stage: Stage, round: Int) -> Int {
+  if stage is :open { round - 1 } else { round }
+}
+
+// Whether a buyer has a line for each closed round, and only what the stage allows.
+fn is_in_step(position: Position, stage: Stage, round: Int, price: Price) -> Bool {
+  position.history.size == rounds_closed(stage, round)
+    and (stage is :open or position.answer is none)
+    and (stage is :finished or position.remainder == 0)
+    and (position.history.last() is not some(line)
+      or if stage is :open { line.price < price } else { line.price == price })
+}
+
+// While the auction goes on, buyers want more than there is, and none has secured a ton that a
+// rival could still get.
+fn is_contested(positions: [Position], supply: Tons, rounds_closed: Int) -> Bool {
+  total = total_demand(positions)
+  (rounds_closed == 0 or total > supply) and positions.all(position => {
+    position.secured() <= secured_tons(supply, position.demand(), total)
+  })
+}
+
+fn total_demand(positions: [Position]) -> Size {
+  require positions.size <= max_buyers
+
+  positions.sum(position => position.demand())
+}
+
+pub fn Book.rounds_closed(self) -> Int { rounds_closed(@stage, @round) }
+
+// Opens round 1.
+pub fn Book.new(supply: SomeTons, buyers: [Buyer], price: Price, deadline: Moment) -> Book {
+  require buyers.size <= max_buyers
+
+  positions = buyers.map(buyer => Position { buyer_id: buyer.id, limit: min(buyer.limit, supply) })
+  Book { supply, positions, price, deadline }
+}
+
+pub fn Book.sold(self) -> Tons { @positions.sum(position => position.won()) }
+
+pub fn Book.takes_answers(self, now: Moment) -> Bool { @stage is :open and now < @deadline }
+
+// Records what the buyer at `seat` would take in `round`, in place of any earlier answer.
+pub fn Book.answer(edit self, seat: Int, round: Int, tons: Tons, now: Moment) {
+  require 0 <= seat < @positions.size
+  spec buyer = old @positions[seat]
+  claim succeeds
+    == (old @stage == :open
+      and round == old @round
+      and now < old @deadline
+      and buyer.secured() <= tons <= buyer.demand())
+  claim if succeeds { @positions[seat] == Position { ..buyer, answer: tons } }
+  claim if fails { self == old self }
+  claim never panics
+
+  if round > @round or round < 1 { fail calls.invalid("Round {round} hasn't opened.") }
+  if round < @round or @stage is not :open {
+    fail calls.invalid("Round {round} has closed, so that quantity wasn't taken.")
+  }
+
+  if now >= @deadline {
+    fail calls.invalid("Time is up for round {round}, so that quantity wasn't taken.")
+  }
+
+  check_quantity(@positions[seat], tons)
+  @positions[seat].answer = tons
+}
+
+fn check_quantity(position: Position, tons: Tons) {
+  (least, most) = (position.secured().with_commas(), position.demand().with_commas())
+  if tons < position.secured() {
+    fail calls.invalid("You've secured {least} t, so you can't ask for less.", field: "tons")
+  }
+
+  if tons > position.demand() {
+    reason = if position.history.is_empty() {
+      "That's over your limit"
+    } else {
+      "Demand can't rise"
+    }
+
+    fail calls.invalid("{reason}, so ask for {most} t or less.", field: "tons")
+  }
+}
+
+// Announces the price for `round`, which has to be the next one.
+pub fn Book.open_round(edit self, round: Int, price: Price, deadline: Moment) {
+  claim succeeds
+    == (old @stage == :between_rounds and round == old @round + 1 and price > old @price)
+  claim if succeeds {
+    self == Book { ..old self, round, price, deadline, stage: :open }
+  }
+
+  claim never panics
+
+  if @stage is :finished { fail calls.invalid("The auction has finished.") }
+  if round <= @round { fail calls.invalid("Round {round} has already been opened.") }
+  if @stage is :open or round - 1 > @round { fail calls.invalid("Round {@round} comes first.") }
+  if price <= @price {
+    fail calls.invalid("The price has to rise above ${@price}.", field: "price")
+  }
+
+  self = Book { ..self, round, price, deadline, stage: :open }
+}
+
+// Gives the buyers until `deadline`, unless they already have longer.
+pub fn Book.extend(edit self, round: Int, deadline: Moment) {
+  @check_open(round)
+  @deadline = max(@deadline, deadline)
+}
+
+pub fn Book.check_open(self, round: Int) {
+  if round != @round or @stage is not :open { fail calls.invalid("Round {round} isn't open.") }
+}
