@@ -1,13 +1,13 @@
 // An auction from its first round to its last. These are plain values and functions, which know
 // nothing of accounts or the store.
+part closing
+
 import calls
 import server/store
 import ../share/securing { secured_tons }
-import ../share/units { Price, SomeTons, Tons }
-import ./position { Position }
-
-// Every answer saves the whole book, so its size has to be bounded.
-pub const max_buyers = 200
+import ../share/units { max_buyers, Price, SomeTons, Tons }
+import ./position { Line, Position }
+import ./remainder { is_in_proportion, share_out }
 
 pub data Buyer { id: Text, limit: Tons }
 

@@ -1,4 +1,5 @@
-import ../share/units { max_tons }
+import random
+import ../share/units { Dollars, max_tons }
 
 pub const start = Moment.epoch()
 
@@ -8,10 +9,23 @@ pub fn new_book(buyers: Int, supply: SomeTons = 100) -> Book {
 }
 
 // Round 1 has closed, with both buyers asking for 70 tons and so securing 30.
-fn after_round_one() -> Book {
-  history = [position.Line { price: 10, asked: 70, secured: 30 }]
-  positions = ["ann", "bo"].map(buyer_id => Position { buyer_id, limit: 100, history })
-  Book { ..new_book(2), positions, stage: :between_rounds }
+fn after_round_one() -> Book { played([[70, 70]]) }
+
+// Plays a round for each list of answers, at $10, $11 and so on.
+fn played(rounds: [List<Tons>], supply: SomeTons = 100) -> Book {
+  var book = new_book(rounds[0].size, supply)
+  for i, answers in rounds {
+    if i > 0 { book.open_round(i + 1, book.price + 1, start + 10m) }
+    for seat, tons in answers { book.answer(seat, i + 1, tons, start) }
+    book.close_round(i + 1, start)
+  }
+
+  book
+}
+
+// Each buyer's lots, as in "10 at 11.00, 5 at 12.00".
+fn winnings(book: Book) -> List<Text> {
+  book.positions.map(it => it.lots().map(lot => "{lot.tons} at {lot.price}").join(", "))
 }
 
 fn in_round_two() -> Book {
@@ -62,4 +76,101 @@ test "more time can be given in the open round, and none can be taken away" {
   book.extend(2, start + 1m)
   expect book.deadline == start + 15m
   expect book.extend(1, start + 20m) fails e and e.message == "Round 1 isn't open."
+}
+
+// ## Closing a round
+
+test "buyers secure what their rivals leave, and the remainder goes to those who cut back" {
+  book = played([[80, 60, 50], [70, 50, 40], [70, 35, 20], [70, 15, 10]])
+
+  // Demand ends 5 tons short. The cuts of 20 and 10 share that at round 3's price.
+  expect winnings(book) == [
+    "10 at 11.00, 35 at 12.00, 25 at 13.00",
+    "10 at 12.00, 3 at 12.00, 5 at 13.00",
+    "2 at 12.00, 10 at 13.00",
+  ]
+  expect book.stage is :finished and book.sold() == 100
+}
+
+test "if demand fits in round 1, everyone gets what they asked for and the rest is unsold" {
+  book = played([[30, 0, 45]])
+  expect winnings(book) == ["30 at 10.00", "", "45 at 10.00"]
+  expect book.stage is :finished and book.sold() == 75
+}
+
+test "one ton too many means another round, and an exact fit leaves no remainder" {
+  expect played([[51, 50]]).stage is :between_rounds
+  expect winnings(played([[51, 50], [50, 50]])) == ["50 at 10.00", "49 at 10.00, 1 at 11.00"]
+}
+
+test "if everyone walks away, nobody pays the price that they turned down" {
+  expect winnings(played([[100, 100, 100], [0, 0, 0]]))
+    == ["33 at 10.00", "33 at 10.00", "34 at 10.00"]
+}
+
+test "a round waits for a silent buyer until the deadline, and they keep what they've secured" {
+  var book = in_round_two()
+  book.answer(0, 2, 60, start)
+  expect book.close_round(2, start + 10m - 1ms) fails e and e.message.contains("still have time")
+  book.close_round(2, start + 10m)
+  expect winnings(book) == ["30 at 10.00, 2 at 10.00, 30 at 11.00", "30 at 10.00, 8 at 10.00"]
+}
+
+test "a round doesn't wait for a buyer who has dropped out" {
+  var book = played([[70, 70, 0]])
+  book.open_round(2, 11, start + 10m)
+  for seat in 0..2 { book.answer(seat, 2, 70, start) }
+  expect book.may_close(start)
+}
+
+test "a round closes once, and nothing follows the last" {
+  var book = played([[70, 70], [50, 50]])
+  expect book.close_round(2, start) fails e and e.message == "Round 2 isn't open."
+  expect book.open_round(3, 20, start) fails e and e.message == "The auction has finished."
+}
+
+test "the largest auction doesn't overflow" {
+  book = played([List.filled(max_buyers, max_tons), List.filled(max_buyers, 1)], max_tons)
+  expect book.positions.all(it => it.won() == 50_000)
+}
+
+// Hands out the tons one at a time, as the brief words it, and returns each buyer's price for each
+// ton. It leaves out the remainder.
+fn plain_prices(rounds: [List<Tons>], supply: Int) -> List<List<Dollars>> {
+  var prices = List.filled(rounds[0].size, List<Dollars>())
+  for i, answers in rounds {
+    for seat, asked in answers {
+      rivals = answers[..seat].sum() + answers[seat + 1..].sum()
+      while prices[seat].size < asked and rivals + prices[seat].size < supply {
+        prices[seat].push(Dollars.units(1_000 + 100 * i))
+      }
+    }
+  }
+
+  prices
+}
+
+type FewBuyers = Int where 1 <= it <= 6
+type SmallSupply = Int where 1 <= it <= 40
+
+test "any auction agrees with a plain model" (buyers: FewBuyers, supply: SmallSupply, seed: u32) {
+  var rng = random.new(seed), book = new_book(buyers, supply), rounds = List<List<Tons>>()
+  while book.stage is not :finished {
+    if not rounds.is_empty() { book.open_round(book.round + 1, book.price + 1, start + 10m) }
+    answers: List<Tons> = book.positions.map(it => {
+      room = it.demand() - it.secured()
+      it.demand() - min(rng.below(room + 1), rng.below(room + 1))
+    })
+
+    for seat, tons in answers { book.answer(seat, book.round, tons, start) }
+    book.close_round(book.round, start)
+    rounds.push(answers)
+  }
+
+  for seat, expected in plain_prices(rounds, supply) {
+    secured = book.positions[seat].lots().filter(lot => not lot.is_remainder)
+    expect secured.flat_map(lot => List.filled(lot.tons, Dollars(lot.price))) == expected
+  }
+
+  expect book.sold() == min(supply, rounds[0].sum())
 }

@@ -17,7 +17,7 @@ pub data Position {
 }
   where is_in_order(history),
     if answer is some(tons) { secured_in(history) <= tons <= demand_in(history, limit) },
-    remainder <= last_cut(history)
+    remainder <= last_cut_in(history)
 
 // From each round to the next, the price rises, demand doesn't, and no secured ton is lost.
 fn is_in_order(history: [Line]) -> Bool {
@@ -31,13 +31,14 @@ fn is_in_order(history: [Line]) -> Bool {
 fn secured_in(history: [Line]) -> Tons { history.last()?.secured else 0 }
 fn demand_in(history: [Line], limit: Tons) -> Tons { history.last()?.asked else limit }
 
-fn last_cut(history: [Line]) -> Int {
+fn last_cut_in(history: [Line]) -> Int {
   if history.size < 2 { return 0 }
   history[history.size - 2].asked - history[history.size - 1].asked
 }
 
 pub fn Position.secured(self) -> Tons { secured_in(@history) }
 pub fn Position.demand(self) -> Tons { demand_in(@history, @limit) }
+pub fn Position.last_cut(self) -> Tons { last_cut_in(@history) }
 pub fn Position.won(self) -> Tons { @secured() + @remainder }
 
 // A buyer who has secured all that they still want has only one possible answer.
@@ -50,6 +51,16 @@ pub fn Position.asking(self) -> Tons {
   claim if @answer is some(tons) { result == tons } else { result == @secured() }
 
   @answer else @secured()
+}
+
+// The position once the open round has closed at `price`.
+pub fn Position.after_round(self, price: Price, secured: Tons) -> Position {
+  proved require @secured() <= secured <= @asking()
+  proved require @history.last() is not some(last) or last.price < price
+  claim never panics
+
+  line = Line { price, asked: @asking(), secured }
+  Position { buyer_id: @buyer_id, limit: @limit, history: @history + [line] }
 }
 
 // The tons that they've won at each price, in the order of the rounds that set those prices.

@@ -1,10 +1,11 @@
 // Shares out the tons that are left when demand falls past the supply.
-import ../share/units { Tons }
+import ../share/units { max_buyers, Tons }
 
 // Gives each buyer a share of `remainder` that's in proportion to their cut. The part of a ton that
 // one share can't have is carried to the next, so that none is lost to rounding.
 pub fn share_out(remainder: Tons, cuts: [Tons]) -> List<Tons> {
-  require remainder < cuts.sum()
+  proved require cuts.size <= max_buyers and remainder < cuts.sum()
+  claim never panics
   claim result.size == cuts.size and result.sum() == remainder
   claim every i in 0..cuts.size { result[i] <= cuts[i] }
   claim every i in 0..cuts.size { is_in_proportion(result[i], remainder, cuts[i], cuts.sum()) }
