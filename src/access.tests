@@ -2,8 +2,10 @@ import server/access_test { Customer }
 import server/scenarios { anonymous }
 import server/two_worlds
 import ./account { joined, signed_in }
+import ./auctions { limestone }
 import ./main { play }
 import ./people { invited }
+import ./entries
 
 // This fails if a user can see or change what's another's, or use what's only for staff. It finds
 // each export by itself, and what's meant to be shared is listed here.
@@ -13,6 +15,9 @@ test "each route keeps users apart" with scenarios {
     :shared("/_calls/account/join"),
     :shared("/_calls/reset/*"),
     :shared_reply("/_calls/auctions/list"),
+    // Any buyer may read an auction's terms, and ask to take part.
+    :shared_input("/_calls/rooms/one", "id"),
+    :shared_input("/_calls/entries/enter", "id"),
   ])
 }
 
@@ -45,10 +50,15 @@ fn set_up_users(name: Str) -> Customer {
   expect signed_out.post("/_calls/sign_out", "").status() == 204
   ((clerk, _), (leaver, leaver_id)) =
     (invited("clerk-{name}", :auctioneer), invited("left-{name}", :auctioneer))
+  id = admin.send(Server.auctions.add(limestone))
+  user.send(Server.entries.enter(id))
   Customer {
     people: [user],
     staff: [copy admin, copy clerk],  // They may see every user's data.
-    staff_only: ["/_calls/people/*", "/_calls/auctions/add"],
+    staff_only: [
+      "/_calls/people/*", "/_calls/auctions/add", "/_calls/entries/admit",
+      "/_calls/entries/decline",
+    ],
     refused: [(signed_out, "/_calls/account/my_name"), (clerk, only_for_admins)],
     leavers: [(leaver, admin.new_call(Server.people.set_disabled(leaver_id, true)))],
   }

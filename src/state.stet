@@ -1,8 +1,10 @@
 // What the server saves, and the rules that it follows. Rows are held in memory, and each change is
 // synced to a log on disk before the reply is sent.
 import server/members
+import server/private_rows { Private }
 import server/saved_state
 import server/store
+import ./admission { Admission }
 import ./roles { Role }
 import ./terms { Terms }
 
@@ -12,10 +14,16 @@ pub type UserName = Text
 
 pub data Auction { terms: Terms }
 
+// A buyer's request to take part. The auctioneer goes by the address, since a name can be anything.
+pub data Entry { email: Text, admission: Admission = :waiting }
+
+// Only access.stet can look inside the private rows.
 pub type State {
   // By user id. Show these to others, and not email addresses.
   pub names: store.Table<Text, UserName> = store.Table(),
   pub auctions: store.Table<Text, Auction> = store.Table(),  // by id
+  // By auction and buyer. Each is owned by its buyer.
+  pub entries: store.Table<(Text, Text), Private<Entry>> = store.Table(),
 }
 
 pub State is store.Tables
@@ -42,7 +50,7 @@ pub State is saved_state.Stored {
   // nothing is saved. state.tests breaks each one on purpose.
   fn rules(before: State, after: State, edit tx: saved_state.Tx) {
     // A new table won't compile until it's listed here. Give it a rule, or write `name: _`.
-    State { names, auctions } = after
+    State { names, auctions, entries } = after
 
     only_own_name = names.all_changes(before.names, (member_id, _, _) => member_id == tx.user_id)
     tx.guard_rule(
@@ -56,5 +64,16 @@ pub State is saved_state.Stored {
       is_staff or auctions.all_changes(before.auctions, (_, _, _) => false),
     )
     proved require kept_terms
+
+    only_own_entry = entries.all_changes(before.entries, ((_, buyer_id), _, stored) => {
+      entry = stored?.read(private_rows.read_as(buyer_id))
+      buyer_id == tx.user_id and (stored is none or entry?.admission == :waiting)
+    })
+
+    kept_entries = tx.keeps_rule(
+      "a buyer only enters or withdraws themselves, and only an auctioneer admits them",
+      is_staff or only_own_entry,
+    )
+    proved require kept_entries
   }
 }

@@ -26,3 +26,13 @@ test "only an auctioneer can add, edit or delete an auction" {
   expect not is_allowed("ann", current => current.auctions.put("autumn", summer))
   expect not is_allowed("ann", current => current.auctions.remove("summer"))
 }
+
+test "a buyer only enters or withdraws themselves, and only an auctioneer admits them" {
+  key: (Text, Text) = ("summer", "ann")
+  waiting = Private("ann", Entry { email: "" })
+  admitted = Private("ann", Entry { email: "", admission: :admitted(none) })
+  expect is_allowed("ann", current => current.entries.put(key, waiting))
+  expect not is_allowed("bo", current => current.entries.put(key, waiting))
+  expect not is_allowed("ann", current => current.entries.put(key, admitted))
+  expect is_allowed("quinn", auctioneer, current => current.entries.put(key, admitted))
+}

@@ -1,0 +1,57 @@
+// Who may see and do what. Queries and mutations get their rows from these functions, and don't
+// test the user themselves.
+import calls
+import server/backend { User }
+import server/private_rows
+import ./roles { Role }
+import ./state { Entry, State }
+import ./terms { Terms }
+
+// Every user may read an auction's terms.
+pub fn terms(db: State, id: Str) -> Terms {
+  db.auctions.get(id)?.terms
+    else fail calls.not_found("That auction doesn't exist, or was deleted.")
+}
+
+// Whether this person runs the auction. An auctioneer who entered it as a buyer stays one.
+pub fn runs(db: State, user_id: Str, rank: Int, id: Str) -> Bool {
+  claim result == (rank >= Role.auctioneer.rank() and db.entries.row((id, user_id)) is none)
+
+  rank >= Role.auctioneer.rank() and not db.entries.has((id, user_id))
+}
+
+pub fn check_runs(db: State, user_id: Str, rank: Int, id: Str) {
+  _ = terms(db, id)
+  if rank < Role.auctioneer.rank() { fail calls.forbidden("Only an auctioneer can do that.") }
+  if not runs(db, user_id, rank, id) {
+    fail calls.forbidden("You entered this auction as a buyer, so you can't run it.")
+  }
+}
+
+// ## Entries
+
+pub fn check_may_enter(db: State, user: User, id: Str) {
+  _ = terms(db, id)
+  if user.role >= Role.auctioneer.rank() { fail calls.forbidden("Auctioneers can't bid.") }
+}
+
+pub fn own_entry(db: State, user_id: Str, id: Str) -> Entry? {
+  claim if result is not none { db.entries.row((id, user_id))?.owner == user_id }
+
+  stored = try db.entries.get((id, user_id))
+  stored.read(private_rows.read_as(user_id))
+}
+
+// Everyone who has asked to take part, by their id.
+pub fn entries(db: State, user_id: Str, rank: Int, id: Str) -> Map<Text, Entry> {
+  claim if succeeds { runs(db, user_id, rank, id) }
+
+  check_runs(db, user_id, rank, id)
+  var found = Map<Text, Entry>()
+  for stored in db.entries.all().under(id).values() {
+    entry = stored.read(private_rows.read_as(stored.owner)) else panic("that's its owner")
+    found[stored.owner] = entry
+  }
+
+  found
+}

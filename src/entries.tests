@@ -1,0 +1,52 @@
+import server/scenarios { TestClient }
+import ./account { signed_in }
+import ./auctions { limestone }
+import ./main { play }
+import ./people { invited }
+import ./rooms { Part }
+
+with scenarios
+
+fn part_of(client: TestClient, id: Str) -> Part { client.send(Server.rooms.one(id)).part }
+
+test "a buyer enters, is admitted with a limit, and withdraws" {
+  play(() => {
+    (office, (ann, ann_id)) = (signed_in("admin"), invited("ann"))
+    id = office.send(Server.auctions.add(limestone))
+    ann.send(Server.entries.enter(id))
+    expect part_of(ann, id) == :entering(some(:waiting))
+    office.send(Server.entries.admit(id, ann_id, 400))
+    ann.send(Server.entries.enter(id))
+    expect part_of(ann, id) == :entering(some(:admitted(400)))
+    ann.send(Server.entries.withdraw(id))
+    expect part_of(ann, id) == :entering(none) and part_of(office, id) == :admitting([])
+    expect office.send(Server.entries.admit(id, ann_id, none)) fails e
+      and e.message == "That buyer has withdrawn."
+  })
+}
+
+test "a buyer can't admit themselves, or clear a refusal" {
+  play(() => {
+    (office, (ann, ann_id)) = (signed_in("admin"), invited("ann"))
+    id = office.send(Server.auctions.add(limestone))
+    ann.send(Server.entries.enter(id))
+    expect ann.send(Server.entries.admit(id, ann_id, none)) fails e and e.kind is :forbidden
+    office.send(Server.entries.decline(id, ann_id))
+    expect ann.send(Server.entries.withdraw(id)) fails e and e.message.contains("declined")
+    ann.send(Server.entries.enter(id))
+    expect part_of(ann, id) == :entering(some(:declined))
+  })
+}
+
+test "an auctioneer can't enter, and a buyer who becomes one can't run what they entered" {
+  play(() => {
+    (office, (ann, ann_id)) = (signed_in("admin"), invited("ann"))
+    id = office.send(Server.auctions.add(limestone))
+    expect office.send(Server.entries.enter(id)) fails e and e.message == "Auctioneers can't bid."
+    ann.send(Server.entries.enter(id))
+    office.send(Server.people.set_role(ann_id, :auctioneer))
+    expect ann.send(Server.entries.admit(id, ann_id, none)) fails e
+      and e.message == "You entered this auction as a buyer, so you can't run it."
+    expect part_of(ann, id) == :entering(some(:waiting))
+  })
+}
