@@ -7,6 +7,13 @@
 
 .account { display: flex; align-items: center; gap: .5rem; color: inherit; text-decoration: none }
 
+/* An auction's screen has what to do next on one side, and the figures on the other. */
+.workspace { display: grid; grid-template-columns: 23rem minmax(0, 1fr); gap: 1.25rem; align-items: start }
+@media (width < 60rem) { .workspace { grid-template-columns: minmax(0, 1fr) } }
+.notice { align-items: start; justify-items: start; border-inline-start: 4px solid var(--primary) }
+.description { max-width: 44rem; white-space: pre-line; overflow-wrap: anywhere }
+h1 { overflow-wrap: anywhere }
+
 /* Forms */
 .short-form { max-width: 26rem }
 .long-form { max-width: 44rem }

@@ -37,6 +37,12 @@ test "only staff can tell what a member's email address is" with scenarios {
   })
 }
 
+const for_staff: List<Text> = [
+  "/_calls/people/*", "/_calls/auctions/add", "/_calls/auctions/terms_to_edit",
+  "/_calls/auctions/update", "/_calls/auctions/delete", "/_calls/entries/admit",
+  "/_calls/entries/decline",
+]
+
 // List what a lower role may use after `except`, so that a route that's added later is refused too.
 const only_for_admins = """
   /_calls/people/* except /_calls/people/list /_calls/people/invite /_calls/people/withdraw
@@ -55,10 +61,7 @@ fn set_up_users(name: Str) -> Customer {
   Customer {
     people: [user],
     staff: [copy admin, copy clerk],  // They may see every user's data.
-    staff_only: [
-      "/_calls/people/*", "/_calls/auctions/add", "/_calls/entries/admit",
-      "/_calls/entries/decline",
-    ],
+    staff_only: for_staff,
     refused: [(signed_out, "/_calls/account/my_name"), (clerk, only_for_admins)],
     leavers: [(leaver, admin.new_call(Server.people.set_disabled(leaver_id, true)))],
   }

@@ -1,6 +1,7 @@
 // The list of auctions, and their terms.
-import calls
+import calls { Edit, Seen }
 import server/backend { Staff, Tx, User }
+import ./access
 import ./state { Auction, State }
 import ./terms { Terms }
 
@@ -16,6 +17,33 @@ export mutation add(_staff: Staff, edit db: State, edit tx: Tx, terms: Terms) ->
   id = tx.new_id()
   db.auctions.insert(id, Auction { terms })
   id
+}
+
+export query terms_to_edit(staff: Staff, db: State, id: Text) -> Terms {
+  access.check_runs(db, staff.id, staff.role, id)
+  access.terms(db, id)
+}
+
+export mutation update(
+  _staff: Staff,
+  edit db: State,
+  edit tx: Tx,
+  id: Text,
+  change: Edit<Terms>,
+) -> Terms {
+  access.check_runs(db, tx.user_id, tx.role, id)
+  saved = access.terms(db, id)
+  terms = change.over(saved)
+  if terms.starts != saved.starts { check_start(terms, tx.now) }
+  db.auctions.put(id, Auction { terms })
+  terms
+}
+
+export mutation delete(_staff: Staff, edit db: State, edit tx: Tx, id: Text, seen: Seen<Terms>) {
+  access.check_runs(db, tx.user_id, tx.role, id)
+  seen.check_unchanged(access.terms(db, id))
+  for key in db.entries.all().under(id).keys() { db.entries.remove(key) }
+  db.auctions.remove(id)
 }
 
 fn check_start(terms: Terms, now: Moment) {

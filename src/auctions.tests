@@ -2,6 +2,7 @@ import test_tabs { css }
 import server/scenarios { anonymous }
 import ./account { joined, signed_in }
 import ./main { play }
+import ./entries
 
 with scenarios
 
@@ -37,5 +38,38 @@ test "an auction can't be set to start in the past" {
     terms = Terms { ..limestone, starts: Clock.now() - 1m }
     expect signed_in("admin").send(Server.auctions.add(terms)) fails e
       and e.message == "That time has already passed."
+  })
+}
+
+test "an auctioneer edits the terms, and then deletes the auction" with test_tabs {
+  play(() => {
+    (office, ann) = (signed_in("admin"), joined("ann"))
+    id = office.send(Server.auctions.add(limestone))
+    ann.send(Server.entries.enter(id))
+    tab = office.open_tab("/auctions/{id}")
+    tab.click("Edit terms")
+    tab.type("Tons for sale", "2500")
+    tab.click("Save")
+    expect tab.is_visible("2,500 t, opening at $10.00 a ton")
+    tab.click("Delete auction")
+    tab.click("Delete")
+    expect tab.address() == "/" and tab.has_text(css(".empty"), "Nothing is for sale yet.")
+    expect ann.open_tab("/auctions/{id}").is_visible("That auction doesn't exist, or was deleted.")
+  })
+}
+
+test "terms that have changed aren't overwritten or deleted from an old screen" {
+  play(() => {
+    office = signed_in("admin")
+    id = office.send(Server.auctions.add(limestone))
+    _ = office.send(Server.auctions.update(id, Edit.of(limestone, Terms {
+      ..limestone,
+      supply: 5,
+    })))
+
+    stale = Edit.of(limestone, Terms { ..limestone, supply: 7 })
+    expect office.send(Server.auctions.update(id, stale)) fails e and e.code == "changed_elsewhere"
+    expect office.send(Server.auctions.delete(id, Seen.of(limestone))) fails e
+      and e.code == "changed_elsewhere"
   })
 }

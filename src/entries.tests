@@ -1,4 +1,5 @@
-import server/scenarios { TestClient }
+import test_tabs { css }
+import server/scenarios { TestClient, wait }
 import ./account { signed_in }
 import ./auctions { limestone }
 import ./main { play }
@@ -48,5 +49,28 @@ test "an auctioneer can't enter, and a buyer who becomes one can't run what they
     expect ann.send(Server.entries.admit(id, ann_id, none)) fails e
       and e.message == "You entered this auction as a buyer, so you can't run it."
     expect part_of(ann, id) == :entering(some(:waiting))
+  })
+}
+
+test "each side's screen follows the other's decisions" with test_tabs {
+  play(() => {
+    (office, (ann, _)) = (signed_in("admin"), invited("ann"))
+    id = office.send(Server.auctions.add(limestone))
+    (desk, buyer) = (office.open_tab("/auctions/{id}"), ann.open_tab("/"))
+    buyer.click("Limestone")
+    buyer.click("Ask to take part")
+    expect buyer.is_visible("Waiting for the auctioneer")
+    wait(2s)
+    expect desk.texts(css(".applicants small")) == ["ann@example.com"]
+    desk.click("Admit ann")
+    desk.click("Limit ann")
+    desk.type("Most tons they may ask for", "400")
+    desk.click("Save limit")
+    expect desk.is_visible("Admitted, up to 400 t")
+    wait(2s)
+    expect buyer.has_text(css(".notice"), "You may ask for up to 400 t.")
+    desk.click("Decline ann")
+    wait(2s)
+    expect buyer.is_visible("You haven't been admitted") and not buyer.is_visible("Withdraw")
   })
 }

@@ -5,6 +5,7 @@ import site
 import ./layout { Layout }
 import ./account_screen
 import ./auctions_screen
+import ./room_screen
 import ./terms_screens
 import ./people_screen
 import ./reset_screens

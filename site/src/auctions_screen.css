@@ -10,3 +10,8 @@
 .listing h3 { overflow-wrap: anywhere }
 .supply { font-size: 1.5rem; font-weight: 650 }
 .supply small { font-size: .875rem; font-weight: 400; color: var(--muted-foreground) }
+
+/* The title's link covers its whole card. */
+.listing a { color: inherit; text-decoration: none }
+.listing a::after { content: ""; position: absolute; inset: 0 }
+.listing:hover { border-color: var(--primary) }

@@ -35,7 +35,7 @@ view ListingCard(listing: Listing) {
   live terms = listing.terms
 
   <li class="card listing">
-    <h3>{@terms.title}</h3>
+    <h3><a href="/auctions/{listing.id}">{@terms.title}</a></h3>
     <p class="supply">
       {tons(@terms.supply)} <small>" from {money(@terms.opening_price)} a ton"</small>
     </p>

@@ -15,14 +15,37 @@ view NewAuctionScreen() at "/auctions/new" in Shell {
     edits={edit @draft}
     key={1}
     on.submit={
-      _ = await Server.auctions.add(form)
-      router.push("/")
+      id = await Server.auctions.add(form)
+      router.push("/auctions/{id}")
     }
   >
     <TermsFields terms={edit @draft}/>
     <footer>
       <button class="primary">"Publish"</button>
       <button type="button" on.click={router.push("/")}>"Cancel"</button>
+    </footer>
+  </form>
+}
+
+view EditTermsScreen(id: Text) at "/auctions/{id}/terms" in Shell {
+  live terms = await Server.auctions.terms_to_edit(id)
+  var draft = Draft.of(@terms)
+
+  <title>"Edit terms"</title>
+  <h1>"Edit terms"</h1>
+  <form
+    class="card long-form"
+    edits={edit @draft}
+    key={id}
+    on.submit={
+      await Server.auctions.update(id, form)
+      router.push("/auctions/{id}")
+    }
+  >
+    <TermsFields terms={edit @draft}/>
+    <footer>
+      <button class="primary">"Save"</button>
+      <button type="button" on.click={router.push("/auctions/{id}")}>"Cancel"</button>
     </footer>
   </form>
 }

@@ -1,0 +1,123 @@
+// What an auctioneer sees before round 1.
+import avatar { Avatar }
+import calls
+import router
+import widgets/dialog
+import ../../src/admission { Admission }
+import ../../src/auctions
+import ../../src/entries
+import ../../src/rooms { Applicant }
+import ../../src/terms { Terms }
+import ./layout { Field }
+import ./show { tons }
+
+pub view Admitting(id: Text, terms: Terms, applicants: List<Applicant>) {
+  <div class="workspace">
+    <div class="card stack">
+      <h2>"Before you start"</h2>
+      <TermsButtons id={id} terms={terms}/>
+    </div>
+    <div class="card stack">
+      <h2>"Buyers"</h2>
+      if applicants.is_empty() {
+        <p class="empty">"Nobody has asked to take part yet. Send buyers this page's address."</p>
+      }
+      <ul class="list applicants">
+        for applicant in applicants { <ApplicantRow id={id} applicant={applicant}/> }
+      </ul>
+    </div>
+  </div>
+}
+
+view TermsButtons(id: Text, terms: Terms) {
+  live decision = calls.deciding_on(terms)
+
+  <div class="row">
+    <a class="button" href="/auctions/{id}/terms">"Edit terms"</a>
+    <button
+      class="ghost"
+      on.click={
+        if await dialog.confirm("Delete {terms.title}?", accept: "Delete", is_destructive: true) {
+          await Server.auctions.delete(id, @decision.seen)
+          router.replace("/")
+        }
+      }
+    >
+      "Delete auction"
+    </button>
+  </div>
+}
+
+view ApplicantRow(id: Text, applicant: Applicant) {
+  var is_setting_limit = false
+
+  <li tabindex="-1">
+    <Avatar name={applicant.name}/>
+    <div>{applicant.name} <small>{applicant.email}</small></div>
+    <AdmissionBadge admission={applicant.admission}/>
+    if applicant.admission is :admitted(_) {
+      <button class="small" aria-label="Limit {applicant.name}" on.click={@is_setting_limit = true}>
+        "Limit"
+      </button>
+    } else {
+      <button
+        class="small"
+        aria-label="Admit {applicant.name}"
+        on.click={await Server.entries.admit(id, applicant.id, none)}
+      >
+        "Admit"
+      </button>
+    }
+    if applicant.admission is not :declined {
+      <button
+        class="small ghost"
+        aria-label="Decline {applicant.name}"
+        on.click={await Server.entries.decline(id, applicant.id)}
+      >
+        "Decline"
+      </button>
+    }
+    if @is_setting_limit and applicant.admission is :admitted(limit) {
+      <LimitDialog
+        id={id}
+        applicant={applicant}
+        limit={limit}
+        on.close={@is_setting_limit = false}
+      />
+    }
+  </li>
+}
+
+view AdmissionBadge(admission: Admission) {
+  match admission {
+    :waiting => <span class="badge warning">"Waiting"</span>
+    :admitted(none) => <span class="badge success">"Admitted"</span>
+    :admitted(some(limit)) => <span class="badge success">"Admitted, up to {tons(limit)}"</span>
+    :declined => <span class="badge">"Declined"</span>
+  }
+}
+
+view LimitDialog(id: Text, applicant: Applicant, limit: Int?, on.close) {
+  <dialog.Dialog aria-label="Set a limit" on.close={on.close()}>
+    <form
+      on.submit={
+        await Server.entries.admit(id, applicant.id, form)
+        on.close()
+      }
+    >
+      <h2>"Limit for {applicant.name}"</h2>
+      <Field
+        label="Most tons they may ask for"
+        hint="Leave this blank to let them ask for the whole supply."
+        name="limit"
+        inputmode="numeric"
+        value={limit}
+        autofocus
+      />
+      <footer>
+        <button class="primary">"Save limit"</button>
+        <button type="button" on.click={on.close()}>"Cancel"</button>
+      </footer>
+    </form>
+  </dialog.Dialog>
+}

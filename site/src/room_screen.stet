@@ -1,0 +1,44 @@
+// An auction's screen. What's on it depends on the part that the user plays, and it follows the
+// auction from stage to stage without a reload.
+import locale
+import ../../src/rooms
+import ../../src/terms { Terms }
+import ./admitting { Admitting }
+import ./entering { Entering }
+import ./layout { Shell }
+import ./show { money, tons }
+
+view RoomScreen(id: Text) at "/auctions/{id}" in Shell {
+  live room = await Server.rooms.one(id)
+
+  <title>"{@room.terms.title} · Quarry Clock"</title>
+  <header>
+    <hgroup>
+      <h1>{@room.terms.title}</h1>
+      <p>"{tons(@room.terms.supply)}, opening at {money(@room.terms.opening_price)} a ton"</p>
+    </hgroup>
+  </header>
+  match @room.part {
+    :entering(admission) => <Entering id={id} admission={admission}/>
+    :admitting(applicants) => <Admitting id={id} terms={@room.terms} applicants={applicants}/>
+  }
+  <SaleTerms terms={@room.terms}/>
+}
+
+view SaleTerms(terms: Terms) {
+  <section class="terms">
+    <h2>"Terms of sale"</h2>
+    if not terms.description.is_blank() { <p class="description">{terms.description}</p> }
+    <ul class="muted">
+      if terms.starts is some(starts) { <li>"Bidding starts {locale.date_time(starts)}."</li> }
+      <li>
+        if terms.shows_total_demand {
+          "Buyers are told the total demand after each round, but never who asked for what."
+        } else {
+          "Buyers aren't told the total demand, or who asked for what."
+        }
+      </li>
+      <li>"A buyer who misses a round keeps the tons they've secured, and gives up the rest."</li>
+    </ul>
+  </section>
+}
