@@ -1,8 +1,9 @@
 // Who may see and do what. Queries and mutations get their rows from these functions, and don't
 // test the user themselves.
 import calls
-import server/backend { User }
+import server/backend { Tx, User }
 import server/private_rows
+import ./book { Book }
 import ./roles { Role }
 import ./state { Entry, State }
 import ./terms { Terms }
@@ -11,6 +12,15 @@ import ./terms { Terms }
 pub fn terms(db: State, id: Str) -> Terms {
   db.auctions.get(id)?.terms
     else fail calls.not_found("That auction doesn't exist, or was deleted.")
+}
+
+// For a change to the terms or the buyers, which are fixed once round 1 has opened.
+pub fn terms_before_start(db: State, id: Str) -> Terms {
+  if db.books.has(id) {
+    fail calls.invalid("Bidding has started, so the terms and the buyers can't change.")
+  }
+
+  terms(db, id)
 }
 
 // Whether this person runs the auction. An auctioneer who entered it as a buyer stays one.
@@ -31,7 +41,7 @@ pub fn check_runs(db: State, user_id: Str, rank: Int, id: Str) {
 // ## Entries
 
 pub fn check_may_enter(db: State, user: User, id: Str) {
-  _ = terms(db, id)
+  _ = terms_before_start(db, id)
   if user.role >= Role.auctioneer.rank() { fail calls.forbidden("Auctioneers can't bid.") }
 }
 
@@ -54,4 +64,30 @@ pub fn entries(db: State, user_id: Str, rank: Int, id: Str) -> Map<Text, Entry> 
   }
 
   found
+}
+
+// ## Books
+// A whole book has the open round's answers, which nobody may see. So getting one takes a Tx, which
+// no query has.
+
+pub fn book_to_run(db: State, tx: Tx, id: Str) -> Book {
+  claim if succeeds { runs(db, tx.user_id, tx.role, id) }
+
+  check_runs(db, tx.user_id, tx.role, id)
+  book_of(db, id) else fail calls.invalid("Bidding hasn't started.")
+}
+
+// Returns the book, and the caller's seat in it.
+pub fn book_to_bid_in(db: State, tx: Tx, id: Str) -> (Book, Size) {
+  claim if succeeds { result.0.positions[result.1].buyer_id == tx.user_id }
+
+  _ = terms(db, id)
+  book = book_of(db, id) else fail calls.invalid("Bidding hasn't started.")
+  seat = book.seat_of(tx.user_id) else fail calls.forbidden("You aren't a buyer in this auction.")
+  (book, seat)
+}
+
+fn book_of(db: State, id: Str) -> Book? {
+  stored = try db.books.get(id)
+  stored.read(private_rows.read_as(id))
 }

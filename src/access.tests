@@ -1,10 +1,11 @@
 import server/access_test { Customer }
-import server/scenarios { anonymous }
+import server/scenarios { TestClient, anonymous }
 import server/two_worlds
 import ./account { joined, signed_in }
 import ./auctions { limestone }
 import ./main { play }
 import ./people { invited }
+import ./rounds { lineup }
 import ./entries
 
 // This fails if a user can see or change what's another's, or use what's only for staff. It finds
@@ -40,7 +41,8 @@ test "only staff can tell what a member's email address is" with scenarios {
 const for_staff: List<Text> = [
   "/_calls/people/*", "/_calls/auctions/add", "/_calls/auctions/terms_to_edit",
   "/_calls/auctions/update", "/_calls/auctions/delete", "/_calls/entries/admit",
-  "/_calls/entries/decline",
+  "/_calls/entries/decline", "/_calls/rounds/start", "/_calls/rounds/open", "/_calls/rounds/close",
+  "/_calls/rounds/extend",
 ]
 
 // List what a lower role may use after `except`, so that a route that's added later is refused too.
@@ -58,6 +60,7 @@ fn set_up_users(name: Str) -> Customer {
     (invited("clerk-{name}", :auctioneer), invited("left-{name}", :auctioneer))
   id = admin.send(Server.auctions.add(limestone))
   user.send(Server.entries.enter(id))
+  start_bidding(admin, user)
   Customer {
     people: [user],
     staff: [copy admin, copy clerk],  // They may see every user's data.
@@ -65,4 +68,13 @@ fn set_up_users(name: Str) -> Customer {
     refused: [(signed_out, "/_calls/account/my_name"), (clerk, only_for_admins)],
     leavers: [(leaver, admin.new_call(Server.people.set_disabled(leaver_id, true)))],
   }
+}
+
+// Leaves the buyer in an open round of an auction of their own.
+fn start_bidding(admin: TestClient, buyer: TestClient) {
+  id = admin.send(Server.auctions.add(limestone))
+  buyer.send(Server.entries.enter(id))
+  admin.send(Server.entries.admit(id, lineup(admin, id).admissions[0].0, none))
+  admin.send(Server.rounds.start(id, calls.Seen.of(lineup(admin, id)), 600))
+  buyer.send(Server.rounds.answer(id, 1, 600))
 }

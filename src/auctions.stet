@@ -21,7 +21,7 @@ export mutation add(_staff: Staff, edit db: State, edit tx: Tx, terms: Terms) ->
 
 export query terms_to_edit(staff: Staff, db: State, id: Text) -> Terms {
   access.check_runs(db, staff.id, staff.role, id)
-  access.terms(db, id)
+  access.terms_before_start(db, id)
 }
 
 export mutation update(
@@ -32,7 +32,7 @@ export mutation update(
   change: Edit<Terms>,
 ) -> Terms {
   access.check_runs(db, tx.user_id, tx.role, id)
-  saved = access.terms(db, id)
+  saved = access.terms_before_start(db, id)
   terms = change.over(saved)
   if terms.starts != saved.starts { check_start(terms, tx.now) }
   db.auctions.put(id, Auction { terms })
@@ -41,7 +41,7 @@ export mutation update(
 
 export mutation delete(_staff: Staff, edit db: State, edit tx: Tx, id: Text, seen: Seen<Terms>) {
   access.check_runs(db, tx.user_id, tx.role, id)
-  seen.check_unchanged(access.terms(db, id))
+  seen.check_unchanged(access.terms_before_start(db, id))
   for key in db.entries.all().under(id).keys() { db.entries.remove(key) }
   db.auctions.remove(id)
 }

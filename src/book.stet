@@ -3,7 +3,6 @@
 part closing
 
 import calls
-import server/store
 import ../share/securing { secured_tons }
 import ../share/units { max_buyers, Price, SomeTons, Tons }
 import ./position { Line, Position }
@@ -14,22 +13,21 @@ pub data Buyer { id: Text, limit: Tons }
 pub type Stage = open | between_rounds | finished
 
 // `round`, `price` and `deadline` are the latest round's. A buyer's seat is their place in
-// `positions`.
-pub type Book {
-  pub readonly supply: SomeTons,
-  pub readonly positions: List<Position>,
-  pub readonly round: Size = 1,
-  pub readonly price: Price,
-  pub readonly deadline: Moment,
-  pub readonly stage: Stage = :open,
+// `positions`. Each function below claims that it never panics, which proves that it keeps the
+// `where`.
+pub data Book {
+  supply: SomeTons,
+  positions: List<Position>,
+  round: Size = 1,
+  price: Price,
+  deadline: Moment,
+  stage: Stage = :open,
 }
-  claim @round >= 1 and @positions.size <= max_buyers
-  claim every position in @positions { is_in_step(position, @stage, @round, @price) }
-  // Total sales never exceed the supply.
-  claim @positions.sum(position => position.won()) <= @supply
-  claim @stage is :finished or is_contested(@positions, @supply, rounds_closed(@stage, @round))
-
-pub Book is store.Row
+  where round >= 1,
+    positions.size <= max_buyers,
+    positions.sum(position => position.won()) <= supply,  // Total sales never exceed the supply.
+    every position in positions { is_in_step(position, stage, round, price) },
+    stage is :finished or is_contested(positions, supply, rounds_closed(stage, round))
 
 fn rounds_closed(stage: Stage, round: Int) -> Int {
   if stage is :open { round - 1 } else { round }
@@ -64,6 +62,8 @@ pub fn Book.rounds_closed(self) -> Int { rounds_closed(@stage, @round) }
 // Opens round 1.
 pub fn Book.new(supply: SomeTons, buyers: [Buyer], price: Price, deadline: Moment) -> Book {
   require buyers.size <= max_buyers
+  claim result.supply == supply and result.price == price and result.rounds_closed() == 0
+  claim never panics
 
   positions = buyers.map(buyer => Position { buyer_id: buyer.id, limit: min(buyer.limit, supply) })
   Book { supply, positions, price, deadline }
@@ -71,7 +71,15 @@ pub fn Book.new(supply: SomeTons, buyers: [Buyer], price: Price, deadline: Momen
 
 pub fn Book.sold(self) -> Tons { @positions.sum(position => position.won()) }
 
-pub fn Book.takes_answers(self, now: Moment) -> Bool { @stage is :open and now < @deadline }
+pub fn Book.seat_of(self, buyer_id: Str) -> Size? {
+  claim if result is some(seat) {
+    seat < @positions.size and @positions[seat].buyer_id == buyer_id
+  } else {
+    every position in @positions { position.buyer_id != buyer_id }
+  }
+
+  @positions.find_where(position => position.buyer_id == buyer_id)
+}
 
 // Records what the buyer at `seat` would take in `round`, in place of any earlier answer.
 pub fn Book.answer(edit self, seat: Int, round: Int, tons: Tons, now: Moment) {
@@ -83,6 +91,9 @@ pub fn Book.answer(edit self, seat: Int, round: Int, tons: Tons, now: Moment) {
       and now < old @deadline
       and buyer.secured() <= tons <= buyer.demand())
   claim if succeeds { @positions[seat] == Position { ..buyer, answer: tons } }
+  claim @positions.size == old @positions.size
+  claim every i, rival in old @positions { i == seat or @positions[i] == rival }
+  claim self == Book { ..old self, positions: @positions }
   claim if fails { self == old self }
   claim never panics
 
@@ -138,10 +149,12 @@ pub fn Book.open_round(edit self, round: Int, price: Price, deadline: Moment) {
 
 // Gives the buyers until `deadline`, unless they already have longer.
 pub fn Book.extend(edit self, round: Int, deadline: Moment) {
+  claim never panics
+
   @check_open(round)
   @deadline = max(@deadline, deadline)
 }
 
-pub fn Book.check_open(self, round: Int) {
+fn Book.check_open(self, round: Int) {
   if round != @round or @stage is not :open { fail calls.invalid("Round {round} isn't open.") }
 }

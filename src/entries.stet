@@ -16,6 +16,7 @@ export mutation enter(user: User, edit db: State, edit tx: Tx, id: Text) {
 }
 
 export mutation withdraw(_user: User, edit db: State, edit tx: Tx, id: Text) {
+  _ = access.terms_before_start(db, id)
   entry = access.own_entry(db, tx.user_id, id)
     else fail calls.not_found("You haven't entered this auction.")
   if entry.admission is :declined {
@@ -43,6 +44,7 @@ export mutation decline(_staff: Staff, edit db: State, edit tx: Tx, id: Text, bu
 
 fn decide(edit db: State, tx: Tx, id: Str, buyer_id: Str, admission: Admission) {
   entries = access.entries(db, tx.user_id, tx.role, id)
+  _ = access.terms_before_start(db, id)
   entry = entries.get(buyer_id) else fail calls.not_found("That buyer has withdrawn.")
   others =
     entries.count((other_id, other) => other_id != buyer_id and other.admission is :admitted(_))

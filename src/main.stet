@@ -17,8 +17,14 @@ import ./people
 import ./routes
 import ./state { database }
 
-// Only these can look inside a private row. Each of access.stet's claims whom it does that for.
-claim never uses private_rows.read_as except [access.own_entry, access.entries, state.State.rules]
+// Only these can look inside a private row.
+claim never uses private_rows.read_as except [
+  access.own_entry,
+  access.entries,
+  access.book_to_run,
+  access.book_to_bid_in,
+  state.State.rules,
+]
 
 fn main() {
   system.private_file_modes()  // so that this machine's other users can't read what it saves

@@ -5,6 +5,8 @@ import server/private_rows { Private }
 import server/saved_state
 import server/store
 import ./admission { Admission }
+import ./book { Book }
+import ./book_rules { has_only_own_answer, has_same_clock, keeps_settled }
 import ./roles { Role }
 import ./terms { Terms }
 
@@ -24,6 +26,8 @@ pub type State {
   pub auctions: store.Table<Text, Auction> = store.Table(),  // by id
   // By auction and buyer. Each is owned by its buyer.
   pub entries: store.Table<(Text, Text), Private<Entry>> = store.Table(),
+  // By auction, which is also its owner. An auction has a book from when round 1 opens.
+  pub books: store.Table<Text, Private<Book>> = store.Table(),
 }
 
 pub State is store.Tables
@@ -50,7 +54,7 @@ pub State is saved_state.Stored {
   // nothing is saved. state.tests breaks each one on purpose.
   fn rules(before: State, after: State, edit tx: saved_state.Tx) {
     // A new table won't compile until it's listed here. Give it a rule, or write `name: _`.
-    State { names, auctions, entries } = after
+    State { names, auctions, entries, books } = after
 
     only_own_name = names.all_changes(before.names, (member_id, _, _) => member_id == tx.user_id)
     tx.guard_rule(
@@ -75,5 +79,46 @@ pub State is saved_state.Stored {
       is_staff or only_own_entry,
     )
     proved require kept_entries
+
+    is_lineup_fixed = auctions.all_changes(
+      before.auctions,
+      (id, was, _) => was is none or not books.has(id),
+    ) and entries.all_changes(before.entries, ((id, _), _, _) => not books.has(id))
+    kept_lineup = tx.keeps_rule("round 1 fixes the terms and the buyers", is_lineup_fixed)
+    proved require kept_lineup
+
+    is_settled = books.all_changes(before.books, (id, old_row, new_row) => {
+      match (inside(old_row), inside(new_row)) {
+        (some(earlier), some(book)) => keeps_settled(earlier, book)
+        (none, some(book)) =>
+          book.rounds_closed() == 0 and auctions.get(id)?.terms.supply == book.supply
+        (_, none) => false
+      }
+    })
+
+    kept_settled = tx.keeps_rule("the supply and the closed rounds never change", is_settled)
+    proved require kept_settled
+
+    is_by_right_person = books.all_changes(before.books, (id, old_row, new_row) => {
+      runs_it = is_staff and not before.entries.has((id, tx.user_id))
+      match (inside(old_row), inside(new_row)) {
+        (some(earlier), some(book)) => (runs_it or has_same_clock(earlier, book))
+          and has_only_own_answer(earlier, book, tx.user_id, tx.now)
+        else => runs_it
+      }
+    })
+
+    kept_turns = tx.keeps_rule(
+      "only its auctioneer moves an auction on, and buyers answer for themselves, in time",
+      is_by_right_person,
+    )
+    proved require kept_turns
   }
+}
+
+fn inside<T>(row: Private<T>?) -> read T? {
+  from row
+
+  stored = try row
+  stored.read(private_rows.read_as(stored.owner))
 }

@@ -4,12 +4,31 @@
 const summer = Auction { terms: Terms { title: "Summer", supply: 100, opening_price: 10 } }
 const auctioneer = Role.auctioneer.rank()
 
-// Returns whether the rules let `user_id` make this edit, starting from a State that has one
-// auction.
-fn is_allowed(user_id: Str, role: Int = 0, make_edit: fn(edit State)) -> Bool {
+const now = Moment.epoch()
+
+// Ann and Bo have each asked for `tons` in round 1, and round 2 is open.
+fn spring(tons: Int = 70) -> Book {
+  buyers = ["ann", "bo"].map(id => book.Buyer { id, limit: 100 })
+  var spring_book = Book(100, buyers, 10, now + 1m)
+  for seat in 0..2 { spring_book.answer(seat, 1, tons, now) }
+  spring_book.close_round(1, now)
+  spring_book.open_round(2, 11, now + 1m)
+  spring_book
+}
+
+fn save(edit current: State, changed: Book) {
+  current.books.put("spring", Private("spring", changed))
+}
+
+// Returns whether the rules let `user_id` make this edit, starting from a State in which Summer
+// hasn't started and Spring has.
+fn is_allowed(user_id: Str, role: Int = 0, at: Moment = now, make_edit: fn(edit State)) -> Bool {
   var before = State {}
   before.auctions.insert("summer", summer)
-  var after = copy before, tx = saved_state.fake_tx(user_id, Moment.epoch(), role)
+  before.auctions.insert("spring", summer)
+  before.entries.insert(("spring", "ann"), Private("ann", Entry { email: "" }))
+  save(edit before, spring())
+  var after = copy before, tx = saved_state.fake_tx(user_id, at, role)
   make_edit(edit after)
   saved_state.run_rules(before, after, edit tx)
   tx.broken_rule is none  // It's an Error, whose text() is the rule's message, or else its name.
@@ -35,4 +54,44 @@ test "a buyer only enters or withdraws themselves, and only an auctioneer admits
   expect not is_allowed("bo", current => current.entries.put(key, waiting))
   expect not is_allowed("ann", current => current.entries.put(key, admitted))
   expect is_allowed("quinn", auctioneer, current => current.entries.put(key, admitted))
+}
+
+test "round 1 fixes the terms and the buyers" {
+  expect not is_allowed("quinn", auctioneer, current => current.auctions.remove("spring"))
+  expect not is_allowed("ann", current => current.entries.remove(("spring", "ann")))
+}
+
+test "the supply and the closed rounds never change" {
+  expect not is_allowed("quinn", auctioneer, current => current.books.remove("spring"))
+  expect not is_allowed("quinn", auctioneer, current => save(edit current, spring(tons: 80)))
+  expect not is_allowed("quinn", auctioneer, current => save(edit current, Book {
+    ..spring(),
+    supply: 101,
+  }))
+
+  var repriced = spring()
+  repriced.positions[0].history[0].price = 10.50
+  expect not is_allowed("quinn", auctioneer, current => save(edit current, repriced))
+
+  supply = each(100, 101)
+  new_book = Private("summer", Book(supply, [], 10, now))
+  expect is_allowed("quinn", auctioneer, current => current.books.put("summer", new_book))
+    == (supply == 100)
+}
+
+test "only its auctioneer moves an auction on" {
+  var extended = spring()
+  extended.extend(2, now + 1h)
+  expect is_allowed("quinn", auctioneer, current => save(edit current, extended))
+  expect not is_allowed("bo", current => save(edit current, extended))
+  expect not is_allowed("ann", auctioneer, current => save(edit current, extended))
+}
+
+test "buyers answer for themselves, in time" {
+  var answered = spring()
+  answered.answer(0, 2, 50, now)
+  expect is_allowed("ann", current => save(edit current, answered))
+  expect not is_allowed("ann", 0, now + 1m, current => save(edit current, answered))
+  expect not is_allowed("bo", current => save(edit current, answered))
+  expect not is_allowed("quinn", auctioneer, current => save(edit current, answered))
 }

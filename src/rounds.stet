@@ -1,0 +1,89 @@
+// What moves an auction on: an auctioneer opens and closes rounds, and buyers answer. Each call
+// names the round that its sender was looking at, so one that comes late can't land in a later
+// round.
+import calls { Seen }
+import server/backend { Staff, Tx, User }
+import server/private_rows { Private }
+import ../share/units { max_buyers, max_tons, Price, Tons }
+import ./access
+import ./admission { Admission }
+import ./book { Book, Buyer }
+import ./state { State }
+import ./terms { Terms }
+
+pub type Minutes = Int where 1 <= it <= 10_080, "Allow from one minute to one week."
+
+// All that opening round 1 fixes for good.
+pub data Lineup { terms: Terms, admissions: List<(Text, Admission)> }
+
+export mutation start(
+  _staff: Staff,
+  edit db: State,
+  edit tx: Tx,
+  id: Text,
+  seen: Seen<Lineup>,
+  minutes: Minutes,
+) {
+  entries = access.entries(db, tx.user_id, tx.role, id)
+  terms = access.terms_before_start(db, id)
+  admissions: List<(Text, Admission)> =
+    entries.map((buyer_id, entry) => (buyer_id, entry.admission))
+  seen.check_unchanged(
+    Lineup { terms, admissions },
+    "The terms or the buyers have just changed. Look them over, and try again.",
+  )
+
+  if terms.starts is some(starts) and tx.now < starts {
+    fail calls.invalid("Buyers were told a later start. To begin now, edit the terms first.")
+  }
+
+  buyers = admissions.filter_map(((buyer_id, admission)) => admitted_buyer(buyer_id, admission))
+  if buyers.is_empty() { fail calls.invalid("Admit at least one buyer first.") }
+  book = Book(terms.supply, buyers, terms.opening_price, tx.now + 1m * minutes)
+  db.books.insert(id, Private(id, book))
+}
+
+fn admitted_buyer(id: Str, admission: Admission) -> Buyer? {
+  :admitted(limit) = admission else return none
+  Buyer { id, limit: limit else max_tons }
+}
+
+export mutation answer(_user: User, edit db: State, edit tx: Tx, id: Text, round: Int, tons: Tons) {
+  var (book, seat) = access.book_to_bid_in(db, tx, id)
+  book.answer(seat, round, tons, tx.now)
+  db.books.put(id, Private(id, book))
+}
+
+export mutation close(_staff: Staff, edit db: State, edit tx: Tx, id: Text, round: Int) {
+  var book = access.book_to_run(db, tx, id)
+  book.close_round(round, tx.now)
+  db.books.put(id, Private(id, book))
+}
+
+export mutation open(
+  _staff: Staff,
+  edit db: State,
+  edit tx: Tx,
+  id: Text,
+  round: Int,
+  price: Price,
+  minutes: Minutes,
+) {
+  var book = access.book_to_run(db, tx, id)
+  book.open_round(round, price, tx.now + 1m * minutes)
+  db.books.put(id, Private(id, book))
+}
+
+// The minutes count from the deadline, or from now if that has passed.
+export mutation extend(
+  _staff: Staff,
+  edit db: State,
+  edit tx: Tx,
+  id: Text,
+  round: Int,
+  minutes: Minutes,
+) {
+  var book = access.book_to_run(db, tx, id)
+  book.extend(round, max(book.deadline, tx.now) + 1m * minutes)
+  db.books.put(id, Private(id, book))
+}
