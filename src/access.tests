@@ -41,8 +41,8 @@ test "only staff can tell what a member's email address is" with scenarios {
 const for_staff: List<Text> = [
   "/_calls/people/*", "/_calls/auctions/add", "/_calls/auctions/terms_to_edit",
   "/_calls/auctions/update", "/_calls/auctions/delete", "/_calls/entries/admit",
-  "/_calls/entries/decline", "/_calls/rounds/start", "/_calls/rounds/open", "/_calls/rounds/close",
-  "/_calls/rounds/extend",
+  "/_calls/entries/decline", "/_calls/entries/set_limit", "/_calls/rounds/start",
+  "/_calls/rounds/open", "/_calls/rounds/close", "/_calls/rounds/extend",
 ]
 
 // List what a lower role may use after `except`, so that a route that's added later is refused too.
@@ -74,7 +74,7 @@ fn set_up_users(name: Str) -> Customer {
 fn start_bidding(admin: TestClient, buyer: TestClient) {
   id = admin.send(Server.auctions.add(limestone))
   buyer.send(Server.entries.enter(id))
-  admin.send(Server.entries.admit(id, lineup(admin, id).admissions[0].0, none))
+  admin.send(Server.entries.admit(id, lineup(admin, id).admissions[0].0))
   admin.send(Server.rounds.start(id, calls.Seen.of(lineup(admin, id)), 600))
   buyer.send(Server.rounds.answer(id, 1, 600))
 }

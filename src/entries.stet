@@ -1,10 +1,9 @@
 // Buyers ask to take part in an auction, and an auctioneer admits or declines each of them.
-import calls
+import calls { Edit }
 import server/backend { Staff, Tx, User }
 import server/private_rows { Private }
 import ../share/units { max_buyers, SomeTons }
 import ./access
-import ./admission { Admission }
 import ./state { Entry, State }
 
 // Asking again changes nothing, so it can't undo the auctioneer's decision.
@@ -26,31 +25,48 @@ export mutation withdraw(_user: User, edit db: State, edit tx: Tx, id: Text) {
   db.entries.remove((id, tx.user_id))
 }
 
-// With no `limit`, the buyer may ask for the whole supply.
-export mutation admit(
+// Admitting someone again leaves any limit that they've been given.
+export mutation admit(_staff: Staff, edit db: State, edit tx: Tx, id: Text, buyer_id: Text) {
+  entry = entry_to_decide(db, tx, id, buyer_id)
+  if entry.admission is :admitted(_) { return }
+  admitted =
+    access.entries(db, tx.user_id, tx.role, id).count((_, other) => other.admission is :admitted(_))
+  if admitted >= max_buyers {
+    fail calls.invalid("An auction can have up to {max_buyers} buyers.")
+  }
+
+  db.entries.put((id, buyer_id), Private(buyer_id, Entry { ..entry, admission: :admitted(none) }))
+}
+
+export mutation decline(_staff: Staff, edit db: State, edit tx: Tx, id: Text, buyer_id: Text) {
+  entry = entry_to_decide(db, tx, id, buyer_id)
+  db.entries.put((id, buyer_id), Private(buyer_id, Entry { ..entry, admission: :declined }))
+}
+
+// With no `tons`, the buyer may ask for the whole supply.
+pub data Limit { tons: SomeTons? }
+
+export mutation set_limit(
   _staff: Staff,
   edit db: State,
   edit tx: Tx,
   id: Text,
   buyer_id: Text,
-  limit: SomeTons?,
-) {
-  decide(edit db, tx, id, buyer_id, :admitted(limit))
+  change: Edit<Limit>,
+) -> Limit {
+  entry = entry_to_decide(db, tx, id, buyer_id)
+  :admitted(tons) = entry.admission else fail calls.invalid("That buyer isn't admitted.")
+  limit = change.over(Limit { tons })
+  db.entries.put((id, buyer_id), Private(buyer_id, Entry {
+    ..entry,
+    admission: :admitted(limit.tons),
+  }))
+
+  limit
 }
 
-export mutation decline(_staff: Staff, edit db: State, edit tx: Tx, id: Text, buyer_id: Text) {
-  decide(edit db, tx, id, buyer_id, :declined)
-}
-
-fn decide(edit db: State, tx: Tx, id: Str, buyer_id: Str, admission: Admission) {
+fn entry_to_decide(db: State, tx: Tx, id: Str, buyer_id: Str) -> Entry {
   entries = access.entries(db, tx.user_id, tx.role, id)
   _ = access.terms_before_start(db, id)
-  entry = entries.get(buyer_id) else fail calls.not_found("That buyer has withdrawn.")
-  others =
-    entries.count((other_id, other) => other_id != buyer_id and other.admission is :admitted(_))
-  if admission is :admitted(_) and others >= max_buyers {
-    fail calls.invalid("An auction can have up to {max_buyers} buyers.")
-  }
-
-  db.entries.put((id, buyer_id), Private(buyer_id, Entry { ..entry, admission }))
+  entries.get(buyer_id) else fail calls.not_found("That buyer has withdrawn.")
 }

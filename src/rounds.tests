@@ -16,7 +16,7 @@ pub fn ready_sale(terms: Terms = limestone) -> Sale {
   id = office.send(Server.auctions.add(terms))
   for buyer in [copy ann, copy bo, copy cy] { buyer.send(Server.entries.enter(id)) }
   for (buyer_id, _) in lineup(office, id).admissions {
-    office.send(Server.entries.admit(id, buyer_id, none))
+    office.send(Server.entries.admit(id, buyer_id))
   }
 
   Sale { id, office, ann, bo, cy }

@@ -1,11 +1,13 @@
 // What an auctioneer sees before round 1.
 import avatar { Avatar }
 import calls
+import editing { Draft }
 import router
 import widgets/dialog
+import ../../share/units { SomeTons }
 import ../../src/admission { Admission }
 import ../../src/auctions
-import ../../src/entries
+import ../../src/entries { Limit }
 import ../../src/rooms { Applicant }
 import ../../src/terms { Terms }
 import ./layout { Field }
@@ -63,7 +65,7 @@ view ApplicantRow(id: Text, applicant: Applicant) {
       <button
         class="small"
         aria-label="Admit {applicant.name}"
-        on.click={await Server.entries.admit(id, applicant.id, none)}
+        on.click={await Server.entries.admit(id, applicant.id)}
       >
         "Admit"
       </button>
@@ -97,11 +99,15 @@ view AdmissionBadge(admission: Admission) {
   }
 }
 
-view LimitDialog(id: Text, applicant: Applicant, limit: Int?, on.close) {
+view LimitDialog(id: Text, applicant: Applicant, limit: SomeTons?, on.close) {
+  var draft = Draft.of(Limit { tons: limit })
+
   <dialog.Dialog aria-label="Set a limit" on.close={on.close()}>
     <form
+      edits={edit @draft}
+      key={applicant.id}
       on.submit={
-        await Server.entries.admit(id, applicant.id, form)
+        await Server.entries.set_limit(id, applicant.id, form)
         on.close()
       }
     >
@@ -109,9 +115,8 @@ view LimitDialog(id: Text, applicant: Applicant, limit: Int?, on.close) {
       <Field
         label="Most tons they may ask for"
         hint="Leave this blank to let them ask for the whole supply."
-        name="limit"
         inputmode="numeric"
-        value={limit}
+        value={edit @draft.tons}
         autofocus
       />
       <footer>
