@@ -3,7 +3,9 @@
 import calls
 import server/backend { Tx, User }
 import server/private_rows
+import ./account
 import ./book { Book }
+import ./figures { BuyerFigures, DeskFigures, Phase }
 import ./roles { Role }
 import ./state { Entry, State }
 import ./terms { Terms }
@@ -85,6 +87,26 @@ pub fn book_to_bid_in(db: State, tx: Tx, id: Str) -> (Book, Size) {
   book = book_of(db, id) else fail calls.invalid("Bidding hasn't started.")
   seat = book.seat_of(tx.user_id) else fail calls.forbidden("You aren't a buyer in this auction.")
   (book, seat)
+}
+
+// Returns none before round 1, and for anyone who isn't one of the auction's buyers.
+pub fn buyer_figures(db: State, user_id: Str, id: Str) -> BuyerFigures? {
+  book = try book_of(db, id)
+  figures.for_buyer(book, try book.seat_of(user_id), terms(db, id).shows_total_demand)
+}
+
+// Returns none before round 1.
+pub fn desk_figures(db: State, user_id: Str, rank: Int, id: Str) -> DeskFigures? {
+  claim if succeeds { runs(db, user_id, rank, id) }
+
+  check_runs(db, user_id, rank, id)
+  figures.for_auctioneer(try book_of(db, id), buyer_id => account.name_of(db, buyer_id))
+}
+
+// Every user may know this much.
+pub fn phase(db: State, id: Str) -> Phase {
+  book = book_of(db, id) else return :upcoming
+  if book.stage is :finished { :finished } else { :under_way }
 }
 
 fn book_of(db: State, id: Str) -> Book? {

@@ -23,6 +23,9 @@ claim never uses private_rows.read_as except [
   access.entries,
   access.book_to_run,
   access.book_to_bid_in,
+  access.buyer_figures,
+  access.desk_figures,
+  access.phase,
   state.State.rules,
 ]
 

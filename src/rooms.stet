@@ -3,6 +3,7 @@ import server/backend { User }
 import ./access
 import ./account
 import ./admission { Admission }
+import ./figures { BuyerFigures, DeskFigures, Phase }
 import ./state { State }
 import ./terms { Terms }
 
@@ -12,15 +13,25 @@ pub data Applicant { key id: Text, name: Text, email: Text, admission: Admission
 pub type Part =
   | entering(Admission?)  // A buyer, before round 1. It's none until they've asked to take part.
   | admitting(List<Applicant>)  // An auctioneer, before round 1.
+  | bidding(BuyerFigures)
+  | running(DeskFigures)
+  | left_out  // A buyer who wasn't admitted before round 1.
 
-pub data Room { id: Text, terms: Terms, part: Part }
+pub data Room { id: Text, terms: Terms, phase: Phase, part: Part }
 
 export query one(user: User, db: State, id: Text) -> Room {
-  Room { id, terms: access.terms(db, id), part: part_in(db, user, id) }
+  Room { id, terms: access.terms(db, id), phase: access.phase(db, id), part: part_in(db, user, id) }
 }
 
-fn part_in(db: State, user: User, id: Str) -> Part {
-  if access.runs(db, user.id, user.role, id) { return :admitting(applicants(db, user, id)) }
+pub fn part_in(db: State, user: User, id: Str) -> Part {
+  if access.runs(db, user.id, user.role, id) {
+    desk = access.desk_figures(db, user.id, user.role, id)
+      else return :admitting(applicants(db, user, id))
+    return :running(desk)
+  }
+
+  if access.buyer_figures(db, user.id, id) is some(figures) { return :bidding(figures) }
+  if access.phase(db, id) is not :upcoming { return :left_out }
   :entering(access.own_entry(db, user.id, id)?.admission)
 }
 

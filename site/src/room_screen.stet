@@ -21,6 +21,11 @@ view RoomScreen(id: Text) at "/auctions/{id}" in Shell {
   match @room.part {
     :entering(admission) => <Entering id={id} admission={admission}/>
     :admitting(applicants) => <Admitting id={id} terms={@room.terms} applicants={applicants}/>
+    :bidding(figures) => <h2>"Round {figures.round.number}"</h2>
+    :running(desk) => <h2>"Round {desk.round.number}"</h2>
+    :left_out => <p class="empty">
+      "Only the buyers who were admitted can see this auction's rounds."
+    </p>
   }
   <SaleTerms terms={@room.terms}/>
 }

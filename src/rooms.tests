@@ -1,0 +1,132 @@
+// What each person is sent about an auction, whatever happens between them and the server.
+import tasks
+import server/scenarios { TestClient, anonymous, kill, start, wait }
+import server/two_worlds
+import ./account { joined }
+import ./auctions { limestone }
+import ./main { play }
+import ./people
+import ./rounds { Sale, started_sale }
+
+with scenarios
+
+pub fn figures_of(buyer: TestClient, id: Str) -> BuyerFigures {
+  :bidding(figures) = buyer.send(Server.rooms.one(id)).part else panic("they aren't bidding")
+  figures
+}
+
+pub fn desk_of(sale: Sale) -> DeskFigures {
+  :running(desk) = sale.office.send(Server.rooms.one(sale.id)).part else panic("it hasn't started")
+  desk
+}
+
+test "neither a rival nor the auctioneer can tell what a buyer has answered in the open round" {
+  set_time_limit(5m)
+  two_worlds.run(play, worlds => {
+    sale = started_sale(Terms { ..limestone, shows_total_demand: true })
+    _ = worlds.secretly_either(
+      owner: sale.ann,
+      outsiders: [copy sale.bo, copy sale.office, joined("di"), anonymous()],
+      () => sale.ann.post_call(Server.rounds.answer(sale.id, 1, 0)),
+      () => sale.ann.post_call(Server.rounds.answer(sale.id, 1, 777)),
+    )
+  })
+}
+
+test "a buyer who has secured nothing can't tell what their rivals asked for in a closed round" {
+  set_time_limit(5m)
+  two_worlds.run(play, worlds => {
+    sale = started_sale()
+    sale.bo.send(Server.rounds.answer(sale.id, 1, 300))
+    sale.cy.send(Server.rounds.answer(sale.id, 1, 600))
+    _ = worlds.secretly_either(
+      owner: sale.ann,
+      outsiders: [copy sale.bo, joined("di")],
+      () => sale.ann.post_call(Server.rounds.answer(sale.id, 1, 500)),
+      () => sale.ann.post_call(Server.rounds.answer(sale.id, 1, 900)),
+    )
+    sale.office.send(Server.rounds.close(sale.id, 1))
+  })
+}
+
+test "buyers are sent the total demand only if the terms say so" {
+  play(() => {
+    shows_total_demand = each(false, true)
+    sale = started_sale(Terms { ..limestone, shows_total_demand })
+    sale.play_round(1, 800, 600, 500)
+    expect figures_of(sale.bo, sale.id).total_demands
+      == if shows_total_demand { [1_900] } else { [] }
+    expect joined("di").send(Server.rooms.one(sale.id)).part == :left_out
+  })
+}
+
+test "a buyer who is made an auctioneer midway still sees and does only what a buyer may" {
+  play(() => {
+    sale = started_sale()
+    ann = desk_of(sale).bidders.first_where(it => it.name == "ann") else panic("she's there")
+    sale.office.send(Server.people.set_role(ann.id, :auctioneer))
+    sale.ann.send(Server.rounds.answer(sale.id, 1, 400))
+    expect figures_of(sale.ann, sale.id).answer == 400
+    expect sale.ann.send(Server.rounds.extend(sale.id, 1, 5)) fails e and e.kind is :forbidden
+  })
+}
+
+test "buyers who answer at the same moment are all counted" {
+  play(() => {
+    simulate(only: [], () => {
+      sale = started_sale()
+      buyers = [copy sale.ann, copy sale.bo, copy sale.cy]
+      _ = tasks.map_index(3, i => buyers[i].post_call(Server.rounds.answer(sale.id, 1, 400 + i)))
+      sale.office.send(Server.rounds.close(sale.id, 1))
+      expect desk_of(sale).total_demands == [1_203]
+    })
+  })
+}
+
+test "a correction that races two closes is counted or refused, and the round closes once" {
+  play(() => {
+    simulate(only: [], () => {
+      sale = started_sale()
+      for buyer in [copy sale.ann, copy sale.bo, copy sale.cy] {
+        buyer.send(Server.rounds.answer(sale.id, 1, 500))
+      }
+
+      (correct, close) = (Server.rounds.answer(sale.id, 1, 900), Server.rounds.close(sale.id, 1))
+      replies = tasks.map_index(3, i => {
+        if i == 1 { sale.ann.post_call(correct) } else { sale.office.post_call(close) }
+      })
+
+      was_taken = replies.map(reply => reply.status() == 200)
+      expect was_taken[0] != was_taken[2]
+      expect desk_of(sale).total_demands == [if was_taken[1] { 1_900 } else { 1_500 }]
+    })
+  })
+}
+
+test "answers and secured tons outlast a restart" {
+  play(() => {
+    sale = started_sale()
+    sale.play_round(1, 800, 500, 300)
+    sale.open(2, 11)
+    sale.ann.send(Server.rounds.answer(sale.id, 2, 700))
+    before = figures_of(sale.ann, sale.id)
+    kill()
+    start([])
+    expect figures_of(sale.ann, sale.id) == before
+      and before.secured == 200
+      and before.answer == 700
+  })
+}
+
+test "a round closes once, even if the server crashes or its disk fails" {
+  play(() => {
+    sale = started_sale()
+    sale.ann.send(Server.rounds.answer(sale.id, 1, 800))
+    sale.bo.send(Server.rounds.answer(sale.id, 1, 500))
+    wait(10m)
+    same_call = sale.office.with_header("idempotency-key", "close-1")
+    _ = simulate(() => same_call.post_call(Server.rounds.close(sale.id, 1)))
+    same_call.send(Server.rounds.close(sale.id, 1))
+    expect figures_of(sale.ann, sale.id).lots.map(lot => lot.tons) == [500]
+  })
+}
