@@ -10,6 +10,8 @@
 /* An auction's screen has what to do next on one side, and the figures on the other. */
 .workspace { display: grid; grid-template-columns: 23rem minmax(0, 1fr); gap: 1.25rem; align-items: start }
 @media (width < 60rem) { .workspace { grid-template-columns: minmax(0, 1fr) } }
+.results { --gap: 1.25rem }
+.quantity { height: 3rem; font-size: 1.5rem; font-weight: 650 }
 .notice { align-items: start; justify-items: start; border-inline-start: 4px solid var(--primary) }
 .description { max-width: 44rem; white-space: pre-line; overflow-wrap: anywhere }
 h1 { overflow-wrap: anywhere }

@@ -1,5 +1,5 @@
 // An auction's screen, as each kind of person may see it.
-import server/backend { User }
+import server/backend { Now, User }
 import ./access
 import ./account
 import ./admission { Admission }
@@ -22,6 +22,8 @@ pub data Room { id: Text, terms: Terms, phase: Phase, part: Part }
 export query one(user: User, db: State, id: Text) -> Room {
   Room { id, terms: access.terms(db, id), phase: access.phase(db, id), part: part_in(db, user, id) }
 }
+
+export query server_time(_user: User, now: Now) -> Moment { now }
 
 pub fn part_in(db: State, user: User, id: Str) -> Part {
   if access.runs(db, user.id, user.role, id) {

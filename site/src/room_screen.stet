@@ -4,12 +4,16 @@ import locale
 import ../../src/rooms
 import ../../src/terms { Terms }
 import ./admitting { Admitting }
+import ./bidding { Bidding }
 import ./entering { Entering }
 import ./layout { Shell }
+import ./server_clock
 import ./show { money, tons }
 
 view RoomScreen(id: Text) at "/auctions/{id}" in Shell {
   live room = await Server.rooms.one(id)
+
+  task keep_time { await server_clock.keep_time() }
 
   <title>"{@room.terms.title} · Quarry Clock"</title>
   <header>
@@ -21,7 +25,7 @@ view RoomScreen(id: Text) at "/auctions/{id}" in Shell {
   match @room.part {
     :entering(admission) => <Entering id={id} admission={admission}/>
     :admitting(applicants) => <Admitting id={id} terms={@room.terms} applicants={applicants}/>
-    :bidding(figures) => <h2>"Round {figures.round.number}"</h2>
+    :bidding(figures) => <Bidding id={id} figures={figures}/>
     :running(desk) => <h2>"Round {desk.round.number}"</h2>
     :left_out => <p class="empty">
       "Only the buyers who were admitted can see this auction's rounds."

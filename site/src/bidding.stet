@@ -1,0 +1,67 @@
+// What a buyer sees from round 1 on.
+import ../../share/lots { average_price, total_cost, total_tons }
+import ../../src/figures { BuyerFigures }
+import ./answer_form { AnswerForm }
+import ./lots_table { LotsTable }
+import ./round_board { RoundBoard, takes_answers }
+import ./server_clock
+import ./show { money, money_or_dash, tons }
+
+pub view Bidding(id: Text, figures: BuyerFigures) {
+  <div class="workspace">
+    <RoundBoard round={figures.round}><NextMove id={id} figures={figures}/></RoundBoard>
+    <div class="stack results">
+      <Totals figures={figures}/>
+      <div class="card stack">
+        <h2>"Your tons at each price"</h2>
+        <LotsTable lots={figures.lots} is_finished={figures.round.stage is :finished}/>
+      </div>
+    </div>
+  </div>
+}
+
+view NextMove(id: Text, figures: BuyerFigures) {
+  live won = total_tons(figures.lots)
+
+  if figures.round.stage is :finished {
+    <p role="status">
+      if @won > 0 {
+        "You won {tons(@won)} for {money(total_cost(figures.lots))}."
+      } else {
+        "You didn't win any stone in this auction."
+      }
+    </p>
+  } else if figures.demand == figures.secured {
+    <p role="status">"You've stopped bidding, so there's nothing more to answer."</p>
+  } else if figures.round.stage is :between_rounds {
+    <p role="status">
+      "Buyers still want more than there is. The next price will appear here as soon as it's announced."
+    </p>
+  } else if takes_answers(figures.round, server_clock.now) {
+    <AnswerForm id={id} figures={figures} key={figures.round.number}/>
+  } else if figures.answer is some(answer) {
+    <p role="status">"You asked for {tons(answer)}. The auctioneer has yet to close the round."</p>
+  } else {
+    <p class="alert warning" role="status">
+      "You didn't answer in time. Unless the auctioneer gives more time, your demand falls to {tons(figures.secured)}."
+    </p>
+  }
+}
+
+view Totals(figures: BuyerFigures) {
+  live is_finished = figures.round.stage is :finished
+
+  <dl class="stats">
+    <div>
+      <dt>
+        if @is_finished { "Won" } else { "Secured" }
+      </dt>
+      <dd>{tons(total_tons(figures.lots))}</dd>
+    </div>
+    if not @is_finished {
+      <div><dt>"Still in play"</dt><dd>{tons(figures.demand - figures.secured)}</dd></div>
+    }
+    <div><dt>"Cost"</dt><dd>{money(total_cost(figures.lots))}</dd></div>
+    <div><dt>"Average a ton"</dt><dd>{money_or_dash(average_price(figures.lots))}</dd></div>
+  </dl>
+}

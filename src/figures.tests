@@ -1,0 +1,117 @@
+// A buyer's screen, read back against figures that were worked out by hand.
+import test_tabs { BrowserTab, css }
+import server/scenarios { wait }
+import ./main { play }
+import ./rooms { figures_of }
+import ./rounds { Sale, started_sale }
+
+with scenarios, test_tabs
+
+const tons_field = "Tons you'd take in all"
+
+// Leaves round 3 open at $12.50. Ann secured 100 t at $10 and 250 t at $11, and Bo 150 t at $11.
+pub fn sale_in_round_three(sale: Sale) {
+  sale.play_round(1, 800, 600, 300)
+  sale.open(2, 11)
+  sale.play_round(2, 700, 500, 150)
+  sale.open(3, 12.50)
+}
+
+// The figures in the row of totals.
+pub fn stats(tab: BrowserTab) -> List<Text> { tab.texts(css(".stats dd")) }
+
+test "a buyer sees what they've secured, and answers within it" {
+  play(() => {
+    sale = started_sale()
+    sale_in_round_three(sale)
+    tab = sale.ann.open_tab("/auctions/{sale.id}")
+    expect tab.texts(css(".price")) == ["$12.50 a ton"] and tab.value(tons_field) == "700"
+    expect stats(tab) == ["350 t", "350 t", "$3,750.00", "$10.71"]
+    expect tab.is_visible("If you don't answer, your demand falls to 350 t.")
+
+    tab.type(tons_field, "701")
+    tab.click("Answer at $12.50")
+    expect tab.is_visible("Demand can't rise, so ask for 700 t or less.")
+    tab.type(tons_field, "349")
+    tab.click("Answer at $12.50")
+    expect tab.is_visible("You've secured 350 t, so you can't ask for less.")
+
+    tab.type("Slide to choose tons", "600")
+    expect tab.has_text(css(".outlook"), "your bill would be $6,875.00.")
+    expect tab.has_text(css(".outlook"), "the other 100 t again.")
+    tab.click("Answer at $12.50")
+    expect tab.has_text(css(".controls"), "You've asked for 600 t.")
+    tab.type(tons_field, "650")
+    tab.click("Change answer")
+    expect figures_of(sale.ann, sale.id).answer == 650
+  })
+}
+
+test "each buyer ends with the tons that they won at every price" {
+  play(() => {
+    sale = started_sale()
+    sale_in_round_three(sale)
+    (ann, cy) = (sale.ann.open_tab("/auctions/{sale.id}"), sale.cy.open_tab("/auctions/{sale.id}"))
+    expect cy.has_text(css(".results"), "None yet.") and stats(cy) == ["0 t", "150 t", "$0.00", "–"]
+
+    // Demand is 860, and the cuts of 140, 200 and 150 share the other 140 t at $11.
+    sale.play_round(3, 560, 300, 0)
+    wait(2s)
+    expect ann.texts(css(".lots td")).chunks(4).map(row => row.join(" | ")) == [
+      "Round 1 | $10.00 | 100 t | $1,000.00",
+      "Round 2 | $11.00 | 250 t | $2,750.00",
+      "Remainder | $11.00 | 40 t | $440.00",
+      "Round 3 | $12.50 | 210 t | $2,625.00",
+    ]
+    expect ann.is_visible("You won 600 t for $6,815.00.")
+    expect stats(ann) == ["600 t", "$6,815.00", "$11.36"]
+    expect cy.is_visible("You won 43 t for $473.00.")
+  })
+}
+
+test "the clock runs down, the form goes, and it comes back with more time" {
+  play(() => {
+    sale = started_sale()
+    tab = sale.ann.open_tab("/auctions/{sale.id}")
+    wait(8m + 30s)
+    expect tab.texts(css("[role=timer]"))[0] is "1:30 left" | "1:31 left"
+    wait(2m)
+    expect tab.is_visible("Time is up")
+      and tab.has_text(css(".controls"), "You didn't answer in time.")
+    expect not tab.is_visible(tons_field)
+    sale.office.send(Server.rounds.extend(sale.id, 1, 5))
+    wait(2s)
+    expect tab.is_visible("Answer at $10.00")
+  })
+}
+
+test "an answer from a screen that's a round behind is refused, and the buyer is told" {
+  play(() => {
+    sale = started_sale()
+    tab = sale.ann.open_tab("/auctions/{sale.id}")
+    tab.set_network(:offline)
+    sale.play_round(1, 800, 600, 500)
+    sale.open(2, 11)
+    tab.type(tons_field, "700")
+    tab.click("Answer at $10.00")
+    tab.set_network(:ok)
+    wait(10s)
+    expect tab.has_text(css("body"), "Round 1 has closed, so that quantity wasn't taken.")
+    expect tab.is_visible("Answer at $11.00") and figures_of(sale.ann, sale.id).answer is none
+  })
+}
+
+test "an answer that's lost or repeated on the way doesn't undo a later one" {
+  play(() => {
+    sale = started_sale()
+    tab = sale.ann.open_tab("/auctions/{sale.id}")
+    tab.set_network(each(:lost_request(1), :lost_reply(1), :repeat(20s), :late_request(20s)))
+    tab.type(tons_field, "700")
+    tab.click("Answer at $10.00")
+    wait(10s)
+    tab.type(tons_field, "600")
+    tab.click("Change answer")
+    wait(30s)
+    expect figures_of(sale.ann, sale.id).answer == 600
+  })
+}
