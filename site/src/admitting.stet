@@ -9,14 +9,20 @@ import ../../src/admission { Admission }
 import ../../src/auctions
 import ../../src/entries { Limit }
 import ../../src/rooms { Applicant }
+import ../../src/rounds { Lineup }
 import ../../src/terms { Terms }
 import ./layout { Field }
+import ./round_controls { StartForm }
 import ./show { tons }
 
 pub view Admitting(id: Text, terms: Terms, applicants: List<Applicant>) {
+  live admissions: List<(Text, Admission)> = applicants.map(it => (it.id, it.admission))
+
   <div class="workspace">
     <div class="card stack">
-      <h2>"Before you start"</h2>
+      <h2>"Start the bidding"</h2>
+      <StartForm id={id} lineup={Lineup { terms, admissions: @admissions }}/>
+      <hr/>
       <TermsButtons id={id} terms={terms}/>
     </div>
     <div class="card stack">

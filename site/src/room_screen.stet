@@ -7,6 +7,7 @@ import ./admitting { Admitting }
 import ./bidding { Bidding }
 import ./entering { Entering }
 import ./layout { Shell }
+import ./running { Running }
 import ./server_clock
 import ./show { money, tons }
 
@@ -26,7 +27,7 @@ view RoomScreen(id: Text) at "/auctions/{id}" in Shell {
     :entering(admission) => <Entering id={id} admission={admission}/>
     :admitting(applicants) => <Admitting id={id} terms={@room.terms} applicants={applicants}/>
     :bidding(figures) => <Bidding id={id} figures={figures}/>
-    :running(desk) => <h2>"Round {desk.round.number}"</h2>
+    :running(desk) => <Running id={id} supply={@room.terms.supply} desk={desk}/>
     :left_out => <p class="empty">
       "Only the buyers who were admitted can see this auction's rounds."
     </p>

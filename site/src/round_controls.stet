@@ -1,0 +1,135 @@
+// The auctioneer's controls for opening and closing rounds.
+import calls
+import locale
+import widgets/dialog
+import ../../share/units { Dollars, Price }
+import ../../src/figures { DeskFigures }
+import ../../src/rounds { Lineup, Minutes }
+import ./layout { Field }
+import ./round_board { takes_answers }
+import ./server_clock
+import ./show { money }
+
+const lengths: List<(Int, Text)> = [
+  (2, "2 minutes"), (5, "5 minutes"), (10, "10 minutes"), (30, "30 minutes"), (60, "1 hour"),
+  (240, "4 hours"), (1_440, "1 day"),
+]
+
+// It's kept from one round to the next.
+var round_minutes: Minutes = 10
+
+view LengthField() {
+  <label>
+    "Time to answer"
+    <select value={edit @round_minutes}>
+      for (minutes, label) in lengths key minutes { <option value="{minutes}">{label}</option> }
+    </select>
+  </label>
+}
+
+pub view StartForm(id: Text, lineup: Lineup) {
+  live decision = calls.deciding_on(lineup)
+  live admitted = lineup.admissions.count(((_, admission)) => admission is :admitted(_))
+  live waiting = lineup.admissions.count(((_, admission)) => admission is :waiting)
+  live left_out = if @waiting > 0 { ", and leaves out {@waiting} still waiting" } else { "" }
+
+  <form
+    on.submit={
+      detail = "This fixes the terms and the {@admitted.with_noun("buyer", "buyers")}{@left_out}. It can't be undone."
+      if await dialog.confirm("Start the auction?", detail, accept: "Start") {
+        await Server.rounds.start(id, @decision.seen, @round_minutes)
+      }
+    }
+  >
+    <LengthField/>
+    <button class="primary" disabled={@admitted == 0}>
+      "Open round 1 at {money(lineup.terms.opening_price)}"
+    </button>
+    if @admitted == 0 { <p class="muted">"Admit at least one buyer first."</p> }
+  </form>
+}
+
+pub view OpenRoundControls(id: Text, desk: DeskFigures) {
+  live round = desk.round.number
+  live awaited = desk.bidders.filter(it => it.response is :awaited).map(it => it.name)
+  live answered = desk.bidders.count(it => it.response is :answered)
+  live must_wait = not @awaited.is_empty() and takes_answers(desk.round, server_clock.now)
+
+  <p class="answers" role="status">"{@answered} of {@answered + @awaited.size} answers are in."</p>
+  <progress
+    aria-label="Answers in"
+    value="{@answered}"
+    max="{@answered + @awaited.size}"
+  ></progress>
+  <p class="muted">
+    "Quantities are sealed until the round closes."
+    if @must_wait {
+      " You can close it once everyone has answered, or time is up."
+    }
+  </p>
+  <button
+    class="primary"
+    disabled={@must_wait}
+    on.click={
+      (closing, silent) = (@round, copy @awaited)
+      if silent.is_empty() or await confirm_closing_without(silent) {
+        await Server.rounds.close(id, closing)
+      }
+    }
+  >
+    "Close round {@round}"
+  </button>
+  <div class="row more-time">
+    <span class="muted">"More time"</span>
+    <button class="small" on.click={await Server.rounds.extend(id, @round, 5)}>"+5 minutes"</button>
+    <button class="small" on.click={await Server.rounds.extend(id, @round, 60)}>"+1 hour"</button>
+  </div>
+}
+
+fn confirm_closing_without(silent: [Text]) -> Bool {
+  await dialog.confirm(
+    "Close without {locale.list(silent)}?",
+    "A buyer who hasn't answered keeps what they've secured, and can't bid for more.",
+    accept: "Close anyway",
+    is_destructive: true,
+  )
+}
+
+pub view NextRoundForm(id: Text, desk: DeskFigures) {
+  live next = desk.round.number + 1
+  var typed: Price? = suggested_price(desk)
+
+  // A slip of the finger can't be undone, so the rise is spelled out first.
+  action announce(price: Price) {
+    skip if running
+
+    (round, last) = (@next, desk.round.price)
+    question = "Announce {money(price)} a ton?"
+    detail = "That's {money(Dollars(price) - last)} more than in round {round - 1}. The price can't come down again."
+    if price <= last or await dialog.confirm(question, detail, accept: "Announce") {
+      await Server.rounds.open(id, round, price, @round_minutes)
+    }
+  }
+
+  <form key={@next} on.submit={announce(form)}>
+    <Field
+      label="Next price ($ a ton)"
+      name="price"
+      class="quantity"
+      inputmode="decimal"
+      autocomplete="off"
+      value={edit @typed}
+      required
+    />
+    <LengthField/>
+    <button class="primary">"Open round {@next}"</button>
+  </form>
+}
+
+// The same rise as last time, or about 5% after round 1.
+fn suggested_price(desk: DeskFigures) -> Price? {
+  history = (try desk.bidders.first()).history
+  last = Dollars(desk.round.price)
+  rise = if history.size > 1 { last - history[history.size - 2].price } else { last.div(20, :up) }
+  Price.of(last + rise)
+}

@@ -1,0 +1,47 @@
+// What an auctioneer sees from round 1 on.
+import ../../share/lots { average_price, total_cost, total_tons }
+import ../../src/figures { DeskFigures }
+import ./round_board { RoundBoard }
+import ./round_controls { NextRoundForm, OpenRoundControls }
+import ./show { money, money_or_dash, tons }
+
+pub view Running(id: Text, supply: Int, desk: DeskFigures) {
+  live lots = desk.bidders.flat_map(bidder => bidder.lots)
+  live sold = total_tons(@lots)
+  live demand = desk.total_demands.last() else 0
+
+  <div class="workspace">
+    <RoundBoard round={desk.round}>
+      match desk.round.stage {
+        :open => <OpenRoundControls id={id} desk={desk}/>
+        :between_rounds => {
+          <p role="status">
+            "Buyers asked for {tons(@demand)}, which is {tons(@demand - supply)} more than there is."
+          </p>
+          <NextRoundForm id={id} desk={desk} key={desk.round.number}/>
+        }
+        :finished => <p role="status">{outcome(@sold, supply, @demand)}</p>
+      }
+    </RoundBoard>
+    <div class="stack results">
+      <dl class="stats">
+        <div><dt>"Sold"</dt><dd>{tons(@sold)}</dd></div>
+        <div><dt>"Unsold"</dt><dd>{tons(supply - @sold)}</dd></div>
+        <div><dt>"Sales"</dt><dd>{money(total_cost(@lots))}</dd></div>
+        <div><dt>"Average a ton"</dt><dd>{money_or_dash(average_price(@lots))}</dd></div>
+      </dl>
+    </div>
+  </div>
+}
+
+fn outcome(sold: Int, supply: Int, demand: Int) -> Text {
+  if sold < supply {
+    return "Demand fitted at the opening price, which leaves {tons(supply - sold)} unsold."
+  }
+
+  if demand == supply {
+    return "Demand matched the supply exactly, and it's all sold."
+  }
+
+  "It's all sold. Demand fell to {tons(demand)}, and the other {tons(supply - demand)} went to those who cut back, at the price before."
+}

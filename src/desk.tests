@@ -1,0 +1,74 @@
+// The auctioneer's screen, read back against figures that were worked out by hand.
+import test_tabs { css }
+import server/scenarios { wait }
+import ./account { joined }
+import ./entries
+import ./figures { sale_in_round_three, stats }
+import ./main { play }
+import ./rooms { desk_of }
+import ./rounds { ready_sale, started_sale }
+
+with scenarios, test_tabs
+
+const price_field = "Next price ($ a ton)"
+
+test "an auctioneer starts the auction, waits for the answers, and announces the next price" {
+  play(() => {
+    sale = ready_sale()
+    joined("di").send(Server.entries.enter(sale.id))
+    tab = sale.office.open_tab("/auctions/{sale.id}")
+    tab.type("Time to answer", "30 minutes")
+    tab.click("Open round 1 at $10.00")
+    expect tab.has_text(css("dialog"), "the 3 buyers, and leaves out 1 still waiting.")
+    tab.click("Start")
+    expect 29m < desk_of(sale).round.deadline - Clock.now() <= 30m
+
+    sale.ann.send(Server.rounds.answer(sale.id, 1, 800))
+    sale.bo.send(Server.rounds.answer(sale.id, 1, 600))
+    wait(2s)
+    expect tab.is_visible("2 of 3 answers are in.") and tab.is_disabled("Close round 1")
+    sale.cy.send(Server.rounds.answer(sale.id, 1, 0))
+    wait(2s)
+    tab.click("Close round 1")
+    expect tab.is_visible("Buyers asked for 1,400 t, which is 400 t more than there is.")
+    expect stats(tab) == ["600 t", "400 t", "$6,000.00", "$10.00"]
+
+    expect tab.value(price_field) == "10.50"
+    tab.type(price_field, "10")
+    tab.click("Open round 2")
+    expect tab.is_visible("The price has to rise above $10.00.")
+    tab.type(price_field, "11.25")
+    tab.click("Open round 2")
+    expect tab.has_text(css("dialog"), "That's $1.25 more than in round 1.")
+    tab.click("Announce")
+    expect tab.texts(css(".price")) == ["$11.25 a ton"] and tab.is_visible("0 of 2 answers are in.")
+  })
+}
+
+test "when time is up, the auctioneer gives more, or is warned who would be left out" {
+  play(() => {
+    sale = started_sale()
+    sale.ann.send(Server.rounds.answer(sale.id, 1, 800))
+    wait(10m)
+    tab = sale.office.open_tab("/auctions/{sale.id}")
+    tab.click("+5 minutes")
+    expect tab.is_disabled("Close round 1")
+    sale.bo.send(Server.rounds.answer(sale.id, 1, 50))
+    wait(5m + 2s)
+    tab.click("Close round 1")
+    expect tab.is_visible("Close without cy?")
+    tab.click("Close anyway")
+    expect tab.is_visible("Demand fitted at the opening price, which leaves 150 t unsold.")
+  })
+}
+
+test "the result adds up every buyer's tons" {
+  play(() => {
+    sale = started_sale()
+    sale_in_round_three(sale)
+    sale.play_round(3, 560, 300, 0)
+    tab = sale.office.open_tab("/auctions/{sale.id}")
+    expect stats(tab) == ["1,000 t", "0 t", "$11,440.00", "$11.44"]
+    expect tab.has_text(css(".controls"), "Demand fell to 860 t, and the other 140 t went to")
+  })
+}
