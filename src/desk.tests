@@ -3,7 +3,7 @@ import test_tabs { css }
 import server/scenarios { wait }
 import ./account { joined }
 import ./entries
-import ./figures { sale_in_round_three, stats }
+import ./figures { rows, sale_in_round_three, stats }
 import ./main { play }
 import ./rooms { desk_of }
 import ./rounds { ready_sale, started_sale }
@@ -70,5 +70,44 @@ test "the result adds up every buyer's tons" {
     tab = sale.office.open_tab("/auctions/{sale.id}")
     expect stats(tab) == ["1,000 t", "0 t", "$11,440.00", "$11.44"]
     expect tab.has_text(css(".controls"), "Demand fell to 860 t, and the other 140 t went to")
+    expect rows(tab, 4) == [
+      "ann | 560 t | 600 t | $6,815.00",
+      "bo | 300 t | 357 t | $4,152.00",
+      "cy | 0 t | 43 t | $473.00",
+    ]
+
+    tab.click("Sales")
+    expect rows(tab, 5) == [
+      "ann | Round 1 | $10.00 | 100 t | $1,000.00",
+      "ann | Round 2 | $11.00 | 250 t | $2,750.00",
+      "ann | Remainder | $11.00 | 40 t | $440.00",
+      "bo | Round 2 | $11.00 | 150 t | $1,650.00",
+      "bo | Remainder | $11.00 | 57 t | $627.00",
+      "cy | Remainder | $11.00 | 43 t | $473.00",
+      "ann | Round 3 | $12.50 | 210 t | $2,625.00",
+      "bo | Round 3 | $12.50 | 150 t | $1,875.00",
+    ]
+  })
+}
+
+test "the tables say who has answered, and show only the closed rounds' quantities" {
+  play(() => {
+    sale = started_sale()
+    sale.play_round(1, 800, 600, 0)
+    sale.open(2, 11)
+    sale.ann.send(Server.rounds.answer(sale.id, 2, 777))
+    tab = sale.office.open_tab("/auctions/{sale.id}")
+    expect rows(tab, 5) == [
+      "ann | Answered | 800 t | 400 t | $4,000.00",
+      "bo | No answer yet | 600 t | 200 t | $2,000.00",
+      "cy | Stopped | 0 t | 0 t | $0.00",
+    ]
+
+    tab.click("Bids")
+    expect rows(tab, 5) == [
+      "ann | 1 | $10.00 | 800 t | 400 t",
+      "bo | 1 | $10.00 | 600 t | 200 t",
+      "cy | 1 | $10.00 | 0 t | 0 t",
+    ]
   })
 }

@@ -20,6 +20,11 @@ pub fn sale_in_round_three(sale: Sale) {
 // The figures in the row of totals.
 pub fn stats(tab: BrowserTab) -> List<Text> { tab.texts(css(".stats dd")) }
 
+// The rows of the table that's showing.
+pub fn rows(tab: BrowserTab, columns: Int) -> List<Text> {
+  tab.texts(css("tbody td")).chunks(columns).map(row => row.join(" | "))
+}
+
 test "a buyer sees what they've secured, and answers within it" {
   play(() => {
     sale = started_sale()
@@ -57,7 +62,7 @@ test "each buyer ends with the tons that they won at every price" {
     // Demand is 860, and the cuts of 140, 200 and 150 share the other 140 t at $11.
     sale.play_round(3, 560, 300, 0)
     wait(2s)
-    expect ann.texts(css(".lots td")).chunks(4).map(row => row.join(" | ")) == [
+    expect rows(ann, 4) == [
       "Round 1 | $10.00 | 100 t | $1,000.00",
       "Round 2 | $11.00 | 250 t | $2,750.00",
       "Remainder | $11.00 | 40 t | $440.00",

@@ -1,6 +1,7 @@
 // What an auctioneer sees from round 1 on.
 import ../../share/lots { average_price, total_cost, total_tons }
 import ../../src/figures { DeskFigures }
+import ./desk_tables { DeskTables }
 import ./round_board { RoundBoard }
 import ./round_controls { NextRoundForm, OpenRoundControls }
 import ./show { money, money_or_dash, tons }
@@ -26,10 +27,16 @@ pub view Running(id: Text, supply: Int, desk: DeskFigures) {
     <div class="stack results">
       <dl class="stats">
         <div><dt>"Sold"</dt><dd>{tons(@sold)}</dd></div>
-        <div><dt>"Unsold"</dt><dd>{tons(supply - @sold)}</dd></div>
+        <div>
+          <dt>
+            if desk.round.stage is :finished { "Unsold" } else { "Still for sale" }
+          </dt>
+          <dd>{tons(supply - @sold)}</dd>
+        </div>
         <div><dt>"Sales"</dt><dd>{money(total_cost(@lots))}</dd></div>
         <div><dt>"Average a ton"</dt><dd>{money_or_dash(average_price(@lots))}</dd></div>
       </dl>
+      <DeskTables desk={desk}/>
     </div>
   </div>
 }
