@@ -3,7 +3,7 @@ import test_tabs { css }
 import server/scenarios { wait }
 import ./account { joined }
 import ./entries
-import ./figures { rows, sale_in_round_three, stats }
+import ./figures { height, rows, sale_in_round_three, stats }
 import ./main { play }
 import ./rooms { desk_of }
 import ./rounds { ready_sale, started_sale }
@@ -109,5 +109,18 @@ test "the tables say who has answered, and show only the closed rounds' quantiti
       "bo | 1 | $10.00 | 600 t | 200 t",
       "cy | 1 | $10.00 | 0 t | 0 t",
     ]
+  })
+}
+
+test "the chart draws each round's demand and secured tons against the supply" {
+  play(() => {
+    sale = started_sale()
+    sale.play_round(1, 1_000, 600, 400)
+    sale.open(2, 11)
+    sale.play_round(2, 700, 500, 150)
+    tab = sale.office.open_tab("/auctions/{sale.id}")
+    expect tab.texts(css("figure .amount")) == ["2,000 t", "1,350 t"]
+    expect [".asked", ".secured", ".line"].map(part => height(tab, "figure li:last-child {part}"))
+      == ["67.5%", "25%", "50%"]
   })
 }

@@ -1,9 +1,11 @@
 // A buyer's screen, read back against figures that were worked out by hand.
 import test_tabs { BrowserTab, css }
 import server/scenarios { wait }
+import ./auctions { limestone }
 import ./main { play }
 import ./rooms { figures_of }
 import ./rounds { Sale, started_sale }
+import ./terms { Terms }
 
 with scenarios, test_tabs
 
@@ -23,6 +25,12 @@ pub fn stats(tab: BrowserTab) -> List<Text> { tab.texts(css(".stats dd")) }
 // The rows of the table that's showing.
 pub fn rows(tab: BrowserTab, columns: Int) -> List<Text> {
   tab.texts(css("tbody td")).chunks(columns).map(row => row.join(" | "))
+}
+
+// How tall a part of a chart is drawn, as in "25%".
+pub fn height(tab: BrowserTab, selector: Str) -> Text {
+  style = tab.attribute(css(selector), "style") else ""
+  style.replace("height:", "").replace(";", "").trim()
 }
 
 test "a buyer sees what they've secured, and answers within it" {
@@ -118,5 +126,19 @@ test "an answer that's lost or repeated on the way doesn't undo a later one" {
     tab.click("Change answer")
     wait(30s)
     expect figures_of(sale.ann, sale.id).answer == 600
+  })
+}
+
+test "a buyer's charts have their own bids, and the totals only if the terms say so" {
+  play(() => {
+    shows_total_demand = each(false, true)
+    sale = started_sale(Terms { ..limestone, shows_total_demand })
+    sale_in_round_three(sale)
+    tab = sale.bo.open_tab("/auctions/{sale.id}")
+    expect tab.texts(css("[aria-label='Your bids'] .amount")) == ["600 t", "500 t"]
+    expect tab.texts(css("[aria-label='Your bids'] strong")) == ["$10.00", "$11.00"]
+    expect height(tab, "[aria-label='Your bids'] li:last-child .secured") == "25%"
+    expect tab.texts(css("[aria-label='All buyers together'] .amount"))
+      == if shows_total_demand { ["1,700 t", "1,350 t"] } else { [] }
   })
 }

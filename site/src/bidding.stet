@@ -4,10 +4,11 @@ import ../../src/figures { BuyerFigures }
 import ./answer_form { AnswerForm }
 import ./lots_table { LotsTable }
 import ./round_board { RoundBoard, takes_answers }
+import ./rounds_chart { Column, RoundsChart }
 import ./server_clock
 import ./show { money, money_or_dash, tons }
 
-pub view Bidding(id: Text, figures: BuyerFigures) {
+pub view Bidding(id: Text, supply: Int, figures: BuyerFigures) {
   <div class="workspace">
     <RoundBoard round={figures.round}><NextMove id={id} figures={figures}/></RoundBoard>
     <div class="stack results">
@@ -16,6 +17,7 @@ pub view Bidding(id: Text, figures: BuyerFigures) {
         <h2>"Your tons at each price"</h2>
         <LotsTable lots={figures.lots} is_finished={figures.round.stage is :finished}/>
       </div>
+      <Charts supply={supply} figures={figures}/>
     </div>
   </div>
 }
@@ -64,4 +66,23 @@ view Totals(figures: BuyerFigures) {
     <div><dt>"Cost"</dt><dd>{money(total_cost(figures.lots))}</dd></div>
     <div><dt>"Average a ton"</dt><dd>{money_or_dash(average_price(figures.lots))}</dd></div>
   </dl>
+}
+
+view Charts(supply: Int, figures: BuyerFigures) {
+  live own = figures.history.map(line => Column {
+    price: line.price,
+    asked: line.asked,
+    secured: line.secured,
+  })
+
+  live totals = List.filled_by(figures.total_demands.size, i => Column {
+    price: figures.history[i].price,
+    asked: figures.total_demands[i],
+    secured: none,
+  })
+
+  if not @own.is_empty() { <RoundsChart title="Your bids" columns={@own}/> }
+  if not @totals.is_empty() {
+    <RoundsChart title="All buyers together" columns={@totals} supply={supply}/>
+  }
 }

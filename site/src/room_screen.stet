@@ -26,7 +26,7 @@ view RoomScreen(id: Text) at "/auctions/{id}" in Shell {
   match @room.part {
     :entering(admission) => <Entering id={id} admission={admission}/>
     :admitting(applicants) => <Admitting id={id} terms={@room.terms} applicants={applicants}/>
-    :bidding(figures) => <Bidding id={id} figures={figures}/>
+    :bidding(figures) => <Bidding id={id} supply={@room.terms.supply} figures={figures}/>
     :running(desk) => <Running id={id} supply={@room.terms.supply} desk={desk}/>
     :left_out => <p class="empty">
       "Only the buyers who were admitted can see this auction's rounds."

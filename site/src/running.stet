@@ -4,6 +4,7 @@ import ../../src/figures { DeskFigures }
 import ./desk_tables { DeskTables }
 import ./round_board { RoundBoard }
 import ./round_controls { NextRoundForm, OpenRoundControls }
+import ./rounds_chart { Column, RoundsChart }
 import ./show { money, money_or_dash, tons }
 
 pub view Running(id: Text, supply: Int, desk: DeskFigures) {
@@ -36,9 +37,20 @@ pub view Running(id: Text, supply: Int, desk: DeskFigures) {
         <div><dt>"Sales"</dt><dd>{money(total_cost(@lots))}</dd></div>
         <div><dt>"Average a ton"</dt><dd>{money_or_dash(average_price(@lots))}</dd></div>
       </dl>
+      if not desk.total_demands.is_empty() {
+        <RoundsChart title="Demand by round" columns={demand_columns(desk)} supply={supply}/>
+      }
       <DeskTables desk={desk}/>
     </div>
   </div>
+}
+
+fn demand_columns(desk: DeskFigures) -> List<Column> {
+  List.filled_by(desk.total_demands.size, i => Column {
+    price: desk.bidders[0].history[i].price,
+    asked: desk.total_demands[i],
+    secured: desk.bidders.sum(bidder => bidder.history[i].secured),
+  })
 }
 
 fn outcome(sold: Int, supply: Int, demand: Int) -> Text {
