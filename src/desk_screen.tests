@@ -3,7 +3,7 @@ import test_tabs { css }
 import server/scenarios { wait }
 import ./account { joined }
 import ./entries
-import ./figures { height, rows, sale_in_round_three, stats }
+import ./buyer_screen { height, rows, sale_in_round_three, stats }
 import ./main { play }
 import ./rooms { desk_of }
 import ./rounds { ready_sale, started_sale }
