@@ -14,7 +14,7 @@ The brief leaves these open. Each says what the app does today.
 ### Who may see and do what
 - A visitor sees nothing but how the auction works and how to sign in.
 - A buyer sees every auction's terms, and may ask to take part. Once admitted, they see the prices, and their own quantities and tons. They never see who their rivals are, or any one rival's figures.
-- Only a buyer can answer for themselves.
+- Only a buyer can answer for themselves, in person or by a standing price that they've set. Nobody else sees that price.
 - An auctioneer sets the terms, admits buyers, and opens and closes rounds. They see who has answered, but no quantity until its round has closed.
 - Nobody both bids in an auction and runs it. A buyer who is made an auctioneer stays a buyer in the auctions that they had entered.
 - An admin is an auctioneer who also gives out roles.
@@ -33,3 +33,4 @@ The brief leaves these open. Each says what the app does today.
 
 ## Other rules
 - Quantities are whole tons, up to 10,000,000. Prices are dollars and cents for a ton, up to $10,000.
+- A standing price repeats a buyer's demand in each new round whose price is at most that. The auctioneer sees those answers come in at once, so can tell that the standing price hasn't been passed.

@@ -132,7 +132,7 @@ pub fn Book.open_round(edit self, round: Int, price: Price, deadline: Moment) {
   claim succeeds
     == (old @stage == :between_rounds and round == old @round + 1 and price > old @price)
   claim if succeeds {
-    self == Book { ..old self, round, price, deadline, stage: :open }
+    self == Book { ..old self, positions: @positions, round, price, deadline, stage: :open }
   }
 
   claim never panics
@@ -144,7 +144,25 @@ pub fn Book.open_round(edit self, round: Int, price: Price, deadline: Moment) {
     fail calls.invalid("The price has to rise above ${@price}.", field: "price")
   }
 
-  self = Book { ..self, round, price, deadline, stage: :open }
+  positions = @positions.map(position => position.at_opening(price))
+  self = Book { ..self, positions, round, price, deadline, stage: :open }
+}
+
+// Has later rounds answered with the buyer's demand as it then stands, for as long as their price
+// is at most `highest`. With none, the buyer answers each round themselves.
+pub fn Book.set_standing_price(edit self, seat: Int, highest: Price?) {
+  require 0 <= seat < @positions.size
+  claim never panics
+
+  if @stage is :finished { fail calls.invalid("The auction has finished.") }
+  if highest is some(price) and price <= @price {
+    fail calls.invalid(
+      "Enter a price above ${@price}, or leave this blank.",
+      field: "standing_price",
+    )
+  }
+
+  @positions[seat].standing_price = highest
 }
 
 // Gives the buyers until `deadline`, unless they already have longer.

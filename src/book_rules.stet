@@ -1,5 +1,7 @@
 // How one saved book may follow another. `State.rules` holds every change to these.
+import ../share/units { Price }
 import ./book { Book }
+import ./position { Position }
 
 // Closed rounds are never rewritten, so secured tons keep their price, and a finished auction never
 // changes. Each position's own rule then keeps demand from rising in the rounds that are added.
@@ -17,11 +19,25 @@ pub fn has_same_clock(before: Book, after: Book) -> Bool {
     and after.stage == before.stage
 }
 
-// Within a round, an answer is only changed by its buyer, and only before the deadline.
-pub fn has_only_own_answer(before: Book, after: Book, user_id: Str, now: Moment) -> Bool {
-  if after.round != before.round or after.stage != before.stage { return true }
+// Only a buyer sets their standing price, and only they or that price can answer for them.
+pub fn has_only_own_answers(before: Book, after: Book, user_id: Str, now: Moment) -> Bool {
   after.positions.size == before.positions.size and every i in 0..before.positions.size {
-    after.positions[i].answer == before.positions[i].answer
-      or (before.positions[i].buyer_id == user_id and now < before.deadline)
+    (was, position) = (before.positions[i], after.positions[i])
+    is_theirs = was.buyer_id == user_id
+    is_fair_answer = if after.round != before.round {
+      position.answer is none or is_standing_answer(position, after.price)
+    } else {
+      after.stage is not :open
+        or position.answer == was.answer
+        or (is_theirs and now < before.deadline)
+    }
+
+    is_fair_answer and (is_theirs or position.standing_price == was.standing_price)
   }
+}
+
+fn is_standing_answer(position: Position, price: Price) -> Bool {
+  position.standing_price is some(highest)
+    and price <= highest
+    and position.answer == position.demand()
 }

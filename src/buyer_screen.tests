@@ -10,6 +10,7 @@ import ./terms { Terms }
 with scenarios, test_tabs
 
 const tons_field = "Tons you'd take in all"
+const standing_field = "Stay in up to ($ a ton)"
 
 // Leaves round 3 open at $12.50. Ann secured 100 t at $10 and 250 t at $11, and Bo 150 t at $11.
 pub fn sale_in_round_three(sale: Sale) {
@@ -141,4 +142,46 @@ test "a buyer's charts have their own bids, and the totals only if the terms say
     expect tab.texts(css("[aria-label='All buyers together'] .amount"))
       == if shows_total_demand { ["1,700 t", "1,350 t"] } else { [] }
   })
+}
+
+test "a standing price answers for a buyer up to that price, and no further" {
+  play(() => {
+    sale = started_sale()
+    tab = sale.ann.open_tab("/auctions/{sale.id}")
+    tab.type(tons_field, "600")
+    tab.type(standing_field, "10")
+    tab.click("Answer at $10.00")
+    expect tab.is_visible("Enter a price above $10.00, or leave this blank.")
+    expect figures_of(sale.ann, sale.id).answer is none
+    tab.type(standing_field, "11")
+    tab.click("Answer at $10.00")
+    close_with_rivals(sale, 1)
+    expect tab.is_visible("You'll stay in for 600 t at any price up to $11.00.")
+
+    sale.open(2, 11)
+    wait(2s)
+    expect tab.has_text(css(".controls"), "You've asked for 600 t.")
+      and tab.value(standing_field) == ""
+    close_with_rivals(sale, 2)
+    sale.open(3, 11.01)
+    expect figures_of(sale.ann, sale.id).answer is none
+  })
+}
+
+test "a buyer takes back a standing price between rounds" {
+  play(() => {
+    sale = started_sale()
+    sale.ann.send(Server.rounds.answer(sale.id, 1, 600, 20))
+    close_with_rivals(sale, 1)
+    sale.ann.open_tab("/auctions/{sale.id}").click("Stop answering for me")
+    sale.open(2, 11)
+    expect figures_of(sale.ann, sale.id).answer is none
+  })
+}
+
+fn close_with_rivals(sale: Sale, round: Int) {
+  sale.bo.send(Server.rounds.answer(sale.id, round, 600))
+  sale.cy.send(Server.rounds.answer(sale.id, round, 600))
+  sale.office.send(Server.rounds.close(sale.id, round))
+  wait(2s)
 }

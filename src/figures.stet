@@ -14,6 +14,7 @@ pub data BuyerFigures {
   demand: Tons,
   secured: Tons,
   answer: Tons?,
+  standing_price: Price?,
   history: List<Line>,
   lots: List<Lot>,
   total_demands: List<Int>,  // One for each closed round, or none at all if the terms hide them.
@@ -22,7 +23,7 @@ pub data BuyerFigures {
 // A buyer who is `settled` has secured all that they still want, and has nothing to answer.
 pub type Response = awaited | answered | settled
 
-// A buyer as the auctioneer sees them, which is without their answer in the open round.
+// A buyer as the auctioneer sees them, which is without their open answer or standing price.
 pub data Bidder {
   key id: Text,
   name: Text,
@@ -40,6 +41,7 @@ pub fn for_buyer(book: Book, seat: Size, shows_total_demand: Bool) -> BuyerFigur
     demand: position.demand(),
     secured: position.secured(),
     answer: position.answer,
+    standing_price: position.standing_price,
     history: position.history,
     lots: position.lots(),
     total_demands: if shows_total_demand { total_demands(book) } else { [] },

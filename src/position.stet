@@ -11,6 +11,7 @@ pub data Position {
   limit: Tons,  // The most that they may ask for in round 1.
   history: List<Line> = [],  // One for each closed round.
   answer: Tons? = none,  // What they've sent in the open round.
+  standing_price: Price? = none,  // Up to this price, each new round is answered for them.
   remainder: Tons = 0,  // Their share of it, which costs the price of the line before the last.
 }
   where is_in_order(history),
@@ -51,6 +52,12 @@ pub fn Position.asking(self) -> Tons {
   @answer else @secured()
 }
 
+// The position once a round has opened at `price`.
+pub fn Position.at_opening(self, price: Price) -> Position {
+  stays_in = @standing_price is some(highest) and price <= highest
+  Position { ..self, answer: if stays_in { some(@demand()) } else { none } }
+}
+
 // The position once the open round has closed at `price`.
 pub fn Position.after_round(self, price: Price, secured: Tons) -> Position {
   proved require @secured() <= secured <= @asking()
@@ -58,7 +65,7 @@ pub fn Position.after_round(self, price: Price, secured: Tons) -> Position {
   claim never panics
 
   line = Line { price, asked: @asking(), secured }
-  Position { buyer_id: @buyer_id, limit: @limit, history: @history + [line] }
+  Position { ..self, history: @history + [line], answer: none, remainder: 0 }
 }
 
 // The tons that they've won at each price, in the order of the rounds that set those prices.

@@ -20,7 +20,7 @@ pub fn desk_of(sale: Sale) -> DeskFigures {
   desk
 }
 
-test "neither a rival nor the auctioneer can tell what a buyer has answered in the open round" {
+test "neither a rival nor the auctioneer can tell a buyer's open answer or standing price" {
   set_time_limit(5m)
   two_worlds.run(play, worlds => {
     sale = started_sale(Terms { ..limestone, shows_total_demand: true })
@@ -28,7 +28,7 @@ test "neither a rival nor the auctioneer can tell what a buyer has answered in t
       owner: sale.ann,
       outsiders: [copy sale.bo, copy sale.office, joined("di"), anonymous()],
       () => sale.ann.post_call(Server.rounds.answer(sale.id, 1, 0)),
-      () => sale.ann.post_call(Server.rounds.answer(sale.id, 1, 777)),
+      () => sale.ann.post_call(Server.rounds.answer(sale.id, 1, 777, 25)),
     )
   })
 }

@@ -48,9 +48,25 @@ fn admitted_buyer(id: Str, admission: Admission) -> Buyer? {
   Buyer { id, limit: limit else max_tons }
 }
 
-export mutation answer(_user: User, edit db: State, edit tx: Tx, id: Text, round: Int, tons: Tons) {
+export mutation answer(
+  _user: User,
+  edit db: State,
+  edit tx: Tx,
+  id: Text,
+  round: Int,
+  tons: Tons,
+  standing_price: Price? = none,
+) {
   var (book, seat) = access.book_to_bid_in(db, tx, id)
   book.answer(seat, round, tons, tx.now)
+  book.set_standing_price(seat, standing_price)
+  db.books.put(id, Private(id, book))
+}
+
+// This leaves any answer that has already been given in the open round.
+export mutation stop_standing(_user: User, edit db: State, edit tx: Tx, id: Text) {
+  var (book, seat) = access.book_to_bid_in(db, tx, id)
+  book.set_standing_price(seat, none)
   db.books.put(id, Private(id, book))
 }
 

@@ -95,3 +95,19 @@ test "buyers answer for themselves, in time" {
   expect not is_allowed("bo", current => save(edit current, answered))
   expect not is_allowed("quinn", auctioneer, current => save(edit current, answered))
 }
+
+test "only a buyer sets their standing price, and no round is answered for them above it" {
+  var standing = spring()
+  standing.set_standing_price(0, 20)
+  expect is_allowed("ann", current => save(edit current, standing))
+  expect not is_allowed("quinn", auctioneer, current => save(edit current, standing))
+
+  var closed = spring()
+  closed.set_standing_price(0, 20)
+  for seat in 0..2 { closed.answer(seat, 2, 70, now) }
+  closed.close_round(2, now)
+  var opened = copy closed
+  opened.open_round(3, each(20, 20.01), now)
+  opened.positions[0].answer = 70
+  expect has_only_own_answers(closed, opened, "quinn", now) == (opened.price == 20)
+}

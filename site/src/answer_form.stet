@@ -1,6 +1,6 @@
 // Where a buyer says how many tons they'd take at the open round's price.
 import ../../share/lots { total_cost }
-import ../../share/units { Dollars, Tons }
+import ../../share/units { Dollars, Price, Tons }
 import ../../src/figures { BuyerFigures }
 import ../../src/rounds
 import ./layout { Field }
@@ -8,6 +8,9 @@ import ./show { money, tons }
 
 pub view AnswerForm(id: Text, figures: BuyerFigures) {
   var typed: Tons? = figures.answer else figures.demand
+  var standing: Price? = standing_price(figures)
+  live is_sent =
+    figures.answer is not none and (@typed, @standing) == (figures.answer, standing_price(figures))
   live price = figures.round.price
 
   <form
@@ -39,7 +42,15 @@ pub view AnswerForm(id: Text, figures: BuyerFigures) {
         }
       </p>
     }
-    <button class.primary={figures.answer is none or figures.answer != @typed}>
+    <Field
+      label="Stay in up to ($ a ton)"
+      hint="Optional. Later rounds are answered with this quantity for you, until the price passes this. Nobody else sees it."
+      name="standing_price"
+      inputmode="decimal"
+      autocomplete="off"
+      value={edit @standing}
+    />
+    <button class.primary={not @is_sent}>
       if figures.answer is none { "Answer at {money(@price)}" } else { "Change answer" }
     </button>
   </form>
@@ -54,6 +65,12 @@ pub view AnswerForm(id: Text, figures: BuyerFigures) {
       </p>
     }
   </div>
+}
+
+// The buyer's standing price, unless the auction has already reached it.
+pub fn standing_price(figures: BuyerFigures) -> Price? {
+  highest = try figures.standing_price
+  if highest > figures.round.price { highest } else { none }
 }
 
 fn range_hint(figures: BuyerFigures) -> Text {

@@ -1,7 +1,8 @@
 // What a buyer sees from round 1 on.
 import ../../share/lots { average_price, total_cost, total_tons }
 import ../../src/figures { BuyerFigures }
-import ./answer_form { AnswerForm }
+import ../../src/rounds
+import ./answer_form { AnswerForm, standing_price }
 import ./lots_table { LotsTable }
 import ./round_board { RoundBoard, takes_answers }
 import ./rounds_chart { Column, RoundsChart }
@@ -39,15 +40,26 @@ view NextMove(id: Text, figures: BuyerFigures) {
     <p role="status">
       "Buyers still want more than there is. The next price will appear here as soon as it's announced."
     </p>
+    <StandingOrder id={id} figures={figures}/>
   } else if takes_answers(figures.round, server_clock.now) {
     <AnswerForm id={id} figures={figures} key={figures.round.number}/>
   } else if figures.answer is some(answer) {
     <p role="status">"You asked for {tons(answer)}. The auctioneer has yet to close the round."</p>
+    <StandingOrder id={id} figures={figures}/>
   } else {
     <p class="alert warning" role="status">
       "You didn't answer in time. Unless the auctioneer gives more time, your demand falls to {tons(figures.secured)}."
     </p>
   }
+}
+
+view StandingOrder(id: Text, figures: BuyerFigures) {
+  highest = standing_price(figures) else return
+
+  <p class="alert">
+    "You'll stay in for {tons(figures.answer else figures.demand)} at any price up to {money(highest)}."
+  </p>
+  <button on.click={await Server.rounds.stop_standing(id)}>"Stop answering for me"</button>
 }
 
 view Totals(figures: BuyerFigures) {
