@@ -152,6 +152,13 @@ pub fn Book.open_round(edit self, round: Int, price: Price, deadline: Moment) {
 // is at most `highest`. With none, the buyer answers each round themselves.
 pub fn Book.set_standing_price(edit self, seat: Int, highest: Price?) {
   require 0 <= seat < @positions.size
+  claim if succeeds {
+    @positions[seat] == Position { ..old @positions[seat], standing_price: highest }
+  }
+
+  claim @positions.size == old @positions.size
+  claim every i, rival in old @positions { i == seat or @positions[i] == rival }
+  claim self == Book { ..old self, positions: @positions }
   claim never panics
 
   if @stage is :finished { fail calls.invalid("The auction has finished.") }

@@ -17,7 +17,10 @@ pub fn Book.close_round(edit self, round: Int, now: Moment) {
   claim if fails { self == old self }
   claim self == Book { ..old self, positions: @positions, stage: @stage }
   claim @positions.size == before.size
-  claim every i in 0..before.size { @positions[i].builds_on(before[i]) }
+  claim every i in 0..before.size {
+    @positions[i].builds_on(before[i]) and @positions[i].standing_price == before[i].standing_price
+  }
+
   claim never panics
 
   // Each buyer has secured what their rivals leave, up to what they asked for.
