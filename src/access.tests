@@ -15,7 +15,7 @@ test "each route keeps users apart" with scenarios {
   access_test.run(play, set_up_users, [
     :shared("/_calls/account/join"),
     :shared("/_calls/reset/*"),
-    :shared_reply("/_calls/auctions/list"),
+    :shared_reply("/_calls/listings/all"),
     // Any buyer may read an auction's terms, and ask to take part.
     :shared_input("/_calls/rooms/one", "id"),
     :shared_input("/_calls/entries/enter", "id"),

@@ -1,16 +1,9 @@
-// The list of auctions, and their terms.
+// An auctioneer publishes an auction, and may change or delete it until round 1 opens.
 import calls { Edit, Seen }
-import server/backend { Staff, Tx, User }
+import server/backend { Staff, Tx }
 import ./access
 import ./state { Auction, State }
 import ./terms { Terms }
-
-pub data Listing { key id: Text, terms: Terms }
-
-// Gives the newest first.
-export query list(_user: User, db: State) -> List<Listing> {
-  db.auctions.all().reversed().map(row => Listing { id: row.key(), terms: row.value().terms })
-}
 
 export mutation add(_staff: Staff, edit db: State, edit tx: Tx, terms: Terms) -> Text {
   check_start(terms, tx.now)

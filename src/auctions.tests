@@ -1,6 +1,7 @@
 import test_tabs { css }
 import server/scenarios { anonymous }
 import ./account { joined, signed_in }
+import ./listings
 import ./main { play }
 import ./entries
 
@@ -29,7 +30,7 @@ test "an auctioneer publishes an auction, and buyers see it" with test_tabs {
 test "a buyer can't publish an auction, and a visitor can't list them" {
   play(() => {
     expect joined("ann").send(Server.auctions.add(limestone)) fails e and e.kind is :forbidden
-    expect anonymous().send(Server.auctions.list()) fails e and e.kind is :signed_out
+    expect anonymous().send(Server.listings.all()) fails e and e.kind is :signed_out
   })
 }
 

@@ -5,6 +5,7 @@ import ./account
 import ./account_mail
 import ./auctions
 import ./entries
+import ./listings
 import ./people
 import ./reset
 import ./rooms
@@ -23,6 +24,7 @@ pub fn add(edit router: backend.Router) {
   account.add_routes(edit router)
   auctions.add_routes(edit router)
   entries.add_routes(edit router)
+  listings.add_routes(edit router)
   people.add_routes(edit router)
   reset.add_routes(edit router)
   rooms.add_routes(edit router)

@@ -1,0 +1,48 @@
+// The list of auctions, with where the user stands in each.
+import server/backend { User }
+import ../share/lots { total_tons }
+import ./access
+import ./admission { Admission }
+import ./figures { BuyerFigures, Phase }
+import ./rooms { Part }
+import ./state { State }
+import ./terms { Terms }
+
+// The one thing that this user most needs to know about an auction.
+pub type Standing =
+  | entered(Admission?)
+  | answer_due(round: Int)
+  | holds(tons: Int)
+  | left_out
+  | has_applicants(waiting: Int, admitted: Int)
+  | has_sold(tons: Int)
+
+pub data Listing { key id: Text, terms: Terms, phase: Phase, standing: Standing }
+
+// Gives the newest first.
+export query all(user: User, db: State) -> List<Listing> {
+  db.auctions.all().reversed().keys().map(id => Listing {
+    id,
+    terms: access.terms(db, id),
+    phase: access.phase(db, id),
+    standing: standing_of(rooms.part_in(db, user, id)),
+  })
+}
+
+fn standing_of(part: Part) -> Standing {
+  match part {
+    :entering(admission) => :entered(admission)
+    :bidding(figures) if owes_answer(figures) => :answer_due(figures.round.number)
+    :bidding(figures) => :holds(total_tons(figures.lots))
+    :left_out => :left_out
+    :admitting(applicants) => :has_applicants(
+      applicants.count(it => it.admission is :waiting),
+      applicants.count(it => it.admission is :admitted(_)),
+    )
+    :running(desk) => :has_sold(desk.bidders.sum(bidder => total_tons(bidder.lots)))
+  }
+}
+
+fn owes_answer(figures: BuyerFigures) -> Bool {
+  figures.round.stage is :open and figures.answer is none and figures.secured < figures.demand
+}
