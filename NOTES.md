@@ -12,7 +12,7 @@ The brief leaves these open. Each says what the app does today.
 
 ## Rules that must always hold
 ### Who may see and do what
-- A visitor sees nothing but how the auction works and how to sign in.
+- A visitor sees no auction, and may register as a buyer.
 - A buyer sees every auction's terms, and may ask to take part. Once admitted, they see the prices, and their own quantities and tons. They never see who their rivals are, or any one rival's figures.
 - Only a buyer can answer for themselves, in person or by a standing price that they've set. Nobody else sees that price.
 - An auctioneer sets the terms, admits buyers, and opens and closes rounds. They see who has answered, but no quantity until its round has closed.

@@ -3,7 +3,12 @@
 /* Hi-vis orange on warm stone. The build works out the page's colors from this one. */
 @palette { color: #c2570c; gray: warm }
 
-:root { --radius: .5rem; --slate: #2b2926 }
+:root {
+  --radius: .5rem;
+  --slate: #2b2926;
+  --asked: light-dark(#d9d3ca, #57524b);
+  --secured: #e07b1f;
+}
 
 .account { display: flex; align-items: center; gap: .5rem; color: inherit; text-decoration: none }
 

@@ -7,6 +7,7 @@ import ./account_screen
 import ./auctions_screen
 import ./room_screen
 import ./terms_screens
+import ./guide_screen
 import ./people_screen
 import ./reset_screens
 import ./welcome { Welcome }

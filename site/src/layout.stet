@@ -41,6 +41,9 @@ pub view Shell(children: view()) in Layout {
         <a href="/" aria-current={if @section == "auctions" { "page" }}>
           <Icon name={icons.gavel}/>"Auctions"
         </a>
+        <a href="/guide" aria-current={if @section == "guide" { "page" }}>
+          <Icon name={icons.book_open}/>"How it works"
+        </a>
         if @is_staff {
           <a href="/people" aria-current={if @section == "people" { "page" }}>
             <Icon name={icons.users}/>"People"

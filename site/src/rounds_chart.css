@@ -1,4 +1,4 @@
-figure { margin: 0; --asked: light-dark(#d9d3ca, #57524b); --secured: #e07b1f }
+figure { margin: 0 }
 figcaption { display: flex; flex-wrap: wrap; align-items: center; gap: .25rem 1rem; color: inherit }
 figcaption h2 { margin-inline-end: auto }
 

@@ -1,0 +1,73 @@
+// Explains the auction to someone who hasn't been in one, and lets them try its main rule.
+import ../../share/securing { secured_tons }
+import ../../share/units { Tons }
+import ./layout { Shell }
+import ./show { tons }
+
+view GuideScreen() at "/guide" in Shell {
+  <title>"How it works · Quarry Clock"</title>
+  <hgroup>
+    <h1>"How it works"</h1>
+    <p>"The price rises round by round, until buyers want no more than the quarry has."</p>
+  </hgroup>
+  <div class="columns guide">
+    <ol class="steps">
+      <Step title="A price is announced">
+        "You say how many tons you'd take in all. No rival sees that, and the auctioneer only sees it once the round has closed."
+      </Step>
+      <Step title="You secure what your rivals leave">
+        "If the others together want less than the supply, the difference is yours at that round's price. It keeps that price, however high the auction goes."
+      </Step>
+      <Step title="You hold, or cut back">
+        "In the next round you can ask for the same or less, but never for less than you've secured. If you don't answer, you keep what you've secured and give up the rest."
+      </Step>
+      <Step title="Demand fits, and it's over">
+        "Everyone gets what they last asked for. Any remainder goes to those who just cut back, in proportion to their cuts, at the price of the round before. So you can win some of the tons that you gave up last, but never at a price that you turned down."
+      </Step>
+    </ol>
+    <Trial/>
+  </div>
+}
+
+view Step(title: Str, children: view()) {
+  <li><h2>{title}</h2><p>children()</p></li>
+}
+
+const supply = 1_000
+
+view Trial() {
+  var yours: Tons = 600
+  var rivals: Tons = 750
+  live secured = secured_tons(supply, @yours, @yours + @rivals)
+
+  <div class="card stack trial">
+    <h2>"Try a round, with {tons(supply)} for sale"</h2>
+    <label>
+      <span>"You ask for " <strong>{tons(@yours)}</strong></span>
+      <input type="range" aria-label="Your tons" min="0" max="1000" step="50" value={edit @yours}/>
+    </label>
+    <label>
+      <span>"Your rivals together ask for " <strong>{tons(@rivals)}</strong></span>
+      <input
+        type="range"
+        aria-label="Rivals' tons"
+        min="0"
+        max="1500"
+        step="50"
+        value={edit @rivals}
+      />
+    </label>
+    <div class="pile" aria-hidden="true">
+      <div class="rivals" style.width="{min(@rivals, supply) * 100 / supply}%">"Rivals"</div>
+      <div class="yours" style.width="{@secured * 100 / supply}%">"You"</div>
+    </div>
+    <p role="status">
+      <strong>"You secure {tons(@secured)}. "</strong>
+      if @yours + @rivals > supply {
+        "Demand is over the supply, so the price rises."
+      } else {
+        "Demand fits, so the auction ends."
+      }
+    </p>
+  </div>
+}

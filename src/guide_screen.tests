@@ -1,0 +1,16 @@
+import test_tabs { css }
+import server/scenarios
+import ./account { joined }
+import ./main { play }
+
+test "the guide's trial round follows the rule" with scenarios, test_tabs {
+  play(() => {
+    tab = joined("ann").open_tab("/")
+    tab.click("How it works")
+    expect tab.has_text(css(".trial"), "You secure 250 t. Demand is over the supply")
+    tab.type("Rivals' tons", "1100")
+    expect tab.has_text(css(".trial"), "You secure 0 t.")
+    tab.type("Rivals' tons", "400")
+    expect tab.has_text(css(".trial"), "You secure 600 t. Demand fits")
+  })
+}
