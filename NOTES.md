@@ -34,3 +34,5 @@ The brief leaves these open. Each says what the app does today.
 ## Other rules
 - Quantities are whole tons, up to 10,000,000. Prices are dollars and cents for a ton, up to $10,000.
 - A standing price repeats a buyer's demand in each new round whose price is at most that. The auctioneer sees those answers come in at once, so can tell that the standing price hasn't been passed.
+- A round never closes by itself. After its deadline the auctioneer closes it or gives more time, so an outage needn't cost anyone their place.
+- A buyer is mailed when a round opens that needs their answer, and when the auction finishes.

@@ -92,7 +92,8 @@ pub fn book_to_bid_in(db: State, tx: Tx, id: Str) -> (Book, Size) {
 // Returns none before round 1, and for anyone who isn't one of the auction's buyers.
 pub fn buyer_figures(db: State, user_id: Str, id: Str) -> BuyerFigures? {
   book = try book_of(db, id)
-  figures.for_buyer(book, try book.seat_of(user_id), terms(db, id).shows_total_demand)
+  auction = try db.auctions.get(id)
+  figures.for_buyer(book, try book.seat_of(user_id), auction.terms.shows_total_demand)
 }
 
 // Returns none before round 1.

@@ -20,6 +20,10 @@ pub data BuyerFigures {
   total_demands: List<Int>,  // One for each closed round, or none at all if the terms hide them.
 }
 
+pub fn BuyerFigures.owes_answer(self) -> Bool {
+  @round.stage is :open and @answer is none and @secured < @demand
+}
+
 // A buyer who is `settled` has secured all that they still want, and has nothing to answer.
 pub type Response = awaited | answered | settled
 

@@ -3,7 +3,7 @@ import server/backend { User }
 import ../share/lots { total_tons }
 import ./access
 import ./admission { Admission }
-import ./figures { BuyerFigures, Phase }
+import ./figures { Phase }
 import ./rooms { Part }
 import ./state { State }
 import ./terms { Terms }
@@ -32,7 +32,7 @@ export query all(user: User, db: State) -> List<Listing> {
 fn standing_of(part: Part) -> Standing {
   match part {
     :entering(admission) => :entered(admission)
-    :bidding(figures) if owes_answer(figures) => :answer_due(figures.round.number)
+    :bidding(figures) if figures.owes_answer() => :answer_due(figures.round.number)
     :bidding(figures) => :holds(total_tons(figures.lots))
     :left_out => :left_out
     :admitting(applicants) => :has_applicants(
@@ -41,8 +41,4 @@ fn standing_of(part: Part) -> Standing {
     )
     :running(desk) => :has_sold(desk.bidders.sum(bidder => total_tons(bidder.lots)))
   }
-}
-
-fn owes_answer(figures: BuyerFigures) -> Bool {
-  figures.round.stage is :open and figures.answer is none and figures.secured < figures.demand
 }

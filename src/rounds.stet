@@ -8,6 +8,7 @@ import ../share/units { max_buyers, max_tons, Price, Tons }
 import ./access
 import ./admission { Admission }
 import ./book { Book, Buyer }
+import ./round_mail
 import ./state { State }
 import ./terms { Terms }
 
@@ -40,6 +41,7 @@ export mutation start(
   buyers = admissions.filter_map(((buyer_id, admission)) => admitted_buyer(buyer_id, admission))
   if buyers.is_empty() { fail calls.invalid("Admit at least one buyer first.") }
   book = Book(terms.supply, buyers, terms.opening_price, tx.now + 1m * minutes)
+  round_mail.queue(edit tx, id, book)
   db.books.insert(id, Private(id, book))
 }
 
@@ -73,6 +75,7 @@ export mutation stop_standing(_user: User, edit db: State, edit tx: Tx, id: Text
 export mutation close(_staff: Staff, edit db: State, edit tx: Tx, id: Text, round: Int) {
   var book = access.book_to_run(db, tx, id)
   book.close_round(round, tx.now)
+  round_mail.queue(edit tx, id, book)
   db.books.put(id, Private(id, book))
 }
 
@@ -87,6 +90,7 @@ export mutation open(
 ) {
   var book = access.book_to_run(db, tx, id)
   book.open_round(round, price, tx.now + 1m * minutes)
+  round_mail.queue(edit tx, id, book)
   db.books.put(id, Private(id, book))
 }
 

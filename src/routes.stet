@@ -10,6 +10,7 @@ import ./listings
 import ./people
 import ./reset
 import ./rooms
+import ./round_mail
 import ./rounds
 import ./state { database }
 import ./statement
@@ -35,6 +36,7 @@ pub fn add(edit router: backend.Router) {
   backend.add_sign_out(edit router, database)
   router.background(() => account_mail.send_codes(database))
   router.background(() => account_mail.send_links(database))
+  router.background(() => round_mail.send_queued())
 }
 
 // Says who sent each request.

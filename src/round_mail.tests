@@ -1,0 +1,35 @@
+import server/scenarios { Checkpoint, checkpoint, last_as_reply, wait }
+import ./auctions { limestone }
+import ./main { play }
+import ./rounds { ready_sale }
+import ./terms { Terms }
+
+// How many mails Ann, Bo and Cy have each been sent.
+fn mail_counts(since: Checkpoint) -> List<Int> {
+  wait(20s)
+  ["ann", "bo", "cy"].map(name => Int(since.outgoing_calls("MAIL {name}@example.com").size))
+}
+
+test "buyers are mailed when a round needs their answer, and when it's all over" with scenarios {
+  play(() => {
+    // A title can't add a header to the mail, or keep it from being sent.
+    sale = ready_sale(Terms { ..limestone, title: each("Limestone", "Grès\nBcc: x@example.com") })
+    since = checkpoint()
+    sale.start()
+    expect mail_counts(since) == [1, 1, 1]
+    text = last_as_reply(since.outgoing_calls("MAIL ann@example.com")).body
+    expect text.contains("The price is $10.00 a ton, and you have 10 minutes to answer.")
+    expect text.contains("https://app.example/auctions/{sale.id}")
+
+    // Bo leaves a standing price and Cy drops out, so only Ann has to answer round 2.
+    sale.ann.send(Server.rounds.answer(sale.id, 1, 800))
+    sale.bo.send(Server.rounds.answer(sale.id, 1, 600, 20))
+    sale.cy.send(Server.rounds.answer(sale.id, 1, 0))
+    sale.office.send(Server.rounds.close(sale.id, 1))
+    sale.open(2, 11)
+    expect mail_counts(since) == [2, 1, 1]
+
+    sale.play_round(2, 400, 600, 0)
+    expect mail_counts(since) == [3, 2, 2] and since.outgoing_calls("MAIL x@").is_empty()
+  })
+}
