@@ -16,6 +16,15 @@
 .workspace { display: grid; grid-template-columns: 23rem minmax(0, 1fr); gap: 1.25rem; align-items: start }
 @media (width < 60rem) { .workspace { grid-template-columns: minmax(0, 1fr) } }
 .results { --gap: 1.25rem }
+.results .stats { display: flex; flex-wrap: wrap }
+.results .stats > div { flex: 1 0 8rem; min-width: max-content }
+.results .stats dd { font-size: clamp(1.25rem, 2vw, 1.6rem) }
+.row > h2 { margin: 0 }
+.outlook { margin: 0 }
+.big { width: 100%; height: 2.75rem; justify-content: center }
+.lots table { width: 100%; min-width: 0; table-layout: auto }
+.lots :is(th, td, col) { width: auto; min-width: 0 }
+@media (width < 30rem) { .lots :is(th, td) { padding-inline: .2rem; font-size: .8125rem } }
 .quantity { height: 3rem; font-size: 1.5rem; font-weight: 650 }
 .notice { align-items: start; justify-items: start; border-inline-start: 4px solid var(--primary) }
 .description { max-width: 44rem; white-space: pre-line; overflow-wrap: anywhere }

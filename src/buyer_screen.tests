@@ -1,10 +1,12 @@
 // A buyer's screen, read back against figures that were worked out by hand.
+import calls { Edit }
 import test_tabs { BrowserTab, css }
 import server/scenarios { wait }
 import ./auctions { limestone }
+import ./entries { Limit }
 import ./main { play }
 import ./rooms { figures_of }
-import ./rounds { Sale, started_sale }
+import ./rounds { Sale, lineup, ready_sale, started_sale }
 import ./terms { Terms }
 
 with scenarios, test_tabs
@@ -41,7 +43,7 @@ test "a buyer sees what they've secured, and answers within it" {
     tab = sale.ann.open_tab("/auctions/{sale.id}")
     expect tab.texts(css(".price")) == ["$12.50 a ton"] and tab.value(tons_field) == "700"
     expect stats(tab) == ["350 t", "350 t", "$3,750.00", "$10.71"]
-    expect tab.is_visible("If you don't answer, your demand falls to 350 t.")
+    expect tab.is_visible("With no answer, you drop to 350 t.")
 
     tab.type(tons_field, "701")
     tab.click("Answer at $12.50")
@@ -53,6 +55,7 @@ test "a buyer sees what they've secured, and answers within it" {
     tab.type("Slide to choose tons", "600")
     expect tab.has_text(css(".outlook"), "your bill would be $6,875.00.")
     expect tab.has_text(css(".outlook"), "the other 100 t again.")
+    expect tab.has_text(css(".outlook"), "you may be sold some of them at $11.00.")
     tab.click("Answer at $12.50")
     expect tab.has_text(css(".controls"), "You've asked for 600 t.")
     tab.type(tons_field, "650")
@@ -78,6 +81,7 @@ test "each buyer ends with the tons that they won at every price" {
       "Round 3 | $12.50 | 210 t | $2,625.00",
     ]
     expect ann.is_visible("You won 600 t for $6,815.00.")
+    expect ann.has_text(css(".controls"), "That includes 40 t of the remainder")
     expect stats(ann) == ["600 t", "$6,815.00", "$11.36"]
     expect cy.is_visible("You won 43 t for $473.00.")
   })
@@ -184,4 +188,24 @@ fn close_with_rivals(sale: Sale, round: Int) {
   sale.cy.send(Server.rounds.answer(sale.id, round, 600))
   sale.office.send(Server.rounds.close(sale.id, round))
   wait(2s)
+}
+
+test "round 1 starts blank and within the buyer's limit, and its close says what they secured" {
+  play(() => {
+    sale = ready_sale()
+    limit = Edit.of(Limit { tons: none }, Limit { tons: 900 })
+    for (buyer_id, _) in lineup(sale.office, sale.id).admissions {
+      _ = sale.office.send(Server.entries.set_limit(sale.id, buyer_id, limit))
+    }
+
+    sale.start()
+    tab = sale.ann.open_tab("/auctions/{sale.id}")
+    expect tab.value(tons_field) == "" and tab.is_visible("Up to 900 t.")
+    tab.type(tons_field, "1,000")
+    tab.click("Answer at $10.00")
+    expect tab.is_visible("That's over your limit, so ask for 900 t or less.")
+    sale.play_round(1, 800, 600, 300)
+    wait(2s)
+    expect tab.is_visible("You secured 100 t at this price.")
+  })
 }

@@ -27,6 +27,7 @@ test "an auctioneer starts the auction, waits for the answers, and announces the
     sale.bo.send(Server.rounds.answer(sale.id, 1, 600))
     wait(2s)
     expect tab.is_visible("2 of 3 answers are in.") and tab.is_disabled("Close round 1")
+    expect tab.is_visible("Waiting for cy.")
     sale.cy.send(Server.rounds.answer(sale.id, 1, 0))
     wait(2s)
     tab.click("Close round 1")

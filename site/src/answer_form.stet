@@ -7,12 +7,13 @@ import ./layout { Field }
 import ./show { money, tons }
 
 pub view AnswerForm(id: Text, figures: BuyerFigures) {
-  var typed: Tons? = figures.answer else figures.demand
+  var typed: Tons? = suggested_tons(figures)
   var standing: Price? = standing_price(figures)
   live is_sent =
     figures.answer is not none and (@typed, @standing) == (figures.answer, standing_price(figures))
   live price = figures.round.price
 
+  <AnswerStatus figures={figures}/>
   <form
     key={figures.round.number}
     on.submit={await Server.rounds.answer(id, figures.round.number, form)}
@@ -34,37 +35,48 @@ pub view AnswerForm(id: Text, figures: BuyerFigures) {
       max={figures.demand}
       value={edit @typed}
     />
-    if @typed is some(wanted) and figures.secured <= wanted <= figures.demand {
-      <p class="muted outlook">
-        "If you got it all at this price, your bill would be {money(bill(figures, wanted))}."
-        if wanted < figures.demand {
-          " Once the round closes, you can't ask for the other {tons(figures.demand - wanted)} again."
-        }
-      </p>
-    }
+    if @typed is some(wanted) { <Outlook figures={figures} wanted={wanted}/> }
     <Field
       label="Stay in up to ($ a ton)"
-      hint="Optional. Later rounds are answered with this quantity for you, until the price passes this. Nobody else sees it."
+      hint="Optional and private. This quantity is sent for you in each later round, until the price passes this."
       name="standing_price"
       inputmode="decimal"
       autocomplete="off"
       value={edit @standing}
     />
-    <button class.primary={not @is_sent}>
+    <button class="big" class.primary={not @is_sent}>
       if figures.answer is none { "Answer at {money(@price)}" } else { "Change answer" }
     </button>
   </form>
+}
+
+view AnswerStatus(figures: BuyerFigures) {
   <div role="status">
     if figures.answer is some(answer) {
-      <p class="alert success">
-        "You've asked for {tons(answer)}. You can change that while the round is open."
-      </p>
+      <p class="alert success">"You've asked for {tons(answer)}. You can still change that."</p>
     } else {
-      <p class="alert warning">
-        "If you don't answer, your demand falls to {tons(figures.secured)}."
-      </p>
+      <p class="alert warning">"With no answer, you drop to {tons(figures.secured)}."</p>
     }
   </div>
+}
+
+// What asking for `wanted` would mean.
+view Outlook(figures: BuyerFigures, wanted: Tons) {
+  if wanted < figures.secured or wanted > figures.demand { return }
+  <p class="muted outlook">
+    "If you got it all at this price, your bill would be {money(bill(figures, wanted))}."
+    if wanted < figures.demand {
+      " In later rounds you can't ask for the other {tons(figures.demand - wanted)} again."
+      if figures.history.last() is some(last) {
+        " If this round is the last, you may be sold some of them at {money(last.price)}."
+      }
+    }
+  </p>
+}
+
+// Round 1 starts blank, so that one careless press can't ask for the whole supply.
+fn suggested_tons(figures: BuyerFigures) -> Tons? {
+  if figures.history.is_empty() { figures.answer } else { figures.answer else figures.demand }
 }
 
 // The buyer's standing price, unless the auction has already reached it.

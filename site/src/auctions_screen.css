@@ -7,7 +7,8 @@
 }
 
 .listing { position: relative; display: flex; flex-direction: column; gap: .5rem; margin: 0 }
-.listing h3 { overflow-wrap: anywhere }
+.listing > * { margin: 0 }
+.listing h3 { font-size: 1rem; overflow-wrap: anywhere }
 .listing .badge { align-self: start; margin-block-start: auto }
 .under-way { border-inline-start: 4px solid var(--primary) }
 .supply { font-size: 1.5rem; font-weight: 650 }

@@ -3,6 +3,7 @@ import ../../share/lots { average_price, total_cost, total_tons }
 import ../../src/figures { BuyerFigures }
 import ../../src/rounds
 import ./answer_form { AnswerForm, standing_price }
+import ./download_link { DownloadLink }
 import ./lots_table { LotsTable }
 import ./round_board { RoundBoard, takes_answers }
 import ./rounds_chart { Column, RoundsChart }
@@ -15,7 +16,10 @@ pub view Bidding(id: Text, supply: Int, figures: BuyerFigures) {
     <div class="stack results">
       <Totals figures={figures}/>
       <div class="card stack">
-        <h2>"Your tons at each price"</h2>
+        <div class="row">
+          <h2>"Your tons at each price"</h2>
+          if not figures.lots.is_empty() { <DownloadLink id={id}/> }
+        </div>
         <LotsTable lots={figures.lots} is_finished={figures.round.stage is :finished}/>
       </div>
       <Charts supply={supply} figures={figures}/>
@@ -34,9 +38,17 @@ view NextMove(id: Text, figures: BuyerFigures) {
         "You didn't win any stone in this auction."
       }
     </p>
+    if figures.lots.first_where(lot => lot.is_remainder) is some(lot) {
+      <p class="muted">
+        "That includes {tons(lot.tons)} of the remainder, which went to those who cut back last. You had asked for those tons in round {lot.round}, so they cost that round's price."
+      </p>
+    }
   } else if figures.demand == figures.secured {
     <p role="status">"You've stopped bidding, so there's nothing more to answer."</p>
   } else if figures.round.stage is :between_rounds {
+    if figures.lots.last() is some(lot) and lot.round == figures.round.number {
+      <p class="alert success">"You secured {tons(lot.tons)} at this price."</p>
+    }
     <p role="status">
       "Buyers still want more than there is. The next price will appear here as soon as it's announced."
     </p>

@@ -60,10 +60,9 @@ view BuyersTable(desk: DeskFigures) {
     data_table.column("cost", "Cost"),
   ]
 
-  live table =
-    data_table.table(@rows, row => row.id, @columns, default_sort: "name", is_paged: false)
+  live table = data_table.table(@rows, row => row.id, @columns, default_sort: "name")
 
-  <data_table.Table table={@table} label="Buyers" style.max-height="32rem">
+  <data_table.Table table={@table} label="Buyers">
     view cell(row, field) {
       match field {
         "name" => "{row.name}"
@@ -74,6 +73,7 @@ view BuyersTable(desk: DeskFigures) {
       }
     }
   </data_table.Table>
+  if @table.page_count > 1 { <data_table.Footer table={@table}/> }
 }
 
 const awaited = "No answer yet"

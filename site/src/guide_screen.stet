@@ -6,10 +6,12 @@ import ./show { tons }
 
 view GuideScreen() at "/guide" in Shell {
   <title>"How it works · Quarry Clock"</title>
-  <hgroup>
-    <h1>"How it works"</h1>
-    <p>"The price rises round by round, until buyers want no more than the quarry has."</p>
-  </hgroup>
+  <header>
+    <hgroup>
+      <h1>"How it works"</h1>
+      <p>"The price rises round by round, until buyers want no more than the quarry has."</p>
+    </hgroup>
+  </header>
   <div class="columns guide">
     <ol class="steps">
       <Step title="A price is announced">

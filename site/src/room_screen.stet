@@ -1,6 +1,5 @@
 // An auction's screen. What's on it depends on the part that the user plays, and it follows the
 // auction from stage to stage without a reload.
-import icons { Icon }
 import locale
 import ../../src/rooms
 import ../../src/terms { Terms }
@@ -23,11 +22,6 @@ view RoomScreen(id: Text) at "/auctions/{id}" in Shell {
       <h1>{@room.terms.title}</h1>
       <p>"{tons(@room.terms.supply)}, opening at {money(@room.terms.opening_price)} a ton"</p>
     </hgroup>
-    if @room.part is :bidding(_) | :running(_) {
-      <a class="button" href="/auctions/{id}/sales.csv" download="">
-        <Icon name={icons.download}/>"Download CSV"
-      </a>
-    }
   </header>
   match @room.part {
     :entering(admission) => <Entering id={id} admission={admission}/>
@@ -55,6 +49,7 @@ view SaleTerms(terms: Terms) {
         }
       </li>
       <li>"A buyer who misses a round keeps the tons they've secured, and gives up the rest."</li>
+      <li>"Any remainder goes to those who cut back last, at the price of the round before."</li>
     </ul>
   </section>
 }

@@ -16,3 +16,7 @@ h2 { font-size: 1rem; color: inherit }
 [role=timer] { padding: .15rem .65rem; border-radius: 1rem; background: #fff2; font-variant-numeric: tabular-nums }
 [role=timer].urgent { background: #b42318; color: #fff }
 .controls { padding: 1.25rem }
+.face > * { margin: 0 }
+
+/* The board stays in view beside long tables, if there's room for all of it. */
+@media (width >= 60rem) and (height >= 50rem) { .board { position: sticky; top: 4.5rem } }

@@ -26,7 +26,12 @@ pub view RoundBoard(round: Round, children: view()) {
           {countdown(@left)}
         </p>
       }
-      <p class="price">{money(round.price)}<small>" a ton"</small></p>
+      <p class="price">
+        {money(round.price)}
+        <small>
+          if round.stage is :open { " a ton" } else { " was its price" }
+        </small>
+      </p>
     </div>
     <div class="controls stack">children()</div>
   </div>

@@ -42,7 +42,7 @@ pub view StartForm(id: Text, lineup: Lineup) {
     }
   >
     <LengthField/>
-    <button class="primary" disabled={@admitted == 0}>
+    <button class="primary big" disabled={@admitted == 0}>
       "Open round 1 at {money(lineup.terms.opening_price)}"
     </button>
     if @admitted == 0 { <p class="muted">"Admit at least one buyer first."</p> }
@@ -61,6 +61,9 @@ pub view OpenRoundControls(id: Text, desk: DeskFigures) {
     value="{@answered}"
     max="{@answered + @awaited.size}"
   ></progress>
+  if not @awaited.is_empty() and @awaited.size <= 5 {
+    <p>"Waiting for {locale.list(@awaited)}."</p>
+  }
   <p class="muted">
     "Quantities are sealed until the round closes."
     if @must_wait {
@@ -68,7 +71,7 @@ pub view OpenRoundControls(id: Text, desk: DeskFigures) {
     }
   </p>
   <button
-    class="primary"
+    class="primary big"
     disabled={@must_wait}
     on.click={
       (closing, silent) = (@round, copy @awaited)
@@ -122,7 +125,7 @@ pub view NextRoundForm(id: Text, desk: DeskFigures) {
       required
     />
     <LengthField/>
-    <button class="primary">"Open round {@next}"</button>
+    <button class="primary big">"Open round {@next}"</button>
   </form>
 }
 

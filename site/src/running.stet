@@ -2,6 +2,7 @@
 import ../../share/lots { average_price, total_cost, total_tons }
 import ../../src/figures { DeskFigures }
 import ./desk_tables { DeskTables }
+import ./download_link { DownloadLink }
 import ./round_board { RoundBoard }
 import ./round_controls { NextRoundForm, OpenRoundControls }
 import ./rounds_chart { Column, RoundsChart }
@@ -24,6 +25,7 @@ pub view Running(id: Text, supply: Int, desk: DeskFigures) {
         }
         :finished => <p role="status">{outcome(@sold, supply, @demand)}</p>
       }
+      if @sold > 0 { <div class="row"><DownloadLink id={id}/></div> }
     </RoundBoard>
     <div class="stack results">
       <dl class="stats">
