@@ -1,0 +1,115 @@
+#!/usr/bin/env python3
+"""Runs the largest auction through the built server: 200 buyers who answer at once, for the most
+tons there can be. Every buyer's tons are compared with sums that are worked out here."""
+import csv, http.client, io, json, os, re, subprocess, time
+from concurrent.futures import ThreadPoolExecutor
+
+PORT, PASSWORD = int(os.environ["PORT"]), "a-long-password"
+BUYERS, SUPPLY, ROUNDS = 200, 10_000_000, 20
+
+
+class Client:
+    cookie = ""
+
+    def request(self, method, path, body=None):
+        connection = http.client.HTTPConnection("127.0.0.1", PORT, timeout=60)
+        connection.request(method, path, body, {"content-type": "application/json", "cookie": self.cookie})
+        reply = connection.getresponse()
+        for cookie in reply.headers.get_all("set-cookie", []):
+            self.cookie += cookie.split(";")[0] + "; "
+        return reply.status, reply.read().decode("utf-8-sig")
+
+    def call(self, export, expected_status=200, **arguments):
+        status, text = self.request("POST", f"/_calls/{export}", json.dumps(arguments))
+        assert status == expected_status, (export, status, text)
+        return json.loads(text)
+
+
+def wait_for_log(pattern):
+    for _ in range(1500):
+        with open("server.log") as log:
+            if found := re.search(pattern, log.read(), re.S):
+                return found
+        time.sleep(0.02)
+    raise TimeoutError(pattern)
+
+
+def join(number):
+    buyer = Client()
+    form = {"name": f"Buyer {number}", "email": f"buyer{number}@example.com", "password": PASSWORD}
+    buyer.call("account/join", **form, code=None)
+    code = wait_for_log(rf'to "{form["email"]}": "Your code to join".*?mail: +([a-z0-9-]{{14}})\n')[1]
+    buyer.call("account/join", **form, code=code)
+    return buyer
+
+
+def start_auction(office, buyers):
+    """Admits all the buyers but the last, for whom there's no room."""
+    terms = {"title": "Everything", "supply": SUPPLY, "opening_price": 9_000}
+    id = office.call("auctions/add", terms=terms)
+    for buyer in buyers:
+        buyer.call("entries/enter", id=id)
+    for applicant in office.call("rooms/one", id=id)["part"]["admitting"]:
+        status = 400 if applicant["name"] == f"Buyer {BUYERS}" else 200
+        office.call("entries/admit", status, id=id, buyer_id=applicant["id"])
+
+    room = office.call("rooms/one", id=id)
+    admissions = [[it["id"], it["admission"]] for it in room["part"]["admitting"]]
+    office.call("rounds/start", id=id, minutes=60, seen={"terms": room["terms"], "admissions": admissions})
+    return id
+
+
+def asked(number, round):
+    """Buyer 0 holds out for everything until the last round, while the rest cut back."""
+    if number == 0:
+        return SUPPLY if round < ROUNDS else SUPPLY - 400_000
+    return (50_000 + number) * (ROUNDS - round) // (ROUNDS - 1)
+
+
+def play(office, buyers, id):
+    for round in range(1, ROUNDS + 1):
+        if round > 1:
+            office.call("rounds/open", id=id, round=round, price=8_999 + round, minutes=60)
+        answer = lambda n: buyers[n].call("rounds/answer", id=id, round=round, tons=asked(n, round))
+        with ThreadPoolExecutor(16) as pool:
+            list(pool.map(answer, range(BUYERS)))
+        office.call("rounds/close", id=id, round=round)
+
+
+def check_sales(office, id):
+    rows = list(csv.DictReader(io.StringIO(office.request("GET", f"/auctions/{id}/sales.csv")[1])))
+    assert sum(int(row["Tons"]) for row in rows) == SUPPLY
+
+    expected, secured = [], 0
+    for round in range(1, ROUNDS + 1):
+        left_by_rivals = SUPPLY - sum(asked(n, round) for n in range(1, BUYERS))
+        if (more := min(asked(0, round), left_by_rivals) - secured) > 0:
+            expected.append(("Buyer 0", more, f"{8_999 + round}.00"))
+            secured += more
+    found = [(it["Buyer"], int(it["Tons"]), it["Price a ton (USD)"]) for it in rows if it["Won as"] == "Secured"]
+    assert found == expected, found
+
+    cuts = {f"Buyer {n}": asked(n, ROUNDS - 1) - asked(n, ROUNDS) for n in range(BUYERS)}
+    shares = {it["Buyer"]: int(it["Tons"]) for it in rows if it["Won as"] == "Remainder"}
+    for name, cut in cuts.items():
+        assert abs(shares[name] - (SUPPLY - secured) * cut / sum(cuts.values())) < 1, name
+
+
+def main():
+    settings = {"ADMIN_EMAIL": "admin@example.com", "ADMIN_PASSWORD": PASSWORD, "SMTP": "log"}
+    with open("server.log", "w") as log:
+        server = subprocess.Popen([os.environ["PROGRAM"]], env=os.environ | settings, stdout=log, stderr=log)
+    try:
+        wait_for_log("ready")
+        office = Client()
+        office.call("account/sign_in", email=settings["ADMIN_EMAIL"], password=PASSWORD)
+        buyers = [join(number) for number in range(BUYERS + 1)]
+        id = start_auction(office, buyers)
+        play(office, buyers, id)
+        check_sales(office, id)
+    finally:
+        server.terminate()
+        server.wait()
+
+
+main()
