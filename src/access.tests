@@ -1,4 +1,5 @@
 import server/access_test { Customer }
+import server/request_search
 import server/scenarios { TestClient, anonymous }
 import server/two_worlds
 import ./account { joined, signed_in }
@@ -22,9 +23,15 @@ test "each route keeps users apart" with scenarios {
   ])
 }
 
-// The test above lets a `:shared` route send anything. This one plays a scene twice, changing only
-// a secret, and fails if any route then sends an outsider something different. Copy it for each
-// thing that your app hides, such as a private title or a bid.
+// A request that reaches a rule or a panic means that an export is missing a refusal.
+test "no request breaks a rule" (seed: request_search.Seed) with scenarios {
+  set_time_limit(10m)
+  request_search.run(play, seed, set_up_users)
+}
+
+// The first test lets a `:shared` route send anything. This one plays a scene twice, changing only
+// a secret, and fails if any route then sends an outsider something different. rooms.tests does
+// the same for bids.
 test "only staff can tell what a member's email address is" with scenarios {
   set_time_limit(5m)
   two_worlds.run(play, worlds => {
@@ -60,7 +67,7 @@ fn set_up_users(name: Str) -> Customer {
     (invited("clerk-{name}", :auctioneer), invited("left-{name}", :auctioneer))
   id = admin.send(Server.auctions.add(limestone))
   user.send(Server.entries.enter(id))
-  start_bidding(admin, user)
+  start_bidding(admin, user, joined("rival-{name}"))
   Customer {
     people: [user],
     staff: [copy admin, copy clerk],  // They may see every user's data.
@@ -70,11 +77,17 @@ fn set_up_users(name: Str) -> Customer {
   }
 }
 
-// Leaves the buyer in an open round of an auction of their own.
-fn start_bidding(admin: TestClient, buyer: TestClient) {
+// Leaves the buyer in round 2 of an auction of their own, against one rival.
+fn start_bidding(admin: TestClient, buyer: TestClient, rival: TestClient) {
   id = admin.send(Server.auctions.add(limestone))
-  buyer.send(Server.entries.enter(id))
-  admin.send(Server.entries.admit(id, lineup(admin, id).admissions[0].0))
+  for entrant in [copy buyer, copy rival] { entrant.send(Server.entries.enter(id)) }
+  for (buyer_id, _) in lineup(admin, id).admissions {
+    admin.send(Server.entries.admit(id, buyer_id))
+  }
+
   admin.send(Server.rounds.start(id, calls.Seen.of(lineup(admin, id)), 600))
-  buyer.send(Server.rounds.answer(id, 1, 600))
+  for entrant in [copy buyer, copy rival] { entrant.send(Server.rounds.answer(id, 1, 600)) }
+  admin.send(Server.rounds.close(id, 1))
+  admin.send(Server.rounds.open(id, 2, 11, 600))
+  buyer.send(Server.rounds.answer(id, 2, 550))
 }

@@ -74,3 +74,20 @@ test "terms that have changed aren't overwritten or deleted from an old screen" 
       and e.code == "changed_elsewhere"
   })
 }
+
+test "a start time and the choice to show totals reach the buyer's terms" with test_tabs {
+  play(() => {
+    office = signed_in("admin")
+    id = office.send(Server.auctions.add(limestone))
+    tab = office.open_tab("/auctions/{id}/terms")
+    tab.type("Starts", "2027-02-01T10:00")
+    tab.click("Tell buyers the total demand after each round")
+    tab.click("Save")
+    expect tab.is_visible("That time has already passed.")
+    tab.type("Starts", "2027-04-01T10:00")
+    tab.click("Save")
+    buyer = joined("ann").open_tab("/auctions/{id}")
+    expect buyer.has_text(css(".terms"), "Bidding starts Apr 1, 2027, 10:00")
+    expect buyer.has_text(css(".terms"), "Buyers are told the total demand")
+  })
+}

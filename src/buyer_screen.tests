@@ -209,3 +209,14 @@ test "round 1 starts blank and within the buyer's limit, and its close says what
     expect tab.is_visible("You secured 100 t at this price.")
   })
 }
+
+test "the countdown goes by the server's clock, and not by the device's" {
+  play(() => {
+    sale = started_sale()
+    tab = sale.ann.open_tab("/")
+    scenarios.move_clock(7m)
+    tab.click("Limestone")
+    wait(30s)
+    expect tab.texts(css("[role=timer]"))[0] is "2:30 left" | "2:31 left"
+  })
+}
