@@ -13,7 +13,10 @@ pub fn Book.close_round(edit self, round: Int, now: Moment) {
   claim succeeds
     == (old @stage == :open
       and round == old @round
-      and (now >= old @deadline or every position in before { not position.owes_answer() }))
+      and (now >= old @deadline or every position in before {
+        position.answer is not none or position.secured() == position.demand()
+      }))
+
   claim if fails { self == old self }
   claim self == Book { ..old self, positions: @positions, stage: @stage }
   claim @positions.size == before.size

@@ -79,6 +79,15 @@ pub fn Position.lots(self) -> List<Lot> {
       and lot.tons <= @history[lot.round - 1].asked
   }
 
+  // Secured tons have the price of the round that secured them, whatever has happened since.
+  claim every lot in result {
+    if lot.is_remainder {
+      lot.tons == @remainder and lot.round == @history.size - 1
+    } else {
+      lot.tons == @history[lot.round - 1].secured - secured_in(@history[..lot.round - 1])
+    }
+  }
+
   var lots = List<Lot>()
   for i, line in @history {
     invariant lots.sum(lot => lot.tons)

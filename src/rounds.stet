@@ -4,7 +4,7 @@
 import calls { Seen }
 import server/backend { Staff, Tx, User }
 import server/private_rows { Private }
-import ../share/units { max_buyers, max_tons, Price, Tons }
+import ../share/units { max_tons, Price, Tons }
 import ./access
 import ./admission { Admission }
 import ./book { Book, Buyer }

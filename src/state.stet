@@ -14,6 +14,7 @@ import ./terms { Terms }
 pub type UserName = Text
   where not it.is_blank() and it.char_count() <= 100, "Enter a name of up to 100 characters."
 
+// Until it has a book, an auction is only its terms.
 pub data Auction { terms: Terms }
 
 // A buyer's request to take part. The auctioneer goes by the address, since a name can be anything.
@@ -39,8 +40,7 @@ pub const store_options: saved_state.Options = saved_state.Options {
   members: members.Options {
     token_transport: :cookie,
     names: :confirmed_emails,
-    // So that an admin who leaves can be removed by another. Any admin can then demote or disable
-    // the rest, so say that in your README.
+    // So that an admin who leaves can be removed by another.
     top_role: Role.admin.rank(),
   },
 }
@@ -55,14 +55,11 @@ pub State is saved_state.Stored {
   fn rules(before: State, after: State, edit tx: saved_state.Tx) {
     // A new table won't compile until it's listed here. Give it a rule, or write `name: _`.
     State { names, auctions, entries, books } = after
+    is_staff = tx.role >= Role.auctioneer.rank()
 
     only_own_name = names.all_changes(before.names, (member_id, _, _) => member_id == tx.user_id)
-    tx.guard_rule(
-      "only staff can set someone else's name",
-      only_own_name or tx.role >= Role.auctioneer.rank(),
-    )
+    tx.guard_rule("only staff can set someone else's name", only_own_name or is_staff)
 
-    is_staff = tx.role >= Role.auctioneer.rank()
     kept_terms = tx.keeps_rule(
       "only an auctioneer can add, edit or delete an auction",
       is_staff or auctions.all_changes(before.auctions, (_, _, _) => false),
@@ -80,11 +77,11 @@ pub State is saved_state.Stored {
     )
     proved require kept_entries
 
-    is_lineup_fixed = auctions.all_changes(
-      before.auctions,
-      (id, was, _) => was is none or not books.has(id),
-    ) and entries.all_changes(before.entries, ((id, _), _, _) => not books.has(id))
-    kept_lineup = tx.keeps_rule("round 1 fixes the terms and the buyers", is_lineup_fixed)
+    terms_are_fixed =
+      auctions.all_changes(before.auctions, (id, was, _) => was is none or not books.has(id))
+    buyers_are_fixed = entries.all_changes(before.entries, ((id, _), _, _) => not books.has(id))
+    kept_lineup =
+      tx.keeps_rule("round 1 fixes the terms and the buyers", terms_are_fixed and buyers_are_fixed)
     proved require kept_lineup
 
     is_settled = books.all_changes(before.books, (id, old_row, new_row) => {
@@ -116,6 +113,7 @@ pub State is saved_state.Stored {
   }
 }
 
+// This is private, so that only the rules can use it.
 fn inside<T>(row: Private<T>?) -> read T? {
   from row
 
