@@ -220,3 +220,14 @@ test "the countdown goes by the server's clock, and not by the device's" {
     expect tab.texts(css("[role=timer]"))[0] is "2:30 left" | "2:31 left"
   })
 }
+
+test "when time is up, a buyer is shown the answer that will count" {
+  play(() => {
+    sale = started_sale()
+    sale.ann.send(Server.rounds.answer(sale.id, 1, 600, 20))
+    wait(10m)
+    tab = sale.ann.open_tab("/auctions/{sale.id}")
+    expect tab.is_visible("You asked for 600 t. The auctioneer has yet to close the round.")
+    expect tab.is_visible("You'll stay in for 600 t at any price up to $20.00.")
+  })
+}

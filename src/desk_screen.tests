@@ -121,7 +121,17 @@ test "the chart draws each round's demand and secured tons against the supply" {
     sale.play_round(2, 700, 500, 150)
     tab = sale.office.open_tab("/auctions/{sale.id}")
     expect tab.texts(css("figure .amount")) == ["2,000 t", "1,350 t"]
+    expect tab.texts(css("figure li strong")) == ["$10.00", "$11.00"]
     expect [".asked", ".secured", ".line"].map(part => height(tab, "figure li:last-child {part}"))
       == ["67.5%", "25%", "50%"]
+  })
+}
+
+test "the suggested price repeats the latest rise" {
+  play(() => {
+    sale = started_sale()
+    sale_in_round_three(sale)
+    sale.play_round(3, 700, 500, 150)
+    expect sale.office.open_tab("/auctions/{sale.id}").value(price_field) == "14.00"
   })
 }

@@ -1,6 +1,7 @@
 import server/scenarios { Checkpoint, checkpoint, last_as_reply, wait }
 import ./auctions { limestone }
 import ./main { play }
+import ./people
 import ./rounds { ready_sale }
 import ./terms { Terms }
 
@@ -31,5 +32,17 @@ test "buyers are mailed when a round needs their answer, and when it's all over"
 
     sale.play_round(2, 400, 600, 0)
     expect mail_counts(since) == [3, 2, 2] and since.outgoing_calls("MAIL x@").is_empty()
+  })
+}
+
+test "a buyer whose account is disabled isn't mailed" with scenarios {
+  play(() => {
+    sale = ready_sale()
+    bo = sale.office.send(Server.people.list()).first_where(it => it.name == "bo")
+      else panic("he has joined")
+    sale.office.send(Server.people.set_disabled(bo.id, true))
+    since = checkpoint()
+    sale.start()
+    expect mail_counts(since) == [1, 0, 1]
   })
 }

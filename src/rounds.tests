@@ -140,3 +140,15 @@ test "a late answer is refused, until the auctioneer gives more time" {
     sale.office.send(Server.rounds.close(sale.id, 1))
   })
 }
+
+test "more time is added to a deadline that hasn't passed" {
+  play(() => {
+    sale = started_sale()
+    sale.office.send(Server.rounds.extend(sale.id, 1, 5))
+    wait(14m)
+    sale.ann.send(Server.rounds.answer(sale.id, 1, 500))
+    wait(1m)
+    expect sale.ann.send(Server.rounds.answer(sale.id, 1, 500)) fails e
+      and e.message.starts_with("Time is up")
+  })
+}
