@@ -36,3 +36,10 @@ The brief leaves these open. Each says what the app does today.
 - A standing price repeats a buyer's demand in each new round whose price is at most that. The auctioneer sees those answers come in at once, so can tell that the standing price hasn't been passed.
 - A round never closes by itself. After its deadline the auctioneer closes it or gives more time, so an outage needn't cost anyone their place.
 - A buyer is mailed when a round opens that needs their answer, and when the auction finishes.
+- An auction whose demand still doesn't fit at $10,000 a ton can't go further.
+- An auction has from 1 to 200 buyers. Anyone who is still waiting when round 1 opens is left out.
+- A buyer's limit caps what they may ask for in round 1, and so in every round.
+- A buyer who was declined can't ask again, but an auctioneer can still admit them.
+- Round 1 can't open before the start time in the terms, if they have one.
+- Buyers are told each closed round's total demand only if the terms say so.
+- Disabling an account leaves its tons, its answer and its standing price as they are.
