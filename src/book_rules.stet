@@ -19,6 +19,11 @@ pub fn has_same_clock(before: Book, after: Book) -> Bool {
     and after.stage == before.stage
 }
 
+// A new book can't come with anything said for its buyers.
+pub fn has_no_answers(book: Book) -> Bool {
+  book.positions.all(position => position.answer is none and position.standing_price is none)
+}
+
 // Only a buyer sets their standing price, and only they or that price can answer for them.
 pub fn has_only_own_answers(before: Book, after: Book, user_id: Str, now: Moment) -> Bool {
   after.positions.size == before.positions.size and every i in 0..before.positions.size {

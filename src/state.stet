@@ -6,7 +6,7 @@ import server/saved_state
 import server/store
 import ./admission { Admission }
 import ./book { Book }
-import ./book_rules { has_only_own_answers, has_same_clock, keeps_settled }
+import ./book_rules { has_no_answers, has_only_own_answers, has_same_clock, keeps_settled }
 import ./roles { Role }
 import ./terms { Terms }
 
@@ -101,7 +101,8 @@ pub State is saved_state.Stored {
       match (inside(old_row), inside(new_row)) {
         (some(earlier), some(book)) => (runs_it or has_same_clock(earlier, book))
           and has_only_own_answers(earlier, book, tx.user_id, tx.now)
-        else => runs_it
+        (none, some(book)) => runs_it and has_no_answers(book)
+        (_, none) => false
       }
     })
 

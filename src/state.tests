@@ -111,3 +111,10 @@ test "only a buyer sets their standing price, and no round is answered for them 
   opened.positions[0].answer = 70
   expect has_only_own_answers(closed, opened, "quinn", now) == (opened.price == 20)
 }
+
+test "an auction can't start with an answer already given" {
+  var started = Book(100, [book.Buyer { id: "bo", limit: 100 }], 10, now + 1m)
+  started.answer(0, 1, 50, now)
+  row = Private("summer", started)
+  expect not is_allowed("quinn", auctioneer, current => current.books.put("summer", row))
+}
