@@ -1,6 +1,6 @@
 // What each person is sent about an auction, whatever happens between them and the server.
 import tasks
-import server/scenarios { TestClient, anonymous, kill, start, wait }
+import server/scenarios { TestClient, anonymous, kill, start }
 import server/two_worlds
 import ./account { joined }
 import ./auctions { limestone }
@@ -123,7 +123,7 @@ test "a round closes once, even if the server crashes or its disk fails" {
     sale = started_sale()
     sale.ann.send(Server.rounds.answer(sale.id, 1, 800))
     sale.bo.send(Server.rounds.answer(sale.id, 1, 500))
-    wait(10m)
+    sale.cy.send(Server.rounds.answer(sale.id, 1, 0))
     same_call = sale.office.with_header("idempotency-key", "close-1")
     _ = simulate(() => same_call.post_call(Server.rounds.close(sale.id, 1)))
     same_call.send(Server.rounds.close(sale.id, 1))
