@@ -62,7 +62,15 @@ pub fn Book.rounds_closed(self) -> Int { rounds_closed(@stage, @round) }
 // Opens round 1.
 pub fn Book.new(supply: SomeTons, buyers: [Buyer], price: Price, deadline: Moment) -> Book {
   require buyers.size <= max_buyers
-  claim result.supply == supply and result.price == price and result.rounds_closed() == 0
+  claim result.supply == supply and result.price == price and result.deadline == deadline
+  claim result.round == 1 and result.stage == :open
+
+  // Each buyer has one seat, with their own limit, and nothing said or won for them.
+  claim result.positions.size == buyers.size
+  claim every i, buyer in buyers {
+    result.positions[i] == Position { buyer_id: buyer.id, limit: min(buyer.limit, supply) }
+  }
+
   claim never panics
 
   positions = buyers.map(buyer => Position { buyer_id: buyer.id, limit: min(buyer.limit, supply) })
@@ -135,6 +143,19 @@ pub fn Book.open_round(edit self, round: Int, price: Price, deadline: Moment) {
     self == Book { ..old self, positions: @positions, round, price, deadline, stage: :open }
   }
 
+  claim if fails { self == old self }
+
+  // A standing price repeats its buyer's demand, unless this price is above it. Nobody else is
+  // answered for, and nothing else about a buyer changes.
+  claim @positions.size == old @positions.size
+  claim if succeeds {
+    every i, buyer in old @positions {
+      stays_in = buyer.standing_price is some(highest) and highest >= price
+      @positions[i]
+        == Position { ..buyer, answer: if stays_in { some(buyer.demand()) } else { none } }
+    }
+  }
+
   claim never panics
 
   if @stage is :finished { fail calls.invalid("The auction has finished.") }
@@ -145,6 +166,8 @@ pub fn Book.open_round(edit self, round: Int, price: Price, deadline: Moment) {
   }
 
   positions = @positions.map(position => position.at_opening(price))
+  prove positions.size == @positions.size
+  prove total_demand(positions) == total_demand(@positions)
   self = Book { ..self, positions, round, price, deadline, stage: :open }
 }
 
@@ -152,6 +175,8 @@ pub fn Book.open_round(edit self, round: Int, price: Price, deadline: Moment) {
 // is at most `highest`. With none, the buyer answers each round themselves.
 pub fn Book.set_standing_price(edit self, seat: Int, highest: Price?) {
   require 0 <= seat < @positions.size
+  claim succeeds == (old @stage != :finished and (highest is not some(price) or price > old @price))
+  claim if fails { self == old self }
   claim if succeeds {
     @positions[seat] == Position { ..old @positions[seat], standing_price: highest }
   }
@@ -174,6 +199,10 @@ pub fn Book.set_standing_price(edit self, seat: Int, highest: Price?) {
 
 // Gives the buyers until `deadline`, unless they already have longer.
 pub fn Book.extend(edit self, round: Int, deadline: Moment) {
+  claim succeeds == (old @stage == :open and round == old @round)
+  claim if succeeds { @deadline == max(old @deadline, deadline) } else { self == old self }
+  claim self == Book { ..old self, deadline: @deadline }
+  claim @deadline >= old @deadline  // Nobody loses time that they were given.
   claim never panics
 
   @check_open(round)

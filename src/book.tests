@@ -70,6 +70,17 @@ test "rounds open in order, each at a higher price" {
   expect book.open_round(3, 12, start) fails e and e.message == "Round 2 comes first."
 }
 
+test "a standing price answers up to and at itself, with the demand as it then stands" {
+  var book = new_book(4)
+  for seat in 0..4 { book.answer(seat, 1, 60 + seat, start) }
+  book.set_standing_price(0, 10.99)
+  book.set_standing_price(1, 11)
+  book.set_standing_price(2, 11.01)
+  book.close_round(1, start)
+  book.open_round(2, 11, start + 10m)
+  expect book.positions.map(it => it.answer) == [none, some(61), some(62), none]
+}
+
 test "more time can be given in the open round, and none can be taken away" {
   var book = in_round_two()
   book.extend(2, start + 15m)

@@ -35,8 +35,19 @@ fn last_cut_in(history: [Line]) -> Int {
   history[history.size - 2].asked - history[history.size - 1].asked
 }
 
-pub fn Position.secured(self) -> Tons { secured_in(@history) }
-pub fn Position.demand(self) -> Tons { demand_in(@history, @limit) }
+// The code, its claims and the store's rules all go by these, so each has a claim of its own.
+pub fn Position.secured(self) -> Tons {
+  claim result == if @history.is_empty() { 0 } else { @history[@history.size - 1].secured }
+
+  secured_in(@history)
+}
+
+pub fn Position.demand(self) -> Tons {
+  claim result == if @history.is_empty() { @limit } else { @history[@history.size - 1].asked }
+
+  demand_in(@history, @limit)
+}
+
 pub fn Position.last_cut(self) -> Tons { last_cut_in(@history) }
 pub fn Position.won(self) -> Tons { @secured() + @remainder }
 
@@ -72,7 +83,10 @@ pub fn Position.after_round(self, price: Price, secured: Tons) -> Position {
 pub fn Position.lots(self) -> List<Lot> {
   claim result.sum(lot => lot.tons) == @won()
 
-  // Nobody is sold a ton at a price at which they didn't ask for it.
+  // Nobody is sold a ton at a price at which they didn't ask for it. Nor can several lots together
+  // pass what they asked for: the tons that cost a round's price or more fit in its answer.
+  claim every line in @history { tons_costing_at_least(result, line.price) <= line.asked }
+
   claim every lot in result {
     1 <= lot.round <= @history.size
       and lot.price == @history[lot.round - 1].price
@@ -92,6 +106,14 @@ pub fn Position.lots(self) -> List<Lot> {
   for i, line in @history {
     invariant lots.sum(lot => lot.tons)
       == secured_in(@history[..i]) + if i + 1 >= @history.size { @remainder } else { 0 }
+    invariant every j in 0..@history.size {
+      tons_costing_at_least(lots, @history[j].price)
+        <= if j >= i {
+          0
+        } else {
+          secured_in(@history[..i]) + if i + 1 >= @history.size > j + 1 { @remainder } else { 0 }
+        }
+    }
 
     tons = line.secured - secured_in(@history[..i])
     if tons > 0 { lots.push(Lot { round: i + 1, tons, price: line.price }) }
@@ -101,6 +123,10 @@ pub fn Position.lots(self) -> List<Lot> {
   }
 
   lots
+}
+
+spec fn tons_costing_at_least(lots: [Lot], price: Price) -> Int {
+  lots.sum(lot => if lot.price >= price { lot.tons } else { 0 })
 }
 
 // Whether this keeps all that `earlier` had settled.
