@@ -1,4 +1,5 @@
-// How one saved book may follow another. `State.rules` holds every change to these.
+// How one saved book may follow another. `State.rules` holds every change to these. They don't call
+// the functions that change a book, since a slip in one of those would then be in the rule too.
 import ../share/units { Price }
 import ./book { Book }
 import ./position { Position }
@@ -18,6 +19,22 @@ pub fn has_same_clock(before: Book, after: Book) -> Bool {
     and after.deadline == before.deadline
     and after.stage == before.stage
 }
+
+// A round keeps the price that was announced, and its deadline only gets later. Once it has closed
+// it stays closed, and the next one opens at a higher price, with time to answer.
+pub fn keeps_clock(before: Book, after: Book, now: Moment) -> Bool {
+  if before.stage is :open {
+    return after.round == before.round
+      and after.price == before.price
+      and after.deadline >= before.deadline
+  }
+
+  has_same_clock(before, after)
+    or (after.round - 1 == before.round and after.price > before.price and gives_time(after, now))
+}
+
+// Otherwise a round could be opened and closed before anyone could answer.
+fn gives_time(book: Book, now: Moment) -> Bool { book.stage is :open and book.deadline >= now + 1m }
 
 // A new book can't come with anything said for its buyers.
 pub fn has_no_answers(book: Book) -> Bool {

@@ -6,7 +6,9 @@ import server/saved_state
 import server/store
 import ./admission { Admission }
 import ./book { Book }
-import ./book_rules { has_no_answers, has_only_own_answers, has_same_clock, keeps_settled }
+import ./book_rules {
+  has_no_answers, has_only_own_answers, has_same_clock, keeps_clock, keeps_settled,
+}
 import ./roles { Role }
 import ./terms { Terms }
 
@@ -96,6 +98,11 @@ pub State is saved_state.Stored {
     kept_settled = tx.keeps_rule("the supply and the closed rounds never change", is_settled)
     proved require kept_settled
 
+    is_on_time = all_book_edits(before, after, (was, book) => keeps_clock(was, book, tx.now))
+    kept_clock =
+      tx.keeps_rule("rounds come in turn, and each keeps its price and its time", is_on_time)
+    proved require kept_clock
+
     is_by_right_person = books.all_changes(before.books, (id, old_row, new_row) => {
       runs_it = is_staff and not before.entries.has((id, tx.user_id))
       match (inside(old_row), inside(new_row)) {
@@ -112,6 +119,15 @@ pub State is saved_state.Stored {
     )
     proved require kept_turns
   }
+}
+
+// Whether `rule` is true of each book that was there both before and after the change.
+inline fn all_book_edits(before: State, after: State, rule: fn(Book, Book) -> Bool) -> Bool {
+  after.books.all_changes(before.books, (_, old_row, new_row) => {
+    was = inside(old_row) else return true
+    book = inside(new_row) else return true
+    rule(was, book)
+  })
 }
 
 // This is private, so that only the rules can use it.

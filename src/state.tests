@@ -23,15 +23,43 @@ fn save(edit current: State, changed: Book) {
 // Returns whether the rules let `user_id` make this edit, starting from a State in which Summer
 // hasn't started and Spring has.
 fn is_allowed(user_id: Str, role: Int = 0, at: Moment = now, make_edit: fn(edit State)) -> Bool {
-  var before = State {}
-  before.auctions.insert("summer", summer)
-  before.auctions.insert("spring", summer)
-  before.entries.insert(("spring", "ann"), Private("ann", Entry { email: "" }))
-  save(edit before, spring())
+  broken_rule(state_with(spring()), user_id, role, at, make_edit) is none
+}
+
+fn state_with(spring_book: Book) -> State {
+  var current = State {}
+  current.auctions.insert("summer", summer)
+  current.auctions.insert("spring", summer)
+  current.entries.insert(("spring", "ann"), Private("ann", Entry { email: "" }))
+  save(edit current, spring_book)
+  current
+}
+
+// The name of the first rule that the edit breaks.
+fn broken_rule(
+  before: State,
+  user_id: Str,
+  role: Int,
+  at: Moment,
+  make_edit: fn(edit State),
+) -> Text? {
   var after = copy before, tx = saved_state.fake_tx(user_id, at, role)
   make_edit(edit after)
   saved_state.run_rules(before, after, edit tx)
-  tx.broken_rule is none  // It's an Error, whose text() is the rule's message, or else its name.
+  tx.broken_rule.map(rule => "{rule.text()}")
+}
+
+// The rule that Spring's auctioneer would break by saving one book over the other.
+fn broken_by_auctioneer(was: Book, changed: Book, at: Moment = now) -> Text? {
+  broken_rule(state_with(was), "quinn", auctioneer, at, current => save(edit current, changed))
+}
+
+// Round 2 has closed too, with both of them still asking for 70 tons.
+fn spring_between_rounds() -> Book {
+  var closed = spring()
+  for seat in 0..2 { closed.answer(seat, 2, 70, now) }
+  closed.close_round(2, now)
+  closed
 }
 
 test "only staff can set someone else's name" {
@@ -77,6 +105,34 @@ test "the supply and the closed rounds never change" {
   new_book = Private("summer", Book(supply, [], 10, now))
   expect is_allowed("quinn", auctioneer, current => current.books.put("summer", new_book))
     == (supply == 100)
+}
+
+const clock_rule = "rounds come in turn, and each keeps its price and its time"
+
+test "the open round keeps its price, and its deadline isn't brought forward" {
+  open = spring()
+  expect broken_by_auctioneer(open, Book { ..open, price: each(10.99, 11.01) }) == clock_rule
+  expect broken_by_auctioneer(open, Book { ..open, deadline: open.deadline - 1ms }) == clock_rule
+  expect broken_by_auctioneer(open, Book { ..open, deadline: open.deadline + 1ms }) is none
+}
+
+test "a round opens only after the last has closed, and with time to answer" {
+  closed = spring_between_rounds()
+  var opened = copy closed
+  opened.open_round(3, 12, now + 1m)
+  expect broken_by_auctioneer(closed, opened) is none
+  expect broken_by_auctioneer(closed, opened, at: now + 1ms) == clock_rule
+  expect broken_by_auctioneer(spring(), opened) == clock_rule
+}
+
+test "between rounds, an auction can't be ended or given a round that nobody saw" {
+  closed = spring_between_rounds()
+  expect broken_by_auctioneer(closed, Book { ..closed, stage: :finished }) == clock_rule
+
+  var skipped = copy closed
+  skipped.open_round(3, 12, now)
+  skipped.close_round(3, now)
+  expect broken_by_auctioneer(closed, skipped) == clock_rule
 }
 
 test "only its auctioneer moves an auction on" {
