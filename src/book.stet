@@ -77,7 +77,12 @@ pub fn Book.new(supply: SomeTons, buyers: [Buyer], price: Price, deadline: Momen
   Book { supply, positions, price, deadline }
 }
 
-pub fn Book.sold(self) -> Tons { @positions.sum(position => position.won()) }
+pub fn Book.sold(self) -> Tons {
+  claim result == @positions.sum(position => position.won()) and result <= @supply
+  claim never panics
+
+  @positions.sum(position => position.won())
+}
 
 pub fn Book.seat_of(self, buyer_id: Str) -> Size? {
   claim if result is some(seat) {

@@ -1,8 +1,9 @@
 // How one saved book may follow another. `State.rules` holds every change to these. They don't call
 // the functions that change a book, since a slip in one of those would then be in the rule too.
-import ../share/units { Price }
+import ../share/units { Price, Tons }
 import ./book { Book }
 import ./position { Position }
+import ./remainder { is_in_proportion }
 
 // Closed rounds are never rewritten, so secured tons keep their price, and a finished auction never
 // changes. Each position's own rule then keeps demand from rising in the rounds that are added.
@@ -35,6 +36,56 @@ pub fn keeps_clock(before: Book, after: Book, now: Moment) -> Bool {
 
 // Otherwise a round could be opened and closed before anyone could answer.
 fn gives_time(book: Book, now: Moment) -> Bool { book.stage is :open and book.deadline >= now + 1m }
+
+// A round closes only when nobody who has a choice still has time to answer, and it records what
+// each buyer had sent. Silence counts as asking for what they've secured.
+pub fn closes_on_answers(before: Book, after: Book, now: Moment) -> Bool {
+  if not is_closing(before, after) { return true }
+  after.positions.size == before.positions.size and every i, was in before.positions {
+    (now >= before.deadline or was.answer is not none or was.secured() == was.demand())
+      and after.positions[i].demand() == was.asking()
+  }
+}
+
+// Each buyer secures what their rivals leave, up to what they asked for, and the auction ends just
+// when demand fits.
+pub fn secures_what_is_left(before: Book, after: Book) -> Bool {
+  if not is_closing(before, after) { return true }
+  total = before.positions.sum(was => was.asking())
+  (after.stage is :finished) == (total <= before.supply)
+    and after.positions.size == before.positions.size
+    and every i, was in before.positions {
+      rivals = total - was.asking()
+      after.positions[i].secured() == min(was.asking(), max(0, before.supply - rivals))
+    }
+}
+
+// Unless the auction ends in round 1, every ton is sold, and each buyer's share of the remainder is
+// in proportion to their cut.
+pub fn shares_remainder(before: Book, after: Book) -> Bool {
+  total = before.positions.sum(was => was.asking())
+  if not is_closing(before, after) or before.round == 1 or total > before.supply { return true }
+  all_cuts = before.positions.sum(was => was.demand()) - total
+  after.sold() == before.supply
+    and has_fair_shares(before.positions, after.positions, before.supply - total, all_cuts)
+}
+
+fn has_fair_shares(before: [Position], after: [Position], remainder: Tons, all_cuts: Int) -> Bool {
+  claim never panics
+  claim result
+    == (after.size == before.size and every i, was in before {
+      is_in_proportion(after[i].remainder, remainder, was.demand() - was.asking(), all_cuts)
+    })
+
+  after.size == before.size and every i, was in before {
+    cut = was.demand() - was.asking()
+    (i128(after[i].remainder) * all_cuts - remainder * cut).abs() < all_cuts
+  }
+}
+
+fn is_closing(before: Book, after: Book) -> Bool {
+  before.stage is :open and after.stage is not :open
+}
 
 // A new book can't come with anything said for its buyers.
 pub fn has_no_answers(book: Book) -> Bool {

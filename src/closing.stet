@@ -68,7 +68,6 @@ pub fn Book.close_round(edit self, round: Int, now: Moment) {
   asked = total_demand(settled)
   prove asked == total
   prove settled.sum(it => it.last_cut()) == before.sum(it => it.demand()) - total or round == 1
-  prove asked > @supply or settled.sum(it => it.secured()) == asked
   self = if asked > @supply {
     Book { ..self, positions: settled, stage: :between_rounds }
   } else if round == 1 {
@@ -88,6 +87,11 @@ fn after_securing(positions: [Position], supply: Tons, price: Price) -> List<Pos
 
   claim result.sum(position => position.secured()) <= supply
   claim total_demand(result) == positions.sum(position => position.asking())
+  claim total_demand(result) > supply or result.sum(it => it.secured()) == total_demand(result)
+  claim if positions.all(it => not it.history.is_empty()) {
+    result.sum(it => it.last_cut()) == total_demand(positions) - total_demand(result)
+  }
+
   claim never panics
 
   asked = positions.sum(position => position.asking())

@@ -8,6 +8,7 @@ import ../share/units { max_tons, Price, Tons }
 import ./access
 import ./admission { Admission }
 import ./book { Book, Buyer }
+import ./book_rules
 import ./round_mail
 import ./state { State }
 import ./terms { Terms }
@@ -74,7 +75,13 @@ export mutation stop_standing(_user: User, edit db: State, edit tx: Tx, id: Text
 
 export mutation close(_staff: Staff, edit db: State, edit tx: Tx, id: Text, round: Int) {
   var book = access.book_to_run(db, tx, id)
+  spec before = book
   book.close_round(round, tx.now)
+  prove book_rules.keeps_settled(before, book)
+  prove book_rules.closes_on_answers(before, book, tx.now)
+  prove book_rules.secures_what_is_left(before, book)
+  prove book_rules.shares_remainder(before, book)
+  prove book_rules.has_only_own_answers(before, book, tx.user_id, tx.now)
   round_mail.queue(edit tx, id, book)
   db.books.put(id, Private(id, book))
 }

@@ -6,9 +6,7 @@ import server/saved_state
 import server/store
 import ./admission { Admission }
 import ./book { Book }
-import ./book_rules {
-  has_no_answers, has_only_own_answers, has_same_clock, keeps_clock, keeps_settled,
-}
+import ./book_rules
 import ./roles { Role }
 import ./terms { Terms }
 
@@ -88,7 +86,7 @@ pub State is saved_state.Stored {
 
     is_settled = books.all_changes(before.books, (id, old_row, new_row) => {
       match (inside(old_row), inside(new_row)) {
-        (some(earlier), some(book)) => keeps_settled(earlier, book)
+        (some(earlier), some(book)) => book_rules.keeps_settled(earlier, book)
         (none, some(book)) =>
           book.rounds_closed() == 0 and auctions.get(id)?.terms.supply == book.supply
         (_, none) => false
@@ -98,17 +96,29 @@ pub State is saved_state.Stored {
     kept_settled = tx.keeps_rule("the supply and the closed rounds never change", is_settled)
     proved require kept_settled
 
-    is_on_time = all_book_edits(before, after, (was, book) => keeps_clock(was, book, tx.now))
+    is_on_time =
+      all_book_edits(before, after, (was, book) => book_rules.keeps_clock(was, book, tx.now))
     kept_clock =
       tx.keeps_rule("rounds come in turn, and each keeps its price and its time", is_on_time)
     proved require kept_clock
 
+    is_as_sent =
+      all_book_edits(before, after, (was, book) => book_rules.closes_on_answers(was, book, tx.now))
+    kept_answers =
+      tx.keeps_rule("a round waits for its buyers, and closes on what they sent", is_as_sent)
+    proved require kept_answers
+
+    is_as_won = all_book_edits(before, after, book_rules.secures_what_is_left)
+      and all_book_edits(before, after, book_rules.shares_remainder)
+    kept_tons = tx.keeps_rule("a round gives each buyer just the tons that they won", is_as_won)
+    proved require kept_tons
+
     is_by_right_person = books.all_changes(before.books, (id, old_row, new_row) => {
       runs_it = is_staff and not before.entries.has((id, tx.user_id))
       match (inside(old_row), inside(new_row)) {
-        (some(earlier), some(book)) => (runs_it or has_same_clock(earlier, book))
-          and has_only_own_answers(earlier, book, tx.user_id, tx.now)
-        (none, some(book)) => runs_it and has_no_answers(book)
+        (some(earlier), some(book)) => (runs_it or book_rules.has_same_clock(earlier, book))
+          and book_rules.has_only_own_answers(earlier, book, tx.user_id, tx.now)
+        (none, some(book)) => runs_it and book_rules.has_no_answers(book)
         (_, none) => false
       }
     })

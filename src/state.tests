@@ -1,5 +1,6 @@
 // These tests break each rule in `State.rules` on purpose. The mutations never do, so nothing else
 // would notice if a rule were weakened or removed. The same works for a rule that you add.
+import ../share/units { Tons }
 
 const summer = Auction { terms: Terms { title: "Summer", supply: 100, opening_price: 10 } }
 const auctioneer = Role.auctioneer.rank()
@@ -54,13 +55,20 @@ fn broken_by_auctioneer(was: Book, changed: Book, at: Moment = now) -> Text? {
   broken_rule(state_with(was), "quinn", auctioneer, at, current => save(edit current, changed))
 }
 
-// Round 2 has closed too, with both of them still asking for 70 tons.
-fn spring_between_rounds() -> Book {
-  var closed = spring()
-  for seat in 0..2 { closed.answer(seat, 2, 70, now) }
-  closed.close_round(2, now)
-  closed
+// Spring, once Ann and Bo have answered in round 2, or stayed silent.
+fn spring_with(ann: Tons?, bo: Tons?) -> Book {
+  var answered = spring()
+  if ann is some(tons) { answered.answer(0, 2, tons, now) }
+  if bo is some(tons) { answered.answer(1, 2, tons, now) }
+  answered
 }
+
+fn once_closed(take open: Book) -> Book {
+  open.close_round(open.round, open.deadline)
+  open
+}
+
+fn spring_between_rounds() -> Book { once_closed(spring_with(70, 70)) }
 
 test "only staff can set someone else's name" {
   expect is_allowed("ann", current => current.names.put("ann", "Ann"))
@@ -135,6 +143,46 @@ test "between rounds, an auction can't be ended or given a round that nobody saw
   expect broken_by_auctioneer(closed, skipped) == clock_rule
 }
 
+const answers_rule = "a round waits for its buyers, and closes on what they sent"
+
+test "a round can't close with a quantity that its buyer never sent" {
+  (sent, late) = (spring_with(70, 60), now + 1h)
+  expect broken_by_auctioneer(sent, once_closed(sent)) is none
+  forged = once_closed(spring_with(70, each(some(59), some(61), none)))
+  expect broken_by_auctioneer(sent, forged) == answers_rule
+  expect broken_by_auctioneer(sent, forged, at: late) == answers_rule
+  expect broken_by_auctioneer(spring_with(70, none), once_closed(sent), at: late) == answers_rule
+}
+
+test "a round can't close on a buyer who still has time to answer" {
+  awaited = spring_with(70, none)
+  closed = once_closed(awaited)
+  expect broken_by_auctioneer(awaited, closed, at: awaited.deadline - 1ms) == answers_rule
+  expect broken_by_auctioneer(awaited, closed, at: awaited.deadline) is none
+}
+
+const tons_rule = "a round gives each buyer just the tons that they won"
+
+test "a round can't hold back a secured ton, or end the auction before demand fits" {
+  sent = spring_with(70, 60)
+  var short = once_closed(sent)
+  short.positions[0].history[1].secured = 39  // Bo leaves her 40.
+  expect broken_by_auctioneer(sent, short) == tons_rule
+  expect broken_by_auctioneer(sent, Book { ..once_closed(sent), stage: :finished }) == tons_rule
+}
+
+test "the remainder is all sold, in proportion to the cuts" {
+  // Cuts of 20 and 40 share 20 tons.
+  sent = spring_with(50, 30)
+  (ann, bo, is_fair) =
+    each((6, 14, true), (7, 13, true), (5, 15, false), (8, 12, false), (6, 13, false))
+  var shared = once_closed(sent)
+  for edit position in shared.positions { position.remainder = 0 }
+  shared.positions[0].remainder = ann
+  shared.positions[1].remainder = bo
+  expect broken_by_auctioneer(sent, shared) == if is_fair { none } else { some(tons_rule) }
+}
+
 test "only its auctioneer moves an auction on" {
   var extended = spring()
   extended.extend(2, now + 1h)
@@ -165,7 +213,7 @@ test "only a buyer sets their standing price, and no round is answered for them 
   var opened = copy closed
   opened.open_round(3, each(20, 20.01), now)
   opened.positions[0].answer = 70
-  expect has_only_own_answers(closed, opened, "quinn", now) == (opened.price == 20)
+  expect book_rules.has_only_own_answers(closed, opened, "quinn", now) == (opened.price == 20)
 }
 
 test "an auction can't start with an answer already given" {
