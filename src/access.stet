@@ -57,12 +57,17 @@ pub fn own_entry(db: State, user_id: Str, id: Str) -> Entry? {
 // Everyone who has asked to take part, by their id.
 pub fn entries(db: State, user_id: Str, rank: Int, id: Str) -> Map<Text, Entry> {
   claim if succeeds { runs(db, user_id, rank, id) }
+  claim if succeeds {
+    every buyer_id: Text {
+      result.get(buyer_id) == own_entry(db, buyer_id, id)
+        and result.has(buyer_id) == (db.entries.row((id, buyer_id)) is not none)
+    }
+  }
 
   check_runs(db, user_id, rank, id)
   var found = Map<Text, Entry>()
-  for stored in db.entries.all().under(id).values() {
-    entry = stored.read(private_rows.read_as(stored.owner)) else panic("that's its owner")
-    found[stored.owner] = entry
+  for (_, buyer_id) in db.entries.all().under(id).keys() {
+    found[buyer_id] = own_entry(db, buyer_id, id) else panic("each entry is owned by its buyer")
   }
 
   found

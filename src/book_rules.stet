@@ -4,6 +4,7 @@ import ../share/units { Price, Tons }
 import ./book { Book }
 import ./position { Position }
 import ./remainder { is_in_proportion }
+import ./terms { Terms }
 
 // Closed rounds are never rewritten, so secured tons keep their price, and a finished auction never
 // changes. Each position's own rule then keeps demand from rising in the rounds that are added.
@@ -85,6 +86,22 @@ fn has_fair_shares(before: [Position], after: [Position], remainder: Tons, all_c
 
 fn is_closing(before: Book, after: Book) -> Bool {
   before.stage is :open and after.stage is not :open
+}
+
+// Round 1 opens as the terms told the buyers that it would.
+pub fn opens_as_announced(book: Book, terms: Terms, now: Moment) -> Bool {
+  book.round == 1
+    and book.supply == terms.supply
+    and book.price == terms.opening_price
+    and (terms.starts is not some(starts) or starts <= now)
+    and gives_time(book, now)
+}
+
+// A buyer with two seats would be their own rival.
+pub fn has_one_seat_each(book: Book) -> Bool {
+  every i in 0..book.positions.size {
+    every j in 0..i { book.positions[i].buyer_id != book.positions[j].buyer_id }
+  }
 }
 
 // A new book can't come with anything said for its buyers.

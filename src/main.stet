@@ -20,7 +20,6 @@ import ./state { database }
 // Only these can look inside a private row.
 claim never uses private_rows.read_as except [
   access.own_entry,
-  access.entries,
   access.book_to_run,
   access.book_to_bid_in,
   access.buyer_figures,

@@ -10,7 +10,7 @@ import ./admission { Admission }
 import ./book { Book, Buyer }
 import ./book_rules
 import ./round_mail
-import ./state { State }
+import ./state { Entry, State }
 import ./terms { Terms }
 
 pub type Minutes = Int where 1 <= it <= 10_080, "Allow from one minute to one week."
@@ -39,16 +39,38 @@ export mutation start(
     fail calls.invalid("Buyers were told a later start. To begin now, edit the terms first.")
   }
 
-  buyers = admissions.filter_map(((buyer_id, admission)) => admitted_buyer(buyer_id, admission))
+  buyers = admitted_buyers(entries)
   if buyers.is_empty() { fail calls.invalid("Admit at least one buyer first.") }
   book = Book(terms.supply, buyers, terms.opening_price, tx.now + 1m * minutes)
+  prove book_rules.has_one_seat_each(book)
+  prove state.seats_only_admitted(db, id, book)
+  prove state.seats_all_admitted(db, id, book)
   round_mail.queue(edit tx, id, book)
   db.books.insert(id, Private(id, book))
 }
 
-fn admitted_buyer(id: Str, admission: Admission) -> Buyer? {
-  :admitted(limit) = admission else return none
-  Buyer { id, limit: limit else max_tons }
+fn admitted_buyers(entries: Map<Text, Entry>) -> List<Buyer> {
+  claim every buyer in result {
+    entries.get(buyer.id)?.admission is some(:admitted(limit))
+      and buyer.limit == (limit else max_tons)
+  }
+
+  claim every id, entry in entries {
+    entry.admission is not :admitted(_) or result.any(buyer => buyer.id == id)
+  }
+
+  claim every i in 0..result.size {
+    every j in 0..i { result[i].id != result[j].id }
+  }
+
+  var buyers = List<Buyer>()
+  for id, entry in entries {
+    invariant every buyer in buyers { not _rest.has(buyer.id) }
+
+    if entry.admission is :admitted(limit) { buyers.push(Buyer { id, limit: limit else max_tons }) }
+  }
+
+  buyers
 }
 
 export mutation answer(

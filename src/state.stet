@@ -84,6 +84,25 @@ pub State is saved_state.Stored {
       tx.keeps_rule("round 1 fixes the terms and the buyers", terms_are_fixed and buyers_are_fixed)
     proved require kept_lineup
 
+    is_as_announced = all_new_books(before, after, (id, book) => {
+      auctions.get(id) is some(auction)
+        and book_rules.opens_as_announced(book, auction.terms, tx.now)
+    })
+
+    kept_opening = tx.keeps_rule("round 1 opens as the terms say", is_as_announced)
+    proved require kept_opening
+
+    seats_admitted = all_new_books(before, after, (id, book) => {
+      not book.positions.is_empty()
+        and book_rules.has_one_seat_each(book)
+        and seats_only_admitted(before, id, book)
+        and seats_all_admitted(before, id, book)
+    })
+
+    kept_seats =
+      tx.keeps_rule("round 1 seats just the admitted buyers, with their limits", seats_admitted)
+    proved require kept_seats
+
     is_settled = books.all_changes(before.books, (id, old_row, new_row) => {
       match (inside(old_row), inside(new_row)) {
         (some(earlier), some(book)) => book_rules.keeps_settled(earlier, book)
@@ -129,6 +148,38 @@ pub State is saved_state.Stored {
     )
     proved require kept_turns
   }
+}
+
+pub fn seats_only_admitted(state: State, id: Str, book: Book) -> Bool {
+  book.positions.all(position => {
+    admission_of(state, id, position.buyer_id) is some(:admitted(limit))
+      and position.limit == min(limit else book.supply, book.supply)
+  })
+}
+
+pub fn seats_all_admitted(state: State, id: Str, book: Book) -> Bool {
+  claim result == every buyer_id: Text {
+    admission_of(state, id, buyer_id) is not some(:admitted(_))
+      or book.positions.any(position => position.buyer_id == buyer_id)
+  }
+
+  state.entries.all().under(id).keys().all(((_, buyer_id)) => {
+    admission_of(state, id, buyer_id) is not some(:admitted(_))
+      or book.positions.any(position => position.buyer_id == buyer_id)
+  })
+}
+
+fn admission_of(state: State, id: Str, buyer_id: Str) -> Admission? {
+  row = state.entries.get((id, buyer_id))
+  inside(row)?.admission
+}
+
+// Whether `rule` is true of each book that the change added, with its auction's id.
+inline fn all_new_books(before: State, after: State, rule: fn(Str, Book) -> Bool) -> Bool {
+  after.books.all_changes(before.books, (id, old_row, new_row) => {
+    book = inside(new_row) else return true
+    old_row is not none or rule(id, book)
+  })
 }
 
 // Whether `rule` is true of each book that was there both before and after the change.

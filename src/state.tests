@@ -31,9 +31,30 @@ fn state_with(spring_book: Book) -> State {
   var current = State {}
   current.auctions.insert("summer", summer)
   current.auctions.insert("spring", summer)
-  current.entries.insert(("spring", "ann"), Private("ann", Entry { email: "" }))
+  enter(edit current, "spring", "ann", :admitted(none))
+  enter(edit current, "summer", "bo", :admitted(none))
+  enter(edit current, "summer", "cy", :admitted(40))
+  enter(edit current, "summer", "di", :waiting)
+  enter(edit current, "summer", "ed", :declined)
   save(edit current, spring_book)
   current
+}
+
+fn enter(edit current: State, id: Str, buyer_id: Str, admission: Admission) {
+  current.entries.put((id, buyer_id), Private(buyer_id, Entry { email: "", admission }))
+}
+
+// Summer's round 1, with each buyer's id and limit.
+fn summer_book(seats: [(Str, Tons)] = [("bo", 100), ("cy", 40)]) -> Book {
+  Book(100, seats.map(((id, limit)) => book.Buyer { id, limit }), 10, now + 1m)
+}
+
+fn broken_by_starting(first: Book, terms: Terms = summer.terms, user_id: Str = "quinn") -> Text? {
+  var before = state_with(spring())
+  before.auctions.put("summer", Auction { terms })
+  broken_rule(before, user_id, auctioneer, now, current => {
+    current.books.put("summer", Private("summer", first))
+  })
 }
 
 // The name of the first rule that the edit breaks.
@@ -110,9 +131,32 @@ test "the supply and the closed rounds never change" {
   expect not is_allowed("quinn", auctioneer, current => save(edit current, repriced))
 
   supply = each(100, 101)
-  new_book = Private("summer", Book(supply, [], 10, now))
-  expect is_allowed("quinn", auctioneer, current => current.books.put("summer", new_book))
-    == (supply == 100)
+  expect (broken_by_starting(Book { ..summer_book(), supply }) is none) == (supply == 100)
+}
+
+test "round 1 opens as the terms say" {
+  (first, rule) = (summer_book(), "round 1 opens as the terms say")
+  expect broken_by_starting(Book { ..first, price: each(9.99, 10.01) }) == rule
+  expect broken_by_starting(Book { ..first, deadline: first.deadline - 1ms }) == rule
+  expect broken_by_starting(once_closed(first)) == rule
+  expect broken_by_starting(first, Terms { ..summer.terms, starts: now + 1ms }) == rule
+  expect broken_by_starting(first, Terms { ..summer.terms, starts: now }) is none
+}
+
+test "round 1 seats just the admitted buyers, with their limits" {
+  rule = "round 1 seats just the admitted buyers, with their limits"
+
+  // Di is waiting, Ed was declined, Ann entered another auction, and Bo already has a seat.
+  extra = each("di", "ed", "ann", "bo")
+  expect broken_by_starting(summer_book([("bo", 100), ("cy", 40), (extra, 100)])) == rule
+  expect broken_by_starting(summer_book([("bo", 100)])) == rule
+  expect broken_by_starting(summer_book([("bo", 100), ("cy", 41)])) == rule
+  expect broken_by_starting(summer_book([("bo", 99), ("cy", 40)])) == rule
+  expect broken_by_starting(summer_book([("cy", 40), ("bo", 100)])) is none
+  expect broken_rule(state_with(spring()), "quinn", auctioneer, now, current => {
+    current.auctions.put("autumn", summer)
+    current.books.put("autumn", Private("autumn", summer_book([])))
+  }) == rule
 }
 
 const clock_rule = "rounds come in turn, and each keeps its price and its time"
@@ -183,6 +227,9 @@ test "the remainder is all sold, in proportion to the cuts" {
   expect broken_by_auctioneer(sent, shared) == if is_fair { none } else { some(tons_rule) }
 }
 
+const turns_rule =
+  "only its auctioneer moves an auction on, and buyers answer for themselves, in time"
+
 test "only its auctioneer moves an auction on" {
   var extended = spring()
   extended.extend(2, now + 1h)
@@ -217,8 +264,12 @@ test "only a buyer sets their standing price, and no round is answered for them 
 }
 
 test "an auction can't start with an answer already given" {
-  var started = Book(100, [book.Buyer { id: "bo", limit: 100 }], 10, now + 1m)
-  started.answer(0, 1, 50, now)
-  row = Private("summer", started)
-  expect not is_allowed("quinn", auctioneer, current => current.books.put("summer", row))
+  var answered = summer_book(), standing = summer_book()
+  answered.answer(0, 1, 50, now)
+  standing.set_standing_price(0, 20)
+  expect broken_by_starting(answered) == turns_rule and broken_by_starting(standing) == turns_rule
+}
+
+test "an auctioneer who entered an auction can't start it" {
+  expect broken_by_starting(summer_book(), user_id: each("bo", "di")) == turns_rule
 }
