@@ -1,7 +1,7 @@
 // Who may see and do what. Queries and mutations get their rows from these functions, and don't
 // test the user themselves.
 import calls
-import server/backend { Tx, User }
+import server/backend { Tx }
 import server/private_rows
 import ./account
 import ./book { Book }
@@ -42,9 +42,9 @@ pub fn check_runs(db: State, user_id: Str, rank: Int, id: Str) {
 
 // ## Entries
 
-pub fn check_may_enter(db: State, user: User, id: Str) {
+pub fn check_may_enter(db: State, rank: Int, id: Str) {
   _ = terms_before_start(db, id)
-  if user.role >= Role.auctioneer.rank() { fail calls.forbidden("Auctioneers can't bid.") }
+  if rank >= Role.auctioneer.rank() { fail calls.forbidden("Auctioneers can't bid.") }
 }
 
 pub fn own_entry(db: State, user_id: Str, id: Str) -> Entry? {

@@ -109,13 +109,14 @@ pub fn has_no_answers(book: Book) -> Bool {
   book.positions.all(position => position.answer is none and position.standing_price is none)
 }
 
-// Only a buyer sets their standing price, and only they or that price can answer for them.
+// Only a buyer sets their standing price, and only they or that price can answer for them. A round
+// that opens within it has to be answered, or the buyer would drop out without knowing.
 pub fn has_only_own_answers(before: Book, after: Book, user_id: Str, now: Moment) -> Bool {
   after.positions.size == before.positions.size and every i in 0..before.positions.size {
     (was, position) = (before.positions[i], after.positions[i])
     is_theirs = was.buyer_id == user_id
     is_fair_answer = if after.round != before.round {
-      position.answer is none or is_standing_answer(position, after.price)
+      position.answer == standing_answer(was, after.price)
     } else {
       after.stage is not :open
         or position.answer == was.answer
@@ -126,8 +127,7 @@ pub fn has_only_own_answers(before: Book, after: Book, user_id: Str, now: Moment
   }
 }
 
-fn is_standing_answer(position: Position, price: Price) -> Bool {
-  position.standing_price is some(highest)
-    and price <= highest
-    and position.answer == position.demand()
+fn standing_answer(position: Position, price: Price) -> Tons? {
+  highest = try position.standing_price
+  if price <= highest { position.demand() } else { none }
 }

@@ -7,8 +7,8 @@ import ./access
 import ./state { Entry, State }
 
 // Asking again changes nothing, so it can't undo the auctioneer's decision.
-export mutation enter(user: User, edit db: State, edit tx: Tx, id: Text) {
-  access.check_may_enter(db, user, id)
+export mutation enter(_user: User, edit db: State, edit tx: Tx, id: Text) {
+  access.check_may_enter(db, tx.role, id)
   if db.entries.has((id, tx.user_id)) { return }
   email = tx.members.get(tx.user_id)?.name else panic("they're signed in")
   db.entries.insert((id, tx.user_id), Private(tx.user_id, Entry { email }))

@@ -60,20 +60,30 @@ pub State is saved_state.Stored {
     only_own_name = names.all_changes(before.names, (member_id, _, _) => member_id == tx.user_id)
     tx.guard_rule("only staff can set someone else's name", only_own_name or is_staff)
 
+    by_its_auctioneer = auctions.all_changes(before.auctions, (id, was, _) => {
+      if was is none { is_staff } else { is_run_by(before, id, tx) }
+    })
+
     kept_terms = tx.keeps_rule(
-      "only an auctioneer can add, edit or delete an auction",
-      is_staff or auctions.all_changes(before.auctions, (_, _, _) => false),
+      "only an auctioneer adds an auction, and only one who hasn't entered it edits or deletes it",
+      by_its_auctioneer,
     )
     proved require kept_terms
 
-    only_own_entry = entries.all_changes(before.entries, ((_, buyer_id), _, stored) => {
-      entry = stored?.read(private_rows.read_as(buyer_id))
-      buyer_id == tx.user_id and (stored is none or entry?.admission == :waiting)
+    is_fair_entry = entries.all_changes(before.entries, ((id, buyer_id), old_row, new_row) => {
+      is_own = buyer_id == tx.user_id
+      match (inside(old_row), inside(new_row)) {
+        (none, some(entry)) =>
+          is_own and not is_staff and entry.admission is :waiting and auctions.has(id)
+        (some(was), some(entry)) => is_run_by(before, id, tx) and entry.email == was.email
+        // Clearing a refusal would let them ask again.
+        (was, none) => (is_own and was?.admission != :declined) or not auctions.has(id)
+      }
     })
 
     kept_entries = tx.keeps_rule(
-      "a buyer only enters or withdraws themselves, and only an auctioneer admits them",
-      is_staff or only_own_entry,
+      "a buyer only enters or withdraws themselves, and only its auctioneer admits them",
+      is_fair_entry,
     )
     proved require kept_entries
 
@@ -133,7 +143,7 @@ pub State is saved_state.Stored {
     proved require kept_tons
 
     is_by_right_person = books.all_changes(before.books, (id, old_row, new_row) => {
-      runs_it = is_staff and not before.entries.has((id, tx.user_id))
+      runs_it = is_run_by(before, id, tx)
       match (inside(old_row), inside(new_row)) {
         (some(earlier), some(book)) => (runs_it or book_rules.has_same_clock(earlier, book))
           and book_rules.has_only_own_answers(earlier, book, tx.user_id, tx.now)
@@ -148,6 +158,24 @@ pub State is saved_state.Stored {
     )
     proved require kept_turns
   }
+
+  // A row with another owner couldn't be opened, so its auction would seem not to have started, or
+  // its buyer not to have entered.
+  fn invariants(before: State, after: State, edit checks: saved_state.Checks) {
+    State { entries, books, .. } = after
+    is_owned = books.all_changes(before.books, (id, _, row) => row is none or row?.owner == id)
+      and entries.all_changes(before.entries, ((_, buyer_id), _, row) => {
+        row is none or row?.owner == buyer_id
+      })
+
+    kept_owners = checks.keeps_rule("each private row is owned as its key says", is_owned)
+    proved require kept_owners
+  }
+}
+
+// Nobody both bids in an auction and runs it.
+fn is_run_by(state: State, id: Str, tx: saved_state.Tx) -> Bool {
+  tx.role >= Role.auctioneer.rank() and not state.entries.has((id, tx.user_id))
 }
 
 pub fn seats_only_admitted(state: State, id: Str, book: Book) -> Bool {

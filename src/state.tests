@@ -103,6 +103,13 @@ test "only an auctioneer can add, edit or delete an auction" {
   expect not is_allowed("ann", current => current.auctions.remove("summer"))
 }
 
+test "an auctioneer who entered an auction can't change its terms" {
+  cheaper = Auction { terms: Terms { ..summer.terms, opening_price: 1 } }
+  expect is_allowed("quinn", auctioneer, current => current.auctions.put("summer", cheaper))
+  expect not is_allowed("bo", auctioneer, current => current.auctions.put("summer", cheaper))
+  expect not is_allowed("bo", auctioneer, current => current.auctions.remove("summer"))
+}
+
 test "a buyer only enters or withdraws themselves, and only an auctioneer admits them" {
   key: (Text, Text) = ("summer", "ann")
   waiting = Private("ann", Entry { email: "" })
@@ -110,7 +117,40 @@ test "a buyer only enters or withdraws themselves, and only an auctioneer admits
   expect is_allowed("ann", current => current.entries.put(key, waiting))
   expect not is_allowed("bo", current => current.entries.put(key, waiting))
   expect not is_allowed("ann", current => current.entries.put(key, admitted))
-  expect is_allowed("quinn", auctioneer, current => current.entries.put(key, admitted))
+  expect not is_allowed("ann", current => current.entries.put(("autumn", "ann"), waiting))
+
+  // An auctioneer can't enter anyone, including themselves.
+  expect not is_allowed("quinn", auctioneer, current => current.entries.put(key, admitted))
+  expect not is_allowed("ann", auctioneer, current => current.entries.put(key, waiting))
+
+  expect is_allowed("di", current => current.entries.remove(("summer", "di")))
+  expect not is_allowed("bo", current => current.entries.remove(("summer", "di")))
+  expect not is_allowed("quinn", auctioneer, current => current.entries.remove(("summer", "di")))
+}
+
+test "only its auctioneer decides on an entry, and a refusal can't be cleared" {
+  (user_id, role) = each(("quinn", auctioneer), ("di", auctioneer), ("bo", auctioneer), ("di", 0))
+  expect is_allowed(user_id, role, current => enter(edit current, "summer", "di", :admitted(none)))
+    == (user_id == "quinn")
+  expect not is_allowed("ed", current => current.entries.remove(("summer", "ed")))
+  expect not is_allowed("ed", current => enter(edit current, "summer", "ed", :waiting))
+
+  readdressed = Private("di", Entry { email: "someone@example.com" })
+  expect not is_allowed(
+    user_id,
+    role,
+    current => current.entries.put(("summer", "di"), readdressed),
+  )
+}
+
+test "each private row is owned as its key says" {
+  (entry, book_row) = (Private("bo", Entry { email: "" }), Private("summer", spring()))
+  expect not is_allowed(
+    "quinn",
+    auctioneer,
+    current => current.entries.put(("summer", "di"), entry),
+  )
+  expect not is_allowed("quinn", auctioneer, current => current.books.put("spring", book_row))
 }
 
 test "round 1 fixes the terms and the buyers" {
@@ -247,7 +287,7 @@ test "buyers answer for themselves, in time" {
   expect not is_allowed("quinn", auctioneer, current => save(edit current, answered))
 }
 
-test "only a buyer sets their standing price, and no round is answered for them above it" {
+test "only a buyer sets their standing price, and it answers just the rounds that are within it" {
   var standing = spring()
   standing.set_standing_price(0, 20)
   expect is_allowed("ann", current => save(edit current, standing))
@@ -258,9 +298,10 @@ test "only a buyer sets their standing price, and no round is answered for them 
   for seat in 0..2 { closed.answer(seat, 2, 70, now) }
   closed.close_round(2, now)
   var opened = copy closed
-  opened.open_round(3, each(20, 20.01), now)
-  opened.positions[0].answer = 70
-  expect book_rules.has_only_own_answers(closed, opened, "quinn", now) == (opened.price == 20)
+  opened.open_round(3, each(20, 20.01), now + 1m)
+  opened.positions[0].answer = each(some(70), some(69), none)
+  is_fair = opened.positions[0].answer == if opened.price == 20 { some(70) } else { none }
+  expect broken_by_auctioneer(closed, opened) == if is_fair { none } else { some(turns_rule) }
 }
 
 test "an auction can't start with an answer already given" {
