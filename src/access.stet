@@ -3,7 +3,6 @@
 import calls
 import server/backend { Tx }
 import server/private_rows
-import ./account
 import ./book { Book }
 import ./figures { BuyerFigures, DeskFigures, Phase }
 import ./roles { Role }
@@ -106,7 +105,7 @@ pub fn desk_figures(db: State, user_id: Str, rank: Int, id: Str) -> DeskFigures?
   claim if succeeds { runs(db, user_id, rank, id) }
 
   check_runs(db, user_id, rank, id)
-  figures.for_auctioneer(try book_of(db, id), buyer_id => account.name_of(db, buyer_id))
+  figures.for_auctioneer(try book_of(db, id), db.names)
 }
 
 // Every user may know this much.

@@ -1,8 +1,10 @@
 // The parts of a book that a buyer and an auctioneer are shown.
+import server/store
 import ../share/lots { Lot }
 import ../share/units { Price, Tons }
 import ./book { Book, Stage }
 import ./position { Line, Position }
+import ./state { UserName }
 
 pub type Phase = upcoming | under_way | finished
 
@@ -39,6 +41,15 @@ pub data Bidder {
 pub data DeskFigures { round: Round, bidders: List<Bidder>, total_demands: List<Int> }
 
 pub fn for_buyer(book: Book, seat: Size, shows_total_demand: Bool) -> BuyerFigures {
+  require seat < book.positions.size
+  spec own = book.positions[seat]
+  claim result.lots == own.lots() and result.history == own.history
+  claim result.demand == own.demand() and result.secured == own.secured()
+  claim result.answer == own.answer and result.standing_price == own.standing_price
+  claim result.round == latest_round(book)
+  claim result.total_demands == if shows_total_demand { total_demands(book) } else { [] }
+  claim never panics
+
   position = book.positions[seat]
   BuyerFigures {
     round: latest_round(book),
@@ -52,16 +63,23 @@ pub fn for_buyer(book: Book, seat: Size, shows_total_demand: Bool) -> BuyerFigur
   }
 }
 
-pub fn for_auctioneer(book: Book, name_of: fn(Str) -> Text) -> DeskFigures {
-  bidders = book.positions.map(position => Bidder {
+pub fn for_auctioneer(book: Book, names: store.Table<Text, UserName>) -> DeskFigures {
+  claim result.bidders.size == book.positions.size
+  claim every i, position in book.positions { result.bidders[i] == as_bidder(position, names) }
+  claim result.round == latest_round(book) and result.total_demands == total_demands(book)
+
+  bidders = book.positions.map(position => as_bidder(position, names))
+  DeskFigures { round: latest_round(book), bidders, total_demands: total_demands(book) }
+}
+
+pub fn as_bidder(position: Position, names: store.Table<Text, UserName>) -> Bidder {
+  Bidder {
     id: position.buyer_id,
-    name: name_of(position.buyer_id),
+    name: names.get(position.buyer_id) else "",
     response: response_of(position),
     history: position.history,
     lots: position.lots(),
-  })
-
-  DeskFigures { round: latest_round(book), bidders, total_demands: total_demands(book) }
+  }
 }
 
 fn latest_round(book: Book) -> Round {
@@ -73,6 +91,10 @@ fn response_of(position: Position) -> Response {
   if position.owes_answer() { :awaited } else { :answered }
 }
 
-fn total_demands(book: Book) -> List<Int> {
+pub fn total_demands(book: Book) -> List<Int> {
+  claim result.size == book.rounds_closed()
+  claim every i in 0..result.size { result[i] == book.positions.sum(it => it.history[i].asked) }
+  claim never panics
+
   List.filled_by(book.rounds_closed(), i => book.positions.sum(it => it.history[i].asked))
 }

@@ -1,7 +1,6 @@
 // The list of auctions, with where the user stands in each.
 import server/backend { User }
 import ../share/lots { total_tons }
-import ./access
 import ./admission { Admission }
 import ./figures { Phase }
 import ./rooms { Part }
@@ -21,12 +20,13 @@ pub data Listing { key id: Text, terms: Terms, phase: Phase, standing: Standing 
 
 // Gives the newest first.
 export query all(user: User, db: State) -> List<Listing> {
-  db.auctions.all().reversed().keys().map(id => Listing {
-    id,
-    terms: access.terms(db, id),
-    phase: access.phase(db, id),
-    standing: standing_of(rooms.part_in(db, user, id)),
-  })
+  db.auctions.all().reversed().keys().map(id => listing(user, db, id))
+}
+
+// This is made from the auction's room, so it can't show the user more than that does.
+pub fn listing(user: User, db: State, id: Str) -> Listing {
+  room = rooms.one(user, db, id) catch _ { panic("every user may see every auction") }
+  Listing { id: room.id, terms: room.terms, phase: room.phase, standing: standing_of(room.part) }
 }
 
 fn standing_of(part: Part) -> Standing {

@@ -102,23 +102,30 @@ pub fn Position.lots(self) -> List<Lot> {
     }
   }
 
+  lots_in(@history, @remainder)
+}
+
+// This isn't given the open answer or the standing price, so lots can't give those away.
+fn lots_in(history: [Line], remainder: Tons) -> List<Lot> {
+  proved require is_in_order(history) and remainder <= last_cut_in(history)
+
   var lots = List<Lot>()
-  for i, line in @history {
+  for i, line in history {
     invariant lots.sum(lot => lot.tons)
-      == secured_in(@history[..i]) + if i + 1 >= @history.size { @remainder } else { 0 }
-    invariant every j in 0..@history.size {
-      tons_costing_at_least(lots, @history[j].price)
+      == secured_in(history[..i]) + if i + 1 >= history.size { remainder } else { 0 }
+    invariant every j in 0..history.size {
+      tons_costing_at_least(lots, history[j].price)
         <= if j >= i {
           0
         } else {
-          secured_in(@history[..i]) + if i + 1 >= @history.size > j + 1 { @remainder } else { 0 }
+          secured_in(history[..i]) + if i + 1 >= history.size > j + 1 { remainder } else { 0 }
         }
     }
 
-    tons = line.secured - secured_in(@history[..i])
+    tons = line.secured - secured_in(history[..i])
     if tons > 0 { lots.push(Lot { round: i + 1, tons, price: line.price }) }
-    if @remainder > 0 and i + 2 == @history.size {
-      lots.push(Lot { round: i + 1, tons: @remainder, price: line.price, is_remainder: true })
+    if remainder > 0 and i + 2 == history.size {
+      lots.push(Lot { round: i + 1, tons: remainder, price: line.price, is_remainder: true })
     }
   }
 

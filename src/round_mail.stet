@@ -9,7 +9,7 @@ import server/mail
 import ./access
 import ./book { Book }
 import ./mail_settings { Mailer }
-import ./state { database }
+import ./state { database, State }
 
 data Notice { auction_id: Text, buyer_id: Text, round: Int, is_result: Bool }
 
@@ -61,16 +61,20 @@ fn send(mailer: Mailer, site_url: Href, notice: Notice) {
 
 // Returns the subject and the text, or none if it's too late for them to be of use.
 fn compose(notice: Notice, now: Moment) -> (Text, Text)? {
-  title = try database.state().auctions.get(notice.auction_id)?.terms.title
   if notice.is_result {
+    title = try database.state().auctions.get(notice.auction_id)?.terms.title
     return ("{title} has finished", "The auction is over. See what you won, and at what prices:")
   }
 
-  figures = try access.buyer_figures(database.state(), notice.buyer_id, notice.auction_id)
+  reminder(database.state(), notice.buyer_id, notice.auction_id, notice.round, now)
+}
+
+// The only mail that's made from a book.
+pub fn reminder(db: State, buyer_id: Str, id: Str, number: Int, now: Moment) -> (Text, Text)? {
+  title = try db.auctions.get(id)?.terms.title
+  figures = try access.buyer_figures(db, buyer_id, id)
   round = figures.round
-  if round.number != notice.round or not figures.owes_answer() or now >= round.deadline {
-    return none
-  }
+  if round.number != number or not figures.owes_answer() or now >= round.deadline { return none }
 
   (
     "Round {round.number} of {title} is open",

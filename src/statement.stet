@@ -27,7 +27,7 @@ pub fn download(caller: http.SignedIn<Text>, request: Request, id: Str) -> http.
 }
 
 // The name and the lots of each buyer that this person may see. It refuses anyone who may see none.
-fn winnings(db: State, user_id: Str, rank: Int, id: Str) -> List<(Text, List<Lot>)> {
+pub fn winnings(db: State, user_id: Str, rank: Int, id: Str) -> List<(Text, List<Lot>)> {
   if access.buyer_figures(db, user_id, id) is some(own) {
     return [(account.name_of(db, user_id), own.lots)]
   }

@@ -1,0 +1,178 @@
+// Proves that what a person is sent doesn't depend on the bids that are hidden from them. Each
+// proof saves one book and asks, and then saves another that differs only in what's hidden and asks
+// again. Nothing calls this code. Add a proof here for each new query that reads a book.
+import server/backend { User }
+import server/private_rows { Private }
+import ./access
+import ./figures
+import ./book { Book }
+import ./listings
+import ./position { Position }
+import ./roles { Role }
+import ./rooms
+import ./round_mail
+import ./state { State }
+import ./statement
+
+// ## What's hidden
+// These don't call access.stet or figures.stet, or a slip there would change the rule too.
+
+// Whether all that differs between two of this auction's books is hidden from this user.
+spec fn look_alike(db: State, user: User, id: Str, one: Book, other: Book) -> Bool {
+  is_auctioneer = user.role >= Role.auctioneer.rank() and db.entries.row((id, user.id)) is none
+  shows_totals = db.auctions.row(id)?.terms.shows_total_demand == true
+  other == Book { ..one, positions: other.positions }
+    and own_position(one, user.id) == own_position(other, user.id)
+    and if is_auctioneer {
+      differ_only_in_open_bids(one.positions, other.positions)
+    } else {
+      not shows_totals or have_same_totals(one, other)
+    }
+}
+
+spec fn own_position(book: Book, user_id: Str) -> Position? {
+  seat = try book.positions.find_where(position => position.buyer_id == user_id)
+  book.positions[seat]
+}
+
+// An auctioneer may know who has answered, but not with what, or anyone's standing price.
+spec fn differ_only_in_open_bids(one: [Position], other: [Position]) -> Bool {
+  one.size == other.size and every i in 0..one.size {
+    one[i].buyer_id == other[i].buyer_id
+      and one[i].limit == other[i].limit
+      and one[i].history == other[i].history
+      and one[i].remainder == other[i].remainder
+      and (one[i].answer is none) == (other[i].answer is none)
+  }
+}
+
+spec fn have_same_totals(one: Book, other: Book) -> Bool {
+  every round in 0..one.rounds_closed() {
+    one.positions.sum(it => it.history[round].asked)
+      == other.positions.sum(it => it.history[round].asked)
+  }
+}
+
+// ## The proofs
+
+// A refusal can give a secret away too, so it's compared like any reply.
+type Outcome<T, E> = replied(T) | refused(E)
+
+fn outcome<T, E>(call: fn() -> T fails E) -> Outcome<T, E> {
+  :replied(call() catch refusal { return :refused(refusal) })
+}
+
+fn with_book(db: State, id: Str, book: Book) -> State {
+  var changed = copy db
+  changed.books.put(id, Private(id, book))
+  changed
+}
+
+// Whether `ask` ends in the same way, whichever of the two books is saved.
+inline fn cannot_tell<T, E>(
+  db: State,
+  id: Str,
+  one: Book,
+  other: Book,
+  ask: fn(State) -> T fails E,
+) -> ProofOnly<Bool> {
+  (first, second) = (with_book(db, id, one), with_book(db, id, other))
+  (from_first, from_second) = (outcome(() => ask(first)), outcome(() => ask(second)))
+  proof_only(identical(from_first, from_second))
+}
+
+pub fn room_hides_bids(
+  db: State,
+  user: User,
+  id: Text,
+  one: Book,
+  other: Book,
+  asked_id: Text,
+) -> ProofOnly<Bool> fails nothing {
+  proved require look_alike(db, user, id, one, other)
+  claim result
+
+  proof figures_agree(db, user, id, one, other)
+  cannot_tell(db, id, one, other, saved => rooms.one(user, saved, asked_id))
+}
+
+pub fn list_hides_bids(db: State, user: User, id: Text, one: Book, other: Book) -> ProofOnly<Bool>
+    fails nothing {
+  proved require look_alike(db, user, id, one, other)
+  claim result
+
+  proof figures_agree(db, user, id, one, other)
+  (first, second) = (with_book(db, id, one), with_book(db, id, other))
+  prove every asked_id: Text {
+    if listings.listing(user, first, asked_id) returns listing {
+      if listings.listing(user, second, asked_id) returns again { listing == again }
+    }
+  }
+
+  from_first = outcome(() => listings.all(user, first))
+  from_second = outcome(() => listings.all(user, second))
+  proof_only(identical(from_first, from_second))
+}
+
+pub fn sales_hides_bids(
+  db: State,
+  user: User,
+  id: Text,
+  one: Book,
+  other: Book,
+  asked_id: Text,
+) -> ProofOnly<Bool> fails nothing {
+  proved require look_alike(db, user, id, one, other)
+  claim result
+
+  proof figures_agree(db, user, id, one, other)
+  cannot_tell(db, id, one, other, saved => statement.winnings(saved, user.id, user.role, asked_id))
+}
+
+pub fn mail_hides_bids(
+  db: State,
+  user: User,
+  id: Text,
+  one: Book,
+  other: Book,
+  asked_id: Text,
+  round: Int,
+  now: Moment,
+) -> ProofOnly<Bool> fails nothing {
+  proved require look_alike(db, user, id, one, other)
+  claim result
+
+  proof figures_agree(db, user, id, one, other)
+  (first, second) = (with_book(db, id, one), with_book(db, id, other))
+  mail = round_mail.reminder(first, user.id, asked_id, round, now)
+  again = round_mail.reminder(second, user.id, asked_id, round, now)
+  proof_only(mail == again)
+}
+
+// ## Both are shown the same figures
+
+proof fn figures_agree(db: State, user: User, id: Str, one: Book, other: Book) {
+  require look_alike(db, user, id, one, other)
+
+  spec shows_totals = db.auctions.row(id)?.terms.shows_total_demand == true
+  claim (one.seat_of(user.id) is none) == (other.seat_of(user.id) is none)
+  claim if one.seat_of(user.id) is some(seat) and other.seat_of(user.id) is some(other_seat) {
+    figures.for_buyer(one, seat, shows_totals) == figures.for_buyer(other, other_seat, shows_totals)
+  }
+
+  claim if access.runs(db, user.id, user.role, id) {
+    figures.for_auctioneer(one, db.names) == figures.for_auctioneer(other, db.names)
+  }
+
+  if access.runs(db, user.id, user.role, id) {
+    prove have_same_totals(one, other)
+    prove every i in 0..one.positions.size {
+      figures.as_bidder(one.positions[i], db.names)
+        == figures.as_bidder(other.positions[i], db.names)
+    }
+  }
+
+  prove if have_same_totals(one, other) {
+    figures.total_demands(one) == figures.total_demands(other)
+  }
+}
