@@ -3,15 +3,16 @@
 // again. Nothing calls this code. Add a proof here for each new query that reads a book.
 import server/backend { User }
 import server/private_rows { Private }
+import ../share/units { Price, Tons }
 import ./access
-import ./figures
 import ./book { Book }
+import ./figures
 import ./listings
 import ./position { Position }
 import ./roles { Role }
 import ./rooms
 import ./round_mail
-import ./state { State }
+import ./state { Entry, State }
 import ./statement
 
 // ## What's hidden
@@ -147,6 +148,60 @@ pub fn mail_hides_bids(
   mail = round_mail.reminder(first, user.id, asked_id, round, now)
   again = round_mail.reminder(second, user.id, asked_id, round, now)
   proof_only(mail == again)
+}
+
+// A buyer can't tell who else has asked to take part, or what the auctioneer decided.
+pub fn room_hides_entries(db: State, user: User, id: Text, rival_id: Text, entry: Entry) -> ProofOnly<Bool> fails nothing {
+  proved require rival_id != user.id
+  proved require user.role < Role.auctioneer.rank() or db.entries.row((id, user.id)) is not none
+  claim result
+
+  var changed = copy db
+  changed.entries.put((id, rival_id), Private(rival_id, entry))
+  from_first = outcome(() => rooms.one(user, db, id))
+  from_second = outcome(() => rooms.one(user, changed, id))
+  proof_only(identical(from_first, from_second))
+}
+
+// ## Refusals
+// The calls that change a book have no result, so all that they can tell is in a refusal. These are
+// about the book's functions. That the mutations add nothing to those is tested, in rooms.tests.
+
+pub fn answering_hides_rivals(take one: Book, take other: Book, seat: Size, other_seat: Size, round: Int, tons: Tons, standing_price: Price?, now: Moment) -> ProofOnly<Bool> fails nothing {
+  proved require other == Book { ..one, positions: other.positions }
+  proved require seat < one.positions.size and other_seat < other.positions.size
+  proved require one.positions[seat] == other.positions[other_seat]
+  claim result
+
+  answers = (
+    outcome(() => one.answer(seat, round, tons, now)),
+    outcome(() => other.answer(other_seat, round, tons, now)),
+  )
+  prices = (
+    outcome(() => one.set_standing_price(seat, standing_price)),
+    outcome(() => other.set_standing_price(other_seat, standing_price)),
+  )
+  proof_only(identical(answers.0, answers.1) and identical(prices.0, prices.1))
+}
+
+pub type Move = close(now: Moment) | open(price: Price, deadline: Moment) | extend(deadline: Moment)
+
+fn make_move(take book: Book, round: Int, move: Move) {
+  match move {
+    :close(now) => book.close_round(round, now)
+    :open(price, deadline) => book.open_round(round, price, deadline)
+    :extend(deadline) => book.extend(round, deadline)
+  }
+}
+
+pub fn running_hides_bids(one: Book, other: Book, round: Int, move: Move) -> ProofOnly<Bool> fails nothing {
+  proved require other == Book { ..one, positions: other.positions }
+  proved require differ_only_in_open_bids(one.positions, other.positions)
+  claim result
+
+  from_one = outcome(() => make_move(one, round, move))
+  from_other = outcome(() => make_move(other, round, move))
+  proof_only(identical(from_one, from_other))
 }
 
 // ## Both are shown the same figures

@@ -6,7 +6,8 @@ import ./account { joined }
 import ./auctions { limestone }
 import ./main { play }
 import ./people
-import ./rounds { Sale, started_sale }
+import ./rounds { ready_sale, Sale, started_sale }
+import ./entries
 
 with scenarios
 
@@ -24,24 +25,56 @@ test "neither a rival nor the auctioneer can tell a buyer's open answer or stand
   set_time_limit(5m)
   two_worlds.run(play, worlds => {
     sale = started_sale(Terms { ..limestone, shows_total_demand: true })
+    sale.play_round(1, 800, 600, 500)  // This shows two_worlds how to close and open a round.
+    sale.open(2, 11)
+    outsiders = [copy sale.bo, copy sale.office, joined("di"), anonymous()]
     _ = worlds.secretly_either(
       owner: sale.ann,
-      outsiders: [copy sale.bo, copy sale.office, joined("di"), anonymous()],
-      () => sale.ann.post_call(Server.rounds.answer(sale.id, 1, 0)),
-      () => sale.ann.post_call(Server.rounds.answer(sale.id, 1, 777, 25)),
+      outsiders: outsiders,
+      () => sale.ann.post_call(Server.rounds.answer(sale.id, 2, 0)),
+      () => sale.ann.post_call(Server.rounds.answer(sale.id, 2, 777, 25)),
     )
+
+    // These are all refused.
+    for outsider in outsiders {
+      _ = outsider.post_call(Server.rounds.answer(sale.id, 2, 601))
+      _ = outsider.post_call(Server.rounds.close(sale.id, 2))
+      _ = outsider.post_call(Server.rounds.open(sale.id, 3, 12, 10))
+    }
+  })
+}
+
+test "a standing price stays hidden through the rounds that it answers" {
+  set_time_limit(5m)
+  two_worlds.run(play, worlds => {
+    sale = started_sale(Terms { ..limestone, shows_total_demand: true })
+    _ = worlds.secretly_either(
+      owner: sale.ann,
+      outsiders: [copy sale.bo, copy sale.office],
+      () => sale.ann.post_call(Server.rounds.answer(sale.id, 1, 800, 12)),
+      () => sale.ann.post_call(Server.rounds.answer(sale.id, 1, 800, 25)),
+    )
+    sale.cy.send(Server.rounds.answer(sale.id, 1, 0))
+    for round in 1..=2 {
+      sale.bo.send(Server.rounds.answer(sale.id, round, 600))
+      sale.office.send(Server.rounds.close(sale.id, round))
+      sale.open(round + 1, if round == 1 { 11 } else { 12 })
+    }
   })
 }
 
 test "a buyer who has secured nothing can't tell what their rivals asked for in a closed round" {
   set_time_limit(5m)
   two_worlds.run(play, worlds => {
-    sale = started_sale()
+    (sale, di) = (ready_sale(), joined("di"))
+    di.send(Server.entries.enter(sale.id))
+    di.send(Server.entries.withdraw(sale.id))
+    sale.start()
     sale.bo.send(Server.rounds.answer(sale.id, 1, 300))
     sale.cy.send(Server.rounds.answer(sale.id, 1, 600))
     _ = worlds.secretly_either(
       owner: sale.ann,
-      outsiders: [copy sale.bo, joined("di")],
+      outsiders: [copy sale.bo, di],
       () => sale.ann.post_call(Server.rounds.answer(sale.id, 1, 500)),
       () => sale.ann.post_call(Server.rounds.answer(sale.id, 1, 900)),
     )
