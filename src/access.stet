@@ -114,6 +114,9 @@ pub fn phase(db: State, id: Str) -> Phase {
   if book.stage is :finished { :finished } else { :under_way }
 }
 
+// For claims. It's never built, so no code can get a book from it.
+pub spec fn saved_book(db: State, id: Str) -> Book? { book_of(db, id) }
+
 fn book_of(db: State, id: Str) -> Book? {
   stored = try db.books.get(id)
   stored.read(private_rows.read_as(id))

@@ -151,23 +151,51 @@ pub fn mail_hides_bids(
 }
 
 // A buyer can't tell who else has asked to take part, or what the auctioneer decided.
-pub fn room_hides_entries(db: State, user: User, id: Text, rival_id: Text, entry: Entry) -> ProofOnly<Bool> fails nothing {
+pub fn room_hides_entries(
+  db: State,
+  user: User,
+  id: Text,
+  rival_id: Text,
+  entry: Entry,
+) -> ProofOnly<Bool> fails nothing {
   proved require rival_id != user.id
   proved require user.role < Role.auctioneer.rank() or db.entries.row((id, user.id)) is not none
   claim result
 
   var changed = copy db
+
+  // allow(lost-edit): it's only there to be compared.
   changed.entries.put((id, rival_id), Private(rival_id, entry))
   from_first = outcome(() => rooms.one(user, db, id))
   from_second = outcome(() => rooms.one(user, changed, id))
   proof_only(identical(from_first, from_second))
 }
 
+// A server that showed nothing would keep every secret too. So each buyer is sent their own tons.
+pub fn room_shows_own_lots(db: State, user: User, id: Text, book: Book, own: Position) -> Bool
+    fails nothing {
+  proved require own_position(book, user.id) == own
+  proved require db.auctions.has(id) and db.entries.has((id, user.id))
+  claim result
+
+  room = rooms.one(user, with_book(db, id, book), id) catch _ { return false }
+  room.part is :bidding(shown) and shown.lots == own.lots()
+}
+
 // ## Refusals
 // The calls that change a book have no result, so all that they can tell is in a refusal. These are
 // about the book's functions. That the mutations add nothing to those is tested, in rooms.tests.
 
-pub fn answering_hides_rivals(take one: Book, take other: Book, seat: Size, other_seat: Size, round: Int, tons: Tons, standing_price: Price?, now: Moment) -> ProofOnly<Bool> fails nothing {
+pub fn answering_hides_rivals(
+  take one: Book,
+  take other: Book,
+  seat: Size,
+  other_seat: Size,
+  round: Int,
+  tons: Tons,
+  standing_price: Price?,
+  now: Moment,
+) -> ProofOnly<Bool> fails nothing {
   proved require other == Book { ..one, positions: other.positions }
   proved require seat < one.positions.size and other_seat < other.positions.size
   proved require one.positions[seat] == other.positions[other_seat]
@@ -194,7 +222,8 @@ fn make_move(take book: Book, round: Int, move: Move) {
   }
 }
 
-pub fn running_hides_bids(one: Book, other: Book, round: Int, move: Move) -> ProofOnly<Bool> fails nothing {
+pub fn running_hides_bids(one: Book, other: Book, round: Int, move: Move) -> ProofOnly<Bool>
+    fails nothing {
   proved require other == Book { ..one, positions: other.positions }
   proved require differ_only_in_open_bids(one.positions, other.positions)
   claim result
