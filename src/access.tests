@@ -67,9 +67,12 @@ fn set_up_users(name: Str) -> Customer {
     (invited("clerk-{name}", :auctioneer), invited("left-{name}", :auctioneer))
   id = admin.send(Server.auctions.add(limestone))
   user.send(Server.entries.enter(id))
-  start_bidding(admin, user, joined("rival-{name}"))
+  rival = joined("rival-{name}")
+  start_bidding(admin, user, rival)
   Customer {
-    people: [user],
+    // The search only replays the calls of those listed, and can't get to round 2 without a rival.
+    // rooms.tests checks that rivals are kept apart.
+    people: [user, rival],
     staff: [copy admin, copy clerk],  // They may see every user's data.
     staff_only: for_staff,
     refused: [(signed_out, "/_calls/account/my_name"), (clerk, only_for_admins)],
