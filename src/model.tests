@@ -1,0 +1,154 @@
+// Plays random auctions on the real server and on a plain model, which is written from SPEC.md and
+// NOTES.md. After every call, the two have to agree on whether it was taken and on what each buyer
+// is shown. This covers what the proofs leave out, from the request to the reply.
+import random
+import server/scenarios { wait }
+import ../share/units { Dollars, Price, Tons }
+import ./auctions { limestone }
+import ./main { play }
+import ./rooms { figures_of }
+import ./rounds { Sale, started_sale }
+import ./terms { Terms }
+
+const supply = 12
+
+data Bidder {
+  demand: Tons = supply,
+  answer: Tons? = none,
+  standing_price: Price? = none,
+  secured: List<Price> = [],  // The price of each ton.
+  last_cut: Int = 0,
+}
+
+data Model {
+  bidders: List<Bidder>,
+  prices: List<Price>,  // One for each round so far.
+  deadline: Moment,
+  is_open: Bool = true,
+  is_finished: Bool = false,
+}
+
+fn Model.round(self) -> Int { @prices.size }
+fn Model.price(self) -> Price { @prices[@prices.size - 1] }
+
+// Each of these returns whether the call should be taken.
+fn Model.answer(edit self, who: Int, round: Int, tons: Tons, standing_price: Price?) -> Bool {
+  if not @is_open or round != @round() or Clock.now() >= @deadline { return false }
+  if tons > @bidders[who].demand or tons < @bidders[who].secured.size { return false }
+  if standing_price is some(highest) and highest <= @price() { return false }
+  @bidders[who].answer = tons
+  @bidders[who].standing_price = standing_price
+  true
+}
+
+fn Model.stop_standing(edit self, who: Int) -> Bool {
+  if not @is_finished { @bidders[who].standing_price = none }
+  not @is_finished
+}
+
+fn Model.close(edit self, round: Int) -> Bool {
+  is_awaited = @bidders.any(it => it.answer is none and it.demand > it.secured.size)
+  if not @is_open or round != @round() or (is_awaited and Clock.now() < @deadline) { return false }
+  for edit bidder in @bidders {
+    tons = bidder.answer else Tons(bidder.secured.size)
+    bidder = Bidder { ..bidder, demand: tons, answer: none, last_cut: bidder.demand - tons }
+  }
+
+  (total, price) = (@bidders.sum(it => it.demand), @price())
+  for edit bidder in @bidders {
+    rivals = total - bidder.demand
+    while bidder.secured.size < bidder.demand and rivals + bidder.secured.size < supply {
+      bidder.secured.push(price)
+    }
+  }
+
+  @is_open = false
+  @is_finished = total <= supply
+  true
+}
+
+fn Model.open(edit self, round: Int, price: Price) -> Bool {
+  if @is_open or @is_finished or round != @round() + 1 or price <= @price() { return false }
+  for edit bidder in @bidders {
+    if bidder.standing_price is some(highest) and highest >= price { bidder.answer = bidder.demand }
+  }
+
+  @prices.push(price)
+  @deadline = Clock.now() + 10m
+  @is_open = true
+  true
+}
+
+fn Model.extend(edit self, round: Int) -> Bool {
+  if not @is_open or round != @round() { return false }
+  @deadline = max(@deadline, Clock.now()) + 5m
+  true
+}
+
+// Most steps are valid, so that auctions get somewhere, and the rest only just miss.
+fn take_step(sale: Sale, edit model: Model, edit rng: random.Rng) {
+  who = rng.below(3)
+  (id, buyer) = (copy sale.id, [copy sale.ann, copy sale.bo, copy sale.cy][who])
+  slip = [-1, 1, 0, 0, 0, 0, 0, 0][rng.below(8)]
+  round = model.round() + slip
+  price = Price(model.price() + Dollars.units([0, 1, 1, 2][rng.below(4)]))
+  (reply, should_be_taken) = match rng.below(16) {
+    0..=7 => {
+      (most, least) = (model.bidders[who].demand, model.bidders[who].secured.size)
+      tons = Tons(max(0, [most + 1, most, most - 1, most - 2, most - 3, least - 1][rng.below(6)]))
+      standing_price = if rng.below(2) == 0 { some(price) } else { none }
+      call = Server.rounds.answer(id, round, tons, standing_price)
+      (buyer.post_call(call), model.answer(who, round, tons, standing_price))
+    }
+    8 => (buyer.post_call(Server.rounds.stop_standing(id)), model.stop_standing(who))
+    9..=10 => (sale.office.post_call(Server.rounds.close(id, round)), model.close(round))
+    11..=13 => {
+      call = Server.rounds.open(id, round + 1, price, 10)
+      (sale.office.post_call(call), model.open(round + 1, price))
+    }
+    14 => (sale.office.post_call(Server.rounds.extend(id, round, 5)), model.extend(round))
+    else => return wait(7m + 10s)  // This never lands on a deadline. book.tests has that case.
+  }
+
+  expect reply.status() == if should_be_taken { 200 } else { 400 }
+}
+
+fn expect_same_figures(sale: Sale, model: Model) {
+  var sold = 0
+  for who, buyer in [copy sale.ann, copy sale.bo, copy sale.cy] {
+    (shown, bidder) = (figures_of(buyer, sale.id), model.bidders[who])
+    expect (shown.round.number, shown.round.price) == (model.round(), model.price())
+    expect (shown.round.stage is :open) == model.is_open
+    expect (shown.round.stage is :finished) == model.is_finished
+    expect shown.demand == bidder.demand and shown.secured == bidder.secured.size
+    expect shown.answer == bidder.answer and shown.standing_price == bidder.standing_price
+    secured = shown.lots.filter(lot => not lot.is_remainder)
+    expect secured.flat_map(lot => List.filled(lot.tons, lot.price)) == bidder.secured
+    for lot in shown.lots.filter(lot => lot.is_remainder) {
+      expect model.is_finished and lot.tons <= bidder.last_cut
+      expect lot.price == model.prices[model.round() - 2]
+    }
+
+    sold += shown.lots.sum(lot => lot.tons)
+  }
+
+  expect if model.is_finished and model.round() > 1 { sold == supply } else { sold <= supply }
+}
+
+test "the server agrees with a plain model of an auction" (seed: u32) with scenarios {
+  set_time_limit(2m)
+  play(() => {
+    sale = started_sale(Terms { ..limestone, supply, opening_price: 10 })
+    var rng = random.new(seed)
+    var model = Model {
+      bidders: List.filled(3, Bidder {}),
+      prices: [10],
+      deadline: Clock.now() + 10m,
+    }
+
+    for _ in 0..100 {
+      take_step(sale, edit model, edit rng)
+      expect_same_figures(sale, model)
+    }
+  })
+}
