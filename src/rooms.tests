@@ -1,4 +1,5 @@
 // What each person is sent about an auction, whatever happens between them and the server.
+import calls
 import tasks
 import server/scenarios { TestClient, anonymous, kill, start }
 import server/two_worlds
@@ -6,7 +7,7 @@ import ./account { joined }
 import ./auctions { limestone }
 import ./main { play }
 import ./people
-import ./rounds { ready_sale, Sale, started_sale }
+import ./rounds { lineup, ready_sale, Sale, started_sale }
 import ./entries
 
 with scenarios
@@ -106,33 +107,51 @@ test "a buyer who is made an auctioneer midway still sees and does only what a b
 
 test "buyers who answer at the same moment are all counted" {
   play(() => {
-    simulate(only: [], () => {
-      sale = started_sale()
-      buyers = [copy sale.ann, copy sale.bo, copy sale.cy]
-      _ = tasks.map_index(3, i => buyers[i].post_call(Server.rounds.answer(sale.id, 1, 400 + i)))
-      sale.office.send(Server.rounds.close(sale.id, 1))
-      expect desk_of(sale).total_demands == [1_203]
+    sale = started_sale()
+    buyers = [copy sale.ann, copy sale.bo, copy sale.cy]
+    _ = simulate(only: [], () => {
+      tasks.map_index(3, i => buyers[i].post_call(Server.rounds.answer(sale.id, 1, 400 + i)))
     })
+
+    sale.office.send(Server.rounds.close(sale.id, 1))
+    expect desk_of(sale).total_demands == [1_203]
   })
 }
 
 test "a correction that races two closes is counted or refused, and the round closes once" {
   play(() => {
-    simulate(only: [], () => {
-      sale = started_sale()
-      for buyer in [copy sale.ann, copy sale.bo, copy sale.cy] {
-        buyer.send(Server.rounds.answer(sale.id, 1, 500))
+    sale = started_sale()
+    for buyer in [copy sale.ann, copy sale.bo, copy sale.cy] {
+      buyer.send(Server.rounds.answer(sale.id, 1, 500))
+    }
+
+    (correct, close) = (Server.rounds.answer(sale.id, 1, 900), Server.rounds.close(sale.id, 1))
+    replies = simulate(only: [], () => tasks.map_index(3, i => {
+      if i == 1 { sale.ann.post_call(correct) } else { sale.office.post_call(close) }
+    }))
+
+    was_taken = replies.map(reply => reply.status() == 200)
+    expect was_taken[0] != was_taken[2]
+    expect desk_of(sale).total_demands == [if was_taken[1] { 1_900 } else { 1_500 }]
+  })
+}
+
+test "a buyer who withdraws as round 1 opens is either out, or told that they're in" {
+  play(() => {
+    sale = ready_sale()
+    open = Server.rounds.start(sale.id, calls.Seen.of(lineup(sale.office, sale.id)), 10)
+    replies = simulate(only: [], () => tasks.map_index(2, i => {
+      if i == 0 {
+        sale.office.post_call(open)
+      } else {
+        sale.cy.post_call(Server.entries.withdraw(sale.id))
       }
+    }))
 
-      (correct, close) = (Server.rounds.answer(sale.id, 1, 900), Server.rounds.close(sale.id, 1))
-      replies = tasks.map_index(3, i => {
-        if i == 1 { sale.ann.post_call(correct) } else { sale.office.post_call(close) }
-      })
-
-      was_taken = replies.map(reply => reply.status() == 200)
-      expect was_taken[0] != was_taken[2]
-      expect desk_of(sale).total_demands == [if was_taken[1] { 1_900 } else { 1_500 }]
-    })
+    has_withdrawn = replies[1].status() == 200
+    expect (replies[0].status() == 200) != has_withdrawn
+    if has_withdrawn { sale.start() }
+    expect desk_of(sale).bidders.any(it => it.name == "cy") != has_withdrawn
   })
 }
 
