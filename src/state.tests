@@ -174,6 +174,14 @@ test "the supply and the closed rounds never change" {
   expect (broken_by_starting(Book { ..summer_book(), supply }) is none) == (supply == 100)
 }
 
+test "the remainder can't be shared again once the auction has finished" {
+  finished = once_closed(spring_with(50, 30))
+  var reshared = copy finished
+  reshared.positions[0].remainder -= 1
+  reshared.positions[1].remainder += 1
+  expect broken_by_auctioneer(finished, reshared) == "the supply and the closed rounds never change"
+}
+
 test "round 1 opens as the terms say" {
   (first, rule) = (summer_book(), "round 1 opens as the terms say")
   expect broken_by_starting(Book { ..first, price: each(9.99, 10.01) }) == rule
@@ -222,8 +230,11 @@ test "between rounds, an auction can't be ended or given a round that nobody saw
   expect broken_by_auctioneer(closed, Book { ..closed, stage: :finished }) == clock_rule
 
   var skipped = copy closed
-  skipped.open_round(3, 12, now)
+  skipped.open_round(3, 12, now + 1m)
+  for seat in 0..2 { skipped.answer(seat, 3, 70, now) }
   skipped.close_round(3, now)
+  expect broken_by_auctioneer(closed, skipped) == clock_rule
+  skipped.open_round(4, 13, now + 1m)
   expect broken_by_auctioneer(closed, skipped) == clock_rule
 }
 
