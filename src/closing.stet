@@ -85,6 +85,7 @@ fn after_securing(positions: [Position], supply: Tons, price: Price) -> List<Pos
       and (position.history.last() is not some(line) or line.price < price)
   }
 
+  claim result.size == positions.size
   claim result.sum(position => position.secured()) <= supply
   claim total_demand(result) == positions.sum(position => position.asking())
   claim total_demand(result) > supply or result.sum(it => it.secured()) == total_demand(result)
@@ -99,9 +100,22 @@ fn after_securing(positions: [Position], supply: Tons, price: Price) -> List<Pos
     asked - position.asking() <= total_demand(positions) - position.demand()
   }
 
-  positions.map(position => {
+  settled = positions.map(position => {
     position.after_round(price, secured_tons(supply, position.asking(), asked))
   })
+
+  prove if positions.all(it => not it.history.is_empty()) {
+    every i, position in positions {
+      settled[i].last_cut() == position.demand() - position.asking()
+    }
+  }
+
+  prove positions.sum(it => it.demand() - it.asking()) == total_demand(positions) - asked
+  prove if positions.all(it => not it.history.is_empty()) {
+    settled.sum(it => it.last_cut()) == positions.sum(it => it.demand() - it.asking())
+  }
+
+  settled
 }
 
 // Shares the remainder among those who cut back in the round that has just closed.

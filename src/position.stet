@@ -73,6 +73,10 @@ pub fn Position.at_opening(self, price: Price) -> Position {
 pub fn Position.after_round(self, price: Price, secured: Tons) -> Position {
   proved require @secured() <= secured <= @asking()
   proved require @history.last() is not some(last) or last.price < price
+  claim result == Position { ..self, history: result.history, answer: none, remainder: 0 }
+  claim result.history == @history + [Line { price, asked: @asking(), secured }]
+  claim result.secured() == secured and result.demand() == @asking()
+  claim @history.is_empty() or result.last_cut() == @demand() - @asking()
   claim never panics
 
   line = Line { price, asked: @asking(), secured }

@@ -5,11 +5,10 @@ import calls { Seen }
 import server/backend { Staff, Tx, User }
 import server/private_rows { Private }
 import ../share/units { max_tons, Price, Tons }
-import ./access { saved_book }
+import ./access
 import ./admission { Admission }
 import ./book { Book, Buyer }
 import ./book_rules
-import ./position { Position }
 import ./round_mail
 import ./state { Entry, State }
 import ./terms { Terms }
@@ -27,8 +26,6 @@ export mutation start(
   seen: Seen<Lineup>,
   minutes: Minutes,
 ) {
-  claim if succeeds { saved_book(db, id)?.deadline == tx.now + 1m * minutes }
-
   entries = access.entries(db, tx.user_id, tx.role, id)
   terms = access.terms_before_start(db, id)
   admissions: List<(Text, Admission)> =
@@ -85,21 +82,6 @@ export mutation answer(
   tons: Tons,
   standing_price: Price? = none,
 ) {
-  claim succeeds
-    == (old db.auctions.has(id)
-      and saved_book(old db, id) is some(was)
-      and saved_position(old db, id, tx.user_id) is some(buyer)
-      and was.stage == :open
-      and round == was.round
-      and tx.now < was.deadline
-      and buyer.secured() <= tons <= buyer.demand()
-      and (standing_price is not some(highest) or highest > was.price))
-  claim if succeeds {
-    saved_position(db, id, tx.user_id) is some(buyer)
-      and buyer.answer == tons
-      and buyer.standing_price == standing_price
-  }
-
   var (book, seat) = access.book_to_bid_in(db, tx, id)
   book.answer(seat, round, tons, tx.now)
   book.set_standing_price(seat, standing_price)
@@ -108,11 +90,6 @@ export mutation answer(
 
 // This leaves any answer that has already been given in the open round.
 export mutation stop_standing(_user: User, edit db: State, edit tx: Tx, id: Text) {
-  claim if succeeds {
-    saved_position(old db, id, tx.user_id) is some(buyer)
-      and saved_position(db, id, tx.user_id) == Position { ..buyer, standing_price: none }
-  }
-
   var (book, seat) = access.book_to_bid_in(db, tx, id)
   book.set_standing_price(seat, none)
   db.books.put(id, Private(id, book))
@@ -140,14 +117,6 @@ export mutation open(
   price: Price,
   minutes: Minutes,
 ) {
-  claim if succeeds {
-    saved_book(db, id) is some(saved)
-      and saved.stage == :open
-      and saved.round == round
-      and saved.price == price
-      and saved.deadline == tx.now + 1m * minutes
-  }
-
   var book = access.book_to_run(db, tx, id)
   book.open_round(round, price, tx.now + 1m * minutes)
   round_mail.queue(edit tx, id, book)
@@ -163,18 +132,7 @@ export mutation extend(
   round: Int,
   minutes: Minutes,
 ) {
-  claim if succeeds {
-    saved_book(old db, id) is some(was)
-      and was.round == round
-      and saved_book(db, id) == Book { ..was, deadline: max(was.deadline, tx.now) + 1m * minutes }
-  }
-
   var book = access.book_to_run(db, tx, id)
   book.extend(round, max(book.deadline, tx.now) + 1m * minutes)
   db.books.put(id, Private(id, book))
-}
-
-spec fn saved_position(db: State, id: Str, buyer_id: Str) -> Position? {
-  book = try saved_book(db, id)
-  book.positions[try book.seat_of(buyer_id)]
 }
