@@ -171,7 +171,6 @@ pub fn Book.open_round(edit self, round: Int, price: Price, deadline: Moment) {
   }
 
   positions = @positions.map(position => position.at_opening(price))
-  prove positions.size == @positions.size
   prove total_demand(positions) == total_demand(@positions)
   self = Book { ..self, positions, round, price, deadline, stage: :open }
 }

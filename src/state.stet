@@ -178,14 +178,14 @@ fn is_run_by(state: State, id: Str, tx: saved_state.Tx) -> Bool {
   tx.role >= Role.auctioneer.rank() and not state.entries.has((id, tx.user_id))
 }
 
-pub fn seats_only_admitted(state: State, id: Str, book: Book) -> Bool {
+fn seats_only_admitted(state: State, id: Str, book: Book) -> Bool {
   book.positions.all(position => {
     admission_of(state, id, position.buyer_id) is some(:admitted(limit))
       and position.limit == min(limit else book.supply, book.supply)
   })
 }
 
-pub fn seats_all_admitted(state: State, id: Str, book: Book) -> Bool {
+fn seats_all_admitted(state: State, id: Str, book: Book) -> Bool {
   claim result == every buyer_id: Text {
     admission_of(state, id, buyer_id) is not some(:admitted(_))
       or book.positions.any(position => position.buyer_id == buyer_id)
