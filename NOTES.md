@@ -20,7 +20,8 @@ The brief leaves these open. Each says what the app does today.
 - An admin is an auctioneer who also gives out roles.
 
 ### The auction
-- Each round's price is higher than the last.
+- Round 1 opens at the opening price, with just the buyers who were admitted.
+- Each round's price is higher than the last, and doesn't change once it's announced. A deadline is never brought forward.
 - A buyer's demand never rises, and never drops below what they've secured.
 - A quantity that's sent for any round but the open one is refused, and so is one that comes after the deadline.
 - When a round closes, each buyer has secured the supply less their rivals' combined demand, up to what they asked for. Any new tons cost that round's price.
@@ -28,12 +29,14 @@ The brief leaves these open. Each says what the app does today.
 - Total sales never exceed the supply.
 - The auction ends in the first round in which demand fits. Unless that's round 1, the whole supply is sold.
 - Nobody is sold a ton at a price at which they didn't ask for it.
-- A round isn't closed on a buyer who still has time to answer.
+- A round isn't closed on a buyer who still has time to answer, and it closes on the quantities that the buyers sent.
 - Once round 1 has opened, the terms and the buyers are fixed, and the auction can't be deleted.
 
 ## Other rules
 - Quantities are whole tons, up to 10,000,000. Prices are dollars and cents for a ton, up to $10,000.
 - A standing price repeats a buyer's demand in each new round whose price is at most that. The auctioneer sees those answers come in at once, so can tell that the standing price hasn't been passed.
+- A standing price has to be above the current price, or the answer that it comes with is refused.
+- A round opens with from one minute to one week to answer.
 - A round never closes by itself. After its deadline the auctioneer closes it or gives more time, so an outage needn't cost anyone their place.
 - A buyer is mailed when a round opens that needs their answer, and when the auction finishes.
 - An auction whose demand still doesn't fit at $10,000 a ton can't go further.

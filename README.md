@@ -25,24 +25,42 @@ For any buyers, quantities and prices:
 - From round to round the price rises, no buyer's demand does, and no secured ton is lost.
 - Closing a round secures for each buyer what their rivals leave, up to what they asked for. It can be done exactly when time is up or no answer is awaited.
 - The remainder is shared in proportion to the last round's cuts, to within a ton.
-- A buyer's lots add up to what they won. Each has the price of the round that secured it, or for the remainder the round before the last, and is no more than they asked for in that round.
+- A buyer's lots add up to what they won. Each has the price of the round that secured it, or for the remainder the round before the last. The tons that cost a round's price or more never come to more than they asked for in that round.
 
 For every mutation, including any that's added later:
-- A closed round is never rewritten, so secured tons keep their price. Once round 1 has opened, the terms and the buyers don't change.
-- Only an auctioneer changes the terms or admits a buyer, and only one who hasn't entered an auction moves it on.
-- Nobody else can set a buyer's answer or standing price, and a standing price never answers above itself.
+- Only a buyer enters themselves, and one who was declined can't clear that. Only an auctioneer who hasn't entered an auction changes its terms, decides on its buyers or moves it on.
+- Round 1 opens at the opening price, and not before the start time. It seats each admitted buyer once, with their limit, and nobody else. After that, the terms and the buyers don't change.
+- Rounds open in turn, each with at least a minute to answer. An open round keeps its price, and its deadline is never brought forward.
+- Nobody else can set a buyer's answer or standing price, and no answer changes after the deadline. A standing price answers just the rounds that open within it, with the buyer's demand.
+- A round doesn't close while a buyer who has a choice still has time to answer. It closes on the quantities that were sent, counting silence as what's secured, and gives out secured tons and the remainder as above.
+- A closed round is never rewritten, so secured tons keep their price.
 
-These are about the server's functions and saved rows, and they take the store's word that it saves what it's given.
+For today's calls:
+- An answer is taken exactly when it comes from one of the auction's buyers, its quantity is acceptable as above, and any standing price is above the round's. It's saved as it was sent.
+- When a call opens, extends or closes a round, that's the round that it named, with the price and the minutes that it gave.
+- A buyer is sent their own lots.
+
+About privacy, for an auction's screen, the list of auctions, the rows of the CSV file and the mail about a round:
+- What a buyer or a bystander is sent doesn't depend on who the other buyers are, or on any of their figures, except through that person's own figures, the round's number, price, deadline and stage, and the totals if the terms show those. Secured tons do tell a buyer their rivals' combined demand (NOTES.md).
+- What an auctioneer is sent doesn't depend on an open answer's quantity or on a standing price, except through who has answered.
+- Nor does the reason why the auction refuses an answer, or refuses to open, extend or close a round. And an auction's screen doesn't tell a buyer who else has entered.
+
+**Where the proofs stop.** They're about the server's functions and saved rows. They take the store's word that it saves what it's given, and the server's word for who is calling and what time it is. Most say nothing about a call that panics, which saves nothing. The rules for every mutation are about changes, so they don't vouch for rows that an older release saved. The privacy proofs cover only the functions that src/privacy.stet names, and not how long a reply takes.
+
+## What's checked as it runs
+- That only staff can set someone else's name. A change that breaks this saves nothing.
+- The rules for every mutation are checked at each change too, as well as proved.
 
 ## What's only tested
-- That each call hands those functions the right auction, round, limits and time.
-- That bids stay private. Only the functions listed in src/main.stet can open a saved bid, which the compiler checks. What they give out is tested, by comparing everything that an outsider is sent when a bid differs.
-- Everything on the screens, costs and averages, the CSV file, the mail and accounts.
-- Races, lost replies, screens that are out of date, crashes and restarts, and one auction of 200 buyers on the built server.
+- That an auctioneer's valid calls are taken. The running server is compared with a plain model over random auctions, and is searched for a request that breaks a rule.
+- That nothing else gives a bid away, such as a mutation's own refusals, the writing of the CSV file or a query that's added later. Tests compare everything that an outsider is sent when a bid differs, apart from mail. The compiler checks that only the functions listed in src/main.stet can open a saved bid.
+- Who is mailed and when, everything on the screens, costs and averages, and accounts and roles.
+- Lost replies, screens that are out of date, crashes and restarts, three races in about ten orders each, and one auction of 200 buyers on the built server.
 
 ## Finding your way
 - src/book.stet, closing.stet, position.stet and remainder.stet are the auction itself, with share/securing.stet. They know nothing of accounts or the store.
-- src/state.stet has the saved data and its rules, src/access.stet says who may do what, and src/routes.stet lists the files that the page calls.
+- src/state.stet has the saved data and, with book_rules.stet, its rules. src/access.stet says who may do what, and src/routes.stet lists the files that the page calls.
+- src/privacy.stet and round_claims.stet are only proofs, which nothing calls.
 - site/ is the page, which starts in site/src/app.stet. An auction's screen is room_screen.stet.
 
 The page uses Stet's look, data tables, tabs, dialogs, icons and avatars. The chart is written by hand, since there's no part for one. The countdown doesn't use widgets/relative_time, which gives rounded words by the device's clock, where a deadline needs seconds by the server's. Applicants and people are the look's plain lists, since they're rows of buttons with no figures to sort.
