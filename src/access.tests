@@ -67,6 +67,9 @@ fn set_up_users(name: Str) -> Customer {
     (invited("clerk-{name}", :auctioneer), invited("left-{name}", :auctioneer))
   id = admin.send(Server.auctions.add(limestone))
   user.send(Server.entries.enter(id))
+  dropped_id = admin.send(Server.auctions.add(limestone))
+  user.send(Server.entries.enter(dropped_id))
+  admin.send(Server.auctions.delete(dropped_id, calls.Seen.of(limestone)))
   rival = joined("rival-{name}")
   start_bidding(admin, user, rival)
   Customer {

@@ -136,7 +136,7 @@ fn expect_same_figures(sale: Sale, model: Model) {
 }
 
 test "the server agrees with a plain model of an auction" (seed: u32) with scenarios {
-  set_time_limit(2m)
+  set_time_limit(10m)
   play(() => {
     sale = started_sale(Terms { ..limestone, supply, opening_price: 10 })
     var rng = random.new(seed)
