@@ -5,6 +5,7 @@ import ./main { play }
 import ./people
 import ./reset
 import ./roles { Role }
+import ./rounds { started_sale }
 
 // Returns someone whom the admin has invited, and their account's id.
 pub fn invited(name: Str, role: Role = :buyer) -> (TestClient, Text) {
@@ -56,5 +57,23 @@ test "an admin can disable another, even the first, but not themselves" with sce
     ann.send(Server.people.set_disabled(id_of(ann, "admin"), true))
     expect first.send(Server.people.list()) fails e and e.kind is :signed_out
     expect ann.send(Server.people.set_disabled(ann_id, true)) fails e and e.kind is :forbidden
+  })
+}
+
+test "a buyer who is given a role can't lock their rivals out, or look them up"
+    with scenarios, test_tabs {
+  play(() => {
+    sale = started_sale()
+    (ann_id, bo_id) = (id_of(sale.office, "ann"), id_of(sale.office, "bo"))
+    sale.office.send(Server.people.set_role(ann_id, each(Role.auctioneer, Role.admin)))
+    refusal = "You entered an auction as a buyer, so you can't manage people until it has finished."
+    expect sale.ann.send(Server.people.set_disabled(bo_id, true)) fails e and e.message == refusal
+    expect sale.ann.open_tab("/people").is_visible(refusal)
+
+    sale.play_round(1, 800, 600, 300)
+    expect sale.ann.send(Server.people.set_disabled(bo_id, true)) fails e and e.message == refusal
+    sale.open(2, 11)
+    sale.play_round(2, 500, 300, 200)
+    sale.ann.send(Server.people.set_disabled(bo_id, true))
   })
 }
