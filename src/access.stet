@@ -1,7 +1,8 @@
 // Who may see and do what. Queries and mutations get their rows from these functions, and don't
 // test the user themselves.
 import calls
-import server/backend { Tx }
+import server/backend { Staff, Tx }
+import server/members
 import server/private_rows
 import ./book { Book }
 import ./figures { BuyerFigures, DeskFigures, Phase }
@@ -37,6 +38,20 @@ pub fn check_runs(db: State, user_id: Str, rank: Int, id: Str) {
   if not runs(db, user_id, rank, id) {
     fail calls.forbidden("You entered this auction as a buyer, so you can't run it.")
   }
+}
+
+// ## Accounts
+
+// Every change to someone else's account takes this. Staff who entered an auction don't get it
+// until that has finished, or they could lock their rivals out.
+pub fn account_permission(db: State, staff: Staff) -> members.Permission {
+  claim succeeds == every id: Text {
+    not db.auctions.has(id)
+      or not db.entries.has((id, staff.id))
+      or saved_book(db, id)?.stage == :finished
+  }
+
+  members.as_staff(staff)
 }
 
 // ## Entries

@@ -70,6 +70,9 @@ fn set_up_users(name: Str) -> Customer {
   dropped_id = admin.send(Server.auctions.add(limestone))
   user.send(Server.entries.enter(dropped_id))
   admin.send(Server.auctions.delete(dropped_id, calls.Seen.of(limestone)))
+  (promoted, promoted_id) = invited("promoted-{name}")
+  promoted.send(Server.entries.enter(id))
+  admin.send(Server.people.set_role(promoted_id, :admin))
   rival = joined("rival-{name}")
   start_bidding(admin, user, rival)
   Customer {
@@ -78,7 +81,11 @@ fn set_up_users(name: Str) -> Customer {
     people: [user, rival],
     staff: [copy admin, copy clerk],  // They may see every user's data.
     staff_only: for_staff,
-    refused: [(signed_out, "/_calls/account/my_name"), (clerk, only_for_admins)],
+    refused: [
+      (signed_out, "/_calls/account/my_name"),
+      (clerk, only_for_admins),
+      (promoted, "/_calls/people/*"),
+    ],
     leavers: [(leaver, admin.new_call(Server.people.set_disabled(leaver_id, true)))],
   }
 }

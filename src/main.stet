@@ -10,6 +10,7 @@ import server/compression
 import server/config
 import server/earlier_pages
 import server/http
+import server/members
 import server/private_rows
 import server/saved_state
 import ./access
@@ -29,6 +30,9 @@ claim never uses private_rows.read_as except [
   access.phase,
   state.State.rules,
 ]
+
+// Only this can let staff change an account.
+claim never uses members.as_staff except [access.account_permission]
 
 fn main() {
   system.private_file_modes()  // so that this machine's other users can't read what it saves
