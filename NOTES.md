@@ -16,7 +16,7 @@ The brief leaves these open. Each says what the app does today.
 - A buyer sees every auction's terms, and may ask to take part. Once admitted, they see the prices, and their own quantities and tons. They never see who their rivals are, or any one rival's figures.
 - Only a buyer can answer for themselves, in person or by a standing price that they've set. Nobody else sees that price.
 - An auctioneer sets the terms, admits buyers, and opens and closes rounds. They see who has answered, but no quantity until its round has closed.
-- Nobody both bids in an auction and runs it. A buyer who is made an auctioneer stays a buyer in the auctions that they had entered.
+- Nobody both bids in an auction and runs it. A buyer who is made an auctioneer stays a buyer in the auctions that they had entered, and can't see or change anyone's account until those have finished.
 - An admin is an auctioneer who also gives out roles.
 
 ### The auction

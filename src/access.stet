@@ -51,7 +51,17 @@ pub fn account_permission(db: State, staff: Staff) -> members.Permission {
       or saved_book(db, id)?.stage == :finished
   }
 
+  if db.auctions.all().keys().any(id => is_still_in(db, staff.id, id)) {
+    fail calls.forbidden(
+      "You entered an auction as a buyer, so you can't manage people until it has finished."
+    )
+  }
+
   members.as_staff(staff)
+}
+
+fn is_still_in(db: State, user_id: Str, id: Str) -> Bool {
+  db.entries.has((id, user_id)) and phase(db, id) is not :finished
 }
 
 // ## Entries
