@@ -12,7 +12,11 @@ with scenarios
 pub data Sale { id: Text, office: TestClient, ann: TestClient, bo: TestClient, cy: TestClient }
 
 pub fn ready_sale(terms: Terms = limestone) -> Sale {
-  (office, ann, bo, cy) = (signed_in("admin"), joined("ann"), joined("bo"), joined("cy"))
+  sale_between(joined("ann"), joined("bo"), joined("cy"), terms)
+}
+
+pub fn sale_between(ann: TestClient, bo: TestClient, cy: TestClient, terms: Terms = limestone) -> Sale {
+  office = signed_in("admin")
   id = office.send(Server.auctions.add(terms))
   for buyer in [copy ann, copy bo, copy cy] { buyer.send(Server.entries.enter(id)) }
   for (buyer_id, _) in lineup(office, id).admissions {

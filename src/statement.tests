@@ -1,7 +1,8 @@
+import test_tabs { css }
 import server/scenarios { TestClient, anonymous }
 import ./account { joined }
 import ./main { play }
-import ./rounds { started_sale }
+import ./rounds { sale_between, started_sale }
 
 fn lines_for(client: TestClient, path: Str) -> List<Text> {
   text = client.get(path).body
@@ -29,5 +30,23 @@ test "an auctioneer downloads every sale, a buyer their own, and anyone else non
     ]
 
     expect joined("di").get(path).status() == 404 and anonymous().get(path).status() == 401
+  })
+}
+
+test "the auctioneer can tell apart two buyers who registered under one name"
+    with scenarios, test_tabs {
+  play(() => {
+    sale = sale_between(joined("ann", "Acme"), joined("bo", "Acme"), joined("cy"))
+    sale.start()
+    sale.play_round(1, 700, 200, 0)
+    expect lines_for(sale.office, "/auctions/{sale.id}/sales.csv") == [
+      "Acme,1,Secured,200,10.00,2000.00,bo@example.com",
+      "Acme,1,Secured,700,10.00,7000.00,ann@example.com",
+    ]
+
+    tab = sale.office.open_tab("/auctions/{sale.id}")
+    tab.click(each("Buyers", "Sales", "Bids"))
+    expect tab.has_text(css("tbody tr", showing: "ann@example.com"), "700 t")
+    expect tab.has_text(css("tbody tr", showing: "bo@example.com"), "200 t")
   })
 }
