@@ -1,7 +1,10 @@
 import test_tabs { css }
 import server/scenarios { TestClient, anonymous }
-import ./account { joined }
+import ../share/lots { total_cost }
+import ../share/units { Dollars }
+import ./account { UserName, joined }
 import ./main { play }
+import ./rooms { figures_of }
 import ./rounds { sale_between, started_sale }
 
 fn lines_for(client: TestClient, path: Str) -> List<Text> {
@@ -48,5 +51,31 @@ test "the auctioneer can tell apart two buyers who registered under one name"
     tab.click(each("Buyers", "Sales", "Bids"))
     expect tab.has_text(css("tbody tr", showing: "ann@example.com"), "700 t")
     expect tab.has_text(css("tbody tr", showing: "bo@example.com"), "200 t")
+  })
+}
+
+test "whatever buyers call themselves, the sheet bills each address for just its own tons" (
+  one: UserName,
+  other: UserName,
+) with scenarios {
+  play(() => {
+    sale = sale_between(joined("ann", one), joined("bo", one), joined("cy", other))
+    sale.start()
+    sale.play_round(1, 800, 600, 300)
+    sale.open(2, 11)
+    sale.play_round(2, 700, 250, 0)
+
+    var bills = Map<Text, Dollars>()
+    sheet = sale.office.get("/auctions/{sale.id}/sales.csv").body
+    var rows = csv.named_reader(sheet, ',')
+    while rows.next() {
+      cost = Dollars.read(rows.get("Cost (USD)") else "") else panic("it's a number")
+      bills.get_or_insert(rows.get("Email") else "nobody", 0) += cost
+    }
+
+    expect bills.size == 3
+    for (name, buyer) in [("ann", copy sale.ann), ("bo", copy sale.bo), ("cy", copy sale.cy)] {
+      expect bills.get("{name}@example.com") == total_cost(figures_of(buyer, sale.id).lots)
+    }
   })
 }
