@@ -45,4 +45,5 @@ The brief leaves these open. Each says what the app does today.
 - A buyer who was declined can't ask again, but an auctioneer can still admit them.
 - Round 1 can't open before the start time in the terms, if they have one.
 - Buyers are told each closed round's total demand only if the terms say so.
+- Two buyers may have the same name, so the auctioneer's tables and the sales sheet give each buyer's email address too.
 - Disabling an account leaves its tons, its answer and its standing price as they are.

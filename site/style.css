@@ -25,6 +25,7 @@
 .lots table { width: 100%; min-width: 0; table-layout: auto }
 .lots :is(th, td, col) { width: auto; min-width: 0 }
 @media (width < 30rem) { .lots :is(th, td) { padding-inline: .2rem; font-size: .8125rem } }
+.buyer { display: block; max-width: 18rem; white-space: normal; overflow-wrap: anywhere }
 .quantity { height: 3rem; font-size: 1.5rem; font-weight: 650 }
 .notice { align-items: start; justify-items: start; border-inline-start: 4px solid var(--primary) }
 .description { max-width: 44rem; white-space: pre-line; overflow-wrap: anywhere }

@@ -129,8 +129,8 @@ pub fn buyer_figures(db: State, user_id: Str, id: Str) -> BuyerFigures? {
 pub fn desk_figures(db: State, user_id: Str, rank: Int, id: Str) -> DeskFigures? {
   claim if succeeds { runs(db, user_id, rank, id) }
 
-  check_runs(db, user_id, rank, id)
-  figures.for_auctioneer(try book_of(db, id), db.names)
+  entered = entries(db, user_id, rank, id)
+  figures.for_auctioneer(try book_of(db, id), db.names, entered)
 }
 
 // Every user may know this much.

@@ -72,21 +72,21 @@ test "the result adds up every buyer's tons" {
     expect stats(tab) == ["1,000 t", "0 t", "$11,440.00", "$11.44"]
     expect tab.has_text(css(".controls"), "Demand fell to 860 t, and the other 140 t went to")
     expect rows(tab, 4) == [
-      "ann | 560 t | 600 t | $6,815.00",
-      "bo | 300 t | 357 t | $4,152.00",
-      "cy | 0 t | 43 t | $473.00",
+      "ann (ann@example.com) | 560 t | 600 t | $6,815.00",
+      "bo (bo@example.com) | 300 t | 357 t | $4,152.00",
+      "cy (cy@example.com) | 0 t | 43 t | $473.00",
     ]
 
     tab.click("Sales")
     expect rows(tab, 5) == [
-      "ann | Round 1 | $10.00 | 100 t | $1,000.00",
-      "ann | Round 2 | $11.00 | 250 t | $2,750.00",
-      "ann | Remainder | $11.00 | 40 t | $440.00",
-      "bo | Round 2 | $11.00 | 150 t | $1,650.00",
-      "bo | Remainder | $11.00 | 57 t | $627.00",
-      "cy | Remainder | $11.00 | 43 t | $473.00",
-      "ann | Round 3 | $12.50 | 210 t | $2,625.00",
-      "bo | Round 3 | $12.50 | 150 t | $1,875.00",
+      "ann (ann@example.com) | Round 1 | $10.00 | 100 t | $1,000.00",
+      "ann (ann@example.com) | Round 2 | $11.00 | 250 t | $2,750.00",
+      "ann (ann@example.com) | Remainder | $11.00 | 40 t | $440.00",
+      "bo (bo@example.com) | Round 2 | $11.00 | 150 t | $1,650.00",
+      "bo (bo@example.com) | Remainder | $11.00 | 57 t | $627.00",
+      "cy (cy@example.com) | Remainder | $11.00 | 43 t | $473.00",
+      "ann (ann@example.com) | Round 3 | $12.50 | 210 t | $2,625.00",
+      "bo (bo@example.com) | Round 3 | $12.50 | 150 t | $1,875.00",
     ]
   })
 }
@@ -99,16 +99,16 @@ test "the tables say who has answered, and show only the closed rounds' quantiti
     sale.ann.send(Server.rounds.answer(sale.id, 2, 777))
     tab = sale.office.open_tab("/auctions/{sale.id}")
     expect rows(tab, 5) == [
-      "ann | Answered | 800 t | 400 t | $4,000.00",
-      "bo | No answer yet | 600 t | 200 t | $2,000.00",
-      "cy | Stopped | 0 t | 0 t | $0.00",
+      "ann (ann@example.com) | Answered | 800 t | 400 t | $4,000.00",
+      "bo (bo@example.com) | No answer yet | 600 t | 200 t | $2,000.00",
+      "cy (cy@example.com) | Stopped | 0 t | 0 t | $0.00",
     ]
 
     tab.click("Bids")
     expect rows(tab, 5) == [
-      "ann | 1 | $10.00 | 800 t | 400 t",
-      "bo | 1 | $10.00 | 600 t | 200 t",
-      "cy | 1 | $10.00 | 0 t | 0 t",
+      "ann (ann@example.com) | 1 | $10.00 | 800 t | 400 t",
+      "bo (bo@example.com) | 1 | $10.00 | 600 t | 200 t",
+      "cy (cy@example.com) | 1 | $10.00 | 0 t | 0 t",
     ]
   })
 }

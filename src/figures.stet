@@ -4,7 +4,7 @@ import ../share/lots { Lot }
 import ../share/units { Price, Tons }
 import ./book { Book, Stage }
 import ./position { Line, Position }
-import ./state { UserName }
+import ./state { Entry, UserName }
 
 pub type Phase = upcoming | under_way | finished
 
@@ -33,6 +33,7 @@ pub type Response = awaited | answered | settled
 pub data Bidder {
   key id: Text,
   name: Text,
+  email: Text,  // Two buyers can choose the same name.
   response: Response,
   history: List<Line>,
   lots: List<Lot>,
@@ -63,19 +64,31 @@ pub fn for_buyer(book: Book, seat: Size, shows_total_demand: Bool) -> BuyerFigur
   }
 }
 
-pub fn for_auctioneer(book: Book, names: store.Table<Text, UserName>) -> DeskFigures {
+pub fn for_auctioneer(
+  book: Book,
+  names: store.Table<Text, UserName>,
+  entries: Map<Text, Entry>,
+) -> DeskFigures {
   claim result.bidders.size == book.positions.size
-  claim every i, position in book.positions { result.bidders[i] == as_bidder(position, names) }
+  claim every i, position in book.positions {
+    result.bidders[i] == as_bidder(position, names, entries)
+  }
+
   claim result.round == latest_round(book) and result.total_demands == total_demands(book)
 
-  bidders = book.positions.map(position => as_bidder(position, names))
+  bidders = book.positions.map(position => as_bidder(position, names, entries))
   DeskFigures { round: latest_round(book), bidders, total_demands: total_demands(book) }
 }
 
-pub fn as_bidder(position: Position, names: store.Table<Text, UserName>) -> Bidder {
+pub fn as_bidder(
+  position: Position,
+  names: store.Table<Text, UserName>,
+  entries: Map<Text, Entry>,
+) -> Bidder {
   Bidder {
     id: position.buyer_id,
     name: names.get(position.buyer_id) else "",
+    email: entries.get(position.buyer_id)?.email else panic("only those who entered are seated"),
     response: response_of(position),
     history: position.history,
     lots: position.lots(),

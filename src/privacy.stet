@@ -245,14 +245,23 @@ proof fn figures_agree(db: State, user: User, id: Str, one: Book, other: Book) {
   }
 
   claim if access.runs(db, user.id, user.role, id) {
-    figures.for_auctioneer(one, db.names) == figures.for_auctioneer(other, db.names)
+    every entries: Map<Text, Entry> {
+      if figures.for_auctioneer(one, db.names, entries) returns desk {
+        if figures.for_auctioneer(other, db.names, entries) returns again { desk == again }
+      }
+    }
   }
 
   if access.runs(db, user.id, user.role, id) {
     prove have_same_totals(one, other)
-    prove every i in 0..one.positions.size {
-      figures.as_bidder(one.positions[i], db.names)
-        == figures.as_bidder(other.positions[i], db.names)
+    prove every entries: Map<Text, Entry> {
+      every i in 0..one.positions.size {
+        if figures.as_bidder(one.positions[i], db.names, entries) returns bidder {
+          if figures.as_bidder(other.positions[i], db.names, entries) returns again {
+            bidder == again
+          }
+        }
+      }
     }
   }
 

@@ -15,7 +15,12 @@ pub fn ready_sale(terms: Terms = limestone) -> Sale {
   sale_between(joined("ann"), joined("bo"), joined("cy"), terms)
 }
 
-pub fn sale_between(ann: TestClient, bo: TestClient, cy: TestClient, terms: Terms = limestone) -> Sale {
+pub fn sale_between(
+  ann: TestClient,
+  bo: TestClient,
+  cy: TestClient,
+  terms: Terms = limestone,
+) -> Sale {
   office = signed_in("admin")
   id = office.send(Server.auctions.add(terms))
   for buyer in [copy ann, copy bo, copy cy] { buyer.send(Server.entries.enter(id)) }

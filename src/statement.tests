@@ -21,15 +21,18 @@ test "an auctioneer downloads every sale, a buyer their own, and anyone else non
     path = "/auctions/{sale.id}/sales.csv"
 
     // Cuts of 100, 350 and 300 share 50 tons.
-    bos: List<Text> = ["bo,1,Remainder,24,10.00,240.00", "bo,2,Secured,250,11.00,2750.00"]
+    bos: List<Text> = [
+      "bo,1,Remainder,24,10.00,240.00,bo@example.com",
+      "bo,2,Secured,250,11.00,2750.00,bo@example.com",
+    ]
     expect lines_for(sale.bo, path) == bos
     expect lines_for(sale.office, path) == [
-      "ann,1,Remainder,6,10.00,60.00",
-      "ann,1,Secured,100,10.00,1000.00",
-      "ann,2,Secured,600,11.00,6600.00",
+      "ann,1,Remainder,6,10.00,60.00,ann@example.com",
+      "ann,1,Secured,100,10.00,1000.00,ann@example.com",
+      "ann,2,Secured,600,11.00,6600.00,ann@example.com",
       bos[0],
       bos[1],
-      "cy,1,Remainder,20,10.00,200.00",
+      "cy,1,Remainder,20,10.00,200.00,cy@example.com",
     ]
 
     expect joined("di").get(path).status() == 404 and anonymous().get(path).status() == 401

@@ -38,6 +38,9 @@ pub view DeskTables(desk: DeskFigures) {
   </div>
 }
 
+// A name alone could be another buyer's.
+fn name_and_email(bidder: Bidder) -> Text { "{bidder.name} ({bidder.email})" }
+
 data BuyerRow { id: Text, name: Text, status: Text, demand: Int?, won: Int, cost: Dollars }
 
 BuyerRow is fields.Fields
@@ -45,7 +48,7 @@ BuyerRow is fields.Fields
 view BuyersTable(desk: DeskFigures) {
   live rows = desk.bidders.map(bidder => BuyerRow {
     id: bidder.id,
-    name: bidder.name,
+    name: name_and_email(bidder),
     status: status_of(bidder, is_open: desk.round.stage is :open),
     demand: bidder.history.last()?.asked,
     won: total_tons(bidder.lots),
@@ -65,7 +68,7 @@ view BuyersTable(desk: DeskFigures) {
   <data_table.Table table={@table} label="Buyers">
     view cell(row, field) {
       match field {
-        "name" => "{row.name}"
+        "name" => <span class="buyer">{row.name}</span>
         "status" => <span class="badge" class.warning={row.status == awaited}>{row.status}</span>
         "demand" => "{row.demand.map(asked => tons(asked)) else "–"}"
         "won" => "{tons(row.won)}"
@@ -92,7 +95,7 @@ SaleRow is fields.Fields
 view SalesTable(bidders: List<Bidder>) {
   live rows = bidders.flat_map(bidder => bidder.lots.map(lot => SaleRow {
     id: "{bidder.id} {how_won(lot)}",
-    name: bidder.name,
+    name: name_and_email(bidder),
     how: how_won(lot),
     price: lot.price,
     tons: lot.tons,
@@ -112,6 +115,7 @@ view SalesTable(bidders: List<Bidder>) {
   <data_table.DataTable table={@table} label="Sales" empty="Nobody has secured any stone yet.">
     view cell(row, field) {
       match field {
+        "name" => <span class="buyer">{row.name}</span>
         "price" => "{money(row.price)}"
         "tons" => "{tons(row.tons)}"
         "cost" => "{money(row.cost)}"
@@ -128,7 +132,14 @@ BidRow is fields.Fields
 fn bid_rows(bidder: Bidder) -> List<BidRow> {
   List.filled_by(bidder.history.size, i => {
     Line { price, asked, secured } = bidder.history[i]
-    BidRow { id: "{bidder.id} {i}", name: bidder.name, round: i + 1, price, asked, secured }
+    BidRow {
+      id: "{bidder.id} {i}",
+      name: name_and_email(bidder),
+      round: i + 1,
+      price,
+      asked,
+      secured,
+    }
   })
 }
 
@@ -151,6 +162,7 @@ view BidsTable(bidders: List<Bidder>) {
   >
     view cell(row, field) {
       match field {
+        "name" => <span class="buyer">{row.name}</span>
         "price" => "{money(row.price)}"
         "asked" => "{tons(row.asked)}"
         "secured" => "{tons(row.secured)}"
