@@ -2,7 +2,8 @@ import server/scenarios { Checkpoint, checkpoint, last_as_reply, wait }
 import ./auctions { limestone }
 import ./main { play }
 import ./people
-import ./rounds { ready_sale }
+import ./rooms { figures_of }
+import ./rounds { ready_sale, started_sale }
 import ./terms { Terms }
 
 // How many mails Ann, Bo and Cy have each been sent.
@@ -44,5 +45,22 @@ test "a buyer whose account is disabled isn't mailed" with scenarios {
     since = checkpoint()
     sale.start()
     expect mail_counts(since) == [1, 0, 1]
+  })
+}
+
+test "the mail warns that a buyer who doesn't answer may still be sold more" with scenarios {
+  play(() => {
+    sale = started_sale()
+    sale.play_round(1, 800, 600, 300)
+    since = checkpoint()
+    sale.open(2, 11)
+    sale.bo.send(Server.rounds.answer(sale.id, 2, 500))
+    wait(10m)
+    text = last_as_reply(since.outgoing_calls("MAIL ann@example.com")).body
+    sale.office.send(Server.rounds.close(sale.id, 2))
+
+    // Ann had secured 100 t. Cuts of 700, 100 and 300 share 400 t.
+    expect figures_of(sale.ann, sale.id).lots.map(lot => lot.tons) == [100, 254]
+    expect text.contains("you may still be sold some of the rest at $10.00")
   })
 }
