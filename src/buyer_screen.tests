@@ -1,7 +1,7 @@
 // A buyer's screen, read back against figures that were worked out by hand.
 import calls { Edit }
 import test_tabs { BrowserTab, css }
-import server/scenarios { wait }
+import server/scenarios { checkpoint, last_as_reply, wait }
 import ./auctions { limestone }
 import ./entries { Limit }
 import ./main { play }
@@ -229,5 +229,39 @@ test "when time is up, a buyer is shown the answer that will count" {
     tab = sale.ann.open_tab("/auctions/{sale.id}")
     expect tab.is_visible("You asked for 600 t. The auctioneer has yet to close the round.")
     expect tab.is_visible("You'll stay in for 600 t at any price up to $20.00.")
+  })
+}
+
+test "a silent buyer is warned, wherever they look, of each price that they may be sold more at" {
+  play(() => {
+    (round, who) = (each(1, 2, 3), each(0, 2))  // Ann secures tons as it goes, and Cy doesn't.
+    sale = ready_sale()
+    (name, buyer) = [("ann", copy sale.ann), ("bo", copy sale.bo), ("cy", copy sale.cy)][who]
+    var since = checkpoint()
+    sale.start()
+    for earlier in 1..round {
+      sale.play_round(earlier, 800, 600, 300)
+      wait(20s)
+      since = checkpoint()
+      sale.open(earlier + 1, if earlier == 1 { 11 } else { 12.50 })
+    }
+
+    secured = figures_of(buyer, sale.id).lots
+    tab = buyer.open_tab("/auctions/{sale.id}")
+    while_open = tab.texts(css(".controls [role=status]")).join(" ")
+    wait(20s)
+    scenarios.move_clock(10m)
+    wait(2s)
+    once_late = tab.texts(css(".controls [role=status]")).join(" ")
+    mail = last_as_reply(since.outgoing_calls("MAIL {name}@example.com")).body
+
+    // Everyone is silent, so this round is the last.
+    sale.office.send(Server.rounds.close(sale.id, round))
+    unasked = figures_of(buyer, sale.id).lots.filter(lot => not secured.has(lot))
+    expect unasked.is_empty() == (round == 1)
+    for told in [while_open, once_late, mail] {
+      expect told.contains("you may still be sold") == not unasked.is_empty()
+      for lot in unasked { expect told.contains("some of the rest at ${lot.price}") }
+    }
   })
 }
