@@ -76,9 +76,15 @@ pub fn reminder(db: State, buyer_id: Str, id: Str, number: Int, now: Moment) -> 
   round = figures.round
   if round.number != number or not figures.owes_answer() or now >= round.deadline { return none }
 
+  remainder = if figures.history.last() is some(last) {
+    " If this round is the last, you may still be sold some of the rest at ${last.price}."
+  } else {
+    ""
+  }
+
   (
     "Round {round.number} of {title} is open",
-    "The price is ${round.price} a ton, and you have {in_words(round.deadline - now)} to answer. If you don't, you keep only the tons that you've secured.",
+    "The price is ${round.price} a ton, and you have {in_words(round.deadline - now)} to answer. If you don't, your demand falls to the tons that you've secured.{remainder}",
   )
 }
 

@@ -56,8 +56,18 @@ view AnswerStatus(figures: BuyerFigures) {
       <p class="alert success">"You've asked for {tons(answer)}. You can still change that."</p>
     } else {
       <p class="alert warning">"With no answer, you drop to {tons(figures.secured)}."</p>
+      <RemainderWarning figures={figures}/>
     }
   </div>
+}
+
+// Silence counts as cutting back, so it shares in any remainder. Round 1 has none.
+pub view RemainderWarning(figures: BuyerFigures) {
+  last = figures.history.last() else return
+
+  <p class="muted">
+    "If this round is the last, you may still be sold some of the rest at {money(last.price)}."
+  </p>
 }
 
 // What asking for `wanted` would mean.

@@ -2,7 +2,7 @@
 import ../../share/lots { average_price, total_cost, total_tons }
 import ../../src/figures { BuyerFigures }
 import ../../src/rounds
-import ./answer_form { AnswerForm, standing_price }
+import ./answer_form { AnswerForm, RemainderWarning, standing_price }
 import ./download_link { DownloadLink }
 import ./lots_table { LotsTable }
 import ./round_board { RoundBoard, takes_answers }
@@ -59,9 +59,12 @@ view NextMove(id: Text, figures: BuyerFigures) {
     <p role="status">"You asked for {tons(answer)}. The auctioneer has yet to close the round."</p>
     <StandingOrder id={id} figures={figures}/>
   } else {
-    <p class="alert warning" role="status">
-      "You didn't answer in time. Unless the auctioneer gives more time, your demand falls to {tons(figures.secured)}."
-    </p>
+    <div role="status">
+      <p class="alert warning">
+        "You didn't answer in time. Unless the auctioneer gives more time, your demand falls to {tons(figures.secured)}."
+      </p>
+      <RemainderWarning figures={figures}/>
+    </div>
   }
 }
 

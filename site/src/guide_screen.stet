@@ -21,7 +21,7 @@ view GuideScreen() at "/guide" in Shell {
         "If the others together want less than the supply, the difference is yours at that round's price. It keeps that price, however high the auction goes."
       </Step>
       <Step title="You hold, or cut back">
-        "In the next round you can ask for the same or less, but never for less than you've secured. If you don't answer, you keep what you've secured and give up the rest."
+        "In the next round you can ask for the same or less, but never for less than you've secured. Not answering counts as cutting back to what you've secured."
       </Step>
       <Step title="Demand fits, and it's over">
         "Everyone gets what they last asked for. Any remainder goes to those who just cut back, in proportion to their cuts, at the price of the round before. So you can win some of the tons that you gave up last, but never at a price that you turned down."

@@ -48,7 +48,7 @@ view SaleTerms(terms: Terms) {
           "Buyers aren't told the total demand, or who asked for what."
         }
       </li>
-      <li>"A buyer who misses a round keeps the tons they've secured, and gives up the rest."</li>
+      <li>"Missing a round counts as cutting back to the tons that you've secured."</li>
       <li>"Any remainder goes to those who cut back last, at the price of the round before."</li>
     </ul>
   </section>

@@ -92,7 +92,7 @@ pub view OpenRoundControls(id: Text, desk: DeskFigures) {
 fn confirm_closing_without(silent: [Text]) -> Bool {
   await dialog.confirm(
     "Close without {locale.list(silent)}?",
-    "A buyer who hasn't answered keeps what they've secured, and can't bid for more.",
+    "A buyer who hasn't answered is cut back to what they've secured, and can't bid for more.",
     accept: "Close anyway",
     is_destructive: true,
   )
