@@ -1,4 +1,4 @@
-import server/scenarios { Checkpoint, checkpoint, last_as_reply, wait }
+import server/scenarios { Checkpoint, checkpoint, last_as_reply, set_peer, wait }
 import ./auctions { limestone }
 import ./main { play }
 import ./people
@@ -62,5 +62,21 @@ test "the mail warns that a buyer who doesn't answer may still be sold more" wit
     // Ann had secured 100 t. Cuts of 700, 100 and 300 share 400 t.
     expect figures_of(sale.ann, sale.id).lots.map(lot => lot.tons) == [100, 254]
     expect text.contains("you may still be sold some of the rest at $10.00")
+  })
+}
+
+test "a buyer whose mail missed the deadline is mailed when the round gets more time"
+    with scenarios {
+  play(() => {
+    (sale, since) = (ready_sale(), checkpoint())
+    set_peer("smtp", :down)
+    sale.start()
+    sale.bo.send(Server.rounds.answer(sale.id, 1, 600))
+    wait(30m)
+    set_peer("smtp", :ok)
+    sale.office.send(Server.rounds.extend(sale.id, 1, 60))
+    expect mail_counts(since) == [1, 0, 1]
+    text = last_as_reply(since.outgoing_calls("MAIL ann@example.com")).body
+    expect text.contains("you have 60 minutes to answer.")
   })
 }
