@@ -1,4 +1,4 @@
-import server/scenarios { Checkpoint, checkpoint, last_as_reply, set_peer, wait }
+import server/scenarios { Checkpoint, checkpoint, kill, last_as_reply, set_peer, start, wait }
 import ./auctions { limestone }
 import ./main { play }
 import ./people
@@ -78,5 +78,25 @@ test "a buyer whose mail missed the deadline is mailed when the round gets more 
     expect mail_counts(since) == [1, 0, 1]
     text = last_as_reply(since.outgoing_calls("MAIL ann@example.com")).body
     expect text.contains("you have 60 minutes to answer.")
+  })
+}
+
+test "after any outage, more time gets each awaited buyer a mail before it runs out"
+    with scenarios {
+  play(() => {
+    (sale, since) = (ready_sale(), checkpoint())
+    (outage, delay, is_server_down) = (each(1m, 9m, 11m, 2h), each(0s, 15m), each(false, true))
+    set_peer("smtp", :down)
+    sale.start()
+    wait(10s)
+    if is_server_down { kill() }
+    wait(outage)
+    set_peer("smtp", :ok)
+    if is_server_down { start([]) }
+    wait(delay)
+
+    sale.office.send(Server.rounds.extend(sale.id, 1, 5))
+    wait(4m)
+    expect mail_counts(since).all(count => count >= 1)
   })
 }
