@@ -38,7 +38,7 @@ The brief leaves these open. Each says what the app does today.
 - A standing price has to be above the current price, or the answer that it comes with is refused.
 - A round opens with from one minute to one week to answer.
 - A round never closes by itself. After its deadline the auctioneer closes it or gives more time, so an outage needn't cost anyone their place.
-- A buyer is mailed when a round opens that needs their answer, and when the auction finishes.
+- A buyer is mailed when a round opens that needs their answer, again if they're still awaited when it gets more time after its deadline, and when the auction finishes.
 - An auction whose demand still doesn't fit at $10,000 a ton can't go further.
 - An auction has from 1 to 200 buyers. Anyone who is still waiting when round 1 opens is left out.
 - A buyer's limit caps what they may ask for in round 1, and so in every round.

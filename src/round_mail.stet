@@ -22,7 +22,7 @@ Notices is jobs.Queue {
   Value = Notice
 }
 
-// Call this in the change that opens or closes a round.
+// Call this in the change that opens or closes a round, or has it take answers again.
 pub fn queue(edit tx: Tx, auction_id: Str, book: Book) {
   is_result = book.stage is :finished
   for position in book.positions {
@@ -37,7 +37,10 @@ pub fn queue(edit tx: Tx, auction_id: Str, book: Book) {
 pub fn send_queued() {
   mailer = mail_settings.mailer() catch _ { return }
   site_url = mail_settings.site_url() catch _ { return }
-  Notices {}.run_calls(database, :one_peer, job => send(mailer, site_url, job.value))
+
+  // The usual waits between tries grow to ten minutes, which is longer than many rounds.
+  options = jobs.Options { waits: [1s, 5s, 15s, 30s] }
+  Notices {}.run_calls(database, :one_peer, job => send(mailer, site_url, job.value), options)
 }
 
 // A try may come long after the notice was queued, so this goes by the auction as it is now.

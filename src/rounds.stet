@@ -130,6 +130,10 @@ export mutation extend(
   minutes: Minutes,
 ) {
   var book = access.book_to_run(db, tx, id)
+  was_time_up = tx.now >= book.deadline
   book.extend(round, max(book.deadline, tx.now) + 1m * minutes)
+
+  // Any mail that hadn't gone by the old deadline may have been dropped.
+  if was_time_up { round_mail.queue(edit tx, id, book) }
   db.books.put(id, Private(id, book))
 }
