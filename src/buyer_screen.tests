@@ -210,17 +210,6 @@ test "round 1 starts blank and within the buyer's limit, and its close says what
   })
 }
 
-test "the countdown goes by the server's clock, and not by the device's" {
-  play(() => {
-    sale = started_sale()
-    tab = sale.ann.open_tab("/")
-    scenarios.move_clock(7m)
-    tab.click("Limestone")
-    wait(30s)
-    expect tab.texts(css("[role=timer]"))[0] is "2:30 left" | "2:31 left"
-  })
-}
-
 test "when time is up, a buyer is shown the answer that will count" {
   play(() => {
     sale = started_sale()

@@ -44,3 +44,19 @@ test "a buyer whose device is fast can answer, even if the page once failed to g
   wait(1m)
   expect tab.is_visible("Answer at $10.00")
 }
+
+test "the countdown comes to agree with the server, however the device's clock is set or reset" (
+  first_lead: i16,
+  later_lead: i16,
+  tells_time_at_first: Bool,
+) with test_tabs, Server = FakeQuarry {} {
+  Server.device_lead = 1s * first_lead
+  Server.tells_time = tells_time_at_first
+  Server.deadline = Clock.now() - 1s * later_lead + 10m
+  tab = open_tab("/auctions/one")
+  wait(1m)
+  Server.device_lead = 1s * later_lead
+  Server.tells_time = true
+  wait(1m)
+  expect tab.texts(css("[role=timer]"))[0] is "8:00 left" | "8:01 left"
+}
