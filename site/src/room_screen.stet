@@ -15,6 +15,7 @@ view RoomScreen(id: Text) at "/auctions/{id}" in Shell {
   live room = await Server.rooms.one(id)
 
   task keep_time { await server_clock.keep_time() }
+  task follow_server { await server_clock.follow_server() }
 
   <title>"{@room.terms.title} · Quarry Clock"</title>
   <header>

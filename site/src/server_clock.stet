@@ -4,12 +4,27 @@ import ../../src/rooms
 
 pub var now = Clock.now()
 
-// Keeps `now` up to date for as long as it's awaited.
+// How far the server's clock is ahead of the device's.
+var offset = 0s
+
+// Keeps `now` moving for as long as it's awaited.
 pub fn keep_time() {
-  server_now = await Server.rooms.server_time() catch _ { Clock.now() }
-  offset = server_now - Clock.now()
   loop {
-    @now = Clock.now() + offset
+    @now = Clock.now() + @offset
     await sleep(1s)
   }
+}
+
+// Keeps `now` right for as long as it's awaited. Asking once wouldn't do, since the call may fail,
+// and the device's clock may be reset.
+pub fn follow_server() {
+  loop {
+    await set_by_server()
+    await sleep(15s)
+  }
+}
+
+fn set_by_server() {
+  @now = await Server.rooms.server_time() catch _ { return }
+  @offset = @now - Clock.now()
 }
