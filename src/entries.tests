@@ -81,3 +81,19 @@ test "each side's screen follows the other's decisions" with test_tabs {
     expect buyer.is_visible("You haven't been admitted") and not buyer.is_visible("Withdraw")
   })
 }
+
+test "a screen that's out of date can't admit a buyer who has since been declined" with test_tabs {
+  play(() => {
+    (office, (ann, _)) = (signed_in("admin"), invited("ann"))
+    id = office.send(Server.auctions.add(limestone))
+    ann.send(Server.entries.enter(id))
+    (clerk, _) = invited("clerk", :auctioneer)
+    (behind, current) = (clerk.open_tab("/auctions/{id}"), office.open_tab("/auctions/{id}"))
+    behind.set_network(:offline)
+    current.click("Decline ann")
+    behind.click("Admit ann")
+    behind.set_network(:ok)
+    wait(10s)
+    expect part_of(ann, id) == :entering(some(:declined))
+  })
+}
