@@ -97,3 +97,27 @@ test "a screen that's out of date can't admit a buyer who has since been decline
     expect part_of(ann, id) == :entering(some(:declined))
   })
 }
+
+test "no press on an old screen changes a decision that it didn't show" with test_tabs {
+  play(() => {
+    (office, (ann, _), (clerk, _)) =
+      (signed_in("admin"), invited("ann"), invited("clerk", :auctioneer))
+    id = office.send(Server.auctions.add(limestone))
+    ann.send(Server.entries.enter(id))
+    current = office.open_tab("/auctions/{id}")
+    if each(none, some("Admit ann"), some("Decline ann")) is some(button) { current.click(button) }
+    (shown, behind) = (part_of(ann, id), clerk.open_tab("/auctions/{id}"))
+    behind.set_network(:offline)
+
+    for button in each(["Admit ann", "Decline ann"], ["Decline ann", "Admit ann"])[..each(1, 2)] {
+      if current.is_visible(button) { current.click(button) }
+    }
+
+    (decided, late_button) = (part_of(ann, id), each("Admit ann", "Decline ann"))
+    if not behind.is_visible(late_button) { return }
+    behind.click(late_button)
+    behind.set_network(:ok)
+    wait(10s)
+    expect (part_of(ann, id) == decided) == (decided != shown)
+  })
+}
