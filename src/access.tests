@@ -94,8 +94,8 @@ fn set_up_users(name: Str) -> Customer {
 fn start_bidding(admin: TestClient, buyer: TestClient, rival: TestClient) {
   id = admin.send(Server.auctions.add(limestone))
   for entrant in [copy buyer, copy rival] { entrant.send(Server.entries.enter(id)) }
-  for (buyer_id, _) in lineup(admin, id).admissions {
-    admin.send(Server.entries.admit(id, buyer_id))
+  for (buyer_id, admission) in lineup(admin, id).admissions {
+    admin.send(Server.entries.admit(id, buyer_id, calls.Seen.of(admission)))
   }
 
   admin.send(Server.rounds.start(id, calls.Seen.of(lineup(admin, id)), 600))

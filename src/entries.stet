@@ -1,9 +1,10 @@
 // Buyers ask to take part in an auction, and an auctioneer admits or declines each of them.
-import calls { Edit }
+import calls { Edit, Seen }
 import server/backend { Staff, Tx, User }
 import server/private_rows { Private }
 import ../share/units { max_buyers, SomeTons }
 import ./access
+import ./admission { Admission }
 import ./state { Entry, State }
 
 // Asking again changes nothing, so it can't undo the auctioneer's decision.
@@ -25,10 +26,20 @@ export mutation withdraw(_user: User, edit db: State, edit tx: Tx, id: Text) {
   db.entries.remove((id, tx.user_id))
 }
 
+const decided_elsewhere = "That buyer's entry has just changed. Look it over, and try again."
+
 // Admitting someone again leaves any limit that they've been given.
-export mutation admit(_staff: Staff, edit db: State, edit tx: Tx, id: Text, buyer_id: Text) {
+export mutation admit(
+  _staff: Staff,
+  edit db: State,
+  edit tx: Tx,
+  id: Text,
+  buyer_id: Text,
+  seen: Seen<Admission>,
+) {
   entry = entry_to_decide(db, tx, id, buyer_id)
   if entry.admission is :admitted(_) { return }
+  seen.check_unchanged(entry.admission, decided_elsewhere)
   admitted =
     access.entries(db, tx.user_id, tx.role, id).count((_, other) => other.admission is :admitted(_))
   if admitted >= max_buyers {
@@ -38,8 +49,17 @@ export mutation admit(_staff: Staff, edit db: State, edit tx: Tx, id: Text, buye
   db.entries.put((id, buyer_id), Private(buyer_id, Entry { ..entry, admission: :admitted(none) }))
 }
 
-export mutation decline(_staff: Staff, edit db: State, edit tx: Tx, id: Text, buyer_id: Text) {
+export mutation decline(
+  _staff: Staff,
+  edit db: State,
+  edit tx: Tx,
+  id: Text,
+  buyer_id: Text,
+  seen: Seen<Admission>,
+) {
   entry = entry_to_decide(db, tx, id, buyer_id)
+  if entry.admission is :declined { return }
+  seen.check_unchanged(entry.admission, decided_elsewhere)
   db.entries.put((id, buyer_id), Private(buyer_id, Entry { ..entry, admission: :declined }))
 }
 

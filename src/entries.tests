@@ -19,16 +19,16 @@ test "a buyer enters, is admitted with a limit, and withdraws" {
     set_limit =
       Server.entries.set_limit(id, ann_id, Edit.of(Limit { tons: none }, Limit { tons: 400 }))
     expect office.send(set_limit) fails e and e.message == "That buyer isn't admitted."
-    office.send(Server.entries.admit(id, ann_id))
+    office.send(Server.entries.admit(id, ann_id, Seen.of(:waiting)))
     _ = office.send(set_limit)
 
     // Screens that are out of date undo nothing.
-    office.send(Server.entries.admit(id, ann_id))
+    office.send(Server.entries.admit(id, ann_id, Seen.of(:waiting)))
     ann.send(Server.entries.enter(id))
     expect part_of(ann, id) == :entering(some(:admitted(400)))
     ann.send(Server.entries.withdraw(id))
     expect part_of(ann, id) == :entering(none) and part_of(office, id) == :admitting([])
-    expect office.send(Server.entries.admit(id, ann_id)) fails e
+    expect office.send(Server.entries.admit(id, ann_id, Seen.of(:waiting))) fails e
       and e.message == "That buyer has withdrawn."
   })
 }
@@ -38,8 +38,9 @@ test "a buyer can't admit themselves, or clear a refusal" {
     (office, (ann, ann_id)) = (signed_in("admin"), invited("ann"))
     id = office.send(Server.auctions.add(limestone))
     ann.send(Server.entries.enter(id))
-    expect ann.send(Server.entries.admit(id, ann_id)) fails e and e.kind is :forbidden
-    office.send(Server.entries.decline(id, ann_id))
+    expect ann.send(Server.entries.admit(id, ann_id, Seen.of(:waiting))) fails e
+      and e.kind is :forbidden
+    office.send(Server.entries.decline(id, ann_id, Seen.of(:waiting)))
     expect ann.send(Server.entries.withdraw(id)) fails e and e.message.contains("declined")
     ann.send(Server.entries.enter(id))
     expect part_of(ann, id) == :entering(some(:declined))
@@ -53,7 +54,7 @@ test "an auctioneer can't enter, and a buyer who becomes one can't run what they
     expect office.send(Server.entries.enter(id)) fails e and e.message == "Auctioneers can't bid."
     ann.send(Server.entries.enter(id))
     office.send(Server.people.set_role(ann_id, :auctioneer))
-    expect ann.send(Server.entries.admit(id, ann_id)) fails e
+    expect ann.send(Server.entries.admit(id, ann_id, Seen.of(:waiting))) fails e
       and e.message == "You entered this auction as a buyer, so you can't run it."
     expect part_of(ann, id) == :entering(some(:waiting))
   })

@@ -24,8 +24,8 @@ pub fn sale_between(
   office = signed_in("admin")
   id = office.send(Server.auctions.add(terms))
   for buyer in [copy ann, copy bo, copy cy] { buyer.send(Server.entries.enter(id)) }
-  for (buyer_id, _) in lineup(office, id).admissions {
-    office.send(Server.entries.admit(id, buyer_id))
+  for (buyer_id, admission) in lineup(office, id).admissions {
+    office.send(Server.entries.admit(id, buyer_id, Seen.of(admission)))
   }
 
   Sale { id, office, ann, bo, cy }
@@ -92,7 +92,10 @@ test "once round 1 has opened, the terms and the buyers are fixed" {
     expect office.send(Server.auctions.update(id, fewer_tons)) fails e and e.message == fixed
     for (client, call) in [
       (copy office, Server.auctions.delete(id, Seen.of(limestone))),
-      (copy office, Server.entries.decline(id, seen.admissions[0].0)),
+      (
+        copy office,
+        Server.entries.decline(id, seen.admissions[0].0, Seen.of(seen.admissions[0].1)),
+      ),
       (copy office, Server.rounds.start(id, Seen.of(seen), 10)),
       (copy sale.ann, Server.entries.withdraw(id)),
       (joined("di"), Server.entries.enter(id)),

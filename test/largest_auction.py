@@ -51,7 +51,7 @@ def start_auction(office, buyers):
         buyer.call("entries/enter", id=id)
     for applicant in office.call("rooms/one", id=id)["part"]["admitting"]:
         status = 400 if applicant["name"] == f"Buyer {BUYERS}" else 200
-        office.call("entries/admit", status, id=id, buyer_id=applicant["id"])
+        office.call("entries/admit", status, id=id, buyer_id=applicant["id"], seen=applicant["admission"])
 
     room = office.call("rooms/one", id=id)
     admissions = [[it["id"], it["admission"]] for it in room["part"]["admitting"]]

@@ -58,6 +58,7 @@ view TermsButtons(id: Text, terms: Terms) {
 
 view ApplicantRow(id: Text, applicant: Applicant) {
   var is_setting_limit = false
+  live decision = calls.deciding_on(applicant.admission)
 
   <li tabindex="-1">
     <Avatar name={applicant.name}/>
@@ -71,7 +72,7 @@ view ApplicantRow(id: Text, applicant: Applicant) {
       <button
         class="small"
         aria-label="Admit {applicant.name}"
-        on.click={await Server.entries.admit(id, applicant.id)}
+        on.click={await Server.entries.admit(id, applicant.id, @decision.seen)}
       >
         "Admit"
       </button>
@@ -80,7 +81,7 @@ view ApplicantRow(id: Text, applicant: Applicant) {
       <button
         class="small ghost"
         aria-label="Decline {applicant.name}"
-        on.click={await Server.entries.decline(id, applicant.id)}
+        on.click={await Server.entries.decline(id, applicant.id, @decision.seen)}
       >
         "Decline"
       </button>
