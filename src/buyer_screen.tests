@@ -254,3 +254,13 @@ test "a silent buyer is warned, wherever they look, of each price that they may 
     }
   })
 }
+
+test "a standing price that's set on another device shows in the open round" {
+  play(() => {
+    sale = started_sale()
+    tab = sale.ann.open_tab("/auctions/{sale.id}")
+    sale.ann.send(Server.rounds.answer(sale.id, 1, 500, 50))
+    wait(2s)
+    expect tab.is_visible("You'll stay in for 500 t at any price up to $50.00.")
+  })
+}
