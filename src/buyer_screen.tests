@@ -2,6 +2,7 @@
 import calls { Edit }
 import test_tabs { BrowserTab, css }
 import server/scenarios { checkpoint, last_as_reply, wait }
+import ../share/units { Price }
 import ./auctions { limestone }
 import ./entries { Limit }
 import ./main { play }
@@ -263,4 +264,29 @@ test "a standing price that's set on another device shows in the open round" {
     wait(2s)
     expect tab.is_visible("You'll stay in for 500 t at any price up to $50.00.")
   })
+}
+
+test "at every stage, the screen gives the saved standing price, whatever it was opened with" {
+  play(() => {
+    (first, saved): (Price?, Price?) = (each(none, some(20)), each(none, some(50)))
+    sale = started_sale()
+    sale.ann.send(Server.rounds.answer(sale.id, 1, 600, first))
+    tab = sale.ann.open_tab("/auctions/{sale.id}")
+    sale.ann.send(Server.rounds.answer(sale.id, 1, 500, saved))
+    expect_standing_price(tab, saved)
+    scenarios.move_clock(10m)
+    expect_standing_price(tab, saved)
+    sale.office.send(Server.rounds.extend(sale.id, 1, 5))
+    close_with_rivals(sale, 1)
+    expect_standing_price(tab, saved)
+    sale.open(2, 11)
+    expect_standing_price(tab, saved)
+  })
+}
+
+fn expect_standing_price(tab: BrowserTab, saved: Price?) {
+  wait(2s)
+  promises = tab.texts(css(".controls p")).filter(text => text.starts_with("You'll stay in"))
+  expect promises.first()
+    == saved.map(price => "You'll stay in for 500 t at any price up to ${price}.")
 }
