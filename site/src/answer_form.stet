@@ -50,15 +50,27 @@ pub view AnswerForm(id: Text, figures: BuyerFigures) {
   </form>
 }
 
+// What's saved, which the form's fields don't follow if it's changed on another device.
 view AnswerStatus(figures: BuyerFigures) {
   <div role="status">
     if figures.answer is some(answer) {
       <p class="alert success">"You've asked for {tons(answer)}. You can still change that."</p>
+      if standing_price(figures) is some(highest) {
+        <StandingPromise figures={figures} highest={highest}/>
+      } else {
+        <p class="muted">"You'll answer any later rounds yourself."</p>
+      }
     } else {
       <p class="alert warning">"With no answer, you drop to {tons(figures.secured)}."</p>
       <RemainderWarning figures={figures}/>
     }
   </div>
+}
+
+pub view StandingPromise(figures: BuyerFigures, highest: Price) {
+  <p class="alert">
+    "You'll stay in for {tons(figures.answer else figures.demand)} at any price up to {money(highest)}."
+  </p>
 }
 
 // Silence counts as cutting back, so it shares in any remainder. Round 1 has none.

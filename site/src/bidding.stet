@@ -2,7 +2,7 @@
 import ../../share/lots { average_price, total_cost, total_tons }
 import ../../src/figures { BuyerFigures }
 import ../../src/rounds
-import ./answer_form { AnswerForm, RemainderWarning, standing_price }
+import ./answer_form { AnswerForm, RemainderWarning, StandingPromise, standing_price }
 import ./download_link { DownloadLink }
 import ./lots_table { LotsTable }
 import ./round_board { RoundBoard, takes_answers }
@@ -71,9 +71,7 @@ view NextMove(id: Text, figures: BuyerFigures) {
 view StandingOrder(id: Text, figures: BuyerFigures) {
   highest = standing_price(figures) else return
 
-  <p class="alert">
-    "You'll stay in for {tons(figures.answer else figures.demand)} at any price up to {money(highest)}."
-  </p>
+  <StandingPromise figures={figures} highest={highest}/>
   <button on.click={await Server.rounds.stop_standing(id)}>"Stop answering for me"</button>
 }
 
