@@ -106,6 +106,9 @@ pub fn Position.lots(self) -> List<Lot> {
     }
   }
 
+  // No lot is listed twice, so none can stand in for another round's.
+  claim every i in 1..result.size { comes_before(result[i - 1], result[i]) }
+
   lots_in(@history, @remainder)
 }
 
@@ -134,6 +137,10 @@ fn lots_in(history: [Line], remainder: Tons) -> List<Lot> {
   }
 
   lots
+}
+
+spec fn comes_before(lot: Lot, next: Lot) -> Bool {
+  lot.round < next.round or (lot.round == next.round and next.is_remainder and not lot.is_remainder)
 }
 
 spec fn tons_costing_at_least(lots: [Lot], price: Price) -> Int {
