@@ -22,6 +22,11 @@ import ./statement
 spec fn look_alike(db: State, user: User, id: Str, one: Book, other: Book) -> Bool {
   is_auctioneer = user.role >= Role.auctioneer.rank() and db.entries.row((id, user.id)) is none
   shows_totals = db.auctions.row(id)?.terms.shows_total_demand == true
+  is_bystander = own_position(one, user.id) is none and own_position(other, user.id) is none
+  if is_bystander and not is_auctioneer {
+    return (one.stage is :finished) == (other.stage is :finished)
+  }
+
   other == Book { ..one, positions: other.positions }
     and own_position(one, user.id) == own_position(other, user.id)
     and if is_auctioneer {
@@ -150,7 +155,30 @@ pub fn mail_hides_bids(
   proof_only(mail == again)
 }
 
+// ## Entries
 // A buyer can't tell who else has asked to take part, or what the auctioneer decided.
+
+spec fn is_hidden_entry(db: State, user: User, id: Str, rival_id: Str) -> Bool {
+  rival_id != user.id
+    and (user.role < Role.auctioneer.rank() or db.entries.row((id, user.id)) is not none)
+}
+
+// Whether `ask` ends in the same way once this entry has been saved.
+inline fn cannot_tell_entry<T, E>(
+  db: State,
+  id: Str,
+  rival_id: Str,
+  entry: Entry,
+  ask: fn(State) -> T fails E,
+) -> ProofOnly<Bool> {
+  var changed = copy db
+
+  // allow(lost-edit): it's only there to be compared.
+  changed.entries.put((id, rival_id), Private(rival_id, entry))
+  (from_first, from_second) = (outcome(() => ask(db)), outcome(() => ask(changed)))
+  proof_only(identical(from_first, from_second))
+}
+
 pub fn room_hides_entries(
   db: State,
   user: User,
@@ -158,18 +186,66 @@ pub fn room_hides_entries(
   rival_id: Text,
   entry: Entry,
 ) -> ProofOnly<Bool> fails nothing {
-  proved require rival_id != user.id
-  proved require user.role < Role.auctioneer.rank() or db.entries.row((id, user.id)) is not none
+  proved require is_hidden_entry(db, user, id, rival_id)
   claim result
 
-  var changed = copy db
-
-  // allow(lost-edit): it's only there to be compared.
-  changed.entries.put((id, rival_id), Private(rival_id, entry))
-  from_first = outcome(() => rooms.one(user, db, id))
-  from_second = outcome(() => rooms.one(user, changed, id))
-  proof_only(identical(from_first, from_second))
+  cannot_tell_entry(db, id, rival_id, entry, saved => rooms.one(user, saved, id))
 }
+
+pub fn listing_hides_entries(
+  db: State,
+  user: User,
+  id: Text,
+  rival_id: Text,
+  entry: Entry,
+) -> ProofOnly<Bool> fails nothing {
+  proved require is_hidden_entry(db, user, id, rival_id)
+  claim result
+
+  cannot_tell_entry(db, id, rival_id, entry, saved => listings.listing(user, saved, id))
+}
+
+pub fn sales_hides_entries(
+  db: State,
+  user: User,
+  id: Text,
+  rival_id: Text,
+  entry: Entry,
+) -> ProofOnly<Bool> fails nothing {
+  proved require is_hidden_entry(db, user, id, rival_id)
+  claim result
+
+  cannot_tell_entry(
+    db,
+    id,
+    rival_id,
+    entry,
+    saved => statement.winnings(saved, user.id, user.role, id),
+  )
+}
+
+pub fn mail_hides_entries(
+  db: State,
+  user: User,
+  id: Text,
+  rival_id: Text,
+  entry: Entry,
+  round: Int,
+  now: Moment,
+) -> ProofOnly<Bool> fails nothing {
+  proved require is_hidden_entry(db, user, id, rival_id)
+  claim result
+
+  cannot_tell_entry(
+    db,
+    id,
+    rival_id,
+    entry,
+    saved => round_mail.reminder(saved, user.id, id, round, now),
+  )
+}
+
+// ## What's shown
 
 // A server that showed nothing would keep every secret too. So each buyer is sent their own tons.
 pub fn room_shows_own_lots(db: State, user: User, id: Text, book: Book, own: Position) -> Bool
@@ -265,7 +341,7 @@ proof fn figures_agree(db: State, user: User, id: Str, one: Book, other: Book) {
     }
   }
 
-  prove if have_same_totals(one, other) {
+  prove if one.rounds_closed() == other.rounds_closed() and have_same_totals(one, other) {
     figures.total_demands(one) == figures.total_demands(other)
   }
 }
