@@ -77,3 +77,22 @@ test "a buyer who is given a role can't lock their rivals out, or look them up"
     sale.ann.send(Server.people.set_disabled(bo_id, true))
   })
 }
+
+test "an invitation can be withdrawn by a higher rank, but only until it's accepted"
+    with scenarios {
+  play(() => {
+    (admin, (clerk, _), (_, ann_id)) =
+      (signed_in("admin"), invited("clerk", :auctioneer), invited("ann"))
+    since = checkpoint()
+    admin.send(Server.people.invite("bo", "bo@example.com", :buyer))
+    admin.send(Server.people.invite("boss", "boss@example.com", :admin))
+    expect clerk.send(Server.people.withdraw(ann_id)) fails e and e.code == "in_use"
+    expect clerk.send(Server.people.withdraw(id_of(admin, "boss"))) fails e and e.kind is :forbidden
+
+    code = mailed_code("bo", since)
+    clerk.send(Server.people.withdraw(id_of(admin, "bo")))
+    expect anonymous().send(Server.reset.set_password(code, "a-password")) fails e
+      and e.code == "bad-link"
+    expect admin.send(Server.people.list()).map(it => it.name) == ["Admin", "clerk", "ann", "boss"]
+  })
+}
