@@ -4,11 +4,15 @@
 The brief leaves these open. Each says what the app does today.
 
 1. **What does the remainder cost?** The price of the round before the last, since that's the highest price at which those buyers asked for those tons. The last round's price would charge them what they had just turned down.
-2. **How is the remainder shared** if several buyers cut back in the last round? In proportion to their cuts, in whole tons.
-3. **What if a buyer doesn't answer?** Their demand falls to what they've secured, which counts as cutting back. Carrying their last quantity forward would bind them to a price that they never accepted.
+2. **How is the remainder shared** if several buyers cut back in the last round? In proportion to their cuts, in whole tons. Odd tons go by the order in which the buyers registered, so one can go to the smaller cut. The alternative is to give them to the largest fractions.
+3. **What if a buyer doesn't answer?** Their demand falls to what they've secured, which counts as cutting back, so they can still be sold some of the remainder. The mail and their screen warn them of that. Carrying their last quantity forward would bind them to a price that they never accepted.
 4. **May a buyer correct an answer?** Yes, up or down, while the round is taking answers. An answer becomes their demand when the round closes, and it's that which never rises.
 5. **What if demand fits in the first round?** Everyone gets what they asked for at the opening price. Nobody has cut back, so the rest is unsold.
 6. **How private is "privately"?** Rivals never see a buyer's quantity, and auctioneers see it once the round has closed. Tons that a buyer secures do tell them their rivals' combined demand, which with one rival is that rival's.
+7. **What if an auction can't go on?** It can't be canceled or ended early. If demand still doesn't fit at $10,000 a ton, it stays under way for good, with the rest unsold. The alternative is to let the auctioneer end it, and either keep or share out the rest.
+8. **May a former auctioneer bid?** Yes, if another admits them, even in an auction whose applicants and limits they've seen or decided. The alternative is to bar them from any auction that was published while they had the role.
+9. **Should a limit outlast a withdrawal?** It doesn't. A buyer who withdraws and asks again looks like a new applicant, and Admit gives them no limit. The alternative is to remember it.
+10. **Should a new applicant hold up round 1?** The auctioneer is asked to look again whenever the list changes, so anyone who keeps asking and withdrawing can delay the start until they're declined or disabled. The alternative is to ignore those who are only waiting.
 
 ## Rules that must always hold
 ### Who may see and do what
@@ -35,14 +39,14 @@ The brief leaves these open. Each says what the app does today.
 ## Other rules
 - Quantities are whole tons, up to 10,000,000. Prices are dollars and cents for a ton, up to $10,000.
 - A standing price repeats a buyer's demand in each new round whose price is at most that. The auctioneer sees those answers come in at once, so can tell that the standing price hasn't been passed.
+- Stopping a standing price leaves any answer that it has already given. A round in which nobody is awaited can be closed at once, so there may be no time to change that answer.
 - A standing price has to be above the current price, or the answer that it comes with is refused.
 - A round opens with from one minute to one week to answer.
 - A round never closes by itself. After its deadline the auctioneer closes it or gives more time, so an outage needn't cost anyone their place.
 - A buyer is mailed when a round opens that needs their answer, again if they're still awaited when it gets more time after its deadline, and when the auction finishes.
-- An auction whose demand still doesn't fit at $10,000 a ton can't go further.
 - An auction has from 1 to 200 buyers. Anyone who is still waiting when round 1 opens is left out.
 - A buyer's limit caps what they may ask for in round 1, and so in every round.
-- A buyer who was declined can't ask again, but an auctioneer can still admit them.
+- A buyer who was declined can't ask again, but an auctioneer can still admit them. Admit and Decline are refused if the screen didn't show the latest decision.
 - Round 1 can't open before the start time in the terms, if they have one.
 - Buyers are told each closed round's total demand only if the terms say so.
 - Two buyers may have the same name, so the auctioneer's tables and the sales sheet give each buyer's email address too.

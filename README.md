@@ -25,7 +25,7 @@ For any buyers, quantities and prices:
 - From round to round the price rises, no buyer's demand does, and no secured ton is lost.
 - Closing a round secures for each buyer what their rivals leave, up to what they asked for. It can be done exactly when time is up or no answer is awaited.
 - The remainder is shared in proportion to the last round's cuts, to within a ton.
-- A buyer's lots add up to what they won. Each has the price of the round that secured it, or for the remainder the round before the last. The tons that cost a round's price or more never come to more than they asked for in that round.
+- A buyer's lots add up to what they won. Each is listed once, and has the price of the round that secured it, or for the remainder the round before the last. The tons that cost a round's price or more never come to more than they asked for in that round.
 
 For every mutation, including any that's added later:
 - Only a buyer enters themselves, and one who was declined can't clear that. Only an auctioneer who hasn't entered an auction changes its terms, decides on its buyers or moves it on.
@@ -39,13 +39,15 @@ For today's calls:
 - An answer is taken exactly when it comes from one of the auction's buyers, its quantity is acceptable as above, and any standing price is above the round's. It's saved as it was sent.
 - When a call opens, extends or closes a round, that's the round that it named, with the price and the minutes that it gave.
 - A buyer is sent their own lots.
+- Staff get permission to change an account exactly when every auction that they entered has finished. The compiler checks that no call gets staff's permission in another way.
 
 About privacy, for an auction's screen, the list of auctions, the rows of the CSV file and the mail about a round:
-- What a buyer or a bystander is sent doesn't depend on who the other buyers are, or on any of their figures, except through that person's own figures, the round's number, price, deadline and stage, and the totals if the terms show those. Secured tons do tell a buyer their rivals' combined demand (NOTES.md).
+- What a buyer is sent about an auction doesn't depend on who else entered it or has a seat, or on any of their figures, except through that person's own figures, the round's number, price, deadline and stage, and the totals if the terms show those. Secured tons do tell a buyer their rivals' combined demand (NOTES.md).
+- Someone who has no seat and doesn't run it learns only its terms, their own entry, and whether it has started or finished.
 - What an auctioneer is sent doesn't depend on an open answer's quantity or on a standing price, except through who has answered.
-- Nor does the reason why the auction refuses an answer, or refuses to open, extend or close a round. And an auction's screen doesn't tell a buyer who else has entered.
+- The reason why the auction refuses an answer, or refuses to open, extend or close a round, doesn't depend on a hidden bid either.
 
-**Where the proofs stop.** They're about the server's functions and saved rows. They take the store's word that it saves what it's given, and the server's word for who is calling and what time it is. Most say nothing about a call that panics, which saves nothing. The rules for every mutation are about changes, so they don't vouch for rows that an older release saved. The privacy proofs cover only the functions that src/privacy.stet names, and not how long a reply takes.
+**Where the proofs stop.** They're about the server's functions and saved rows. They take the store's word that it saves what it's given, and the server's word for who is calling and what time it is. Most say nothing about a call that panics, which saves nothing. The rules for every mutation are about changes, so they don't vouch for rows that an older release saved. The privacy proofs cover only the functions that src/privacy.stet names, and not how long a reply takes. That rivals' entries don't show in the list is proved for one line of it at a time. Someone who follows the server's time can tell when anyone saves, but not who or what.
 
 ## What's checked as it runs
 - That only staff can set someone else's name. A change that breaks this saves nothing.
@@ -54,8 +56,8 @@ About privacy, for an auction's screen, the list of auctions, the rows of the CS
 ## What's only tested
 - That an auctioneer's valid calls are taken. The running server is compared with a plain model over random auctions, and is searched for a request that breaks a rule.
 - That nothing else gives a bid away, such as a mutation's own refusals, the writing of the CSV file or a query that's added later. Tests compare everything that an outsider is sent when a bid differs, apart from mail. The compiler checks that only the functions listed in src/main.stet can open a saved bid.
-- Who is mailed and when, everything on the screens, costs and averages, and accounts and roles.
-- Lost replies, screens that are out of date, crashes and restarts, three races in about ten orders each, and one auction of 200 buyers on the built server.
+- Who is mailed and when, everything on the screens, costs and averages, the address beside each sale, and the rest of accounts and roles, including who may see the list of people.
+- Lost replies, screens that are out of date, a device whose clock is wrong, mail after an outage, crashes and restarts, three races in about ten orders each, and one auction of 200 buyers on the built server.
 
 ## Finding your way
 - src/book.stet, closing.stet, position.stet and remainder.stet are the auction itself, with share/securing.stet. They know nothing of accounts or the store.

@@ -1,6 +1,6 @@
 // What moves an auction on: an auctioneer opens and closes rounds, and buyers answer. Each call
-// names the round that its sender was looking at, so one that comes late can't land in a later
-// round.
+// about a round names the one that its sender was looking at, so one that comes late can't land in
+// a later round.
 import calls { Seen }
 import server/backend { Staff, Tx, User }
 import server/private_rows { Private }
