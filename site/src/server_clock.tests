@@ -50,13 +50,14 @@ test "the countdown comes to agree with the server, however the device's clock i
   later_lead: i16,
   tells_time_at_first: Bool,
 ) with test_tabs, Server = FakeQuarry {} {
+  set_time_limit(5m)
   Server.device_lead = 1s * first_lead
   Server.tells_time = tells_time_at_first
   Server.deadline = Clock.now() - 1s * later_lead + 10m
   tab = open_tab("/auctions/one")
-  wait(1m)
+  wait(5s)
   Server.device_lead = 1s * later_lead
   Server.tells_time = true
-  wait(1m)
-  expect tab.texts(css("[role=timer]"))[0] is "8:00 left" | "8:01 left"
+  wait(25s)
+  expect tab.texts(css("[role=timer]"))[0] is "9:30 left" | "9:31 left"
 }
