@@ -3,14 +3,7 @@
 ## Open questions
 The brief leaves these open. Each says what the app does today.
 
-1. **What does the remainder cost?** The price of the round before the last, since that's the highest price at which those buyers asked for those tons. The last round's price would charge them what they had just turned down.
-2. **How is the remainder shared** if several buyers cut back in the last round? In proportion to their cuts, in whole tons. Odd tons go by the order in which the buyers registered, so one can go to the smaller cut. The alternative is to give them to the largest fractions.
-3. **What if a buyer doesn't answer?** Their demand falls to what they've secured, which counts as cutting back, so they can still be sold some of the remainder. The mail and their screen warn them of that. Carrying their last quantity forward would bind them to a price that they never accepted.
-4. **May a buyer correct an answer?** Yes, up or down, while the round is taking answers. An answer becomes their demand when the round closes, and it's that which never rises.
-5. **What if demand fits in the first round?** Everyone gets what they asked for at the opening price. Nobody has cut back, so the rest is unsold.
-6. **How private is "privately"?** Rivals never see a buyer's quantity, and auctioneers see it once the round has closed. Tons that a buyer secures do tell them their rivals' combined demand, which with one rival is that rival's.
 7. **What if an auction can't go on?** It can't be canceled or ended early. If demand still doesn't fit at $10,000 a ton, it stays under way for good, with the rest unsold. The alternative is to let the auctioneer end it, and either keep or share out the rest.
-8. **May a former auctioneer bid?** Yes, if another admits them, even in an auction whose applicants and limits they've seen or decided. The alternative is to bar them from any auction that was published while they had the role.
 9. **Should a limit outlast a withdrawal?** It doesn't. A buyer who withdraws and asks again looks like a new applicant, and Admit gives them no limit. The alternative is to remember it.
 10. **Should a new applicant hold up round 1?** The auctioneer is asked to look again whenever the list changes, so anyone who keeps asking and withdrawing can delay the start until they're declined or disabled. The alternative is to ignore those who are only waiting.
 
@@ -26,18 +19,26 @@ The brief leaves these open. Each says what the app does today.
 ### The auction
 - Round 1 opens at the opening price, with just the buyers who were admitted.
 - Each round's price is higher than the last, and doesn't change once it's announced. A deadline is never brought forward.
-- A buyer's demand never rises, and never drops below what they've secured.
+- An answer becomes a buyer's demand when its round closes. Their demand never rises, and never drops below what they've secured.
+- A buyer who doesn't answer falls to what they've secured, which counts as cutting back.
 - A quantity that's sent for any round but the open one is refused, and so is one that comes after the deadline.
 - When a round closes, each buyer has secured the supply less their rivals' combined demand, up to what they asked for. Any new tons cost that round's price.
 - Secured tons keep their price, and are never taken away.
 - Total sales never exceed the supply.
 - The auction ends in the first round in which demand fits. Unless that's round 1, the whole supply is sold.
+- If demand fits in round 1, everyone gets what they asked for at the opening price, and the rest is unsold.
+- The remainder costs the price of the round before the last. It's shared among those who cut back in the last round, in proportion to their cuts, to within a ton. A silent buyer shares it too, since they asked for those tons at that price.
 - Nobody is sold a ton at a price at which they didn't ask for it.
 - A round isn't closed on a buyer who still has time to answer, and it closes on the quantities that the buyers sent.
 - Once round 1 has opened, the terms and the buyers are fixed, and the auction can't be deleted.
 
 ## Other rules
 - Quantities are whole tons, up to 10,000,000. Prices are dollars and cents for a ton, up to $10,000.
+- A buyer may correct an answer, up or down, while the round is taking answers.
+- The mail and the screen warn a buyer that they may be sold some of the remainder even if they don't answer.
+- The remainder's odd tons go by the order in which the buyers registered, so one can go to the smaller cut.
+- Tons that a buyer secures tell them their rivals' combined demand, which with one rival is that rival's.
+- A former auctioneer may bid if another admits them, even in an auction whose applicants and limits they've seen or decided.
 - A standing price repeats a buyer's demand in each new round whose price is at most that. The auctioneer sees those answers come in at once, so can tell that the standing price hasn't been passed.
 - Stopping a standing price leaves any answer that it has already given. A round in which nobody is awaited can be closed at once, so there may be no time to change that answer.
 - A standing price has to be above the current price, or the answer that it comes with is refused.
