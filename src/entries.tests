@@ -1,10 +1,11 @@
 import test_tabs { css }
-import server/scenarios { TestClient, wait }
+import server/scenarios { TestClient, kill, start, wait }
 import ./account { signed_in }
 import ./auctions { limestone }
 import ./main { play }
 import ./people { invited }
 import ./rooms { Part }
+import ./rounds { lineup }
 
 with scenarios
 
@@ -120,5 +121,65 @@ test "no press on an old screen changes a decision that it didn't show" with tes
     behind.set_network(:ok)
     wait(10s)
     expect (part_of(ann, id) == decided) == (decided != shown)
+  })
+}
+
+// ## Limits
+
+// Publishes an auction and admits the buyer to it. Returns its id.
+fn auction_with(office: TestClient, buyer: TestClient, buyer_id: Str) -> Text {
+  id = office.send(Server.auctions.add(limestone))
+  buyer.send(Server.entries.enter(id))
+  office.send(Server.entries.admit(id, buyer_id, Seen.of(:waiting)))
+  id
+}
+
+pub fn change_limit(office: TestClient, id: Str, buyer_id: Str, from: SomeTons?, to: SomeTons?) {
+  change = Edit.of(Limit { tons: from }, Limit { tons: to })
+  _ = office.send(Server.entries.set_limit(id, buyer_id, change))
+}
+
+test "a buyer who withdraws and asks again still has their limit" with test_tabs {
+  play(() => {
+    (office, (ann, ann_id)) = (signed_in("admin"), invited("ann"))
+    id = auction_with(office, ann, ann_id)
+    change_limit(office, id, ann_id, none, 200)
+    ann.send(Server.entries.withdraw(id))
+    expect part_of(office, id) == :admitting([]) and part_of(ann, id) == :entering(none)
+    kill()
+    start([])
+
+    ann.send(Server.entries.enter(id))
+    desk = office.open_tab("/auctions/{id}")
+    expect desk.texts(css(".applicants .badge")) == ["Waiting, up to 200 t"]
+    desk.click("Admit ann")
+    expect desk.texts(css(".applicants .badge")) == ["Admitted, up to 200 t"]
+    office.send(Server.rounds.start(id, Seen.of(lineup(office, id)), 10))
+    expect ann.send(Server.rounds.answer(id, 1, 201)) fails e
+      and e.message == "That's over your limit, so ask for 200 t or less."
+    ann.send(Server.rounds.answer(id, 1, 200))
+    expect part_of(ann, auction_with(office, ann, ann_id)) == :entering(some(:admitted(none)))
+  })
+}
+
+test "a limit outlasts being declined, and one that was cleared doesn't come back" with test_tabs {
+  play(() => {
+    (office, (bo, bo_id)) = (signed_in("admin"), invited("bo"))
+    id = auction_with(office, bo, bo_id)
+    change_limit(office, id, bo_id, none, 300)
+    desk = office.open_tab("/auctions/{id}")
+    desk.click("Decline bo")
+    expect desk.texts(css(".applicants .badge")) == ["Declined, up to 300 t"]
+    desk.click("Admit bo")
+    expect part_of(bo, id) == :entering(some(:admitted(300)))
+
+    change_limit(office, id, bo_id, 300, none)
+    bo.send(Server.entries.withdraw(id))
+    bo.send(Server.entries.enter(id))
+    desk.reload()
+    expect desk.texts(css(".applicants .badge")) == ["Waiting"]
+    desk.click("Admit bo")
+    office.send(Server.rounds.start(id, Seen.of(lineup(office, id)), 10))
+    bo.send(Server.rounds.answer(id, 1, 1_000))
   })
 }
