@@ -183,3 +183,47 @@ test "a limit outlasts being declined, and one that was cleared doesn't come bac
     bo.send(Server.rounds.answer(id, 1, 1_000))
   })
 }
+
+type EntryStep = enter | withdraw | decline | admit | set_limit(SomeTons?)
+
+// Each step is about one of two buyers, in one of two auctions.
+type OneOfTwo = Int where 0 <= it <= 1
+type EntrySteps = List<(OneOfTwo, OneOfTwo, EntryStep)> where it.size <= 12
+
+// Gets the buyer admitted from wherever they stand, and returns the limit that they then have.
+fn readmit(office: TestClient, id: Str, buyer: TestClient, buyer_id: Str) -> SomeTons? {
+  buyer.send(Server.entries.enter(id))
+  :entering(some(admission)) = part_of(buyer, id) else panic("they have asked")
+  office.send(Server.entries.admit(id, buyer_id, Seen.of(admission)))
+  :entering(some(:admitted(limit))) = part_of(buyer, id) else panic("they were admitted")
+  limit
+}
+
+test "after any comings and goings, each buyer has the limit that was last set" (
+  steps: EntrySteps,
+) {
+  play(() => {
+    (office, buyers) = (signed_in("admin"), [invited("ann"), invited("bo")])
+    ids = List.filled_by(2, _ => office.send(Server.auctions.add(limestone)))
+    var last_set = Map<(Int, Int), SomeTons?>()
+    limited: EntrySteps = [(0, 0, :set_limit(200)), (1, 1, :set_limit(300))]
+    all_admitted: EntrySteps = [(0, 0, :admit), (0, 1, :admit), (1, 0, :admit), (1, 1, :admit)]
+    for (which, who, step) in limited + steps + all_admitted {
+      (id, (buyer, buyer_id)) = (copy ids[which], copy buyers[who])
+      match step {
+        :enter => buyer.send(Server.entries.enter(id))
+        :withdraw => _ = buyer.post_call(Server.entries.withdraw(id))
+        :decline => if part_of(buyer, id) is :entering(some(admission)) {
+          office.send(Server.entries.decline(id, buyer_id, Seen.of(admission)))
+        }
+        :admit => {
+          expect readmit(office, id, buyer, buyer_id) == last_set.get_or_insert((which, who), none)
+        }
+        :set_limit(tons) => {
+          change_limit(office, id, buyer_id, readmit(office, id, buyer, buyer_id), tons)
+          last_set[(which, who)] = tons
+        }
+      }
+    }
+  })
+}

@@ -4,6 +4,7 @@ import server/members
 import server/private_rows { Private }
 import server/saved_state
 import server/store
+import ../share/units { SomeTons }
 import ./admission { Admission }
 import ./book { Book }
 import ./book_rules
@@ -86,6 +87,13 @@ pub State is saved_state.Stored {
       is_fair_entry,
     )
     proved require kept_entries
+
+    limits_stay = entries.all_changes(before.entries, ((id, buyer_id), _, _) => {
+      keeps_limit(before, after, id, buyer_id, tx)
+    })
+
+    kept_limits = tx.keeps_rule("a limit stays until its auctioneer changes it", limits_stay)
+    proved require kept_limits
 
     terms_are_fixed =
       auctions.all_changes(before.auctions, (id, was, _) => was is none or not books.has(id))
@@ -176,6 +184,19 @@ pub State is saved_state.Stored {
 // Nobody both bids in an auction and runs it.
 fn is_run_by(state: State, id: Str, tx: saved_state.Tx) -> Bool {
   tx.role >= Role.auctioneer.rank() and not state.entries.has((id, tx.user_id))
+}
+
+// Asking, withdrawing, admitting and declining all leave a buyer's limit as it was.
+fn keeps_limit(before: State, after: State, id: Str, buyer_id: Str, tx: saved_state.Tx) -> Bool {
+  stays_admitted = admission_of(before, id, buyer_id) is some(:admitted(_))
+    and admission_of(after, id, buyer_id) is some(:admitted(_))
+  limit_of(after, id, buyer_id) == limit_of(before, id, buyer_id)
+    or (is_run_by(before, id, tx) and (stays_admitted or not after.auctions.has(id)))
+}
+
+fn limit_of(state: State, id: Str, buyer_id: Str) -> SomeTons? {
+  if admission_of(state, id, buyer_id) is some(:admitted(limit)) { return limit }
+  none
 }
 
 fn seats_only_admitted(state: State, id: Str, book: Book) -> Bool {
