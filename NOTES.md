@@ -4,7 +4,6 @@
 The brief leaves these open. Each says what the app does today.
 
 7. **What if an auction can't go on?** It can't be canceled or ended early. If demand still doesn't fit at $10,000 a ton, it stays under way for good, with the rest unsold. The alternative is to let the auctioneer end it, and either keep or share out the rest.
-9. **Should a limit outlast a withdrawal?** It doesn't. A buyer who withdraws and asks again looks like a new applicant, and Admit gives them no limit. The alternative is to remember it.
 10. **Should a new applicant hold up round 1?** The auctioneer is asked to look again whenever the list changes, so anyone who keeps asking and withdrawing can delay the start until they're declined or disabled. The alternative is to ignore those who are only waiting.
 
 ## Rules that must always hold
@@ -13,6 +12,7 @@ The brief leaves these open. Each says what the app does today.
 - A buyer sees every auction's terms, and may ask to take part. Once admitted, they see the prices, and their own quantities and tons. They never see who their rivals are, or any one rival's figures.
 - Only a buyer can answer for themselves, in person or by a standing price that they've set. Nobody else sees that price.
 - An auctioneer sets the terms, admits buyers, and opens and closes rounds. They see who has answered, but no quantity until its round has closed.
+- A limit stays with its buyer, in that auction alone, until an auctioneer who runs the auction changes or clears it. It outlasts withdrawing and being declined.
 - Nobody both bids in an auction and runs it. A buyer who is made an auctioneer stays a buyer in the auctions that they had entered, and can't see or change anyone's account until those have finished.
 - An admin is an auctioneer who also gives out roles.
 
@@ -47,6 +47,8 @@ The brief leaves these open. Each says what the app does today.
 - A buyer is mailed when a round opens that needs their answer, again if they're still awaited when it gets more time after its deadline, and when the auction finishes.
 - An auction has from 1 to 200 buyers. Anyone who is still waiting when round 1 opens is left out.
 - A buyer's limit caps what they may ask for in round 1, and so in every round.
+- The auctioneer sees a waiting or declined buyer's limit, and can change it once they're admitted. Admit gives back the limit that was last set.
+- Someone who has withdrawn isn't listed, and counts as not having entered, even if they have a limit.
 - A buyer who was declined can't ask again, but an auctioneer can still admit them. Admit and Decline are refused if the screen didn't show the latest decision.
 - Round 1 can't open before the start time in the terms, if they have one.
 - Buyers are told each closed round's total demand only if the terms say so.

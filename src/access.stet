@@ -4,6 +4,7 @@ import calls
 import server/backend { Staff, Tx }
 import server/members
 import server/private_rows
+import ../share/units { SomeTons }
 import ./book { Book }
 import ./figures { BuyerFigures, DeskFigures, Phase }
 import ./roles { Role }
@@ -95,6 +96,15 @@ pub fn entries(db: State, user_id: Str, rank: Int, id: Str) -> Map<Text, Entry> 
   }
 
   found
+}
+
+// The limit that a buyer who isn't admitted will get back when they are.
+pub fn kept_limit(db: State, user_id: Str, rank: Int, id: Str, buyer_id: Str) -> SomeTons? {
+  claim if succeeds { runs(db, user_id, rank, id) }
+
+  check_runs(db, user_id, rank, id)
+  stored = try db.kept_limits.get((id, buyer_id))
+  stored.read(private_rows.read_as(stored.owner))
 }
 
 // ## Books

@@ -23,12 +23,22 @@ export mutation withdraw(_user: User, edit db: State, edit tx: Tx, id: Text) {
     fail calls.invalid("The auctioneer has already declined you.")
   }
 
+  keep_limit(edit db, id, tx.user_id, entry.admission)
   db.entries.remove((id, tx.user_id))
+}
+
+// Call this when an admission ends, so that its limit doesn't end with it.
+fn keep_limit(edit db: State, id: Str, buyer_id: Str, admission: Admission) {
+  match admission {
+    :admitted(some(tons)) => db.kept_limits.put((id, buyer_id), Private(buyer_id, tons))
+    :admitted(none) => db.kept_limits.remove((id, buyer_id))
+    :waiting | :declined => {}
+  }
 }
 
 const decided_elsewhere = "That buyer's entry has just changed. Look it over, and try again."
 
-// Admitting someone again leaves any limit that they've been given.
+// A buyer gets back any limit that they had, and admitting them twice leaves it as it is.
 export mutation admit(
   _staff: Staff,
   edit db: State,
@@ -46,7 +56,9 @@ export mutation admit(
     fail calls.invalid("An auction can have up to {max_buyers} buyers.")
   }
 
-  db.entries.put((id, buyer_id), Private(buyer_id, Entry { ..entry, admission: :admitted(none) }))
+  limit = access.kept_limit(db, tx.user_id, tx.role, id, buyer_id)
+  db.kept_limits.remove((id, buyer_id))
+  db.entries.put((id, buyer_id), Private(buyer_id, Entry { ..entry, admission: :admitted(limit) }))
 }
 
 export mutation decline(
@@ -60,6 +72,7 @@ export mutation decline(
   entry = entry_to_decide(db, tx, id, buyer_id)
   if entry.admission is :declined { return }
   seen.check_unchanged(entry.admission, decided_elsewhere)
+  keep_limit(edit db, id, buyer_id, entry.admission)
   db.entries.put((id, buyer_id), Private(buyer_id, Entry { ..entry, admission: :declined }))
 }
 

@@ -184,6 +184,18 @@ test "a limit outlasts being declined, and one that was cleared doesn't come bac
   })
 }
 
+test "a buyer who withdrew with a limit counts as not having entered" {
+  play(() => {
+    (office, (ann, ann_id)) = (signed_in("admin"), invited("ann"))
+    id = auction_with(office, ann, ann_id)
+    change_limit(office, id, ann_id, none, 200)
+    ann.send(Server.entries.withdraw(id))
+    office.send(Server.people.set_role(ann_id, :auctioneer))
+    expect part_of(ann, id) == :admitting([]) and ann.send(Server.people.list()).size == 2
+    ann.send(Server.auctions.delete(id, Seen.of(limestone)))
+  })
+}
+
 type EntryStep = enter | withdraw | decline | admit | set_limit(SomeTons?)
 
 // Each step is about one of two buyers, in one of two auctions.

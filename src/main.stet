@@ -23,6 +23,7 @@ import ./state { database }
 // Only these can look inside a private row.
 claim never uses private_rows.read_as except [
   access.own_entry,
+  access.kept_limit,
   access.book_to_run,
   access.book_to_bid_in,
   access.buyer_figures,

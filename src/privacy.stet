@@ -3,7 +3,7 @@
 // again. Nothing calls this code. Add a proof here for each new query that reads a book.
 import server/backend { User }
 import server/private_rows { Private }
-import ../share/units { Price, Tons }
+import ../share/units { Price, SomeTons, Tons }
 import ./access
 import ./book { Book }
 import ./figures
@@ -163,18 +163,23 @@ spec fn is_hidden_entry(db: State, user: User, id: Str, rival_id: Str) -> Bool {
     and (user.role < Role.auctioneer.rank() or db.entries.row((id, user.id)) is not none)
 }
 
-// Whether `ask` ends in the same way once this entry has been saved.
+// Whether `ask` ends in the same way once this entry has been saved, with any kept limit.
 inline fn cannot_tell_entry<T, E>(
   db: State,
   id: Str,
   rival_id: Str,
   entry: Entry,
+  kept_limit: SomeTons?,
   ask: fn(State) -> T fails E,
 ) -> ProofOnly<Bool> {
   var changed = copy db
 
   // allow(lost-edit): it's only there to be compared.
   changed.entries.put((id, rival_id), Private(rival_id, entry))
+  if kept_limit is some(tons) {
+    changed.kept_limits.put((id, rival_id), Private(rival_id, tons))
+  }
+
   (from_first, from_second) = (outcome(() => ask(db)), outcome(() => ask(changed)))
   proof_only(identical(from_first, from_second))
 }
@@ -185,11 +190,12 @@ pub fn room_hides_entries(
   id: Text,
   rival_id: Text,
   entry: Entry,
+  kept_limit: SomeTons?,
 ) -> ProofOnly<Bool> fails nothing {
   proved require is_hidden_entry(db, user, id, rival_id)
   claim result
 
-  cannot_tell_entry(db, id, rival_id, entry, saved => rooms.one(user, saved, id))
+  cannot_tell_entry(db, id, rival_id, entry, kept_limit, saved => rooms.one(user, saved, id))
 }
 
 pub fn listing_hides_entries(
@@ -198,11 +204,12 @@ pub fn listing_hides_entries(
   id: Text,
   rival_id: Text,
   entry: Entry,
+  kept_limit: SomeTons?,
 ) -> ProofOnly<Bool> fails nothing {
   proved require is_hidden_entry(db, user, id, rival_id)
   claim result
 
-  cannot_tell_entry(db, id, rival_id, entry, saved => listings.listing(user, saved, id))
+  cannot_tell_entry(db, id, rival_id, entry, kept_limit, saved => listings.listing(user, saved, id))
 }
 
 pub fn sales_hides_entries(
@@ -211,6 +218,7 @@ pub fn sales_hides_entries(
   id: Text,
   rival_id: Text,
   entry: Entry,
+  kept_limit: SomeTons?,
 ) -> ProofOnly<Bool> fails nothing {
   proved require is_hidden_entry(db, user, id, rival_id)
   claim result
@@ -220,6 +228,7 @@ pub fn sales_hides_entries(
     id,
     rival_id,
     entry,
+    kept_limit,
     saved => statement.winnings(saved, user.id, user.role, id),
   )
 }
@@ -230,6 +239,7 @@ pub fn mail_hides_entries(
   id: Text,
   rival_id: Text,
   entry: Entry,
+  kept_limit: SomeTons?,
   round: Int,
   now: Moment,
 ) -> ProofOnly<Bool> fails nothing {
@@ -241,6 +251,7 @@ pub fn mail_hides_entries(
     id,
     rival_id,
     entry,
+    kept_limit,
     saved => round_mail.reminder(saved, user.id, id, round, now),
   )
 }

@@ -1,5 +1,6 @@
 // An auction's screen, as each kind of person may see it.
 import server/backend { Now, User }
+import ../share/units { SomeTons }
 import ./access
 import ./account
 import ./admission { Admission }
@@ -7,7 +8,13 @@ import ./figures { BuyerFigures, DeskFigures, Phase }
 import ./state { State }
 import ./terms { Terms }
 
-pub data Applicant { key id: Text, name: Text, email: Text, admission: Admission }
+pub data Applicant {
+  key id: Text,
+  name: Text,
+  email: Text,
+  admission: Admission,
+  kept_limit: SomeTons?,  // What Admit would give back to a buyer who is waiting or declined.
+}
 
 // The part that this user plays.
 pub type Part =
@@ -43,5 +50,6 @@ fn applicants(db: State, user: User, id: Str) -> List<Applicant> {
     name: account.name_of(db, buyer_id),
     email: entry.email,
     admission: entry.admission,
+    kept_limit: access.kept_limit(db, user.id, user.role, id, buyer_id),
   })
 }

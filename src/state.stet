@@ -28,6 +28,9 @@ pub type State {
   pub auctions: store.Table<Text, Auction> = store.Table(),  // by id
   // By auction and buyer. Each is owned by its buyer.
   pub entries: store.Table<(Text, Text), Private<Entry>> = store.Table(),
+  // The limit of each buyer who has one but isn't admitted, and so may have no entry. These have
+  // the same keys and owners as entries.
+  pub kept_limits: store.Table<(Text, Text), Private<SomeTons>> = store.Table(),
   // By auction, which is also its owner. An auction has a book from when round 1 opens.
   pub books: store.Table<Text, Private<Book>> = store.Table(),
 }
@@ -55,7 +58,7 @@ pub State is saved_state.Stored {
   // nothing is saved. state.tests breaks each one on purpose.
   fn rules(before: State, after: State, edit tx: saved_state.Tx) {
     // A new table won't compile until it's listed here. Give it a rule, or write `name: _`.
-    State { names, auctions, entries, books } = after
+    State { names, auctions, entries, kept_limits, books } = after
     is_staff = tx.role >= Role.auctioneer.rank()
 
     only_own_name = names.all_changes(before.names, (member_id, _, _) => member_id == tx.user_id)
@@ -91,9 +94,12 @@ pub State is saved_state.Stored {
     limits_stay = entries.all_changes(before.entries, ((id, buyer_id), _, _) => {
       keeps_limit(before, after, id, buyer_id, tx)
     })
+      and kept_limits.all_changes(before.kept_limits, ((id, buyer_id), _, _) => {
+        keeps_limit(before, after, id, buyer_id, tx)
+      })
 
-    kept_limits = tx.keeps_rule("a limit stays until its auctioneer changes it", limits_stay)
-    proved require kept_limits
+    kept_each_limit = tx.keeps_rule("a limit stays until its auctioneer changes it", limits_stay)
+    proved require kept_each_limit
 
     terms_are_fixed =
       auctions.all_changes(before.auctions, (id, was, _) => was is none or not books.has(id))
@@ -170,9 +176,12 @@ pub State is saved_state.Stored {
   // A row with another owner couldn't be opened, so its auction would seem not to have started, or
   // its buyer not to have entered.
   fn invariants(before: State, after: State, edit checks: saved_state.Checks) {
-    State { entries, books, .. } = after
+    State { entries, kept_limits, books, .. } = after
     is_owned = books.all_changes(before.books, (id, _, row) => row is none or row?.owner == id)
       and entries.all_changes(before.entries, ((_, buyer_id), _, row) => {
+        row is none or row?.owner == buyer_id
+      })
+      and kept_limits.all_changes(before.kept_limits, ((_, buyer_id), _, row) => {
         row is none or row?.owner == buyer_id
       })
 
@@ -196,7 +205,8 @@ fn keeps_limit(before: State, after: State, id: Str, buyer_id: Str, tx: saved_st
 
 fn limit_of(state: State, id: Str, buyer_id: Str) -> SomeTons? {
   if admission_of(state, id, buyer_id) is some(:admitted(limit)) { return limit }
-  none
+  row = state.kept_limits.get((id, buyer_id))
+  inside(row)
 }
 
 fn seats_only_admitted(state: State, id: Str, book: Book) -> Bool {

@@ -143,6 +143,43 @@ test "only its auctioneer decides on an entry, and a refusal can't be cleared" {
   )
 }
 
+const limit_rule = "a limit stays until its auctioneer changes it"
+
+fn keep(edit current: State, buyer_id: Str, limit: SomeTons?) {
+  current.kept_limits.remove(("summer", buyer_id))
+  if limit is some(tons) {
+    current.kept_limits.put(("summer", buyer_id), Private(buyer_id, tons))
+  }
+}
+
+test "a limit can't be lost or changed as its buyer withdraws or is declined" {
+  (before, limit) = (state_with(spring()), each(SomeTons.of(40), SomeTons.of(41), none))
+  broken = if limit == 40 { none } else { some(limit_rule) }
+  expect broken_rule(before, "cy", 0, now, current => {
+    current.entries.remove(("summer", "cy"))
+    keep(edit current, "cy", limit)
+  }) == broken
+
+  expect broken_rule(before, "quinn", auctioneer, now, current => {
+    enter(edit current, "summer", "cy", :declined)
+    keep(edit current, "cy", limit)
+  }) == broken
+}
+
+test "a kept limit can't be changed by a buyer, or as its buyer is admitted" {
+  var before = state_with(spring())
+  keep(edit before, "di", 40)
+  limit = each(SomeTons.of(40), SomeTons.of(41), none)
+  broken = if limit == 40 { none } else { some(limit_rule) }
+  (user_id, role) = each(("di", 0), ("di", auctioneer), ("ann", 0))
+  expect broken_rule(before, user_id, role, now, current => keep(edit current, "di", limit))
+    == broken
+  expect broken_rule(before, "quinn", auctioneer, now, current => {
+    enter(edit current, "summer", "di", :admitted(limit))
+    keep(edit current, "di", none)
+  }) == broken
+}
+
 test "each private row is owned as its key says" {
   (entry, book_row) = (Private("bo", Entry { email: "" }), Private("summer", spring()))
   expect not is_allowed(

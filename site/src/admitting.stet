@@ -63,7 +63,7 @@ view ApplicantRow(id: Text, applicant: Applicant) {
   <li tabindex="-1">
     <Avatar name={applicant.name}/>
     <div>{applicant.name} <small>{applicant.email}</small></div>
-    <AdmissionBadge admission={applicant.admission}/>
+    <AdmissionBadge applicant={applicant}/>
     if applicant.admission is :admitted(_) {
       <button class="small" aria-label="Limit {applicant.name}" on.click={@is_setting_limit = true}>
         "Limit"
@@ -97,14 +97,15 @@ view ApplicantRow(id: Text, applicant: Applicant) {
   </li>
 }
 
-view AdmissionBadge(admission: Admission) {
-  match admission {
-    :waiting => <span class="badge warning">"Waiting"</span>
-    :admitted(none) => <span class="badge success">"Admitted"</span>
-    :admitted(some(limit)) => <span class="badge success">"Admitted, up to {tons(limit)}"</span>
-    :declined => <span class="badge">"Declined"</span>
+view AdmissionBadge(applicant: Applicant) {
+  match applicant.admission {
+    :waiting => <span class="badge warning">"Waiting{up_to(applicant.kept_limit)}"</span>
+    :admitted(limit) => <span class="badge success">"Admitted{up_to(limit)}"</span>
+    :declined => <span class="badge">"Declined{up_to(applicant.kept_limit)}"</span>
   }
 }
+
+fn up_to(limit: SomeTons?) -> Text { limit.map(most => ", up to {tons(most)}") else "" }
 
 view LimitDialog(id: Text, applicant: Applicant, limit: SomeTons?, on.close) {
   var draft = Draft.of(Limit { tons: limit })
