@@ -1,13 +1,16 @@
 // What happens to the start if something changes while the auctioneer is confirming it.
-import calls { Seen }
+import calls { Edit, Seen }
 import test_tabs { BrowserTab }
 import server/scenarios { TestClient, wait }
+import ../share/units { SomeTons }
 import ./account { signed_in }
+import ./admission { Admission }
 import ./auctions { limestone }
-import ./entries
+import ./entries { change_limit }
 import ./main { play }
 import ./people { invited }
 import ./rooms
+import ./terms { Terms }
 
 with scenarios, test_tabs
 
@@ -52,4 +55,84 @@ test "those who aren't admitted can't hold up the start by coming and going" {
     tab.click("Start")
     expect lobby.seated() == ["ann", "bo"]
   })
+}
+
+type Change = enter | withdraw | admit | decline | switch_limit | switch_supply
+
+// A change that makes no sense for this buyer does nothing. A switch is undone by the next.
+fn Lobby.make(self, who: Who, change: Change) {
+  (buyer, buyer_id) = copy @buyers[Int(who)]
+  match (change, @admission(who)) {
+    (:enter, _) => buyer.send(Server.entries.enter(@id))
+    (:withdraw, _) => _ = buyer.post_call(Server.entries.withdraw(@id))
+    (:admit, some(seen)) => @office.send(Server.entries.admit(@id, buyer_id, Seen.of(seen)))
+    (:decline, some(seen)) => @office.send(Server.entries.decline(@id, buyer_id, Seen.of(seen)))
+    (:switch_limit, some(:admitted(none))) => change_limit(@office, @id, buyer_id, none, 200)
+    (:switch_limit, some(:admitted(limit))) => change_limit(@office, @id, buyer_id, limit, none)
+    (:switch_supply, _) => {
+      other = Terms { ..limestone, supply: if @terms() == limestone { 900 } else { 1_000 } }
+      _ = @office.send(Server.auctions.update(@id, Edit.of(@terms(), other)))
+    }
+    else => {}
+  }
+}
+
+fn Lobby.terms(self) -> Terms { @office.send(Server.rooms.one(@id)).terms }
+
+fn Lobby.admission(self, who: Who) -> Admission? {
+  :entering(admission) = @client(who).send(Server.rooms.one(@id)).part else panic("it has started")
+  admission
+}
+
+// Each admitted buyer's name and limit, by what they're shown themselves.
+fn Lobby.admitted(self) -> List<(Text, SomeTons?)> {
+  var admitted = List<(Text, SomeTons?)>()
+  for who in Who.all {
+    if @admission(who) is some(:admitted(limit)) { admitted.push((who.name, limit)) }
+  }
+
+  admitted
+}
+
+test "the start is refused if the terms, the admitted buyers or their limits have changed" {
+  play(() => {
+    lobby = Lobby()
+    tab = lobby.begin_confirming()
+    (who, change) = each(
+      (Who.bo, Change.withdraw),
+      (Who.cy, Change.admit),
+      (Who.ann, Change.switch_limit),
+      (Who.ann, Change.switch_supply),
+    )
+    lobby.make(who, change)
+    tab.click("Start")
+    expect tab.screen().contains("The terms or the buyers have just changed.")
+    expect lobby.seated().is_empty()
+  })
+}
+
+type Changes = List<(Who, Change)> where it.size <= 4
+
+fn check_start_after(changes: [(Who, Change)], delay: Duration) {
+  play(() => {
+    lobby = Lobby()
+    tab = lobby.begin_confirming()
+    confirmed = (lobby.terms(), lobby.admitted())
+    for (who, change) in changes {
+      lobby.make(who, change)
+      wait(delay)
+    }
+
+    is_as_confirmed = (lobby.terms(), lobby.admitted()) == confirmed
+    tab.click("Start")
+    expect lobby.seated() == if is_as_confirmed { ["ann", "bo"] } else { [] }
+  })
+}
+
+test "after any changes, round 1 opens just if it would be as confirmed" (changes: Changes) {
+  check_start_after(changes, each(0s, 2s))
+}
+
+test "a change that has been undone doesn't hold up the start" {
+  check_start_after([(:cy, :admit), (:cy, :withdraw)], each(0s, 2s))
 }
