@@ -4,7 +4,6 @@
 The brief leaves these open. Each says what the app does today.
 
 7. **What if an auction can't go on?** It can't be canceled or ended early. If demand still doesn't fit at $10,000 a ton, it stays under way for good, with the rest unsold. The alternative is to let the auctioneer end it, and either keep or share out the rest.
-10. **Should a new applicant hold up round 1?** The auctioneer is asked to look again whenever the list changes, so anyone who keeps asking and withdrawing can delay the start until they're declined or disabled. The alternative is to ignore those who are only waiting.
 
 ## Rules that must always hold
 ### Who may see and do what
@@ -46,6 +45,7 @@ The brief leaves these open. Each says what the app does today.
 - A round never closes by itself. After its deadline the auctioneer closes it or gives more time, so an outage needn't cost anyone their place.
 - A buyer is mailed when a round opens that needs their answer, again if they're still awaited when it gets more time after its deadline, and when the auction finishes.
 - An auction has from 1 to 200 buyers. Anyone who is still waiting when round 1 opens is left out.
+- The auctioneer is asked to confirm the start again only if the terms, the admitted buyers or their limits have changed.
 - A buyer's limit caps what they may ask for in round 1, and so in every round.
 - The auctioneer sees a waiting or declined buyer's limit, and can change it once they're admitted. Admit gives back the limit that was last set.
 - Someone who has withdrawn isn't listed, and counts as not having entered, even if they have a limit.

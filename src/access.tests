@@ -6,7 +6,7 @@ import ./account { joined, signed_in }
 import ./auctions { limestone }
 import ./main { play }
 import ./people { invited }
-import ./rounds { lineup }
+import ./rounds { admit_all, lineup }
 import ./entries
 
 // This fails if a user can see or change what's another's, or use what's only for staff. It finds
@@ -94,10 +94,7 @@ fn set_up_users(name: Str) -> Customer {
 fn start_bidding(admin: TestClient, buyer: TestClient, rival: TestClient) {
   id = admin.send(Server.auctions.add(limestone))
   for entrant in [copy buyer, copy rival] { entrant.send(Server.entries.enter(id)) }
-  for (buyer_id, admission) in lineup(admin, id).admissions {
-    admin.send(Server.entries.admit(id, buyer_id, calls.Seen.of(admission)))
-  }
-
+  admit_all(admin, id)
   admin.send(Server.rounds.start(id, calls.Seen.of(lineup(admin, id)), 600))
   for entrant in [copy buyer, copy rival] { entrant.send(Server.rounds.answer(id, 1, 600)) }
   admin.send(Server.rounds.close(id, 1))

@@ -195,7 +195,7 @@ test "round 1 starts blank and within the buyer's limit, and its close says what
   play(() => {
     sale = ready_sale()
     limit = Edit.of(Limit { tons: none }, Limit { tons: 900 })
-    for (buyer_id, _) in lineup(sale.office, sale.id).admissions {
+    for (buyer_id, _) in lineup(sale.office, sale.id).admitted {
       _ = sale.office.send(Server.entries.set_limit(sale.id, buyer_id, limit))
     }
 

@@ -4,9 +4,8 @@
 import calls { Seen }
 import server/backend { Staff, Tx, User }
 import server/private_rows { Private }
-import ../share/units { max_tons, Price, Tons }
+import ../share/units { max_tons, Price, SomeTons, Tons }
 import ./access
-import ./admission { Admission }
 import ./book { Book, Buyer }
 import ./book_rules
 import ./round_mail
@@ -15,8 +14,9 @@ import ./terms { Terms }
 
 pub type Minutes = Int where 1 <= it <= 10_080, "Allow from one minute to one week."
 
-// All that opening round 1 fixes for good.
-pub data Lineup { terms: Terms, admissions: List<(Text, Admission)> }
+// All that opening round 1 fixes for good. `admitted` has each buyer's id and limit. Other
+// applicants aren't in it, or anyone could hold up the start by asking to take part.
+pub data Lineup { terms: Terms, admitted: List<(Text, SomeTons?)> }
 
 export mutation start(
   _staff: Staff,
@@ -28,10 +28,13 @@ export mutation start(
 ) {
   entries = access.entries(db, tx.user_id, tx.role, id)
   terms = access.terms_before_start(db, id)
-  admissions: List<(Text, Admission)> =
-    entries.map((buyer_id, entry) => (buyer_id, entry.admission))
+  var admitted = List<(Text, SomeTons?)>()
+  for buyer_id, entry in entries {
+    if entry.admission is :admitted(limit) { admitted.push((buyer_id, limit)) }
+  }
+
   seen.check_unchanged(
-    Lineup { terms, admissions },
+    Lineup { terms, admitted },
     "The terms or the buyers have just changed. Look them over, and try again.",
   )
 

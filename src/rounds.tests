@@ -4,7 +4,7 @@ import ./account { joined, signed_in }
 import ./auctions { limestone }
 import ./entries
 import ./main { play }
-import ./rooms
+import ./rooms { Applicant }
 
 with scenarios
 
@@ -24,17 +24,28 @@ pub fn sale_between(
   office = signed_in("admin")
   id = office.send(Server.auctions.add(terms))
   for buyer in [copy ann, copy bo, copy cy] { buyer.send(Server.entries.enter(id)) }
-  for (buyer_id, admission) in lineup(office, id).admissions {
-    office.send(Server.entries.admit(id, buyer_id, Seen.of(admission)))
-  }
-
+  admit_all(office, id)
   Sale { id, office, ann, bo, cy }
 }
 
+fn applicants(office: TestClient, id: Str) -> List<Applicant> {
+  :admitting(listed) = office.send(Server.rooms.one(id)).part else panic("it has started")
+  listed
+}
+
+pub fn admit_all(office: TestClient, id: Str) {
+  for applicant in applicants(office, id) {
+    office.send(Server.entries.admit(id, applicant.id, Seen.of(applicant.admission)))
+  }
+}
+
 pub fn lineup(office: TestClient, id: Str) -> Lineup {
-  room = office.send(Server.rooms.one(id))
-  :admitting(applicants) = room.part else panic("it has started")
-  Lineup { terms: room.terms, admissions: applicants.map(it => (it.id, it.admission)) }
+  var admitted = List<(Text, SomeTons?)>()
+  for applicant in applicants(office, id) {
+    if applicant.admission is :admitted(limit) { admitted.push((applicant.id, limit)) }
+  }
+
+  Lineup { terms: office.send(Server.rooms.one(id)).terms, admitted }
 }
 
 // Each round is open for ten minutes.
@@ -92,10 +103,7 @@ test "once round 1 has opened, the terms and the buyers are fixed" {
     expect office.send(Server.auctions.update(id, fewer_tons)) fails e and e.message == fixed
     for (client, call) in [
       (copy office, Server.auctions.delete(id, Seen.of(limestone))),
-      (
-        copy office,
-        Server.entries.decline(id, seen.admissions[0].0, Seen.of(seen.admissions[0].1)),
-      ),
+      (copy office, Server.entries.decline(id, seen.admitted[0].0, Seen.of(:admitted(none)))),
       (copy office, Server.rounds.start(id, Seen.of(seen), 10)),
       (copy sale.ann, Server.entries.withdraw(id)),
       (joined("di"), Server.entries.enter(id)),

@@ -105,6 +105,7 @@ test "the start is refused if the terms, the admitted buyers or their limits hav
       (Who.ann, Change.switch_supply),
     )
     lobby.make(who, change)
+    wait(each(0s, 2s))
     tab.click("Start")
     expect tab.screen().contains("The terms or the buyers have just changed.")
     expect lobby.seated().is_empty()
@@ -135,4 +136,17 @@ test "after any changes, round 1 opens just if it would be as confirmed" (change
 
 test "a change that has been undone doesn't hold up the start" {
   check_start_after([(:cy, :admit), (:cy, :withdraw)], each(0s, 2s))
+}
+
+test "a change that the auctioneer confirms doesn't hold up the start" {
+  play(() => {
+    lobby = Lobby()
+    tab = lobby.office.open_tab("/auctions/{lobby.id}")
+    lobby.make(:bo, :withdraw)
+    wait(2s)
+    tab.click("Open round 1 at $10.00")
+    expect tab.screen().contains("the 1 buyer, and leaves out 1 still waiting.")
+    tab.click("Start")
+    expect lobby.seated() == ["ann"]
+  })
 }

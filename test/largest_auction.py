@@ -54,8 +54,8 @@ def start_auction(office, buyers):
         office.call("entries/admit", status, id=id, buyer_id=applicant["id"], seen=applicant["admission"])
 
     room = office.call("rooms/one", id=id)
-    admissions = [[it["id"], it["admission"]] for it in room["part"]["admitting"]]
-    office.call("rounds/start", id=id, minutes=60, seen={"terms": room["terms"], "admissions": admissions})
+    admitted = [[it["id"], None] for it in room["part"]["admitting"] if it["admission"] != "waiting"]
+    office.call("rounds/start", id=id, minutes=60, seen={"terms": room["terms"], "admitted": admitted})
     return id
 
 

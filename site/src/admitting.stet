@@ -5,7 +5,6 @@ import editing { Draft }
 import router
 import widgets/dialog
 import ../../share/units { SomeTons }
-import ../../src/admission { Admission }
 import ../../src/auctions
 import ../../src/entries { Limit }
 import ../../src/rooms { Applicant }
@@ -16,12 +15,12 @@ import ./round_controls { StartForm }
 import ./show { tons }
 
 pub view Admitting(id: Text, terms: Terms, applicants: List<Applicant>) {
-  live admissions: List<(Text, Admission)> = applicants.map(it => (it.id, it.admission))
+  live waiting = applicants.count(it => it.admission is :waiting)
 
   <div class="workspace">
     <div class="card stack">
       <h2>"Start the bidding"</h2>
-      <StartForm id={id} lineup={Lineup { terms, admissions: @admissions }}/>
+      <StartForm id={id} lineup={lineup_of(terms, applicants)} waiting={@waiting}/>
       <hr/>
       <TermsButtons id={id} terms={terms}/>
     </div>
@@ -35,6 +34,15 @@ pub view Admitting(id: Text, terms: Terms, applicants: List<Applicant>) {
       </ul>
     </div>
   </div>
+}
+
+fn lineup_of(terms: Terms, applicants: [Applicant]) -> Lineup {
+  var admitted = List<(Text, SomeTons?)>()
+  for applicant in applicants {
+    if applicant.admission is :admitted(limit) { admitted.push((applicant.id, limit)) }
+  }
+
+  Lineup { terms, admitted }
 }
 
 view TermsButtons(id: Text, terms: Terms) {

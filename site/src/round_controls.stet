@@ -27,17 +27,17 @@ view LengthField() {
   </label>
 }
 
-pub view StartForm(id: Text, lineup: Lineup) {
-  live decision = calls.deciding_on(lineup)
-  live admitted = lineup.admissions.count(((_, admission)) => admission is :admitted(_))
-  live waiting = lineup.admissions.count(((_, admission)) => admission is :waiting)
-  live left_out = if @waiting > 0 { ", and leaves out {@waiting} still waiting" } else { "" }
+pub view StartForm(id: Text, lineup: Lineup, waiting: Int) {
+  live admitted = lineup.admitted.size
+  live left_out = if waiting > 0 { ", and leaves out {waiting} still waiting" } else { "" }
 
   <form
     on.submit={
+      // calls.deciding_on would also refuse a change that was confirmed, or has been undone.
+      confirmed = calls.Seen.of(lineup)
       detail = "This fixes the terms and the {@admitted.with_noun("buyer", "buyers")}{@left_out}. It can't be undone."
       if await dialog.confirm("Start the auction?", detail, accept: "Start") {
-        await Server.rounds.start(id, @decision.seen, @round_minutes)
+        await Server.rounds.start(id, confirmed, @round_minutes)
       }
     }
   >
