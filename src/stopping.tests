@@ -1,6 +1,7 @@
 // An auctioneer stops an auction between rounds.
 import test_tabs { css }
 import server/scenarios
+import ../share/units { Price }
 import ./auctions { limestone }
 import ./entries
 import ./main { play }
@@ -28,5 +29,32 @@ test "an auction whose demand doesn't fit at the highest price can be ended" {
     tab.click("Stop")
     expect winnings(sale) == ["30 at 10.00, 10 at 10000.00", "30 at 10.00, 10 at 10000.00", ""]
     expect tab.has_text(css(".controls"), "20 t unsold")
+  })
+}
+
+// Two of these come to more than the supply, so demand never fits.
+type LargeBid = Int where 501 <= it <= 1_000
+type FewRounds = List<(Price, LargeBid, LargeBid)> where 1 <= it.size <= 4
+
+test "after any rounds, the auctioneer can end it, and everyone keeps what they had" (
+  drawn: FewRounds,
+) {
+  play(() => {
+    rounds = drawn.sorted()
+    sale = started_sale(Terms { ..limestone, opening_price: rounds[0].0 })
+    for i, (price, ann, bo) in rounds {
+      (hers, his) = (figures_of(sale.ann, sale.id), figures_of(sale.bo, sale.id))
+      if i > 0 and price == hers.round.price { continue }
+      round = hers.history.size + 1
+      if i > 0 { sale.open(round, price) }
+      sale.play_round(round, min(ann, hers.demand), min(bo, his.demand), 100)
+    }
+
+    secured = winnings(sale)
+    tab = sale.office.open_tab("/auctions/{sale.id}")
+    tab.click("Stop the auction")
+    tab.click("Stop")
+    expect sale.office.send(Server.rooms.one(sale.id)).phase == :finished
+    expect winnings(sale) == secured
   })
 }
