@@ -1,9 +1,7 @@
 # Notes
 
 ## Open questions
-The brief leaves these open. Each says what the app does today.
-
-7. **What if an auction can't go on?** It can't be canceled or ended early. If demand still doesn't fit at $10,000 a ton, it stays under way for good, with the rest unsold. The alternative is to let the auctioneer end it, and either keep or share out the rest.
+None.
 
 ## Rules that must always hold
 ### Who may see and do what
@@ -24,7 +22,8 @@ The brief leaves these open. Each says what the app does today.
 - When a round closes, each buyer has secured the supply less their rivals' combined demand, up to what they asked for. Any new tons cost that round's price.
 - Secured tons keep their price, and are never taken away.
 - Total sales never exceed the supply.
-- The auction ends in the first round in which demand fits. Unless that's round 1, the whole supply is sold.
+- Between rounds, at any price, an auctioneer who runs the auction may stop it. That changes nobody's tons or prices, and nothing is sold after it, not even a remainder.
+- An auction that isn't stopped ends in the first round in which demand fits. Unless that's round 1, the whole supply is sold.
 - If demand fits in round 1, everyone gets what they asked for at the opening price, and the rest is unsold.
 - The remainder costs the price of the round before the last. It's shared among those who cut back in the last round, in proportion to their cuts, to within a ton. A silent buyer shares it too, since they asked for those tons at that price.
 - Nobody is sold a ton at a price at which they didn't ask for it.
@@ -43,6 +42,8 @@ The brief leaves these open. Each says what the app does today.
 - A standing price has to be above the current price, or the answer that it comes with is refused.
 - A round opens with from one minute to one week to answer.
 - A round never closes by itself. After its deadline the auctioneer closes it or gives more time, so an outage needn't cost anyone their place.
+- A stop is refused before round 1, while a round is open (even past its deadline), once the auction has finished, and from a screen that didn't show the latest closed round.
+- A stopped auction counts as finished everywhere, including the list, the sales sheet, the mail and People.
 - A buyer is mailed when a round opens that needs their answer, again if they're still awaited when it gets more time after its deadline, and when the auction finishes.
 - An auction has from 1 to 200 buyers. Anyone who is still waiting when round 1 opens is left out.
 - The auctioneer is asked to confirm the start again only if the terms, the admitted buyers or their limits have changed.

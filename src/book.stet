@@ -22,9 +22,11 @@ pub data Book {
   price: Price,
   deadline: Moment,
   stage: Stage = :open,
+  is_stopped: Bool = false,  // Whether an auctioneer finished it before demand fitted.
 }
   where round >= 1,
     positions.size <= max_buyers,
+    stage is :finished or not is_stopped,
     positions.sum(position => position.won()) <= supply,  // Total sales never exceed the supply.
     every position in positions { is_in_step(position, stage, round, price) },
     stage is :finished or is_contested(positions, supply, rounds_closed(stage, round))
@@ -211,6 +213,34 @@ pub fn Book.extend(edit self, round: Int, deadline: Moment) {
 
   @check_open(round)
   @deadline = max(@deadline, deadline)
+}
+
+// Finishes the auction as it stands after `round`, which has to be the latest, and closed.
+pub fn Book.stop(edit self, round: Int) {
+  claim succeeds == (old @stage == :between_rounds and round == old @round)
+  claim if succeeds {
+    self == Book { ..old self, stage: :finished, is_stopped: true }
+  } else {
+    self == old self
+  }
+
+  // Nobody is sold any of the remainder.
+  claim if succeeds {
+    every position in @positions { position.won() == position.secured() }
+  }
+
+  claim never panics
+
+  if @stage is :finished { fail calls.invalid("The auction has finished.") }
+  if @stage is :open {
+    fail calls.invalid("Round {@round} is open, and has to be closed first.")
+  }
+
+  if round != @round {
+    fail calls.invalid("The latest round is round {@round}. Look it over, and try again.")
+  }
+
+  self = Book { ..self, stage: :finished, is_stopped: true }
 }
 
 fn Book.check_open(self, round: Int) {

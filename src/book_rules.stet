@@ -23,7 +23,8 @@ pub fn has_same_clock(before: Book, after: Book) -> Bool {
 }
 
 // A round keeps the price that was announced, and its deadline only gets later. Once it has closed
-// it stays closed, and the next one opens at a higher price, with time to answer.
+// it stays closed, and unless the auction is stopped, the next one opens at a higher price, with
+// time to answer.
 pub fn keeps_clock(before: Book, after: Book, now: Moment) -> Bool {
   if before.stage is :open {
     return after.round == before.round
@@ -32,6 +33,7 @@ pub fn keeps_clock(before: Book, after: Book, now: Moment) -> Bool {
   }
 
   has_same_clock(before, after)
+    or after.is_stopped
     or (after.round - 1 == before.round and after.price > before.price and gives_time(after, now))
 }
 
@@ -61,7 +63,7 @@ pub fn secures_what_is_left(before: Book, after: Book) -> Bool {
     }
 }
 
-// Unless the auction ends in round 1, every ton is sold, and each buyer's share of the remainder is
+// When demand fits after round 1, every ton is sold, and each buyer's share of the remainder is
 // in proportion to their cut.
 pub fn shares_remainder(before: Book, after: Book) -> Bool {
   total = before.positions.sum(was => was.asking())
@@ -86,6 +88,12 @@ fn has_fair_shares(before: [Position], after: [Position], remainder: Tons, all_c
 
 fn is_closing(before: Book, after: Book) -> Bool {
   before.stage is :open and after.stage is not :open
+}
+
+// An auction is only stopped between rounds, and that changes nobody's tons or prices.
+pub fn stops_as_it_stands(before: Book, after: Book) -> Bool {
+  if after.is_stopped == before.is_stopped { return true }
+  before.stage is :between_rounds and after == Book { ..before, stage: :finished, is_stopped: true }
 }
 
 // Round 1 opens as the terms told the buyers that it would.

@@ -8,8 +8,14 @@ import ./state { Entry, UserName }
 
 pub type Phase = upcoming | under_way | finished
 
-// The latest round.
-pub data Round { number: Int, price: Price, deadline: Moment, stage: Stage }
+// The latest round. `is_stopped` says that the auction was stopped after it.
+pub data Round {
+  number: Int,
+  price: Price,
+  deadline: Moment,
+  stage: Stage,
+  is_stopped: Bool = false,
+}
 
 pub data BuyerFigures {
   round: Round,
@@ -96,7 +102,13 @@ pub fn as_bidder(
 }
 
 fn latest_round(book: Book) -> Round {
-  Round { number: book.round, price: book.price, deadline: book.deadline, stage: book.stage }
+  Round {
+    number: book.round,
+    price: book.price,
+    deadline: book.deadline,
+    stage: book.stage,
+    is_stopped: book.is_stopped,
+  }
 }
 
 fn response_of(position: Position) -> Response {

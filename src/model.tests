@@ -26,6 +26,7 @@ data Model {
   deadline: Moment,
   is_open: Bool = true,
   is_finished: Bool = false,
+  is_stopped: Bool = false,
 }
 
 fn Model.round(self) -> Int { @prices.size }
@@ -85,14 +86,21 @@ fn Model.extend(edit self, round: Int) -> Bool {
   true
 }
 
+fn Model.stop(edit self, round: Int) -> Bool {
+  if @is_open or @is_finished or round != @round() { return false }
+  @is_finished = true
+  @is_stopped = true
+  true
+}
+
 // Most steps are valid, so that auctions get somewhere, and the rest only just miss.
-fn take_step(sale: Sale, edit model: Model, edit rng: random.Rng) {
+fn take_step(sale: Sale, edit model: Model, edit rng: random.Rng, may_stop: Bool) {
   who = rng.below(3)
   (id, buyer) = (copy sale.id, [copy sale.ann, copy sale.bo, copy sale.cy][who])
   slip = [-1, 1, 0, 0, 0, 0, 0, 0][rng.below(8)]
   round = model.round() + slip
   price = Price(model.price() + Dollars.units([0, 1, 1, 2][rng.below(4)]))
-  (reply, should_be_taken) = match rng.below(16) {
+  (reply, should_be_taken) = match rng.below(if may_stop { 18 } else { 16 }) {
     0..=7 => {
       (most, least) = (model.bidders[who].demand, model.bidders[who].secured.size)
       tons = Tons(max(0, [most + 1, most, most - 1, most - 2, most - 3, least - 1][rng.below(6)]))
@@ -107,6 +115,7 @@ fn take_step(sale: Sale, edit model: Model, edit rng: random.Rng) {
       (sale.office.post_call(call), model.open(round + 1, price))
     }
     14 => (sale.office.post_call(Server.rounds.extend(id, round, 5)), model.extend(round))
+    16..=17 => (sale.office.post_call(Server.rounds.stop(id, round)), model.stop(round))
     else => return wait(7m + 10s)  // This never lands on a deadline. book.tests has that case.
   }
 
@@ -114,25 +123,27 @@ fn take_step(sale: Sale, edit model: Model, edit rng: random.Rng) {
 }
 
 fn expect_same_figures(sale: Sale, model: Model) {
+  has_fitted = model.is_finished and not model.is_stopped
   var sold = 0
   for who, buyer in [copy sale.ann, copy sale.bo, copy sale.cy] {
     (shown, bidder) = (figures_of(buyer, sale.id), model.bidders[who])
     expect (shown.round.number, shown.round.price) == (model.round(), model.price())
     expect (shown.round.stage is :open) == model.is_open
     expect (shown.round.stage is :finished) == model.is_finished
+    expect shown.round.is_stopped == model.is_stopped
     expect shown.demand == bidder.demand and shown.secured == bidder.secured.size
     expect shown.answer == bidder.answer and shown.standing_price == bidder.standing_price
     secured = shown.lots.filter(lot => not lot.is_remainder)
     expect secured.flat_map(lot => List.filled(lot.tons, lot.price)) == bidder.secured
     for lot in shown.lots.filter(lot => lot.is_remainder) {
-      expect model.is_finished and lot.tons <= bidder.last_cut
+      expect has_fitted and lot.tons <= bidder.last_cut
       expect lot.price == model.prices[model.round() - 2]
     }
 
     sold += shown.lots.sum(lot => lot.tons)
   }
 
-  expect if model.is_finished and model.round() > 1 { sold == supply } else { sold <= supply }
+  expect if has_fitted and model.round() > 1 { sold == supply } else { sold <= supply }
 }
 
 test "the server agrees with a plain model of an auction" (seed: u32) with scenarios {
@@ -146,8 +157,9 @@ test "the server agrees with a plain model of an auction" (seed: u32) with scena
       deadline: Clock.now() + 10m,
     }
 
+    may_stop = each(false, true)
     for _ in 0..100 {
-      take_step(sale, edit model, edit rng)
+      take_step(sale, edit model, edit rng, may_stop)
       expect_same_figures(sale, model)
     }
   })

@@ -108,3 +108,28 @@ pub fn extend_adds_its_minutes(
 
   rounds.extend(staff, edit db, edit tx, id, round, minutes)
 }
+
+pub fn stop_leaves_what_was_secured(
+  staff: Staff,
+  edit db: State,
+  edit tx: Tx,
+  id: Text,
+  round: Int,
+) {
+  claim succeeds
+    == (old db.auctions.has(id)
+      and access.runs(old db, tx.user_id, tx.role, id)
+      and saved_book(old db, id) is some(was)
+      and was.stage == :between_rounds
+      and round == was.round)
+  claim if succeeds {
+    saved_book(old db, id) is some(was)
+      and saved_book(db, id) is some(saved)
+      and saved.stage == :finished
+      and saved.is_stopped
+      and saved.positions == was.positions
+      and every position in saved.positions { position.won() == position.secured() }
+  }
+
+  rounds.stop(staff, edit db, edit tx, id, round)
+}

@@ -22,7 +22,8 @@ Notices is jobs.Queue {
   Value = Notice
 }
 
-// Call this in the change that opens or closes a round, or has it take answers again.
+// Call this in the change that opens or closes a round, has it take answers again, or stops the
+// auction.
 pub fn queue(edit tx: Tx, auction_id: Str, book: Book) {
   is_result = book.stage is :finished
   for position in book.positions {

@@ -7,7 +7,7 @@ import ./rounds { ready_sale, started_sale }
 import ./terms { Terms }
 
 // How many mails Ann, Bo and Cy have each been sent.
-fn mail_counts(since: Checkpoint) -> List<Int> {
+pub fn mail_counts(since: Checkpoint) -> List<Int> {
   wait(20s)
   ["ann", "bo", "cy"].map(name => Int(since.outgoing_calls("MAIL {name}@example.com").size))
 }

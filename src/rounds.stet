@@ -140,3 +140,11 @@ export mutation extend(
   if was_time_up { round_mail.queue(edit tx, id, book) }
   db.books.put(id, Private(id, book))
 }
+
+// `round` is the latest closed round on the auctioneer's screen.
+export mutation stop(_staff: Staff, edit db: State, edit tx: Tx, id: Text, round: Int) {
+  var book = access.book_to_run(db, tx, id)
+  book.stop(round)
+  round_mail.queue(edit tx, id, book)
+  db.books.put(id, Private(id, book))
+}

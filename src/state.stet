@@ -156,6 +156,11 @@ pub State is saved_state.Stored {
     kept_tons = tx.keeps_rule("a round gives each buyer just the tons that they won", is_as_won)
     proved require kept_tons
 
+    is_as_it_stood = all_book_edits(before, after, book_rules.stops_as_it_stands)
+    kept_stop =
+      tx.keeps_rule("a stop comes between rounds, and changes nothing else", is_as_it_stood)
+    proved require kept_stop
+
     is_by_right_person = books.all_changes(before.books, (id, old_row, new_row) => {
       runs_it = is_run_by(before, id, tx)
       match (inside(old_row), inside(new_row)) {

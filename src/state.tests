@@ -262,7 +262,7 @@ test "a round opens only after the last has closed, and with time to answer" {
   expect broken_by_auctioneer(spring(), opened) == clock_rule
 }
 
-test "between rounds, an auction can't be ended or given a round that nobody saw" {
+test "between rounds, an auction can't be ended without a stop, or given a round that nobody saw" {
   closed = spring_between_rounds()
   expect broken_by_auctioneer(closed, Book { ..closed, stage: :finished }) == clock_rule
 
@@ -313,6 +313,34 @@ test "the remainder is all sold, in proportion to the cuts" {
   shared.positions[0].remainder = ann
   shared.positions[1].remainder = bo
   expect broken_by_auctioneer(sent, shared) == if is_fair { none } else { some(tons_rule) }
+}
+
+const stop_rule = "a stop comes between rounds, and changes nothing else"
+
+fn as_stopped(closed: Book) -> Book { Book { ..closed, stage: :finished, is_stopped: true } }
+
+test "a stop can't sell a ton, or end a round that's open" {
+  sent = spring_with(70, 60)
+  closed = once_closed(sent)
+  expect broken_by_auctioneer(closed, as_stopped(closed)) is none
+
+  var shared = as_stopped(closed)
+  shared.positions[1].remainder = 1
+  expect broken_by_auctioneer(closed, shared) == stop_rule
+  expect broken_by_auctioneer(sent, as_stopped(closed)) == tons_rule
+
+  fitting = spring_with(50, 30)
+  expect broken_by_auctioneer(fitting, as_stopped(once_closed(fitting))) == stop_rule
+}
+
+test "only its auctioneer stops an auction, and nobody can undo that" {
+  closed = spring_between_rounds()
+  expect broken_rule(state_with(closed), "ann", each(0, auctioneer), now, current => {
+    save(edit current, as_stopped(closed))
+  }) == turns_rule
+
+  expect broken_by_auctioneer(as_stopped(closed), closed)
+    == "the supply and the closed rounds never change"
 }
 
 const turns_rule =

@@ -7,7 +7,7 @@ import ./main { play }
 import ./rooms { figures_of }
 import ./rounds { sale_between, started_sale }
 
-fn lines_for(client: TestClient, path: Str) -> List<Text> {
+pub fn lines_for(client: TestClient, path: Str) -> List<Text> {
   text = client.get(path).body
   text.replace("\"", "").lines()[1..].map(line => Text(line)).sorted()
 }

@@ -1,12 +1,15 @@
 // An auctioneer stops an auction between rounds.
+import tasks
 import test_tabs { css }
-import server/scenarios
+import server/scenarios { TestClient, checkpoint, kill, last_as_reply, start, wait }
 import ../share/units { Price }
 import ./auctions { limestone }
-import ./entries
 import ./main { play }
-import ./rooms { figures_of }
-import ./rounds { Sale, started_sale }
+import ./people { id_of }
+import ./rooms { desk_of, figures_of }
+import ./round_mail { mail_counts }
+import ./rounds { Sale, ready_sale, started_sale }
+import ./statement { lines_for }
 import ./terms { Terms }
 
 with scenarios, test_tabs
@@ -56,5 +59,103 @@ test "after any rounds, the auctioneer can end it, and everyone keeps what they 
     tab.click("Stop")
     expect sale.office.send(Server.rooms.one(sale.id)).phase == :finished
     expect winnings(sale) == secured
+  })
+}
+
+// Round 2 has closed, with 400 t secured.
+fn after_round_two() -> Sale {
+  sale = started_sale()
+  sale.play_round(1, 800, 600, 300)
+  sale.open(2, 11)
+  sale.play_round(2, 700, 500, 200)
+  sale
+}
+
+test "a stop sells just the secured tons, tells every buyer, and is the end" {
+  play(() => {
+    sale = after_round_two()
+    wait(20s)
+    since = checkpoint()
+    sale.office.send(Server.rounds.stop(sale.id, 2))
+    expect mail_counts(since) == [1, 1, 1]
+    expect last_as_reply(since.outgoing_calls("MAIL cy@")).body.contains("The auction is over.")
+    kill()
+    start([])
+
+    expect sale.open(3, 12) fails e and e.message == "The auction has finished."
+    expect sale.office.send(Server.rounds.stop(sale.id, 2)) fails e
+      and e.message == "The auction has finished."
+    for round in [2, 3] {
+      expect sale.ann.send(Server.rounds.answer(sale.id, round, 700)) fails e and e.kind is :invalid
+    }
+
+    expect winnings(sale) == ["100 at 10.00, 200 at 11.00", "100 at 11.00", ""]
+    expect lines_for(sale.office, "/auctions/{sale.id}/sales.csv") == [
+      "ann,1,Secured,100,10.00,1000.00,ann@example.com",
+      "ann,2,Secured,200,11.00,2200.00,ann@example.com",
+      "bo,2,Secured,100,11.00,1100.00,bo@example.com",
+    ]
+  })
+}
+
+// Returns why the stop was refused, which has to leave the auction as it was.
+fn refusal(sale: Sale, caller: TestClient, round: Int) -> Text {
+  before = sale.office.send(Server.rooms.one(sale.id))
+  caller.send(Server.rounds.stop(sale.id, round)) catch e {
+    expect sale.office.send(Server.rooms.one(sale.id)) == before
+    return e.message
+  }
+
+  panic("it was stopped")
+}
+
+test "a stop is refused before round 1, from a buyer, in an open round and from an old screen" {
+  play(() => {
+    sale = ready_sale()
+    expect refusal(sale, sale.office, 0) == "Bidding hasn't started."
+    sale.start()
+    sale.play_round(1, 800, 600, 300)
+    expect refusal(sale, sale.ann, 1) == "You don't have permission to do that."
+
+    sale.open(2, 11)
+    for (buyer, tons) in [(copy sale.ann, 700), (copy sale.bo, 500), (copy sale.cy, 200)] {
+      buyer.send(Server.rounds.answer(sale.id, 2, tons))
+    }
+
+    for delay in [0s, 11m] {
+      wait(delay)
+      for round in [1, 2] {
+        expect refusal(sale, sale.office, round) == "Round 2 is open, and has to be closed first."
+      }
+    }
+
+    sale.office.send(Server.rounds.close(sale.id, 2))
+    expect refusal(sale, sale.office, 1)
+      == "The latest round is round 2. Look it over, and try again."
+  })
+}
+
+test "a buyer who is made an auctioneer can't stop the auction, and gets People once it's stopped" {
+  play(() => {
+    sale = after_round_two()
+    sale.office.send(Server.people.set_role(id_of(sale.office, "bo"), :auctioneer))
+    expect refusal(sale, sale.bo, 2) == "You entered this auction as a buyer, so you can't run it."
+    expect sale.bo.send(Server.people.list()) fails e and e.kind is :forbidden
+    sale.office.send(Server.rounds.stop(sale.id, 2))
+    expect sale.bo.send(Server.people.list()).size == 4
+  })
+}
+
+test "if a stop races the next round, just one of them happens" {
+  play(() => {
+    sale = after_round_two()
+    moves = [Server.rounds.stop(sale.id, 2), Server.rounds.open(sale.id, 3, 12, 10)]
+    replies = simulate(only: [], () => tasks.map_index(2, i => sale.office.post_call(moves[i])))
+    (statuses, round) = (replies.map(reply => reply.status()), desk_of(sale).round)
+    expect if round.is_stopped {
+      statuses == [200, 400] and round.number == 2
+    } else {
+      statuses == [400, 200] and round.number == 3
+    }
   })
 }
