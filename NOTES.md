@@ -10,6 +10,7 @@ None.
 - Only a buyer can answer for themselves, in person or by a standing price that they've set. Nobody else sees that price.
 - An auctioneer sets the terms, admits buyers, and opens and closes rounds. They see who has answered, but no quantity until its round has closed.
 - A limit stays with its buyer, in that auction alone, until an auctioneer who runs the auction changes or clears it. It outlasts withdrawing and being declined.
+- A stopped auction's buyers and auctioneers see that it was stopped, and after which round. Only its auctioneers see the unsold tons, and anyone else learns only that it has finished.
 - Nobody both bids in an auction and runs it. A buyer who is made an auctioneer stays a buyer in the auctions that they had entered, and can't see or change anyone's account until those have finished.
 - An admin is an auctioneer who also gives out roles.
 
@@ -44,6 +45,7 @@ None.
 - A round never closes by itself. After its deadline the auctioneer closes it or gives more time, so an outage needn't cost anyone their place.
 - A stop is refused before round 1, while a round is open (even past its deadline), once the auction has finished, and from a screen that didn't show the latest closed round.
 - A stopped auction counts as finished everywhere, including the list, the sales sheet, the mail and People.
+- Before a stop, the auctioneer confirms the tons sold and unsold, and that it can't be undone.
 - A buyer is mailed when a round opens that needs their answer, again if they're still awaited when it gets more time after its deadline, and when the auction finishes.
 - An auction has from 1 to 200 buyers. Anyone who is still waiting when round 1 opens is left out.
 - The auctioneer is asked to confirm the start again only if the terms, the admitted buyers or their limits have changed.

@@ -3,7 +3,9 @@ import tasks
 import test_tabs { css }
 import server/scenarios { TestClient, checkpoint, kill, last_as_reply, start, wait }
 import ../share/units { Price }
+import ./account { joined }
 import ./auctions { limestone }
+import ./buyer_screen { stats }
 import ./main { play }
 import ./people { id_of }
 import ./rooms { desk_of, figures_of }
@@ -157,5 +159,65 @@ test "if a stop races the next round, just one of them happens" {
     } else {
       statuses == [400, 200] and round.number == 3
     }
+  })
+}
+
+// ## The screens
+
+test "the auctioneer confirms the stop, and each person then sees what's theirs to see" {
+  play(() => {
+    (sale, di) = (after_round_two(), joined("di"))
+    path = "/auctions/{sale.id}"
+    desk = sale.office.open_tab(path)
+    desk.click("Stop the auction")
+    expect desk.has_text(css("dialog"), "after round 2, with 400 t sold and 600 t unsold.")
+    expect desk.has_text(css("dialog"), "It can't be undone.")
+    desk.click("Cancel")
+    expect desk_of(sale).round.stage == :between_rounds
+    desk.click("Stop the auction")
+    desk.click("Stop")
+    expect desk.is_visible("Stopped after round 2") and not desk.is_visible("Stop the auction")
+    expect stats(desk) == ["400 t", "600 t", "$4,300.00", "$10.75"]
+    expect desk.texts(css(".controls p"))
+      == ["Each buyer keeps what they had secured, which leaves 600 t unsold."]
+
+    for (buyer, outcome) in [
+      (copy sale.ann, "You won 300 t for $3,200.00."),
+      (copy sale.bo, "You won 100 t for $1,100.00."),
+      (copy sale.cy, "You didn't win any stone in this auction."),
+    ] {
+      tab = buyer.open_tab(path)
+      expect tab.is_visible("Stopped after round 2") and tab.is_visible(outcome)
+      expect not tab.screen().lower_ascii().contains("unsold")
+    }
+
+    outsider = di.open_tab(path)
+    expect outsider.has_text(css(".empty"), "This auction has finished.")
+    expect not outsider.screen().lower_ascii().contains("stopped")
+    for client in [copy sale.office, copy sale.ann, di] {
+      expect client.open_tab("/").texts(css("main h2")) == ["Finished"]
+    }
+  })
+}
+
+test "a stop isn't taken if another round has closed while it was being confirmed" {
+  play(() => {
+    sale = started_sale()
+    sale.play_round(1, 800, 600, 300)
+    tab = sale.office.open_tab("/auctions/{sale.id}")
+    tab.click("Stop the auction")
+    sale.open(2, 11)
+    has_heard = each(false, true)
+    if has_heard { wait(2s) }
+    sale.play_round(2, 700, 500, 200)
+    wait(each(0s, 2s))
+    if has_heard {
+      expect tab.screen().contains("This page changed before you could answer")
+    } else {
+      tab.click("Stop")
+      expect tab.screen().contains("The latest round is round 2.")
+    }
+
+    expect desk_of(sale).round.stage == :between_rounds
   })
 }

@@ -38,6 +38,9 @@ view NextMove(id: Text, figures: BuyerFigures) {
         "You didn't win any stone in this auction."
       }
     </p>
+    if figures.round.is_stopped {
+      <p class="muted">"The auctioneer stopped the auction, so only secured tons were sold."</p>
+    }
     if figures.lots.first_where(lot => lot.is_remainder) is some(lot) {
       <p class="muted">
         "That includes {tons(lot.tons)} of the remainder, which went to those who cut back last. You had asked for those tons in round {lot.round}, so they cost that round's price."

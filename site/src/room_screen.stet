@@ -30,6 +30,7 @@ view RoomScreen(id: Text) at "/auctions/{id}" in Shell {
     :bidding(figures) => <Bidding id={id} supply={@room.terms.supply} figures={figures}/>
     :running(desk) => <Running id={id} supply={@room.terms.supply} desk={desk}/>
     :left_out => <p class="empty">
+      if @room.phase is :finished { "This auction has finished. " }
       "Only the buyers who were admitted can see this auction's rounds."
     </p>
   }
@@ -51,6 +52,9 @@ view SaleTerms(terms: Terms) {
       </li>
       <li>"Missing a round counts as cutting back to the tons that you've secured."</li>
       <li>"Any remainder goes to those who cut back last, at the price of the round before."</li>
+      <li>
+        "The auctioneer may stop the auction between rounds. Only secured tons are then sold."
+      </li>
     </ul>
   </section>
 }

@@ -18,6 +18,7 @@ pub view RoundBoard(round: Round, children: view()) {
         match round.stage {
           :open => "Round {round.number}"
           :between_rounds => "Round {round.number} has closed"
+          :finished if round.is_stopped => "Stopped after round {round.number}"
           :finished => "Finished in round {round.number}"
         }
       </h2>

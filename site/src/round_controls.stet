@@ -8,7 +8,7 @@ import ../../src/rounds { Lineup, Minutes }
 import ./layout { Field }
 import ./round_board { takes_answers }
 import ./server_clock
-import ./show { money }
+import ./show { money, tons }
 
 const lengths: List<(Int, Text)> = [
   (2, "2 minutes"), (5, "5 minutes"), (10, "10 minutes"), (30, "30 minutes"), (60, "1 hour"),
@@ -127,6 +127,21 @@ pub view NextRoundForm(id: Text, desk: DeskFigures) {
     <LengthField/>
     <button class="primary big">"Open round {@next}"</button>
   </form>
+}
+
+pub view StopButton(id: Text, round: Int, sold: Int, unsold: Int) {
+  <button
+    class="ghost"
+    on.click={
+      confirmed_round = round
+      detail = "It ends after round {round}, with {tons(sold)} sold and {tons(unsold)} unsold. Each buyer keeps just what they've secured. It can't be undone."
+      if await dialog.confirm("Stop the auction?", detail, accept: "Stop", is_destructive: true) {
+        await Server.rounds.stop(id, confirmed_round)
+      }
+    }
+  >
+    "Stop the auction"
+  </button>
 }
 
 // The same rise as last time, or about 5% after round 1.

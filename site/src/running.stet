@@ -4,7 +4,7 @@ import ../../src/figures { DeskFigures }
 import ./desk_tables { DeskTables }
 import ./download_link { DownloadLink }
 import ./round_board { RoundBoard }
-import ./round_controls { NextRoundForm, OpenRoundControls }
+import ./round_controls { NextRoundForm, OpenRoundControls, StopButton }
 import ./rounds_chart { Column, RoundsChart }
 import ./show { money, money_or_dash, tons }
 
@@ -22,7 +22,11 @@ pub view Running(id: Text, supply: Int, desk: DeskFigures) {
             "Buyers asked for {tons(@demand)}, which is {tons(@demand - supply)} more than there is."
           </p>
           <NextRoundForm id={id} desk={desk} key={desk.round.number}/>
+          <StopButton id={id} round={desk.round.number} sold={@sold} unsold={supply - @sold}/>
         }
+        :finished if desk.round.is_stopped => <p role="status">
+          "Each buyer keeps what they had secured, which leaves {tons(supply - @sold)} unsold."
+        </p>
         :finished => <p role="status">{outcome(@sold, supply, @demand)}</p>
       }
       if @sold > 0 { <div class="row"><DownloadLink id={id}/></div> }
