@@ -143,8 +143,10 @@ test "a change that the auctioneer confirms doesn't hold up the start" {
     lobby = Lobby()
     tab = lobby.office.open_tab("/auctions/{lobby.id}")
     lobby.make(:bo, :withdraw)
+    lobby.make(:ann, :switch_supply)
     wait(2s)
     tab.click("Open round 1 at $10.00")
+    expect tab.screen().contains("It's for 900 t, from $10.00 a ton.")
     expect tab.screen().contains("the 1 buyer, and leaves out 1 still waiting.")
     tab.click("Start")
     expect lobby.seated() == ["ann"]

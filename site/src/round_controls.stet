@@ -33,9 +33,9 @@ pub view StartForm(id: Text, lineup: Lineup, waiting: Int) {
 
   <form
     on.submit={
-      // calls.deciding_on would also refuse a change that was confirmed, or has been undone.
+      // allow(unchecked-edit): deciding_on would also refuse a change that was confirmed or undone.
       confirmed = calls.Seen.of(lineup)
-      detail = "This fixes the terms and the {@admitted.with_noun("buyer", "buyers")}{@left_out}. It can't be undone."
+      detail = "It's for {tons(lineup.terms.supply)}, from {money(lineup.terms.opening_price)} a ton. This fixes the terms and the {@admitted.with_noun("buyer", "buyers")}{@left_out}. It can't be undone."
       if await dialog.confirm("Start the auction?", detail, accept: "Start") {
         await Server.rounds.start(id, confirmed, @round_minutes)
       }
