@@ -74,10 +74,7 @@ fn set_up_users(name: Str) -> Customer {
   promoted.send(Server.entries.enter(id))
   admin.send(Server.people.set_role(promoted_id, :admin))
   rival = joined("rival-{name}")
-  admin.send(Server.rounds.stop(play_round_one(admin, user, rival), 1))
-  bidding_id = play_round_one(admin, user, rival)
-  admin.send(Server.rounds.open(bidding_id, 2, 11, 600))
-  user.send(Server.rounds.answer(bidding_id, 2, 550))
+  start_bidding(admin, user, rival)
   Customer {
     // The search only replays the calls of those listed, and can't get to round 2 without a rival.
     // rooms.tests checks that rivals are kept apart.
@@ -93,13 +90,14 @@ fn set_up_users(name: Str) -> Customer {
   }
 }
 
-// Returns the id of a new auction between the two, whose first round has closed.
-fn play_round_one(admin: TestClient, buyer: TestClient, rival: TestClient) -> Text {
+// Leaves the buyer in round 2 of an auction of their own, against one rival.
+fn start_bidding(admin: TestClient, buyer: TestClient, rival: TestClient) {
   id = admin.send(Server.auctions.add(limestone))
   for entrant in [copy buyer, copy rival] { entrant.send(Server.entries.enter(id)) }
   admit_all(admin, id)
   admin.send(Server.rounds.start(id, calls.Seen.of(lineup(admin, id)), 600))
   for entrant in [copy buyer, copy rival] { entrant.send(Server.rounds.answer(id, 1, 600)) }
   admin.send(Server.rounds.close(id, 1))
-  id
+  admin.send(Server.rounds.open(id, 2, 11, 600))
+  buyer.send(Server.rounds.answer(id, 2, 550))
 }
