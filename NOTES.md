@@ -8,6 +8,7 @@ None.
 - A visitor sees no auction, and may register as a buyer.
 - A buyer sees every auction's terms, and may ask to take part. Once admitted, they see the prices, and their own quantities and tons. They never see who their rivals are, or any one rival's figures.
 - Only a buyer can answer for themselves, in person or by a standing price that they've set. Nobody else sees that price.
+- No refusal gives away a bid that's hidden from the caller.
 - An auctioneer sets the terms, admits buyers, and opens and closes rounds. They see who has answered, but no quantity until its round has closed.
 - A limit stays with its buyer, in that auction alone, until an auctioneer who runs the auction changes or clears it. It outlasts withdrawing and being declined.
 - A stopped auction's buyers and auctioneers see that it was stopped, and after which round. Only its auctioneers see the unsold tons, and anyone else learns only that it has finished.

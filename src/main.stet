@@ -17,6 +17,7 @@ import ./access
 import ./people
 import ./privacy
 import ./round_claims
+import ./rounds
 import ./routes
 import ./state { database }
 
@@ -31,6 +32,11 @@ claim never uses private_rows.read_as except [
   access.phase,
   state.State.rules,
 ]
+
+// Only these get a whole book. privacy.stet proves that their refusals don't give a bid away, so
+// add a proof there for any that you add here.
+claim never uses access.book_to_run except [rounds.close, rounds.open, rounds.extend, rounds.stop]
+claim never uses access.book_to_bid_in except [rounds.answer, rounds.stop_standing]
 
 // Only this can let staff change an account.
 claim never uses members.as_staff except [access.account_permission]

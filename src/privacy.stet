@@ -1,7 +1,7 @@
 // Proves that what a person is sent doesn't depend on the bids that are hidden from them. Each
 // proof saves one book and asks, and then saves another that differs only in what's hidden and asks
 // again. Nothing calls this code. Add a proof here for each new query that reads a book.
-import server/backend { User }
+import server/backend { Staff, Tx, User }
 import server/private_rows { Private }
 import ../share/units { Price, SomeTons, Tons }
 import ./access
@@ -12,6 +12,7 @@ import ./position { Position }
 import ./roles { Role }
 import ./rooms
 import ./round_mail
+import ./rounds { Minutes }
 import ./state { Entry, State }
 import ./statement
 
@@ -270,8 +271,143 @@ pub fn room_shows_own_lots(db: State, user: User, id: Text, book: Book, own: Pos
 }
 
 // ## Refusals
-// The calls that change a book have no result, so all that they can tell is in a refusal. These are
-// about the book's functions. That the mutations add nothing to those is tested, in rooms.tests.
+// The calls that change a book have no result, so all that they can tell is in a refusal. main.stet
+// lists the calls that may get a whole book, and each of those needs a proof here.
+
+// Two states whose books differ only in what's hidden from the user, who makes a call in each.
+pub data Worlds { db: State, user: User, id: Text, one: Book, other: Book }
+
+spec fn Worlds.are_alike(self, tx: Tx, same_tx: Tx) -> Bool {
+  look_alike(@db, @user, @id, @one, @other)
+    and tx.user_id == @user.id
+    and tx.role == @user.role
+    and (same_tx.user_id, same_tx.role, same_tx.now) == (tx.user_id, tx.role, tx.now)
+}
+
+// Whether `call` ends in the same way in both.
+inline fn Worlds.end_alike<E>(
+  self,
+  edit tx: Tx,
+  edit same_tx: Tx,
+  call: fn(edit State, edit Tx) fails E,
+) -> ProofOnly<Bool> {
+  proved require @are_alike(tx, same_tx)
+
+  var first = with_book(@db, @id, @one), second = with_book(@db, @id, @other)
+  prove access.saved_book(first, @id) == @one and access.saved_book(second, @id) == @other
+  prove access.runs(first, tx.user_id, tx.role, @id)
+    == access.runs(second, same_tx.user_id, same_tx.role, @id)
+  prove first.auctions.has(@id) == second.auctions.has(@id)
+  prove if access.runs(first, tx.user_id, tx.role, @id) {
+    @other == Book { ..@one, positions: @other.positions }
+      and @one.may_close(tx.now) == @other.may_close(tx.now)
+  }
+
+  prove (@one.seat_of(tx.user_id) is none) == (@other.seat_of(same_tx.user_id) is none)
+  prove if @one.seat_of(tx.user_id) is some(seat)
+      and @other.seat_of(same_tx.user_id) is some(other_seat) {
+    @other == Book { ..@one, positions: @other.positions }
+      and @one.positions[seat] == @other.positions[other_seat]
+  }
+
+  // allow(lost-edit): only how it ends is compared.
+  from_first = outcome(() => call(edit first, edit tx))
+
+  // allow(lost-edit): likewise.
+  from_second = outcome(() => call(edit second, edit same_tx))
+  proof_only(identical(from_first, from_second))
+}
+
+pub fn answer_hides_bids(
+  worlds: Worlds,
+  edit tx: Tx,
+  edit same_tx: Tx,
+  round: Int,
+  tons: Tons,
+  standing_price: Price?,
+) -> ProofOnly<Bool> fails nothing {
+  proved require worlds.are_alike(tx, same_tx)
+  claim result
+
+  worlds.end_alike(edit tx, edit same_tx, (db, its_tx) => {
+    rounds.answer(worlds.user, edit db, edit its_tx, worlds.id, round, tons, standing_price)
+  })
+}
+
+pub fn stop_standing_hides_bids(worlds: Worlds, edit tx: Tx, edit same_tx: Tx) -> ProofOnly<Bool>
+    fails nothing {
+  proved require worlds.are_alike(tx, same_tx)
+  claim result
+
+  worlds.end_alike(edit tx, edit same_tx, (db, its_tx) => {
+    rounds.stop_standing(worlds.user, edit db, edit its_tx, worlds.id)
+  })
+}
+
+pub fn close_hides_bids(
+  worlds: Worlds,
+  staff: Staff,
+  edit tx: Tx,
+  edit same_tx: Tx,
+  round: Int,
+) -> ProofOnly<Bool> fails nothing {
+  proved require worlds.are_alike(tx, same_tx)
+  claim result
+
+  worlds.end_alike(edit tx, edit same_tx, (db, its_tx) => {
+    rounds.close(staff, edit db, edit its_tx, worlds.id, round)
+  })
+}
+
+pub fn open_hides_bids(
+  worlds: Worlds,
+  staff: Staff,
+  edit tx: Tx,
+  edit same_tx: Tx,
+  round: Int,
+  price: Price,
+  minutes: Minutes,
+) -> ProofOnly<Bool> fails nothing {
+  proved require worlds.are_alike(tx, same_tx)
+  claim result
+
+  worlds.end_alike(edit tx, edit same_tx, (db, its_tx) => {
+    rounds.open(staff, edit db, edit its_tx, worlds.id, round, price, minutes)
+  })
+}
+
+pub fn extend_hides_bids(
+  worlds: Worlds,
+  staff: Staff,
+  edit tx: Tx,
+  edit same_tx: Tx,
+  round: Int,
+  minutes: Minutes,
+) -> ProofOnly<Bool> fails nothing {
+  proved require worlds.are_alike(tx, same_tx)
+  claim result
+
+  worlds.end_alike(edit tx, edit same_tx, (db, its_tx) => {
+    rounds.extend(staff, edit db, edit its_tx, worlds.id, round, minutes)
+  })
+}
+
+pub fn stop_hides_bids(
+  worlds: Worlds,
+  staff: Staff,
+  edit tx: Tx,
+  edit same_tx: Tx,
+  round: Int,
+) -> ProofOnly<Bool> fails nothing {
+  proved require worlds.are_alike(tx, same_tx)
+  claim result
+
+  worlds.end_alike(edit tx, edit same_tx, (db, its_tx) => {
+    rounds.stop(staff, edit db, edit its_tx, worlds.id, round)
+  })
+}
+
+// The rest are about the book's own functions, whoever calls them.
 
 pub fn answering_hides_rivals(
   take one: Book,

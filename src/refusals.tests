@@ -1,9 +1,10 @@
 // A call gets the same reply in two auctions that differ only in bids that its caller can't see.
+// privacy.stet proves that of its refusals, but can't see a panic or a guarded rule of the store.
 import server/scenarios
 import ../share/units { Price, Tons }
 import ./main { play }
 import ./rooms { desk_of }
-import ./rounds { Sale, started_sale }
+import ./rounds { Sale, sale_between, started_sale }
 
 with scenarios
 
@@ -23,5 +24,36 @@ test "a round opens whether or not its price is above every standing price" {
     expect reply.status() == 200 and reply.body == "null"
     expect desk_of(sale).bidders.map(it => it.response.name)
       == List.filled(3, if standing_price == 12 { "awaited" } else { "answered" })
+  })
+}
+
+type Probe = answer | stop_standing | close | open | extend | stop
+
+fn reply_to(probe: Probe, sale: Sale) -> (Int, Text) {
+  reply = match probe {
+    :answer => sale.ann.post_call(Server.rounds.answer(sale.id, 1, 500, 13))
+    :stop_standing => sale.ann.post_call(Server.rounds.stop_standing(sale.id))
+    :close => sale.office.post_call(Server.rounds.close(sale.id, 1))
+    :open => sale.office.post_call(Server.rounds.open(sale.id, 2, 13, 10))
+    :extend => sale.office.post_call(Server.rounds.extend(sale.id, 1, 5))
+    :stop => sale.office.post_call(Server.rounds.stop(sale.id, 1))
+  }
+
+  (reply.status(), reply.body)
+}
+
+test "no call's reply depends on the open answers or the standing prices" {
+  play(() => {
+    one = started_sale()
+    other = sale_between(one.ann, one.bo, one.cy)
+    other.start()
+    (probe, is_closed) = (Probe.all[each(0..Probe.all.size)], each(false, true))
+    bid(one, [800, 600, 300], 12)
+    bid(other, if is_closed { [800, 600, 300] } else { [100, 0, 0] }, each(none, Price.of(25)))
+    if is_closed {
+      for id in [copy one.id, copy other.id] { one.office.send(Server.rounds.close(id, 1)) }
+    }
+
+    expect reply_to(probe, one) == reply_to(probe, other)
   })
 }
