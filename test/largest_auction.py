@@ -1,6 +1,7 @@
 #!/usr/bin/env python3
 """Runs the largest auction through the built server: 200 buyers who answer at once, for the most
-tons there can be. Every buyer's tons are compared with sums that are worked out here."""
+tons there can be. Every buyer's tons are compared with sums that are worked out here. It's then
+run again, and stopped a round short."""
 import csv, http.client, io, json, os, re, subprocess, time
 from concurrent.futures import ThreadPoolExecutor
 
@@ -66,8 +67,8 @@ def asked(number, round):
     return (50_000 + number) * (ROUNDS - round) // (ROUNDS - 1)
 
 
-def play(office, buyers, id):
-    for round in range(1, ROUNDS + 1):
+def play(office, buyers, id, last_round):
+    for round in range(1, last_round + 1):
         if round > 1:
             office.call("rounds/open", id=id, round=round, price=8_999 + round, minutes=60)
         answer = lambda n: buyers[n].call("rounds/answer", id=id, round=round, tons=asked(n, round))
@@ -76,18 +77,34 @@ def play(office, buyers, id):
         office.call("rounds/close", id=id, round=round)
 
 
-def check_sales(office, id):
-    rows = list(csv.DictReader(io.StringIO(office.request("GET", f"/auctions/{id}/sales.csv")[1])))
-    assert sum(int(row["Tons"]) for row in rows) == SUPPLY
+def sales(office, id):
+    return list(csv.DictReader(io.StringIO(office.request("GET", f"/auctions/{id}/sales.csv")[1])))
 
+
+def check_secured(rows, last_round):
+    """Returns how many tons were secured."""
     expected, secured = [], 0
-    for round in range(1, ROUNDS + 1):
+    for round in range(1, last_round + 1):
         left_by_rivals = SUPPLY - sum(asked(n, round) for n in range(1, BUYERS))
         if (more := min(asked(0, round), left_by_rivals) - secured) > 0:
             expected.append(("Buyer 0", more, f"{8_999 + round}.00"))
             secured += more
     found = [(it["Buyer"], int(it["Tons"]), it["Price a ton (USD)"]) for it in rows if it["Won as"] == "Secured"]
     assert found == expected, found
+    return secured
+
+
+def check_stop(office, id, last_round):
+    office.call("rounds/stop", id=id, round=last_round)
+    rows = sales(office, id)
+    assert sum(int(row["Tons"]) for row in rows) == check_secured(rows, last_round) < SUPPLY
+    assert office.call("rooms/one", id=id)["phase"] == "finished"
+
+
+def check_sales(office, id):
+    rows = sales(office, id)
+    assert sum(int(row["Tons"]) for row in rows) == SUPPLY
+    secured = check_secured(rows, ROUNDS)
 
     cuts = {f"Buyer {n}": asked(n, ROUNDS - 1) - asked(n, ROUNDS) for n in range(BUYERS)}
     shares = {it["Buyer"]: int(it["Tons"]) for it in rows if it["Won as"] == "Remainder"}
@@ -105,8 +122,12 @@ def main():
         office.call("account/sign_in", email=settings["ADMIN_EMAIL"], password=PASSWORD)
         buyers = [join(number) for number in range(BUYERS + 1)]
         id = start_auction(office, buyers)
-        play(office, buyers, id)
+        play(office, buyers, id, ROUNDS)
         check_sales(office, id)
+
+        id = start_auction(office, buyers)
+        play(office, buyers, id, ROUNDS - 1)
+        check_stop(office, id, ROUNDS - 1)
     finally:
         server.terminate()
         server.wait()
