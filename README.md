@@ -3,7 +3,7 @@
 A web app in which a quarry sells its season's stone by a clock auction. The auctioneer announces a rising price each round, and buyers privately say how many tons they'd take. Whenever a buyer's rivals together want less than the supply, that buyer secures the difference at that round's price.
 
 - **Buyers** register, ask to take part, and answer each round, or leave a standing price that answers for them. They see their tons at every price, and are mailed when a round needs them.
-- **Auctioneers** publish an auction, admit buyers with or without a limit, open and close its rounds, and download the sales.
+- **Auctioneers** publish an auction, admit buyers with or without a limit, open and close its rounds, stop it if it can't go on, and download the sales.
 - **Admins** are auctioneers who also give out roles. Any admin can demote or disable another.
 
 NOTES.md has the rules, and what was decided where SPEC.md is silent.
@@ -20,7 +20,7 @@ Open http://127.0.0.1:8081, sign in as that admin, and publish an auction. Regis
 
 ## What's proved
 For any buyers, quantities and prices:
-- Total sales never exceed the supply. The auction ends in the first round in which demand fits, and unless that's round 1, every ton is sold.
+- Total sales never exceed the supply. An auction that isn't stopped ends in the first round in which demand fits, and unless that's round 1, every ton is sold.
 - A quantity is accepted exactly when it's for the open round, comes before the deadline, and lies between what the buyer has secured and their demand so far.
 - From round to round the price rises, no buyer's demand does, and no secured ton is lost.
 - Closing a round secures for each buyer what their rivals leave, up to what they asked for. It can be done exactly when time is up or no answer is awaited.
@@ -29,35 +29,40 @@ For any buyers, quantities and prices:
 
 For every mutation, including any that's added later:
 - Only a buyer enters themselves, and one who was declined can't clear that. Only an auctioneer who hasn't entered an auction changes its terms, decides on its buyers or moves it on.
+- A buyer's limit is changed or cleared only by an auctioneer who runs that auction. Asking, withdrawing, admitting and declining leave it as it was.
 - Round 1 opens at the opening price, and not before the start time. It seats each admitted buyer once, with their limit, and nobody else. After that, the terms and the buyers don't change.
 - Rounds open in turn, each with at least a minute to answer. An open round keeps its price, and its deadline is never brought forward.
 - Nobody else can set a buyer's answer or standing price, and no answer changes after the deadline. A standing price answers just the rounds that open within it, with the buyer's demand.
 - A round doesn't close while a buyer who has a choice still has time to answer. It closes on the quantities that were sent, counting silence as what's secured, and gives out secured tons and the remainder as above.
 - A closed round is never rewritten, so secured tons keep their price.
+- An auction is stopped only between rounds. That changes nobody's tons or prices, and nothing is sold after it.
 
 For today's calls:
 - An answer is taken exactly when it comes from one of the auction's buyers, its quantity is acceptable as above, and any standing price is above the round's. It's saved as it was sent.
 - When a call opens, extends or closes a round, that's the round that it named, with the price and the minutes that it gave.
+- A stop is taken exactly when it comes between rounds, from an auctioneer who runs the auction, and names the latest round. The auction has then finished, and each buyer has won just what they had secured.
 - A buyer is sent their own lots.
 - Staff get permission to change an account exactly when every auction that they entered has finished. The compiler checks that no call gets staff's permission in another way.
 
 About privacy, for an auction's screen, the list of auctions, the rows of the CSV file and the mail about a round:
-- What a buyer is sent about an auction doesn't depend on who else entered it or has a seat, or on any of their figures, except through that person's own figures, the round's number, price, deadline and stage, and the totals if the terms show those. Secured tons do tell a buyer their rivals' combined demand (NOTES.md).
-- Someone who has no seat and doesn't run it learns only its terms, their own entry, and whether it has started or finished.
+- What a buyer is sent about an auction doesn't depend on who else entered it or has a seat, or on any of their figures, except through that person's own figures, the round's number, price, deadline and stage, whether it was stopped, and the totals if the terms show those. Secured tons do tell a buyer their rivals' combined demand (NOTES.md).
+- Someone who has no seat and doesn't run it learns only its terms, their own entry, and whether it has started or finished, but not whether it was stopped.
 - What an auctioneer is sent doesn't depend on an open answer's quantity or on a standing price, except through who has answered.
-- The reason why the auction refuses an answer, or refuses to open, extend or close a round, doesn't depend on a hidden bid either.
 
-**Where the proofs stop.** They're about the server's functions and saved rows. They take the store's word that it saves what it's given, and the server's word for who is calling and what time it is. Most say nothing about a call that panics, which saves nothing. The rules for every mutation are about changes, so they don't vouch for rows that an older release saved. The privacy proofs cover only the functions that src/privacy.stet names, and not how long a reply takes. That rivals' entries don't show in the list is proved for one line of it at a time. Someone who follows the server's time can tell when anyone saves, but not who or what.
+About refusals, for the calls that answer, stop a standing price, open, extend or close a round, or stop an auction:
+- Whether the call is refused, and why, doesn't depend on any of that auction's bids that are hidden from its caller. The compiler checks that no other call gets a whole book.
+
+**Where the proofs stop.** They're about the server's functions and saved rows. They take the store's word that it saves what it's given, and the server's word for who is calling and what time it is. Most say nothing about a call that panics, which saves nothing. The rules for every mutation are about changes, so they don't vouch for rows that an older release saved. The privacy proofs cover only the functions that src/privacy.stet names, and not how long a reply takes, a panic, or a change that the store turns down. That rivals' entries don't show in the list is proved for one line of it at a time. Someone who follows the server's time can tell when anyone saves, but not who or what.
 
 ## What's checked as it runs
 - That only staff can set someone else's name. A change that breaks this saves nothing.
 - The rules for every mutation are checked at each change too, as well as proved.
 
 ## What's only tested
-- That an auctioneer's valid calls are taken. The running server is compared with a plain model over random auctions, and is searched for a request that breaks a rule.
-- That nothing else gives a bid away, such as a mutation's own refusals, the writing of the CSV file or a query that's added later. Tests compare everything that an outsider is sent when a bid differs, apart from mail. The compiler checks that only the functions listed in src/main.stet can open a saved bid.
+- That an auctioneer's valid calls are taken, apart from a stop. That includes when the start has to be confirmed again, and that a limit is saved as it was typed. The running server is compared with a plain model over random auctions, and is searched for a request that breaks a rule.
+- That nothing else gives a bid away, such as a panic, the writing of the CSV file or a query that's added later. Tests compare everything that an outsider is sent when a bid differs, apart from mail. The compiler checks that only the functions listed in src/main.stet can open a saved bid.
 - Who is mailed and when, everything on the screens, costs and averages, the address beside each sale, and the rest of accounts and roles, including who may see the list of people.
-- Lost replies, screens that are out of date, a device whose clock is wrong, mail after an outage, crashes and restarts, three races in about ten orders each, and one auction of 200 buyers on the built server.
+- Lost replies, screens that are out of date, a device whose clock is wrong, mail after an outage, crashes and restarts, four races in about ten orders each, and two auctions of 200 buyers on the built server, one of which is stopped.
 
 ## Finding your way
 - src/book.stet, closing.stet, position.stet and remainder.stet are the auction itself, with share/securing.stet. They know nothing of accounts or the store.
