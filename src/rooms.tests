@@ -41,6 +41,7 @@ test "neither a rival nor the auctioneer can tell a buyer's open answer or stand
       _ = outsider.post_call(Server.rounds.answer(sale.id, 2, 601))
       _ = outsider.post_call(Server.rounds.close(sale.id, 2))
       _ = outsider.post_call(Server.rounds.open(sale.id, 3, 12, 10))
+      _ = outsider.post_call(Server.rounds.stop(sale.id, 2))
     }
   })
 }
@@ -60,6 +61,10 @@ test "a standing price stays hidden through the rounds that it answers" {
       sale.bo.send(Server.rounds.answer(sale.id, round, 600))
       sale.office.send(Server.rounds.close(sale.id, round))
       sale.open(round + 1, if round == 1 { 11 } else { 12 })
+    }
+
+    for outsider in [copy sale.bo, copy sale.office] {
+      _ = outsider.post_call(Server.rounds.stop(sale.id, 3))
     }
   })
 }

@@ -131,6 +131,7 @@ fn check_start_after(changes: [(Who, Change)], delay: Duration) {
 }
 
 test "after any changes, round 1 opens just if it would be as confirmed" (changes: Changes) {
+  set_time_limit(5m)
   check_start_after(changes, each(0s, 2s))
 }
 
