@@ -1,13 +1,16 @@
 # Notes
 
 ## Open questions
-None.
+- Does a schedule that's on hold still rule out a standing price? The ticket says "while there's a schedule", so for now it does, until its buyer removes it.
+- May a declined buyer remove their schedule? The ticket allows that to those who are waiting or admitted, so for now they see it on hold, and can't change it unless they're admitted.
 
 ## Rules that must always hold
 ### Who may see and do what
 - A visitor sees no auction, and may register as a buyer.
 - A buyer sees every auction's terms, and may ask to take part. Once admitted, they see the prices, and their own quantities and tons. They never see who their rivals are, or any one rival's figures.
-- Only a buyer can answer for themselves, in person or by a standing price that they've set. Nobody else sees that price.
+- Only a buyer can answer for themselves, in person or by a standing price or a schedule that they've set. Nobody else sees that price.
+- Only its buyer writes a schedule's steps, or takes it off hold.
+- Nobody else learns anything of a schedule, even after the finish, except through the answers that it gives. No mail gives its figures.
 - No refusal gives away a bid that's hidden from the caller.
 - An auctioneer sets the terms, admits buyers, and opens and closes rounds. They see who has answered, but no quantity until its round has closed.
 - A limit stays with its buyer, in that auction alone, until an auctioneer who runs the auction changes or clears it. It outlasts withdrawing and being declined.
@@ -32,6 +35,13 @@ None.
 - A round isn't closed on a buyer who still has time to answer, and it closes on the quantities that the buyers sent.
 - Once round 1 has opened, the terms and the buyers are fixed, and the auction can't be deleted.
 
+### Schedules
+- A schedule answers exactly as its buyer would have by following it in person, and never while it's on hold.
+- At any price, it offers the tons of the first step whose price is at least that, and past its last step nothing. Its answer is that offer, lowered to the buyer's demand or raised to what they've secured.
+- It answers whenever a round is taking answers and its buyer has none in: when the round opens, when it's saved, or when more time is given. Its answers count like any others.
+- Saving or removing it never changes an answer that's already in.
+- It goes on hold if any term but the start time changes, or if its buyer is declined. It stays there until they save it again, even if the change is undone.
+
 ## Other rules
 - Quantities are whole tons, up to 10,000,000. Prices are dollars and cents for a ton, up to $10,000.
 - A buyer may correct an answer, up or down, while the round is taking answers.
@@ -42,6 +52,14 @@ None.
 - A standing price repeats a buyer's demand in each new round whose price is at most that. The auctioneer sees those answers come in at once, so can tell that the standing price hasn't been passed.
 - Stopping a standing price leaves any answer that it has already given. A round in which nobody is awaited can be closed at once, so there may be no time to change that answer.
 - A standing price has to be above the current price, or the answer that it comes with is refused.
+- A schedule has 1 to 20 steps, of at least 1 t. From step to step, prices rise and tons fall. The last price can't be below the latest round's, or before round 1 the opening price. A refusal names the step.
+- A buyer has one schedule at most in each auction. They can save or remove it while they're waiting or admitted, and after the start if they have a seat, until the auction finishes. Withdrawing removes it.
+- Saving a schedule is refused from a screen whose terms are out of date, start time aside. If they change while its form is open, the first press is stopped too.
+- A save replaces whatever schedule the buyer has, even one from another device.
+- Saving a schedule ends any standing price. While there's a schedule, an answer that comes with a standing price is refused.
+- A buyer may correct a schedule's answer in person, and it carries on in the next round. Their screen says when the two differ.
+- A change of terms mails each buyer whose schedule it puts on hold. That mail is dropped if, before it can go, the schedule is saved again or removed, or can no longer be saved. The form for editing the terms always warns of the hold.
+- A limit isn't one of the terms, so changing it puts nothing on hold.
 - A round opens with from one minute to one week to answer.
 - A round never closes by itself. After its deadline the auctioneer closes it or gives more time, so an outage needn't cost anyone their place.
 - A stop is refused before round 1, while a round is open (even past its deadline), once the auction has finished, and from a screen that didn't show the latest closed round.
@@ -57,4 +75,4 @@ None.
 - Round 1 can't open before the start time in the terms, if they have one.
 - Buyers are told each closed round's total demand only if the terms say so.
 - Two buyers may have the same name, so the auctioneer's tables and the sales sheet give each buyer's email address too.
-- Disabling an account leaves its tons, its answer and its standing price as they are.
+- Disabling an account leaves its tons, its answer, its standing price and its schedule as they are.
