@@ -1,4 +1,5 @@
 // The tons that a buyer wants at each price, which they leave to bid for them.
+import json { Json }
 import ./units { Price, SomeTons, Tons }
 
 pub const max_steps = 20
@@ -9,6 +10,8 @@ pub data Step { tons: SomeTons, price: Price }
 // One that's on hold answers nothing until its buyer saves it again.
 pub data Schedule { steps: List<Step>, is_on_hold: Bool = false }
   where 1 <= steps.size <= max_steps, is_in_order(steps)
+
+pub Schedule is Json  // Its buyer is sent all of it.
 
 // From step to step, prices rise and tons fall.
 fn is_in_order(steps: [Step]) -> Bool {

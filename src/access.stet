@@ -4,6 +4,7 @@ import calls
 import server/backend { Staff, Tx }
 import server/members
 import server/private_rows
+import ../share/schedule { Schedule }
 import ../share/units { SomeTons }
 import ./book { Book }
 import ./figures { BuyerFigures, DeskFigures, Phase }
@@ -107,6 +108,15 @@ pub fn kept_limit(db: State, user_id: Str, rank: Int, id: Str, buyer_id: Str) ->
   stored.read(private_rows.read_as(stored.owner))
 }
 
+// ## Schedules
+
+pub fn own_schedule(db: State, user_id: Str, id: Str) -> Schedule? {
+  claim if result is not none { db.schedules.row((id, user_id))?.owner == user_id }
+
+  stored = try db.schedules.get((id, user_id))
+  stored.read(private_rows.read_as(user_id))
+}
+
 // ## Books
 // A whole book has the open round's answers, which nobody may see. So getting one takes a Tx, which
 // no query has.
@@ -126,6 +136,22 @@ pub fn book_to_bid_in(db: State, tx: Tx, id: Str) -> (Book, Size) {
   book = book_of(db, id) else fail calls.invalid("Bidding hasn't started.")
   seat = book.seat_of(tx.user_id) else fail calls.forbidden("You aren't a buyer in this auction.")
   (book, seat)
+}
+
+// Refuses anyone who may not save or remove a schedule now. From round 1 on, it returns the book
+// and their seat.
+pub fn book_to_schedule_in(db: State, tx: Tx, id: Str) -> (Book, Size)? {
+  if db.books.has(id) {
+    (book, seat) = book_to_bid_in(db, tx, id)
+    if book.stage is :finished { fail calls.invalid("The auction has finished.") }
+    return (book, seat)
+  }
+
+  _ = terms(db, id)
+  entry =
+    own_entry(db, tx.user_id, id) else fail calls.forbidden("You haven't entered this auction.")
+  if entry.admission is :declined { fail calls.forbidden("The auctioneer has declined you.") }
+  none
 }
 
 // Returns none before round 1, and for anyone who isn't one of the auction's buyers.

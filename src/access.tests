@@ -8,6 +8,7 @@ import ./main { play }
 import ./people { invited }
 import ./rounds { admit_all, lineup }
 import ./entries
+import ./schedules { anns_steps, bos_steps }
 
 // This fails if a user can see or change what's another's, or use what's only for staff. It finds
 // each export by itself, and what's meant to be shared is listed here.
@@ -67,6 +68,7 @@ fn set_up_users(name: Str) -> Customer {
     (invited("clerk-{name}", :auctioneer), invited("left-{name}", :auctioneer))
   id = admin.send(Server.auctions.add(limestone))
   user.send(Server.entries.enter(id))
+  user.send(Server.schedules.save(id, calls.Seen.of(limestone), anns_steps))
   dropped_id = admin.send(Server.auctions.add(limestone))
   user.send(Server.entries.enter(dropped_id))
   admin.send(Server.auctions.delete(dropped_id, calls.Seen.of(limestone)))
@@ -100,4 +102,5 @@ fn start_bidding(admin: TestClient, buyer: TestClient, rival: TestClient) {
   admin.send(Server.rounds.close(id, 1))
   admin.send(Server.rounds.open(id, 2, 11, 600))
   buyer.send(Server.rounds.answer(id, 2, 550))
+  rival.send(Server.schedules.save(id, calls.Seen.of(limestone), bos_steps))
 }

@@ -37,6 +37,7 @@ export mutation delete(_staff: Staff, edit db: State, edit tx: Tx, id: Text, see
   seen.check_unchanged(access.terms_before_start(db, id))
   for key in db.entries.all().under(id).keys() { db.entries.remove(key) }
   for key in db.kept_limits.all().under(id).keys() { db.kept_limits.remove(key) }
+  for key in db.schedules.all().under(id).keys() { db.schedules.remove(key) }
   db.auctions.remove(id)
 }
 

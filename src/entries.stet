@@ -25,6 +25,7 @@ export mutation withdraw(_user: User, edit db: State, edit tx: Tx, id: Text) {
 
   keep_limit(edit db, id, tx.user_id, entry.admission)
   db.entries.remove((id, tx.user_id))
+  db.schedules.remove((id, tx.user_id))
 }
 
 // Call this when an admission ends, so that its limit doesn't end with it.

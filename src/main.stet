@@ -17,14 +17,17 @@ import ./access
 import ./people
 import ./privacy
 import ./round_claims
+import ./rooms
 import ./rounds
 import ./routes
+import ./schedules
 import ./state { database }
 
 // Only these can look inside a private row.
 claim never uses private_rows.read_as except [
   access.own_entry,
   access.kept_limit,
+  access.own_schedule,
   access.book_to_run,
   access.book_to_bid_in,
   access.buyer_figures,
@@ -36,7 +39,17 @@ claim never uses private_rows.read_as except [
 // Only these get a whole book. privacy.stet proves that their refusals don't give a bid away, so
 // add a proof there for any that you add here.
 claim never uses access.book_to_run except [rounds.close, rounds.open, rounds.extend, rounds.stop]
-claim never uses access.book_to_bid_in except [rounds.answer, rounds.stop_standing]
+
+claim never uses access.book_to_bid_in except [
+  rounds.answer,
+  rounds.stop_standing,
+  access.book_to_schedule_in,
+]
+
+claim never uses access.book_to_schedule_in except [schedules.save, schedules.remove]
+
+// Only this sends a schedule to anyone.
+claim never uses access.own_schedule except [rooms.one]
 
 // Only this can let staff change an account.
 claim never uses members.as_staff except [access.account_permission]

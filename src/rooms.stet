@@ -1,5 +1,6 @@
 // An auction's screen, as each kind of person may see it.
 import server/backend { Now, User }
+import ../share/schedule { Schedule }
 import ../share/units { SomeTons }
 import ./access
 import ./account
@@ -24,10 +25,17 @@ pub type Part =
   | running(DeskFigures)
   | left_out  // A buyer who wasn't admitted before round 1.
 
-pub data Room { id: Text, terms: Terms, phase: Phase, part: Part }
+// `schedule` is the user's own.
+pub data Room { id: Text, terms: Terms, phase: Phase, part: Part, schedule: Schedule? }
 
 export query one(user: User, db: State, id: Text) -> Room {
-  Room { id, terms: access.terms(db, id), phase: access.phase(db, id), part: part_in(db, user, id) }
+  Room {
+    id,
+    terms: access.terms(db, id),
+    phase: access.phase(db, id),
+    part: part_in(db, user, id),
+    schedule: access.own_schedule(db, user.id, id),
+  }
 }
 
 export query server_time(_user: User, now: Now) -> Moment { now }

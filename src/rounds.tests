@@ -1,10 +1,13 @@
 import calls { Edit }
 import server/scenarios { TestClient, anonymous, wait }
+import ../share/schedule { Schedule }
 import ./account { joined, signed_in }
 import ./auctions { limestone }
 import ./entries
 import ./main { play }
 import ./rooms { Applicant }
+import ./schedules
+import ./steps { SentStep }
 
 with scenarios
 
@@ -69,6 +72,16 @@ pub fn Sale.play_round(self, round: Int, ann: Tons, bo: Tons, cy: Tons) {
 
 pub fn Sale.open(self, round: Int, price: Price) {
   @office.send(Server.rounds.open(@id, round, price, 10))
+}
+
+// Saves a schedule from a screen that's up to date.
+pub fn Sale.save(self, buyer: TestClient, steps: List<SentStep>) {
+  terms = buyer.send(Server.rooms.one(@id)).terms
+  buyer.send(Server.schedules.save(@id, Seen.of(terms), steps))
+}
+
+pub fn Sale.schedule_of(self, buyer: TestClient) -> Schedule? {
+  buyer.send(Server.rooms.one(@id)).schedule
 }
 
 test "round 1 doesn't open with no buyers, or before the time that buyers were told" {

@@ -12,6 +12,7 @@ import ./reset
 import ./rooms
 import ./round_mail
 import ./rounds
+import ./schedules
 import ./state { database }
 import ./statement
 
@@ -32,6 +33,7 @@ pub fn add(edit router: backend.Router) {
   reset.add_routes(edit router)
   rooms.add_routes(edit router)
   rounds.add_routes(edit router)
+  schedules.add_routes(edit router)
   router.read("GET /auctions/:id/sales.csv", statement.download)
   backend.add_sign_out(edit router, database)
   router.background(() => account_mail.send_codes(database))

@@ -4,6 +4,7 @@ import server/members
 import server/private_rows { Private }
 import server/saved_state
 import server/store
+import ../share/schedule { Schedule }
 import ../share/units { SomeTons }
 import ./admission { Admission }
 import ./book { Book }
@@ -31,6 +32,8 @@ pub type State {
   // The limit of each buyer who has one but isn't admitted, and so may have no entry. These have
   // the same keys and owners as entries.
   pub kept_limits: store.Table<(Text, Text), Private<SomeTons>> = store.Table(),
+  // These too have the same keys and owners as entries.
+  pub schedules: store.Table<(Text, Text), Private<Schedule>> = store.Table(),
   // By auction, which is also its owner. An auction has a book from when round 1 opens.
   pub books: store.Table<Text, Private<Book>> = store.Table(),
 }
@@ -58,7 +61,7 @@ pub State is saved_state.Stored {
   // nothing is saved. state.tests breaks each one on purpose.
   fn rules(before: State, after: State, edit tx: saved_state.Tx) {
     // A new table won't compile until it's listed here. Give it a rule, or write `name: _`.
-    State { names, auctions, entries, kept_limits, books } = after
+    State { names, auctions, entries, kept_limits, schedules, books } = after
     is_staff = tx.role >= Role.auctioneer.rank()
 
     only_own_name = names.all_changes(before.names, (member_id, _, _) => member_id == tx.user_id)
@@ -100,6 +103,13 @@ pub State is saved_state.Stored {
 
     kept_each_limit = tx.keeps_rule("a limit stays until its auctioneer changes it", limits_stay)
     proved require kept_each_limit
+
+    is_by_its_buyer = schedules.all_changes(before.schedules, ((id, buyer_id), _, new_row) => {
+      buyer_id == tx.user_id or (new_row is none and not auctions.has(id))
+    })
+
+    kept_steps = tx.keeps_rule("only its buyer writes a schedule", is_by_its_buyer)
+    proved require kept_steps
 
     terms_are_fixed =
       auctions.all_changes(before.auctions, (id, was, _) => was is none or not books.has(id))
@@ -181,12 +191,15 @@ pub State is saved_state.Stored {
   // A row with another owner couldn't be opened, so its auction would seem not to have started, or
   // its buyer not to have entered.
   fn invariants(before: State, after: State, edit checks: saved_state.Checks) {
-    State { entries, kept_limits, books, .. } = after
+    State { entries, kept_limits, schedules, books, .. } = after
     is_owned = books.all_changes(before.books, (id, _, row) => row is none or row?.owner == id)
       and entries.all_changes(before.entries, ((_, buyer_id), _, row) => {
         row is none or row?.owner == buyer_id
       })
       and kept_limits.all_changes(before.kept_limits, ((_, buyer_id), _, row) => {
+        row is none or row?.owner == buyer_id
+      })
+      and schedules.all_changes(before.schedules, ((_, buyer_id), _, row) => {
         row is none or row?.owner == buyer_id
       })
 

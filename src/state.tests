@@ -1,5 +1,6 @@
 // These tests break each rule in `State.rules` on purpose. The mutations never do, so nothing else
 // would notice if a rule were weakened or removed. The same works for a rule that you add.
+import ../share/schedule { Step }
 import ../share/units { Tons }
 
 const summer = Auction { terms: Terms { title: "Summer", supply: 100, opening_price: 10 } }
@@ -389,4 +390,32 @@ test "an auction can't start with an answer already given" {
 
 test "an auctioneer who entered an auction can't start it" {
   expect broken_by_starting(summer_book(), user_id: each("bo", "di")) == turns_rule
+}
+
+// ## Schedules
+
+const sixty = Schedule { steps: [Step { tons: 60, price: 20 }] }
+const fifty = Schedule { steps: [Step { tons: 50, price: 20 }] }
+
+fn leave(edit current: State, id: Str, buyer_id: Str, left: Schedule?) {
+  current.schedules.remove((id, buyer_id))
+  if left is some(row) {
+    current.schedules.put((id, buyer_id), Private(buyer_id, row))
+  }
+}
+
+const steps_rule = "only its buyer writes a schedule"
+
+test "only its buyer adds, changes or removes a schedule" {
+  (was, changed) = each<(Schedule?, Schedule?)>((none, sixty), (sixty, fifty), (sixty, none))
+  var before = state_with(spring())
+  leave(edit before, "summer", "bo", was)
+  (user_id, role) = each(("bo", 0), ("cy", 0), ("quinn", auctioneer))
+  expect broken_rule(before, user_id, role, now, current => {
+    leave(edit current, "summer", "bo", changed)
+  }) == if user_id == "bo" { none } else { some(steps_rule) }
+}
+
+test "a schedule is owned by its buyer" {
+  expect not is_allowed("bo", it => it.schedules.put(("summer", "bo"), Private("cy", sixty)))
 }

@@ -1,0 +1,34 @@
+// A buyer saves, replaces or removes the schedule that bids for them.
+import calls { Seen }
+import server/backend { Tx, User }
+import server/private_rows { Private }
+import ./access
+import ./state { State }
+import ./steps { SentStep, to_schedule }
+import ./terms { Terms }
+
+// A schedule is an offer on the terms that its buyer saw, whatever their start time.
+export mutation save(
+  _user: User,
+  edit db: State,
+  edit tx: Tx,
+  id: Text,
+  seen: Seen<Terms>,
+  steps: List<SentStep>,
+) {
+  seated = access.book_to_schedule_in(db, tx, id)
+  terms = access.terms(db, id)
+  seen.check_unchanged(
+    Terms { ..terms, starts: seen.value.starts },
+    "The terms have just changed. Look them over, and save again.",
+  )
+
+  schedule = to_schedule(steps, seated?.0.price else terms.opening_price)
+  db.schedules.put((id, tx.user_id), Private(tx.user_id, schedule))
+}
+
+// This leaves any answer that has already been given in the open round.
+export mutation remove(_user: User, edit db: State, edit tx: Tx, id: Text) {
+  _ = access.book_to_schedule_in(db, tx, id)
+  db.schedules.remove((id, tx.user_id))
+}
