@@ -117,6 +117,30 @@ pub fn own_schedule(db: State, user_id: Str, id: Str) -> Schedule? {
   stored.read(private_rows.read_as(user_id))
 }
 
+// A buyer's rounds are answered by a schedule or by a standing price, and never by both.
+pub fn check_may_stand(db: State, user_id: Str, id: Str) {
+  if db.schedules.has((id, user_id)) {
+    fail calls.invalid(
+      "You have a schedule, so you can't leave a standing price too.",
+      field: "standing_price",
+    )
+  }
+}
+
+// Has the buyers' schedules answer in the book's open round. The caller gets only those answers,
+// and never sees a schedule.
+pub fn follow_schedules(db: State, id: Str, edit book: Book) {
+  require book.stage is :open
+
+  schedules = book.positions.map(position => schedule_of(db, id, position.buyer_id))
+  book.follow_schedules(schedules)
+}
+
+fn schedule_of(db: State, id: Str, buyer_id: Str) -> Schedule? {
+  stored = try db.schedules.get((id, buyer_id))
+  stored.read(private_rows.read_as(stored.owner))
+}
+
 // ## Books
 // A whole book has the open round's answers, which nobody may see. So getting one takes a Tx, which
 // no query has.

@@ -3,6 +3,7 @@
 part closing
 
 import calls
+import ../share/schedule { Schedule }
 import ../share/securing { secured_tons }
 import ../share/units { max_buyers, Price, SomeTons, Tons }
 import ./position { Line, Position }
@@ -201,6 +202,38 @@ pub fn Book.set_standing_price(edit self, seat: Int, highest: Price?) {
   }
 
   @positions[seat].standing_price = highest
+}
+
+// Has each buyer's schedule answer for them, if they have none in. Call this as a round begins to
+// take answers, or gets more time. `schedules` has each seat's.
+pub fn Book.follow_schedules(edit self, schedules: [Schedule?]) {
+  require @stage is :open and schedules.size == @positions.size
+  claim self == Book { ..old self, positions: @positions }
+  claim @positions.size == old @positions.size
+  claim every i, was in old @positions { @positions[i] == was.following(schedules[i], @price) }
+  claim never panics
+
+  positions = List.filled_by(@positions.size, i => @positions[i].following(schedules[i], @price))
+  prove total_demand(positions) == total_demand(@positions)
+  self = Book { ..self, positions }
+}
+
+// A schedule that has just been saved ends its buyer's standing price. It answers for them if the
+// round is taking answers, and they have none in.
+pub fn Book.take_up_schedule(edit self, seat: Int, schedule: Schedule, now: Moment) {
+  require 0 <= seat < @positions.size
+  spec buyer = Position { ..old @positions[seat], standing_price: none }
+  claim @positions[seat]
+    == if @stage == :open and now < @deadline { buyer.following(schedule, @price) } else { buyer }
+  claim @positions.size == old @positions.size
+  claim every i, rival in old @positions { i == seat or @positions[i] == rival }
+  claim self == Book { ..old self, positions: @positions }
+  claim never panics
+
+  @positions[seat].standing_price = none
+  if @stage is :open and now < @deadline {
+    @positions[seat] = @positions[seat].following(schedule, @price)
+  }
 }
 
 // Gives the buyers until `deadline`, unless they already have longer.

@@ -1,5 +1,6 @@
 // How one saved book may follow another. `State.rules` holds every change to these. They don't call
 // the functions that change a book, since a slip in one of those would then be in the rule too.
+import ../share/schedule { Schedule }
 import ../share/units { Price, Tons }
 import ./book { Book }
 import ./position { Position }
@@ -112,27 +113,48 @@ pub fn has_one_seat_each(book: Book) -> Bool {
   }
 }
 
-// A new book can't come with anything said for its buyers.
-pub fn has_no_answers(book: Book) -> Bool {
-  book.positions.all(position => position.answer is none and position.standing_price is none)
+// A new book comes with its buyers' schedules' answers, and with nothing else said for them.
+// `schedule_of` takes a buyer's id.
+pub inline fn has_only_scheduled_answers(book: Book, schedule_of: fn(Str) -> Schedule?) -> Bool {
+  book.positions.all(position => {
+    position.answer == scheduled_answer(position, schedule_of(position.buyer_id), book.price)
+      and position.standing_price is none
+  })
 }
 
-// Only a buyer sets their standing price, and only they or that price can answer for them. A round
-// that opens within it has to be answered, or the buyer would drop out without knowing.
-pub fn has_only_own_answers(before: Book, after: Book, user_id: Str, now: Moment) -> Bool {
+// Only a buyer, their standing price or their schedule can answer for them. When a round opens or
+// gets more time, those two have to, or the buyer would drop out without knowing.
+pub inline fn has_only_own_answers(
+  before: Book,
+  after: Book,
+  user_id: Str,
+  now: Moment,
+  schedule_of: fn(Str) -> Schedule?,
+) -> Bool {
+  if after.stage is not :open { return true }
+  has_more_time = after.deadline != before.deadline and now < after.deadline
   after.positions.size == before.positions.size and every i in 0..before.positions.size {
-    (was, position) = (before.positions[i], after.positions[i])
-    is_theirs = was.buyer_id == user_id
-    is_fair_answer = if after.round != before.round {
-      position.answer == standing_answer(was, after.price)
+    (was, answer) = (before.positions[i], after.positions[i].answer)
+    if after.round != before.round {
+      answer
+        == (standing_answer(was, after.price)
+          else scheduled_answer(was, schedule_of(was.buyer_id), after.price))
+    } else if has_more_time and was.answer is none {
+      answer == scheduled_answer(was, schedule_of(was.buyer_id), after.price)
     } else {
-      after.stage is not :open
-        or position.answer == was.answer
-        or (is_theirs and now < before.deadline)
+      answer == was.answer or (was.buyer_id == user_id and now < before.deadline)
     }
-
-    is_fair_answer and (is_theirs or position.standing_price == was.standing_price)
   }
+}
+
+pub fn has_only_own_standing_prices(before: Book, after: Book, user_id: Str) -> Bool {
+  after.positions.size == before.positions.size and every i, was in before.positions {
+    was.buyer_id == user_id or after.positions[i].standing_price == was.standing_price
+  }
+}
+
+fn scheduled_answer(position: Position, schedule: Schedule?, price: Price) -> Tons? {
+  schedule?.answer(price, position.secured(), position.demand())
 }
 
 fn standing_answer(position: Position, price: Price) -> Tons? {

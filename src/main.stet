@@ -28,6 +28,7 @@ claim never uses private_rows.read_as except [
   access.own_entry,
   access.kept_limit,
   access.own_schedule,
+  access.follow_schedules,
   access.book_to_run,
   access.book_to_bid_in,
   access.buyer_figures,
@@ -48,8 +49,9 @@ claim never uses access.book_to_bid_in except [
 
 claim never uses access.book_to_schedule_in except [schedules.save, schedules.remove]
 
-// Only this sends a schedule to anyone.
+// Only these get a schedule, or the answers that it would give.
 claim never uses access.own_schedule except [rooms.one]
+claim never uses access.follow_schedules except [rounds.start, rounds.open, rounds.extend]
 
 // Only this can let staff change an account.
 claim never uses members.as_staff except [access.account_permission]

@@ -1,5 +1,6 @@
 // One buyer's part in an auction: what they've asked for and secured in each round.
 import ../share/lots { Lot }
+import ../share/schedule { Schedule }
 import ../share/units { Price, Tons }
 
 // How a round ended for one buyer. `secured` is a running total, so the tons that cost this line's
@@ -67,6 +68,16 @@ pub fn Position.asking(self) -> Tons {
 pub fn Position.at_opening(self, price: Price) -> Position {
   stays_in = @standing_price is some(highest) and price <= highest
   Position { ..self, answer: if stays_in { some(@demand()) } else { none } }
+}
+
+// The position once its buyer's schedule has had its turn at `price`. An answer that's in stays.
+pub fn Position.following(self, schedule: Schedule?, price: Price) -> Position {
+  claim result == Position { ..self, answer: result.answer }
+  claim result.answer == (@answer else schedule?.answer(price, @secured(), @demand()))
+  claim never panics
+
+  if @answer is not none { return self }
+  Position { ..self, answer: schedule?.answer(price, @secured(), @demand()) }
 }
 
 // The position once the open round has closed at `price`.

@@ -44,7 +44,8 @@ export mutation start(
 
   buyers = admitted_buyers(entries)
   if buyers.is_empty() { fail calls.invalid("Admit at least one buyer first.") }
-  book = Book(terms.supply, buyers, terms.opening_price, tx.now + 1m * minutes)
+  var book = Book(terms.supply, buyers, terms.opening_price, tx.now + 1m * minutes)
+  access.follow_schedules(db, id, edit book)
   round_mail.queue(edit tx, id, book)
   db.books.insert(id, Private(id, book))
 }
@@ -82,6 +83,7 @@ export mutation answer(
 ) {
   var (book, seat) = access.book_to_bid_in(db, tx, id)
   book.answer(seat, round, tons, tx.now)
+  if standing_price is not none { access.check_may_stand(db, tx.user_id, id) }
   book.set_standing_price(seat, standing_price)
   db.books.put(id, Private(id, book))
 }
@@ -103,7 +105,7 @@ export mutation close(_staff: Staff, edit db: State, edit tx: Tx, id: Text, roun
   prove book_rules.closes_on_answers(before, book, tx.now)
   prove book_rules.secures_what_is_left(before, book)
   prove book_rules.shares_remainder(before, book)
-  prove book_rules.has_only_own_answers(before, book, tx.user_id, tx.now)
+  prove book_rules.has_only_own_standing_prices(before, book, tx.user_id)
   round_mail.queue(edit tx, id, book)
   db.books.put(id, Private(id, book))
 }
@@ -119,6 +121,7 @@ export mutation open(
 ) {
   var book = access.book_to_run(db, tx, id)
   book.open_round(round, price, tx.now + 1m * minutes)
+  access.follow_schedules(db, id, edit book)
   round_mail.queue(edit tx, id, book)
   db.books.put(id, Private(id, book))
 }
@@ -135,6 +138,7 @@ export mutation extend(
   var book = access.book_to_run(db, tx, id)
   was_time_up = tx.now >= book.deadline
   book.extend(round, max(book.deadline, tx.now) + 1m * minutes)
+  access.follow_schedules(db, id, edit book)
 
   // Any mail that hadn't gone by the old deadline may have been dropped.
   if was_time_up { round_mail.queue(edit tx, id, book) }

@@ -25,6 +25,11 @@ export mutation save(
 
   schedule = to_schedule(steps, seated?.0.price else terms.opening_price)
   db.schedules.put((id, tx.user_id), Private(tx.user_id, schedule))
+  if seated is some((was, seat)) {
+    var book = copy was
+    book.take_up_schedule(seat, schedule, tx.now)
+    db.books.put(id, Private(id, book))
+  }
 }
 
 // This leaves any answer that has already been given in the open round.

@@ -175,8 +175,13 @@ pub State is saved_state.Stored {
       runs_it = is_run_by(before, id, tx)
       match (inside(old_row), inside(new_row)) {
         (some(earlier), some(book)) => (runs_it or book_rules.has_same_clock(earlier, book))
-          and book_rules.has_only_own_answers(earlier, book, tx.user_id, tx.now)
-        (none, some(book)) => runs_it and book_rules.has_no_answers(book)
+          and book_rules.has_only_own_standing_prices(earlier, book, tx.user_id)
+          and book_rules.has_only_own_answers(earlier, book, tx.user_id, tx.now, buyer_id => {
+            schedule_of(after, id, buyer_id)
+          })
+        (none, some(book)) => runs_it and book_rules.has_only_scheduled_answers(book, buyer_id => {
+          schedule_of(after, id, buyer_id)
+        })
         (_, none) => false
       }
     })
@@ -249,6 +254,11 @@ fn seats_all_admitted(state: State, id: Str, book: Book) -> Bool {
 fn admission_of(state: State, id: Str, buyer_id: Str) -> Admission? {
   row = state.entries.get((id, buyer_id))
   inside(row)?.admission
+}
+
+fn schedule_of(state: State, id: Str, buyer_id: Str) -> Schedule? {
+  row = state.schedules.get((id, buyer_id))
+  inside(row)
 }
 
 // Whether `rule` is true of each book that the change added, with its auction's id.

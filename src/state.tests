@@ -419,3 +419,41 @@ test "only its buyer adds, changes or removes a schedule" {
 test "a schedule is owned by its buyer" {
   expect not is_allowed("bo", it => it.schedules.put(("summer", "bo"), Private("cy", sixty)))
 }
+
+// Whether the auctioneer may save one of Spring's books over the other, if Ann has this schedule.
+fn is_fair_to_ann(was: Book, changed: Book, left: Schedule?, at: Moment = now) -> Bool {
+  var before = state_with(was)
+  leave(edit before, "spring", "ann", left)
+  broken = broken_rule(before, "quinn", auctioneer, at, current => save(edit current, changed))
+  expect broken is none or broken == turns_rule
+  broken is none
+}
+
+const held = Schedule { ..sixty, is_on_hold: true }
+
+test "a round that opens or gets more time has just the answer that a schedule gives" {
+  (left, answer) = (each<Schedule?>(sixty, held, none), each<Tons?>(60, 59, none))
+  is_its_answer = answer == if left == sixty { some(60) } else { none }
+
+  var opened = spring_between_rounds()
+  opened.open_round(3, 12, now + 1m)
+  opened.positions[0].answer = answer
+  expect is_fair_to_ann(spring_between_rounds(), opened, left) == is_its_answer
+
+  extended = Book { ..spring_with(answer, none), deadline: now + 1h }
+  expect is_fair_to_ann(spring(), extended, left, at: now + 2m) == is_its_answer
+
+  var before = state_with(spring()), first = summer_book()
+  leave(edit before, "summer", "bo", left)
+  first.positions[0].answer = answer
+  expect broken_rule(before, "quinn", auctioneer, now, current => {
+    current.books.put("summer", Private("summer", first))
+  }) == if is_its_answer { none } else { some(turns_rule) }
+}
+
+test "a schedule doesn't answer after the deadline, or in place of an answer that's in" {
+  scheduled = spring_with(60, none)
+  expect not is_fair_to_ann(spring(), scheduled, sixty, at: now + 2m)
+  expect not is_fair_to_ann(spring(), Book { ..scheduled, deadline: now + 2m }, sixty, at: now + 2m)
+  expect not is_fair_to_ann(spring_with(50, none), Book { ..scheduled, deadline: now + 1h }, sixty)
+}
