@@ -3,7 +3,7 @@
 import calls
 import server/backend { Staff, Tx }
 import server/members
-import server/private_rows
+import server/private_rows { Private }
 import ../share/schedule { Schedule }
 import ../share/units { SomeTons }
 import ./book { Book }
@@ -115,6 +115,14 @@ pub fn own_schedule(db: State, user_id: Str, id: Str) -> Schedule? {
 
   stored = try db.schedules.get((id, user_id))
   stored.read(private_rows.read_as(user_id))
+}
+
+// Returns whether the buyer had a schedule that wasn't on hold already. Don't tell the caller.
+pub fn hold_schedule(edit db: State, id: Str, buyer_id: Str) -> Bool {
+  schedule = schedule_of(db, id, buyer_id) else return false
+  if schedule.is_on_hold { return false }
+  db.schedules.put((id, buyer_id), Private(buyer_id, Schedule { ..schedule, is_on_hold: true }))
+  true
 }
 
 // A buyer's rounds are answered by a schedule or by a standing price, and never by both.

@@ -29,6 +29,14 @@ export mutation update(
   terms = change.over(saved)
   if terms.starts != saved.starts { check_start(terms, tx.now) }
   db.auctions.put(id, Auction { terms })
+
+  // A schedule is an offer on the terms that its buyer saw.
+  if terms != (Terms { ..saved, starts: terms.starts }) {
+    for (_, buyer_id) in db.schedules.all().under(id).keys() {
+      _ = access.hold_schedule(edit db, id, buyer_id)
+    }
+  }
+
   terms
 }
 

@@ -75,6 +75,7 @@ export mutation decline(
   seen.check_unchanged(entry.admission, decided_elsewhere)
   keep_limit(edit db, id, buyer_id, entry.admission)
   db.entries.put((id, buyer_id), Private(buyer_id, Entry { ..entry, admission: :declined }))
+  _ = access.hold_schedule(edit db, id, buyer_id)
 }
 
 // With no `tons`, the buyer may ask for the whole supply.

@@ -14,6 +14,8 @@ import server/members
 import server/private_rows
 import server/saved_state
 import ./access
+import ./auctions
+import ./entries
 import ./people
 import ./privacy
 import ./round_claims
@@ -28,6 +30,7 @@ claim never uses private_rows.read_as except [
   access.own_entry,
   access.kept_limit,
   access.own_schedule,
+  access.hold_schedule,
   access.follow_schedules,
   access.book_to_run,
   access.book_to_bid_in,
@@ -49,8 +52,9 @@ claim never uses access.book_to_bid_in except [
 
 claim never uses access.book_to_schedule_in except [schedules.save, schedules.remove]
 
-// Only these get a schedule, or the answers that it would give.
+// Only these learn anything from a schedule.
 claim never uses access.own_schedule except [rooms.one]
+claim never uses access.hold_schedule except [auctions.update, entries.decline]
 claim never uses access.follow_schedules except [rounds.start, rounds.open, rounds.extend]
 
 // Only this can let staff change an account.

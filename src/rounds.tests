@@ -80,6 +80,11 @@ pub fn Sale.save(self, buyer: TestClient, steps: List<SentStep>) {
   buyer.send(Server.schedules.save(@id, Seen.of(terms), steps))
 }
 
+pub fn Sale.change_terms(self, terms: Terms) {
+  was = @office.send(Server.rooms.one(@id)).terms
+  _ = @office.send(Server.auctions.update(@id, Edit.of(was, terms)))
+}
+
 pub fn Sale.schedule_of(self, buyer: TestClient) -> Schedule? {
   buyer.send(Server.rooms.one(@id)).schedule
 }

@@ -111,11 +111,9 @@ test "saving is refused from a screen whose terms are out of date, start time as
   play(() => {
     sale = ready_sale()
     save = Server.schedules.save(sale.id, Seen.of(limestone), anns_steps)
-    later = Terms { ..limestone, starts: Clock.now() + 1m }
-    _ = sale.office.send(Server.auctions.update(sale.id, Edit.of(limestone, later)))
+    sale.change_terms(Terms { ..limestone, starts: Clock.now() + 1m })
     sale.ann.send(save)
-    smaller = Terms { ..limestone, supply: 900 }
-    _ = sale.office.send(Server.auctions.update(sale.id, Edit.of(later, smaller)))
+    sale.change_terms(Terms { ..limestone, supply: 900 })
     if each(false, true) { sale.start() }
     expect sale.bo.send(save) fails e and e.message.starts_with("The terms have just changed.")
     expect sale.schedule_of(sale.bo) is none

@@ -104,12 +104,37 @@ pub State is saved_state.Stored {
     kept_each_limit = tx.keeps_rule("a limit stays until its auctioneer changes it", limits_stay)
     proved require kept_each_limit
 
-    is_by_its_buyer = schedules.all_changes(before.schedules, ((id, buyer_id), _, new_row) => {
-      buyer_id == tx.user_id or (new_row is none and not auctions.has(id))
-    })
+    is_by_its_buyer = schedules.all_changes(
+      before.schedules,
+      ((id, buyer_id), old_row, new_row) => {
+        buyer_id == tx.user_id or match (inside(old_row), inside(new_row)) {
+          (some(was), some(schedule)) => schedule == Schedule { ..was, is_on_hold: true }
+            and (has_new_terms(before, after, id) or admission_of(after, id, buyer_id) == :declined)
+          (none, some(_)) => false
+          (_, none) => not auctions.has(id)
+        }
+      },
+    )
 
     kept_steps = tx.keeps_rule("only its buyer writes a schedule", is_by_its_buyer)
     proved require kept_steps
+
+    is_held_for_terms = auctions.all_changes(before.auctions, (id, _, _) => {
+      not has_new_terms(before, after, id) or are_all_on_hold(after, id)
+    })
+
+    follows_entry = entries.all_changes(before.entries, ((id, buyer_id), was, _) => {
+      was is none or suits_entry(after, id, buyer_id)
+    })
+      and schedules.all_changes(before.schedules, ((id, buyer_id), _, _) => {
+        buyer_id != tx.user_id or books.has(id) or suits_entry(after, id, buyer_id)
+      })
+
+    kept_holds = tx.keeps_rule(
+      "new terms or a refusal put a schedule on hold, and withdrawing removes it",
+      is_held_for_terms and follows_entry,
+    )
+    proved require kept_holds
 
     terms_are_fixed =
       auctions.all_changes(before.auctions, (id, was, _) => was is none or not books.has(id))
@@ -259,6 +284,29 @@ fn admission_of(state: State, id: Str, buyer_id: Str) -> Admission? {
 fn schedule_of(state: State, id: Str, buyer_id: Str) -> Schedule? {
   row = state.schedules.get((id, buyer_id))
   inside(row)
+}
+
+// Whether the change edited any of this auction's terms but its start time.
+fn has_new_terms(before: State, after: State, id: Str) -> Bool {
+  was = before.auctions.get(id) else return false
+  auction = after.auctions.get(id) else return false
+  Terms { ..was.terms, starts: none } != Terms { ..auction.terms, starts: none }
+}
+
+fn are_all_on_hold(state: State, id: Str) -> Bool {
+  claim result == every buyer_id: Text { schedule_of(state, id, buyer_id)?.is_on_hold != false }
+
+  state.schedules.all()
+    .under(id)
+    .keys()
+    .all(((_, buyer_id)) => { schedule_of(state, id, buyer_id)?.is_on_hold != false })
+}
+
+// A buyer who hasn't entered has no schedule, and a declined buyer's is on hold.
+fn suits_entry(state: State, id: Str, buyer_id: Str) -> Bool {
+  schedule = schedule_of(state, id, buyer_id) else return true
+  admission = admission_of(state, id, buyer_id) else return false
+  admission is not :declined or schedule.is_on_hold
 }
 
 // Whether `rule` is true of each book that the change added, with its auction's id.

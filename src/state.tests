@@ -457,3 +457,52 @@ test "a schedule doesn't answer after the deadline, or in place of an answer tha
   expect not is_fair_to_ann(spring(), Book { ..scheduled, deadline: now + 2m }, sixty, at: now + 2m)
   expect not is_fair_to_ann(spring_with(50, none), Book { ..scheduled, deadline: now + 1h }, sixty)
 }
+
+const hold_rule = "new terms or a refusal put a schedule on hold, and withdrawing removes it"
+
+// The rule that's broken if Bo's schedule for Summer goes from `was` to `changed` in this edit.
+fn broken_for_bo(
+  was: Schedule,
+  changed: Schedule?,
+  user_id: Str,
+  make_edit: fn(edit State),
+) -> Text? {
+  var before = state_with(spring())
+  leave(edit before, "summer", "bo", was)
+  broken_rule(before, user_id, if user_id == "quinn" { auctioneer } else { 0 }, now, current => {
+    make_edit(edit current)
+    leave(edit current, "summer", "bo", changed)
+  })
+}
+
+fn give_cause_to_hold(edit current: State, is_declined: Bool) {
+  if is_declined { return enter(edit current, "summer", "bo", :declined) }
+  current.auctions.put("summer", Auction { terms: Terms { ..summer.terms, description: "Wet" } })
+}
+
+test "new terms or a refusal have to put a schedule on hold, and can't change its steps" {
+  is_declined = each(false, true)
+  (changed, broken) = each<(Schedule, Text?)>(
+    (held, none),
+    (sixty, hold_rule),
+    (Schedule { ..fifty, is_on_hold: true }, steps_rule),
+  )
+  expect broken_for_bo(sixty, changed, "quinn", it => give_cause_to_hold(edit it, is_declined))
+    == broken
+}
+
+test "nothing else puts a schedule on hold, and only its buyer takes it off" {
+  later = Auction { terms: Terms { ..summer.terms, starts: now + 1h } }
+  expect broken_for_bo(sixty, held, "quinn", it => it.auctions.put("summer", later)) == steps_rule
+  expect broken_for_bo(held, sixty, each("quinn", "cy"), _ => {}) == steps_rule
+  expect broken_for_bo(held, sixty, "bo", _ => {}) is none
+}
+
+test "a buyer who has withdrawn, never asked or is declined has no schedule in force" {
+  expect broken_for_bo(sixty, none, "bo", it => it.entries.remove(("summer", "bo"))) is none
+  expect broken_for_bo(sixty, sixty, "bo", it => it.entries.remove(("summer", "bo"))) == hold_rule
+  buyer_id = each("ann", "ed")
+  expect broken_rule(state_with(spring()), buyer_id, 0, now, current => {
+    leave(edit current, "summer", buyer_id, sixty)
+  }) == hold_rule
+}

@@ -1,0 +1,104 @@
+// What puts a schedule on hold, and what follows from that.
+import calls { Edit, Seen }
+import tasks
+import server/scenarios { checkpoint, wait }
+import ./account { joined }
+import ./auctions { limestone }
+import ./entries
+import ./main { play }
+import ./people { id_of }
+import ./round_mail { mail_counts }
+import ./rounds { Sale, admit_all, ready_sale, sale_between }
+import ./schedule_answers { answers, save_usual_schedules }
+import ./schedules { anns_steps, bos_steps, cys_steps }
+import ./terms { Terms }
+
+with scenarios
+
+const wet = Terms { ..limestone, description: "It's wet." }
+
+// Whether Ann's, Bo's and Cy's schedules are on hold.
+fn holds(sale: Sale) -> List<Bool?> {
+  [copy sale.ann, copy sale.bo, copy sale.cy].map(buyer => sale.schedule_of(buyer)?.is_on_hold)
+}
+
+test "a schedule stays on hold, and answers nothing, until its buyer saves it again" {
+  play(() => {
+    (sale, di) = (ready_sale(), joined("di"))
+    save_usual_schedules(sale)
+    starts = Clock.now() + 1m
+    sale.change_terms(Terms { ..limestone, starts })
+    expect holds(sale) == [false, false, false]
+    sale.change_terms(Terms { ..wet, starts })
+    sale.change_terms(Terms { ..limestone, starts })
+    expect holds(sale) == [true, true, true]
+
+    sale.save(sale.ann, anns_steps)
+    expect sale.bo.send(
+      Server.schedules.save(sale.id, Seen.of(Terms { ..wet, starts }), bos_steps)
+    ) fails e and e.message.starts_with("The terms have just changed.")
+    sale.save(sale.cy, cys_steps)
+    sale.office.send(
+      Server.entries.decline(sale.id, id_of(sale.office, "cy"), Seen.of(:admitted(none)))
+    )
+    admit_all(sale.office, sale.id)
+    expect holds(sale) == [false, true, true]
+
+    di.send(Server.entries.enter(sale.id))
+    sale.save(di, cys_steps)
+    di.send(Server.entries.withdraw(sale.id))
+    di.send(Server.entries.enter(sale.id))
+    expect sale.schedule_of(di) is none
+
+    wait(1m)
+    since = checkpoint()
+    sale.start()
+    expect answers(sale) == [some(800), none, none] and mail_counts(since) == [0, 1, 1]
+    sale.save(sale.bo, bos_steps)
+    sale.office.send(Server.rounds.extend(sale.id, 1, 5))
+    expect answers(sale) == [some(800), some(600), none]
+
+    // Nor does answering in person take it off hold.
+    sale.play_round(1, 800, 600, 300)
+    sale.open(2, 11)
+    expect answers(sale) == [some(700), some(500), none]
+    expect sale.cy.send(Server.rounds.answer(sale.id, 2, 200, 20)) fails e
+      and e.message.starts_with("You have a schedule")
+  })
+}
+
+test "each term but the start time puts schedules on hold, in that auction alone" {
+  play(() => {
+    sale = ready_sale()
+    other = sale_between(sale.ann, sale.bo, sale.cy)
+    save_usual_schedules(other)
+    sale.save(sale.bo, bos_steps)
+    terms = each(
+      limestone,
+      wet,
+      Terms { ..limestone, title: "Granite" },
+      Terms { ..limestone, supply: 1_001 },
+      Terms { ..limestone, opening_price: 9.99 },
+      Terms { ..limestone, shows_total_demand: true },
+    )
+    sale.change_terms(terms)
+    expect holds(sale) == [none, some(terms != limestone), none]
+    expect holds(other) == [false, false, false]
+  })
+}
+
+test "a save that races new terms is refused or put on hold" {
+  play(() => {
+    sale = ready_sale()
+    replies = simulate(only: [], () => tasks.map_index(2, i => {
+      if i == 0 {
+        sale.ann.post_call(Server.schedules.save(sale.id, Seen.of(limestone), anns_steps))
+      } else {
+        sale.office.post_call(Server.auctions.update(sale.id, Edit.of(limestone, wet)))
+      }
+    }))
+
+    expect replies[1].status() == 200
+    expect holds(sale)[0] == if replies[0].status() == 200 { some(true) } else { none }
+  })
+}
