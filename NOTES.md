@@ -58,7 +58,7 @@
 - A save replaces whatever schedule the buyer has, even one from another device.
 - Saving a schedule ends any standing price. While there's a schedule, an answer that comes with a standing price is refused.
 - A buyer may correct a schedule's answer in person, and it carries on in the next round. Their screen says when the two differ.
-- A change of terms mails each buyer whose schedule it puts on hold. That mail is dropped if, before it can go, the schedule is saved again or removed, or can no longer be saved. The form for editing the terms always warns of the hold.
+- A change of terms mails each buyer whose schedule it puts on hold. That mail is dropped if, before it can go, the schedule is saved again or removed, or the auction has finished. The form for editing the terms always warns of the hold.
 - A limit isn't one of the terms, so changing it puts nothing on hold.
 - A round opens with from one minute to one week to answer.
 - A round never closes by itself. After its deadline the auctioneer closes it or gives more time, so an outage needn't cost anyone their place.

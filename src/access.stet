@@ -117,6 +117,10 @@ pub fn own_schedule(db: State, user_id: Str, id: Str) -> Schedule? {
   stored.read(private_rows.read_as(user_id))
 }
 
+pub fn is_on_hold(db: State, user_id: Str, id: Str) -> Bool {
+  own_schedule(db, user_id, id)?.is_on_hold == true
+}
+
 // Returns whether the buyer had a schedule that wasn't on hold already. Don't tell the caller.
 pub fn hold_schedule(edit db: State, id: Str, buyer_id: Str) -> Bool {
   schedule = schedule_of(db, id, buyer_id) else return false

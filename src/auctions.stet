@@ -2,6 +2,7 @@
 import calls { Edit, Seen }
 import server/backend { Staff, Tx }
 import ./access
+import ./hold_mail
 import ./state { Auction, State }
 import ./terms { Terms }
 
@@ -33,7 +34,7 @@ export mutation update(
   // A schedule is an offer on the terms that its buyer saw.
   if terms != (Terms { ..saved, starts: terms.starts }) {
     for (_, buyer_id) in db.schedules.all().under(id).keys() {
-      _ = access.hold_schedule(edit db, id, buyer_id)
+      if access.hold_schedule(edit db, id, buyer_id) { hold_mail.queue(edit tx, id, buyer_id) }
     }
   }
 

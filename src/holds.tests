@@ -1,7 +1,7 @@
 // What puts a schedule on hold, and what follows from that.
 import calls { Edit, Seen }
 import tasks
-import server/scenarios { checkpoint, wait }
+import server/scenarios { checkpoint, kill, last_as_reply, set_peer, start, wait }
 import ./account { joined }
 import ./auctions { limestone }
 import ./entries
@@ -26,12 +26,12 @@ test "a schedule stays on hold, and answers nothing, until its buyer saves it ag
   play(() => {
     (sale, di) = (ready_sale(), joined("di"))
     save_usual_schedules(sale)
-    starts = Clock.now() + 1m
+    (starts, since) = (Clock.now() + 5m, checkpoint())
     sale.change_terms(Terms { ..limestone, starts })
-    expect holds(sale) == [false, false, false]
+    expect holds(sale) == [false, false, false] and mail_counts(since) == [0, 0, 0]
     sale.change_terms(Terms { ..wet, starts })
     sale.change_terms(Terms { ..limestone, starts })
-    expect holds(sale) == [true, true, true]
+    expect holds(sale) == [true, true, true] and mail_counts(since) == [1, 1, 1]
 
     sale.save(sale.ann, anns_steps)
     expect sale.bo.send(
@@ -50,10 +50,9 @@ test "a schedule stays on hold, and answers nothing, until its buyer saves it ag
     di.send(Server.entries.enter(sale.id))
     expect sale.schedule_of(di) is none
 
-    wait(1m)
-    since = checkpoint()
+    wait(5m)
     sale.start()
-    expect answers(sale) == [some(800), none, none] and mail_counts(since) == [0, 1, 1]
+    expect answers(sale) == [some(800), none, none] and mail_counts(since) == [1, 2, 2]
     sale.save(sale.bo, bos_steps)
     sale.office.send(Server.rounds.extend(sale.id, 1, 5))
     expect answers(sale) == [some(800), some(600), none]
@@ -100,5 +99,46 @@ test "a save that races new terms is refused or put on hold" {
 
     expect replies[1].status() == 200
     expect holds(sale)[0] == if replies[0].status() == 200 { some(true) } else { none }
+  })
+}
+
+test "only a buyer whose schedule the new terms put on hold is mailed, and without its figures" {
+  play(() => {
+    sale = ready_sale()
+    sale.save(sale.ann, anns_steps)
+    sale.save(sale.cy, cys_steps)
+    since = checkpoint()
+    cy_id = id_of(sale.office, "cy")
+    sale.office.send(Server.entries.decline(sale.id, cy_id, Seen.of(:admitted(none))))
+    sale.change_terms(wet)
+    expect mail_counts(since) == [1, 0, 0]
+    expect since.outgoing_calls("MAIL ann@")[0].contains("Your schedule for Limestone is on hold")
+    expect last_as_reply(since.outgoing_calls("MAIL ann@")).body.lines() == [
+      "The auctioneer has changed the terms, so your schedule won't answer for you until you save it again. Look the terms over here:",
+      "",
+      "https://app.example/auctions/{sale.id}",
+    ]
+
+    sale.save(sale.ann, anns_steps)
+    sale.change_terms(limestone)
+    expect mail_counts(since) == [2, 0, 0]
+  })
+}
+
+test "the mail outlasts an outage and a restart, unless the hold doesn't" {
+  play(() => {
+    sale = ready_sale()
+    save_usual_schedules(sale)
+    set_peer("smtp", :down)
+    sale.change_terms(wet)
+    sale.save(sale.bo, bos_steps)
+    sale.cy.send(Server.schedules.remove(sale.id))
+    wait(1m)
+    kill()
+    since = checkpoint()
+    set_peer("smtp", :ok)
+    start([])
+    wait(1m)
+    expect mail_counts(since) == [1, 0, 0]
   })
 }

@@ -16,6 +16,7 @@ import server/saved_state
 import ./access
 import ./auctions
 import ./entries
+import ./hold_mail
 import ./people
 import ./privacy
 import ./round_claims
@@ -53,7 +54,8 @@ claim never uses access.book_to_bid_in except [
 claim never uses access.book_to_schedule_in except [schedules.save, schedules.remove]
 
 // Only these learn anything from a schedule.
-claim never uses access.own_schedule except [rooms.one]
+claim never uses access.own_schedule except [rooms.one, access.is_on_hold]
+claim never uses access.is_on_hold except [hold_mail.compose]
 claim never uses access.hold_schedule except [auctions.update, entries.decline]
 claim never uses access.follow_schedules except [rounds.start, rounds.open, rounds.extend]
 

@@ -34,25 +34,37 @@ pub fn queue(edit tx: Tx, auction_id: Str, book: Book) {
   }
 }
 
+// The usual waits between tries grow to ten minutes, which is longer than many rounds.
+pub const retries = jobs.Options { waits: [1s, 5s, 15s, 30s] }
+
 // Runs until the server stops. account_mail.stet logs what's wrong if the settings are.
 pub fn send_queued() {
   mailer = mail_settings.mailer() catch _ { return }
   site_url = mail_settings.site_url() catch _ { return }
-
-  // The usual waits between tries grow to ten minutes, which is longer than many rounds.
-  options = jobs.Options { waits: [1s, 5s, 15s, 30s] }
-  Notices {}.run_calls(database, :one_peer, job => send(mailer, site_url, job.value), options)
+  Notices {}.run_calls(database, :one_peer, job => send(mailer, site_url, job.value), retries)
 }
 
 // A try may come long after the notice was queued, so this goes by the auction as it is now.
 fn send(mailer: Mailer, site_url: Href, notice: Notice) {
-  member = database.members().get(notice.buyer_id) else return
-  if member.disabled { return }
   (subject, text) = compose(notice, Clock.now()) else return
+  send_to_buyer(mailer, site_url, notice.buyer_id, notice.auction_id, subject, text)
+}
+
+// Ends the text with a link to the auction.
+pub fn send_to_buyer(
+  mailer: Mailer,
+  site_url: Href,
+  buyer_id: Str,
+  auction_id: Str,
+  subject: Str,
+  text: Str,
+) {
+  member = database.members().get(buyer_id) else return
+  if member.disabled { return }
   address =
     smtp.Address.parse_international(member.name) else fail jobs.give_up(error.other("bad address"))
 
-  link: Href = "{site_url}/auctions/{notice.auction_id}"
+  link: Href = "{site_url}/auctions/{auction_id}"
   message = smtp.Mail {
     sender: smtp.Mailbox { name: "Quarry Clock", address: mailer.sender },
     to: [smtp.Mailbox { name: "", address }],

@@ -6,6 +6,7 @@ import ./account
 import ./account_mail
 import ./auctions
 import ./entries
+import ./hold_mail
 import ./listings
 import ./people
 import ./reset
@@ -39,6 +40,7 @@ pub fn add(edit router: backend.Router) {
   router.background(() => account_mail.send_codes(database))
   router.background(() => account_mail.send_links(database))
   router.background(() => round_mail.send_queued())
+  router.background(() => hold_mail.send_queued())
 }
 
 // Says who sent each request.
