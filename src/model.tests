@@ -1,21 +1,27 @@
 // Plays random auctions on the real server and on a plain model, which is written from SPEC.md and
 // NOTES.md. After every call, the two have to agree on whether it was taken and on what each buyer
 // is shown. This covers what the proofs leave out, from the request to the reply.
+import calls { Seen }
 import random
 import server/scenarios { wait }
 import ../share/units { Dollars, Price, Tons }
 import ./auctions { limestone }
 import ./main { play }
-import ./rooms { figures_of }
-import ./rounds { Sale, started_sale }
+import ./rooms
+import ./rounds { Sale, ready_sale }
+import ./schedules
+import ./steps { SentStep }
 import ./terms { Terms }
 
 const supply = 12
+const small_sale = Terms { ..limestone, supply, opening_price: 10 }
 
 data Bidder {
   demand: Tons = supply,
   answer: Tons? = none,
   standing_price: Price? = none,
+  steps: List<SentStep> = [],  // There are none if they have no schedule.
+  is_on_hold: Bool = false,
   secured: List<Price> = [],  // The price of each ton.
   last_cut: Int = 0,
 }
@@ -24,7 +30,7 @@ data Model {
   bidders: List<Bidder>,
   prices: List<Price>,  // One for each round so far.
   deadline: Moment,
-  is_open: Bool = true,
+  is_open: Bool = false,
   is_finished: Bool = false,
   is_stopped: Bool = false,
 }
@@ -37,6 +43,7 @@ fn Model.answer(edit self, who: Int, round: Int, tons: Tons, standing_price: Pri
   if not @is_open or round != @round() or Clock.now() >= @deadline { return false }
   if tons > @bidders[who].demand or tons < @bidders[who].secured.size { return false }
   if standing_price is some(highest) and highest <= @price() { return false }
+  if standing_price is not none and not @bidders[who].steps.is_empty() { return false }
   @bidders[who].answer = tons
   @bidders[who].standing_price = standing_price
   true
@@ -45,6 +52,39 @@ fn Model.answer(edit self, who: Int, round: Int, tons: Tons, standing_price: Pri
 fn Model.stop_standing(edit self, who: Int) -> Bool {
   if not @is_finished { @bidders[who].standing_price = none }
   not @is_finished
+}
+
+fn Model.save_schedule(edit self, who: Int, steps: List<SentStep>) -> Bool {
+  if @is_finished or steps.is_empty() or steps[steps.size - 1].price < @price() { return false }
+  for i, step in steps {
+    if step.tons < 1 or steps[..i].any(it => it.price >= step.price or it.tons <= step.tons) {
+      return false
+    }
+  }
+
+  @bidders[who] = Bidder { ..@bidders[who], steps, is_on_hold: false, standing_price: none }
+  @follow_schedules()
+  true
+}
+
+fn Model.remove_schedule(edit self, who: Int) -> Bool {
+  if not @is_finished { @bidders[who].steps = [] }
+  not @is_finished
+}
+
+// Each buyer who has no answer in reads their schedule, and answers in person.
+fn Model.follow_schedules(edit self) {
+  for who, bidder in copy @bidders {
+    if bidder.steps.is_empty() or bidder.is_on_hold or bidder.answer is not none { continue }
+    var tons = 0
+    for step in reverse bidder.steps {
+      if step.price >= @price() { tons = step.tons }
+    }
+
+    while tons > bidder.demand { tons -= 1 }
+    while tons < bidder.secured.size { tons += 1 }
+    _ = @answer(who, @round(), tons, none)
+  }
 }
 
 fn Model.close(edit self, round: Int) -> Bool {
@@ -77,12 +117,14 @@ fn Model.open(edit self, round: Int, price: Price) -> Bool {
   @prices.push(price)
   @deadline = Clock.now() + 10m
   @is_open = true
+  @follow_schedules()
   true
 }
 
 fn Model.extend(edit self, round: Int) -> Bool {
   if not @is_open or round != @round() { return false }
   @deadline = max(@deadline, Clock.now()) + 5m
+  @follow_schedules()
   true
 }
 
@@ -91,6 +133,42 @@ fn Model.stop(edit self, round: Int) -> Bool {
   @is_finished = true
   @is_stopped = true
   true
+}
+
+// Up to three steps, which start near `price`.
+fn draw_steps(edit rng: random.Rng, price: Price) -> List<SentStep> {
+  var steps = List<SentStep>(), tons = 8 + rng.below(9), cents = price.units - 2
+  for _ in 0..[0, 1, 2, 2, 3, 3][rng.below(6)] {
+    tons -= [0, 1, 1, 2, 2, 3, 4][rng.below(7)]
+    cents += [0, 1, 1, 2, 2, 3, 4][rng.below(7)]
+    steps.push(SentStep { tons, price: Dollars.units(cents) })
+  }
+
+  steps
+}
+
+fn change_schedule(sale: Sale, edit model: Model, edit rng: random.Rng, who: Int) {
+  buyer = [copy sale.ann, copy sale.bo, copy sale.cy][who]
+  (reply, should_be_taken) = if rng.below(4) == 0 {
+    (buyer.post_call(Server.schedules.remove(sale.id)), model.remove_schedule(who))
+  } else {
+    steps = draw_steps(edit rng, model.price())
+    call = Server.schedules.save(sale.id, Seen.of(small_sale), steps)
+    (buyer.post_call(call), model.save_schedule(who, steps))
+  }
+
+  expect reply.status() == if should_be_taken { 200 } else { 400 }
+}
+
+// Some schedules are saved before round 1, and new terms may put those on hold.
+fn prepare_schedules(sale: Sale, edit model: Model, edit rng: random.Rng) {
+  for _ in 0..4 {
+    change_schedule(sale, edit model, edit rng, rng.below(3))
+    if rng.below(4) > 0 { continue }
+    sale.change_terms(Terms { ..small_sale, title: "Granite" })
+    sale.change_terms(small_sale)
+    for edit bidder in model.bidders { bidder.is_on_hold = true }
+  }
 }
 
 // Most steps are valid, so that auctions get somewhere, and the rest only just miss.
@@ -126,13 +204,18 @@ fn expect_same_figures(sale: Sale, model: Model) {
   has_fitted = model.is_finished and not model.is_stopped
   var sold = 0
   for who, buyer in [copy sale.ann, copy sale.bo, copy sale.cy] {
-    (shown, bidder) = (figures_of(buyer, sale.id), model.bidders[who])
+    (room, bidder) = (buyer.send(Server.rooms.one(sale.id)), model.bidders[who])
+    :bidding(shown) = room.part else panic("they aren't bidding")
     expect (shown.round.number, shown.round.price) == (model.round(), model.price())
     expect (shown.round.stage is :open) == model.is_open
     expect (shown.round.stage is :finished) == model.is_finished
     expect shown.round.is_stopped == model.is_stopped
     expect shown.demand == bidder.demand and shown.secured == bidder.secured.size
     expect shown.answer == bidder.answer and shown.standing_price == bidder.standing_price
+    schedule = room.schedule
+    expect (schedule?.steps else []).map(it => SentStep { tons: it.tons, price: it.price })
+      == bidder.steps
+    expect schedule is none or schedule?.is_on_hold == bidder.is_on_hold
     secured = shown.lots.filter(lot => not lot.is_remainder)
     expect secured.flat_map(lot => List.filled(lot.tons, lot.price)) == bidder.secured
     for lot in shown.lots.filter(lot => lot.is_remainder) {
@@ -149,7 +232,7 @@ fn expect_same_figures(sale: Sale, model: Model) {
 test "the server agrees with a plain model of an auction" (seed: u32) with scenarios {
   set_time_limit(10m)
   play(() => {
-    sale = started_sale(Terms { ..limestone, supply, opening_price: 10 })
+    sale = ready_sale(small_sale)
     var rng = random.new(seed)
     var model = Model {
       bidders: List.filled(3, Bidder {}),
@@ -157,8 +240,16 @@ test "the server agrees with a plain model of an auction" (seed: u32) with scena
       deadline: Clock.now() + 10m,
     }
 
-    may_stop = each(false, true)
+    (may_stop, has_schedules) = each((false, false), (true, false), (seed % 2 == 0, true))
+    if has_schedules { prepare_schedules(sale, edit model, edit rng) }
+    sale.start()
+    model.is_open = true
+    model.follow_schedules()
     for _ in 0..100 {
+      if has_schedules and rng.below(5) == 0 {
+        change_schedule(sale, edit model, edit rng, rng.below(3))
+      }
+
       take_step(sale, edit model, edit rng, may_stop)
       expect_same_figures(sale, model)
     }

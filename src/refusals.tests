@@ -1,10 +1,13 @@
 // A call gets the same reply in two auctions that differ only in bids that its caller can't see.
 // privacy.stet proves that of its refusals, but can't see a panic or a guarded rule of the store.
+import calls { Seen }
 import server/scenarios
 import ../share/units { Price, Tons }
+import ./auctions { limestone }
 import ./main { play }
 import ./rooms { desk_of }
 import ./rounds { Sale, sale_between, started_sale }
+import ./schedules { anns_steps }
 
 with scenarios
 
@@ -27,7 +30,7 @@ test "a round opens whether or not its price is above every standing price" {
   })
 }
 
-type Probe = answer | stop_standing | close | open | extend | stop
+type Probe = answer | stop_standing | close | open | extend | stop | save_schedule | remove_schedule
 
 fn reply_to(probe: Probe, sale: Sale) -> (Int, Text) {
   reply = match probe {
@@ -37,6 +40,9 @@ fn reply_to(probe: Probe, sale: Sale) -> (Int, Text) {
     :open => sale.office.post_call(Server.rounds.open(sale.id, 2, 13, 10))
     :extend => sale.office.post_call(Server.rounds.extend(sale.id, 1, 5))
     :stop => sale.office.post_call(Server.rounds.stop(sale.id, 1))
+    :save_schedule =>
+      sale.ann.post_call(Server.schedules.save(sale.id, Seen.of(limestone), anns_steps))
+    :remove_schedule => sale.ann.post_call(Server.schedules.remove(sale.id))
   }
 
   (reply.status(), reply.body)
