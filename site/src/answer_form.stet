@@ -6,14 +6,14 @@ import ../../src/rounds
 import ./layout { Field }
 import ./show { money, tons }
 
-pub view AnswerForm(id: Text, figures: BuyerFigures) {
+pub view AnswerForm(id: Text, figures: BuyerFigures, has_schedule: Bool) {
   var typed: Tons? = suggested_tons(figures)
   var standing: Price? = standing_price(figures)
   live is_sent =
     figures.answer is not none and (@typed, @standing) == (figures.answer, standing_price(figures))
   live price = figures.round.price
 
-  <AnswerStatus figures={figures}/>
+  <AnswerStatus figures={figures} has_schedule={has_schedule}/>
   <form
     key={figures.round.number}
     on.submit={await Server.rounds.answer(id, figures.round.number, form)}
@@ -36,14 +36,16 @@ pub view AnswerForm(id: Text, figures: BuyerFigures) {
       value={edit @typed}
     />
     if @typed is some(wanted) { <Outlook figures={figures} wanted={wanted}/> }
-    <Field
-      label="Stay in up to ($ a ton)"
-      hint="Optional and private. This quantity is sent for you in each later round, until the price passes this."
-      name="standing_price"
-      inputmode="decimal"
-      autocomplete="off"
-      value={edit @standing}
-    />
+    if not has_schedule {
+      <Field
+        label="Stay in up to ($ a ton)"
+        hint="Optional and private. This quantity is sent for you in each later round, until the price passes this."
+        name="standing_price"
+        inputmode="decimal"
+        autocomplete="off"
+        value={edit @standing}
+      />
+    }
     <button class="big" class.primary={not @is_sent}>
       if figures.answer is none { "Answer at {money(@price)}" } else { "Change answer" }
     </button>
@@ -51,13 +53,13 @@ pub view AnswerForm(id: Text, figures: BuyerFigures) {
 }
 
 // What's saved, which the form's fields don't follow if it's changed on another device.
-view AnswerStatus(figures: BuyerFigures) {
+view AnswerStatus(figures: BuyerFigures, has_schedule: Bool) {
   <div role="status">
     if figures.answer is some(answer) {
       <p class="alert success">"You've asked for {tons(answer)}. You can still change that."</p>
       if standing_price(figures) is some(highest) {
         <StandingPromise figures={figures} highest={highest}/>
-      } else {
+      } else if not has_schedule {
         <p class="muted">"You'll answer any later rounds yourself."</p>
       }
     } else {

@@ -1,5 +1,6 @@
 // What a buyer sees from round 1 on.
 import ../../share/lots { average_price, total_cost, total_tons }
+import ../../share/schedule { Schedule }
 import ../../src/figures { BuyerFigures }
 import ../../src/rounds
 import ./answer_form { AnswerForm, RemainderWarning, StandingPromise, standing_price }
@@ -7,14 +8,19 @@ import ./download_link { DownloadLink }
 import ./lots_table { LotsTable }
 import ./round_board { RoundBoard, takes_answers }
 import ./rounds_chart { Column, RoundsChart }
+import ./schedule_card { ScheduleCard, ScheduleStatus }
 import ./server_clock
 import ./show { money, money_or_dash, tons }
 
-pub view Bidding(id: Text, supply: Int, figures: BuyerFigures) {
+pub view Bidding(id: Text, supply: Int, figures: BuyerFigures, schedule: Schedule?) {
   <div class="workspace">
-    <RoundBoard round={figures.round}><NextMove id={id} figures={figures}/></RoundBoard>
+    <RoundBoard round={figures.round}>
+      <NextMove id={id} figures={figures} has_schedule={schedule is not none}/>
+      <ScheduleStatus schedule={schedule} figures={figures}/>
+    </RoundBoard>
     <div class="stack results">
       <Totals figures={figures}/>
+      <ScheduleCard id={id} schedule={schedule} may_change={figures.round.stage is not :finished}/>
       <div class="card stack">
         <div class="row">
           <h2>"Your tons at each price"</h2>
@@ -27,7 +33,7 @@ pub view Bidding(id: Text, supply: Int, figures: BuyerFigures) {
   </div>
 }
 
-view NextMove(id: Text, figures: BuyerFigures) {
+view NextMove(id: Text, figures: BuyerFigures, has_schedule: Bool) {
   live won = total_tons(figures.lots)
 
   if figures.round.stage is :finished {
@@ -57,7 +63,13 @@ view NextMove(id: Text, figures: BuyerFigures) {
     </p>
     <StandingOrder id={id} figures={figures}/>
   } else if takes_answers(figures.round, server_clock.now) {
-    <AnswerForm id={id} figures={figures} key={figures.round.number}/>
+    // A schedule that comes or goes may have changed the answer and the standing price.
+    <AnswerForm
+      id={id}
+      figures={figures}
+      has_schedule={has_schedule}
+      key={(figures.round.number, has_schedule)}
+    />
   } else if figures.answer is some(answer) {
     <p role="status">"You asked for {tons(answer)}. The auctioneer has yet to close the round."</p>
     <StandingOrder id={id} figures={figures}/>

@@ -8,6 +8,7 @@ import ./bidding { Bidding }
 import ./entering { Entering }
 import ./layout { Shell }
 import ./running { Running }
+import ./schedule_card { ScheduleCard }
 import ./server_clock
 import ./show { money, tons }
 
@@ -25,9 +26,21 @@ view RoomScreen(id: Text) at "/auctions/{id}" in Shell {
     </hgroup>
   </header>
   match @room.part {
-    :entering(admission) => <Entering id={id} admission={admission}/>
+    :entering(admission) => {
+      <Entering id={id} admission={admission}/>
+      <ScheduleCard
+        id={id}
+        schedule={@room.schedule}
+        may_change={admission is some(:waiting | :admitted(_))}
+      />
+    }
     :admitting(applicants) => <Admitting id={id} terms={@room.terms} applicants={applicants}/>
-    :bidding(figures) => <Bidding id={id} supply={@room.terms.supply} figures={figures}/>
+    :bidding(figures) => <Bidding
+      id={id}
+      supply={@room.terms.supply}
+      figures={figures}
+      schedule={@room.schedule}
+    />
     :running(desk) => <Running id={id} supply={@room.terms.supply} desk={desk}/>
     :left_out => <p class="empty">
       if @room.phase is :finished { "This auction has finished. " }

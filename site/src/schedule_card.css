@@ -1,0 +1,4 @@
+.schedule > *, .schedule-status p { margin: 0 }
+.schedule ol { columns: 14rem; font-variant-numeric: tabular-nums }
+.schedule li { margin: 0; padding-block: .15rem; break-inside: avoid }
+.schedule li::marker { color: var(--muted-foreground) }

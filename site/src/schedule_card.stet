@@ -1,0 +1,76 @@
+// A buyer's saved schedule, and what it means for the open round.
+import widgets/dialog
+import ../../share/schedule { Schedule }
+import ../../src/figures { BuyerFigures }
+import ../../src/schedules
+import ./show { money, tons }
+
+pub view ScheduleCard(id: Text, schedule: Schedule?, may_change: Bool) {
+  if schedule is some(saved) {
+    <div class="card stack schedule">
+      <h2>"Your schedule"</h2>
+      if saved.is_on_hold { <HoldWarning/> }
+      <ol>
+        for i, step in saved.steps key i { <li>"{tons(step.tons)} up to {money(step.price)}"</li> }
+      </ol>
+      <p class="muted">
+        "Above {money(saved.last_price())}, it asks only for the tons that you've secured. "
+        <RemainderNote/>
+      </p>
+      if may_change {
+        <div class="row"><RemoveButton id={id}/></div>
+      }
+    </div>
+  }
+}
+
+pub view HoldWarning() {
+  <p class="alert warning" role="status">
+    "Your schedule is on hold, because the terms changed or you were declined. It answers nothing until you save it again."
+  </p>
+}
+
+pub view RemainderNote() {
+  "If it cuts back in the last round, you may still be sold some of the remainder, at the price of the round before."
+}
+
+view RemoveButton(id: Text) {
+  <button
+    class="ghost"
+    on.click={
+      if await dialog.confirm(
+        "Remove your schedule? Any answer that's in stays, and you'll answer later rounds yourself.",
+        accept: "Remove",
+        is_destructive: true,
+      ) {
+        await Server.schedules.remove(id)
+      }
+    }
+  >
+    "Remove schedule"
+  </button>
+}
+
+// This goes below the answer form, so that it doesn't move its button.
+pub view ScheduleStatus(schedule: Schedule?, figures: BuyerFigures) {
+  saved = schedule else return
+
+  if figures.round.stage is :finished or figures.secured == figures.demand { return }
+  <div class="schedule-status" role="status">
+    match saved.answer(figures.round.price, figures.secured, figures.demand) {
+      none => <p class="alert warning">"Your schedule is on hold, so it won't answer for you."</p>
+      some(_) if figures.round.stage is not :open => <p class="muted">
+        "Your schedule will answer the next round for you."
+      </p>
+      some(given) if figures.answer is none => <p class="alert">
+        "If there's more time, your schedule will ask for {tons(given)}."
+      </p>
+      some(given) if figures.answer != given => <p class="alert warning">
+        "Your answer differs from your schedule, which would give {tons(given)}."
+      </p>
+      some(_) => <p class="muted">
+        "Your schedule gives this answer, and will answer later rounds."
+      </p>
+    }
+  </div>
+}
