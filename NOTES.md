@@ -55,7 +55,7 @@
 - A schedule has 1 to 20 steps, of at least 1 t. From step to step, prices rise and tons fall. The last price can't be below the latest round's, or before round 1 the opening price. A refusal names the step.
 - A buyer has one schedule at most in each auction. They can save or remove it while they're waiting or admitted, and after the start if they have a seat, until the auction finishes. Withdrawing removes it.
 - Saving a schedule is refused from a screen whose terms are out of date, start time aside. If they change while its form is open, the first press is stopped too.
-- A save replaces whatever schedule the buyer has, even one from another device.
+- A save replaces whatever schedule the buyer has, even one from another device. Steps that aren't saved yet stay on the device, for that account, until Save or Cancel.
 - Saving a schedule ends any standing price. While there's a schedule, an answer that comes with a standing price is refused.
 - A buyer may correct a schedule's answer in person, and it carries on in the next round. Their screen says when the two differ.
 - A change of terms mails each buyer whose schedule it puts on hold. That mail is dropped if, before it can go, the schedule is saved again or removed, or the auction has finished. The form for editing the terms always warns of the hold.

@@ -8,7 +8,8 @@ import ./main { play }
 import ./people { id_of }
 import ./rooms { figures_of }
 import ./rounds { Sale, ready_sale, started_sale }
-import ./schedules { anns_steps, cys_steps }
+import ./schedules { anns_steps, as_saved, cys_steps }
+import ./steps { staircase, steps_of }
 import ./terms { Terms }
 
 with scenarios, test_tabs
@@ -110,5 +111,147 @@ test "the screen says that a schedule is on hold, before the start and after it"
     expect tab.has_text(css(".schedule"), "It answers nothing until you save it again.")
     sale.start()
     expect status(tab) == "Your schedule is on hold, so it won't answer for you."
+  })
+}
+
+// ## Editing
+
+fn type_step(tab: BrowserTab, number: Int, tons: Str, price: Str) {
+  tab.type("Step {number}: tons", tons)
+  tab.type("Step {number}: price", price)
+}
+
+test "a buyer leaves a schedule, and then adds, changes and removes steps" {
+  play(() => {
+    sale = ready_sale()
+    tab = anns_room(sale)
+    tab.click("Leave a schedule")
+    type_step(tab, 1, "800", "10.5")
+    tab.click("Add a step")
+    type_step(tab, 2, "500", "13")
+    tab.click("Add a step before step 2")
+    type_step(tab, 2, "700", "11")
+    tab.click("Save schedule")
+    expect tab.address() == "/auctions/{sale.id}" and tab.texts(css(".schedule li")) == anns_lines
+
+    tab.click("Edit schedule")
+    tab.click("Remove step 2")
+    expect tab.value("Step 2: tons") == "500"
+    type_step(tab, 1, "1,000", "12")
+    tab.click("Save schedule")
+    expect sale.schedule_of(sale.ann) == as_saved(steps_of([(1_000, 12), (500, 13)]))
+  })
+}
+
+test "a wrong step is marked, and what was typed stays" {
+  play(() => {
+    sale = ready_sale()
+    sale.save(sale.ann, anns_steps)
+    tab = sale.ann.open_tab("/auctions/{sale.id}/schedule")
+    (field, typed, reason) = each(
+      ("Step 3: tons", "700", "Step 3 needs fewer tons than step 2's 700 t."),
+      ("Step 2: price", "10,000.01", "Step 2 needs a price from $0.01 to $10,000."),
+      ("Step 2: tons", "1.5", "Enter a whole number."),
+    )
+    tab.type(field, typed)
+    tab.click("Save schedule")
+    expect tab.texts(css(".field-error")) == [reason]
+    expect tab.attribute(field, "aria-invalid") == "true" and tab.value(field) == typed
+    expect sale.schedule_of(sale.ann) == as_saved(anns_steps)
+  })
+}
+
+test "no step can be added to twenty" {
+  play(() => {
+    sale = ready_sale()
+    sale.save(sale.ann, staircase(20))
+    tab = sale.ann.open_tab("/auctions/{sale.id}/schedule")
+    expect tab.is_disabled("Add a step") and tab.is_disabled("Add a step before step 1")
+    tab.click("Remove step 20")
+    expect not tab.is_disabled("Add a step")
+  })
+}
+
+test "what's typed outlasts a new start time and the start, and answers round 1 once it's saved" {
+  play(() => {
+    sale = ready_sale()
+    tab = sale.ann.open_tab("/auctions/{sale.id}/schedule")
+    type_step(tab, 1, "650", "12")
+    sale.change_terms(Terms { ..limestone, starts: Clock.now() + 1s })
+    wait(2s)
+    sale.start()
+    wait(2s)
+    tab.click("Save schedule")
+    expect tab.has_text(css(".controls"), "You've asked for 650 t.")
+  })
+}
+
+test "Cancel drops what was typed, and a reload keeps it" {
+  play(() => {
+    sale = ready_sale()
+    sale.save(sale.ann, anns_steps)
+    tab = anns_room(sale)
+    tab.click("Edit schedule")
+    tab.click("Remove step 1")
+    tab.click("Add a step")
+    type_step(tab, 3, "100", "20")
+    wait(2s)
+    is_canceled = each(false, true)
+    if is_canceled {
+      tab.click("Cancel")
+      tab.click("Edit schedule")
+    } else {
+      tab.reload()
+    }
+
+    tab.click("Save schedule")
+    edited = steps_of([(700, 11), (500, 13), (100, 20)])
+    expect sale.schedule_of(sale.ann) == as_saved(if is_canceled { anns_steps } else { edited })
+  })
+}
+
+test "terms that change while the form is open stop its first save" {
+  play(() => {
+    sale = ready_sale()
+    tab = sale.ann.open_tab("/auctions/{sale.id}/schedule")
+    type_step(tab, 1, "650", "12")
+    sale.change_terms(Terms { ..limestone, description: "It's wet." })
+    wait(each(0s, 2s))  // The page may not have heard yet.
+    tab.click("Save schedule")
+    expect sale.schedule_of(sale.ann) is none
+    expect tab.is_visible("The terms have changed. Look them over below, and save again.")
+    wait(2s)
+    expect tab.is_visible("It's wet.")
+    tab.click("Save schedule")
+    expect sale.schedule_of(sale.ann) == as_saved(steps_of([(650, 12)]))
+  })
+}
+
+test "a buyer takes their schedule off hold by saving it as it is" {
+  play(() => {
+    sale = ready_sale()
+    sale.save(sale.ann, anns_steps)
+    tab = anns_room(sale)
+    sale.change_terms(Terms { ..limestone, supply: 900 })
+    wait(2s)
+    tab.click("Review and save")
+    expect tab.is_visible("900 t, opening at $10.00 a ton")
+    tab.click("Save schedule")
+    expect sale.schedule_of(sale.ann) == as_saved(anns_steps)
+    expect not tab.screen().contains("on hold")
+  })
+}
+
+test "someone who can't leave a schedule isn't offered one" {
+  play(() => {
+    sale = ready_sale()
+    sale.ann.send(Server.entries.withdraw(sale.id))
+    if each(false, true) { sale.start() }
+    for client in [copy sale.ann, copy sale.office] {
+      tab = client.open_tab("/auctions/{sale.id}")
+      expect not tab.is_visible("Leave a schedule")
+      tab.visit("/auctions/{sale.id}/schedule")
+      expect tab.has_text(css(".empty"), "You can't leave a schedule in this auction now.")
+    }
   })
 }

@@ -6,6 +6,7 @@ import ./layout { Layout }
 import ./account_screen
 import ./auctions_screen
 import ./room_screen
+import ./schedule_screen
 import ./terms_screens
 import ./guide_screen
 import ./people_screen

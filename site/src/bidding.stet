@@ -1,7 +1,7 @@
 // What a buyer sees from round 1 on.
 import ../../share/lots { average_price, total_cost, total_tons }
-import ../../share/schedule { Schedule }
 import ../../src/figures { BuyerFigures }
+import ../../src/rooms { Room }
 import ../../src/rounds
 import ./answer_form { AnswerForm, RemainderWarning, StandingPromise, standing_price }
 import ./download_link { DownloadLink }
@@ -12,23 +12,23 @@ import ./schedule_card { ScheduleCard, ScheduleStatus }
 import ./server_clock
 import ./show { money, money_or_dash, tons }
 
-pub view Bidding(id: Text, supply: Int, figures: BuyerFigures, schedule: Schedule?) {
+pub view Bidding(room: Room, figures: BuyerFigures) {
   <div class="workspace">
     <RoundBoard round={figures.round}>
-      <NextMove id={id} figures={figures} has_schedule={schedule is not none}/>
-      <ScheduleStatus schedule={schedule} figures={figures}/>
+      <NextMove id={room.id} figures={figures} has_schedule={room.schedule is not none}/>
+      <ScheduleStatus schedule={room.schedule} figures={figures}/>
     </RoundBoard>
     <div class="stack results">
       <Totals figures={figures}/>
-      <ScheduleCard id={id} schedule={schedule} may_change={figures.round.stage is not :finished}/>
+      <ScheduleCard room={room}/>
       <div class="card stack">
         <div class="row">
           <h2>"Your tons at each price"</h2>
-          if not figures.lots.is_empty() { <DownloadLink id={id}/> }
+          if not figures.lots.is_empty() { <DownloadLink id={room.id}/> }
         </div>
         <LotsTable lots={figures.lots} is_finished={figures.round.stage is :finished}/>
       </div>
-      <Charts supply={supply} figures={figures}/>
+      <Charts supply={room.terms.supply} figures={figures}/>
     </div>
   </div>
 }

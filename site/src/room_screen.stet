@@ -19,28 +19,14 @@ view RoomScreen(id: Text) at "/auctions/{id}" in Shell {
   task follow_server { await server_clock.follow_server() }
 
   <title>"{@room.terms.title} · Quarry Clock"</title>
-  <header>
-    <hgroup>
-      <h1>{@room.terms.title}</h1>
-      <p>"{tons(@room.terms.supply)}, opening at {money(@room.terms.opening_price)} a ton"</p>
-    </hgroup>
-  </header>
+  <RoomHeader terms={@room.terms}/>
   match @room.part {
     :entering(admission) => {
       <Entering id={id} admission={admission}/>
-      <ScheduleCard
-        id={id}
-        schedule={@room.schedule}
-        may_change={admission is some(:waiting | :admitted(_))}
-      />
+      <ScheduleCard room={@room}/>
     }
     :admitting(applicants) => <Admitting id={id} terms={@room.terms} applicants={applicants}/>
-    :bidding(figures) => <Bidding
-      id={id}
-      supply={@room.terms.supply}
-      figures={figures}
-      schedule={@room.schedule}
-    />
+    :bidding(figures) => <Bidding room={@room} figures={figures}/>
     :running(desk) => <Running id={id} supply={@room.terms.supply} desk={desk}/>
     :left_out => <p class="empty">
       if @room.phase is :finished { "This auction has finished. " }
@@ -50,7 +36,16 @@ view RoomScreen(id: Text) at "/auctions/{id}" in Shell {
   <SaleTerms terms={@room.terms}/>
 }
 
-view SaleTerms(terms: Terms) {
+pub view RoomHeader(terms: Terms) {
+  <header>
+    <hgroup>
+      <h1>{terms.title}</h1>
+      <p>"{tons(terms.supply)}, opening at {money(terms.opening_price)} a ton"</p>
+    </hgroup>
+  </header>
+}
+
+pub view SaleTerms(terms: Terms) {
   <section class="terms">
     <h2>"Terms of sale"</h2>
     if not terms.description.is_blank() { <p class="description">{terms.description}</p> }

@@ -2,14 +2,22 @@
 import widgets/dialog
 import ../../share/schedule { Schedule }
 import ../../src/figures { BuyerFigures }
+import ../../src/rooms { Room }
 import ../../src/schedules
 import ./show { money, tons }
 
-pub view ScheduleCard(id: Text, schedule: Schedule?, may_change: Bool) {
-  if schedule is some(saved) {
+pub fn may_change_schedule(room: Room) -> Bool {
+  room.part is :entering(some(:waiting | :admitted(_))) | :bidding(_)
+    and room.phase is not :finished
+}
+
+pub view ScheduleCard(room: Room) {
+  live has_stopped_bidding = room.part is :bidding(figures) and figures.secured == figures.demand
+
+  if room.schedule is some(saved) {
     <div class="card stack schedule">
       <h2>"Your schedule"</h2>
-      if saved.is_on_hold { <HoldWarning/> }
+      if saved.is_on_hold and room.phase is not :finished { <HoldWarning/> }
       <ol>
         for i, step in saved.steps key i { <li>"{tons(step.tons)} up to {money(step.price)}"</li> }
       </ol>
@@ -17,9 +25,24 @@ pub view ScheduleCard(id: Text, schedule: Schedule?, may_change: Bool) {
         "Above {money(saved.last_price())}, it asks only for the tons that you've secured. "
         <RemainderNote/>
       </p>
-      if may_change {
-        <div class="row"><RemoveButton id={id}/></div>
+      if may_change_schedule(room) {
+        <div class="row">
+          <a class="button" class.primary={saved.is_on_hold} href="/auctions/{room.id}/schedule">
+            if saved.is_on_hold { "Review and save" } else { "Edit schedule" }
+          </a>
+          <RemoveButton id={room.id}/>
+        </div>
       }
+    </div>
+  } else if may_change_schedule(room) and not @has_stopped_bidding {
+    <div class="card stack schedule">
+      <h2>"Let a schedule bid for you"</h2>
+      <p class="muted">
+        "Say how many tons you'd take up to each price, and every round is answered for you. Nobody else sees it."
+      </p>
+      <div class="row">
+        <a class="button" href="/auctions/{room.id}/schedule">"Leave a schedule"</a>
+      </div>
     </div>
   }
 }
