@@ -14,3 +14,12 @@ test "the guide's trial round follows the rule" with scenarios, test_tabs {
     expect tab.has_text(css(".trial"), "You secure 600 t. Demand fits")
   })
 }
+
+test "the guide explains schedules" with scenarios, test_tabs {
+  play(() => {
+    tab = joined("ann").open_tab("/guide")
+    for words in ["up to 20 steps", "Above its last price", "some of the remainder", "on hold"] {
+      expect tab.has_text(css(".schedules"), words)
+    }
+  })
+}

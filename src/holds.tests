@@ -1,6 +1,7 @@
 // What puts a schedule on hold, and what follows from that.
 import calls { Edit, Seen }
 import tasks
+import test_tabs { css }
 import server/scenarios { checkpoint, kill, last_as_reply, set_peer, start, wait }
 import ./account { joined }
 import ./auctions { limestone }
@@ -140,5 +141,20 @@ test "the mail outlasts an outage and a restart, unless the hold doesn't" {
     start([])
     wait(1m)
     expect mail_counts(since) == [1, 0, 0]
+  })
+}
+
+test "the form for the terms always warns of the hold, and its start time alone holds nothing"
+    with test_tabs {
+  play(() => {
+    sale = ready_sale(Terms { ..limestone, description: " Grade 2.\r\nCollect in June.\n" })
+    has_schedule = each(false, true)
+    if has_schedule { sale.save(sale.ann, anns_steps) }
+    tab = sale.office.open_tab("/auctions/{sale.id}/terms")
+    expect tab.has_text(css(".alert"), "puts any buyers' schedules on hold")
+    tab.type("Starts", "2027-04-01T10:00")
+    tab.click("Save")
+    expect tab.address() == "/auctions/{sale.id}"
+    expect holds(sale)[0] == if has_schedule { some(false) } else { none }
   })
 }

@@ -22,3 +22,5 @@
 .pile div { overflow: hidden; line-height: 3.5rem; font-weight: 650; text-align: center; transition: width .15s }
 .rivals { background: var(--asked) }
 .yours { background: var(--secured); color: #1c1917 }
+
+.schedules :is(p, ul) { max-width: 44rem }

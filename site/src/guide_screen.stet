@@ -1,7 +1,9 @@
 // Explains the auction to someone who hasn't been in one, and lets them try its main rule.
+import ../../share/schedule { max_steps }
 import ../../share/securing { secured_tons }
 import ../../share/units { Tons }
 import ./layout { Shell }
+import ./schedule_card { RemainderNote }
 import ./show { tons }
 
 view GuideScreen() at "/guide" in Shell {
@@ -29,6 +31,31 @@ view GuideScreen() at "/guide" in Shell {
     </ol>
     <Trial/>
   </div>
+  <Schedules/>
+}
+
+view Schedules() {
+  <section class="schedules">
+    <h2>"A schedule can bid for you"</h2>
+    <p>
+      "Once you've asked to take part, you can leave up to {max_steps} steps, such as 800 t up to $10.50, 700 t up to $11 and 500 t up to $13. That asks for 800 t at $10, 700 t at $11 and 500 t at $12. Nobody else sees your steps."
+    </p>
+    <ul>
+      <li>
+        "It answers each round as it opens, never with more than you may ask for, or less than you've secured. Above its last price, it asks only for what you've secured."
+      </li>
+      <li>"Its answers count like any others. " <RemainderNote/></li>
+      <li>
+        "You can correct an answer while the round is open, and the schedule carries on in the next. But a round can be closed as soon as everyone has answered."
+      </li>
+      <li>
+        "You can change or remove it until the auction finishes, which leaves any answer that's already in. It takes the place of a standing price."
+      </li>
+      <li>
+        "It goes on hold if any term but the start time changes, or if you're declined. It then answers nothing until you save it again."
+      </li>
+    </ul>
+  </section>
 }
 
 view Step(title: Str, children: view()) {

@@ -43,6 +43,10 @@ view EditTermsScreen(id: Text) at "/auctions/{id}/terms" in Shell {
     }
   >
     <TermsFields terms={edit @draft}/>
+    // This is always shown, since the auctioneer mustn't learn whether anyone has a schedule.
+    <p class="alert warning">
+      "Changing anything but the start time puts any buyers' schedules on hold, even if you change it back. Those buyers are mailed, and have to save their schedules again."
+    </p>
     <footer>
       <button class="primary">"Save"</button>
       <button type="button" on.click={router.push("/auctions/{id}")}>"Cancel"</button>
