@@ -1,7 +1,7 @@
 #!/usr/bin/env python3
 """Runs the largest auction through the built server: 200 buyers who answer at once, for the most
 tons there can be. Every buyer's tons are compared with sums that are worked out here. It's then
-run again, and stopped a round short."""
+run again and stopped a round short, and then with the longest schedules bidding for everyone."""
 import csv, http.client, io, json, os, re, subprocess, time
 from concurrent.futures import ThreadPoolExecutor
 
@@ -44,12 +44,14 @@ def join(number):
     return buyer
 
 
-def start_auction(office, buyers):
+def start_auction(office, buyers, opening_price=9_000, steps=None):
     """Admits all the buyers but the last, for whom there's no room."""
-    terms = {"title": "Everything", "supply": SUPPLY, "opening_price": 9_000}
+    terms = {"title": "Everything", "supply": SUPPLY, "opening_price": opening_price}
     id = office.call("auctions/add", terms=terms)
     for buyer in buyers:
         buyer.call("entries/enter", id=id)
+    if steps:
+        leave_schedules(office, buyers, id, terms, steps)
     for applicant in office.call("rooms/one", id=id)["part"]["admitting"]:
         status = 400 if applicant["name"] == f"Buyer {BUYERS}" else 200
         office.call("entries/admit", status, id=id, buyer_id=applicant["id"], seen=applicant["admission"])
@@ -58,6 +60,36 @@ def start_auction(office, buyers):
     admitted = [[it["id"], None] for it in room["part"]["admitting"] if it["admission"] != "waiting"]
     office.call("rounds/start", id=id, minutes=60, seen={"terms": room["terms"], "admitted": admitted})
     return id
+
+
+def leave_schedules(office, buyers, id, terms, steps):
+    """Everyone saves one, has it put on hold by new terms, and saves it again."""
+    new_terms = terms | {"description": "Washed."}
+    save_all(buyers, id, terms, steps)
+    office.call("auctions/update", id=id, change={"was": terms, "now": new_terms})
+    assert all(buyer.call("rooms/one", id=id)["schedule"]["is_on_hold"] for buyer in buyers)
+    save_all(buyers, id, new_terms, steps)
+
+
+def save_all(buyers, id, terms, steps):
+    with ThreadPoolExecutor(16) as pool:
+        list(pool.map(lambda buyer: buyer.call("schedules/save", id=id, seen=terms, steps=steps), buyers))
+
+
+def check_schedules(office, buyers):
+    steps = [{"tons": 70_000 - 1_100 * i, "price": 10 + i} for i in range(20)]
+    id = start_auction(office, buyers, 10, steps)
+    for round in range(1, 21):
+        if round > 1:
+            office.call("rounds/open", id=id, round=round, price=9 + round, minutes=60)
+        bidders = office.call("rooms/one", id=id)["part"]["running"]["bidders"]
+        assert [it["response"] for it in bidders] == ["answered"] * BUYERS
+        office.call("rounds/close", id=id, round=round)
+
+    assert office.call("rooms/one", id=id)["phase"] == "finished"
+    lots = [("Secured", "10200", "28.00"), ("Remainder", "900", "28.00"), ("Secured", "38900", "29.00")]
+    found = [(it["Buyer"], it["Won as"], it["Tons"], it["Price a ton (USD)"]) for it in sales(office, id)]
+    assert found == [(f"Buyer {n}", *lot) for n in range(BUYERS) for lot in lots], found
 
 
 def asked(number, round):
@@ -128,6 +160,8 @@ def main():
         id = start_auction(office, buyers)
         play(office, buyers, id, ROUNDS - 1)
         check_stop(office, id, ROUNDS - 1)
+
+        check_schedules(office, buyers)
     finally:
         server.terminate()
         server.wait()
