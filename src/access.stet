@@ -8,6 +8,7 @@ import ../share/schedule { Schedule }
 import ../share/units { SomeTons }
 import ./book { Book }
 import ./figures { BuyerFigures, DeskFigures, Phase }
+import ./position { Position }
 import ./roles { Role }
 import ./state { Entry, State }
 import ./terms { Terms }
@@ -141,11 +142,22 @@ pub fn check_may_stand(db: State, user_id: Str, id: Str) {
 
 // Has the buyers' schedules answer in the book's open round. The caller gets only those answers,
 // and never sees a schedule.
-pub fn follow_schedules(db: State, id: Str, edit book: Book) {
-  require book.stage is :open
+pub fn follow_schedules(db: State, id: Str, edit book: Book, now: Moment) {
+  claim book == Book { ..old book, positions: book.positions }
+  claim book.positions.size == old book.positions.size
+  claim every i, was in old book.positions {
+    schedule = if book.takes_answers(now) { saved_schedule(db, id, was.buyer_id) } else { none }
+    answer = was.answer else schedule?.answer(book.price, was.secured(), was.demand())
+    book.positions[i] == Position { ..was, answer }
+  }
 
   schedules = book.positions.map(position => schedule_of(db, id, position.buyer_id))
-  book.follow_schedules(schedules)
+  book.follow_schedules(schedules, now)
+}
+
+// For claims. It's never built, so no code can get a schedule from it.
+pub spec fn saved_schedule(db: State, id: Str, buyer_id: Str) -> Schedule? {
+  schedule_of(db, id, buyer_id)
 }
 
 fn schedule_of(db: State, id: Str, buyer_id: Str) -> Schedule? {

@@ -1,7 +1,8 @@
 // An auctioneer publishes an auction, and may change or delete it until round 1 opens.
 import calls { Edit, Seen }
 import server/backend { Staff, Tx }
-import ./access
+import ../share/schedule { Schedule }
+import ./access { saved_schedule }
 import ./hold_mail
 import ./state { Auction, State }
 import ./terms { Terms }
@@ -32,13 +33,26 @@ export mutation update(
   db.auctions.put(id, Auction { terms })
 
   // A schedule is an offer on the terms that its buyer saw.
-  if terms != (Terms { ..saved, starts: terms.starts }) {
-    for (_, buyer_id) in db.schedules.all().under(id).keys() {
-      if access.hold_schedule(edit db, id, buyer_id) { hold_mail.queue(edit tx, id, buyer_id) }
-    }
-  }
-
+  if terms != (Terms { ..saved, starts: terms.starts }) { hold_schedules(edit db, edit tx, id) }
   terms
+}
+
+// Mails each buyer whose schedule wasn't on hold already.
+fn hold_schedules(edit db: State, edit tx: Tx, id: Str) {
+  spec before = db
+  keys = db.schedules.all().under(id).keys()
+  for done, (_, buyer_id) in keys {
+    invariant every i in 0..done { saved_schedule(db, id, keys[i].1)?.is_on_hold != false }
+    invariant every key: (Text, Text) {
+      db.schedules.row(key) == before.schedules.row(key)
+        or (key.0 == id
+          and db.schedules.row(key)?.owner == key.1
+          and saved_schedule(before, id, key.1) is some(was)
+          and saved_schedule(db, id, key.1) == Schedule { ..was, is_on_hold: true })
+    }
+
+    if access.hold_schedule(edit db, id, buyer_id) { hold_mail.queue(edit tx, id, buyer_id) }
+  }
 }
 
 export mutation delete(_staff: Staff, edit db: State, edit tx: Tx, id: Text, seen: Seen<Terms>) {

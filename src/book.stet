@@ -204,15 +204,25 @@ pub fn Book.set_standing_price(edit self, seat: Int, highest: Price?) {
   @positions[seat].standing_price = highest
 }
 
-// Has each buyer's schedule answer for them, if they have none in. Call this as a round begins to
-// take answers, or gets more time. `schedules` has each seat's.
-pub fn Book.follow_schedules(edit self, schedules: [Schedule?]) {
-  require @stage is :open and schedules.size == @positions.size
+pub fn Book.takes_answers(self, now: Moment) -> Bool {
+  claim result == (@stage == :open and now < @deadline)
+
+  @stage is :open and now < @deadline
+}
+
+// Has each buyer's schedule answer for them, if the round is taking answers and they have none in.
+// `schedules` has each seat's.
+pub fn Book.follow_schedules(edit self, schedules: [Schedule?], now: Moment) {
+  require schedules.size == @positions.size
   claim self == Book { ..old self, positions: @positions }
   claim @positions.size == old @positions.size
-  claim every i, was in old @positions { @positions[i] == was.following(schedules[i], @price) }
+  claim every i, was in old @positions {
+    @positions[i] == if @takes_answers(now) { was.following(schedules[i], @price) } else { was }
+  }
+
   claim never panics
 
+  if not @takes_answers(now) { return }
   positions = List.filled_by(@positions.size, i => @positions[i].following(schedules[i], @price))
   prove total_demand(positions) == total_demand(@positions)
   self = Book { ..self, positions }
@@ -224,14 +234,14 @@ pub fn Book.take_up_schedule(edit self, seat: Int, schedule: Schedule, now: Mome
   require 0 <= seat < @positions.size
   spec buyer = Position { ..old @positions[seat], standing_price: none }
   claim @positions[seat]
-    == if @stage == :open and now < @deadline { buyer.following(schedule, @price) } else { buyer }
+    == if @takes_answers(now) { buyer.following(schedule, @price) } else { buyer }
   claim @positions.size == old @positions.size
   claim every i, rival in old @positions { i == seat or @positions[i] == rival }
   claim self == Book { ..old self, positions: @positions }
   claim never panics
 
   @positions[seat].standing_price = none
-  if @stage is :open and now < @deadline {
+  if @takes_answers(now) {
     @positions[seat] = @positions[seat].following(schedule, @price)
   }
 }

@@ -115,9 +115,13 @@ pub fn has_one_seat_each(book: Book) -> Bool {
 
 // A new book comes with its buyers' schedules' answers, and with nothing else said for them.
 // `schedule_of` takes a buyer's id.
-pub inline fn has_only_scheduled_answers(book: Book, schedule_of: fn(Str) -> Schedule?) -> Bool {
+pub inline fn has_only_scheduled_answers(
+  book: Book,
+  now: Moment,
+  schedule_of: fn(Str) -> Schedule?,
+) -> Bool {
   book.positions.all(position => {
-    position.answer == scheduled_answer(position, schedule_of(position.buyer_id), book.price)
+    position.answer == scheduled_answer(position, schedule_of(position.buyer_id), book, now)
       and position.standing_price is none
   })
 }
@@ -132,18 +136,13 @@ pub inline fn has_only_own_answers(
   schedule_of: fn(Str) -> Schedule?,
 ) -> Bool {
   if after.stage is not :open { return true }
-  has_more_time = after.deadline != before.deadline and now < after.deadline
+  has_same_time = after.round == before.round and after.deadline == before.deadline
   after.positions.size == before.positions.size and every i in 0..before.positions.size {
     (was, answer) = (before.positions[i], after.positions[i].answer)
-    if after.round != before.round {
-      answer
-        == (standing_answer(was, after.price)
-          else scheduled_answer(was, schedule_of(was.buyer_id), after.price))
-    } else if has_more_time and was.answer is none {
-      answer == scheduled_answer(was, schedule_of(was.buyer_id), after.price)
-    } else {
-      answer == was.answer or (was.buyer_id == user_id and now < before.deadline)
-    }
+    given = if after.round == before.round { was.answer } else { standing_answer(was, after.price) }
+    (has_same_time
+        and (answer == was.answer or (was.buyer_id == user_id and now < before.deadline)))
+      or answer == (given else scheduled_answer(was, schedule_of(was.buyer_id), after, now))
   }
 }
 
@@ -153,8 +152,16 @@ pub fn has_only_own_standing_prices(before: Book, after: Book, user_id: Str) -> 
   }
 }
 
-fn scheduled_answer(position: Position, schedule: Schedule?, price: Price) -> Tons? {
-  schedule?.answer(price, position.secured(), position.demand())
+pub fn sets_no_standing_price(before: Book, after: Book) -> Bool {
+  after.positions.size == before.positions.size and every i, was in before.positions {
+    after.positions[i].standing_price is none
+      or after.positions[i].standing_price == was.standing_price
+  }
+}
+
+fn scheduled_answer(position: Position, schedule: Schedule?, book: Book, now: Moment) -> Tons? {
+  if now >= book.deadline { return none }
+  schedule?.answer(book.price, position.secured(), position.demand())
 }
 
 fn standing_answer(position: Position, price: Price) -> Tons? {

@@ -44,7 +44,8 @@ pub fn answer_is_saved_as_sent(
       and round == was.round
       and tx.now < was.deadline
       and buyer.secured() <= tons <= buyer.demand()
-      and (standing_price is not some(highest) or highest > was.price))
+      and (standing_price is not some(highest)
+        or (highest > was.price and not old db.schedules.has((id, tx.user_id)))))
   claim if succeeds {
     saved_position(db, id, tx.user_id) is some(buyer)
       and buyer.answer == tons

@@ -45,7 +45,24 @@ export mutation start(
   buyers = admitted_buyers(entries)
   if buyers.is_empty() { fail calls.invalid("Admit at least one buyer first.") }
   var book = Book(terms.supply, buyers, terms.opening_price, tx.now + 1m * minutes)
-  access.follow_schedules(db, id, edit book)
+  access.follow_schedules(db, id, edit book, tx.now)
+  prove every i in 0..book.positions.size {
+    book.positions[i].buyer_id == buyers[i].id
+      and book.positions[i].limit == min(buyers[i].limit, terms.supply)
+  }
+
+  prove book_rules.has_one_seat_each(book)
+  prove every buyer in buyers { book.positions.any(it => it.buyer_id == buyer.id) }
+  prove every buyer_id: Text {
+    access.own_entry(db, buyer_id, id)?.admission is not some(:admitted(_))
+      or book.positions.any(it => it.buyer_id == buyer_id)
+  }
+
+  prove every position in book.positions {
+    access.own_entry(db, position.buyer_id, id)?.admission is some(:admitted(limit))
+      and position.limit == min(limit else book.supply, book.supply)
+  }
+
   round_mail.queue(edit tx, id, book)
   db.books.insert(id, Private(id, book))
 }
@@ -120,8 +137,10 @@ export mutation open(
   minutes: Minutes,
 ) {
   var book = access.book_to_run(db, tx, id)
+  spec before = book
   book.open_round(round, price, tx.now + 1m * minutes)
-  access.follow_schedules(db, id, edit book)
+  access.follow_schedules(db, id, edit book, tx.now)
+  prove book_rules.keeps_settled(before, book)
   round_mail.queue(edit tx, id, book)
   db.books.put(id, Private(id, book))
 }
@@ -136,9 +155,14 @@ export mutation extend(
   minutes: Minutes,
 ) {
   var book = access.book_to_run(db, tx, id)
+  spec before = book
   was_time_up = tx.now >= book.deadline
   book.extend(round, max(book.deadline, tx.now) + 1m * minutes)
-  access.follow_schedules(db, id, edit book)
+  access.follow_schedules(db, id, edit book, tx.now)
+  prove book_rules.has_only_own_standing_prices(before, book, tx.user_id)
+  prove book_rules.has_only_own_answers(before, book, tx.user_id, tx.now, buyer_id => {
+    access.saved_schedule(db, id, buyer_id)
+  })
 
   // Any mail that hadn't gone by the old deadline may have been dropped.
   if was_time_up { round_mail.queue(edit tx, id, book) }

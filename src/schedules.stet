@@ -28,6 +28,7 @@ export mutation save(
   if seated is some((was, seat)) {
     var book = copy was
     book.take_up_schedule(seat, schedule, tx.now)
+    prove book.seat_of(tx.user_id) == seat
     db.books.put(id, Private(id, book))
   }
 }

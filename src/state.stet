@@ -5,7 +5,7 @@ import server/private_rows { Private }
 import server/saved_state
 import server/store
 import ../share/schedule { Schedule }
-import ../share/units { SomeTons }
+import ../share/units { Price, SomeTons }
 import ./admission { Admission }
 import ./book { Book }
 import ./book_rules
@@ -124,10 +124,10 @@ pub State is saved_state.Stored {
     })
 
     follows_entry = entries.all_changes(before.entries, ((id, buyer_id), was, _) => {
-      was is none or suits_entry(after, id, buyer_id)
+      was is none or not auctions.has(id) or suits_entry(after, id, buyer_id)
     })
-      and schedules.all_changes(before.schedules, ((id, buyer_id), _, _) => {
-        buyer_id != tx.user_id or books.has(id) or suits_entry(after, id, buyer_id)
+      and schedules.all_changes(before.schedules, ((id, buyer_id), _, row) => {
+        inside(row)?.is_on_hold != false or books.has(id) or suits_entry(after, id, buyer_id)
       })
 
     kept_holds = tx.keeps_rule(
@@ -135,6 +135,19 @@ pub State is saved_state.Stored {
       is_held_for_terms and follows_entry,
     )
     proved require kept_holds
+
+    has_one_stand_in = schedules.all_changes(before.schedules, ((id, buyer_id), _, row) => {
+      row is none or standing_price_of(after, id, buyer_id) is none
+    })
+      and books.all_changes(before.books, (id, old_row, new_row) => {
+        was = inside(old_row) else return true
+        book = inside(new_row) else return true
+        not schedules.has((id, tx.user_id)) or book_rules.sets_no_standing_price(was, book)
+      })
+
+    kept_one_stand_in =
+      tx.keeps_rule("a buyer with a schedule has no standing price", has_one_stand_in)
+    proved require kept_one_stand_in
 
     terms_are_fixed =
       auctions.all_changes(before.auctions, (id, was, _) => was is none or not books.has(id))
@@ -204,9 +217,10 @@ pub State is saved_state.Stored {
           and book_rules.has_only_own_answers(earlier, book, tx.user_id, tx.now, buyer_id => {
             schedule_of(after, id, buyer_id)
           })
-        (none, some(book)) => runs_it and book_rules.has_only_scheduled_answers(book, buyer_id => {
-          schedule_of(after, id, buyer_id)
-        })
+        (none, some(book)) => runs_it
+          and book_rules.has_only_scheduled_answers(book, tx.now, buyer_id => {
+            schedule_of(after, id, buyer_id)
+          })
         (_, none) => false
       }
     })
@@ -284,6 +298,12 @@ fn admission_of(state: State, id: Str, buyer_id: Str) -> Admission? {
 fn schedule_of(state: State, id: Str, buyer_id: Str) -> Schedule? {
   row = state.schedules.get((id, buyer_id))
   inside(row)
+}
+
+fn standing_price_of(state: State, id: Str, buyer_id: Str) -> Price? {
+  row = state.books.get(id)
+  book = try inside(row)
+  book.positions[try book.seat_of(buyer_id)].standing_price
 }
 
 // Whether the change edited any of this auction's terms but its start time.

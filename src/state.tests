@@ -506,3 +506,18 @@ test "a buyer who has withdrawn, never asked or is declined has no schedule in f
     leave(edit current, "summer", buyer_id, sixty)
   }) == hold_rule
 }
+
+test "a buyer can't have both a schedule and a standing price, whichever comes first" {
+  rule = "a buyer with a schedule has no standing price"
+  var standing = spring(), scheduled = state_with(spring())
+  standing.set_standing_price(0, 20)
+  leave(edit scheduled, "spring", "ann", sixty)
+  expect broken_rule(scheduled, "ann", 0, now, it => save(edit it, standing)) == rule
+  expect broken_rule(
+    state_with(standing),
+    "ann",
+    0,
+    now,
+    it => leave(edit it, "spring", "ann", sixty),
+  ) == rule
+}

@@ -32,7 +32,8 @@ view ScheduleScreen(id: Text) at "/auctions/{id}/schedule" in Shell {
   <SaleTerms terms={@room.terms}/>
 }
 
-// The ids only tell the form's rows apart. A saved step's is its price in cents, which no other has.
+// The ids only tell the form's rows apart. A saved step's is its price in cents, which no other
+// has.
 data Row { key id: Int, tons: Int, price: Dollars }
 data Rows { steps: List<Row> }
 
