@@ -23,6 +23,8 @@ import ./round_claims
 import ./rooms
 import ./rounds
 import ./routes
+import ./schedule_claims
+import ./schedule_privacy
 import ./schedules
 import ./state { database }
 
@@ -53,7 +55,8 @@ claim never uses access.book_to_bid_in except [
 
 claim never uses access.book_to_schedule_in except [schedules.save, schedules.remove]
 
-// Only these learn anything from a schedule.
+// Only these learn what's in a schedule. schedule_privacy.stet proves that they don't give it away,
+// so add a proof there for any that you add here.
 claim never uses access.own_schedule except [rooms.one, access.is_on_hold]
 claim never uses access.is_on_hold except [hold_mail.compose]
 claim never uses access.hold_schedule except [auctions.update, entries.decline]

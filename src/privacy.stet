@@ -1,6 +1,7 @@
 // Proves that what a person is sent doesn't depend on the bids that are hidden from them. Each
 // proof saves one book and asks, and then saves another that differs only in what's hidden and asks
 // again. Nothing calls this code. Add a proof here for each new query that reads a book.
+import calls { Seen }
 import server/backend { Staff, Tx, User }
 import server/private_rows { Private }
 import ../share/units { Price, SomeTons, Tons }
@@ -13,8 +14,11 @@ import ./roles { Role }
 import ./rooms
 import ./round_mail
 import ./rounds { Minutes }
+import ./schedules
 import ./state { Entry, State }
 import ./statement
+import ./steps { SentStep }
+import ./terms { Terms }
 
 // ## What's hidden
 // These don't call access.stet or figures.stet, or a slip there would change the rule too.
@@ -63,9 +67,9 @@ spec fn have_same_totals(one: Book, other: Book) -> Bool {
 // ## The proofs
 
 // A refusal can give a secret away too, so it's compared like any reply.
-type Outcome<T, E> = replied(T) | refused(E)
+pub type Outcome<T, E> = replied(T) | refused(E)
 
-fn outcome<T, E>(call: fn() -> T fails E) -> Outcome<T, E> {
+pub fn outcome<T, E>(call: fn() -> T fails E) -> Outcome<T, E> {
   :replied(call() catch refusal { return :refused(refusal) })
 }
 
@@ -404,6 +408,31 @@ pub fn stop_hides_bids(
 
   worlds.end_alike(edit tx, edit same_tx, (db, its_tx) => {
     rounds.stop(staff, edit db, edit its_tx, worlds.id, round)
+  })
+}
+
+pub fn save_schedule_hides_bids(
+  worlds: Worlds,
+  edit tx: Tx,
+  edit same_tx: Tx,
+  seen: Seen<Terms>,
+  steps: List<SentStep>,
+) -> ProofOnly<Bool> fails nothing {
+  proved require worlds.are_alike(tx, same_tx)
+  claim result
+
+  worlds.end_alike(edit tx, edit same_tx, (db, its_tx) => {
+    schedules.save(worlds.user, edit db, edit its_tx, worlds.id, seen, steps)
+  })
+}
+
+pub fn remove_schedule_hides_bids(worlds: Worlds, edit tx: Tx, edit same_tx: Tx) -> ProofOnly<Bool>
+    fails nothing {
+  proved require worlds.are_alike(tx, same_tx)
+  claim result
+
+  worlds.end_alike(edit tx, edit same_tx, (db, its_tx) => {
+    schedules.remove(worlds.user, edit db, edit its_tx, worlds.id)
   })
 }
 

@@ -9,7 +9,7 @@ import ./position { Position }
 import ./rounds { Lineup, Minutes }
 import ./state { State }
 
-spec fn saved_position(db: State, id: Str, buyer_id: Str) -> Position? {
+pub spec fn saved_position(db: State, id: Str, buyer_id: Str) -> Position? {
   book = try saved_book(db, id)
   book.positions[try book.seat_of(buyer_id)]
 }

@@ -28,11 +28,7 @@ export mutation start(
 ) {
   entries = access.entries(db, tx.user_id, tx.role, id)
   terms = access.terms_before_start(db, id)
-  var admitted = List<(Text, SomeTons?)>()
-  for buyer_id, entry in entries {
-    if entry.admission is :admitted(limit) { admitted.push((buyer_id, limit)) }
-  }
-
+  admitted = admitted_limits(entries)
   seen.check_unchanged(
     Lineup { terms, admitted },
     "The terms or the buyers have just changed. Look them over, and try again.",
@@ -42,8 +38,8 @@ export mutation start(
     fail calls.invalid("Buyers were told a later start. To begin now, edit the terms first.")
   }
 
+  if admitted.is_empty() { fail calls.invalid("Admit at least one buyer first.") }
   buyers = admitted_buyers(entries)
-  if buyers.is_empty() { fail calls.invalid("Admit at least one buyer first.") }
   var book = Book(terms.supply, buyers, terms.opening_price, tx.now + 1m * minutes)
   access.follow_schedules(db, id, edit book, tx.now)
   prove every i in 0..book.positions.size {
@@ -65,6 +61,13 @@ export mutation start(
 
   round_mail.queue(edit tx, id, book)
   db.books.insert(id, Private(id, book))
+}
+
+// This has no loop, since the privacy proofs couldn't tell that two runs of one agree.
+fn admitted_limits(entries: Map<Text, Entry>) -> List<(Text, SomeTons?)> {
+  entries.map((id, entry) => (copy id, entry.admission)).filter_map(((id, admission)) => {
+    if admission is :admitted(limit) { some((copy id, limit)) } else { none }
+  })
 }
 
 fn admitted_buyers(entries: Map<Text, Entry>) -> List<Buyer> {
