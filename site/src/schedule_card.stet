@@ -24,7 +24,9 @@ pub view ScheduleCard(room: Room) {
       <p class="muted">
         "Above {money(saved.last_price())}, it asks only for the tons that you've secured. "
         <RemainderNote/>
-        if room.phase is :upcoming and may_change_schedule(room) { " Withdrawing removes your schedule." }
+        if room.phase is :upcoming and may_change_schedule(room) {
+          " Withdrawing removes your schedule."
+        }
       </p>
       if may_change_schedule(room) {
         <div class="row">
