@@ -1,8 +1,7 @@
 # Notes
 
 ## Open questions
-- Does a schedule that's on hold still rule out a standing price? The ticket says "while there's a schedule", so for now it does, until its buyer removes it.
-- May a declined buyer remove their schedule? The ticket allows that to those who are waiting or admitted, so for now they see it on hold, and can't change it unless they're admitted.
+- Who gets the remainder when it's more than the cuts of those who haven't ticked "I'd rather not have any of the remainder", as when everyone has? The ticket only says "by preference". The whole supply has to be sold, and nobody can be sold tons that they didn't ask for, so for now those who ticked it share the rest, and the screens warn them of that.
 
 ## Rules that must always hold
 ### Who may see and do what
@@ -11,6 +10,7 @@
 - Only a buyer can answer for themselves, in person or by a standing price or a schedule that they've set. Nobody else sees that price.
 - Only its buyer writes a schedule's steps, or takes it off hold.
 - Nobody else learns anything of a schedule, even after the finish, except through the answers that it gives. No mail gives its figures.
+- Only a buyer says whether they'd rather not have the remainder. Nobody else learns of that choice, even after the finish, except through the tons that are finally sold.
 - No refusal gives away a bid that's hidden from the caller.
 - An auctioneer sets the terms, admits buyers, and opens and closes rounds. They see who has answered, but no quantity until its round has closed.
 - A limit stays with its buyer, in that auction alone, until an auctioneer who runs the auction changes or clears it. It outlasts withdrawing and being declined.
@@ -30,7 +30,9 @@
 - Between rounds, at any price, an auctioneer who runs the auction may stop it. That changes nobody's tons or prices, and nothing is sold after it, not even a remainder.
 - An auction that isn't stopped ends in the first round in which demand fits. Unless that's round 1, the whole supply is sold.
 - If demand fits in round 1, everyone gets what they asked for at the opening price, and the rest is unsold.
-- The remainder costs the price of the round before the last. It's shared among those who cut back in the last round, in proportion to their cuts, to within a ton. A silent buyer shares it too, since they asked for those tons at that price.
+- The remainder costs the price of the round before the last. It's shared among those who cut back in the last round, and nobody gets more than their cut. A silent buyer shares it too, since they asked for those tons at that price.
+- The remainder goes first to those who haven't ticked the box when the last round closes. Those who have get only what's left once the others have their whole cuts back. Each group shares in proportion to its cuts, to within a ton.
+- The box changes no secured ton, no price, and not the round in which the auction ends.
 - Nobody is sold a ton at a price at which they didn't ask for it.
 - A round isn't closed on a buyer who still has time to answer, and it closes on the quantities that the buyers sent.
 - Once round 1 has opened, the terms and the buyers are fixed, and the auction can't be deleted.
@@ -45,18 +47,20 @@
 ## Other rules
 - Quantities are whole tons, up to 10,000,000. Prices are dollars and cents for a ton, up to $10,000.
 - A buyer may correct an answer, up or down, while the round is taking answers.
-- The mail and the screen warn a buyer that they may be sold some of the remainder even if they don't answer.
-- The remainder's odd tons go by the order in which the buyers registered, so one can go to the smaller cut.
+- The mail and the screen warn a buyer that they may be sold some of the remainder even if they don't answer, and even if they've ticked the box.
+- The box starts unticked. Anyone who has a seat can tick or clear it until the auction finishes, even after a deadline or once they've stopped bidding. It's saved at once, and stays from round to round.
+- The box isn't an answer. It changes no answer, standing price or schedule, and none of those changes it.
+- The remainder's odd tons go by the order in which the buyers who share it registered, so one can go to the smaller cut.
 - Tons that a buyer secures tell them their rivals' combined demand, which with one rival is that rival's.
 - A former auctioneer may bid if another admits them, even in an auction whose applicants and limits they've seen or decided.
 - A standing price repeats a buyer's demand in each new round whose price is at most that. The auctioneer sees those answers come in at once, so can tell that the standing price hasn't been passed.
 - Stopping a standing price leaves any answer that it has already given. A round in which nobody is awaited can be closed at once, so there may be no time to change that answer.
 - A standing price has to be above the current price, or the answer that it comes with is refused.
 - A schedule has 1 to 20 steps, of at least 1 t. From step to step, prices rise and tons fall. The last price can't be below the latest round's, or before round 1 the opening price. A refusal names the step.
-- A buyer has one schedule at most in each auction. They can save or remove it while they're waiting or admitted, and after the start if they have a seat, until the auction finishes. Withdrawing removes it.
+- A buyer has one schedule at most in each auction. They can save or remove it while they're waiting or admitted, and after the start if they have a seat, until the auction finishes. Withdrawing removes it. A declined buyer sees theirs on hold, and can't remove it.
 - Saving a schedule is refused from a screen whose terms are out of date, start time aside. If they change while its form is open, the first press is stopped too.
 - A save replaces whatever schedule the buyer has, even one from another device. Steps that aren't saved yet stay on the device, for that account, until Save or Cancel.
-- Saving a schedule ends any standing price. While there's a schedule, an answer that comes with a standing price is refused.
+- Saving a schedule ends any standing price. While there's a schedule, even one on hold, an answer that comes with a standing price is refused.
 - A buyer may correct a schedule's answer in person, and it carries on in the next round. Their screen says when the two differ.
 - A change of terms mails each buyer whose schedule it puts on hold. That mail is dropped if, before it can go, the schedule is saved again or removed, or the auction has finished. The form for editing the terms always warns of the hold.
 - A limit isn't one of the terms, so changing it puts nothing on hold.
