@@ -102,5 +102,6 @@ fn start_bidding(admin: TestClient, buyer: TestClient, rival: TestClient) {
   admin.send(Server.rounds.close(id, 1))
   admin.send(Server.rounds.open(id, 2, 11, 600))
   buyer.send(Server.rounds.answer(id, 2, 550))
+  buyer.send(Server.rounds.set_avoids_remainder(id, true))
   rival.send(Server.schedules.save(id, calls.Seen.of(limestone), bos_steps))
 }

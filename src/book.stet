@@ -204,6 +204,24 @@ pub fn Book.set_standing_price(edit self, seat: Int, highest: Price?) {
   @positions[seat].standing_price = highest
 }
 
+// Records whether the buyer at `seat` would rather not have any of the remainder.
+pub fn Book.set_avoids_remainder(edit self, seat: Int, avoids_remainder: Bool) {
+  require 0 <= seat < @positions.size
+  claim succeeds == (old @stage != :finished)
+  claim if fails { self == old self }
+  claim if succeeds {
+    @positions[seat] == Position { ..old @positions[seat], avoids_remainder }
+  }
+
+  claim @positions.size == old @positions.size
+  claim every i, rival in old @positions { i == seat or @positions[i] == rival }
+  claim self == Book { ..old self, positions: @positions }
+  claim never panics
+
+  if @stage is :finished { fail calls.invalid("The auction has finished.") }
+  @positions[seat].avoids_remainder = avoids_remainder
+}
+
 pub fn Book.takes_answers(self, now: Moment) -> Bool {
   claim result == (@stage == :open and now < @deadline)
 

@@ -152,6 +152,12 @@ pub fn has_only_own_standing_prices(before: Book, after: Book, user_id: Str) -> 
   }
 }
 
+pub fn has_only_own_remainder_choices(before: Book, after: Book, user_id: Str) -> Bool {
+  after.positions.size == before.positions.size and every i, was in before.positions {
+    was.buyer_id == user_id or after.positions[i].avoids_remainder == was.avoids_remainder
+  }
+}
+
 pub fn sets_no_standing_price(before: Book, after: Book) -> Bool {
   after.positions.size == before.positions.size and every i, was in before.positions {
     after.positions[i].standing_price is none

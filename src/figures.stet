@@ -23,6 +23,7 @@ pub data BuyerFigures {
   secured: Tons,
   answer: Tons?,
   standing_price: Price?,
+  avoids_remainder: Bool,
   history: List<Line>,
   lots: List<Lot>,
   total_demands: List<Int>,  // One for each closed round, or none at all if the terms hide them.
@@ -35,7 +36,8 @@ pub fn BuyerFigures.owes_answer(self) -> Bool {
 // A buyer who is `settled` has secured all that they still want, and has nothing to answer.
 pub type Response = awaited | answered | settled
 
-// A buyer as the auctioneer sees them, which is without their open answer or standing price.
+// A buyer as the auctioneer sees them, which is without their open answer, their standing price or
+// their choice about the remainder.
 pub data Bidder {
   key id: Text,
   name: Text,
@@ -53,6 +55,7 @@ pub fn for_buyer(book: Book, seat: Size, shows_total_demand: Bool) -> BuyerFigur
   claim result.lots == own.lots() and result.history == own.history
   claim result.demand == own.demand() and result.secured == own.secured()
   claim result.answer == own.answer and result.standing_price == own.standing_price
+  claim result.avoids_remainder == own.avoids_remainder
   claim result.round == latest_round(book)
   claim result.total_demands == if shows_total_demand { total_demands(book) } else { [] }
   claim never panics
@@ -64,6 +67,7 @@ pub fn for_buyer(book: Book, seat: Size, shows_total_demand: Bool) -> BuyerFigur
     secured: position.secured(),
     answer: position.answer,
     standing_price: position.standing_price,
+    avoids_remainder: position.avoids_remainder,
     history: position.history,
     lots: position.lots(),
     total_demands: if shows_total_demand { total_demands(book) } else { [] },

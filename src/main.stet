@@ -50,6 +50,7 @@ claim never uses access.book_to_run except [rounds.close, rounds.open, rounds.ex
 claim never uses access.book_to_bid_in except [
   rounds.answer,
   rounds.stop_standing,
+  rounds.set_avoids_remainder,
   access.book_to_schedule_in,
 ]
 

@@ -14,6 +14,7 @@ pub data Position {
   answer: Tons? = none,  // What they've sent in the open round.
   standing_price: Price? = none,  // Up to this price, each new round is answered for them.
   remainder: Tons = 0,  // Their share of it, which costs the price of the line before the last.
+  avoids_remainder: Bool = false,  // Whether they'd rather not have any of it.
 }
   where is_in_order(history),
     if answer is some(tons) { secured_in(history) <= tons <= demand_in(history, limit) },

@@ -115,6 +115,19 @@ export mutation stop_standing(_user: User, edit db: State, edit tx: Tx, id: Text
   db.books.put(id, Private(id, book))
 }
 
+// This names no round, since the choice stays from one to the next.
+export mutation set_avoids_remainder(
+  _user: User,
+  edit db: State,
+  edit tx: Tx,
+  id: Text,
+  avoids_remainder: Bool,
+) {
+  var (book, seat) = access.book_to_bid_in(db, tx, id)
+  book.set_avoids_remainder(seat, avoids_remainder)
+  db.books.put(id, Private(id, book))
+}
+
 export mutation close(_staff: Staff, edit db: State, edit tx: Tx, id: Text, round: Int) {
   var book = access.book_to_run(db, tx, id)
   spec before = book

@@ -74,6 +74,11 @@ pub fn Sale.open(self, round: Int, price: Price) {
   @office.send(Server.rounds.open(@id, round, price, 10))
 }
 
+// Ticks or clears "I'd rather not have any of the remainder".
+pub fn Sale.tick(self, buyer: TestClient, is_ticked: Bool = true) {
+  buyer.send(Server.rounds.set_avoids_remainder(@id, is_ticked))
+}
+
 // Saves a schedule from a screen that's up to date.
 pub fn Sale.save(self, buyer: TestClient, steps: List<SentStep>) {
   terms = buyer.send(Server.rooms.one(@id)).terms

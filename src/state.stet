@@ -230,6 +230,17 @@ pub State is saved_state.Stored {
       is_by_right_person,
     )
     proved require kept_turns
+
+    is_own_choice = all_new_books(before, after, (_, book) => {
+      book.positions.all(position => not position.avoids_remainder)
+    })
+      and all_book_edits(before, after, (was, book) => {
+        book_rules.has_only_own_remainder_choices(was, book, tx.user_id)
+      })
+
+    kept_choices =
+      tx.keeps_rule("only a buyer says that they'd rather not have the remainder", is_own_choice)
+    proved require kept_choices
   }
 
   // A row with another owner couldn't be opened, so its auction would seem not to have started, or

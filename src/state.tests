@@ -392,6 +392,19 @@ test "an auctioneer who entered an auction can't start it" {
   expect broken_by_starting(summer_book(), user_id: each("bo", "di")) == turns_rule
 }
 
+test "only a buyer ticks or clears their box about the remainder, and it starts unticked" {
+  rule = "only a buyer says that they'd rather not have the remainder"
+  var ticked = spring(), first = summer_book()
+  ticked.set_avoids_remainder(0, true)
+  (was, changed) = each((spring(), copy ticked), (copy ticked, spring()))
+  (user_id, role) = each(("ann", 0), ("bo", 0), ("quinn", auctioneer))
+  expect broken_rule(state_with(was), user_id, role, now, current => save(edit current, changed))
+    == if user_id == "ann" { none } else { some(rule) }
+
+  first.set_avoids_remainder(0, true)
+  expect broken_by_starting(first) == rule
+}
+
 // ## Schedules
 
 const sixty = Schedule { steps: [Step { tons: 60, price: 20 }] }
