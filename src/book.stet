@@ -7,7 +7,7 @@ import ../share/schedule { Schedule }
 import ../share/securing { secured_tons }
 import ../share/units { max_buyers, Price, SomeTons, Tons }
 import ./position { Line, Position }
-import ./remainder { is_in_proportion, share_out }
+import ./remainder { Cut, is_fair_share, share_by_preference }
 
 pub data Buyer { id: Text, limit: Tons }
 

@@ -4,7 +4,7 @@ import ../share/schedule { Schedule }
 import ../share/units { Price, Tons }
 import ./book { Book }
 import ./position { Position }
-import ./remainder { is_in_proportion }
+import ./remainder { is_fair_share }
 import ./terms { Terms }
 
 // Closed rounds are never rewritten, so secured tons keep their price, and a finished auction never
@@ -64,26 +64,56 @@ pub fn secures_what_is_left(before: Book, after: Book) -> Bool {
     }
 }
 
-// When demand fits after round 1, every ton is sold, and each buyer's share of the remainder is
-// in proportion to their cut.
+// When demand fits after round 1, every ton is sold. The remainder goes first to the buyers who
+// don't avoid it, up to their cuts, and each group shares in proportion to its cuts.
 pub fn shares_remainder(before: Book, after: Book) -> Bool {
   total = before.positions.sum(was => was.asking())
   if not is_closing(before, after) or before.round == 1 or total > before.supply { return true }
   all_cuts = before.positions.sum(was => was.demand()) - total
+  willing_cuts =
+    before.positions.sum(was => if was.avoids_remainder { 0 } else { was.demand() - was.asking() })
   after.sold() == before.supply
-    and has_fair_shares(before.positions, after.positions, before.supply - total, all_cuts)
+    and has_fair_shares(
+      before.positions,
+      after.positions,
+      before.supply - total,
+      willing_cuts,
+      all_cuts,
+    )
 }
 
-fn has_fair_shares(before: [Position], after: [Position], remainder: Tons, all_cuts: Int) -> Bool {
+fn has_fair_shares(
+  before: [Position],
+  after: [Position],
+  remainder: Tons,
+  willing_cuts: Int,
+  all_cuts: Int,
+) -> Bool {
   claim never panics
   claim result
     == (after.size == before.size and every i, was in before {
-      is_in_proportion(after[i].remainder, remainder, was.demand() - was.asking(), all_cuts)
+      cut = was.demand() - was.asking()
+      is_fair_share(
+        after[i].remainder,
+        remainder,
+        cut,
+        was.avoids_remainder,
+        willing_cuts,
+        all_cuts,
+      )
     })
 
   after.size == before.size and every i, was in before {
-    cut = was.demand() - was.asking()
-    (i128(after[i].remainder) * all_cuts - remainder * cut).abs() < all_cuts
+    (share, cut) = (after[i].remainder, was.demand() - was.asking())
+    match (remainder < willing_cuts, was.avoids_remainder) {
+      (true, true) => share == 0
+      (true, false) => (i128(share) * willing_cuts - remainder * cut).abs() < willing_cuts
+      (false, false) => share == cut
+      (false, true) => {
+        (left, other_cuts) = (i128(remainder) - willing_cuts, i128(all_cuts) - willing_cuts)
+        (other_cuts * share - left * cut).abs() < other_cuts
+      }
+    }
   }
 }
 

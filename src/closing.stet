@@ -21,7 +21,9 @@ pub fn Book.close_round(edit self, round: Int, now: Moment) {
   claim self == Book { ..old self, positions: @positions, stage: @stage }
   claim @positions.size == before.size
   claim every i in 0..before.size {
-    @positions[i].builds_on(before[i]) and @positions[i].standing_price == before[i].standing_price
+    @positions[i].builds_on(before[i])
+      and @positions[i].standing_price == before[i].standing_price
+      and @positions[i].avoids_remainder == before[i].avoids_remainder
   }
 
   claim never panics
@@ -47,13 +49,16 @@ pub fn Book.close_round(edit self, round: Int, now: Moment) {
 
   claim if succeeds and @stage == :finished and round > 1 { @sold() == @supply }
 
-  // The remainder goes to those who have just cut back, in proportion to their cuts.
+  // The remainder goes to those who have just cut back, in proportion to their cuts, and first to
+  // those who don't avoid it.
   claim if succeeds and @stage == :finished and round > 1 {
     every i, position in before {
-      is_in_proportion(
+      is_fair_share(
         @positions[i].remainder,
         @supply - total,
         position.demand() - position.asking(),
+        position.avoids_remainder,
+        before.sum(it => if it.avoids_remainder { 0 } else { it.demand() - it.asking() }),
         before.sum(it => it.demand()) - total,
       )
     }
@@ -121,18 +126,27 @@ fn after_securing(positions: [Position], supply: Tons, price: Price) -> List<Pos
 // Shares the remainder among those who cut back in the round that has just closed.
 fn with_remainder(positions: [Position], remainder: Tons) -> List<Position> {
   spec all_cuts = positions.sum(position => position.last_cut())
+  spec willing_cuts = positions.sum(it => if it.avoids_remainder { 0 } else { it.last_cut() })
   proved require positions.size <= max_buyers and remainder < all_cuts
   claim result.size == positions.size
   claim result.sum(position => position.won())
     == positions.sum(position => position.secured()) + remainder
   claim every i, position in positions {
     result[i] == Position { ..position, remainder: result[i].remainder }
-      and is_in_proportion(result[i].remainder, remainder, position.last_cut(), all_cuts)
+      and is_fair_share(
+        result[i].remainder,
+        remainder,
+        position.last_cut(),
+        position.avoids_remainder,
+        willing_cuts,
+        all_cuts,
+      )
   }
 
   claim never panics
 
-  shares = share_out(remainder, positions.map(position => position.last_cut()))
+  cuts = positions.map(it => Cut { tons: it.last_cut(), avoids_remainder: it.avoids_remainder })
+  shares = share_by_preference(remainder, cuts)
   prove every i, position in positions { shares[i] <= position.last_cut() }
   List.filled_by(positions.size, i => Position { ..positions[i], remainder: shares[i] })
 }

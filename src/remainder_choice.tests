@@ -1,12 +1,17 @@
 // A buyer's tick box, "I'd rather not have any of the remainder".
+import tasks
 import server/scenarios { anonymous, wait }
+import ../share/lots { total_cost, total_tons }
+import ../share/units { Dollars }
 import ./account { joined }
 import ./entries
 import ./figures { BuyerFigures }
 import ./main { play }
 import ./rooms { desk_of, figures_of }
 import ./rounds { Sale, ready_sale, sale_between, started_sale }
+import ./schedule_answers { save_usual_schedules }
 import ./schedules { as_saved, bos_steps }
+import ./statement { lines_for }
 
 with scenarios
 
@@ -83,5 +88,144 @@ test "ticking and clearing are refused once the auction has finished or been sto
     }
 
     expect ticks(sale) == [was_ticked, false, false]
+  })
+}
+
+// ## Who gets the remainder
+
+// Leaves round 3 open at $12.
+pub fn play_two_rounds(sale: Sale) {
+  sale.play_round(1, 800, 600, 300)
+  sale.open(2, 11)
+  sale.play_round(2, 700, 500, 200)
+  sale.open(3, 12)
+}
+
+// Cuts of 200, 100 and 200 t, which would leave a remainder of 100 t.
+pub fn answer_round_three(sale: Sale) {
+  sale.ann.send(Server.rounds.answer(sale.id, 3, 500))
+  sale.bo.send(Server.rounds.answer(sale.id, 3, 400))
+  sale.cy.send(Server.rounds.answer(sale.id, 3, 0))
+}
+
+pub fn close(sale: Sale, round: Int) { sale.office.send(Server.rounds.close(sale.id, round)) }
+
+// Ann's, Bo's and Cy's tons of the remainder.
+pub fn shares(sale: Sale) -> List<Int> {
+  desk_of(sale).bidders.map(it => total_tons(it.lots.filter(lot => lot.is_remainder)))
+}
+
+pub fn bills(sale: Sale) -> List<Dollars> { desk_of(sale).bidders.map(it => total_cost(it.lots)) }
+
+test "a buyer who ticks it before answering gets none, and has no row for it in the sales sheet" {
+  play(() => {
+    sale = started_sale()
+    sale.tick(sale.bo)
+    expect desk_of(sale).bidders[1].response is :awaited
+    play_two_rounds(sale)
+    sale.play_round(3, 500, 400, 0)
+    expect shares(sale) == [50, 0, 50] and bills(sale) == [6_150, 4_700, 550]
+    sheet = lines_for(sale.office, "/auctions/{sale.id}/sales.csv")
+    expect sheet.filter(line => line.contains("Remainder")) == [
+      "ann,2,Remainder,50,11.00,550.00,ann@example.com",
+      "cy,2,Remainder,50,11.00,550.00,cy@example.com",
+    ]
+  })
+}
+
+test "a box that's cleared before the last round closes counts for nothing" {
+  play(() => {
+    sale = started_sale()
+    sale.tick(sale.bo)
+    play_two_rounds(sale)
+    answer_round_three(sale)
+    sale.tick(sale.bo, false)
+    close(sale, 3)
+    expect shares(sale) == [40, 20, 40] and bills(sale) == [6_040, 4_920, 440]
+  })
+}
+
+test "a tick counts for a buyer who doesn't answer" {
+  play(() => {
+    sale = started_sale()
+    sale.play_round(1, 800, 600, 300)
+    sale.open(2, 11)
+    sale.tick(sale.cy)
+    sale.play_round(2, 700, 500, 200)
+    sale.open(3, 12)
+    sale.ann.send(Server.rounds.answer(sale.id, 3, 550))
+    sale.bo.send(Server.rounds.answer(sale.id, 3, 400))
+    wait(10m)
+    close(sale, 3)
+    expect shares(sale) == [30, 20, 0]
+  })
+}
+
+test "a tick counts for a schedule's answer, and outlasts removing and saving the schedule" {
+  play(() => {
+    sale = ready_sale()
+    save_usual_schedules(sale)
+    sale.start()
+    sale.tick(sale.bo)
+    close(sale, 1)
+    sale.open(2, 11)
+    sale.bo.send(Server.schedules.remove(sale.id))
+    sale.save(sale.bo, bos_steps)
+    expect ticks(sale) == [false, true, false]
+    close(sale, 2)
+    sale.open(3, 12)
+    close(sale, 3)
+    expect shares(sale) == [50, 0, 50] and bills(sale) == [6_150, 4_700, 550]
+  })
+}
+
+test "a tick changes nothing when demand fits in round 1" {
+  play(() => {
+    sale = started_sale()
+    sale.tick(sale.bo)
+    sale.play_round(1, 300, 300, 300)
+    desk = desk_of(sale)
+    expect desk.round.stage is :finished and bills(sale) == [3_000, 3_000, 3_000]
+    expect desk.bidders.map(it => total_tons(it.lots)) == [300, 300, 300]
+  })
+}
+
+test "those who ticked it are sold what the others' cuts can't cover, so that it's all sold" {
+  play(() => {
+    // Cuts of 300, 50 and 200 t share 150 t.
+    (is_ticked, expected) = each(
+      ([true, false, true], [60, 50, 40]),
+      ([true, true, true], [81, 14, 55]),
+      ([false, false, false], [81, 14, 55]),
+    )
+    sale = started_sale()
+    play_two_rounds(sale)
+    for i, buyer in [copy sale.ann, copy sale.bo, copy sale.cy] { sale.tick(buyer, is_ticked[i]) }
+    sale.play_round(3, 400, 450, 0)
+    expect shares(sale) == expected
+    expect desk_of(sale).bidders.sum(it => total_tons(it.lots)) == 1_000
+  })
+}
+
+test "ticks that race the last close are each counted or refused" {
+  play(() => {
+    sale = started_sale()
+    play_two_rounds(sale)
+    answer_round_three(sale)
+    tick = Server.rounds.set_avoids_remainder(sale.id, true)
+    replies = simulate(only: [], () => tasks.map_index(3, i => match i {
+      0 => sale.bo.post_call(tick)
+      1 => sale.office.post_call(Server.rounds.close(sale.id, 3))
+      else => sale.cy.post_call(tick)
+    }))
+
+    (bo, cy) = (replies[0].status() == 200, replies[2].status() == 200)
+    expect replies[1].status() == 200 and ticks(sale) == [false, bo, cy]
+    expect shares(sale) == match (bo, cy) {
+      (false, false) => [40, 20, 40]
+      (true, false) => [50, 0, 50]
+      (false, true) => [66, 34, 0]
+      (true, true) => [100, 0, 0]
+    }
   })
 }

@@ -316,6 +316,37 @@ test "the remainder is all sold, in proportion to the cuts" {
   expect broken_by_auctioneer(sent, shared) == if is_fair { none } else { some(tons_rule) }
 }
 
+// Cuts of 10, 40 and 60 would share 30 tons. With two buyers, either cut could cover it all.
+fn three_cuts(ticks: [Bool]) -> Book {
+  var sent = Book(100, ["ann", "bo", "cy"].map(id => book.Buyer { id, limit: 100 }), 10, now + 1m)
+  for seat in 0..3 { sent.answer(seat, 1, 60, now) }
+  sent.close_round(1, now)
+  sent.open_round(2, 11, now + 1m)
+  for seat in 0..3 {
+    sent.answer(seat, 2, [50, 20, 0][seat], now)
+    sent.set_avoids_remainder(seat, ticks[seat])
+  }
+
+  sent
+}
+
+test "the remainder goes first to those who don't avoid it, and the rest to those who do" {
+  (ticks, shares, is_fair) = each(
+    ([true, false, false], [0, 12, 18], true),
+    ([true, false, false], [1, 12, 17], false),
+    ([true, false, false], [0, 11, 19], false),
+    ([false, true, true], [10, 8, 12], true),
+    ([false, true, true], [9, 9, 12], false),
+    ([false, true, true], [10, 7, 13], false),
+    ([false, true, true], [10, 0, 0], false),
+  )
+  sent = three_cuts(ticks)
+  var shared = once_closed(sent)
+  for edit position in shared.positions { position.remainder = 0 }
+  for seat in 0..3 { shared.positions[seat].remainder = shares[seat] }
+  expect broken_by_auctioneer(sent, shared) == if is_fair { none } else { some(tons_rule) }
+}
+
 const stop_rule = "a stop comes between rounds, and changes nothing else"
 
 fn as_stopped(closed: Book) -> Book { Book { ..closed, stage: :finished, is_stopped: true } }
