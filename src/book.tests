@@ -12,8 +12,9 @@ pub fn new_book(buyers: Int, supply: SomeTons = 100) -> Book {
 fn after_round_one() -> Book { played([[70, 70]]) }
 
 // Plays a round for each list of answers, at $10, $11 and so on.
-fn played(rounds: [List<Tons>], supply: SomeTons = 100) -> Book {
+fn played(rounds: [List<Tons>], supply: SomeTons = 100, ticks: [Bool] = []) -> Book {
   var book = new_book(rounds[0].size, supply)
+  for seat, is_ticked in ticks { book.set_avoids_remainder(seat, is_ticked) }
   for i, answers in rounds {
     if i > 0 { book.open_round(i + 1, book.price + 1, start + 10m) }
     for seat, tons in answers { book.answer(seat, i + 1, tons, start) }
@@ -184,4 +185,28 @@ test "any auction agrees with a plain model" (buyers: FewBuyers, supply: SmallSu
   }
 
   expect book.sold() == min(supply, rounds[0].sum())
+}
+
+test "ticks only move the remainder, and those who made them get it last" (
+  buyers: FewBuyers,
+  supply: SmallSupply,
+  seed: u32,
+) {
+  var rng = random.new(seed)
+  ticks = List.filled_by(buyers, _ => rng.below(2) == 0)
+  last: List<Tons> = List.filled_by(buyers, _ => rng.below(supply / buyers + 1))
+  rounds: List<List<Tons>> = if buyers == 1 {
+    [last]
+  } else {
+    [List.filled(buyers, Tons(supply)), last]
+  }
+
+  (plain, ticked) = (played(rounds, supply), played(rounds, supply, ticks))
+  expect ticked.stage is :finished and ticked.sold() == plain.sold()
+  expect ticked.positions.map(it => it.history) == plain.positions.map(it => it.history)
+  if ticked.positions.any(it => it.avoids_remainder and it.remainder > 0) {
+    expect ticked.positions.all(it => it.avoids_remainder or it.remainder == it.last_cut())
+  }
+
+  if ticks.all(it => it == ticks[0]) { expect winnings(ticked) == winnings(plain) }
 }

@@ -24,6 +24,8 @@ data Bidder {
   is_on_hold: Bool = false,
   secured: List<Price> = [],  // The price of each ton.
   last_cut: Int = 0,
+  is_ticked: Bool = false,  // Whether they'd rather not have any of the remainder.
+  remainder: Int = 0,
 }
 
 data Model {
@@ -51,6 +53,11 @@ fn Model.answer(edit self, who: Int, round: Int, tons: Tons, standing_price: Pri
 
 fn Model.stop_standing(edit self, who: Int) -> Bool {
   if not @is_finished { @bidders[who].standing_price = none }
+  not @is_finished
+}
+
+fn Model.tick(edit self, who: Int, is_ticked: Bool) -> Bool {
+  if not @is_finished { @bidders[who].is_ticked = is_ticked }
   not @is_finished
 }
 
@@ -105,7 +112,27 @@ fn Model.close(edit self, round: Int) -> Bool {
 
   @is_open = false
   @is_finished = total <= supply
+  if @is_finished and round > 1 { @share_remainder(supply - total) }
   true
+}
+
+// Those who haven't ticked the box take all that they can, and then those who have. Within a group,
+// the first few together get their part of its tons, rounded down, which places the odd ones.
+fn Model.share_remainder(edit self, remainder: Int) {
+  var left = remainder
+  for is_ticked in [false, true] {
+    cuts = @bidders.filter(it => it.is_ticked == is_ticked).sum(it => it.last_cut)
+    tons = min(left, cuts)
+    var cuts_so_far = 0, given = 0
+    for edit bidder in @bidders {
+      if bidder.is_ticked != is_ticked or bidder.last_cut == 0 { continue }
+      cuts_so_far += bidder.last_cut
+      bidder.remainder = tons * cuts_so_far / cuts - given
+      given += bidder.remainder
+    }
+
+    left -= tons
+  }
 }
 
 fn Model.open(edit self, round: Int, price: Price) -> Bool {
@@ -160,6 +187,12 @@ fn change_schedule(sale: Sale, edit model: Model, edit rng: random.Rng, who: Int
   expect reply.status() == if should_be_taken { 200 } else { 400 }
 }
 
+fn change_tick(sale: Sale, edit model: Model, who: Int, is_ticked: Bool) {
+  buyer = [copy sale.ann, copy sale.bo, copy sale.cy][who]
+  reply = buyer.post_call(Server.rounds.set_avoids_remainder(sale.id, is_ticked))
+  expect reply.status() == if model.tick(who, is_ticked) { 200 } else { 400 }
+}
+
 // Some schedules are saved before round 1, and new terms may put those on hold.
 fn prepare_schedules(sale: Sale, edit model: Model, edit rng: random.Rng) {
   for _ in 0..4 {
@@ -212,6 +245,7 @@ fn expect_same_figures(sale: Sale, model: Model) {
     expect shown.round.is_stopped == model.is_stopped
     expect shown.demand == bidder.demand and shown.secured == bidder.secured.size
     expect shown.answer == bidder.answer and shown.standing_price == bidder.standing_price
+    expect shown.avoids_remainder == bidder.is_ticked
     schedule = room.schedule
     expect (schedule?.steps else []).map(it => SentStep { tons: it.tons, price: it.price })
       == bidder.steps
@@ -223,6 +257,7 @@ fn expect_same_figures(sale: Sale, model: Model) {
       expect lot.price == model.prices[model.round() - 2]
     }
 
+    expect shown.lots.filter(lot => lot.is_remainder).sum(lot => lot.tons) == bidder.remainder
     sold += shown.lots.sum(lot => lot.tons)
   }
 
@@ -248,6 +283,10 @@ test "the server agrees with a plain model of an auction" (seed: u32) with scena
     for _ in 0..100 {
       if has_schedules and rng.below(5) == 0 {
         change_schedule(sale, edit model, edit rng, rng.below(3))
+      }
+
+      if rng.below(8) == 0 {
+        change_tick(sale, edit model, rng.below(3), rng.below(2) == 0)
       }
 
       take_step(sale, edit model, edit rng, may_stop)

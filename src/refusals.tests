@@ -30,7 +30,16 @@ test "a round opens whether or not its price is above every standing price" {
   })
 }
 
-type Probe = answer | stop_standing | close | open | extend | stop | save_schedule | remove_schedule
+type Probe =
+  | answer
+  | stop_standing
+  | close
+  | open
+  | extend
+  | stop
+  | save_schedule
+  | remove_schedule
+  | tick
 
 fn reply_to(probe: Probe, sale: Sale) -> (Int, Text) {
   reply = match probe {
@@ -43,12 +52,13 @@ fn reply_to(probe: Probe, sale: Sale) -> (Int, Text) {
     :save_schedule =>
       sale.ann.post_call(Server.schedules.save(sale.id, Seen.of(limestone), anns_steps))
     :remove_schedule => sale.ann.post_call(Server.schedules.remove(sale.id))
+    :tick => sale.ann.post_call(Server.rounds.set_avoids_remainder(sale.id, true))
   }
 
   (reply.status(), reply.body)
 }
 
-test "no call's reply depends on the open answers or the standing prices" {
+test "no call's reply depends on the open answers, the standing prices or a rival's tick" {
   play(() => {
     one = started_sale()
     other = sale_between(one.ann, one.bo, one.cy)
@@ -56,6 +66,7 @@ test "no call's reply depends on the open answers or the standing prices" {
     (probe, is_closed) = (Probe.all[each(0..Probe.all.size)], each(false, true))
     bid(one, [800, 600, 300], 12)
     bid(other, if is_closed { [800, 600, 300] } else { [100, 0, 0] }, each(none, Price.of(25)))
+    other.tick(other.bo)
     if is_closed {
       for id in [copy one.id, copy other.id] { one.office.send(Server.rounds.close(id, 1)) }
     }

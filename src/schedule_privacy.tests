@@ -25,7 +25,7 @@ fn save_anns(sale: Sale, last_price: Dollars) -> Reply {
 }
 
 // Each of them reads all that they can, and makes calls that are refused.
-fn pry(sale: Sale, outsiders: [TestClient]) {
+pub fn pry(sale: Sale, outsiders: [TestClient]) {
   for outsider in outsiders {
     _ = outsider.post_call(Server.rooms.one(sale.id))
     _ = outsider.post_call(Server.listings.all())
