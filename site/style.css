@@ -15,6 +15,8 @@
 /* An auction's screen has what to do next on one side, and the figures on the other. */
 .workspace { display: grid; grid-template-columns: 23rem minmax(0, 1fr); gap: 1.25rem; align-items: start }
 @media (width < 60rem) { .workspace { grid-template-columns: minmax(0, 1fr) } }
+/* The tick box makes a buyer's board taller, so it takes more room to keep all of it in view. */
+@media (height < 57rem) { .workspace .card.board:has(.remainder-box) { position: static } }
 .results { --gap: 1.25rem }
 .results .stats { display: flex; flex-wrap: wrap }
 .results .stats > div { flex: 1 0 8rem; min-width: max-content }

@@ -6,6 +6,7 @@ import ../../src/rounds
 import ./answer_form { AnswerForm, RemainderWarning, StandingPromise, standing_price }
 import ./download_link { DownloadLink }
 import ./lots_table { LotsTable }
+import ./remainder_box { RemainderBox }
 import ./round_board { RoundBoard, takes_answers }
 import ./rounds_chart { Column, RoundsChart }
 import ./schedule_card { ScheduleCard, ScheduleStatus }
@@ -17,6 +18,7 @@ pub view Bidding(room: Room, figures: BuyerFigures) {
     <RoundBoard round={figures.round}>
       <NextMove id={room.id} figures={figures} has_schedule={room.schedule is not none}/>
       <ScheduleStatus schedule={room.schedule} figures={figures}/>
+      <RemainderBox id={room.id} figures={figures}/>
     </RoundBoard>
     <div class="stack results">
       <Totals figures={figures}/>
@@ -49,7 +51,10 @@ view NextMove(id: Text, figures: BuyerFigures, has_schedule: Bool) {
     }
     if figures.lots.first_where(lot => lot.is_remainder) is some(lot) {
       <p class="muted">
-        "That includes {tons(lot.tons)} of the remainder, which went to those who cut back last. You had asked for those tons in round {lot.round}, so they cost that round's price."
+        "That includes {tons(lot.tons)} of the remainder, which went to buyers who cut back last. You had asked for those tons in round {lot.round}, so they cost that round's price."
+        if figures.avoids_remainder {
+          " You had ticked the box below, but the remainder was more than the cuts of the buyers who hadn't."
+        }
       </p>
     }
   } else if figures.demand == figures.secured {

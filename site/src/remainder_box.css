@@ -1,0 +1,1 @@
+.remainder-box { padding-block-start: 1rem; border-block-start: 1px solid var(--border) }
