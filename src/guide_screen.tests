@@ -23,3 +23,13 @@ test "the guide explains schedules" with scenarios, test_tabs {
     }
   })
 }
+
+test "the guide explains who gets the remainder" with scenarios, test_tabs {
+  play(() => {
+    tab = joined("ann").open_tab("/guide")
+    expect tab.has_text(css(".steps"), "first to those who haven't said that they'd rather not")
+    for words in ["when the last round closes", "in proportion to their cuts", "not a promise"] {
+      expect tab.has_text(css(".remainder"), words)
+    }
+  })
+}

@@ -127,6 +127,7 @@ test "a buyer who ticked it is warned that they may be sold some, and told why i
     sale.tick(sale.cy)
     tab = screen_of(sale.cy, sale)
     expect tab.has_text(css(".remainder-box"), "more than their cuts, you may still be sold some.")
+    expect tab.has_text(css(".terms"), "only what's left once the rest have their cuts back.")
     sale.play_round(3, 400, 450, 0)
     wait(2s)
     expect tab.has_text(css(".controls"), "That includes 40 t of the remainder")

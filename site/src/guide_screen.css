@@ -23,4 +23,4 @@
 .rivals { background: var(--asked) }
 .yours { background: var(--secured); color: #1c1917 }
 
-.schedules :is(p, ul) { max-width: 44rem }
+:is(.remainder, .schedules) :is(p, ul) { max-width: 44rem }

@@ -26,12 +26,33 @@ view GuideScreen() at "/guide" in Shell {
         "In the next round you can ask for the same or less, but never for less than you've secured. Not answering counts as cutting back to what you've secured."
       </Step>
       <Step title="Demand fits, and it's over">
-        "Everyone gets what they last asked for. Any remainder goes to those who just cut back, in proportion to their cuts, at the price of the round before. So you can win some of the tons that you gave up last, but never at a price that you turned down."
+        "Everyone gets what they last asked for. Any remainder goes to buyers who just cut back, at the price of the round before, and first to those who haven't said that they'd rather not have it. So you can win some or all of the tons that you gave up last, but never at a price that you turned down."
       </Step>
     </ol>
     <Trial/>
   </div>
+  <Remainder/>
   <Schedules/>
+}
+
+view Remainder() {
+  <section class="remainder">
+    <h2>"If you'd rather not have the remainder"</h2>
+    <p>
+      "From round 1 until the auction finishes, you can tick or clear “I'd rather not have any of the remainder”. What counts is how it stands when the last round closes, however you answered."
+    </p>
+    <ul>
+      <li>
+        "Those who cut back and haven't ticked it share the remainder first, in proportion to their cuts."
+      </li>
+      <li>
+        "It's a preference, and not a promise. If the remainder is more than their cuts, those who ticked it share the rest, in proportion to theirs."
+      </li>
+      <li>
+        "It isn't an answer. It changes no secured ton and no price, and nobody else sees it, though the final tons may give it away."
+      </li>
+    </ul>
+  </section>
 }
 
 view Schedules() {

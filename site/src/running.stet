@@ -68,5 +68,5 @@ fn outcome(sold: Int, supply: Int, demand: Int) -> Text {
     return "Demand matched the supply exactly, and it's all sold."
   }
 
-  "It's all sold. Demand fell to {tons(demand)}, and the other {tons(supply - demand)} went to those who cut back, at the price before."
+  "It's all sold. Demand fell to {tons(demand)}, and the other {tons(supply - demand)} went to buyers who cut back, at the price before."
 }
