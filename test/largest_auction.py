@@ -1,7 +1,8 @@
 #!/usr/bin/env python3
 """Runs the largest auction through the built server: 200 buyers who answer at once, for the most
 tons there can be. Every buyer's tons are compared with sums that are worked out here. It's then
-run again and stopped a round short, and then with the longest schedules bidding for everyone."""
+run again and stopped a round short, then with the longest schedules bidding for everyone, and then
+with half of the buyers saying that they'd rather not have the remainder."""
 import csv, http.client, io, json, os, re, subprocess, time
 from concurrent.futures import ThreadPoolExecutor
 
@@ -92,6 +93,32 @@ def check_schedules(office, buyers):
     assert found == [(f"Buyer {n}", *lot) for n in range(BUYERS) for lot in lots], found
 
 
+def check_ticks(office, buyers):
+    """Everyone ticks the box, and the even buyers clear it. Their cuts can't cover the remainder."""
+    id = start_auction(office, buyers)
+    cuts = [60_000 + 7 * n for n in range(BUYERS)]
+
+    def bid(n, round):
+        buyers[n].call("rounds/answer", id=id, round=round, tons=cuts[n] if round == 1 else 0)
+        buyers[n].call("rounds/set_avoids_remainder", id=id, avoids_remainder=round == 1 or n % 2 == 1)
+
+    for round in (1, 2):
+        if round > 1:
+            office.call("rounds/open", id=id, round=round, price=10_000, minutes=60)
+        with ThreadPoolExecutor(16) as pool:
+            list(pool.map(bid, range(BUYERS), [round] * BUYERS))
+        office.call("rounds/close", id=id, round=round)
+
+    rows = sales(office, id)
+    assert [(it["Buyer"], it["Won as"], it["Price a ton (USD)"]) for it in rows] == [
+        (f"Buyer {n}", "Remainder", "9000.00") for n in range(BUYERS)
+    ]
+    shares = [int(it["Tons"]) for it in rows]
+    assert sum(shares) == SUPPLY and shares[::2] == cuts[::2]
+    for share, cut in zip(shares[1::2], cuts[1::2]):
+        assert abs(share - (SUPPLY - sum(cuts[::2])) * cut / sum(cuts[1::2])) < 1, (share, cut)
+
+
 def asked(number, round):
     """Buyer 0 holds out for everything until the last round, while the rest cut back."""
     if number == 0:
@@ -162,6 +189,7 @@ def main():
         check_stop(office, id, ROUNDS - 1)
 
         check_schedules(office, buyers)
+        check_ticks(office, buyers)
     finally:
         server.terminate()
         server.wait()
