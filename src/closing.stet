@@ -64,6 +64,13 @@ pub fn Book.close_round(edit self, round: Int, now: Moment) {
     }
   }
 
+  // Nobody is sold a ton that they'd rather not have while a willing buyer could have taken it.
+  claim if succeeds and @positions.any(it => it.avoids_remainder and it.remainder > 0) {
+    every position in @positions {
+      position.avoids_remainder or position.remainder == position.last_cut()
+    }
+  }
+
   @check_open(round)
   if not @may_close(now) {
     fail calls.invalid("Some buyers haven't answered yet, and they still have time.")
@@ -73,6 +80,9 @@ pub fn Book.close_round(edit self, round: Int, now: Moment) {
   asked = total_demand(settled)
   prove asked == total
   prove settled.sum(it => it.last_cut()) == before.sum(it => it.demand()) - total or round == 1
+  prove round == 1
+    or settled.sum(it => if it.avoids_remainder { 0 } else { it.last_cut() })
+      == before.sum(it => if it.avoids_remainder { 0 } else { it.demand() - it.asking() })
   self = if asked > @supply {
     Book { ..self, positions: settled, stage: :between_rounds }
   } else if round == 1 {
@@ -96,6 +106,24 @@ fn after_securing(positions: [Position], supply: Tons, price: Price) -> List<Pos
   claim total_demand(result) > supply or result.sum(it => it.secured()) == total_demand(result)
   claim if positions.all(it => not it.history.is_empty()) {
     result.sum(it => it.last_cut()) == total_demand(positions) - total_demand(result)
+  }
+
+  claim every i, position in positions {
+    result[i] == Position { ..position, history: result[i].history, answer: none, remainder: 0 }
+      and result[i].history
+        == position.history + [
+          Line {
+            price,
+            asked: position.asking(),
+            secured: secured_tons(supply, position.asking(), total_demand(result)),
+          },
+        ]
+  }
+
+  claim if positions.all(it => not it.history.is_empty()) {
+    every i, position in positions {
+      result[i].last_cut() == position.demand() - position.asking()
+    }
   }
 
   claim never panics
@@ -143,9 +171,17 @@ fn with_remainder(positions: [Position], remainder: Tons) -> List<Position> {
       )
   }
 
+  claim if result.any(it => it.avoids_remainder and it.remainder > 0) {
+    every position in result {
+      position.avoids_remainder or position.remainder == position.last_cut()
+    }
+  }
+
   claim never panics
 
   cuts = positions.map(it => Cut { tons: it.last_cut(), avoids_remainder: it.avoids_remainder })
+  prove cuts.sum(cut => cut.tons) == all_cuts
+  prove cuts.sum(cut => if cut.avoids_remainder { 0 } else { cut.tons }) == willing_cuts
   shares = share_by_preference(remainder, cuts)
   prove every i, position in positions { shares[i] <= position.last_cut() }
   List.filled_by(positions.size, i => Position { ..positions[i], remainder: shares[i] })

@@ -46,7 +46,8 @@ spec fn own_position(book: Book, user_id: Str) -> Position? {
   book.positions[seat]
 }
 
-// An auctioneer may know who has answered, but not with what, or anyone's standing price.
+// An auctioneer may know who has answered, but not with what, or anyone's standing price, or who
+// would rather not have the remainder.
 spec fn differ_only_in_open_bids(one: [Position], other: [Position]) -> Bool {
   one.size == other.size and every i in 0..one.size {
     one[i].buyer_id == other[i].buyer_id
@@ -345,6 +346,20 @@ pub fn stop_standing_hides_bids(worlds: Worlds, edit tx: Tx, edit same_tx: Tx) -
 
   worlds.end_alike(edit tx, edit same_tx, (db, its_tx) => {
     rounds.stop_standing(worlds.user, edit db, edit its_tx, worlds.id)
+  })
+}
+
+pub fn remainder_choice_hides_bids(
+  worlds: Worlds,
+  edit tx: Tx,
+  edit same_tx: Tx,
+  avoids_remainder: Bool,
+) -> ProofOnly<Bool> fails nothing {
+  proved require worlds.are_alike(tx, same_tx)
+  claim result
+
+  worlds.end_alike(edit tx, edit same_tx, (db, its_tx) => {
+    rounds.set_avoids_remainder(worlds.user, edit db, edit its_tx, worlds.id, avoids_remainder)
   })
 }
 

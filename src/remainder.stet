@@ -57,6 +57,8 @@ pub spec fn is_fair_share(
   willing_cuts: Int,
   all_cuts: Int,
 ) -> Bool {
+  opaque
+
   if remainder < willing_cuts {
     if avoids_remainder {
       share == 0

@@ -5,6 +5,7 @@ import calls { Seen }
 import server/backend { Staff, Tx, User }
 import ../share/units { Price, Tons }
 import ./access { saved_book }
+import ./book_rules
 import ./position { Position }
 import ./rounds { Lineup, Minutes }
 import ./state { State }
@@ -50,6 +51,7 @@ pub fn answer_is_saved_as_sent(
     saved_position(db, id, tx.user_id) is some(buyer)
       and buyer.answer == tons
       and buyer.standing_price == standing_price
+      and saved_position(old db, id, tx.user_id)?.avoids_remainder == buyer.avoids_remainder
   }
 
   rounds.answer(user, edit db, edit tx, id, round, tons, standing_price)
@@ -62,6 +64,39 @@ pub fn stop_standing_keeps_the_answer(user: User, edit db: State, edit tx: Tx, i
   }
 
   rounds.stop_standing(user, edit db, edit tx, id)
+}
+
+pub fn remainder_choice_is_saved_as_sent(
+  user: User,
+  edit db: State,
+  edit tx: Tx,
+  id: Text,
+  avoids_remainder: Bool,
+) {
+  claim succeeds
+    == (old db.auctions.has(id)
+      and saved_position(old db, id, tx.user_id) is not none
+      and saved_book(old db, id)?.stage != :finished)
+
+  // Nothing else changes, so it isn't an answer.
+  claim if succeeds {
+    saved_position(old db, id, tx.user_id) is some(buyer)
+      and saved_position(db, id, tx.user_id) == Position { ..buyer, avoids_remainder }
+  }
+
+  claim if succeeds {
+    saved_book(old db, id) is some(was)
+      and saved_book(db, id) is some(saved)
+      and book_rules.has_same_clock(was, saved)
+      and saved.positions.size == was.positions.size
+      and every i, rival in was.positions {
+        rival.buyer_id == tx.user_id or saved.positions[i] == rival
+      }
+  }
+
+  claim identical(db.schedules, old db.schedules)
+
+  rounds.set_avoids_remainder(user, edit db, edit tx, id, avoids_remainder)
 }
 
 pub fn close_ends_the_named_round(staff: Staff, edit db: State, edit tx: Tx, id: Text, round: Int) {

@@ -139,6 +139,7 @@ export mutation close(_staff: Staff, edit db: State, edit tx: Tx, id: Text, roun
   prove book_rules.secures_what_is_left(before, book)
   prove book_rules.shares_remainder(before, book)
   prove book_rules.has_only_own_standing_prices(before, book, tx.user_id)
+  prove book_rules.has_only_own_remainder_choices(before, book, tx.user_id)
   round_mail.queue(edit tx, id, book)
   db.books.put(id, Private(id, book))
 }
