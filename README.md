@@ -2,7 +2,7 @@
 
 A web app in which a quarry sells its season's stone by a clock auction. The auctioneer announces a rising price each round, and buyers privately say how many tons they'd take. Whenever a buyer's rivals together want less than the supply, that buyer secures the difference at that round's price.
 
-- **Buyers** register, ask to take part, and answer each round, or leave a standing price or a whole schedule of tons and prices that answers for them. They see their tons at every price, and are mailed when a round needs them.
+- **Buyers** register, ask to take part, and answer each round, or leave a standing price or a whole schedule of tons and prices that answers for them. They can say that they'd rather not have the remainder. They see their tons at every price, and are mailed when a round needs them.
 - **Auctioneers** publish an auction, admit buyers with or without a limit, open and close its rounds, stop it if it can't go on, and download the sales.
 - **Admins** are auctioneers who also give out roles. Any admin can demote or disable another.
 
@@ -24,7 +24,7 @@ For any buyers, quantities and prices:
 - A quantity is accepted exactly when it's for the open round, comes before the deadline, and lies between what the buyer has secured and their demand so far.
 - From round to round the price rises, no buyer's demand does, and no secured ton is lost.
 - Closing a round secures for each buyer what their rivals leave, up to what they asked for. It can be done exactly when time is up or no answer is awaited.
-- The remainder is shared in proportion to the last round's cuts, to within a ton.
+- The remainder goes first to those who cut back in the last round and haven't ticked the box about it. Someone who has ticked it is sold some only if all of those got their whole cuts back, and nobody gets more than their cut. Each group shares in proportion to its cuts, to within a ton.
 - A buyer's lots add up to what they won. Each is listed once, and has the price of the round that secured it, or for the remainder the round before the last. The tons that cost a round's price or more never come to more than they asked for in that round.
 - A schedule's answer is its first step that reaches the price, or nothing past the last, kept between what the buyer has secured and their demand. It never bids for a new ton that no step offers at that price, and on hold it gives no answer.
 
@@ -37,6 +37,7 @@ For every mutation, including any that's added later:
 - When a round opens or gets more time, each schedule gives its answer as above, unless one is already in. Nobody who has a schedule gets a standing price, and saving one ends any.
 - Only its buyer writes a schedule's steps, takes it off hold or removes it, unless the auction is deleted. A change to any term but the start time puts it on hold, and so does being declined. Nobody else can put it on hold for any other reason. Withdrawing removes it.
 - A round doesn't close while a buyer who has a choice still has time to answer. It closes on the quantities that were sent, counting silence as what's secured, and gives out secured tons and the remainder as above.
+- Everyone's box about the remainder starts unticked, and nobody else can tick or clear it. A close goes by the boxes as they then stand, and they play no part in the tons that it secures, or in whether it ends the auction.
 - A closed round is never rewritten, so secured tons keep their price.
 - An auction is stopped only between rounds. That changes nobody's tons or prices, and nothing is sold after it.
 
@@ -44,22 +45,23 @@ For today's calls:
 - An answer is taken exactly when it comes from one of the auction's buyers, its quantity is acceptable as above, and any standing price is above the round's and from a buyer with no schedule. It's saved as it was sent.
 - A schedule is taken exactly when its buyer is waiting, admitted or seated in an auction that hasn't finished, the terms that they sent are the saved ones apart from the start time, and its steps are as NOTES.md says. It's saved as it was sent, and answers at once just if the round is taking answers and none is in.
 - The same buyers can remove their schedule, which changes no answer.
+- Ticking or clearing the box is taken exactly when it comes from a buyer with a seat in an auction that hasn't finished. It's saved as it was sent, and changes no answer, standing price or schedule, and nothing about the round. Answering, stopping a standing price, and saving or removing a schedule leave the box as it was.
 - When a call opens, extends or closes a round, that's the round that it named, with the price and the minutes that it gave.
 - A stop is taken exactly when it comes between rounds, from an auctioneer who runs the auction, and names the latest round. The auction has then finished, and each buyer has won just what they had secured.
 - A buyer is sent their own lots.
 - Staff get permission to change an account exactly when every auction that they entered has finished. The compiler checks that no call gets staff's permission in another way.
 
 About privacy, for an auction's screen, the list of auctions, the rows of the CSV file and the mail about a round:
-- What a buyer is sent about an auction doesn't depend on who else entered it or has a seat, or on any of their figures, except through that person's own figures, the round's number, price, deadline and stage, whether it was stopped, and the totals if the terms show those. Secured tons do tell a buyer their rivals' combined demand (NOTES.md).
+- What a buyer is sent about an auction doesn't depend on who else entered it or has a seat, or on any of their figures or ticks, except through that person's own figures, the round's number, price, deadline and stage, whether it was stopped, and the totals if the terms show those. Secured tons do tell a buyer their rivals' combined demand (NOTES.md).
 - Someone who has no seat and doesn't run it learns only its terms, their own entry, and whether it has started or finished, but not whether it was stopped.
-- What an auctioneer is sent doesn't depend on an open answer's quantity or on a standing price, except through who has answered.
+- What an auctioneer is sent doesn't depend on an open answer's quantity, a standing price or a tick, except through who has answered and the tons that are finally sold.
 
 About a schedule's privacy, apart from the answers that it gives:
 - An auction's screen, each line of the list, the rows of the CSV file and the text of the mail about a round or a hold don't depend on anyone else's schedule, or on whether they have one.
 - Nor does the reply or the refusal of a call that edits the terms, declines a buyer, starts the auction, opens or extends a round, answers, or saves a schedule. So saving one can't hold up the start. The compiler checks that no other call can open someone else's schedule, though any could see that there is one.
 
-About refusals, for the calls that answer, stop a standing price, save or remove a schedule, open, extend or close a round, or stop an auction:
-- Whether the call is refused, and why, doesn't depend on any of that auction's bids that are hidden from its caller. The compiler checks that no other call gets a whole book.
+About refusals, for the calls that answer, stop a standing price, tick or clear the box, save or remove a schedule, open, extend or close a round, or stop an auction:
+- Whether the call is refused, and why, doesn't depend on any of that auction's bids or ticks that are hidden from its caller. The compiler checks that no other call gets a whole book.
 
 **Where the proofs stop.** They're about the server's functions and saved rows. They take the store's word that it saves what it's given, and the server's word for who is calling and what time it is. Most say nothing about a call that panics, which saves nothing. The rules for every mutation are about changes, so they don't vouch for rows that an older release saved. The privacy proofs cover only the functions that src/privacy.stet and schedule_privacy.stet name, and not how long a reply takes, a panic, or a change that the store turns down. That rivals' entries don't show in the list is proved for one line of it at a time. Someone who follows the server's time can tell when anyone saves, but not who or what.
 
@@ -69,10 +71,11 @@ About refusals, for the calls that answer, stop a standing price, save or remove
 
 ## What's only tested
 - That an auctioneer's valid calls are taken, apart from a stop. That includes when the start has to be confirmed again, and that a limit is saved as it was typed. The running server is compared with a plain model over random auctions, and is searched for a request that breaks a rule.
-- That nothing else gives a bid away, such as a panic, the writing of the CSV file or a query that's added later. Tests compare everything that an outsider is sent when a bid or a schedule differs. They compare mail only for a schedule's last step. The compiler checks that only the functions listed in src/main.stet can open a saved bid.
-- That a buyer is sent their own schedule, that a refusal names the step that's wrong, and that schedules go when their auction is deleted.
+- That nothing else gives a bid away, such as a panic, the writing of the CSV file or a query that's added later. Tests compare everything that an outsider is sent when a bid, a schedule or a tick differs. They compare mail only for a schedule's last step and for a tick. The compiler checks that only the functions listed in src/main.stet can open a saved bid.
+- Who gets the remainder's odd tons.
+- That a buyer is sent their own schedule and tick, that a refusal names the step that's wrong, and that schedules go when their auction is deleted.
 - Who is mailed and when, everything on the screens, costs and averages, the address beside each sale, and the rest of accounts and roles, including who may see the list of people.
-- Lost replies, screens that are out of date, a device whose clock is wrong, mail after an outage, crashes and restarts, six races in about ten orders each, and three auctions of 200 buyers on the built server. One of those is stopped, and in another everyone has a schedule of 20 steps.
+- Lost replies, screens that are out of date, a device whose clock is wrong, mail after an outage, crashes and restarts, seven races in about ten orders each, and four auctions of 200 buyers on the built server. One of those is stopped, in another everyone has a schedule of 20 steps, and in a third half of them tick the box.
 
 ## Finding your way
 - src/book.stet, closing.stet, position.stet and remainder.stet are the auction itself, with share/securing.stet and schedule.stet. They know nothing of accounts or the store.
