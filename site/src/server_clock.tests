@@ -31,7 +31,7 @@ fn room(deadline: Moment) -> Text {
   terms = `{"title": "Limestone", "supply": 1000, "opening_price": 10}`
   round = json.fill(`{"number": 1, "price": 10, "deadline": ?, "stage": "open"}`, deadline)
   figures = `"demand": 1000, "secured": 0, "history": [], "lots": [], "total_demands": []`
-  part = "\{\"bidding\": \{\"round\": {round}, {figures}\}\}"
+  part = "\{\"bidding\": \{\"round\": {round}, {figures}, \"avoids_remainder\": false\}\}"
   "\{\"id\": \"one\", \"terms\": {terms}, \"phase\": \"under_way\", \"part\": {part}\}"
 }
 
