@@ -19,16 +19,18 @@ Open http://127.0.0.1:8081, sign in as that admin, and publish an auction. Regis
     stet test --scripts    # runs the tests, and then the built server
 
 ## What's proved
+These proofs are about the server, and not the page. A buyer has a *seat* if they were admitted when round 1 opened. Their *cut* is the tons that they gave up in the last round, and a *lot* is tons that they won together, at one price. The *box* is "I'd rather not have any of the remainder".
+
 For any buyers, quantities and prices:
 - Total sales never exceed the supply. An auction that isn't stopped ends in the first round in which demand fits, and unless that's round 1, every ton is sold.
 - A quantity is accepted exactly when it's for the open round, comes before the deadline, and lies between what the buyer has secured and their demand so far.
 - From round to round the price rises, no buyer's demand does, and no secured ton is lost.
 - Closing a round secures for each buyer what their rivals leave, up to what they asked for. It can be done exactly when time is up or no answer is awaited.
-- The remainder goes first to those who cut back in the last round and haven't ticked the box about it. Someone who has ticked it is sold some only if all of those got their whole cuts back, and nobody gets more than their cut. Each group shares in proportion to its cuts, to within a ton.
+- The remainder goes first to those who cut back in the last round and haven't ticked the box. Someone who has ticked it is sold some only if all of those got their whole cuts back, and nobody gets more than their cut. Each group shares in proportion to its cuts, to within a ton.
 - A buyer's lots add up to what they won. Each is listed once, and has the price of the round that secured it, or for the remainder the round before the last. The tons that cost a round's price or more never come to more than they asked for in that round.
 - A schedule's answer is its first step that reaches the price, or nothing past the last, kept between what the buyer has secured and their demand. It never bids for a new ton that no step offers at that price, and on hold it gives no answer.
 
-For every mutation, including any that's added later:
+For every request that changes what's saved, including any that's added later:
 - Only a buyer enters themselves, and one who was declined can't clear that. Only an auctioneer who hasn't entered an auction changes its terms, decides on its buyers or moves it on.
 - A buyer's limit is changed or cleared only by an auctioneer who runs that auction. Asking, withdrawing, admitting and declining leave it as it was.
 - Round 1 opens at the opening price, and not before the start time. It seats each admitted buyer once, with their limit, and nobody else. After that, the terms and the buyers don't change.
@@ -37,41 +39,47 @@ For every mutation, including any that's added later:
 - When a round opens or gets more time, each schedule gives its answer as above, unless one is already in. Nobody who has a schedule gets a standing price, and saving one ends any.
 - Only its buyer writes a schedule's steps, takes it off hold or removes it, unless the auction is deleted. A change to any term but the start time puts it on hold, and so does being declined. Nobody else can put it on hold for any other reason. Withdrawing removes it.
 - A round doesn't close while a buyer who has a choice still has time to answer. It closes on the quantities that were sent, counting silence as what's secured, and gives out secured tons and the remainder as above.
-- Everyone's box about the remainder starts unticked, and nobody else can tick or clear it. A close goes by the boxes as they then stand, and they play no part in the tons that it secures, or in whether it ends the auction.
+- Everyone's box starts unticked, and nobody else can tick or clear it. A close goes by the boxes as they then stand, and they play no part in the tons that it secures, or in whether it ends the auction.
 - A closed round is never rewritten, so secured tons keep their price.
 - An auction is stopped only between rounds. That changes nobody's tons or prices, and nothing is sold after it.
 
-For today's calls:
+For the requests that the server has today:
 - An answer is taken exactly when it comes from one of the auction's buyers, its quantity is acceptable as above, and any standing price is above the round's and from a buyer with no schedule. It's saved as it was sent.
 - A schedule is taken exactly when its buyer is waiting, admitted or seated in an auction that hasn't finished, the terms that they sent are the saved ones apart from the start time, and its steps are as NOTES.md says. It's saved as it was sent, and answers at once just if the round is taking answers and none is in.
 - The same buyers can remove their schedule, which changes no answer.
 - Ticking or clearing the box is taken exactly when it comes from a buyer with a seat in an auction that hasn't finished. It's saved as it was sent, and changes no answer, standing price or schedule, and nothing about the round. Answering, stopping a standing price, and saving or removing a schedule leave the box as it was.
-- When a call opens, extends or closes a round, that's the round that it named, with the price and the minutes that it gave.
+- Opening, extending or closing a round acts on the round that was named, with the price and the minutes that were given.
 - A stop is taken exactly when it comes between rounds, from an auctioneer who runs the auction, and names the latest round. The auction has then finished, and each buyer has won just what they had secured.
-- A buyer is sent their own lots.
-- Staff get permission to change an account exactly when every auction that they entered has finished. The compiler checks that no call gets staff's permission in another way.
+- An auction's screen is sent the buyer's own lots. That the CSV file has the right lots is only tested.
+- The check before an auctioneer or admin changes someone's account passes exactly when every auction that they entered has finished. It isn't proved that every such change makes that check, though each does today.
 
-About privacy, for an auction's screen, the list of auctions, the rows of the CSV file and the mail about a round:
-- What a buyer is sent about an auction doesn't depend on who else entered it or has a seat, or on any of their figures or ticks, except through that person's own figures, the round's number, price, deadline and stage, whether it was stopped, and the totals if the terms show those. Secured tons do tell a buyer their rivals' combined demand (NOTES.md).
+About privacy, for an auction's screen, the list of auctions, the rows of the CSV file and the text of the mail that a round is open:
+- A buyer learns nothing of who their rivals are, or of their figures or ticks, except through the buyer's own figures, the state of the round, and the totals if the terms show those. The state of the round is its number, price, deadline and stage, and whether the auction was stopped. A buyer's own figures do tell them something: secured tons give their rivals' combined demand, and a share of the remainder can give away a tick.
 - Someone who has no seat and doesn't run it learns only its terms, their own entry, and whether it has started or finished, but not whether it was stopped.
-- What an auctioneer is sent doesn't depend on an open answer's quantity, a standing price or a tick, except through who has answered and the tons that are finally sold.
+- What an auctioneer is sent doesn't depend on an open answer's quantity, a standing price or a tick, except through who has answered, the closed rounds' quantities and the tons that are finally sold.
 
 About a schedule's privacy, apart from the answers that it gives:
 - An auction's screen, each line of the list, the rows of the CSV file and the text of the mail about a round or a hold don't depend on anyone else's schedule, or on whether they have one.
-- Nor does the reply or the refusal of a call that edits the terms, declines a buyer, starts the auction, opens or extends a round, answers, or saves a schedule. So saving one can't hold up the start. The compiler checks that no other call can open someone else's schedule, though any could see that there is one.
+- Nor does the reply or refusal to a request that edits the terms, declines a buyer, starts the auction, opens or extends a round, answers, or saves a schedule. So saving one can't hold up the start.
 
-About refusals, for the calls that answer, stop a standing price, tick or clear the box, save or remove a schedule, open, extend or close a round, or stop an auction:
-- Whether the call is refused, and why, doesn't depend on any of that auction's bids or ticks that are hidden from its caller. The compiler checks that no other call gets a whole book.
+About refusals, for the requests that answer, stop a standing price, tick or clear the box, save or remove a schedule, open, extend or close a round, or stop an auction:
+- Whether it's refused, and why, doesn't depend on any of that auction's bids or ticks that are hidden from whoever sent it.
 
-**Where the proofs stop.** They're about the server's functions and saved rows. They take the store's word that it saves what it's given, and the server's word for who is calling and what time it is. Most say nothing about a call that panics, which saves nothing. The rules for every mutation are about changes, so they don't vouch for rows that an older release saved. The privacy proofs cover only the functions that src/privacy.stet and schedule_privacy.stet name, and not how long a reply takes, a panic, or a change that the store turns down. That rivals' entries don't show in the list is proved for one line of it at a time. Someone who follows the server's time can tell when anyone saves, but not who or what.
+**Where the proofs stop.**
+- "As it was sent" means as it reached the server. That the page sends what a buyer typed is only tested, and REVIEWS.md has a case where the schedule's form doesn't.
+- The proofs trust the store to save what it's given, and the server to know who is asking and what time it is. Most say nothing about a request that panics, which saves nothing.
+- The rules for every request are about changes, so they don't vouch for data that an older release saved.
+- Privacy is proved only for the replies above, and not for one that's added later. The compiler checks that only the functions listed in src/main.stet open a saved bid or schedule, but new code could ask one of those for a rival's figures. That rivals' entries don't show in the list is proved for one line of it at a time.
+- The privacy proofs leave out who is mailed, how long a reply takes, a panic, and a change that the store turns down. A signed-in user with an altered page can tell when anyone saves something, but not who or what.
+- Nothing is hidden from whoever runs the server. Its data has every bid, and its log says who used the box or saved a schedule.
 
 ## What's checked as it runs
 - That only staff can set someone else's name. A change that breaks this saves nothing.
-- The rules for every mutation are checked at each change too, as well as proved.
+- The rules for every request are checked at each change too, as well as proved.
 
 ## What's only tested
-- That an auctioneer's valid calls are taken, apart from a stop. That includes when the start has to be confirmed again, and that a limit is saved as it was typed. The running server is compared with a plain model over random auctions, and is searched for a request that breaks a rule.
-- That nothing else gives a bid away, such as a panic, the writing of the CSV file or a query that's added later. Tests compare everything that an outsider is sent when a bid, a schedule or a tick differs. They compare mail only for a schedule's last step and for a tick. The compiler checks that only the functions listed in src/main.stet can open a saved bid.
+- That an auctioneer's valid requests are taken, apart from a stop. That includes when the start has to be confirmed again, and that a limit is saved as it was typed. The running server is compared with a plain model over random auctions, and is searched for a request that breaks a rule.
+- That nothing else gives a bid away, such as a panic, the writing of the CSV file or a query that's added later. Tests compare everything that an outsider is sent when a bid, a schedule or a tick differs. They compare mail only for a schedule's last step and for a tick.
 - Who gets the remainder's odd tons.
 - That a buyer is sent their own schedule and tick, that a refusal names the step that's wrong, and that schedules go when their auction is deleted.
 - Who is mailed and when, everything on the screens, costs and averages, the address beside each sale, and the rest of accounts and roles, including who may see the list of people.
