@@ -33,3 +33,37 @@ Each of these was tried, and most are as NOTES.md or README.md says, but each co
 - **Odd input:** extreme round numbers, very long ids, names that look like formulas or have quotes and line breaks, a visitor's download, and inviting or registering an address that's taken or invited.
 - **Mail:** with up to half of 60 addresses put off or refused by the relay, the rest had theirs within about 7 s.
 - **The page:** numbers as typed in English, French and German, start times at a change of the clocks and in the year 9999, and limits that aren't numbers. Also double clicks, closing without 200 buyers on a phone, and the largest figures. Ticks, answers and more time were tried through outages, lost replies, reloads, Back or a restart.
+
+## 2027-01-09, a second look, at ea5a31c
+Two more bugs, both on a phone's screen. None was found in the server. The code hasn't changed since the review above, so its bug is still open. This one used the built server, and Chromium with its phone and touch emulation, but no real phone.
+
+### Bug 1: scrolling down to the Answer button can change the tons that it sends
+**Input.** The supply is 1,000 t. Ann, Bo and Cy ask for 800, 600 and 300 t at $10, and round 2 opens at $11. Ann opens it on a touch screen of 390 by 700. Her field has 800 t, which she wants to keep, and the Answer button is below the bottom of the screen.
+1. She swipes straight up by 480 pixels to reach it. Her thumb starts at (132, 562), which is on the slider's track and nowhere near its handle.
+2. She taps "Answer at $11.00".
+
+**The right answer.** She asks for 800 t, since she only scrolled. A cut can't be undone once its round has closed, and if hers is the last answer, that can be at once.
+
+**What it did.** The page scrolled, the field changed to 303, and 303 t was saved as her answer. The field and "You've asked for 303 t" were both off the top of the screen by then. All that showed it were the slider's handle and the gray text about her bill and "the other 497 t".
+
+### Bug 2: on a phone, the auctioneer can't tell apart two applicants who have the same name
+**Input.** Two people register as "Northern Roads", with accounts@northernroads.com and accounts@northernroads.net, and both ask to take part. The auctioneer opens the auction on a screen that's 390 pixels wide.
+
+**The right answer.** Each row shows its whole address. NOTES.md says that the auctioneer is given the address because "two buyers may have the same name". Anyone can register under any name, and the buyers are fixed once round 1 opens.
+
+**What it did.** Both rows read "Northern Roads" and "accounts@northernroad…", with the same avatar and an Admit button, and the rest of the address is nowhere on that screen. More is cut off at 430 pixels. At 768 and 1,280 it's whole.
+
+### For the owner to decide
+1. **On a slow link, an early press of Answer is dropped with no notice.** With the page's script not in the browser's cache, at 400 kbit/s, the form shows for about 3 s before it works. A press or a tick in that time saves nothing, and the screen goes on showing no answer. A typed 500 goes back to 800, with a notice, and the next press sends 800 t. Other screens drop early presses too. With the script cached, the press was taken.
+2. **A bidder who is made an auctioneer can still look up and decline their rivals in other auctions.** While bidding against Bo, Ann was refused People. But she was sent his name, address and bids from an earlier auction, and declined him in a coming one.
+3. **A disabled admin's invitation still works.** An admin invited a spare address as an admin, and was then disabled. The link still made a new admin.
+4. **"Time to answer" goes back to 10 minutes at a reload.** The auctioneer had chosen 1 day, and the question before a round opens doesn't give its length.
+5. **A name can garble the address beside it.** A buyer whose name ends in the invisible character U+202E shows in the auctioneer's Buyers table as "Bo(moc.elpmaxe@yc)".
+
+### What else was tried, and was right
+- **Upgrades:** auctions that were saved by 42aa87b, 8ac9e7e and 07f35f0, before the start, midway and finished. Each kept its sales, limits, standing prices and any schedule, and an old page that was left open could still answer.
+- **Mail through a relay:** 16 titles with line breaks, control characters and other scripts, and addresses with capitals, accents or a formula's first sign. Each mail came once, and the sales sheet escaped those addresses.
+- **Unsaved typing:** a schedule's draft after a closed tab, in a second tab or another auction, after a decline, and with another account on the device. Also the answer's field and slider after a reload or Back, and editing only the start time of terms that have odd spacing.
+- **Tables:** sorting by money, filtering by a name full of punctuation, scrolling through 122 lots, and printing 42.
+- **Load:** with 40 finished auctions of 200 buyers and 40 rounds saved, and 200 buyers asking for their screens twice a second, a round's 200 answers took 1.5 s in all.
+- **Accounts:** an ADMIN_EMAIL that's already a buyer's doesn't make them an admin.
