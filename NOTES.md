@@ -1,7 +1,7 @@
 # Notes
 
 ## Open questions
-- Who gets the remainder when it's more than the cuts of those who haven't ticked "I'd rather not have any of the remainder", as when everyone has? The ticket only says "by preference". The whole supply has to be sold, and nobody can be sold tons that they didn't ask for, so for now those who ticked it share the rest, and the screens warn them of that.
+None.
 
 ## Rules that must always hold
 ### Who may see and do what
