@@ -62,6 +62,14 @@ pub fn started_sale(terms: Terms = limestone) -> Sale {
   sale
 }
 
+// Round 2 is open at $11, after Ann, Bo and Cy asked for 800, 600 and 300 t.
+pub fn sale_in_round_two() -> Sale {
+  sale = started_sale()
+  sale.play_round(1, 800, 600, 300)
+  sale.open(2, 11)
+  sale
+}
+
 // Has Ann, Bo and Cy answer, and closes the round.
 pub fn Sale.play_round(self, round: Int, ann: Tons, bo: Tons, cy: Tons) {
   @ann.send(Server.rounds.answer(@id, round, ann))
