@@ -9,6 +9,8 @@ import ./rounds { Sale, sale_in_round_two }
 with scenarios, test_tabs
 
 const tons_field = "Tons you'd take in all"
+const standing_field = "Stay in up to ($ a ton)"
+const slider = "Slide to choose tons"
 
 // A browser may take touches without telling the page that it has a touch screen.
 fn anns_phone(sale: Sale, reports_touch: Bool = true) -> BrowserTab {
@@ -42,5 +44,35 @@ test "a swipe up to the Answer button leaves the tons as they were" {
     expect tab.bounding_box(css("body")).y < -400.0
     tab.tap("Answer at $11.00")
     expect figures_of(sale.ann, sale.id).answer == wanted
+  })
+}
+
+// The points are closer together than any control is tall, so this covers one that's added later.
+test "no swipe or turn of the wheel, anywhere on the board, changes a field or saves anything" {
+  set_time_limit(5m)
+  play(() => {
+    sale = sale_in_round_two()
+    sale.ann.send(Server.rounds.answer(sale.id, 2, 450, 20))  // This centers the slider's handle.
+    saved = figures_of(sale.ann, sale.id)
+    tab = anns_phone(sale, reports_touch: each(true, false))
+    (x, drift) = each((132.0, 0.0), (195.0, 30.0))
+    board = tab.bounding_box(css(".controls"))
+    var y = board.y
+    while y < board.y + board.height {
+      tab.scroll_by(css("nav"), 0.0, y + tab.bounding_box(css("body")).y - 560.0)
+      swipe_up(tab, x, 560.0, drift)
+      expect (tab.value(tons_field), tab.value(standing_field)) == ("450", "20.00")
+      y += 14.0
+    }
+
+    for control in [tons_field, slider, standing_field] {
+      if tab.is_visible(control) {
+        tab.focus(control)
+        tab.scroll_by(control, 30.0, 100.0)
+      }
+    }
+
+    tab.tap("Change answer")
+    expect figures_of(sale.ann, sale.id) == saved
   })
 }
