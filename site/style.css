@@ -29,6 +29,7 @@
 @media (width < 30rem) { .lots :is(th, td) { padding-inline: .2rem; font-size: .8125rem } }
 .buyer { display: block; max-width: 18rem; white-space: normal; overflow-wrap: anywhere }
 .quantity { height: 3rem; font-size: 1.5rem; font-weight: 650 }
+@media (any-pointer: coarse) { .tons-slider { display: none } }
 .notice { align-items: start; justify-items: start; border-inline-start: 4px solid var(--primary) }
 .description { max-width: 44rem; white-space: pre-line; overflow-wrap: anywhere }
 h1 { overflow-wrap: anywhere }

@@ -76,3 +76,24 @@ test "no swipe or turn of the wheel, anywhere on the board, changes a field or s
     expect figures_of(sale.ann, sale.id) == saved
   })
 }
+
+test "a touch screen has no slider" {
+  play(() => {
+    tab = anns_phone(sale_in_round_two())
+    expect tab.is_visible(tons_field) and not tab.is_visible(slider)
+  })
+}
+
+test "the slider ignores a finger, and then still follows the keys and a mouse" {
+  play(() => {
+    tab = anns_phone(sale_in_round_two(), reports_touch: false)
+    tab.tap(slider)
+    expect (tab.value(tons_field), tab.value(slider)) == ("800", "800")
+    tab.press_in(slider, "left")
+    expect tab.value(tons_field) == "799"
+    tab.tap(slider)
+    wait(1s)
+    tab.click(slider)
+    expect tab.value(tons_field) == "450"
+  })
+}

@@ -28,13 +28,7 @@ pub view AnswerForm(id: Text, figures: BuyerFigures, has_schedule: Bool) {
       value={edit @typed}
       required
     />
-    <input
-      type="range"
-      aria-label="Slide to choose tons"
-      min={figures.secured}
-      max={figures.demand}
-      value={edit @typed}
-    />
+    <TonsSlider figures={figures} wanted={@typed} on.slide={@typed = value}/>
     if @typed is some(wanted) { <Outlook figures={figures} wanted={wanted}/> }
     if not has_schedule {
       <Field
@@ -50,6 +44,24 @@ pub view AnswerForm(id: Text, figures: BuyerFigures, has_schedule: Bool) {
       if figures.answer is none { "Answer at {money(@price)}" } else { "Change answer" }
     </button>
   </form>
+}
+
+// A finger that lands on a slider moves it, even if it's only scrolling. So style.css hides this on
+// a touch screen, and it ignores touches in a browser that doesn't say that it has one.
+view TonsSlider(figures: BuyerFigures, wanted: Tons?, on.slide: Tons?) {
+  var is_touched = false
+
+  <input
+    type="range"
+    class="tons-slider"
+    aria-label="Slide to choose tons"
+    min={figures.secured}
+    max={figures.demand}
+    value={wanted}
+    on.pointerdown={@is_touched = event.touch or event.pen}
+    on.keydown={@is_touched = false}
+    on.input={if not @is_touched { on.slide(value) }}
+  />
 }
 
 // What's saved, which the form's fields don't follow if it's changed on another device.
