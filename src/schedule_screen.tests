@@ -117,7 +117,7 @@ test "the screen says that a schedule is on hold, before the start and after it"
 
 // ## Editing
 
-fn type_step(tab: BrowserTab, number: Int, tons: Str, price: Str) {
+pub fn type_step(tab: BrowserTab, number: Int, tons: Str, price: Str) {
   tab.type("Step {number}: tons", tons)
   tab.type("Step {number}: price", price)
 }
