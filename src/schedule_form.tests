@@ -1,12 +1,14 @@
 // Whose steps the schedule's form has, when the saved schedule changes while it's open.
+import random
 import test_server { every_time }
 import test_tabs { BrowserTab, css }
 import server/scenarios { wait }
+import ../share/units { Dollars }
 import ./main { play }
 import ./rounds { Sale, ready_sale }
 import ./schedule_screen { type_step }
 import ./schedules { anns_steps, as_saved }
-import ./steps { steps_of }
+import ./steps { SentStep, steps_of, to_schedule }
 
 with scenarios, test_tabs
 
@@ -87,5 +89,119 @@ test "a step isn't doubled while the replies to its save are lost" {
 
     expect tab.address() == "/auctions/{sale.id}"
     expect sale.schedule_of(sale.ann) == as_saved(steps_of([(300, 12)]))
+  })
+}
+
+// ## Any order of events
+
+// What the ticket says of the form: it has her own steps once she has changed anything, and until
+// then the saved ones.
+data Model { saved: List<SentStep> = [], own: List<(Text, Text)>? = none }
+
+fn Model.shown(self) -> List<(Text, Text)> {
+  if @own is some(own) { return own }
+  if @saved.is_empty() { return [("", "")] }
+  @saved.map(step => ("{step.tons}", "{step.price}"))
+}
+
+// These share some of their steps and prices, as a merge would need.
+const phones_schedules: List<List<SentStep>> = [
+  anns_steps,
+  steps_of([(900, 11)]),
+  steps_of([(800, 10.50), (700, 11), (500, 14)]),
+  steps_of([(850, 10.50), (500, 13)]),
+]
+
+fn change_form(tab: BrowserTab, edit model: Model, edit rng: random.Rng) {
+  var steps = model.shown()
+  i = rng.below(steps.size)
+  (tons, price) = ("{950 - 150 * i - rng.below(9)}", "{10 + i}.{rng.below(9)}5")
+  match rng.below(5) {
+    0 => {
+      tab.click("Add a step before step {i + 1}")
+      steps.insert(i, ("", ""))
+    }
+    1 if steps.size > 1 => {
+      tab.click("Remove step {i + 1}")
+      _ = steps.remove(i)
+    }
+    2 => {  // A change counts even if she takes it back.
+      tab.type("Step {i + 1}: tons", "1")
+      tab.type("Step {i + 1}: tons", steps[i].0)
+    }
+    3 => {
+      tab.click("Add a step")
+      tab.click("Remove step {steps.size + 1}")
+    }
+    else => {
+      type_step(tab, i + 1, tons, price)
+      steps[i] = (tons, price)
+    }
+  }
+
+  model.own = steps
+}
+
+// Steps that are blank or out of order are refused, and stay in the form.
+fn press_save(tab: BrowserTab, edit model: Model) {
+  shown = model.shown()
+  tab.click("Save schedule")
+  sent = shown.filter_map(((tons, price)) => {
+    some(SentStep { tons: try tons.to_int(), price: try Dollars.read(price) })
+  })
+
+  if sent.size < shown.size { return }
+  _ = to_schedule(sent, 10) catch _ { return }
+  model = Model { saved: sent }
+  tab.click(css(".schedule a"))
+}
+
+fn expect_same(sale: Sale, tab: BrowserTab, model: Model) {
+  wait(2s)
+  expect fields(tab) == model.shown()
+  stored = sale.schedule_of(sale.ann)?.steps else []
+  expect stored.map(it => SentStep { tons: it.tons, price: it.price }) == model.saved
+}
+
+test "the form shows and saves just her steps, or if it's untouched the saved ones" (seed: u32) {
+  set_time_limit(2m)
+  play(() => {
+    sale = ready_sale()
+    var tab = anns_form(sale), model = Model {}, rng = random.new(seed)
+    for _ in 0..16 {
+      match rng.below(14) {
+        0..=3 => change_form(tab, edit model, edit rng)
+        4..=6 => {
+          model.saved = phones_schedules[rng.below(phones_schedules.size)]
+          sale.save(sale.ann, model.saved)
+        }
+        7 => {
+          sale.ann.send(Server.schedules.remove(sale.id))
+          model.saved = []
+        }
+        8 | 9 => tab.reload()
+        10 => {
+          tab.close()
+          tab = anns_form(sale)
+        }
+        11 => {
+          tab.click("Cancel")
+          tab.click(css(".schedule a"))
+          model.own = none
+        }
+        else => press_save(tab, edit model)
+      }
+
+      expect_same(sale, tab, model)
+    }
+
+    // Whatever has happened, one press saves any steps that are in order.
+    if rng.below(2) == 0 { tab.reload() }
+    in_order = List.filled_by(model.shown().size, i => ("{990 - i}", "{20 + i}"))
+    for i, step in in_order { type_step(tab, i + 1, step.0, step.1) }
+    model.own = in_order
+    press_save(tab, edit model)
+    expect model.own is none
+    expect_same(sale, tab, model)
   })
 }
