@@ -46,6 +46,7 @@ None.
 
 ### What a buyer's forms send
 - The answer's form sends what it shows, and scrolling never changes that.
+- A saved schedule has exactly the steps that its buyer had in one form, and never a mixture of two.
 
 ## Other rules
 - Quantities are whole tons, up to 10,000,000. Prices are dollars and cents for a ton, up to $10,000.
@@ -64,6 +65,7 @@ None.
 - A buyer has one schedule at most in each auction. They can save or remove it while they're waiting or admitted, and after the start if they have a seat, until the auction finishes. Withdrawing removes it. A declined buyer sees theirs on hold, and can't remove it.
 - Saving a schedule is refused from a screen whose terms are out of date, start time aside. If they change while its form is open, the first press is stopped too.
 - A save replaces whatever schedule the buyer has, even one from another device. Steps that aren't saved yet stay on the device, for that account, until Save or Cancel.
+- The schedule's form follows the saved schedule until its buyer changes anything in it, even if they change it back. From then until Save or Cancel only they change its steps, even across a reload.
 - Saving a schedule ends any standing price. While there's a schedule, even one on hold, an answer that comes with a standing price is refused.
 - A buyer may correct a schedule's answer in person, and it carries on in the next round. Their screen says when the two differ.
 - A change of terms mails each buyer whose schedule it puts on hold. That mail is dropped if, before it can go, the schedule is saved again or removed, or the auction has finished. The form for editing the terms always warns of the hold.

@@ -92,10 +92,48 @@ test "a step isn't doubled while the replies to its save are lost" {
   })
 }
 
+test "the first key makes the steps her own, and she types on in the same field" {
+  play(() => {
+    sale = ready_sale()
+    sale.save(sale.ann, steps_of([(80, 11)]))
+    tab = anns_form(sale)
+    tab.press_in("Step 1: tons", "end")
+    tab.press("5")
+    sale.save(sale.ann, anns_steps)
+    wait(2s)
+    tab.press("x")
+    expect fields(tab) == [("805x", "11.00")]
+  })
+}
+
+test "two tabs on one device each keep and save their own steps" {
+  play(() => {
+    sale = ready_sale()
+    (first, second) = (anns_form(sale), anns_form(sale))
+    type_step(first, 1, "300", "12")
+    type_step(second, 1, "900", "11")
+    second.click("Save schedule")
+    expect sale.schedule_of(sale.ann) == as_saved(steps_of([(900, 11)]))
+    first.reload()
+    first.click("Save schedule")
+    expect sale.schedule_of(sale.ann) == as_saved(steps_of([(300, 12)]))
+  })
+}
+
+test "a step that's left blank stops the save" {
+  play(() => {
+    sale = ready_sale()
+    tab = anns_form(sale)
+    (price, reason) = each(("", "This is required."), (" ", "Fill in every step."))
+    type_step(tab, 1, "300", price)
+    tab.click("Save schedule")
+    expect tab.has_text(css(".schedule-form"), reason) and sale.schedule_of(sale.ann) is none
+  })
+}
+
 // ## Any order of events
 
-// What the ticket says of the form: it has her own steps once she has changed anything, and until
-// then the saved ones.
+// The form has her own steps once she has changed anything, and until then the saved ones.
 data Model { saved: List<SentStep> = [], own: List<(Text, Text)>? = none }
 
 fn Model.shown(self) -> List<(Text, Text)> {

@@ -34,29 +34,48 @@ view ScheduleScreen(id: Text) at "/auctions/{id}/schedule" in Shell {
 
 // The ids only tell the form's rows apart. A saved step's is its price in cents, which no other
 // has.
-data Row { key id: Int, tons: Int, price: Dollars }
-data Rows { steps: List<Row> }
+data Row { id: Int, tons: Int? = none, price: Dollars? = none }
+
+// A draft merges each saved change into what's being edited, which would mix two schedules. So this
+// one has two versions of the steps. The first follows the saved schedule, and is shown until the
+// buyer changes anything. The second is then their own, which no saved change reaches.
+data Version { key index: Int, steps: List<Row> }
+
+const saved = 0
+const own = 1
 
 view ScheduleForm(room: Room) {
   // allow(unchecked-edit): only its buyer writes the steps, and a save is meant to replace them.
-  var draft = Draft.of(saved_rows(room)).preset((edit new) => {
-    if new.steps.is_empty() { new.steps.add().id.set(0) }
-  })
-
+  var draft = Draft.of(untouched_versions(room))
+  live shown = if @draft[own].steps.is_empty() { saved } else { own }
   live decision = calls.deciding_on(Terms { ..room.terms, starts: none })
-  live is_full = @draft.steps.size >= max_steps
+  live is_full = @draft[@shown].steps.size >= max_steps
 
-  fn insert_step(index: Int) {
-    var row = Draft<Row>.blank()
-    row.id.set(-1 - Random.below(1 << 50))
-    @draft.steps.insert(index, row)
+  // Every change to the steps has to call this.
+  fn take_over() {
+    if @shown == own { return }
+    @draft[own].steps = replace(edit @draft[saved].steps, Draft.of(saved_rows(room)))
   }
 
-  fn save(rows: Rows) {
-    sent = rows.steps.map(row => SentStep { tons: row.tons, price: row.price })
+  fn insert_step(index: Int) {
+    take_over()
+    @draft[own].steps.insert(index, Draft.of(Row { id: -1 - Random.below(1 << 50) }))
+  }
+
+  fn remove_step(index: Int) {
+    take_over()
+    _ = @draft[own].steps.remove(index)
+  }
+
+  fn save(versions: List<Version>) {
+    sent = versions[@shown].steps.map(row => as_step(row))
     await Server.schedules.save(room.id, @decision.seen, sent) catch e {
-      if e.code != "changed_elsewhere" { fail e }
-      fail calls.invalid("The terms have changed. Look them over below, and save again.")
+      if e.code == "changed_elsewhere" {
+        fail calls.invalid("The terms have changed. Look them over below, and save again.")
+      }
+
+      // The form finds a step that's refused by its place in the draft.
+      fail calls.CallError { ..e, field: e.field.map(it => "versions[{@shown}].{it}") }
     }
   }
 
@@ -80,21 +99,23 @@ view ScheduleForm(room: Room) {
       <div class="step-row muted" aria-hidden="true">
         <span></span><span>"Tons"</span><span>"Up to ($ a ton)"</span>
       </div>
-      for i, row in @draft.steps {
+      for i, row in @draft[@shown].steps key row.id.text() {
         <div class="step-row">
           <span class="muted" aria-hidden="true">{i + 1}</span>
           <input
             aria-label="Step {i + 1}: tons"
             inputmode="numeric"
             autocomplete="off"
-            value={edit @draft.steps[i].tons}
+            value={edit @draft[@shown].steps[i].tons}
+            on.input={take_over()}
             required
           />
           <input
             aria-label="Step {i + 1}: price"
             inputmode="decimal"
             autocomplete="off"
-            value={edit @draft.steps[i].price}
+            value={edit @draft[@shown].steps[i].price}
+            on.input={take_over()}
             required
           />
           <button
@@ -112,15 +133,15 @@ view ScheduleForm(room: Room) {
             class="ghost icon"
             aria-label="Remove step {i + 1}"
             title="Remove this step"
-            disabled={@draft.steps.size == 1}
-            on.click={_ = @draft.steps.remove(i)}
+            disabled={@draft[@shown].steps.size == 1}
+            on.click={remove_step(i)}
           >
             <Icon name={icons.x}/>
           </button>
         </div>
       }
     </div>
-    <button type="button" disabled={@is_full} on.click={insert_step(@draft.steps.size)}>
+    <button type="button" disabled={@is_full} on.click={insert_step(@draft[@shown].steps.size)}>
       "Add a step"
     </button>
     <p class="muted">
@@ -147,9 +168,19 @@ view ScheduleForm(room: Room) {
   </form>
 }
 
-fn saved_rows(room: Room) -> Rows {
-  saved = room.schedule?.steps else []
-  Rows { steps: saved.map(it => Row { id: it.price.units, tons: it.tons, price: it.price }) }
+fn untouched_versions(room: Room) -> List<Version> {
+  [Version { index: saved, steps: saved_rows(room) }, Version { index: own, steps: [] }]
+}
+
+// With no schedule, there's one blank row to begin with.
+fn saved_rows(room: Room) -> List<Row> {
+  steps = room.schedule?.steps else return [Row { id: 0 }]
+  steps.map(it => Row { id: it.price.units, tons: it.tons, price: it.price })
+}
+
+fn as_step(row: Row) -> SentStep {
+  (some(tons), some(price)) = (row.tons, row.price) else fail calls.invalid("Fill in every step.")
+  SentStep { tons, price }
 }
 
 fn current_price(room: Room) -> Price {
