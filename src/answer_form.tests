@@ -1,0 +1,77 @@
+// What the answer's fields have, when the saved answer changes while they're on the screen.
+import test_tabs { BrowserTab }
+import server/scenarios { wait }
+import ../share/units { Price, Tons }
+import ./main { play }
+import ./rooms { desk_of, figures_of }
+import ./rounds { Sale, sale_in_round_two }
+import ./schedules { anns_steps }
+
+with scenarios, test_tabs
+
+const tons_field = "Tons you'd take in all"
+const standing_field = "Stay in up to ($ a ton)"
+
+fn anns_laptop(sale: Sale) -> BrowserTab { sale.ann.open_tab("/auctions/{sale.id}") }
+
+fn fields(tab: BrowserTab) -> (Text, Text) { (tab.value(tons_field), tab.value(standing_field)) }
+
+fn saved_answer(sale: Sale) -> (Tons?, Price?) {
+  figures = figures_of(sale.ann, sale.id)
+  (figures.answer, figures.standing_price)
+}
+
+// Answers round 2, and gives her laptop time to hear of it.
+fn answer_by_phone(sale: Sale, tons: Tons, standing_price: Price?) {
+  sale.ann.send(Server.rounds.answer(sale.id, 2, tons, standing_price))
+  wait(2s)
+}
+
+test "a standing price that's cleared on the phone doesn't come back from the laptop" {
+  play(() => {
+    sale = sale_in_round_two()
+    laptop = anns_laptop(sale)
+    laptop.type(standing_field, "20")
+    laptop.click("Answer at $11.00")
+    answer_by_phone(sale, 800, none)
+    expect fields(laptop) == ("800", "")
+    laptop.type(tons_field, "700")
+    laptop.click("Change answer")
+    expect saved_answer(sale) == (some(700), none)
+
+    sale.bo.send(Server.rounds.answer(sale.id, 2, 500))
+    sale.cy.send(Server.rounds.answer(sale.id, 2, 200))
+    sale.office.send(Server.rounds.close(sale.id, 2))
+    sale.open(3, 12)
+    expect desk_of(sale).bidders[0].response is :awaited
+  })
+}
+
+test "each field follows the phone, unless it has an edit that she hasn't sent" {
+  play(() => {
+    sale = sale_in_round_two()
+    laptop = anns_laptop(sale)
+    laptop.click("Answer at $11.00")
+    answer_by_phone(sale, 750, 15)
+    expect fields(laptop) == ("750", "15.00")
+    laptop.type(tons_field, "700")
+    answer_by_phone(sale, 740, 16)
+    expect fields(laptop) == ("700", "16.00")
+    laptop.click("Change answer")
+    expect saved_answer(sale) == (some(700), some(16))
+  })
+}
+
+test "a schedule that's saved elsewhere leaves her unsent tons, and no hidden price is sent" {
+  play(() => {
+    sale = sale_in_round_two()
+    laptop = anns_laptop(sale)
+    laptop.type(tons_field, "650")
+    laptop.type(standing_field, each("20", "2o"))
+    sale.save(sale.ann, anns_steps)
+    wait(3s)
+    expect laptop.value(tons_field) == "650" and not laptop.is_visible(standing_field)
+    laptop.click("Change answer")
+    expect saved_answer(sale) == (some(650), none)
+  })
+}
