@@ -1,10 +1,11 @@
 // What the answer's fields have, when the saved answer changes while they're on the screen.
+import random
 import test_tabs { BrowserTab }
 import server/scenarios { wait }
 import ../share/units { Price, Tons }
 import ./main { play }
 import ./rooms { desk_of, figures_of }
-import ./rounds { Sale, sale_in_round_two }
+import ./rounds { Sale, sale_in_round_two, started_sale }
 import ./schedules { anns_steps }
 
 with scenarios, test_tabs
@@ -73,5 +74,66 @@ test "a schedule that's saved elsewhere leaves her unsent tons, and no hidden pr
     expect laptop.value(tons_field) == "650" and not laptop.is_visible(standing_field)
     laptop.click("Change answer")
     expect saved_answer(sale) == (some(650), none)
+  })
+}
+
+// ## Any order of events
+
+// A field has what she typed for as long as that's unsent and differs from what's saved.
+data FieldModel { saved: Text, unsent: Text? = none }
+
+fn FieldModel.shown(self) -> Text { @unsent else @saved }
+
+fn FieldModel.enter(edit self, text: Text) {
+  @unsent = if text == @saved { none } else { some(copy text) }
+}
+
+fn FieldModel.hear(edit self, saved: Text) {
+  @saved = saved
+  if @unsent == saved { @unsent = none }
+}
+
+fn saved_texts(sale: Sale) -> (Text, Text) {
+  (tons, standing_price) = saved_answer(sale)
+  ("{tons else 800}", standing_price.map(it => "{it}") else "")
+}
+
+test "the form shows what's saved or her unsent edits, and sends what it shows" (seed: u32) {
+  set_time_limit(2m)
+  play(() => {
+    // Ann secures nothing, so her screen has no table, and this needs no Chromium.
+    sale = started_sale()
+    sale.play_round(1, 800, 600, 600)
+    sale.open(2, 11)
+    tab = anns_laptop(sale)
+    var rng = random.new(seed)
+    var tons = FieldModel { saved: "800" }, standing = FieldModel { saved: "" }
+    prices: List<Price?> = [none, some(15), some(20)]
+    for _ in 0..24 {
+      match rng.below(6) {
+        0 => {
+          tons.enter(["700", "750", "800", "801", "7oo", ""][rng.below(6)])
+          tab.type(tons_field, tons.shown())
+        }
+        1 => {
+          standing.enter(["", "15.00", "20.00", "10.00", "2o"][rng.below(5)])
+          tab.type(standing_field, standing.shown())
+        }
+        2 | 3 => answer_by_phone(sale, 700 + 50 * rng.below(3), prices[rng.below(3)])
+        else => {
+          (before, shown) = (saved_texts(sale), fields(tab))
+          tab.press_in(tons_field, "enter")
+          is_valid = shown is ("700" | "750" | "800", "" | "15.00" | "20.00")
+          expect saved_texts(sale) == if is_valid { shown } else { before }
+          if is_valid { (tons.unsent, standing.unsent) = (none, none) }
+        }
+      }
+
+      wait(2s)
+      saved = saved_texts(sale)
+      tons.hear(saved.0)
+      standing.hear(saved.1)
+      expect fields(tab) == (tons.shown(), standing.shown())
+    }
   })
 }
