@@ -45,12 +45,13 @@ None.
 - It goes on hold if any term but the start time changes, or if its buyer is declined. It stays there until they save it again, even if the change is undone.
 
 ### What a buyer's forms send
-- The answer's form sends what it shows, and scrolling never changes that.
+- The answer's form sends what it shows. Scrolling never changes that, and a field that the buyer hasn't edited never undoes a change that the screen has heard of.
 - A saved schedule has exactly the steps that its buyer had in one form, and never a mixture of two.
 
 ## Other rules
 - Quantities are whole tons, up to 10,000,000. Prices are dollars and cents for a ton, up to $10,000.
 - A buyer may correct an answer, up or down, while the round is taking answers.
+- Each of the answer's two fields follows what's saved, unless it has an unsent edit, which stays. An edit that comes to match what's saved no longer counts as one. Saving a schedule drops an unsent standing price.
 - The answer's slider is for a mouse or the keys. A device with a touch screen doesn't have it, even if it has a mouse too.
 - The mail and the screen warn a buyer that they may be sold some of the remainder even if they don't answer, and even if they've ticked the box.
 - The box starts unticked. Anyone who has a seat can tick or clear it until the auction finishes, even after a deadline or once they've stopped bidding. It's saved at once, and stays from round to round.

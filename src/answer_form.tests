@@ -1,5 +1,6 @@
 // What the answer's fields have, when the saved answer changes while they're on the screen.
 import random
+import test_server { every_time }
 import test_tabs { BrowserTab }
 import server/scenarios { wait }
 import ../share/units { Price, Tons }
@@ -74,6 +75,52 @@ test "a schedule that's saved elsewhere leaves her unsent tons, and no hidden pr
     expect laptop.value(tons_field) == "650" and not laptop.is_visible(standing_field)
     laptop.click("Change answer")
     expect saved_answer(sale) == (some(650), none)
+  })
+}
+
+test "an edit whose replies were lost doesn't outlast a later change on the phone" {
+  play(() => {
+    sale = sale_in_round_two()
+    laptop = anns_laptop(sale)
+    laptop.type(standing_field, "20")
+    laptop.set_network(:lost_reply(every_time))
+    laptop.click("Answer at $11.00")
+    wait(each(5s, 1m))
+    answer_by_phone(sale, 800, none)
+    laptop.set_network(:ok)
+    wait(20s)
+    expect fields(laptop) == ("800", "")
+    laptop.reload()
+    expect fields(laptop) == ("800", "") and saved_answer(sale) == (some(800), none)
+  })
+}
+
+test "a reload keeps an unsent edit, and doesn't bring back one that was sent" {
+  play(() => {
+    sale = sale_in_round_two()
+    laptop = anns_laptop(sale)
+    laptop.type(standing_field, "20")
+    laptop.click("Answer at $11.00")
+    laptop.type(each(tons_field, "Slide to choose tons"), "700")
+    answer_by_phone(sale, 800, none)
+    laptop.reload()
+    expect fields(laptop) == ("700", "")
+  })
+}
+
+test "a screen that hasn't heard of a change sends what it shows" {
+  play(() => {
+    sale = sale_in_round_two()
+    answer_by_phone(sale, 800, 20)
+    laptop = anns_laptop(sale)
+    laptop.set_network(:offline)
+    answer_by_phone(sale, 800, none)
+    laptop.type(tons_field, "700")
+    expect fields(laptop) == ("700", "20.00")
+    laptop.click("Change answer")
+    laptop.set_network(:ok)
+    wait(20s)
+    expect saved_answer(sale) == (some(700), some(20)) and fields(laptop) == ("700", "20.00")
   })
 }
 

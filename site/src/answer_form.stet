@@ -1,4 +1,6 @@
 // Where a buyer says how many tons they'd take at the open round's price.
+import calls
+import editing { Draft }
 import ../../share/lots { total_cost }
 import ../../share/units { Dollars, Price, Tons }
 import ../../src/figures { BuyerFigures }
@@ -6,38 +8,56 @@ import ../../src/rounds
 import ./layout { Field }
 import ./show { money, tons }
 
+data Answer { tons: Tons?, standing_price: Price? }
+
 pub view AnswerForm(id: Text, figures: BuyerFigures, has_schedule: Bool) {
-  var typed: Tons? = suggested_tons(figures)
-  var standing: Price? = standing_price(figures)
+  // Each of a draft's parts follows what's saved, unless it has been edited.
+  // allow(unchecked-edit): only its buyer answers, and a press is meant to save what they see.
+  var draft = Draft.of(Answer { tons: suggested_tons(figures), standing_price: standing_price(figures) })
+  live typed = @draft.tons.value()
   live is_sent =
-    figures.answer is not none and (@typed, @standing) == (figures.answer, standing_price(figures))
+    figures.answer is not none and (@typed, @draft.standing_price.value()) == (figures.answer, standing_price(figures))
   live price = figures.round.price
+
+  // A schedule takes away that field, and what was typed in it mustn't be sent unseen.
+  task clear_standing_price {
+    run while has_schedule
+
+    @draft.standing_price.set(none)
+  }
+
+  fn send(answer: Answer) {
+    wanted = answer.tons else fail calls.invalid("This is required.", field: "tons")
+    await Server.rounds.answer(id, figures.round.number, wanted, answer.standing_price)
+  }
 
   <AnswerStatus figures={figures} has_schedule={has_schedule}/>
   <form
+    edits={edit @draft}
     key={figures.round.number}
-    on.submit={await Server.rounds.answer(id, figures.round.number, form)}
+    on.submit={
+      await send(form)
+      form.reset()
+    }
   >
     <Field
       label="Tons you'd take in all"
       hint={range_hint(figures)}
-      name="tons"
       class="quantity"
       inputmode="numeric"
       autocomplete="off"
-      value={edit @typed}
+      value={edit @draft.tons}
       required
     />
-    <TonsSlider figures={figures} wanted={@typed} on.slide={@typed = value}/>
+    <TonsSlider figures={figures} wanted={edit @draft.tons}/>
     if @typed is some(wanted) { <Outlook figures={figures} wanted={wanted}/> }
     if not has_schedule {
       <Field
         label="Stay in up to ($ a ton)"
         hint="Optional and private. This quantity is sent for you in each later round, until the price passes this."
-        name="standing_price"
-        inputmode="decimal"
+          inputmode="decimal"
         autocomplete="off"
-        value={edit @standing}
+        value={edit @draft.standing_price}
       />
     }
     <button class="big" class.primary={not @is_sent}>
@@ -47,9 +67,9 @@ pub view AnswerForm(id: Text, figures: BuyerFigures, has_schedule: Bool) {
 }
 
 // A finger that lands on a slider moves it, even if it's only scrolling. So style.css hides this on
-// a touch screen, and it ignores touches in a browser that doesn't say that it has one.
-view TonsSlider(figures: BuyerFigures, wanted: Tons?, on.slide: Tons?) {
-  var is_touched = false
+// a touch screen, and it undoes a touch in a browser that doesn't say that it has one.
+view TonsSlider(figures: BuyerFigures, edit wanted: Draft<Tons?>) {
+  var before_touch: Draft<Tons?>? = none
 
   <input
     type="range"
@@ -57,14 +77,14 @@ view TonsSlider(figures: BuyerFigures, wanted: Tons?, on.slide: Tons?) {
     aria-label="Slide to choose tons"
     min={figures.secured}
     max={figures.demand}
-    value={wanted}
-    on.pointerdown={@is_touched = event.touch or event.pen}
-    on.keydown={@is_touched = false}
-    on.input={if not @is_touched { on.slide(value) }}
+    value={edit @wanted}
+    on.pointerdown={@before_touch = if event.touch or event.pen { some(@wanted) } else { none }}
+    on.keydown={@before_touch = none}
+    on.input={if @before_touch is some(before) { @wanted = before }}
   />
 }
 
-// What's saved, which the form's fields don't follow if it's changed on another device.
+// What's saved, whatever has been typed since.
 view AnswerStatus(figures: BuyerFigures, has_schedule: Bool) {
   <div role="status">
     if figures.answer is some(answer) {

@@ -68,13 +68,7 @@ view NextMove(id: Text, figures: BuyerFigures, has_schedule: Bool) {
     </p>
     <StandingOrder id={id} figures={figures}/>
   } else if takes_answers(figures.round, server_clock.now) {
-    // A schedule that comes or goes may have changed the answer and the standing price.
-    <AnswerForm
-      id={id}
-      figures={figures}
-      has_schedule={has_schedule}
-      key={(figures.round.number, has_schedule)}
-    />
+    <AnswerForm id={id} figures={figures} has_schedule={has_schedule} key={figures.round.number}/>
   } else if figures.answer is some(answer) {
     <p role="status">"You asked for {tons(answer)}. The auctioneer has yet to close the round."</p>
     <StandingOrder id={id} figures={figures}/>
