@@ -1,0 +1,54 @@
+// What buyers and the auctioneer are told of the remainder before it's sold.
+import test_tabs { BrowserTab, css }
+import server/scenarios { checkpoint, last_as_reply, wait }
+import ./main { play }
+import ./rounds { Sale, sale_in_round_two, started_sale }
+
+with scenarios, test_tabs
+
+// Lets the time run out, and leaves the auctioneer at the question about those who are silent.
+fn begin_closing(sale: Sale, round: Int) -> BrowserTab {
+  scenarios.move_clock(10m)
+  desk = sale.office.open_tab("/auctions/{sale.id}")
+  desk.click("Close round {round}")
+  desk
+}
+
+test "a buyer who is sold all the tons that he gave up was warned of that" {
+  play(() => {
+    sale = sale_in_round_two()
+    sale.play_round(2, 700, 500, 200)
+    since = checkpoint()
+    sale.open(3, 12)
+    sale.tick(sale.bo)
+    cy = sale.cy.open_tab("/auctions/{sale.id}")
+    wait(20s)
+    warning = "you may still be sold some or all of the tons you give up, at $11.00."
+    expect cy.has_text(css(".controls"), warning)
+    expect last_as_reply(since.outgoing_calls("MAIL cy@example.com")).body.contains(warning)
+
+    sale.ann.send(Server.rounds.answer(sale.id, 3, 300))
+    sale.bo.send(Server.rounds.answer(sale.id, 3, 100))
+    desk = begin_closing(sale, 3)
+    expect desk.is_visible("Close without cy?")
+    expect desk.has_text(
+      css("dialog"),
+      "they may still be sold some or all of the tons they give up, at $11.00.",
+    )
+    desk.click("Close anyway")
+    wait(2s)
+    expect cy.is_visible("You won 200 t for $2,200.00.")
+  })
+}
+
+test "the auctioneer's question warns of a remainder from round 2 on" {
+  play(() => {
+    round = each(1, 2)
+    desk = begin_closing(if round == 1 { started_sale() } else { sale_in_round_two() }, round)
+    expect desk.texts(css("dialog p"))
+      .join(" ")
+      .ends_with(
+        if round == 1 { "and can't bid for more." } else { "the tons they give up, at $10.00." }
+      )
+  })
+}
