@@ -3,6 +3,7 @@ import test_tabs { BrowserTab, css }
 import server/scenarios { checkpoint, last_as_reply, wait }
 import ./main { play }
 import ./rounds { Sale, sale_in_round_two, started_sale }
+import ./schedules { cys_steps }
 
 with scenarios, test_tabs
 
@@ -50,5 +51,32 @@ test "the auctioneer's question warns of a remainder from round 2 on" {
       .ends_with(
         if round == 1 { "and can't bid for more." } else { "the tons they give up, at $10.00." }
       )
+  })
+}
+
+// This finds the warnings by what they speak of, so it covers one that's added to these screens.
+test "every warning of the remainder says that it may be some or all of the tons given up" {
+  play(() => {
+    since = checkpoint()
+    sale = sale_in_round_two()
+    wait(20s)
+    var places = List<List<Text>>()
+    places.push([last_as_reply(since.outgoing_calls("MAIL cy@example.com")).body])
+    passages = css("p, li, small")
+    tab = sale.cy.open_tab("/auctions/{sale.id}")
+    tab.type("Tons you'd take in all", "100")
+    places.push(tab.texts(passages))
+    places.push(begin_closing(sale, 2).texts(css("dialog p")))
+    sale.save(sale.cy, cys_steps)
+    paths: List<Text> = ["/auctions/{sale.id}", "/auctions/{sale.id}/schedule", "/guide"]
+    for path in paths {
+      tab.visit(path)
+      places.push(tab.texts(passages))
+    }
+
+    signs = ["be sold", "remainder goes", "remainder is more"]
+    warnings = places.map(texts => texts.filter(text => signs.any(sign => text.contains(sign))))
+    expect warnings.flat_map(found => found.filter(it => not it.contains("some or all of"))) == []
+    expect warnings.all(found => not found.is_empty())
   })
 }
