@@ -53,7 +53,7 @@ None.
 - A buyer may correct an answer, up or down, while the round is taking answers.
 - Each of the answer's two fields follows what's saved, unless it has an unsent edit, which stays. An edit that comes to match what's saved no longer counts as one. Saving a schedule drops an unsent standing price.
 - The answer's slider is for a mouse or the keys. A device with a touch screen doesn't have it, even if it has a mouse too.
-- The mail and the screen warn a buyer that they may be sold some of the remainder even if they don't answer, and even if they've ticked the box.
+- The mail and the screens warn a buyer that they may be sold some or all of the tons that they give up, even if they don't answer, and even if they've ticked the box. From round 2 on, the question before closing without a buyer says so too.
 - The box starts unticked. Anyone who has a seat can tick or clear it until the auction finishes, even after a deadline or once they've stopped bidding. It's saved at once, and stays from round to round.
 - The box isn't an answer. It changes no answer, standing price or schedule, and none of those changes it.
 - The remainder's odd tons go by the order in which the buyers who share it registered, so one can go to the smaller cut.

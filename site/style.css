@@ -22,6 +22,8 @@
 .results .stats > div { flex: 1 0 8rem; min-width: max-content }
 .results .stats dd { font-size: clamp(1.25rem, 2vw, 1.6rem) }
 .row > h2 { margin: 0 }
+/* The gaps are small, so that the warnings above the Answer button don't push it down. */
+.answer-form { gap: .75rem }
 .outlook { margin: 0 }
 .big { width: 100%; height: 2.75rem; justify-content: center }
 .lots table { width: 100%; min-width: 0; table-layout: auto }

@@ -56,7 +56,7 @@ test "a buyer sees what they've secured, and answers within it" {
     tab.type("Slide to choose tons", "600")
     expect tab.has_text(css(".outlook"), "your bill would be $6,875.00.")
     expect tab.has_text(css(".outlook"), "the other 100 t again.")
-    expect tab.has_text(css(".outlook"), "you may be sold some of them at $11.00.")
+    expect tab.has_text(css(".outlook"), "you may be sold some or all of them at $11.00.")
     tab.click("Answer at $12.50")
     expect tab.has_text(css(".controls"), "You've asked for 600 t.")
     tab.type(tons_field, "650")
@@ -251,7 +251,9 @@ test "a silent buyer is warned, wherever they look, of each price that they may 
     expect unasked.is_empty() == (round == 1)
     for told in [while_open, once_late, mail] {
       expect told.contains("you may still be sold") == not unasked.is_empty()
-      for lot in unasked { expect told.contains("some of the rest at ${lot.price}") }
+      for lot in unasked {
+        expect told.contains("some or all of the tons you give up, at ${lot.price}")
+      }
     }
   })
 }

@@ -18,7 +18,7 @@ test "the guide's trial round follows the rule" with scenarios, test_tabs {
 test "the guide explains schedules" with scenarios, test_tabs {
   play(() => {
     tab = joined("ann").open_tab("/guide")
-    for words in ["up to 20 steps", "Above its last price", "some of the remainder", "on hold"] {
+    for words in ["up to 20 steps", "Above its last price", "some or all of the tons", "on hold"] {
       expect tab.has_text(css(".schedules"), words)
     }
   })

@@ -71,7 +71,10 @@ test "the box is below the Answer button, and neither moves it nor sends or lose
     wait(2s)
     expect tab.bounding_box("Answer at $12.00") == button and tab.value(tons_field) == "450"
     expect ticks(sale) == [false, true, false] and figures_of(sale.bo, sale.id).answer is none
-    expect tab.has_text(css(".controls"), "you may still be sold some of the rest at $11.00")
+    expect tab.has_text(
+      css(".controls"),
+      "you may still be sold some or all of the tons you give up, at $11.00",
+    )
   })
 }
 
@@ -126,7 +129,10 @@ test "a buyer who ticked it is warned that they may be sold some, and told why i
     sale.tick(sale.ann)
     sale.tick(sale.cy)
     tab = screen_of(sale.cy, sale)
-    expect tab.has_text(css(".remainder-box"), "more than their cuts, you may still be sold some.")
+    expect tab.has_text(
+      css(".remainder-box"),
+      "more than their cuts, you may still be sold some or all of the tons you give up.",
+    )
     expect tab.has_text(css(".terms"), "only what's left once the rest have their cuts back.")
     sale.play_round(3, 400, 450, 0)
     wait(2s)

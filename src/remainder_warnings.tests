@@ -80,3 +80,25 @@ test "every warning of the remainder says that it may be some or all of the tons
     expect warnings.all(found => not found.is_empty())
   })
 }
+
+test "the warnings don't push the Answer button down" {
+  play(() => {
+    sale = sale_in_round_two()
+    tab = sale.ann.open_tab("/auctions/{sale.id}")
+
+    // The lowest that its top may be at each width, as she keeps her tons and as she cuts back.
+    for (width, keeping, cutting) in [
+      (320, 786.0, 846.0),
+      (390, 748.0, 788.0),
+      (430, 728.0, 788.0),
+      (600, 708.0, 748.0),
+      (1280, 771.0, 811.0),
+    ] {
+      tab.resize(width, 1600)
+      for (tons, lowest) in [("800", keeping), ("500", cutting)] {
+        tab.type("Tons you'd take in all", tons)
+        expect tab.bounding_box("Answer at $11.00").y.round() <= lowest
+      }
+    }
+  })
+}

@@ -61,7 +61,7 @@ test "the mail warns that a buyer who doesn't answer may still be sold more" wit
 
     // Ann had secured 100 t. Cuts of 700, 100 and 300 share 400 t.
     expect figures_of(sale.ann, sale.id).lots.map(lot => lot.tons) == [100, 254]
-    expect text.contains("you may still be sold some of the rest at $10.00")
+    expect text.contains("you may still be sold some or all of the tons you give up, at $10.00")
   })
 }
 

@@ -34,7 +34,10 @@ test "a buyer sees their steps and what follows the last, until after the finish
       css(".schedule"),
       "Above $13.00, it asks only for the tons that you've secured.",
     )
-    expect tab.has_text(css(".schedule"), "you may still be sold some of the remainder")
+    expect tab.has_text(
+      css(".schedule"),
+      "you may still be sold some or all of the tons it gives up",
+    )
     expect tab.has_text(css(".schedule"), "Withdrawing removes your schedule.")
     sale.start()
     sale.play_round(1, 800, 0, 0)

@@ -39,7 +39,7 @@ test "a swipe up to the Answer button leaves the tons as they were" {
     wanted = each(800, 500)
     if wanted != 800 { tab.type(tons_field, "{wanted}") }
 
-    // With a mouse, these are the slider's track, its handle at 800 t, and the margin beside it.
+    // These begin where a slider would have its track and its handle, and in the margin beside it.
     swipe_up(tab, each(132.0, 345.0, 25.0), 562.0, each(0.0, 30.0))
     expect tab.bounding_box(css("body")).y < -400.0
     tab.tap("Answer at $11.00")

@@ -33,6 +33,7 @@ pub view AnswerForm(id: Text, figures: BuyerFigures, has_schedule: Bool) {
 
   <AnswerStatus figures={figures} has_schedule={has_schedule}/>
   <form
+    class="answer-form"
     edits={edit @draft}
     key={figures.round.number}
     on.submit={
@@ -112,7 +113,7 @@ pub view RemainderWarning(figures: BuyerFigures) {
   last = figures.history.last() else return
 
   <p class="muted">
-    "If this round is the last, you may still be sold some of the rest at {money(last.price)}."
+    "If this round is the last, you may still be sold some or all of the tons you give up, at {money(last.price)}."
   </p>
 }
 
@@ -124,7 +125,7 @@ view Outlook(figures: BuyerFigures, wanted: Tons) {
     if wanted < figures.demand {
       " In later rounds you can't ask for the other {tons(figures.demand - wanted)} again."
       if figures.history.last() is some(last) {
-        " If this round is the last, you may be sold some of them at {money(last.price)}."
+        " If this is the last, you may be sold some or all of them at {money(last.price)}."
       }
     }
   </p>

@@ -46,7 +46,7 @@ view Remainder() {
         "Those who cut back and haven't ticked it share the remainder first, in proportion to their cuts."
       </li>
       <li>
-        "It's a preference, and not a promise. If the remainder is more than their cuts, those who ticked it share the rest, in proportion to theirs."
+        "It's a preference, and not a promise. If the remainder is more than their cuts, those who ticked it share the rest, in proportion to theirs. So you may still be sold some or all of the tons you give up."
       </li>
       <li>
         "It isn't an answer. It changes no secured ton and no price, and nobody else sees it, though the final tons may give it away."

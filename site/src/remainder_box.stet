@@ -21,7 +21,7 @@ pub view RemainderBox(id: Text, figures: BuyerFigures) {
     </label>
     if not @is_finished {
       <small class="hint">
-        "Private, and saved at once. Buyers who haven't ticked this get it first. If it's more than their cuts, you may still be sold some."
+        "Private, and saved at once. Buyers who haven't ticked this get it first. If it's more than their cuts, you may still be sold some or all of the tons you give up."
       </small>
     }
   </div>

@@ -60,7 +60,7 @@ pub view SaleTerms(terms: Terms) {
       </li>
       <li>"Missing a round counts as cutting back to the tons that you've secured."</li>
       <li>
-        "Any remainder goes to buyers who cut back last, at the price of the round before. Those who say that they'd rather not have any are sold only what's left once the rest have their cuts back."
+        "Any remainder goes to buyers who cut back last, at the price of the round before, and may be some or all of the tons they gave up. Those who say that they'd rather not have any are sold only what's left once the rest have their cuts back."
       </li>
       <li>
         "The auctioneer may stop the auction between rounds. Only secured tons are then sold."

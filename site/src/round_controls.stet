@@ -75,7 +75,7 @@ pub view OpenRoundControls(id: Text, desk: DeskFigures) {
     disabled={@must_wait}
     on.click={
       (closing, silent) = (@round, copy @awaited)
-      if silent.is_empty() or await confirm_closing_without(silent) {
+      if silent.is_empty() or await confirm_closing_without(silent, remainder_price(desk)) {
         await Server.rounds.close(id, closing)
       }
     }
@@ -89,10 +89,19 @@ pub view OpenRoundControls(id: Text, desk: DeskFigures) {
   </div>
 }
 
-fn confirm_closing_without(silent: [Text]) -> Bool {
+// What any remainder would cost, if the open round were the last. Round 1 has none.
+fn remainder_price(desk: DeskFigures) -> Price? { (try desk.bidders.first()).history.last()?.price }
+
+fn confirm_closing_without(silent: [Text], price: Price?) -> Bool {
+  remainder = if price is some(earlier) {
+    " If this round is the last, they may still be sold some or all of the tons they give up, at {money(earlier)}."
+  } else {
+    ""
+  }
+
   await dialog.confirm(
     "Close without {locale.list(silent)}?",
-    "A buyer who hasn't answered is cut back to what they've secured, and can't bid for more.",
+    "A buyer who hasn't answered is cut back to what they've secured, and can't bid for more.{remainder}",
     accept: "Close anyway",
     is_destructive: true,
   )

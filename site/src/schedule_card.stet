@@ -57,7 +57,7 @@ pub view HoldWarning() {
 }
 
 pub view RemainderNote() {
-  "If it cuts back in the last round, you may still be sold some of the remainder, at the price of the round before."
+  "If it cuts back in the last round, you may still be sold some or all of the tons it gives up, at the price of the round before."
 }
 
 view RemoveButton(id: Text) {
