@@ -1,10 +1,12 @@
 // The auctioneer can tell applicants apart on a narrow screen.
+import calls { Edit, Seen }
 import test_tabs { BrowserTab, css, in_row }
 import server/scenarios { anonymous, as_user, checkpoint, last_as_reply, wait }
 import ./account { signed_in }
 import ./auctions { limestone }
-import ./entries
+import ./entries { Limit }
 import ./main { play }
+import ./rounds { admit_all, lineup }
 import ./state { UserName }
 
 with scenarios, test_tabs
@@ -49,5 +51,37 @@ test "two applicants of the same name show their whole addresses on a phone" {
     tab.click(in_row(net, "Decline Northern Roads"))
     expect tab.texts(css(".applicants .badge")) == ["Admitted, up to 500 t", "Declined"]
     expect_whole(tab, parts, width)
+  })
+}
+
+// Measures whatever shows the address, and the row's buttons.
+fn expect_whole_at_any_width(tab: BrowserTab, address: Str, selector: Str) {
+  for width in [320, 350, 390, 430, 600, 768, 960, 1280] {
+    tab.resize(width, 900)
+    wait(1s)
+    expect tab.has_text(css(selector), address)
+    expect_whole(tab, selector, width)
+  }
+}
+
+test "every list of buyers shows a whole name and address, however long, at any width" {
+  play(() => {
+    office = signed_in("admin")
+    id = office.send(Server.auctions.add(limestone))
+    company: UserName = each(Text("Northern Roads"), "W".repeat(100))
+    address = each(Text("accounts@northernroads.com"), "{"w".repeat(64)}@{"m".repeat(63)}.com")
+    apply_as(company, address, id)
+    tab = office.open_tab("/auctions/{id}")
+    expect_whole_at_any_width(tab, address, ".list li, .list li *")
+
+    admit_all(office, id)
+    limit = Edit.of(Limit { tons: none }, Limit { tons: 10_000_000 })
+    _ = office.send(Server.entries.set_limit(id, lineup(office, id).admitted[0].0, limit))
+    expect_whole_at_any_width(tab, address, ".list li, .list li *")
+
+    office.send(Server.rounds.start(id, Seen.of(lineup(office, id)), 10))
+    expect_whole_at_any_width(tab, address, ".buyer")
+    tab.visit("/people")
+    expect_whole_at_any_width(tab, address, ".list li, .list li *")
   })
 }
