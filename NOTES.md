@@ -85,5 +85,5 @@ None.
 - A buyer who was declined can't ask again, but an auctioneer can still admit them. Admit and Decline are refused if the screen didn't show the latest decision.
 - Round 1 can't open before the start time in the terms, if they have one.
 - Buyers are told each closed round's total demand only if the terms say so.
-- Two buyers may have the same name, so the auctioneer's tables and the sales sheet give each buyer's email address too.
+- Two buyers may have the same name, so the auctioneer's tables and the sales sheet give each buyer's email address too. The list of applicants shows each whole address, at any width from 320 pixels.
 - Disabling an account leaves its tons, its answer, its standing price and its schedule as they are.

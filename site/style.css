@@ -30,6 +30,9 @@
 .lots :is(th, td, col) { width: auto; min-width: 0 }
 @media (width < 30rem) { .lots :is(th, td) { padding-inline: .2rem; font-size: .8125rem } }
 .buyer { display: block; max-width: 18rem; white-space: normal; overflow-wrap: anywhere }
+/* Two applicants may differ only at the end of an address, which the look would cut off. */
+.applicants small { white-space: normal; overflow-wrap: anywhere }
+.applicants li > div { flex-basis: 12rem }
 .quantity { height: 3rem; font-size: 1.5rem; font-weight: 650 }
 @media (any-pointer: coarse) { .tons-slider { display: none } }
 .notice { align-items: start; justify-items: start; border-inline-start: 4px solid var(--primary) }
