@@ -8,6 +8,8 @@ A web app in which a quarry sells its season's stone by a clock auction. The auc
 
 NOTES.md has the rules, and what was decided where SPEC.md is silent.
 
+**With two devices,** a buyer's answer form follows what's saved, but only once its screen has heard of the change. Until then, as when it's offline, a press sends the tons and the standing price that it shows, which can undo a change from the other device. A connection that dies with no sign can leave a screen about 40 seconds behind before it says so.
+
 ## Starting it
 It's written in Stet. Its tests and `stet run --watch` need Node 22.15 or later.
 
@@ -66,7 +68,7 @@ About refusals, for the requests that answer, stop a standing price, tick or cle
 - Whether it's refused, and why, doesn't depend on any of that auction's bids or ticks that are hidden from whoever sent it.
 
 **Where the proofs stop.**
-- "As it was sent" means as it reached the server. That the page sends what a buyer typed is only tested, and REVIEWS.md has a case where the schedule's form doesn't.
+- "As it was sent" means as it reached the server. That the page sends what a buyer typed is only tested.
 - The proofs trust the store to save what it's given, and the server to know who is asking and what time it is. Most say nothing about a request that panics, which saves nothing.
 - The rules for every request are about changes, so they don't vouch for data that an older release saved.
 - Privacy is proved only for the replies above, and not for one that's added later. The compiler checks that only the functions listed in src/main.stet open a saved bid or schedule, but new code could ask one of those for a rival's figures. That rivals' entries don't show in the list is proved for one line of it at a time.
@@ -81,6 +83,8 @@ About refusals, for the requests that answer, stop a standing price, tick or cle
 - That an auctioneer's valid requests are taken, apart from a stop. That includes when the start has to be confirmed again, and that a limit is saved as it was typed. The running server is compared with a plain model over random auctions, and is searched for a request that breaks a rule.
 - That nothing else gives a bid away, such as a panic, the writing of the CSV file or a query that's added later. Tests compare everything that an outsider is sent when a bid, a schedule or a tick differs. They compare mail only for a schedule's last step and for a tick.
 - Who gets the remainder's odd tons.
+- That the answer's form and the schedule's send what they show, and follow another device only where they haven't been edited. Each is compared with a plain model over random orders of events.
+- That scrolling never changes an answer, and that a narrow screen shows whole addresses. Those tests use Chromium's emulation of touch and of a small window, and no real phone.
 - That a buyer is sent their own schedule and tick, that a refusal names the step that's wrong, and that schedules go when their auction is deleted.
 - Who is mailed and when, everything on the screens, costs and averages, the address beside each sale, and the rest of accounts and roles, including who may see the list of people.
 - Lost replies, screens that are out of date, a device whose clock is wrong, mail after an outage, crashes and restarts, seven races in about ten orders each, and four auctions of 200 buyers on the built server. One of those is stopped, in another everyone has a schedule of 20 steps, and in a third half of them tick the box.
