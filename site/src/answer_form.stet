@@ -13,10 +13,11 @@ data Answer { tons: Tons?, standing_price: Price? }
 pub view AnswerForm(id: Text, figures: BuyerFigures, has_schedule: Bool) {
   // Each of a draft's parts follows what's saved, unless it has been edited.
   // allow(unchecked-edit): only its buyer answers, and a press is meant to save what they see.
-  var draft = Draft.of(Answer { tons: suggested_tons(figures), standing_price: standing_price(figures) })
+  var draft =
+    Draft.of(Answer { tons: suggested_tons(figures), standing_price: standing_price(figures) })
   live typed = @draft.tons.value()
-  live is_sent =
-    figures.answer is not none and (@typed, @draft.standing_price.value()) == (figures.answer, standing_price(figures))
+  live is_sent = figures.answer is not none
+    and (@typed, @draft.standing_price.value()) == (figures.answer, standing_price(figures))
   live price = figures.round.price
 
   // A schedule takes away that field, and what was typed in it mustn't be sent unseen.
@@ -56,7 +57,7 @@ pub view AnswerForm(id: Text, figures: BuyerFigures, has_schedule: Bool) {
       <Field
         label="Stay in up to ($ a ton)"
         hint="Optional and private. This quantity is sent for you in each later round, until the price passes this."
-          inputmode="decimal"
+        inputmode="decimal"
         autocomplete="off"
         value={edit @draft.standing_price}
       />
