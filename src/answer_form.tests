@@ -78,6 +78,21 @@ test "a schedule that's saved elsewhere leaves her unsent tons, and no hidden pr
   })
 }
 
+test "the fields go on following after a schedule has come and gone" {
+  play(() => {
+    sale = sale_in_round_two()
+    answer_by_phone(sale, 800, 20)
+    laptop = anns_laptop(sale)
+    sale.save(sale.ann, anns_steps)
+    wait(2s)
+    sale.ann.send(Server.schedules.remove(sale.id))
+    wait(2s)
+    expect fields(laptop) == ("800", "")
+    answer_by_phone(sale, 750, 15)
+    expect fields(laptop) == ("750", "15.00")
+  })
+}
+
 test "an edit whose replies were lost doesn't outlast a later change on the phone" {
   play(() => {
     sale = sale_in_round_two()
