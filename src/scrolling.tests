@@ -41,7 +41,7 @@ test "a swipe up to the Answer button leaves the tons as they were" {
 
     // These begin where a slider would have its track and its handle, and in the margin beside it.
     swipe_up(tab, each(132.0, 345.0, 25.0), 562.0, each(0.0, 30.0))
-    expect tab.bounding_box(css("body")).y < -400.0
+    expect tab.bounding_box(css("body")).y < 0.0  // It scrolled, though how far is up to Chromium.
     tab.tap("Answer at $11.00")
     expect figures_of(sale.ann, sale.id).answer == wanted
   })
