@@ -2,12 +2,12 @@ import server/access_test { Customer }
 import server/request_search
 import server/scenarios { TestClient, anonymous }
 import server/two_worlds
-import ./account { joined, signed_in }
 import ./auctions { limestone }
-import ./main { play }
-import ./people { invited }
-import ./rounds { admit_all, lineup }
 import ./entries
+import ./helpers/users { invited, joined, signed_in }
+import ./main { play }
+import ./people
+import ./rounds { admit_all, lineup }
 import ./schedules { anns_steps, bos_steps }
 
 // This fails if a user can see or change what's another's, or use what's only for staff. It finds

@@ -2,9 +2,10 @@
 import calls { Edit, Seen }
 import test_tabs { BrowserTab, css, in_row }
 import server/scenarios { anonymous, as_user, checkpoint, last_as_reply, wait }
-import ./account { signed_in }
+import ./account
 import ./auctions { limestone }
 import ./entries { Limit }
+import ./helpers/users { signed_in }
 import ./main { play }
 import ./rounds { admit_all, lineup }
 import ./state { UserName }

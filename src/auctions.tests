@@ -1,9 +1,9 @@
 import test_tabs { css }
 import server/scenarios { anonymous }
-import ./account { joined, signed_in }
+import ./entries
+import ./helpers/users { joined, signed_in }
 import ./listings
 import ./main { play }
-import ./entries
 
 with scenarios
 

@@ -1,10 +1,11 @@
 // A buyer's screen, read back against figures that were worked out by hand.
 import calls { Edit }
 import test_tabs { BrowserTab, css }
-import server/scenarios { checkpoint, last_as_reply, wait }
+import server/scenarios { checkpoint, wait }
 import ../share/units { Price }
 import ./auctions { limestone }
 import ./entries { Limit }
+import ./helpers/mailboxes { last_mail }
 import ./main { play }
 import ./rooms { figures_of }
 import ./rounds { Sale, lineup, ready_sale, started_sale }
@@ -243,7 +244,7 @@ test "a silent buyer is warned, wherever they look, of each price that they may 
     scenarios.move_clock(10m)
     wait(2s)
     once_late = tab.texts(css(".controls [role=status]")).join(" ")
-    mail = last_as_reply(since.outgoing_calls("MAIL {name}@example.com")).body
+    mail = last_mail(name, since)
 
     // Everyone is silent, so this round is the last.
     sale.office.send(Server.rounds.close(sale.id, round))

@@ -1,9 +1,9 @@
 // The auctioneer's screen, read back against figures that were worked out by hand.
 import test_tabs { css }
 import server/scenarios { wait }
-import ./account { joined }
-import ./entries
 import ./buyer_screen { height, rows, sale_in_round_three, stats }
+import ./entries
+import ./helpers/users { joined }
 import ./main { play }
 import ./rooms { desk_of }
 import ./rounds { ready_sale, started_sale }

@@ -1,9 +1,9 @@
 import test_tabs { css }
 import server/scenarios { TestClient, kill, start, wait }
-import ./account { signed_in }
 import ./auctions { limestone }
+import ./helpers/users { invited, signed_in }
 import ./main { play }
-import ./people { invited }
+import ./people
 import ./rooms { Part }
 import ./rounds { lineup }
 

@@ -1,6 +1,6 @@
 import test_tabs { css }
 import server/scenarios
-import ./account { joined }
+import ./helpers/users { joined }
 import ./main { play }
 
 test "the guide's trial round follows the rule" with scenarios, test_tabs {

@@ -2,13 +2,12 @@
 import calls { Edit, Seen }
 import tasks
 import test_tabs { css }
-import server/scenarios { checkpoint, kill, last_as_reply, set_peer, start, wait }
-import ./account { joined }
+import server/scenarios { checkpoint, kill, set_peer, start, wait }
 import ./auctions { limestone }
 import ./entries
+import ./helpers/mailboxes { last_mail, mail_counts }
+import ./helpers/users { id_of, joined }
 import ./main { play }
-import ./people { id_of }
-import ./round_mail { mail_counts }
 import ./rounds { Sale, admit_all, ready_sale, sale_between }
 import ./schedule_answers { answers, save_usual_schedules }
 import ./schedules { anns_steps, bos_steps, cys_steps }
@@ -114,7 +113,7 @@ test "only a buyer whose schedule the new terms put on hold is mailed, and witho
     sale.change_terms(wet)
     expect mail_counts(since) == [1, 0, 0]
     expect since.outgoing_calls("MAIL ann@")[0].contains("Your schedule for Limestone is on hold")
-    expect last_as_reply(since.outgoing_calls("MAIL ann@")).body.lines() == [
+    expect last_mail("ann", since).lines() == [
       "The auctioneer has changed the terms, so your schedule won't answer for you until you save it again. Look the terms over here:",
       "",
       "https://app.example/auctions/{sale.id}",

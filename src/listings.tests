@@ -1,7 +1,7 @@
 import test_tabs { css }
 import server/scenarios { wait }
-import ./account { joined }
 import ./entries
+import ./helpers/users { joined }
 import ./main { play }
 import ./rounds { ready_sale }
 

@@ -3,9 +3,9 @@ import tasks
 import server/scenarios { anonymous, wait }
 import ../share/lots { total_cost, total_tons }
 import ../share/units { Dollars }
-import ./account { joined }
 import ./entries
 import ./figures { BuyerFigures }
+import ./helpers/users { joined }
 import ./main { play }
 import ./rooms { desk_of, figures_of }
 import ./rounds { Sale, ready_sale, sale_between, started_sale }

@@ -1,6 +1,7 @@
 // What buyers and the auctioneer are told of the remainder before it's sold.
 import test_tabs { BrowserTab, css }
-import server/scenarios { checkpoint, last_as_reply, wait }
+import server/scenarios { checkpoint, wait }
+import ./helpers/mailboxes { last_mail }
 import ./main { play }
 import ./rounds { Sale, sale_in_round_two, started_sale }
 import ./schedules { cys_steps }
@@ -26,7 +27,7 @@ test "a buyer who is sold all the tons that he gave up was warned of that" {
     wait(20s)
     warning = "you may still be sold some or all of the tons you give up, at $11.00."
     expect cy.has_text(css(".controls"), warning)
-    expect last_as_reply(since.outgoing_calls("MAIL cy@example.com")).body.contains(warning)
+    expect last_mail("cy", since).contains(warning)
 
     sale.ann.send(Server.rounds.answer(sale.id, 3, 300))
     sale.bo.send(Server.rounds.answer(sale.id, 3, 100))
@@ -61,7 +62,7 @@ test "every warning of the remainder says that it may be some or all of the tons
     sale = sale_in_round_two()
     wait(20s)
     var places = List<List<Text>>()
-    places.push([last_as_reply(since.outgoing_calls("MAIL cy@example.com")).body])
+    places.push([last_mail("cy", since)])
     passages = css("p, li, small")
     tab = sale.cy.open_tab("/auctions/{sale.id}")
     tab.type("Tons you'd take in all", "100")

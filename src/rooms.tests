@@ -3,12 +3,12 @@ import calls
 import tasks
 import server/scenarios { TestClient, anonymous, kill, start }
 import server/two_worlds
-import ./account { joined }
 import ./auctions { limestone }
+import ./entries
+import ./helpers/users { joined }
 import ./main { play }
 import ./people
-import ./rounds { lineup, ready_sale, Sale, started_sale }
-import ./entries
+import ./rounds { Sale, lineup, ready_sale, started_sale }
 
 with scenarios
 

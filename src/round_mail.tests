@@ -1,16 +1,11 @@
-import server/scenarios { Checkpoint, checkpoint, kill, last_as_reply, set_peer, start, wait }
+import server/scenarios { checkpoint, kill, set_peer, start, wait }
 import ./auctions { limestone }
+import ./helpers/mailboxes { last_mail, mail_counts }
 import ./main { play }
 import ./people
 import ./rooms { figures_of }
 import ./rounds { ready_sale, started_sale }
 import ./terms { Terms }
-
-// How many mails Ann, Bo and Cy have each been sent.
-pub fn mail_counts(since: Checkpoint) -> List<Int> {
-  wait(20s)
-  ["ann", "bo", "cy"].map(name => Int(since.outgoing_calls("MAIL {name}@example.com").size))
-}
 
 test "buyers are mailed when a round needs their answer, and when it's all over" with scenarios {
   play(() => {
@@ -19,7 +14,7 @@ test "buyers are mailed when a round needs their answer, and when it's all over"
     since = checkpoint()
     sale.start()
     expect mail_counts(since) == [1, 1, 1]
-    text = last_as_reply(since.outgoing_calls("MAIL ann@example.com")).body
+    text = last_mail("ann", since)
     expect text.contains("The price is $10.00 a ton, and you have 10 minutes to answer.")
     expect text.contains("https://app.example/auctions/{sale.id}")
 
@@ -56,7 +51,7 @@ test "the mail warns that a buyer who doesn't answer may still be sold more" wit
     sale.open(2, 11)
     sale.bo.send(Server.rounds.answer(sale.id, 2, 500))
     wait(10m)
-    text = last_as_reply(since.outgoing_calls("MAIL ann@example.com")).body
+    text = last_mail("ann", since)
     sale.office.send(Server.rounds.close(sale.id, 2))
 
     // Ann had secured 100 t. Cuts of 700, 100 and 300 share 400 t.
@@ -76,7 +71,7 @@ test "a buyer whose mail missed the deadline is mailed when the round gets more 
     set_peer("smtp", :ok)
     sale.office.send(Server.rounds.extend(sale.id, 1, 60))
     expect mail_counts(since) == [1, 0, 1]
-    text = last_as_reply(since.outgoing_calls("MAIL ann@example.com")).body
+    text = last_mail("ann", since)
     expect text.contains("you have 60 minutes to answer.")
   })
 }

@@ -1,9 +1,9 @@
 import calls { Edit }
 import server/scenarios { TestClient, anonymous, wait }
 import ../share/schedule { Schedule }
-import ./account { joined, signed_in }
 import ./auctions { limestone }
 import ./entries
+import ./helpers/users { joined, signed_in }
 import ./main { play }
 import ./rooms { Applicant }
 import ./schedules

@@ -3,13 +3,13 @@ import calls { Seen }
 import tasks
 import server/scenarios { checkpoint, kill, start, wait }
 import ../share/lots { total_cost }
-import ../share/units { Dollars, Tons }
+import ../share/units { Tons }
 import ./auctions { limestone }
 import ./entries { change_limit }
+import ./helpers/mailboxes { mail_counts }
+import ./helpers/users { id_of }
 import ./main { play }
-import ./people { id_of }
 import ./rooms { desk_of, figures_of }
-import ./round_mail { mail_counts }
 import ./rounds { Sale, admit_all, ready_sale, started_sale }
 import ./schedules { anns_steps, bos_steps, cys_steps }
 import ./steps { steps_of }

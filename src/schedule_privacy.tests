@@ -4,12 +4,11 @@ import test_tabs
 import server/scenarios { Reply, TestClient, anonymous, checkpoint, wait }
 import server/two_worlds
 import ../share/units { Dollars, Price }
-import ./account { joined }
 import ./auctions { limestone }
 import ./entries
+import ./helpers/users { id_of, joined }
 import ./listings
 import ./main { play }
-import ./people { id_of }
 import ./rooms
 import ./rounds { Sale, admit_all, ready_sale, sale_between }
 import ./schedule_answers { answers }

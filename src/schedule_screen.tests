@@ -4,8 +4,8 @@ import test_tabs { BrowserTab, css }
 import server/scenarios { wait }
 import ./auctions { limestone }
 import ./entries
+import ./helpers/users { id_of }
 import ./main { play }
-import ./people { id_of }
 import ./rooms { figures_of }
 import ./rounds { Sale, ready_sale, started_sale }
 import ./schedules { anns_steps, as_saved, cys_steps }

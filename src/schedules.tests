@@ -1,11 +1,10 @@
-import calls { Edit }
 import server/scenarios { TestClient, anonymous, stored_rows }
 import ../share/schedule { Schedule }
-import ./account { joined }
 import ./auctions { limestone }
 import ./entries
+import ./helpers/users { id_of, invited, joined }
 import ./main { play }
-import ./people { id_of, invited }
+import ./people
 import ./rounds { Sale, ready_sale }
 import ./steps { staircase, steps_of }
 

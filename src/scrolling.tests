@@ -1,7 +1,7 @@
 // Scrolling a buyer's screen never changes the tons that it sends.
 import test_tabs { BrowserTab, css, open_blank_tab }
 import server/scenarios { wait }
-import ./account { sign_in_by_form }
+import ./helpers/users { sign_in_by_form }
 import ./main { play }
 import ./rooms { figures_of }
 import ./rounds { Sale, sale_in_round_two }

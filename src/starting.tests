@@ -3,12 +3,11 @@ import calls { Edit, Seen }
 import test_tabs { BrowserTab }
 import server/scenarios { TestClient, wait }
 import ../share/units { SomeTons }
-import ./account { signed_in }
 import ./admission { Admission }
 import ./auctions { limestone }
 import ./entries { change_limit }
+import ./helpers/users { invited, signed_in }
 import ./main { play }
-import ./people { invited }
 import ./rooms
 import ./terms { Terms }
 

@@ -2,7 +2,8 @@ import test_tabs { css }
 import server/scenarios { TestClient, anonymous }
 import ../share/lots { total_cost }
 import ../share/units { Dollars }
-import ./account { UserName, joined }
+import ./account { UserName }
+import ./helpers/users { joined }
 import ./main { play }
 import ./rooms { figures_of }
 import ./rounds { sale_between, started_sale }

@@ -1,15 +1,15 @@
 // An auctioneer stops an auction between rounds.
 import tasks
 import test_tabs { css }
-import server/scenarios { TestClient, checkpoint, kill, last_as_reply, start, wait }
+import server/scenarios { TestClient, checkpoint, kill, start, wait }
 import ../share/units { Price }
-import ./account { joined }
 import ./auctions { limestone }
 import ./buyer_screen { stats }
+import ./helpers/mailboxes { last_mail, mail_counts }
+import ./helpers/users { id_of, joined }
 import ./main { play }
-import ./people { id_of }
+import ./people
 import ./rooms { desk_of, figures_of }
-import ./round_mail { mail_counts }
 import ./rounds { Sale, ready_sale, started_sale }
 import ./statement { lines_for }
 import ./terms { Terms }
@@ -80,7 +80,7 @@ test "a stop sells just the secured tons, tells every buyer, and is the end" {
     since = checkpoint()
     sale.office.send(Server.rounds.stop(sale.id, 2))
     expect mail_counts(since) == [1, 1, 1]
-    expect last_as_reply(since.outgoing_calls("MAIL cy@")).body.contains("The auction is over.")
+    expect last_mail("cy", since).contains("The auction is over.")
     kill()
     start([])
 

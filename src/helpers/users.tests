@@ -1,0 +1,48 @@
+// Gets a scene its users. Each one's address is NAME@example.com, and their password "a-password".
+import test_tabs { BrowserTab }
+import server/scenarios { Reply, TestClient, anonymous, as_user, checkpoint }
+import ../../share/joining { anyone_may_join }
+import ../account { UserName }
+import ../people
+import ../reset
+import ../roles { Role }
+import ./mailboxes { mailed_code }
+
+// `Server.FILE.NAME(…)` makes the call that the page would. A client's `send` sends it and returns
+// the result, or fails as it would on the page. `post_call` returns the whole reply.
+pub fn joined(name: Str, company: UserName? = none) -> TestClient {
+  if not anyone_may_join { return invited(name).0 }
+  since = checkpoint()
+  _ = post_join(name, none, company)
+  as_user(name).with_login(post_join(name, mailed_code(name, since), company))
+}
+
+pub fn post_join(name: Str, code: Text?, company: UserName? = none) -> Reply {
+  email: Text = "{name}@example.com"
+  anonymous().post_call(Server.account.join(company else name, email, "a-password", code))
+}
+
+// The settings in `play` add an admin, who is `signed_in("admin")`.
+pub fn signed_in(name: Str) -> TestClient {
+  signing_in = Server.account.sign_in("{name}@example.com", "a-password")
+  as_user(name).with_login(anonymous().post_call(signing_in))
+}
+
+// Returns someone whom the admin has invited, and their account's id.
+pub fn invited(name: Str, role: Role = :buyer) -> (TestClient, Text) {
+  (admin, since) = (signed_in("admin"), checkpoint())
+  admin.send(Server.people.invite(name, "{name}@example.com", role))
+  anonymous().send(Server.reset.set_password(mailed_code(name, since), "a-password"))
+  (signed_in(name), id_of(admin, name))
+}
+
+pub fn id_of(staff: TestClient, name: Str) -> Text {
+  everyone = staff.send(Server.people.list())
+  copy (everyone.first_where(it => it.email == "{name}@example.com") else panic("not listed")).id
+}
+
+pub fn sign_in_by_form(tab: BrowserTab, name: Str, password: Str) {
+  tab.type("Email", "{name}@example.com")
+  tab.type("Password", password)
+  tab.click("Sign in")
+}
