@@ -2,13 +2,15 @@ import server/access_test { Customer }
 import server/request_search
 import server/scenarios { TestClient, anonymous }
 import server/two_worlds
-import ./auctions { limestone }
+import ./auctions
 import ./entries
+import ./helpers/sales { admit_all, limestone, lineup }
+import ./helpers/sample_steps { anns_steps, bos_steps }
 import ./helpers/users { invited, joined, signed_in }
 import ./main { play }
 import ./people
-import ./rounds { admit_all, lineup }
-import ./schedules { anns_steps, bos_steps }
+import ./rounds
+import ./schedules
 
 // This fails if a user can see or change what's another's, or use what's only for staff. It finds
 // each export by itself, and what's meant to be shared is listed here.

@@ -4,10 +4,11 @@ import test_server { every_time }
 import test_tabs { BrowserTab }
 import server/scenarios { wait }
 import ../share/units { Price, Tons }
+import ./helpers/sales { Sale, desk_of, figures_of, sale_in_round_two, started_sale }
+import ./helpers/sample_steps { anns_steps }
 import ./main { play }
-import ./rooms { desk_of, figures_of }
-import ./rounds { Sale, sale_in_round_two, started_sale }
-import ./schedules { anns_steps }
+import ./rounds
+import ./schedules
 
 with scenarios, test_tabs
 

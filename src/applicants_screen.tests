@@ -3,11 +3,12 @@ import calls { Edit, Seen }
 import test_tabs { BrowserTab, css, in_row }
 import server/scenarios { anonymous, as_user, checkpoint, last_as_reply, wait }
 import ./account
-import ./auctions { limestone }
+import ./auctions
 import ./entries { Limit }
+import ./helpers/sales { admit_all, limestone, lineup }
 import ./helpers/users { signed_in }
 import ./main { play }
-import ./rounds { admit_all, lineup }
+import ./rounds
 import ./state { UserName }
 
 with scenarios, test_tabs

@@ -1,13 +1,12 @@
 import test_tabs { css }
 import server/scenarios { anonymous }
 import ./entries
+import ./helpers/sales { limestone }
 import ./helpers/users { joined, signed_in }
 import ./listings
 import ./main { play }
 
 with scenarios
-
-pub const limestone = Terms { title: "Limestone", supply: 1_000, opening_price: 10 }
 
 test "an auctioneer publishes an auction, and buyers see it" with test_tabs {
   play(() => {

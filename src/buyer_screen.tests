@@ -3,12 +3,11 @@ import calls { Edit }
 import test_tabs { BrowserTab, css }
 import server/scenarios { checkpoint, wait }
 import ../share/units { Price }
-import ./auctions { limestone }
 import ./entries { Limit }
 import ./helpers/mailboxes { last_mail }
+import ./helpers/sales { Sale, figures_of, limestone, lineup, ready_sale, started_sale }
 import ./main { play }
-import ./rooms { figures_of }
-import ./rounds { Sale, lineup, ready_sale, started_sale }
+import ./rounds
 import ./terms { Terms }
 
 with scenarios, test_tabs

@@ -3,10 +3,10 @@ import test_tabs { css }
 import server/scenarios { wait }
 import ./buyer_screen { height, rows, sale_in_round_three, stats }
 import ./entries
+import ./helpers/sales { desk_of, ready_sale, started_sale }
 import ./helpers/users { joined }
 import ./main { play }
-import ./rooms { desk_of }
-import ./rounds { ready_sale, started_sale }
+import ./rounds
 
 with scenarios, test_tabs
 

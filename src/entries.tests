@@ -1,11 +1,12 @@
 import test_tabs { css }
 import server/scenarios { TestClient, kill, start, wait }
-import ./auctions { limestone }
+import ./auctions
+import ./helpers/sales { change_limit, limestone, lineup }
 import ./helpers/users { invited, signed_in }
 import ./main { play }
 import ./people
 import ./rooms { Part }
-import ./rounds { lineup }
+import ./rounds
 
 with scenarios
 
@@ -132,11 +133,6 @@ fn auction_with(office: TestClient, buyer: TestClient, buyer_id: Str) -> Text {
   buyer.send(Server.entries.enter(id))
   office.send(Server.entries.admit(id, buyer_id, Seen.of(:waiting)))
   id
-}
-
-pub fn change_limit(office: TestClient, id: Str, buyer_id: Str, from: SomeTons?, to: SomeTons?) {
-  change = Edit.of(Limit { tons: from }, Limit { tons: to })
-  _ = office.send(Server.entries.set_limit(id, buyer_id, change))
 }
 
 test "a buyer who withdraws and asks again still has their limit" with test_tabs {

@@ -3,14 +3,16 @@ import calls { Edit, Seen }
 import tasks
 import test_tabs { css }
 import server/scenarios { checkpoint, kill, set_peer, start, wait }
-import ./auctions { limestone }
+import ./auctions
 import ./entries
 import ./helpers/mailboxes { last_mail, mail_counts }
+import ./helpers/sales { Sale, admit_all, limestone, ready_sale, sale_between }
+import ./helpers/sample_steps { anns_steps, bos_steps, cys_steps }
 import ./helpers/users { id_of, joined }
 import ./main { play }
-import ./rounds { Sale, admit_all, ready_sale, sale_between }
+import ./rounds
 import ./schedule_answers { answers, save_usual_schedules }
-import ./schedules { anns_steps, bos_steps, cys_steps }
+import ./schedules
 import ./terms { Terms }
 
 with scenarios

@@ -1,9 +1,9 @@
 import test_tabs { css }
 import server/scenarios { wait }
 import ./entries
+import ./helpers/sales { ready_sale }
 import ./helpers/users { joined }
 import ./main { play }
-import ./rounds { ready_sale }
 
 test "the list follows an auction, and says where each person stands" with scenarios, test_tabs {
   play(() => {

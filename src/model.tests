@@ -5,10 +5,10 @@ import calls { Seen }
 import random
 import server/scenarios { wait }
 import ../share/units { Dollars, Price, Tons }
-import ./auctions { limestone }
+import ./helpers/sales { Sale, limestone, ready_sale }
 import ./main { play }
 import ./rooms
-import ./rounds { Sale, ready_sale }
+import ./rounds
 import ./schedules
 import ./steps { SentStep }
 import ./terms { Terms }

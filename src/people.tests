@@ -1,12 +1,12 @@
 import test_tabs
 import server/scenarios { anonymous, checkpoint }
 import ./helpers/mailboxes { mailed_code }
+import ./helpers/sales { started_sale }
 import ./helpers/users { id_of, invited, signed_in }
 import ./main { play }
 import ./people
 import ./reset
 import ./roles { Role }
-import ./rounds { started_sale }
 
 test "an admin invites someone as staff, demotes them, and disables them"
     with scenarios, test_tabs {

@@ -3,11 +3,11 @@
 import calls { Seen }
 import server/scenarios
 import ../share/units { Price, Tons }
-import ./auctions { limestone }
+import ./helpers/sales { Sale, desk_of, limestone, sale_between, started_sale }
+import ./helpers/sample_steps { anns_steps }
 import ./main { play }
-import ./rooms { desk_of }
-import ./rounds { Sale, sale_between, started_sale }
-import ./schedules { anns_steps }
+import ./rounds
+import ./schedules
 
 with scenarios
 

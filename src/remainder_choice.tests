@@ -5,12 +5,13 @@ import ../share/lots { total_cost, total_tons }
 import ../share/units { Dollars }
 import ./entries
 import ./figures { BuyerFigures }
+import ./helpers/sales { Sale, desk_of, figures_of, ready_sale, sale_between, started_sale }
+import ./helpers/sample_steps { as_saved, bos_steps }
 import ./helpers/users { joined }
 import ./main { play }
-import ./rooms { desk_of, figures_of }
-import ./rounds { Sale, ready_sale, sale_between, started_sale }
+import ./rounds
 import ./schedule_answers { save_usual_schedules }
-import ./schedules { as_saved, bos_steps }
+import ./schedules
 import ./statement { lines_for }
 
 with scenarios

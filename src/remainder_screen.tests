@@ -1,10 +1,9 @@
 // The tick box about the remainder, on a buyer's screen.
 import test_tabs { BrowserTab, css }
 import server/scenarios { TestClient, kill, start, wait }
+import ./helpers/sales { Sale, figures_of, ready_sale, started_sale }
 import ./main { play }
 import ./remainder_choice { answer_round_three, bills, close, play_two_rounds, shares, ticks }
-import ./rooms { figures_of }
-import ./rounds { Sale, ready_sale, started_sale }
 
 with scenarios, test_tabs
 

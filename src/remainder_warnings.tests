@@ -2,9 +2,10 @@
 import test_tabs { BrowserTab, css }
 import server/scenarios { checkpoint, wait }
 import ./helpers/mailboxes { last_mail }
+import ./helpers/sales { Sale, sale_in_round_two, started_sale }
+import ./helpers/sample_steps { cys_steps }
 import ./main { play }
-import ./rounds { Sale, sale_in_round_two, started_sale }
-import ./schedules { cys_steps }
+import ./rounds
 
 with scenarios, test_tabs
 

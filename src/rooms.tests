@@ -1,26 +1,16 @@
 // What each person is sent about an auction, whatever happens between them and the server.
 import calls
 import tasks
-import server/scenarios { TestClient, anonymous, kill, start }
+import server/scenarios { anonymous, kill, start }
 import server/two_worlds
-import ./auctions { limestone }
 import ./entries
+import ./helpers/sales { desk_of, figures_of, limestone, lineup, ready_sale, started_sale }
 import ./helpers/users { joined }
 import ./main { play }
 import ./people
-import ./rounds { Sale, lineup, ready_sale, started_sale }
+import ./rounds
 
 with scenarios
-
-pub fn figures_of(buyer: TestClient, id: Str) -> BuyerFigures {
-  :bidding(figures) = buyer.send(Server.rooms.one(id)).part else panic("they aren't bidding")
-  figures
-}
-
-pub fn desk_of(sale: Sale) -> DeskFigures {
-  :running(desk) = sale.office.send(Server.rooms.one(sale.id)).part else panic("it hasn't started")
-  desk
-}
 
 test "neither a rival nor the auctioneer can tell a buyer's open answer or standing price" {
   set_time_limit(5m)

@@ -1,10 +1,9 @@
 import server/scenarios { checkpoint, kill, set_peer, start, wait }
-import ./auctions { limestone }
 import ./helpers/mailboxes { last_mail, mail_counts }
+import ./helpers/sales { figures_of, limestone, ready_sale, started_sale }
 import ./main { play }
 import ./people
-import ./rooms { figures_of }
-import ./rounds { ready_sale, started_sale }
+import ./rounds
 import ./terms { Terms }
 
 test "buyers are mailed when a round needs their answer, and when it's all over" with scenarios {

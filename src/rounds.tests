@@ -1,106 +1,12 @@
 import calls { Edit }
-import server/scenarios { TestClient, anonymous, wait }
-import ../share/schedule { Schedule }
-import ./auctions { limestone }
+import server/scenarios { anonymous, wait }
+import ./auctions
 import ./entries
-import ./helpers/users { joined, signed_in }
+import ./helpers/sales { Sale, limestone, lineup, ready_sale, started_sale }
+import ./helpers/users { joined }
 import ./main { play }
-import ./rooms { Applicant }
-import ./schedules
-import ./steps { SentStep }
 
 with scenarios
-
-// An auction with three admitted buyers, and the people in it.
-pub data Sale { id: Text, office: TestClient, ann: TestClient, bo: TestClient, cy: TestClient }
-
-pub fn ready_sale(terms: Terms = limestone) -> Sale {
-  sale_between(joined("ann"), joined("bo"), joined("cy"), terms)
-}
-
-pub fn sale_between(
-  ann: TestClient,
-  bo: TestClient,
-  cy: TestClient,
-  terms: Terms = limestone,
-) -> Sale {
-  office = signed_in("admin")
-  id = office.send(Server.auctions.add(terms))
-  for buyer in [copy ann, copy bo, copy cy] { buyer.send(Server.entries.enter(id)) }
-  admit_all(office, id)
-  Sale { id, office, ann, bo, cy }
-}
-
-fn applicants(office: TestClient, id: Str) -> List<Applicant> {
-  :admitting(listed) = office.send(Server.rooms.one(id)).part else panic("it has started")
-  listed
-}
-
-pub fn admit_all(office: TestClient, id: Str) {
-  for applicant in applicants(office, id) {
-    office.send(Server.entries.admit(id, applicant.id, Seen.of(applicant.admission)))
-  }
-}
-
-pub fn lineup(office: TestClient, id: Str) -> Lineup {
-  var admitted = List<(Text, SomeTons?)>()
-  for applicant in applicants(office, id) {
-    if applicant.admission is :admitted(limit) { admitted.push((applicant.id, limit)) }
-  }
-
-  Lineup { terms: office.send(Server.rooms.one(id)).terms, admitted }
-}
-
-// Each round is open for ten minutes.
-pub fn Sale.start(self) {
-  @office.send(Server.rounds.start(@id, Seen.of(lineup(@office, @id)), 10))
-}
-
-pub fn started_sale(terms: Terms = limestone) -> Sale {
-  sale = ready_sale(terms)
-  sale.start()
-  sale
-}
-
-// Round 2 is open at $11, after Ann, Bo and Cy asked for 800, 600 and 300 t.
-pub fn sale_in_round_two() -> Sale {
-  sale = started_sale()
-  sale.play_round(1, 800, 600, 300)
-  sale.open(2, 11)
-  sale
-}
-
-// Has Ann, Bo and Cy answer, and closes the round.
-pub fn Sale.play_round(self, round: Int, ann: Tons, bo: Tons, cy: Tons) {
-  @ann.send(Server.rounds.answer(@id, round, ann))
-  @bo.send(Server.rounds.answer(@id, round, bo))
-  @cy.send(Server.rounds.answer(@id, round, cy))
-  @office.send(Server.rounds.close(@id, round))
-}
-
-pub fn Sale.open(self, round: Int, price: Price) {
-  @office.send(Server.rounds.open(@id, round, price, 10))
-}
-
-// Ticks or clears "I'd rather not have any of the remainder".
-pub fn Sale.tick(self, buyer: TestClient, is_ticked: Bool = true) {
-  buyer.send(Server.rounds.set_avoids_remainder(@id, is_ticked))
-}
-
-// Saves a schedule from a screen that's up to date.
-pub fn Sale.save(self, buyer: TestClient, steps: List<SentStep>) {
-  terms = buyer.send(Server.rooms.one(@id)).terms
-  buyer.send(Server.schedules.save(@id, Seen.of(terms), steps))
-}
-
-pub fn Sale.change_terms(self, terms: Terms) {
-  was = @office.send(Server.rooms.one(@id)).terms
-  _ = @office.send(Server.auctions.update(@id, Edit.of(was, terms)))
-}
-
-pub fn Sale.schedule_of(self, buyer: TestClient) -> Schedule? {
-  buyer.send(Server.rooms.one(@id)).schedule
-}
 
 test "round 1 doesn't open with no buyers, or before the time that buyers were told" {
   play(() => {

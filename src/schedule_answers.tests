@@ -4,15 +4,16 @@ import tasks
 import server/scenarios { checkpoint, kill, start, wait }
 import ../share/lots { total_cost }
 import ../share/units { Tons }
-import ./auctions { limestone }
-import ./entries { change_limit }
+import ./entries
 import ./helpers/mailboxes { mail_counts }
+import ./helpers/sales {
+  Sale, admit_all, change_limit, desk_of, figures_of, limestone, ready_sale, started_sale,
+}
+import ./helpers/sample_steps { anns_steps, bos_steps, cys_steps, steps_of }
 import ./helpers/users { id_of }
 import ./main { play }
-import ./rooms { desk_of, figures_of }
-import ./rounds { Sale, admit_all, ready_sale, started_sale }
-import ./schedules { anns_steps, bos_steps, cys_steps }
-import ./steps { steps_of }
+import ./rounds
+import ./schedules
 
 with scenarios
 

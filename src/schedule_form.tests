@@ -4,11 +4,13 @@ import test_server { every_time }
 import test_tabs { BrowserTab, css }
 import server/scenarios { wait }
 import ../share/units { Dollars }
+import ./helpers/sales { Sale, ready_sale }
+import ./helpers/sample_steps { anns_steps, as_saved, steps_of }
 import ./main { play }
-import ./rounds { Sale, ready_sale }
+import ./rounds
 import ./schedule_screen { type_step }
-import ./schedules { anns_steps, as_saved }
-import ./steps { SentStep, steps_of, to_schedule }
+import ./schedules
+import ./steps { SentStep, to_schedule }
 
 with scenarios, test_tabs
 

@@ -4,16 +4,17 @@ import test_tabs
 import server/scenarios { Reply, TestClient, anonymous, checkpoint, wait }
 import server/two_worlds
 import ../share/units { Dollars, Price }
-import ./auctions { limestone }
+import ./auctions
 import ./entries
+import ./helpers/sales { Sale, admit_all, limestone, ready_sale, sale_between }
+import ./helpers/sample_steps { bos_steps, cys_steps, steps_of }
 import ./helpers/users { id_of, joined }
 import ./listings
 import ./main { play }
 import ./rooms
-import ./rounds { Sale, admit_all, ready_sale, sale_between }
+import ./rounds
 import ./schedule_answers { answers }
-import ./schedules { bos_steps, cys_steps }
-import ./steps { steps_of }
+import ./schedules
 import ./terms { Terms }
 
 with scenarios

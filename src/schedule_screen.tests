@@ -2,14 +2,12 @@
 import calls { Seen }
 import test_tabs { BrowserTab, css }
 import server/scenarios { wait }
-import ./auctions { limestone }
 import ./entries
+import ./helpers/sales { Sale, figures_of, limestone, ready_sale, started_sale }
+import ./helpers/sample_steps { anns_steps, as_saved, cys_steps, staircase, steps_of }
 import ./helpers/users { id_of }
 import ./main { play }
-import ./rooms { figures_of }
-import ./rounds { Sale, ready_sale, started_sale }
-import ./schedules { anns_steps, as_saved, cys_steps }
-import ./steps { staircase, steps_of }
+import ./rounds
 import ./terms { Terms }
 
 with scenarios, test_tabs

@@ -1,20 +1,14 @@
 import server/scenarios { TestClient, anonymous, stored_rows }
-import ../share/schedule { Schedule }
-import ./auctions { limestone }
+import ./auctions
 import ./entries
+import ./helpers/sales { Sale, limestone, ready_sale }
+import ./helpers/sample_steps { anns_steps, as_saved, cys_steps, staircase, steps_of }
 import ./helpers/users { id_of, invited, joined }
 import ./main { play }
 import ./people
-import ./rounds { Sale, ready_sale }
-import ./steps { staircase, steps_of }
+import ./rounds
 
 with scenarios
-
-pub const anns_steps = steps_of([(800, 10.50), (700, 11), (500, 13)])
-pub const bos_steps = steps_of([(600, 10), (500, 11), (400, 14)])
-pub const cys_steps = steps_of([(300, 10), (200, 11)])
-
-pub fn as_saved(steps: [SentStep]) -> Schedule { to_schedule(steps, 0.01) }
 
 test "a buyer saves, replaces and removes their schedule, in that auction alone" {
   play(() => {

@@ -4,8 +4,9 @@ import test_tabs { BrowserTab }
 import server/scenarios { TestClient, wait }
 import ../share/units { SomeTons }
 import ./admission { Admission }
-import ./auctions { limestone }
-import ./entries { change_limit }
+import ./auctions
+import ./entries
+import ./helpers/sales { change_limit, limestone }
 import ./helpers/users { invited, signed_in }
 import ./main { play }
 import ./rooms

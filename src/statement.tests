@@ -3,10 +3,9 @@ import server/scenarios { TestClient, anonymous }
 import ../share/lots { total_cost }
 import ../share/units { Dollars }
 import ./account { UserName }
+import ./helpers/sales { figures_of, sale_between, started_sale }
 import ./helpers/users { joined }
 import ./main { play }
-import ./rooms { figures_of }
-import ./rounds { sale_between, started_sale }
 
 pub fn lines_for(client: TestClient, path: Str) -> List<Text> {
   text = client.get(path).body

@@ -1,12 +1,4 @@
-// Each pair is the tons and the price of a step.
-pub fn steps_of(pairs: [(Int, Dollars)]) -> List<SentStep> {
-  pairs.map(((tons, price)) => SentStep { tons, price })
-}
-
-// From 70,000 t up to $10, with 1,100 t less for each dollar more.
-pub fn staircase(size: Size) -> List<SentStep> {
-  List.filled_by(size, i => SentStep { tons: 70_000 - 1_100 * i, price: Dollars(10 + i) })
-}
+import ./helpers/sample_steps { staircase, steps_of }
 
 fn refusal(sent: [SentStep]) -> Text {
   _ = to_schedule(sent, 10) catch e { return e.message }

@@ -3,14 +3,14 @@ import tasks
 import test_tabs { css }
 import server/scenarios { TestClient, checkpoint, kill, start, wait }
 import ../share/units { Price }
-import ./auctions { limestone }
 import ./buyer_screen { stats }
 import ./helpers/mailboxes { last_mail, mail_counts }
+import ./helpers/sales { Sale, desk_of, figures_of, limestone, ready_sale, started_sale }
 import ./helpers/users { id_of, joined }
 import ./main { play }
 import ./people
-import ./rooms { desk_of, figures_of }
-import ./rounds { Sale, ready_sale, started_sale }
+import ./rooms
+import ./rounds
 import ./statement { lines_for }
 import ./terms { Terms }
 

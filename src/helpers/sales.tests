@@ -1,0 +1,130 @@
+// Sets up an auction and plays it, by the calls that the page would make.
+import calls { Edit, Seen }
+import server/scenarios { TestClient }
+import ../../share/schedule { Schedule }
+import ../../share/units { Price, SomeTons, Tons }
+import ../auctions
+import ../entries { Limit }
+import ../figures { BuyerFigures, DeskFigures }
+import ../rooms { Applicant }
+import ../rounds { Lineup }
+import ../schedules
+import ../steps { SentStep }
+import ../terms { Terms }
+import ./users { joined, signed_in }
+
+pub const limestone = Terms { title: "Limestone", supply: 1_000, opening_price: 10 }
+
+// An auction with three admitted buyers, and the people in it.
+pub data Sale { id: Text, office: TestClient, ann: TestClient, bo: TestClient, cy: TestClient }
+
+// ## Setting up
+
+pub fn ready_sale(terms: Terms = limestone) -> Sale {
+  sale_between(joined("ann"), joined("bo"), joined("cy"), terms)
+}
+
+pub fn sale_between(
+  ann: TestClient,
+  bo: TestClient,
+  cy: TestClient,
+  terms: Terms = limestone,
+) -> Sale {
+  office = signed_in("admin")
+  id = office.send(Server.auctions.add(terms))
+  for buyer in [copy ann, copy bo, copy cy] { buyer.send(Server.entries.enter(id)) }
+  admit_all(office, id)
+  Sale { id, office, ann, bo, cy }
+}
+
+pub fn started_sale(terms: Terms = limestone) -> Sale {
+  sale = ready_sale(terms)
+  sale.start()
+  sale
+}
+
+// Round 2 is open at $11, after Ann, Bo and Cy asked for 800, 600 and 300 t.
+pub fn sale_in_round_two() -> Sale {
+  sale = started_sale()
+  sale.play_round(1, 800, 600, 300)
+  sale.open(2, 11)
+  sale
+}
+
+// ## Before round 1
+
+fn applicants(office: TestClient, id: Str) -> List<Applicant> {
+  :admitting(listed) = office.send(Server.rooms.one(id)).part else panic("it has started")
+  listed
+}
+
+pub fn admit_all(office: TestClient, id: Str) {
+  for applicant in applicants(office, id) {
+    office.send(Server.entries.admit(id, applicant.id, Seen.of(applicant.admission)))
+  }
+}
+
+pub fn change_limit(office: TestClient, id: Str, buyer_id: Str, from: SomeTons?, to: SomeTons?) {
+  change = Edit.of(Limit { tons: from }, Limit { tons: to })
+  _ = office.send(Server.entries.set_limit(id, buyer_id, change))
+}
+
+pub fn Sale.change_terms(self, terms: Terms) {
+  was = @office.send(Server.rooms.one(@id)).terms
+  _ = @office.send(Server.auctions.update(@id, Edit.of(was, terms)))
+}
+
+pub fn lineup(office: TestClient, id: Str) -> Lineup {
+  var admitted = List<(Text, SomeTons?)>()
+  for applicant in applicants(office, id) {
+    if applicant.admission is :admitted(limit) { admitted.push((applicant.id, limit)) }
+  }
+
+  Lineup { terms: office.send(Server.rooms.one(id)).terms, admitted }
+}
+
+// ## Bidding
+
+// Each round is open for ten minutes.
+pub fn Sale.start(self) {
+  @office.send(Server.rounds.start(@id, Seen.of(lineup(@office, @id)), 10))
+}
+
+pub fn Sale.open(self, round: Int, price: Price) {
+  @office.send(Server.rounds.open(@id, round, price, 10))
+}
+
+// Has Ann, Bo and Cy answer, and closes the round.
+pub fn Sale.play_round(self, round: Int, ann: Tons, bo: Tons, cy: Tons) {
+  @ann.send(Server.rounds.answer(@id, round, ann))
+  @bo.send(Server.rounds.answer(@id, round, bo))
+  @cy.send(Server.rounds.answer(@id, round, cy))
+  @office.send(Server.rounds.close(@id, round))
+}
+
+// Ticks or clears "I'd rather not have any of the remainder".
+pub fn Sale.tick(self, buyer: TestClient, is_ticked: Bool = true) {
+  buyer.send(Server.rounds.set_avoids_remainder(@id, is_ticked))
+}
+
+// Saves a schedule from a screen that's up to date.
+pub fn Sale.save(self, buyer: TestClient, steps: List<SentStep>) {
+  terms = buyer.send(Server.rooms.one(@id)).terms
+  buyer.send(Server.schedules.save(@id, Seen.of(terms), steps))
+}
+
+// ## What each person is sent
+
+pub fn figures_of(buyer: TestClient, id: Str) -> BuyerFigures {
+  :bidding(figures) = buyer.send(Server.rooms.one(id)).part else panic("they aren't bidding")
+  figures
+}
+
+pub fn desk_of(sale: Sale) -> DeskFigures {
+  :running(desk) = sale.office.send(Server.rooms.one(sale.id)).part else panic("it hasn't started")
+  desk
+}
+
+pub fn Sale.schedule_of(self, buyer: TestClient) -> Schedule? {
+  buyer.send(Server.rooms.one(@id)).schedule
+}
