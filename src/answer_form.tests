@@ -44,7 +44,7 @@ test "a standing price that's cleared on the phone doesn't come back from the la
 
     sale.bo.send(Server.rounds.answer(sale.id, 2, 500))
     sale.cy.send(Server.rounds.answer(sale.id, 2, 200))
-    sale.office.send(Server.rounds.close(sale.id, 2))
+    sale.close(2)
     sale.open(3, 12)
     expect desk_of(sale).bidders[0].response is :awaited
   })

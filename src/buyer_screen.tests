@@ -5,7 +5,9 @@ import server/scenarios { checkpoint, wait }
 import ../share/units { Price }
 import ./entries { Limit }
 import ./helpers/mailboxes { last_mail }
-import ./helpers/sales { Sale, figures_of, limestone, lineup, ready_sale, started_sale }
+import ./helpers/sales {
+  Sale, buyer_names, figures_of, limestone, lineup, ready_sale, started_sale,
+}
 import ./main { play }
 import ./rounds
 import ./terms { Terms }
@@ -187,7 +189,7 @@ test "a buyer takes back a standing price between rounds" {
 fn close_with_rivals(sale: Sale, round: Int) {
   sale.bo.send(Server.rounds.answer(sale.id, round, 600))
   sale.cy.send(Server.rounds.answer(sale.id, round, 600))
-  sale.office.send(Server.rounds.close(sale.id, round))
+  sale.close(round)
   wait(2s)
 }
 
@@ -226,7 +228,7 @@ test "a silent buyer is warned, wherever they look, of each price that they may 
   play(() => {
     (round, who) = (each(1, 2, 3), each(0, 2))  // Ann secures tons as it goes, and Cy doesn't.
     sale = ready_sale()
-    (name, buyer) = [("ann", copy sale.ann), ("bo", copy sale.bo), ("cy", copy sale.cy)][who]
+    (name, buyer) = (buyer_names[who], sale.buyers()[who])
     var since = checkpoint()
     sale.start()
     for earlier in 1..round {
@@ -246,7 +248,7 @@ test "a silent buyer is warned, wherever they look, of each price that they may 
     mail = last_mail(name, since)
 
     // Everyone is silent, so this round is the last.
-    sale.office.send(Server.rounds.close(sale.id, round))
+    sale.close(round)
     unasked = figures_of(buyer, sale.id).lots.filter(lot => not secured.has(lot))
     expect unasked.is_empty() == (round == 1)
     for told in [while_open, once_late, mail] {

@@ -21,7 +21,7 @@ const wet = Terms { ..limestone, description: "It's wet." }
 
 // Whether Ann's, Bo's and Cy's schedules are on hold.
 fn holds(sale: Sale) -> List<Bool?> {
-  [copy sale.ann, copy sale.bo, copy sale.cy].map(buyer => sale.schedule_of(buyer)?.is_on_hold)
+  sale.buyers().map(buyer => sale.schedule_of(buyer)?.is_on_hold)
 }
 
 test "a schedule stays on hold, and answers nothing, until its buyer saves it again" {

@@ -175,7 +175,7 @@ fn draw_steps(edit rng: random.Rng, price: Price) -> List<SentStep> {
 }
 
 fn change_schedule(sale: Sale, edit model: Model, edit rng: random.Rng, who: Int) {
-  buyer = [copy sale.ann, copy sale.bo, copy sale.cy][who]
+  buyer = sale.buyers()[who]
   (reply, should_be_taken) = if rng.below(4) == 0 {
     (buyer.post_call(Server.schedules.remove(sale.id)), model.remove_schedule(who))
   } else {
@@ -188,7 +188,7 @@ fn change_schedule(sale: Sale, edit model: Model, edit rng: random.Rng, who: Int
 }
 
 fn change_tick(sale: Sale, edit model: Model, who: Int, is_ticked: Bool) {
-  buyer = [copy sale.ann, copy sale.bo, copy sale.cy][who]
+  buyer = sale.buyers()[who]
   reply = buyer.post_call(Server.rounds.set_avoids_remainder(sale.id, is_ticked))
   expect reply.status() == if model.tick(who, is_ticked) { 200 } else { 400 }
 }
@@ -207,7 +207,7 @@ fn prepare_schedules(sale: Sale, edit model: Model, edit rng: random.Rng) {
 // Most steps are valid, so that auctions get somewhere, and the rest only just miss.
 fn take_step(sale: Sale, edit model: Model, edit rng: random.Rng, may_stop: Bool) {
   who = rng.below(3)
-  (id, buyer) = (copy sale.id, [copy sale.ann, copy sale.bo, copy sale.cy][who])
+  (id, buyer) = (copy sale.id, sale.buyers()[who])
   slip = [-1, 1, 0, 0, 0, 0, 0, 0][rng.below(8)]
   round = model.round() + slip
   price = Price(model.price() + Dollars.units([0, 1, 1, 2][rng.below(4)]))
@@ -236,7 +236,7 @@ fn take_step(sale: Sale, edit model: Model, edit rng: random.Rng, may_stop: Bool
 fn expect_same_figures(sale: Sale, model: Model) {
   has_fitted = model.is_finished and not model.is_stopped
   var sold = 0
-  for who, buyer in [copy sale.ann, copy sale.bo, copy sale.cy] {
+  for who, buyer in sale.buyers() {
     (room, bidder) = (buyer.send(Server.rooms.one(sale.id)), model.bidders[who])
     :bidding(shown) = room.part else panic("they aren't bidding")
     expect (shown.round.number, shown.round.price) == (model.round(), model.price())

@@ -13,7 +13,7 @@ with scenarios
 
 // Ann, Bo and Cy answer in round 1, all with the same standing price.
 fn bid(sale: Sale, tons: [Tons], standing_price: Price?) {
-  for i, buyer in [copy sale.ann, copy sale.bo, copy sale.cy] {
+  for i, buyer in sale.buyers() {
     buyer.send(Server.rounds.answer(sale.id, 1, tons[i], standing_price))
   }
 }
@@ -22,7 +22,7 @@ test "a round opens whether or not its price is above every standing price" {
   play(() => {
     (sale, standing_price) = (started_sale(), Price(each(12, 25)))
     bid(sale, [800, 600, 300], standing_price)
-    sale.office.send(Server.rounds.close(sale.id, 1))
+    sale.close(1)
     reply = sale.office.post_call(Server.rounds.open(sale.id, 2, 13, 10))
     expect reply.status() == 200 and reply.body == "null"
     expect desk_of(sale).bidders.map(it => it.response.name)
@@ -68,7 +68,8 @@ test "no call's reply depends on the open answers, the standing prices or a riva
     bid(other, if is_closed { [800, 600, 300] } else { [100, 0, 0] }, each(none, Price.of(25)))
     other.tick(other.bo)
     if is_closed {
-      for id in [copy one.id, copy other.id] { one.office.send(Server.rounds.close(id, 1)) }
+      one.close(1)
+      other.close(1)
     }
 
     expect reply_to(probe, one) == reply_to(probe, other)

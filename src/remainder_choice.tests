@@ -18,7 +18,7 @@ with scenarios
 
 // Whether Ann, Bo and Cy have ticked it.
 pub fn ticks(sale: Sale) -> List<Bool> {
-  [copy sale.ann, copy sale.bo, copy sale.cy].map(it => figures_of(it, sale.id).avoids_remainder)
+  sale.buyers().map(it => figures_of(it, sale.id).avoids_remainder)
 }
 
 test "a buyer's box starts unticked, and stays as they leave it, in that auction alone" {
@@ -44,7 +44,7 @@ test "ticking or clearing changes no answer, standing price or schedule" {
     sale = started_sale()
     sale.ann.send(Server.rounds.answer(sale.id, 1, 800, 20))
     sale.save(sale.bo, bos_steps)
-    for buyer in [copy sale.ann, copy sale.bo, copy sale.cy] {
+    for buyer in sale.buyers() {
       before = figures_of(buyer, sale.id)
       for avoids_remainder in [true, false] {
         sale.tick(buyer, avoids_remainder)
@@ -102,15 +102,6 @@ pub fn play_two_rounds(sale: Sale) {
   sale.open(3, 12)
 }
 
-// Cuts of 200, 100 and 200 t, which would leave a remainder of 100 t.
-pub fn answer_round_three(sale: Sale) {
-  sale.ann.send(Server.rounds.answer(sale.id, 3, 500))
-  sale.bo.send(Server.rounds.answer(sale.id, 3, 400))
-  sale.cy.send(Server.rounds.answer(sale.id, 3, 0))
-}
-
-pub fn close(sale: Sale, round: Int) { sale.office.send(Server.rounds.close(sale.id, round)) }
-
 // Ann's, Bo's and Cy's tons of the remainder.
 pub fn shares(sale: Sale) -> List<Int> {
   desk_of(sale).bidders.map(it => total_tons(it.lots.filter(lot => lot.is_remainder)))
@@ -139,9 +130,9 @@ test "a box that's cleared before the last round closes counts for nothing" {
     sale = started_sale()
     sale.tick(sale.bo)
     play_two_rounds(sale)
-    answer_round_three(sale)
+    sale.answer_all(3, 500, 400, 0)
     sale.tick(sale.bo, false)
-    close(sale, 3)
+    sale.close(3)
     expect shares(sale) == [40, 20, 40] and bills(sale) == [6_040, 4_920, 440]
   })
 }
@@ -157,7 +148,7 @@ test "a tick counts for a buyer who doesn't answer" {
     sale.ann.send(Server.rounds.answer(sale.id, 3, 550))
     sale.bo.send(Server.rounds.answer(sale.id, 3, 400))
     wait(10m)
-    close(sale, 3)
+    sale.close(3)
     expect shares(sale) == [30, 20, 0]
   })
 }
@@ -168,14 +159,14 @@ test "a tick counts for a schedule's answer, and outlasts removing and saving th
     save_usual_schedules(sale)
     sale.start()
     sale.tick(sale.bo)
-    close(sale, 1)
+    sale.close(1)
     sale.open(2, 11)
     sale.bo.send(Server.schedules.remove(sale.id))
     sale.save(sale.bo, bos_steps)
     expect ticks(sale) == [false, true, false]
-    close(sale, 2)
+    sale.close(2)
     sale.open(3, 12)
-    close(sale, 3)
+    sale.close(3)
     expect shares(sale) == [50, 0, 50] and bills(sale) == [6_150, 4_700, 550]
   })
 }
@@ -201,7 +192,7 @@ test "those who ticked it are sold what the others' cuts can't cover, so that it
     )
     sale = started_sale()
     play_two_rounds(sale)
-    for i, buyer in [copy sale.ann, copy sale.bo, copy sale.cy] { sale.tick(buyer, is_ticked[i]) }
+    for i, buyer in sale.buyers() { sale.tick(buyer, is_ticked[i]) }
     sale.play_round(3, 400, 450, 0)
     expect shares(sale) == expected
     expect desk_of(sale).bidders.sum(it => total_tons(it.lots)) == 1_000
@@ -212,7 +203,7 @@ test "ticks that race the last close are each counted or refused" {
   play(() => {
     sale = started_sale()
     play_two_rounds(sale)
-    answer_round_three(sale)
+    sale.answer_all(3, 500, 400, 0)
     tick = Server.rounds.set_avoids_remainder(sale.id, true)
     replies = simulate(only: [], () => tasks.map_index(3, i => match i {
       0 => sale.bo.post_call(tick)

@@ -5,7 +5,6 @@ import server/two_worlds
 import ./helpers/sales { Sale, ready_sale, sale_between, started_sale }
 import ./helpers/users { joined }
 import ./main { play }
-import ./remainder_choice { answer_round_three, close }
 import ./rounds
 import ./schedule_privacy { pry }
 
@@ -22,7 +21,7 @@ fn play_to_the_last_close(sale: Sale, outsiders: [TestClient]) {
   sale.play_round(2, 700, 500, 200)
   sale.open(3, 12)
   wait(20s)
-  answer_round_three(sale)
+  sale.answer_all(3, 500, 400, 0)
   for outsider in outsiders {
     _ = outsider.post_call(Server.rounds.set_avoids_remainder(sale.id, false))
   }
@@ -77,7 +76,7 @@ test "nobody's mail depends on a tick" {
       sale.start()
       if is_ticked { sale.tick(sale.bo) }
       play_to_the_last_close(sale, [])
-      close(sale, 3)
+      sale.close(3)
       wait(20s)
       mails.push(["admin", "ann", "bo", "cy", "di"].flat_map(name => {
         since.outgoing_calls("MAIL {name}@").map(mail => mail.body.replace(sale.id, ""))

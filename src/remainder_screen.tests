@@ -3,7 +3,7 @@ import test_tabs { BrowserTab, css }
 import server/scenarios { TestClient, kill, start, wait }
 import ./helpers/sales { Sale, figures_of, ready_sale, started_sale }
 import ./main { play }
-import ./remainder_choice { answer_round_three, bills, close, play_two_rounds, shares, ticks }
+import ./remainder_choice { bills, play_two_rounds, shares, ticks }
 
 with scenarios, test_tabs
 
@@ -23,7 +23,7 @@ test "ticks from between rounds and after an answer outlast a restart, and both 
     sale.open(2, 11)
     sale.play_round(2, 700, 500, 200)
     sale.open(3, 12)
-    answer_round_three(sale)
+    sale.answer_all(3, 500, 400, 0)
     wait(2s)
     cy.click(box)
     kill()
@@ -33,7 +33,7 @@ test "ticks from between rounds and after an answer outlast a restart, and both 
       expect tab.is_checked(box)
     }
 
-    close(sale, 3)
+    sale.close(3)
     wait(2s)
     expect shares(sale) == [100, 0, 0] and bills(sale) == [6_700, 4_700, 0]
     expect bo.is_visible("You won 400 t for $4,700.00.")

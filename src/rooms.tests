@@ -49,7 +49,7 @@ test "a standing price stays hidden through the rounds that it answers" {
     sale.cy.send(Server.rounds.answer(sale.id, 1, 0))
     for round in 1..=2 {
       sale.bo.send(Server.rounds.answer(sale.id, round, 600))
-      sale.office.send(Server.rounds.close(sale.id, round))
+      sale.close(round)
       sale.open(round + 1, if round == 1 { 11 } else { 12 })
     }
 
@@ -74,7 +74,7 @@ test "a buyer who has secured nothing can't tell what their rivals asked for in 
       () => sale.ann.post_call(Server.rounds.answer(sale.id, 1, 500)),
       () => sale.ann.post_call(Server.rounds.answer(sale.id, 1, 900)),
     )
-    sale.office.send(Server.rounds.close(sale.id, 1))
+    sale.close(1)
   })
 }
 
@@ -103,12 +103,12 @@ test "a buyer who is made an auctioneer midway still sees and does only what a b
 test "buyers who answer at the same moment are all counted" {
   play(() => {
     sale = started_sale()
-    buyers = [copy sale.ann, copy sale.bo, copy sale.cy]
+    buyers = sale.buyers()
     _ = simulate(only: [], () => {
       tasks.map_index(3, i => buyers[i].post_call(Server.rounds.answer(sale.id, 1, 400 + i)))
     })
 
-    sale.office.send(Server.rounds.close(sale.id, 1))
+    sale.close(1)
     expect desk_of(sale).total_demands == [1_203]
   })
 }
@@ -116,10 +116,7 @@ test "buyers who answer at the same moment are all counted" {
 test "a correction that races two closes is counted or refused, and the round closes once" {
   play(() => {
     sale = started_sale()
-    for buyer in [copy sale.ann, copy sale.bo, copy sale.cy] {
-      buyer.send(Server.rounds.answer(sale.id, 1, 500))
-    }
-
+    sale.answer_all(1, 500, 500, 500)
     (correct, close) = (Server.rounds.answer(sale.id, 1, 900), Server.rounds.close(sale.id, 1))
     replies = simulate(only: [], () => tasks.map_index(3, i => {
       if i == 1 { sale.ann.post_call(correct) } else { sale.office.post_call(close) }
@@ -168,9 +165,7 @@ test "answers and secured tons outlast a restart" {
 test "a round closes once, even if the server crashes or its disk fails" {
   play(() => {
     sale = started_sale()
-    sale.ann.send(Server.rounds.answer(sale.id, 1, 800))
-    sale.bo.send(Server.rounds.answer(sale.id, 1, 500))
-    sale.cy.send(Server.rounds.answer(sale.id, 1, 0))
+    sale.answer_all(1, 800, 500, 0)
     same_call = sale.office.with_header("idempotency-key", "close-1")
     _ = simulate(() => same_call.post_call(Server.rounds.close(sale.id, 1)))
     same_call.send(Server.rounds.close(sale.id, 1))

@@ -21,7 +21,7 @@ test "buyers are mailed when a round needs their answer, and when it's all over"
     sale.ann.send(Server.rounds.answer(sale.id, 1, 800))
     sale.bo.send(Server.rounds.answer(sale.id, 1, 600, 20))
     sale.cy.send(Server.rounds.answer(sale.id, 1, 0))
-    sale.office.send(Server.rounds.close(sale.id, 1))
+    sale.close(1)
     sale.open(2, 11)
     expect mail_counts(since) == [2, 1, 1]
 
@@ -51,7 +51,7 @@ test "the mail warns that a buyer who doesn't answer may still be sold more" wit
     sale.bo.send(Server.rounds.answer(sale.id, 2, 500))
     wait(10m)
     text = last_mail("ann", since)
-    sale.office.send(Server.rounds.close(sale.id, 2))
+    sale.close(2)
 
     // Ann had secured 100 t. Cuts of 700, 100 and 300 share 400 t.
     expect figures_of(sale.ann, sale.id).lots.map(lot => lot.tons) == [100, 254]

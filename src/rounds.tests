@@ -91,10 +91,9 @@ test "a late answer is refused, until the auctioneer gives more time" {
     sale.office.send(Server.rounds.extend(sale.id, 1, 5))
     wait(4m)
     sale.ann.send(answer)
-    expect sale.office.send(Server.rounds.close(sale.id, 1)) fails e
-      and e.message.contains("they still have time")
+    expect sale.close(1) fails e and e.message.contains("they still have time")
     wait(1m)
-    sale.office.send(Server.rounds.close(sale.id, 1))
+    sale.close(1)
   })
 }
 

@@ -19,7 +19,7 @@ with scenarios
 
 // What Ann, Bo and Cy have asked for in the open round.
 pub fn answers(sale: Sale) -> List<Tons?> {
-  [copy sale.ann, copy sale.bo, copy sale.cy].map(buyer => figures_of(buyer, sale.id).answer)
+  sale.buyers().map(buyer => figures_of(buyer, sale.id).answer)
 }
 
 fn winnings(sale: Sale) -> List<Text> {
@@ -29,8 +29,6 @@ fn winnings(sale: Sale) -> List<Text> {
       .join(", ")
   })
 }
-
-fn close(sale: Sale, round: Int) { sale.office.send(Server.rounds.close(sale.id, round)) }
 
 pub fn save_usual_schedules(sale: Sale) {
   sale.save(sale.ann, anns_steps)
@@ -54,14 +52,14 @@ test "schedules bid from start to finish, for buyers who never come back" {
     restart()
     sale.start()
     expect answers(sale) == [800, 600, 300] and mail_counts(since) == [0, 0, 0]
-    close(sale, 1)
+    sale.close(1)
     sale.open(2, 11)
     expect answers(sale) == [700, 500, 200] and mail_counts(since) == [0, 0, 0]
-    close(sale, 2)
+    sale.close(2)
     restart()
     sale.open(3, 12)
     expect answers(sale) == [500, 400, 0] and mail_counts(since) == [0, 0, 0]
-    close(sale, 3)
+    sale.close(3)
 
     expect winnings(sale) == [
       "100 at 10.00, 200 at 11.00, 40 left at 11.00, 200 at 12.00",
@@ -83,10 +81,10 @@ test "an offer is lowered to the buyer's limit, and raised to what they've secur
     sale.save(sale.cy, steps_of([(200, 20)]))
     sale.start()
     expect answers(sale) == [700, 600, 200]
-    close(sale, 1)
+    sale.close(1)
     sale.open(2, 11)
     expect answers(sale) == [200, 600, 200]
-    close(sale, 2)
+    sale.close(2)
     expect desk_of(sale).round.stage is :finished
     expect winnings(sale) == ["200 at 10.00", "100 at 10.00, 500 at 11.00", "200 at 11.00"]
   })
@@ -106,15 +104,15 @@ test "a buyer corrects an answer up or down, and their schedule carries on in th
     sale = ready_sale()
     save_usual_schedules(sale)
     sale.start()
-    close(sale, 1)
+    sale.close(1)
     sale.open(2, 11)
     sale.ann.send(Server.rounds.answer(sale.id, 2, 450))
     sale.bo.send(Server.rounds.answer(sale.id, 2, 600))
     sale.office.send(Server.rounds.extend(sale.id, 2, 5))  // This leaves the corrections alone.
-    close(sale, 2)
+    sale.close(2)
     sale.open(3, 12)
     expect answers(sale) == [450, 400, 0]
-    close(sale, 3)
+    sale.close(3)
     expect winnings(sale) == [
       "100 at 10.00, 100 at 11.00, 250 at 12.00",
       "350 at 11.00, 75 left at 11.00, 50 at 12.00",
@@ -129,7 +127,7 @@ test "a schedule that's saved midway answers only where there's time, and no ans
     sale.ann.send(Server.rounds.answer(sale.id, 1, 800, 20))
     sale.bo.send(Server.rounds.answer(sale.id, 1, 600))
     sale.cy.send(Server.rounds.answer(sale.id, 1, 300))
-    close(sale, 1)
+    sale.close(1)
     sale.open(2, 11)
 
     sale.save(sale.ann, anns_steps)
@@ -145,7 +143,7 @@ test "a schedule that's saved midway answers only where there's time, and no ans
     since = checkpoint()
     sale.office.send(Server.rounds.extend(sale.id, 2, 5))
     expect answers(sale) == [800, 500, 200] and mail_counts(since) == [0, 0, 0]
-    close(sale, 2)
+    sale.close(2)
     sale.open(3, 12)
     expect answers(sale) == [some(500), none, some(0)] and mail_counts(since) == [0, 1, 0]
     expect desk_of(sale).bidders.map(it => it.response.name) == ["answered", "awaited", "answered"]

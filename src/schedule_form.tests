@@ -38,7 +38,7 @@ test "a step that's saved on the phone doesn't join one that was typed on the la
 
     sale.start()
     for rival in [copy sale.bo, copy sale.cy] { rival.send(Server.rounds.answer(sale.id, 1, 50)) }
-    sale.office.send(Server.rounds.close(sale.id, 1))
+    sale.close(1)
     wait(2s)
     expect laptop.is_visible("You won 300 t for $3,000.00.")
   })

@@ -47,7 +47,7 @@ fn play_out(sale: Sale, outsiders: [TestClient]) {
   for round in 1..=3 {
     if round == 1 { sale.start() } else { sale.open(round, Price(Dollars(9 + round))) }
     pry(sale, outsiders)
-    sale.office.send(Server.rounds.close(sale.id, round))
+    sale.close(round)
     pry(sale, outsiders)
   }
 }

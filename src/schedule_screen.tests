@@ -49,7 +49,7 @@ test "the screen says when the answer differs from the schedule's" {
     sale = started_sale()
     sale.ann.send(Server.rounds.answer(sale.id, 1, 800, 20))
     for rival in [copy sale.bo, copy sale.cy] { rival.send(Server.rounds.answer(sale.id, 1, 450)) }
-    sale.office.send(Server.rounds.close(sale.id, 1))
+    sale.close(1)
     sale.open(2, 11)
     tab = anns_room(sale)
     expect status(tab) == "" and tab.value(standing_field) == "20.00"

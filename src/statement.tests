@@ -3,7 +3,7 @@ import server/scenarios { TestClient, anonymous }
 import ../share/lots { total_cost }
 import ../share/units { Dollars }
 import ./account { UserName }
-import ./helpers/sales { figures_of, sale_between, started_sale }
+import ./helpers/sales { buyer_names, figures_of, sale_between, started_sale }
 import ./helpers/users { joined }
 import ./main { play }
 
@@ -77,8 +77,9 @@ test "whatever buyers call themselves, the sheet bills each address for just its
     }
 
     expect bills.size == 3
-    for (name, buyer) in [("ann", copy sale.ann), ("bo", copy sale.bo), ("cy", copy sale.cy)] {
-      expect bills.get("{name}@example.com") == total_cost(figures_of(buyer, sale.id).lots)
+    for i, buyer in sale.buyers() {
+      expect bills.get("{buyer_names[i]}@example.com")
+        == total_cost(figures_of(buyer, sale.id).lots)
     }
   })
 }

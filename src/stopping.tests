@@ -18,7 +18,7 @@ with scenarios, test_tabs
 
 // Ann's, Bo's and Cy's lots, as in "10 at 11.00, 5 at 12.00".
 fn winnings(sale: Sale) -> List<Text> {
-  [copy sale.ann, copy sale.bo, copy sale.cy].map(buyer => {
+  sale.buyers().map(buyer => {
     figures_of(buyer, sale.id).lots.map(lot => "{lot.tons} at {lot.price}").join(", ")
   })
 }
@@ -120,10 +120,7 @@ test "a stop is refused before round 1, from a buyer, in an open round and from 
     expect refusal(sale, sale.ann, 1) == "You don't have permission to do that."
 
     sale.open(2, 11)
-    for (buyer, tons) in [(copy sale.ann, 700), (copy sale.bo, 500), (copy sale.cy, 200)] {
-      buyer.send(Server.rounds.answer(sale.id, 2, tons))
-    }
-
+    sale.answer_all(2, 700, 500, 200)
     for delay in [0s, 11m] {
       wait(delay)
       for round in [1, 2] {
@@ -131,7 +128,7 @@ test "a stop is refused before round 1, from a buyer, in an open round and from 
       }
     }
 
-    sale.office.send(Server.rounds.close(sale.id, 2))
+    sale.close(2)
     expect refusal(sale, sale.office, 1)
       == "The latest round is round 2. Look it over, and try again."
   })

@@ -1,5 +1,6 @@
 // Reads the mail that a scene's users have been sent since a checkpoint.
 import server/scenarios { Checkpoint, becomes_true, last_as_reply, wait }
+import ./sales { buyer_names }
 
 // The text of the newest mail to them.
 pub fn last_mail(name: Str, since: Checkpoint) -> Text {
@@ -18,5 +19,5 @@ pub fn mailed_code(name: Str, since: Checkpoint) -> Text {
 // How many mails Ann, Bo and Cy have each been sent.
 pub fn mail_counts(since: Checkpoint) -> List<Int> {
   wait(20s)
-  ["ann", "bo", "cy"].map(name => Int(since.outgoing_calls("MAIL {name}@example.com").size))
+  buyer_names.map(name => Int(since.outgoing_calls("MAIL {name}@example.com").size))
 }

@@ -18,6 +18,11 @@ pub const limestone = Terms { title: "Limestone", supply: 1_000, opening_price: 
 // An auction with three admitted buyers, and the people in it.
 pub data Sale { id: Text, office: TestClient, ann: TestClient, bo: TestClient, cy: TestClient }
 
+// Every list with an item for each buyer is in this order.
+pub const buyer_names: List<Text> = ["ann", "bo", "cy"]
+
+pub fn Sale.buyers(self) -> List<TestClient> { [copy @ann, copy @bo, copy @cy] }
+
 // ## Setting up
 
 pub fn ready_sale(terms: Terms = limestone) -> Sale {
@@ -31,10 +36,10 @@ pub fn sale_between(
   terms: Terms = limestone,
 ) -> Sale {
   office = signed_in("admin")
-  id = office.send(Server.auctions.add(terms))
-  for buyer in [copy ann, copy bo, copy cy] { buyer.send(Server.entries.enter(id)) }
-  admit_all(office, id)
-  Sale { id, office, ann, bo, cy }
+  sale = Sale { id: office.send(Server.auctions.add(terms)), office, ann, bo, cy }
+  for buyer in sale.buyers() { buyer.send(Server.entries.enter(sale.id)) }
+  admit_all(sale.office, sale.id)
+  sale
 }
 
 pub fn started_sale(terms: Terms = limestone) -> Sale {
@@ -94,12 +99,18 @@ pub fn Sale.open(self, round: Int, price: Price) {
   @office.send(Server.rounds.open(@id, round, price, 10))
 }
 
-// Has Ann, Bo and Cy answer, and closes the round.
-pub fn Sale.play_round(self, round: Int, ann: Tons, bo: Tons, cy: Tons) {
+pub fn Sale.answer_all(self, round: Int, ann: Tons, bo: Tons, cy: Tons) {
   @ann.send(Server.rounds.answer(@id, round, ann))
   @bo.send(Server.rounds.answer(@id, round, bo))
   @cy.send(Server.rounds.answer(@id, round, cy))
-  @office.send(Server.rounds.close(@id, round))
+}
+
+pub fn Sale.close(self, round: Int) { @office.send(Server.rounds.close(@id, round)) }
+
+// Has Ann, Bo and Cy answer, and closes the round.
+pub fn Sale.play_round(self, round: Int, ann: Tons, bo: Tons, cy: Tons) {
+  @answer_all(round, ann, bo, cy)
+  @close(round)
 }
 
 // Ticks or clears "I'd rather not have any of the remainder".
