@@ -4,7 +4,8 @@ import test_server { every_time }
 import test_tabs { BrowserTab }
 import server/scenarios { wait }
 import ../share/units { Price, Tons }
-import ./helpers/sales { Sale, desk_of, figures_of, sale_in_round_two, started_sale }
+import ./helpers/readings { desk_of, figures_of }
+import ./helpers/sales { Sale, sale_in_round_two, started_sale }
 import ./helpers/sample_steps { anns_steps }
 import ./main { play }
 import ./rounds

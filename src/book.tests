@@ -1,10 +1,10 @@
 import random
 import ../share/units { Dollars, max_tons }
 
-pub const start = Moment.epoch()
+const start = Moment.epoch()
 
 // Round 1 of an auction of 100 tons, which is open for ten minutes at $10.
-pub fn new_book(buyers: Int, supply: SomeTons = 100) -> Book {
+fn new_book(buyers: Int, supply: SomeTons = 100) -> Book {
   Book(supply, List.filled_by(buyers, i => Buyer { id: "{i}", limit: max_tons }), 10, start + 10m)
 }
 
@@ -25,7 +25,7 @@ fn played(rounds: [List<Tons>], supply: SomeTons = 100, ticks: [Bool] = []) -> B
 }
 
 // Each buyer's lots, as in "10 at 11.00, 5 at 12.00".
-fn winnings(book: Book) -> List<Text> {
+fn lots_of(book: Book) -> List<Text> {
   book.positions.map(it => it.lots().map(lot => "{lot.tons} at {lot.price}").join(", "))
 }
 
@@ -96,7 +96,7 @@ test "buyers secure what their rivals leave, and the remainder goes to those who
   book = played([[80, 60, 50], [70, 50, 40], [70, 35, 20], [70, 15, 10]])
 
   // Demand ends 5 tons short. The cuts of 20 and 10 share that at round 3's price.
-  expect winnings(book) == [
+  expect lots_of(book) == [
     "10 at 11.00, 35 at 12.00, 25 at 13.00",
     "10 at 12.00, 3 at 12.00, 5 at 13.00",
     "2 at 12.00, 10 at 13.00",
@@ -106,17 +106,17 @@ test "buyers secure what their rivals leave, and the remainder goes to those who
 
 test "if demand fits in round 1, everyone gets what they asked for and the rest is unsold" {
   book = played([[30, 0, 45]])
-  expect winnings(book) == ["30 at 10.00", "", "45 at 10.00"]
+  expect lots_of(book) == ["30 at 10.00", "", "45 at 10.00"]
   expect book.stage is :finished and book.sold() == 75
 }
 
 test "one ton too many means another round, and an exact fit leaves no remainder" {
   expect played([[51, 50]]).stage is :between_rounds
-  expect winnings(played([[51, 50], [50, 50]])) == ["50 at 10.00", "49 at 10.00, 1 at 11.00"]
+  expect lots_of(played([[51, 50], [50, 50]])) == ["50 at 10.00", "49 at 10.00, 1 at 11.00"]
 }
 
 test "if everyone walks away, nobody pays the price that they turned down" {
-  expect winnings(played([[100, 100, 100], [0, 0, 0]]))
+  expect lots_of(played([[100, 100, 100], [0, 0, 0]]))
     == ["33 at 10.00", "33 at 10.00", "34 at 10.00"]
 }
 
@@ -125,7 +125,7 @@ test "a round waits for a silent buyer until the deadline, and they keep what th
   book.answer(0, 2, 60, start)
   expect book.close_round(2, start + 10m - 1ms) fails e and e.message.contains("still have time")
   book.close_round(2, start + 10m)
-  expect winnings(book) == ["30 at 10.00, 2 at 10.00, 30 at 11.00", "30 at 10.00, 8 at 10.00"]
+  expect lots_of(book) == ["30 at 10.00, 2 at 10.00, 30 at 11.00", "30 at 10.00, 8 at 10.00"]
 }
 
 test "a round doesn't wait for a buyer who has dropped out" {
@@ -208,5 +208,5 @@ test "ticks only move the remainder, and those who made them get it last" (
     expect ticked.positions.all(it => it.avoids_remainder or it.remainder == it.last_cut())
   }
 
-  if ticks.all(it => it == ticks[0]) { expect winnings(ticked) == winnings(plain) }
+  if ticks.all(it => it == ticks[0]) { expect lots_of(ticked) == lots_of(plain) }
 }

@@ -5,9 +5,8 @@ import server/scenarios { checkpoint, wait }
 import ../share/units { Price }
 import ./entries { Limit }
 import ./helpers/mailboxes { last_mail }
-import ./helpers/sales {
-  Sale, buyer_names, figures_of, limestone, lineup, ready_sale, started_sale,
-}
+import ./helpers/readings { figures_of }
+import ./helpers/sales { Sale, buyer_names, limestone, lineup, ready_sale, started_sale }
 import ./main { play }
 import ./rounds
 import ./terms { Terms }

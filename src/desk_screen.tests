@@ -3,7 +3,8 @@ import test_tabs { css }
 import server/scenarios { wait }
 import ./buyer_screen { height, rows, sale_in_round_three, stats }
 import ./entries
-import ./helpers/sales { desk_of, ready_sale, started_sale }
+import ./helpers/readings { desk_of }
+import ./helpers/sales { ready_sale, started_sale }
 import ./helpers/users { joined }
 import ./main { play }
 import ./rounds

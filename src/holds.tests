@@ -6,12 +6,12 @@ import server/scenarios { checkpoint, kill, set_peer, start, wait }
 import ./auctions
 import ./entries
 import ./helpers/mailboxes { last_mail, mail_counts }
+import ./helpers/readings { answers }
 import ./helpers/sales { Sale, admit_all, limestone, ready_sale, sale_between }
 import ./helpers/sample_steps { anns_steps, bos_steps, cys_steps }
 import ./helpers/users { id_of, joined }
 import ./main { play }
 import ./rounds
-import ./schedule_answers { answers, save_usual_schedules }
 import ./schedules
 import ./terms { Terms }
 
@@ -27,7 +27,7 @@ fn holds(sale: Sale) -> List<Bool?> {
 test "a schedule stays on hold, and answers nothing, until its buyer saves it again" {
   play(() => {
     (sale, di) = (ready_sale(), joined("di"))
-    save_usual_schedules(sale)
+    sale.save_usual_schedules()
     (starts, since) = (Clock.now() + 5m, checkpoint())
     sale.change_terms(Terms { ..limestone, starts })
     expect holds(sale) == [false, false, false] and mail_counts(since) == [0, 0, 0]
@@ -72,7 +72,7 @@ test "each term but the start time puts schedules on hold, in that auction alone
   play(() => {
     sale = ready_sale()
     other = sale_between(sale.ann, sale.bo, sale.cy)
-    save_usual_schedules(other)
+    other.save_usual_schedules()
     sale.save(sale.bo, bos_steps)
     terms = each(
       limestone,
@@ -130,7 +130,7 @@ test "only a buyer whose schedule the new terms put on hold is mailed, and witho
 test "the mail outlasts an outage and a restart, unless the hold doesn't" {
   play(() => {
     sale = ready_sale()
-    save_usual_schedules(sale)
+    sale.save_usual_schedules()
     set_peer("smtp", :down)
     sale.change_terms(wet)
     sale.save(sale.bo, bos_steps)

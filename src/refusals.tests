@@ -3,7 +3,8 @@
 import calls { Seen }
 import server/scenarios
 import ../share/units { Price, Tons }
-import ./helpers/sales { Sale, desk_of, limestone, sale_between, started_sale }
+import ./helpers/readings { desk_of }
+import ./helpers/sales { Sale, limestone, sale_between, started_sale }
 import ./helpers/sample_steps { anns_steps }
 import ./main { play }
 import ./rounds

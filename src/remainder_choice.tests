@@ -1,25 +1,18 @@
 // A buyer's tick box, "I'd rather not have any of the remainder".
 import tasks
 import server/scenarios { anonymous, wait }
-import ../share/lots { total_cost, total_tons }
-import ../share/units { Dollars }
+import ../share/lots { total_tons }
 import ./entries
 import ./figures { BuyerFigures }
-import ./helpers/sales { Sale, desk_of, figures_of, ready_sale, sale_between, started_sale }
+import ./helpers/readings { bills, desk_of, figures_of, sales_sheet, shares, ticks }
+import ./helpers/sales { Sale, ready_sale, sale_between, started_sale }
 import ./helpers/sample_steps { as_saved, bos_steps }
 import ./helpers/users { joined }
 import ./main { play }
 import ./rounds
-import ./schedule_answers { save_usual_schedules }
 import ./schedules
-import ./statement { lines_for }
 
 with scenarios
-
-// Whether Ann, Bo and Cy have ticked it.
-pub fn ticks(sale: Sale) -> List<Bool> {
-  sale.buyers().map(it => figures_of(it, sale.id).avoids_remainder)
-}
 
 test "a buyer's box starts unticked, and stays as they leave it, in that auction alone" {
   play(() => {
@@ -102,13 +95,6 @@ pub fn play_two_rounds(sale: Sale) {
   sale.open(3, 12)
 }
 
-// Ann's, Bo's and Cy's tons of the remainder.
-pub fn shares(sale: Sale) -> List<Int> {
-  desk_of(sale).bidders.map(it => total_tons(it.lots.filter(lot => lot.is_remainder)))
-}
-
-pub fn bills(sale: Sale) -> List<Dollars> { desk_of(sale).bidders.map(it => total_cost(it.lots)) }
-
 test "a buyer who ticks it before answering gets none, and has no row for it in the sales sheet" {
   play(() => {
     sale = started_sale()
@@ -117,7 +103,7 @@ test "a buyer who ticks it before answering gets none, and has no row for it in 
     play_two_rounds(sale)
     sale.play_round(3, 500, 400, 0)
     expect shares(sale) == [50, 0, 50] and bills(sale) == [6_150, 4_700, 550]
-    sheet = lines_for(sale.office, "/auctions/{sale.id}/sales.csv")
+    sheet = sales_sheet(sale.office, sale)
     expect sheet.filter(line => line.contains("Remainder")) == [
       "ann,2,Remainder,50,11.00,550.00,ann@example.com",
       "cy,2,Remainder,50,11.00,550.00,cy@example.com",
@@ -156,7 +142,7 @@ test "a tick counts for a buyer who doesn't answer" {
 test "a tick counts for a schedule's answer, and outlasts removing and saving the schedule" {
   play(() => {
     sale = ready_sale()
-    save_usual_schedules(sale)
+    sale.save_usual_schedules()
     sale.start()
     sale.tick(sale.bo)
     sale.close(1)

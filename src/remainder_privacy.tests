@@ -2,11 +2,11 @@
 // that are finally sold.
 import server/scenarios { TestClient, anonymous, checkpoint, wait }
 import server/two_worlds
+import ./helpers/readings { pry }
 import ./helpers/sales { Sale, ready_sale, sale_between, started_sale }
 import ./helpers/users { joined }
 import ./main { play }
 import ./rounds
-import ./schedule_privacy { pry }
 
 with scenarios
 

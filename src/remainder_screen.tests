@@ -1,9 +1,10 @@
 // The tick box about the remainder, on a buyer's screen.
 import test_tabs { BrowserTab, css }
 import server/scenarios { TestClient, kill, start, wait }
-import ./helpers/sales { Sale, figures_of, ready_sale, started_sale }
+import ./helpers/readings { bills, figures_of, shares, ticks }
+import ./helpers/sales { Sale, ready_sale, started_sale }
 import ./main { play }
-import ./remainder_choice { bills, play_two_rounds, shares, ticks }
+import ./remainder_choice { play_two_rounds }
 
 with scenarios, test_tabs
 

@@ -4,7 +4,8 @@ import tasks
 import server/scenarios { anonymous, kill, start }
 import server/two_worlds
 import ./entries
-import ./helpers/sales { desk_of, figures_of, limestone, lineup, ready_sale, started_sale }
+import ./helpers/readings { desk_of, figures_of }
+import ./helpers/sales { limestone, lineup, ready_sale, started_sale }
 import ./helpers/users { joined }
 import ./main { play }
 import ./people

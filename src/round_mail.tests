@@ -1,6 +1,7 @@
 import server/scenarios { checkpoint, kill, set_peer, start, wait }
 import ./helpers/mailboxes { last_mail, mail_counts }
-import ./helpers/sales { figures_of, limestone, ready_sale, started_sale }
+import ./helpers/readings { figures_of }
+import ./helpers/sales { limestone, ready_sale, started_sale }
 import ./main { play }
 import ./people
 import ./rounds

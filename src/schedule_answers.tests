@@ -3,12 +3,10 @@ import calls { Seen }
 import tasks
 import server/scenarios { checkpoint, kill, start, wait }
 import ../share/lots { total_cost }
-import ../share/units { Tons }
 import ./entries
 import ./helpers/mailboxes { mail_counts }
-import ./helpers/sales {
-  Sale, admit_all, change_limit, desk_of, figures_of, limestone, ready_sale, started_sale,
-}
+import ./helpers/readings { answers, desk_of, figures_of, winnings }
+import ./helpers/sales { admit_all, change_limit, limestone, ready_sale, started_sale }
 import ./helpers/sample_steps { anns_steps, bos_steps, cys_steps, steps_of }
 import ./helpers/users { id_of }
 import ./main { play }
@@ -16,25 +14,6 @@ import ./rounds
 import ./schedules
 
 with scenarios
-
-// What Ann, Bo and Cy have asked for in the open round.
-pub fn answers(sale: Sale) -> List<Tons?> {
-  sale.buyers().map(buyer => figures_of(buyer, sale.id).answer)
-}
-
-fn winnings(sale: Sale) -> List<Text> {
-  desk_of(sale).bidders.map(bidder => {
-    bidder.lots
-      .map(lot => "{lot.tons}{if lot.is_remainder { " left" } else { "" }} at {lot.price}")
-      .join(", ")
-  })
-}
-
-pub fn save_usual_schedules(sale: Sale) {
-  sale.save(sale.ann, anns_steps)
-  sale.save(sale.bo, bos_steps)
-  sale.save(sale.cy, cys_steps)
-}
 
 fn restart() {
   kill()
@@ -47,7 +26,7 @@ test "schedules bid from start to finish, for buyers who never come back" {
     sale.cy.send(Server.entries.withdraw(sale.id))
     sale.cy.send(Server.entries.enter(sale.id))
     since = checkpoint()
-    save_usual_schedules(sale)  // Cy is still waiting.
+    sale.save_usual_schedules()  // Cy is still waiting.
     admit_all(sale.office, sale.id)
     restart()
     sale.start()
@@ -102,7 +81,7 @@ test "an offer is lowered to the supply" {
 test "a buyer corrects an answer up or down, and their schedule carries on in the next round" {
   play(() => {
     sale = ready_sale()
-    save_usual_schedules(sale)
+    sale.save_usual_schedules()
     sale.start()
     sale.close(1)
     sale.open(2, 11)

@@ -6,14 +6,11 @@ import server/two_worlds
 import ../share/units { Dollars, Price }
 import ./auctions
 import ./entries
+import ./helpers/readings { answers, pry }
 import ./helpers/sales { Sale, admit_all, limestone, ready_sale, sale_between }
 import ./helpers/sample_steps { bos_steps, cys_steps, steps_of }
 import ./helpers/users { id_of, joined }
-import ./listings
 import ./main { play }
-import ./rooms
-import ./rounds
-import ./schedule_answers { answers }
 import ./schedules
 import ./terms { Terms }
 
@@ -22,21 +19,6 @@ with scenarios
 fn save_anns(sale: Sale, last_price: Dollars) -> Reply {
   steps = steps_of([(800, 10.50), (700, 11), (500, last_price)])
   sale.ann.post_call(Server.schedules.save(sale.id, Seen.of(limestone), steps))
-}
-
-// Each of them reads all that they can, and makes calls that are refused.
-pub fn pry(sale: Sale, outsiders: [TestClient]) {
-  for outsider in outsiders {
-    _ = outsider.post_call(Server.rooms.one(sale.id))
-    _ = outsider.post_call(Server.listings.all())
-    _ = outsider.get("/auctions/{sale.id}/sales.csv")
-    _ = outsider.post_call(Server.schedules.save(sale.id, Seen.of(limestone), steps_of([(1, 9)])))
-    _ = outsider.post_call(Server.rounds.answer(sale.id, 2, 1_001))
-    _ = outsider.post_call(Server.rounds.open(sale.id, 9, 50, 10))
-    _ = outsider.post_call(Server.rounds.extend(sale.id, 9, 5))
-    _ = outsider.post_call(Server.rounds.close(sale.id, 9))
-    _ = outsider.post_call(Server.rounds.stop(sale.id, 9))
-  }
 }
 
 // Plays the three rounds that the usual schedules lead to.

@@ -3,7 +3,8 @@ import calls { Seen }
 import test_tabs { BrowserTab, css }
 import server/scenarios { wait }
 import ./entries
-import ./helpers/sales { Sale, figures_of, limestone, ready_sale, started_sale }
+import ./helpers/readings { figures_of }
+import ./helpers/sales { Sale, limestone, ready_sale, started_sale }
 import ./helpers/sample_steps { anns_steps, as_saved, cys_steps, staircase, steps_of }
 import ./helpers/users { id_of }
 import ./main { play }

@@ -1,7 +1,8 @@
 // Scrolling a buyer's screen never changes the tons that it sends.
 import test_tabs { BrowserTab, css, open_blank_tab }
 import server/scenarios { wait }
-import ./helpers/sales { Sale, figures_of, sale_in_round_two }
+import ./helpers/readings { figures_of }
+import ./helpers/sales { Sale, sale_in_round_two }
 import ./helpers/users { sign_in_by_form }
 import ./main { play }
 import ./rounds

@@ -1,16 +1,12 @@
 import test_tabs { css }
-import server/scenarios { TestClient, anonymous }
+import server/scenarios { anonymous }
 import ../share/lots { total_cost }
 import ../share/units { Dollars }
 import ./account { UserName }
-import ./helpers/sales { buyer_names, figures_of, sale_between, started_sale }
+import ./helpers/readings { bills, figures_of, sales_sheet }
+import ./helpers/sales { buyer_names, sale_between, started_sale }
 import ./helpers/users { joined }
 import ./main { play }
-
-pub fn lines_for(client: TestClient, path: Str) -> List<Text> {
-  text = client.get(path).body
-  text.replace("\"", "").lines()[1..].map(line => Text(line)).sorted()
-}
 
 test "an auctioneer downloads every sale, a buyer their own, and anyone else none" with scenarios {
   play(() => {
@@ -18,15 +14,14 @@ test "an auctioneer downloads every sale, a buyer their own, and anyone else non
     sale.play_round(1, 800, 600, 300)
     sale.open(2, 11)
     sale.play_round(2, 700, 250, 0)
-    path = "/auctions/{sale.id}/sales.csv"
 
     // Cuts of 100, 350 and 300 share 50 tons.
     bos: List<Text> = [
       "bo,1,Remainder,24,10.00,240.00,bo@example.com",
       "bo,2,Secured,250,11.00,2750.00,bo@example.com",
     ]
-    expect lines_for(sale.bo, path) == bos
-    expect lines_for(sale.office, path) == [
+    expect sales_sheet(sale.bo, sale) == bos
+    expect sales_sheet(sale.office, sale) == [
       "ann,1,Remainder,6,10.00,60.00,ann@example.com",
       "ann,1,Secured,100,10.00,1000.00,ann@example.com",
       "ann,2,Secured,600,11.00,6600.00,ann@example.com",
@@ -35,6 +30,7 @@ test "an auctioneer downloads every sale, a buyer their own, and anyone else non
       "cy,1,Remainder,20,10.00,200.00,cy@example.com",
     ]
 
+    path = "/auctions/{sale.id}/sales.csv"
     expect joined("di").get(path).status() == 404 and anonymous().get(path).status() == 401
   })
 }
@@ -45,7 +41,7 @@ test "the auctioneer can tell apart two buyers who registered under one name"
     sale = sale_between(joined("ann", "Acme"), joined("bo", "Acme"), joined("cy"))
     sale.start()
     sale.play_round(1, 700, 200, 0)
-    expect lines_for(sale.office, "/auctions/{sale.id}/sales.csv") == [
+    expect sales_sheet(sale.office, sale) == [
       "Acme,1,Secured,200,10.00,2000.00,bo@example.com",
       "Acme,1,Secured,700,10.00,7000.00,ann@example.com",
     ]

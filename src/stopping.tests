@@ -5,23 +5,16 @@ import server/scenarios { TestClient, checkpoint, kill, start, wait }
 import ../share/units { Price }
 import ./buyer_screen { stats }
 import ./helpers/mailboxes { last_mail, mail_counts }
-import ./helpers/sales { Sale, desk_of, figures_of, limestone, ready_sale, started_sale }
+import ./helpers/readings { desk_of, figures_of, sales_sheet, winnings }
+import ./helpers/sales { Sale, limestone, ready_sale, started_sale }
 import ./helpers/users { id_of, joined }
 import ./main { play }
 import ./people
 import ./rooms
 import ./rounds
-import ./statement { lines_for }
 import ./terms { Terms }
 
 with scenarios, test_tabs
-
-// Ann's, Bo's and Cy's lots, as in "10 at 11.00, 5 at 12.00".
-fn winnings(sale: Sale) -> List<Text> {
-  sale.buyers().map(buyer => {
-    figures_of(buyer, sale.id).lots.map(lot => "{lot.tons} at {lot.price}").join(", ")
-  })
-}
 
 test "an auction whose demand doesn't fit at the highest price can be ended" {
   play(() => {
@@ -92,7 +85,7 @@ test "a stop sells just the secured tons, tells every buyer, and is the end" {
     }
 
     expect winnings(sale) == ["100 at 10.00, 200 at 11.00", "100 at 11.00", ""]
-    expect lines_for(sale.office, "/auctions/{sale.id}/sales.csv") == [
+    expect sales_sheet(sale.office, sale) == [
       "ann,1,Secured,100,10.00,1000.00,ann@example.com",
       "ann,2,Secured,200,11.00,2200.00,ann@example.com",
       "bo,2,Secured,100,11.00,1100.00,bo@example.com",

@@ -5,12 +5,12 @@ import ../../share/schedule { Schedule }
 import ../../share/units { Price, SomeTons, Tons }
 import ../auctions
 import ../entries { Limit }
-import ../figures { BuyerFigures, DeskFigures }
 import ../rooms { Applicant }
 import ../rounds { Lineup }
 import ../schedules
 import ../steps { SentStep }
 import ../terms { Terms }
+import ./sample_steps { anns_steps, bos_steps, cys_steps }
 import ./users { joined, signed_in }
 
 pub const limestone = Terms { title: "Limestone", supply: 1_000, opening_price: 10 }
@@ -118,22 +118,18 @@ pub fn Sale.tick(self, buyer: TestClient, is_ticked: Bool = true) {
   buyer.send(Server.rounds.set_avoids_remainder(@id, is_ticked))
 }
 
+// ## Schedules
+
 // Saves a schedule from a screen that's up to date.
 pub fn Sale.save(self, buyer: TestClient, steps: List<SentStep>) {
   terms = buyer.send(Server.rooms.one(@id)).terms
   buyer.send(Server.schedules.save(@id, Seen.of(terms), steps))
 }
 
-// ## What each person is sent
-
-pub fn figures_of(buyer: TestClient, id: Str) -> BuyerFigures {
-  :bidding(figures) = buyer.send(Server.rooms.one(id)).part else panic("they aren't bidding")
-  figures
-}
-
-pub fn desk_of(sale: Sale) -> DeskFigures {
-  :running(desk) = sale.office.send(Server.rooms.one(sale.id)).part else panic("it hasn't started")
-  desk
+pub fn Sale.save_usual_schedules(self) {
+  @save(@ann, anns_steps)
+  @save(@bo, bos_steps)
+  @save(@cy, cys_steps)
 }
 
 pub fn Sale.schedule_of(self, buyer: TestClient) -> Schedule? {
