@@ -1,24 +1,18 @@
 // What the answer's fields have, when the saved answer changes while they're on the screen.
 import random
 import test_server { every_time }
-import test_tabs { BrowserTab }
+import test_tabs
 import server/scenarios { wait }
 import ../share/units { Price, Tons }
 import ./helpers/readings { desk_of, figures_of }
 import ./helpers/sales { Sale, sale_in_round_two, started_sale }
 import ./helpers/sample_steps { anns_steps }
+import ./helpers/screens { answer_fields, screen_of, standing_field, tons_field }
 import ./main { play }
 import ./rounds
 import ./schedules
 
 with scenarios, test_tabs
-
-const tons_field = "Tons you'd take in all"
-const standing_field = "Stay in up to ($ a ton)"
-
-fn anns_laptop(sale: Sale) -> BrowserTab { sale.ann.open_tab("/auctions/{sale.id}") }
-
-fn fields(tab: BrowserTab) -> (Text, Text) { (tab.value(tons_field), tab.value(standing_field)) }
 
 fn saved_answer(sale: Sale) -> (Tons?, Price?) {
   figures = figures_of(sale.ann, sale.id)
@@ -34,11 +28,11 @@ fn answer_by_phone(sale: Sale, tons: Tons, standing_price: Price?) {
 test "a standing price that's cleared on the phone doesn't come back from the laptop" {
   play(() => {
     sale = sale_in_round_two()
-    laptop = anns_laptop(sale)
+    laptop = screen_of(sale.ann, sale)
     laptop.type(standing_field, "20")
     laptop.click("Answer at $11.00")
     answer_by_phone(sale, 800, none)
-    expect fields(laptop) == ("800", "")
+    expect answer_fields(laptop) == ("800", "")
     laptop.type(tons_field, "700")
     laptop.click("Change answer")
     expect saved_answer(sale) == (some(700), none)
@@ -54,13 +48,13 @@ test "a standing price that's cleared on the phone doesn't come back from the la
 test "each field follows the phone, unless it has an edit that she hasn't sent" {
   play(() => {
     sale = sale_in_round_two()
-    laptop = anns_laptop(sale)
+    laptop = screen_of(sale.ann, sale)
     laptop.click("Answer at $11.00")
     answer_by_phone(sale, 750, 15)
-    expect fields(laptop) == ("750", "15.00")
+    expect answer_fields(laptop) == ("750", "15.00")
     laptop.type(tons_field, "700")
     answer_by_phone(sale, 740, 16)
-    expect fields(laptop) == ("700", "16.00")
+    expect answer_fields(laptop) == ("700", "16.00")
     laptop.click("Change answer")
     expect saved_answer(sale) == (some(700), some(16))
   })
@@ -69,7 +63,7 @@ test "each field follows the phone, unless it has an edit that she hasn't sent" 
 test "a schedule that's saved elsewhere leaves her unsent tons, and no hidden price is sent" {
   play(() => {
     sale = sale_in_round_two()
-    laptop = anns_laptop(sale)
+    laptop = screen_of(sale.ann, sale)
     laptop.type(tons_field, "650")
     laptop.type(standing_field, each("20", "2o"))
     sale.save(sale.ann, anns_steps)
@@ -84,21 +78,21 @@ test "the fields go on following after a schedule has come and gone" {
   play(() => {
     sale = sale_in_round_two()
     answer_by_phone(sale, 800, 20)
-    laptop = anns_laptop(sale)
+    laptop = screen_of(sale.ann, sale)
     sale.save(sale.ann, anns_steps)
     wait(2s)
     sale.ann.send(Server.schedules.remove(sale.id))
     wait(2s)
-    expect fields(laptop) == ("800", "")
+    expect answer_fields(laptop) == ("800", "")
     answer_by_phone(sale, 750, 15)
-    expect fields(laptop) == ("750", "15.00")
+    expect answer_fields(laptop) == ("750", "15.00")
   })
 }
 
 test "an edit whose replies were lost doesn't outlast a later change on the phone" {
   play(() => {
     sale = sale_in_round_two()
-    laptop = anns_laptop(sale)
+    laptop = screen_of(sale.ann, sale)
     laptop.type(standing_field, "20")
     laptop.set_network(:lost_reply(every_time))
     laptop.click("Answer at $11.00")
@@ -106,22 +100,22 @@ test "an edit whose replies were lost doesn't outlast a later change on the phon
     answer_by_phone(sale, 800, none)
     laptop.set_network(:ok)
     wait(20s)
-    expect fields(laptop) == ("800", "")
+    expect answer_fields(laptop) == ("800", "")
     laptop.reload()
-    expect fields(laptop) == ("800", "") and saved_answer(sale) == (some(800), none)
+    expect answer_fields(laptop) == ("800", "") and saved_answer(sale) == (some(800), none)
   })
 }
 
 test "a reload keeps an unsent edit, and doesn't bring back one that was sent" {
   play(() => {
     sale = sale_in_round_two()
-    laptop = anns_laptop(sale)
+    laptop = screen_of(sale.ann, sale)
     laptop.type(standing_field, "20")
     laptop.click("Answer at $11.00")
     laptop.type(each(tons_field, "Slide to choose tons"), "700")
     answer_by_phone(sale, 800, none)
     laptop.reload()
-    expect fields(laptop) == ("700", "")
+    expect answer_fields(laptop) == ("700", "")
   })
 }
 
@@ -129,15 +123,15 @@ test "a screen that hasn't heard of a change sends what it shows" {
   play(() => {
     sale = sale_in_round_two()
     answer_by_phone(sale, 800, 20)
-    laptop = anns_laptop(sale)
+    laptop = screen_of(sale.ann, sale)
     laptop.set_network(:offline)
     answer_by_phone(sale, 800, none)
     laptop.type(tons_field, "700")
-    expect fields(laptop) == ("700", "20.00")
+    expect answer_fields(laptop) == ("700", "20.00")
     laptop.click("Change answer")
     laptop.set_network(:ok)
     wait(20s)
-    expect saved_answer(sale) == (some(700), some(20)) and fields(laptop) == ("700", "20.00")
+    expect saved_answer(sale) == (some(700), some(20)) and answer_fields(laptop) == ("700", "20.00")
   })
 }
 
@@ -169,7 +163,7 @@ test "the form shows what's saved or her unsent edits, and sends what it shows" 
     sale = started_sale()
     sale.play_round(1, 800, 600, 600)
     sale.open(2, 11)
-    tab = anns_laptop(sale)
+    tab = screen_of(sale.ann, sale)
     var rng = random.new(seed)
     var tons = FieldModel { saved: "800" }, standing = FieldModel { saved: "" }
     prices: List<Price?> = [none, some(15), some(20)]
@@ -185,7 +179,7 @@ test "the form shows what's saved or her unsent edits, and sends what it shows" 
         }
         2 | 3 => answer_by_phone(sale, 700 + 50 * rng.below(3), prices[rng.below(3)])
         else => {
-          (before, shown) = (saved_texts(sale), fields(tab))
+          (before, shown) = (saved_texts(sale), answer_fields(tab))
           tab.press_in(tons_field, "enter")
           is_valid = shown is ("700" | "750" | "800", "" | "15.00" | "20.00")
           expect saved_texts(sale) == if is_valid { shown } else { before }
@@ -197,7 +191,7 @@ test "the form shows what's saved or her unsent edits, and sends what it shows" 
       saved = saved_texts(sale)
       tons.hear(saved.0)
       standing.hear(saved.1)
-      expect fields(tab) == (tons.shown(), standing.shown())
+      expect answer_fields(tab) == (tons.shown(), standing.shown())
     }
   })
 }

@@ -7,14 +7,12 @@ import ./entries { Limit }
 import ./helpers/mailboxes { last_mail }
 import ./helpers/readings { figures_of }
 import ./helpers/sales { Sale, buyer_names, limestone, lineup, ready_sale, started_sale }
+import ./helpers/screens { height, rows, screen_of, standing_field, stats, tons_field }
 import ./main { play }
 import ./rounds
 import ./terms { Terms }
 
 with scenarios, test_tabs
-
-const tons_field = "Tons you'd take in all"
-const standing_field = "Stay in up to ($ a ton)"
 
 // Leaves round 3 open at $12.50. Ann secured 100 t at $10 and 250 t at $11, and Bo 150 t at $11.
 pub fn sale_in_round_three(sale: Sale) {
@@ -24,25 +22,11 @@ pub fn sale_in_round_three(sale: Sale) {
   sale.open(3, 12.50)
 }
 
-// The figures in the row of totals.
-pub fn stats(tab: BrowserTab) -> List<Text> { tab.texts(css(".stats dd")) }
-
-// The rows of the table that's showing.
-pub fn rows(tab: BrowserTab, columns: Int) -> List<Text> {
-  tab.texts(css("tbody td")).chunks(columns).map(row => row.join(" | "))
-}
-
-// How tall a part of a chart is drawn, as in "25%".
-pub fn height(tab: BrowserTab, selector: Str) -> Text {
-  style = tab.attribute(css(selector), "style") else ""
-  style.replace("height:", "").replace(";", "").trim()
-}
-
 test "a buyer sees what they've secured, and answers within it" {
   play(() => {
     sale = started_sale()
     sale_in_round_three(sale)
-    tab = sale.ann.open_tab("/auctions/{sale.id}")
+    tab = screen_of(sale.ann, sale)
     expect tab.texts(css(".price")) == ["$12.50 a ton"] and tab.value(tons_field) == "700"
     expect stats(tab) == ["350 t", "350 t", "$3,750.00", "$10.71"]
     expect tab.is_visible("With no answer, you drop to 350 t.")
@@ -70,7 +54,7 @@ test "each buyer ends with the tons that they won at every price" {
   play(() => {
     sale = started_sale()
     sale_in_round_three(sale)
-    (ann, cy) = (sale.ann.open_tab("/auctions/{sale.id}"), sale.cy.open_tab("/auctions/{sale.id}"))
+    (ann, cy) = (screen_of(sale.ann, sale), screen_of(sale.cy, sale))
     expect cy.has_text(css(".results"), "None yet.") and stats(cy) == ["0 t", "150 t", "$0.00", "–"]
 
     // Demand is 860, and the cuts of 140, 200 and 150 share the other 140 t at $11.
@@ -92,7 +76,7 @@ test "each buyer ends with the tons that they won at every price" {
 test "the clock runs down, the form goes, and it comes back with more time" {
   play(() => {
     sale = started_sale()
-    tab = sale.ann.open_tab("/auctions/{sale.id}")
+    tab = screen_of(sale.ann, sale)
     wait(8m + 30s)
     expect tab.texts(css("[role=timer]"))[0] is "1:30 left" | "1:31 left"
     wait(2m)
@@ -108,7 +92,7 @@ test "the clock runs down, the form goes, and it comes back with more time" {
 test "an answer from a screen that's a round behind is refused, and the buyer is told" {
   play(() => {
     sale = started_sale()
-    tab = sale.ann.open_tab("/auctions/{sale.id}")
+    tab = screen_of(sale.ann, sale)
     tab.set_network(:offline)
     sale.play_round(1, 800, 600, 500)
     sale.open(2, 11)
@@ -124,7 +108,7 @@ test "an answer from a screen that's a round behind is refused, and the buyer is
 test "an answer that's lost or repeated on the way doesn't undo a later one" {
   play(() => {
     sale = started_sale()
-    tab = sale.ann.open_tab("/auctions/{sale.id}")
+    tab = screen_of(sale.ann, sale)
     tab.set_network(each(:lost_request(1), :lost_reply(1), :repeat(20s), :late_request(20s)))
     tab.type(tons_field, "700")
     tab.click("Answer at $10.00")
@@ -141,7 +125,7 @@ test "a buyer's charts have their own bids, and the totals only if the terms say
     shows_total_demand = each(false, true)
     sale = started_sale(Terms { ..limestone, shows_total_demand })
     sale_in_round_three(sale)
-    tab = sale.bo.open_tab("/auctions/{sale.id}")
+    tab = screen_of(sale.bo, sale)
     expect tab.texts(css("[aria-label='Your bids'] .amount")) == ["600 t", "500 t"]
     expect tab.texts(css("[aria-label='Your bids'] strong")) == ["$10.00", "$11.00"]
     expect height(tab, "[aria-label='Your bids'] li:last-child .secured") == "25%"
@@ -153,7 +137,7 @@ test "a buyer's charts have their own bids, and the totals only if the terms say
 test "a standing price answers for a buyer up to that price, and no further" {
   play(() => {
     sale = started_sale()
-    tab = sale.ann.open_tab("/auctions/{sale.id}")
+    tab = screen_of(sale.ann, sale)
     tab.type(tons_field, "600")
     tab.type(standing_field, "10")
     tab.click("Answer at $10.00")
@@ -179,7 +163,7 @@ test "a buyer takes back a standing price between rounds" {
     sale = started_sale()
     sale.ann.send(Server.rounds.answer(sale.id, 1, 600, 20))
     close_with_rivals(sale, 1)
-    sale.ann.open_tab("/auctions/{sale.id}").click("Stop answering for me")
+    screen_of(sale.ann, sale).click("Stop answering for me")
     sale.open(2, 11)
     expect figures_of(sale.ann, sale.id).answer is none
   })
@@ -201,7 +185,7 @@ test "round 1 starts blank and within the buyer's limit, and its close says what
     }
 
     sale.start()
-    tab = sale.ann.open_tab("/auctions/{sale.id}")
+    tab = screen_of(sale.ann, sale)
     expect tab.value(tons_field) == "" and tab.is_visible("Up to 900 t.")
     tab.type(tons_field, "1,000")
     tab.click("Answer at $10.00")
@@ -217,7 +201,7 @@ test "when time is up, a buyer is shown the answer that will count" {
     sale = started_sale()
     sale.ann.send(Server.rounds.answer(sale.id, 1, 600, 20))
     wait(10m)
-    tab = sale.ann.open_tab("/auctions/{sale.id}")
+    tab = screen_of(sale.ann, sale)
     expect tab.is_visible("You asked for 600 t. The auctioneer has yet to close the round.")
     expect tab.is_visible("You'll stay in for 600 t at any price up to $20.00.")
   })
@@ -238,7 +222,7 @@ test "a silent buyer is warned, wherever they look, of each price that they may 
     }
 
     secured = figures_of(buyer, sale.id).lots
-    tab = buyer.open_tab("/auctions/{sale.id}")
+    tab = screen_of(buyer, sale)
     while_open = tab.texts(css(".controls [role=status]")).join(" ")
     wait(20s)
     scenarios.move_clock(10m)
@@ -262,7 +246,7 @@ test "a silent buyer is warned, wherever they look, of each price that they may 
 test "a standing price that's set on another device shows in the open round" {
   play(() => {
     sale = started_sale()
-    tab = sale.ann.open_tab("/auctions/{sale.id}")
+    tab = screen_of(sale.ann, sale)
     sale.ann.send(Server.rounds.answer(sale.id, 1, 500, 50))
     wait(2s)
     expect tab.is_visible("You'll stay in for 500 t at any price up to $50.00.")
@@ -274,7 +258,7 @@ test "at every stage, the screen gives the saved standing price, whatever it was
     (first, saved): (Price?, Price?) = (each(none, some(20)), each(none, some(50)))
     sale = started_sale()
     sale.ann.send(Server.rounds.answer(sale.id, 1, 600, first))
-    tab = sale.ann.open_tab("/auctions/{sale.id}")
+    tab = screen_of(sale.ann, sale)
     sale.ann.send(Server.rounds.answer(sale.id, 1, 500, saved))
     expect_standing_price(tab, saved)
     scenarios.move_clock(10m)

@@ -1,23 +1,22 @@
 // The auctioneer's screen, read back against figures that were worked out by hand.
 import test_tabs { css }
 import server/scenarios { wait }
-import ./buyer_screen { height, rows, sale_in_round_three, stats }
+import ./buyer_screen { sale_in_round_three }
 import ./entries
 import ./helpers/readings { desk_of }
 import ./helpers/sales { ready_sale, started_sale }
+import ./helpers/screens { height, price_field, rows, screen_of, stats }
 import ./helpers/users { joined }
 import ./main { play }
 import ./rounds
 
 with scenarios, test_tabs
 
-const price_field = "Next price ($ a ton)"
-
 test "an auctioneer starts the auction, waits for the answers, and announces the next price" {
   play(() => {
     sale = ready_sale()
     joined("di").send(Server.entries.enter(sale.id))
-    tab = sale.office.open_tab("/auctions/{sale.id}")
+    tab = screen_of(sale.office, sale)
     tab.type("Time to answer", "30 minutes")
     tab.click("Open round 1 at $10.00")
     expect tab.has_text(css("dialog"), "the 3 buyers, and leaves out 1 still waiting.")
@@ -52,7 +51,7 @@ test "when time is up, the auctioneer gives more, or is warned who would be left
     sale = started_sale()
     sale.ann.send(Server.rounds.answer(sale.id, 1, 800))
     wait(10m)
-    tab = sale.office.open_tab("/auctions/{sale.id}")
+    tab = screen_of(sale.office, sale)
     tab.click("+5 minutes")
     expect tab.is_disabled("Close round 1")
     sale.bo.send(Server.rounds.answer(sale.id, 1, 50))
@@ -69,7 +68,7 @@ test "the result adds up every buyer's tons" {
     sale = started_sale()
     sale_in_round_three(sale)
     sale.play_round(3, 560, 300, 0)
-    tab = sale.office.open_tab("/auctions/{sale.id}")
+    tab = screen_of(sale.office, sale)
     expect stats(tab) == ["1,000 t", "0 t", "$11,440.00", "$11.44"]
     expect tab.has_text(css(".controls"), "Demand fell to 860 t, and the other 140 t went to")
     expect rows(tab, 4) == [
@@ -98,7 +97,7 @@ test "the tables say who has answered, and show only the closed rounds' quantiti
     sale.play_round(1, 800, 600, 0)
     sale.open(2, 11)
     sale.ann.send(Server.rounds.answer(sale.id, 2, 777))
-    tab = sale.office.open_tab("/auctions/{sale.id}")
+    tab = screen_of(sale.office, sale)
     expect rows(tab, 5) == [
       "ann (ann@example.com) | Answered | 800 t | 400 t | $4,000.00",
       "bo (bo@example.com) | No answer yet | 600 t | 200 t | $2,000.00",
@@ -120,7 +119,7 @@ test "the chart draws each round's demand and secured tons against the supply" {
     sale.play_round(1, 1_000, 600, 400)
     sale.open(2, 11)
     sale.play_round(2, 700, 500, 150)
-    tab = sale.office.open_tab("/auctions/{sale.id}")
+    tab = screen_of(sale.office, sale)
     expect tab.texts(css("figure .amount")) == ["2,000 t", "1,350 t"]
     expect tab.texts(css("figure li strong")) == ["$10.00", "$11.00"]
     expect [".asked", ".secured", ".line"].map(part => height(tab, "figure li:last-child {part}"))
@@ -133,6 +132,6 @@ test "the suggested price repeats the latest rise" {
     sale = started_sale()
     sale_in_round_three(sale)
     sale.play_round(3, 700, 500, 150)
-    expect sale.office.open_tab("/auctions/{sale.id}").value(price_field) == "14.00"
+    expect screen_of(sale.office, sale).value(price_field) == "14.00"
   })
 }

@@ -1,17 +1,13 @@
 // The tick box about the remainder, on a buyer's screen.
-import test_tabs { BrowserTab, css }
-import server/scenarios { TestClient, kill, start, wait }
+import test_tabs { css }
+import server/scenarios { kill, start, wait }
 import ./helpers/readings { bills, figures_of, shares, ticks }
-import ./helpers/sales { Sale, ready_sale, started_sale }
+import ./helpers/sales { ready_sale, started_sale }
+import ./helpers/screens { remainder_box, screen_of, tons_field }
 import ./main { play }
 import ./remainder_choice { play_two_rounds }
 
 with scenarios, test_tabs
-
-const box = "I'd rather not have any of the remainder"
-const tons_field = "Tons you'd take in all"
-
-fn screen_of(buyer: TestClient, sale: Sale) -> BrowserTab { buyer.open_tab("/auctions/{sale.id}") }
 
 test "ticks from between rounds and after an answer outlast a restart, and both count" {
   play(() => {
@@ -19,28 +15,28 @@ test "ticks from between rounds and after an answer outlast a restart, and both 
     (bo, cy) = (screen_of(sale.bo, sale), screen_of(sale.cy, sale))
     sale.play_round(1, 800, 600, 300)
     wait(2s)
-    expect not bo.is_checked(box)
-    bo.click(box)
+    expect not bo.is_checked(remainder_box)
+    bo.click(remainder_box)
     sale.open(2, 11)
     sale.play_round(2, 700, 500, 200)
     sale.open(3, 12)
     sale.answer_all(3, 500, 400, 0)
     wait(2s)
-    cy.click(box)
+    cy.click(remainder_box)
     kill()
     start([])
     for tab in [bo, cy] {
       tab.reload()
-      expect tab.is_checked(box)
+      expect tab.is_checked(remainder_box)
     }
 
     sale.close(3)
     wait(2s)
     expect shares(sale) == [100, 0, 0] and bills(sale) == [6_700, 4_700, 0]
     expect bo.is_visible("You won 400 t for $4,700.00.")
-    expect bo.is_checked(box) and bo.is_disabled(box)
+    expect bo.is_checked(remainder_box) and bo.is_disabled(remainder_box)
     ann = screen_of(sale.ann, sale)
-    expect ann.is_visible("You won 600 t for $6,700.00.") and not ann.is_visible(box)
+    expect ann.is_visible("You won 600 t for $6,700.00.") and not ann.is_visible(remainder_box)
     expect not ann.has_text(css(".controls"), "You had ticked")
   })
 }
@@ -49,12 +45,12 @@ test "only a buyer who is bidding has the box" {
   play(() => {
     sale = ready_sale()
     (ann, office) = (screen_of(sale.ann, sale), screen_of(sale.office, sale))
-    expect not ann.is_visible(box)
+    expect not ann.is_visible(remainder_box)
     sale.start()
     wait(2s)
-    expect ann.is_visible(box) and not office.is_visible(box)
+    expect ann.is_visible(remainder_box) and not office.is_visible(remainder_box)
     wait(10m)
-    expect ann.is_visible("Time is up") and ann.is_enabled(box)
+    expect ann.is_visible("Time is up") and ann.is_enabled(remainder_box)
   })
 }
 
@@ -66,8 +62,8 @@ test "the box is below the Answer button, and neither moves it nor sends or lose
     tab.resize(each(390, 1280), 1400)
     tab.type(tons_field, "450")
     button = tab.bounding_box("Answer at $12.00")
-    expect tab.bounding_box(box).y > button.y + button.height
-    tab.click(box)
+    expect tab.bounding_box(remainder_box).y > button.y + button.height
+    tab.click(remainder_box)
     wait(2s)
     expect tab.bounding_box("Answer at $12.00") == button and tab.value(tons_field) == "450"
     expect ticks(sale) == [false, true, false] and figures_of(sale.bo, sale.id).answer is none
@@ -82,15 +78,15 @@ test "the box follows what's saved on another device" {
   play(() => {
     sale = started_sale()
     tab = screen_of(sale.bo, sale)
-    tab.click(box)
+    tab.click(remainder_box)
     for is_ticked in [false, true, false] {
       sale.tick(sale.bo, is_ticked)
       wait(2s)
-      expect tab.is_checked(box) == is_ticked
+      expect tab.is_checked(remainder_box) == is_ticked
     }
 
     tab.reload()
-    expect not tab.is_checked(box)
+    expect not tab.is_checked(remainder_box)
   })
 }
 
@@ -99,11 +95,11 @@ test "a tick that's lost or repeated on the way doesn't undo clearing it" {
     sale = started_sale()
     tab = screen_of(sale.bo, sale)
     tab.set_network(each(:lost_request(1), :lost_reply(1), :repeat(20s), :late_request(20s)))
-    tab.click(box)
-    expect tab.is_checked(box)
-    tab.click(box)
+    tab.click(remainder_box)
+    expect tab.is_checked(remainder_box)
+    tab.click(remainder_box)
     wait(1m)
-    expect not tab.is_checked(box) and ticks(sale) == [false, false, false]
+    expect not tab.is_checked(remainder_box) and ticks(sale) == [false, false, false]
   })
 }
 
@@ -113,12 +109,12 @@ test "a tick that arrives after the last close is refused, and the buyer is told
     play_two_rounds(sale)
     tab = screen_of(sale.bo, sale)
     tab.set_network(:offline)
-    tab.click(box)
+    tab.click(remainder_box)
     sale.play_round(3, 500, 400, 0)
     tab.set_network(:ok)
     wait(20s)
     expect tab.has_text(css("body"), "The auction has finished.")
-    expect not tab.is_visible(box) and shares(sale) == [40, 20, 40]
+    expect not tab.is_visible(remainder_box) and shares(sale) == [40, 20, 40]
   })
 }
 

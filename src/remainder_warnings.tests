@@ -4,6 +4,7 @@ import server/scenarios { checkpoint, wait }
 import ./helpers/mailboxes { last_mail }
 import ./helpers/sales { Sale, sale_in_round_two, started_sale }
 import ./helpers/sample_steps { cys_steps }
+import ./helpers/screens { screen_of, tons_field }
 import ./main { play }
 import ./rounds
 
@@ -12,7 +13,7 @@ with scenarios, test_tabs
 // Lets the time run out, and leaves the auctioneer at the question about those who are silent.
 fn begin_closing(sale: Sale, round: Int) -> BrowserTab {
   scenarios.move_clock(10m)
-  desk = sale.office.open_tab("/auctions/{sale.id}")
+  desk = screen_of(sale.office, sale)
   desk.click("Close round {round}")
   desk
 }
@@ -24,7 +25,7 @@ test "a buyer who is sold all the tons that he gave up was warned of that" {
     since = checkpoint()
     sale.open(3, 12)
     sale.tick(sale.bo)
-    cy = sale.cy.open_tab("/auctions/{sale.id}")
+    cy = screen_of(sale.cy, sale)
     wait(20s)
     warning = "you may still be sold some or all of the tons you give up, at $11.00."
     expect cy.has_text(css(".controls"), warning)
@@ -65,8 +66,8 @@ test "every warning of the remainder says that it may be some or all of the tons
     var places = List<List<Text>>()
     places.push([last_mail("cy", since)])
     passages = css("p, li, small")
-    tab = sale.cy.open_tab("/auctions/{sale.id}")
-    tab.type("Tons you'd take in all", "100")
+    tab = screen_of(sale.cy, sale)
+    tab.type(tons_field, "100")
     places.push(tab.texts(passages))
     places.push(begin_closing(sale, 2).texts(css("dialog p")))
     sale.save(sale.cy, cys_steps)
@@ -86,7 +87,7 @@ test "every warning of the remainder says that it may be some or all of the tons
 test "the warnings don't push the Answer button down" {
   play(() => {
     sale = sale_in_round_two()
-    tab = sale.ann.open_tab("/auctions/{sale.id}")
+    tab = screen_of(sale.ann, sale)
 
     // The lowest that its top may be at each width, as she keeps her tons and as she cuts back.
     for (width, keeping, cutting) in [
@@ -98,7 +99,7 @@ test "the warnings don't push the Answer button down" {
     ] {
       tab.resize(width, 1600)
       for (tons, lowest) in [("800", keeping), ("500", cutting)] {
-        tab.type("Tons you'd take in all", tons)
+        tab.type(tons_field, tons)
         expect tab.bounding_box("Answer at $11.00").y.round() <= lowest
       }
     }

@@ -6,33 +6,24 @@ import server/scenarios { wait }
 import ../share/units { Dollars }
 import ./helpers/sales { Sale, ready_sale }
 import ./helpers/sample_steps { anns_steps, as_saved, steps_of }
+import ./helpers/screens { schedule_form_of, step_fields, type_step }
 import ./main { play }
 import ./rounds
-import ./schedule_screen { type_step }
 import ./schedules
 import ./steps { SentStep, to_schedule }
 
 with scenarios, test_tabs
 
-fn anns_form(sale: Sale) -> BrowserTab { sale.ann.open_tab("/auctions/{sale.id}/schedule") }
-
-// Each step's tons and price, as its fields have them.
-fn fields(tab: BrowserTab) -> List<(Text, Text)> {
-  List.filled_by(tab.count(css(".step-row:has(input)")), i => {
-    (tab.value("Step {i + 1}: tons"), tab.value("Step {i + 1}: price"))
-  })
-}
-
 test "a step that's saved on the phone doesn't join one that was typed on the laptop" {
   play(() => {
     sale = ready_sale()
-    laptop = anns_form(sale)
+    laptop = schedule_form_of(sale.ann, sale)
     type_step(laptop, 1, "300", "12")
     sale.save(sale.ann, steps_of([(900, 11)]))
     wait(1m)
-    expect fields(laptop) == [("300", "12")]
+    expect step_fields(laptop) == [("300", "12")]
     if each(false, true) { laptop.reload() }
-    expect fields(laptop) == [("300", "12")]
+    expect step_fields(laptop) == [("300", "12")]
     laptop.click("Save schedule")
     expect sale.schedule_of(sale.ann) == as_saved(steps_of([(300, 12)]))
 
@@ -48,13 +39,13 @@ test "a removed step doesn't come back when the phone changes it, unless she can
   play(() => {
     sale = ready_sale()
     sale.save(sale.ann, anns_steps)
-    laptop = anns_form(sale)
+    laptop = schedule_form_of(sale.ann, sale)
     laptop.click("Remove step 3")
     from_phone = steps_of([(800, 10.50), (700, 11), (500, 14)])
     sale.save(sale.ann, from_phone)
     wait(2s)
     if each(false, true) { laptop.reload() }
-    expect fields(laptop) == [("800", "10.50"), ("700", "11.00")]
+    expect step_fields(laptop) == [("800", "10.50"), ("700", "11.00")]
     if each(true, false) {
       laptop.click("Save schedule")
       expect sale.schedule_of(sale.ann) == as_saved(anns_steps[..2])
@@ -62,7 +53,7 @@ test "a removed step doesn't come back when the phone changes it, unless she can
       laptop.click("Cancel")
       expect sale.schedule_of(sale.ann) == as_saved(from_phone)
       laptop.click("Edit schedule")
-      expect fields(laptop) == [("800", "10.50"), ("700", "11.00"), ("500", "14.00")]
+      expect step_fields(laptop) == [("800", "10.50"), ("700", "11.00"), ("500", "14.00")]
     }
   })
 }
@@ -70,13 +61,13 @@ test "a removed step doesn't come back when the phone changes it, unless she can
 test "a step isn't doubled while the replies to its save are lost" {
   play(() => {
     sale = ready_sale()
-    tab = anns_form(sale)
+    tab = schedule_form_of(sale.ann, sale)
     type_step(tab, 1, "300", "12")
     tab.set_network(:lost_reply(every_time))
     tab.click("Save schedule")
     for _ in 0..12 {
       wait(5s)
-      expect fields(tab) == [("300", "12")]
+      expect step_fields(tab) == [("300", "12")]
     }
 
     tab.set_network(:ok)
@@ -84,7 +75,7 @@ test "a step isn't doubled while the replies to its save are lost" {
     for _ in 0..2 {
       wait(2s)
       if not tab.is_visible("Save schedule") { break }
-      expect fields(tab).size == 1
+      expect step_fields(tab).size == 1
       tab.click("Save schedule")
       expect tab.count(css(".field-error")) == 0
     }
@@ -98,20 +89,20 @@ test "the first key makes the steps her own, and she types on in the same field"
   play(() => {
     sale = ready_sale()
     sale.save(sale.ann, steps_of([(80, 11)]))
-    tab = anns_form(sale)
+    tab = schedule_form_of(sale.ann, sale)
     tab.press_in("Step 1: tons", "end")
     tab.press("5")
     sale.save(sale.ann, anns_steps)
     wait(2s)
     tab.press("x")
-    expect fields(tab) == [("805x", "11.00")]
+    expect step_fields(tab) == [("805x", "11.00")]
   })
 }
 
 test "two tabs on one device each keep and save their own steps" {
   play(() => {
     sale = ready_sale()
-    (first, second) = (anns_form(sale), anns_form(sale))
+    (first, second) = (schedule_form_of(sale.ann, sale), schedule_form_of(sale.ann, sale))
     type_step(first, 1, "300", "12")
     type_step(second, 1, "900", "11")
     second.click("Save schedule")
@@ -125,7 +116,7 @@ test "two tabs on one device each keep and save their own steps" {
 test "a step that's left blank stops the save" {
   play(() => {
     sale = ready_sale()
-    tab = anns_form(sale)
+    tab = schedule_form_of(sale.ann, sale)
     (price, reason) = each(("", "This is required."), (" ", "Fill in every step."))
     type_step(tab, 1, "300", price)
     tab.click("Save schedule")
@@ -198,7 +189,7 @@ fn press_save(tab: BrowserTab, edit model: Model) {
 
 fn expect_same(sale: Sale, tab: BrowserTab, model: Model) {
   wait(2s)
-  expect fields(tab) == model.shown()
+  expect step_fields(tab) == model.shown()
   stored = sale.schedule_of(sale.ann)?.steps else []
   expect stored.map(it => SentStep { tons: it.tons, price: it.price }) == model.saved
 }
@@ -207,7 +198,7 @@ test "the form shows and saves just her steps, or if it's untouched the saved on
   set_time_limit(2m)
   play(() => {
     sale = ready_sale()
-    var tab = anns_form(sale), model = Model {}, rng = random.new(seed)
+    var tab = schedule_form_of(sale.ann, sale), model = Model {}, rng = random.new(seed)
     for _ in 0..16 {
       match rng.below(14) {
         0..=3 => change_form(tab, edit model, edit rng)
@@ -222,7 +213,7 @@ test "the form shows and saves just her steps, or if it's untouched the saved on
         8 | 9 => tab.reload()
         10 => {
           tab.close()
-          tab = anns_form(sale)
+          tab = schedule_form_of(sale.ann, sale)
         }
         11 => {
           tab.click("Cancel")

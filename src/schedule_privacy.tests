@@ -9,6 +9,7 @@ import ./entries
 import ./helpers/readings { answers, pry }
 import ./helpers/sales { Sale, admit_all, limestone, ready_sale, sale_between }
 import ./helpers/sample_steps { bos_steps, cys_steps, steps_of }
+import ./helpers/screens { screen_of }
 import ./helpers/users { id_of, joined }
 import ./main { play }
 import ./schedules
@@ -89,7 +90,7 @@ test "a schedule that's saved while the start is being confirmed doesn't hold it
     with test_tabs {
   play(() => {
     sale = ready_sale()
-    tab = sale.office.open_tab("/auctions/{sale.id}")
+    tab = screen_of(sale.office, sale)
     tab.click("Open round 1 at $10.00")
     expect save_anns(sale, 13).status() == 200
     wait(each(0s, 2s))  // The page may not have heard yet.

@@ -4,8 +4,9 @@ import test_tabs { BrowserTab, css }
 import server/scenarios { wait }
 import ./entries
 import ./helpers/readings { figures_of }
-import ./helpers/sales { Sale, limestone, ready_sale, started_sale }
+import ./helpers/sales { limestone, ready_sale, started_sale }
 import ./helpers/sample_steps { anns_steps, as_saved, cys_steps, staircase, steps_of }
+import ./helpers/screens { schedule_form_of, screen_of, standing_field, tons_field, type_step }
 import ./helpers/users { id_of }
 import ./main { play }
 import ./rounds
@@ -14,9 +15,6 @@ import ./terms { Terms }
 with scenarios, test_tabs
 
 const anns_lines: List<Text> = ["800 t up to $10.50", "700 t up to $11.00", "500 t up to $13.00"]
-const standing_field = "Stay in up to ($ a ton)"
-
-fn anns_room(sale: Sale) -> BrowserTab { sale.ann.open_tab("/auctions/{sale.id}") }
 
 fn status(tab: BrowserTab) -> Text {
   wait(2s)
@@ -27,7 +25,7 @@ test "a buyer sees their steps and what follows the last, until after the finish
   play(() => {
     sale = ready_sale()
     sale.save(sale.ann, anns_steps)
-    tab = anns_room(sale)
+    tab = screen_of(sale.ann, sale)
     expect tab.texts(css(".schedule li")) == anns_lines
     expect tab.has_text(
       css(".schedule"),
@@ -52,14 +50,14 @@ test "the screen says when the answer differs from the schedule's" {
     for rival in [copy sale.bo, copy sale.cy] { rival.send(Server.rounds.answer(sale.id, 1, 450)) }
     sale.close(1)
     sale.open(2, 11)
-    tab = anns_room(sale)
+    tab = screen_of(sale.ann, sale)
     expect status(tab) == "" and tab.value(standing_field) == "20.00"
 
     sale.save(sale.ann, anns_steps)
     expect status(tab) == "Your answer differs from your schedule, which would give 700 t."
     expect tab.has_text(css(".controls"), "You've asked for 800 t.")
     expect not tab.is_visible(standing_field) and not tab.screen().contains("rounds yourself")
-    tab.type("Tons you'd take in all", "700")
+    tab.type(tons_field, "700")
     tab.click("Change answer")
     expect status(tab) == "Your schedule gives this answer, and will answer later rounds."
     sale.play_round(2, 700, 450, 450)
@@ -72,7 +70,7 @@ test "a schedule that's saved too late says what more time would bring" {
     sale = started_sale()
     wait(10m)
     sale.save(sale.ann, cys_steps)
-    tab = anns_room(sale)
+    tab = screen_of(sale.ann, sale)
     expect status(tab) == "If there's more time, your schedule will ask for 300 t."
     sale.office.send(Server.rounds.extend(sale.id, 1, 5))
     wait(2s)
@@ -84,7 +82,7 @@ test "a buyer removes their schedule, which leaves its answer" {
   play(() => {
     sale = started_sale()
     sale.save(sale.ann, anns_steps)
-    tab = anns_room(sale)
+    tab = screen_of(sale.ann, sale)
     tab.click("Remove schedule")
     tab.click("Remove")
     expect sale.schedule_of(sale.ann) is none and figures_of(sale.ann, sale.id).answer == 800
@@ -97,7 +95,7 @@ test "the screen says that a schedule is on hold, before the start and after it"
   play(() => {
     sale = ready_sale()
     sale.save(sale.ann, anns_steps)
-    tab = anns_room(sale)
+    tab = screen_of(sale.ann, sale)
     expect not tab.screen().contains("on hold")
     if each(false, true) {
       ann_id = id_of(sale.office, "ann")
@@ -119,15 +117,10 @@ test "the screen says that a schedule is on hold, before the start and after it"
 
 // ## Editing
 
-pub fn type_step(tab: BrowserTab, number: Int, tons: Str, price: Str) {
-  tab.type("Step {number}: tons", tons)
-  tab.type("Step {number}: price", price)
-}
-
 test "a buyer leaves a schedule, and then adds, changes and removes steps" {
   play(() => {
     sale = ready_sale()
-    tab = anns_room(sale)
+    tab = screen_of(sale.ann, sale)
     tab.click("Leave a schedule")
     type_step(tab, 1, "800", "10.5")
     tab.click("Add a step")
@@ -150,7 +143,7 @@ test "a wrong step is marked, and what was typed stays" {
   play(() => {
     sale = ready_sale()
     sale.save(sale.ann, anns_steps)
-    tab = sale.ann.open_tab("/auctions/{sale.id}/schedule")
+    tab = schedule_form_of(sale.ann, sale)
     (field, typed, reason) = each(
       ("Step 3: tons", "700", "Step 3 needs fewer tons than step 2's 700 t."),
       ("Step 2: price", "10,000.01", "Step 2 needs a price from $0.01 to $10,000."),
@@ -168,7 +161,7 @@ test "no step can be added to twenty" {
   play(() => {
     sale = ready_sale()
     sale.save(sale.ann, staircase(20))
-    tab = sale.ann.open_tab("/auctions/{sale.id}/schedule")
+    tab = schedule_form_of(sale.ann, sale)
     expect tab.is_disabled("Add a step") and tab.is_disabled("Add a step before step 1")
     tab.click("Remove step 20")
     expect not tab.is_disabled("Add a step")
@@ -178,7 +171,7 @@ test "no step can be added to twenty" {
 test "what's typed outlasts a new start time and the start, and answers round 1 once it's saved" {
   play(() => {
     sale = ready_sale()
-    tab = sale.ann.open_tab("/auctions/{sale.id}/schedule")
+    tab = schedule_form_of(sale.ann, sale)
     type_step(tab, 1, "650", "12")
     sale.change_terms(Terms { ..limestone, starts: Clock.now() + 1s })
     wait(2s)
@@ -193,7 +186,7 @@ test "Cancel drops what was typed, and a reload keeps it" {
   play(() => {
     sale = ready_sale()
     sale.save(sale.ann, anns_steps)
-    tab = anns_room(sale)
+    tab = screen_of(sale.ann, sale)
     tab.click("Edit schedule")
     tab.click("Remove step 1")
     tab.click("Add a step")
@@ -216,7 +209,7 @@ test "Cancel drops what was typed, and a reload keeps it" {
 test "terms that change while the form is open stop its first save" {
   play(() => {
     sale = ready_sale()
-    tab = sale.ann.open_tab("/auctions/{sale.id}/schedule")
+    tab = schedule_form_of(sale.ann, sale)
     type_step(tab, 1, "650", "12")
     sale.change_terms(Terms { ..limestone, description: "It's wet." })
     wait(each(0s, 2s))  // The page may not have heard yet.
@@ -234,7 +227,7 @@ test "a buyer takes their schedule off hold by saving it as it is" {
   play(() => {
     sale = ready_sale()
     sale.save(sale.ann, anns_steps)
-    tab = anns_room(sale)
+    tab = screen_of(sale.ann, sale)
     sale.change_terms(Terms { ..limestone, supply: 900 })
     wait(2s)
     tab.click("Review and save")
@@ -251,7 +244,7 @@ test "someone who can't leave a schedule isn't offered one" {
     sale.ann.send(Server.entries.withdraw(sale.id))
     if each(false, true) { sale.start() }
     for client in [copy sale.ann, copy sale.office] {
-      tab = client.open_tab("/auctions/{sale.id}")
+      tab = screen_of(client, sale)
       expect not tab.is_visible("Leave a schedule")
       tab.visit("/auctions/{sale.id}/schedule")
       expect tab.has_text(css(".empty"), "You can't leave a schedule in this auction now.")

@@ -3,14 +3,13 @@ import test_tabs { BrowserTab, css, open_blank_tab }
 import server/scenarios { wait }
 import ./helpers/readings { figures_of }
 import ./helpers/sales { Sale, sale_in_round_two }
+import ./helpers/screens { answer_fields, standing_field, tons_field }
 import ./helpers/users { sign_in_by_form }
 import ./main { play }
 import ./rounds
 
 with scenarios, test_tabs
 
-const tons_field = "Tons you'd take in all"
-const standing_field = "Stay in up to ($ a ton)"
 const slider = "Slide to choose tons"
 
 // A browser may take touches without telling the page that it has a touch screen.
@@ -62,7 +61,7 @@ test "no swipe or turn of the wheel, anywhere on the board, changes a field or s
     while y < board.y + board.height {
       tab.scroll_by(css("nav"), 0.0, y + tab.bounding_box(css("body")).y - 560.0)
       swipe_up(tab, x, 560.0, drift)
-      expect (tab.value(tons_field), tab.value(standing_field)) == ("450", "20.00")
+      expect answer_fields(tab) == ("450", "20.00")
       y += 14.0
     }
 

@@ -5,6 +5,7 @@ import ../share/units { Dollars }
 import ./account { UserName }
 import ./helpers/readings { bills, figures_of, sales_sheet }
 import ./helpers/sales { buyer_names, sale_between, started_sale }
+import ./helpers/screens { rows, screen_of }
 import ./helpers/users { joined }
 import ./main { play }
 
@@ -46,7 +47,7 @@ test "the auctioneer can tell apart two buyers who registered under one name"
       "Acme,1,Secured,700,10.00,7000.00,ann@example.com",
     ]
 
-    tab = sale.office.open_tab("/auctions/{sale.id}")
+    tab = screen_of(sale.office, sale)
     tab.click(each("Buyers", "Sales", "Bids"))
     expect tab.has_text(css("tbody tr", showing: "ann@example.com"), "700 t")
     expect tab.has_text(css("tbody tr", showing: "bo@example.com"), "200 t")

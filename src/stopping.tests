@@ -3,10 +3,10 @@ import tasks
 import test_tabs { css }
 import server/scenarios { TestClient, checkpoint, kill, start, wait }
 import ../share/units { Price }
-import ./buyer_screen { stats }
 import ./helpers/mailboxes { last_mail, mail_counts }
 import ./helpers/readings { desk_of, figures_of, sales_sheet, winnings }
 import ./helpers/sales { Sale, limestone, ready_sale, started_sale }
+import ./helpers/screens { screen_of, stats }
 import ./helpers/users { id_of, joined }
 import ./main { play }
 import ./people
@@ -22,7 +22,7 @@ test "an auction whose demand doesn't fit at the highest price can be ended" {
     sale.play_round(1, 70, 70, 0)
     sale.open(2, 10_000)
     sale.play_round(2, 60, 60, 0)
-    tab = sale.office.open_tab("/auctions/{sale.id}")
+    tab = screen_of(sale.office, sale)
     tab.click("Stop the auction")
     tab.click("Stop")
     expect winnings(sale) == ["30 at 10.00, 10 at 10000.00", "30 at 10.00, 10 at 10000.00", ""]
@@ -49,7 +49,7 @@ test "after any rounds, the auctioneer can end it, and everyone keeps what they 
     }
 
     secured = winnings(sale)
-    tab = sale.office.open_tab("/auctions/{sale.id}")
+    tab = screen_of(sale.office, sale)
     tab.click("Stop the auction")
     tab.click("Stop")
     expect sale.office.send(Server.rooms.one(sale.id)).phase == :finished
@@ -157,8 +157,7 @@ test "if a stop races the next round, just one of them happens" {
 test "the auctioneer confirms the stop, and each person then sees what's theirs to see" {
   play(() => {
     (sale, di) = (after_round_two(), joined("di"))
-    path = "/auctions/{sale.id}"
-    desk = sale.office.open_tab(path)
+    desk = screen_of(sale.office, sale)
     desk.click("Stop the auction")
     expect desk.has_text(css("dialog"), "after round 2, with 400 t sold and 600 t unsold.")
     expect desk.has_text(css("dialog"), "It can't be undone.")
@@ -176,12 +175,12 @@ test "the auctioneer confirms the stop, and each person then sees what's theirs 
       (copy sale.bo, "You won 100 t for $1,100.00."),
       (copy sale.cy, "You didn't win any stone in this auction."),
     ] {
-      tab = buyer.open_tab(path)
+      tab = screen_of(buyer, sale)
       expect tab.is_visible("Stopped after round 2") and tab.is_visible(outcome)
       expect not tab.screen().lower_ascii().contains("unsold")
     }
 
-    outsider = di.open_tab(path)
+    outsider = screen_of(di, sale)
     expect outsider.has_text(css(".empty"), "This auction has finished.")
     expect not outsider.screen().lower_ascii().contains("stopped")
     for client in [copy sale.office, copy sale.ann, di] {
@@ -194,7 +193,7 @@ test "a stop isn't taken if another round has closed while it was being confirme
   play(() => {
     sale = started_sale()
     sale.play_round(1, 800, 600, 300)
-    tab = sale.office.open_tab("/auctions/{sale.id}")
+    tab = screen_of(sale.office, sale)
     tab.click("Stop the auction")
     sale.open(2, 11)
     has_heard = each(false, true)
