@@ -5,7 +5,7 @@ import test_tabs
 import server/scenarios { wait }
 import ../share/units { Price, Tons }
 import ./helpers/readings { desk_of, figures_of }
-import ./helpers/sales { Sale, sale_in_round_two, started_sale }
+import ./helpers/sales { Sale, started_sale, usual_sale }
 import ./helpers/sample_steps { anns_steps }
 import ./helpers/screens { answer_fields, screen_of, standing_field, tons_field }
 import ./main { play }
@@ -27,7 +27,7 @@ fn answer_by_phone(sale: Sale, tons: Tons, standing_price: Price?) {
 
 test "a standing price that's cleared on the phone doesn't come back from the laptop" {
   play(() => {
-    sale = sale_in_round_two()
+    sale = usual_sale(:in_round_two)
     laptop = screen_of(sale.ann, sale)
     laptop.type(standing_field, "20")
     laptop.click("Answer at $11.00")
@@ -47,7 +47,7 @@ test "a standing price that's cleared on the phone doesn't come back from the la
 
 test "each field follows the phone, unless it has an edit that she hasn't sent" {
   play(() => {
-    sale = sale_in_round_two()
+    sale = usual_sale(:in_round_two)
     laptop = screen_of(sale.ann, sale)
     laptop.click("Answer at $11.00")
     answer_by_phone(sale, 750, 15)
@@ -62,7 +62,7 @@ test "each field follows the phone, unless it has an edit that she hasn't sent" 
 
 test "a schedule that's saved elsewhere leaves her unsent tons, and no hidden price is sent" {
   play(() => {
-    sale = sale_in_round_two()
+    sale = usual_sale(:in_round_two)
     laptop = screen_of(sale.ann, sale)
     laptop.type(tons_field, "650")
     laptop.type(standing_field, each("20", "2o"))
@@ -76,7 +76,7 @@ test "a schedule that's saved elsewhere leaves her unsent tons, and no hidden pr
 
 test "the fields go on following after a schedule has come and gone" {
   play(() => {
-    sale = sale_in_round_two()
+    sale = usual_sale(:in_round_two)
     answer_by_phone(sale, 800, 20)
     laptop = screen_of(sale.ann, sale)
     sale.save(sale.ann, anns_steps)
@@ -91,7 +91,7 @@ test "the fields go on following after a schedule has come and gone" {
 
 test "an edit whose replies were lost doesn't outlast a later change on the phone" {
   play(() => {
-    sale = sale_in_round_two()
+    sale = usual_sale(:in_round_two)
     laptop = screen_of(sale.ann, sale)
     laptop.type(standing_field, "20")
     laptop.set_network(:lost_reply(every_time))
@@ -108,7 +108,7 @@ test "an edit whose replies were lost doesn't outlast a later change on the phon
 
 test "a reload keeps an unsent edit, and doesn't bring back one that was sent" {
   play(() => {
-    sale = sale_in_round_two()
+    sale = usual_sale(:in_round_two)
     laptop = screen_of(sale.ann, sale)
     laptop.type(standing_field, "20")
     laptop.click("Answer at $11.00")
@@ -121,7 +121,7 @@ test "a reload keeps an unsent edit, and doesn't bring back one that was sent" {
 
 test "a screen that hasn't heard of a change sends what it shows" {
   play(() => {
-    sale = sale_in_round_two()
+    sale = usual_sale(:in_round_two)
     answer_by_phone(sale, 800, 20)
     laptop = screen_of(sale.ann, sale)
     laptop.set_network(:offline)

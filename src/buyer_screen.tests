@@ -6,7 +6,9 @@ import ../share/units { Price }
 import ./entries { Limit }
 import ./helpers/mailboxes { last_mail }
 import ./helpers/readings { figures_of }
-import ./helpers/sales { Sale, buyer_names, limestone, lineup, ready_sale, started_sale }
+import ./helpers/sales {
+  Sale, buyer_names, limestone, lineup, ready_sale, started_sale, uneven_sale,
+}
 import ./helpers/screens { height, rows, screen_of, standing_field, stats, tons_field }
 import ./main { play }
 import ./rounds
@@ -14,18 +16,9 @@ import ./terms { Terms }
 
 with scenarios, test_tabs
 
-// Leaves round 3 open at $12.50. Ann secured 100 t at $10 and 250 t at $11, and Bo 150 t at $11.
-pub fn sale_in_round_three(sale: Sale) {
-  sale.play_round(1, 800, 600, 300)
-  sale.open(2, 11)
-  sale.play_round(2, 700, 500, 150)
-  sale.open(3, 12.50)
-}
-
 test "a buyer sees what they've secured, and answers within it" {
   play(() => {
-    sale = started_sale()
-    sale_in_round_three(sale)
+    sale = uneven_sale()
     tab = screen_of(sale.ann, sale)
     expect tab.texts(css(".price")) == ["$12.50 a ton"] and tab.value(tons_field) == "700"
     expect stats(tab) == ["350 t", "350 t", "$3,750.00", "$10.71"]
@@ -52,8 +45,7 @@ test "a buyer sees what they've secured, and answers within it" {
 
 test "each buyer ends with the tons that they won at every price" {
   play(() => {
-    sale = started_sale()
-    sale_in_round_three(sale)
+    sale = uneven_sale()
     (ann, cy) = (screen_of(sale.ann, sale), screen_of(sale.cy, sale))
     expect cy.has_text(css(".results"), "None yet.") and stats(cy) == ["0 t", "150 t", "$0.00", "–"]
 
@@ -123,8 +115,7 @@ test "an answer that's lost or repeated on the way doesn't undo a later one" {
 test "a buyer's charts have their own bids, and the totals only if the terms say so" {
   play(() => {
     shows_total_demand = each(false, true)
-    sale = started_sale(Terms { ..limestone, shows_total_demand })
-    sale_in_round_three(sale)
+    sale = uneven_sale(Terms { ..limestone, shows_total_demand })
     tab = screen_of(sale.bo, sale)
     expect tab.texts(css("[aria-label='Your bids'] .amount")) == ["600 t", "500 t"]
     expect tab.texts(css("[aria-label='Your bids'] strong")) == ["$10.00", "$11.00"]

@@ -1,10 +1,9 @@
 // The auctioneer's screen, read back against figures that were worked out by hand.
 import test_tabs { css }
 import server/scenarios { wait }
-import ./buyer_screen { sale_in_round_three }
 import ./entries
 import ./helpers/readings { desk_of }
-import ./helpers/sales { ready_sale, started_sale }
+import ./helpers/sales { ready_sale, started_sale, uneven_sale }
 import ./helpers/screens { height, price_field, rows, screen_of, stats }
 import ./helpers/users { joined }
 import ./main { play }
@@ -65,8 +64,7 @@ test "when time is up, the auctioneer gives more, or is warned who would be left
 
 test "the result adds up every buyer's tons" {
   play(() => {
-    sale = started_sale()
-    sale_in_round_three(sale)
+    sale = uneven_sale()
     sale.play_round(3, 560, 300, 0)
     tab = screen_of(sale.office, sale)
     expect stats(tab) == ["1,000 t", "0 t", "$11,440.00", "$11.44"]
@@ -129,8 +127,7 @@ test "the chart draws each round's demand and secured tons against the supply" {
 
 test "the suggested price repeats the latest rise" {
   play(() => {
-    sale = started_sale()
-    sale_in_round_three(sale)
+    sale = uneven_sale()
     sale.play_round(3, 700, 500, 150)
     expect screen_of(sale.office, sale).value(price_field) == "14.00"
   })

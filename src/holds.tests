@@ -60,8 +60,7 @@ test "a schedule stays on hold, and answers nothing, until its buyer saves it ag
     expect answers(sale) == [some(800), some(600), none]
 
     // Nor does answering in person take it off hold.
-    sale.play_round(1, 800, 600, 300)
-    sale.open(2, 11)
+    sale.play_to(:in_round_two)
     expect answers(sale) == [some(700), some(500), none]
     expect sale.cy.send(Server.rounds.answer(sale.id, 2, 200, 20)) fails e
       and e.message.starts_with("You have a schedule")

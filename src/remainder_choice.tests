@@ -5,7 +5,7 @@ import ../share/lots { total_tons }
 import ./entries
 import ./figures { BuyerFigures }
 import ./helpers/readings { bills, desk_of, figures_of, sales_sheet, shares, ticks }
-import ./helpers/sales { Sale, ready_sale, sale_between, started_sale }
+import ./helpers/sales { ready_sale, sale_between, started_sale, usual_sale }
 import ./helpers/sample_steps { as_saved, bos_steps }
 import ./helpers/users { joined }
 import ./main { play }
@@ -87,20 +87,12 @@ test "ticking and clearing are refused once the auction has finished or been sto
 
 // ## Who gets the remainder
 
-// Leaves round 3 open at $12.
-pub fn play_two_rounds(sale: Sale) {
-  sale.play_round(1, 800, 600, 300)
-  sale.open(2, 11)
-  sale.play_round(2, 700, 500, 200)
-  sale.open(3, 12)
-}
-
 test "a buyer who ticks it before answering gets none, and has no row for it in the sales sheet" {
   play(() => {
     sale = started_sale()
     sale.tick(sale.bo)
     expect desk_of(sale).bidders[1].response is :awaited
-    play_two_rounds(sale)
+    sale.play_to(:in_round_three)
     sale.play_round(3, 500, 400, 0)
     expect shares(sale) == [50, 0, 50] and bills(sale) == [6_150, 4_700, 550]
     sheet = sales_sheet(sale.office, sale)
@@ -115,7 +107,7 @@ test "a box that's cleared before the last round closes counts for nothing" {
   play(() => {
     sale = started_sale()
     sale.tick(sale.bo)
-    play_two_rounds(sale)
+    sale.play_to(:in_round_three)
     sale.answer_all(3, 500, 400, 0)
     sale.tick(sale.bo, false)
     sale.close(3)
@@ -125,9 +117,7 @@ test "a box that's cleared before the last round closes counts for nothing" {
 
 test "a tick counts for a buyer who doesn't answer" {
   play(() => {
-    sale = started_sale()
-    sale.play_round(1, 800, 600, 300)
-    sale.open(2, 11)
+    sale = usual_sale(:in_round_two)
     sale.tick(sale.cy)
     sale.play_round(2, 700, 500, 200)
     sale.open(3, 12)
@@ -176,8 +166,7 @@ test "those who ticked it are sold what the others' cuts can't cover, so that it
       ([true, true, true], [81, 14, 55]),
       ([false, false, false], [81, 14, 55]),
     )
-    sale = started_sale()
-    play_two_rounds(sale)
+    sale = usual_sale(:in_round_three)
     for i, buyer in sale.buyers() { sale.tick(buyer, is_ticked[i]) }
     sale.play_round(3, 400, 450, 0)
     expect shares(sale) == expected
@@ -187,8 +176,7 @@ test "those who ticked it are sold what the others' cuts can't cover, so that it
 
 test "ticks that race the last close are each counted or refused" {
   play(() => {
-    sale = started_sale()
-    play_two_rounds(sale)
+    sale = usual_sale(:in_round_three)
     sale.answer_all(3, 500, 400, 0)
     tick = Server.rounds.set_avoids_remainder(sale.id, true)
     replies = simulate(only: [], () => tasks.map_index(3, i => match i {

@@ -58,8 +58,7 @@ test "a tick that moves no ton stays hidden after the finish" {
   two_worlds.run(play, worlds => {
     sale = started_sale()
     outsiders = tick_secretly(edit worlds, sale)
-    sale.play_round(1, 800, 600, 300)
-    sale.open(2, 11)
+    sale.play_to(:in_round_two)
     sale.play_round(2, 300, 600, 0)  // Bo doesn't cut back.
     pry(sale, outsiders)
   })

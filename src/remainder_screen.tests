@@ -2,10 +2,9 @@
 import test_tabs { css }
 import server/scenarios { kill, start, wait }
 import ./helpers/readings { bills, figures_of, shares, ticks }
-import ./helpers/sales { ready_sale, started_sale }
+import ./helpers/sales { ready_sale, started_sale, usual_sale }
 import ./helpers/screens { remainder_box, screen_of, tons_field }
 import ./main { play }
-import ./remainder_choice { play_two_rounds }
 
 with scenarios, test_tabs
 
@@ -56,8 +55,7 @@ test "only a buyer who is bidding has the box" {
 
 test "the box is below the Answer button, and neither moves it nor sends or loses what's typed" {
   play(() => {
-    sale = started_sale()
-    play_two_rounds(sale)
+    sale = usual_sale(:in_round_three)
     tab = screen_of(sale.bo, sale)
     tab.resize(each(390, 1280), 1400)
     tab.type(tons_field, "450")
@@ -105,8 +103,7 @@ test "a tick that's lost or repeated on the way doesn't undo clearing it" {
 
 test "a tick that arrives after the last close is refused, and the buyer is told" {
   play(() => {
-    sale = started_sale()
-    play_two_rounds(sale)
+    sale = usual_sale(:in_round_three)
     tab = screen_of(sale.bo, sale)
     tab.set_network(:offline)
     tab.click(remainder_box)
@@ -120,8 +117,7 @@ test "a tick that arrives after the last close is refused, and the buyer is told
 
 test "a buyer who ticked it is warned that they may be sold some, and told why if they are" {
   play(() => {
-    sale = started_sale()
-    play_two_rounds(sale)
+    sale = usual_sale(:in_round_three)
     sale.tick(sale.ann)
     sale.tick(sale.cy)
     tab = screen_of(sale.cy, sale)

@@ -2,7 +2,7 @@
 import test_tabs { BrowserTab, css }
 import server/scenarios { checkpoint, wait }
 import ./helpers/mailboxes { last_mail }
-import ./helpers/sales { Sale, sale_in_round_two, started_sale }
+import ./helpers/sales { Sale, started_sale, usual_sale }
 import ./helpers/sample_steps { cys_steps }
 import ./helpers/screens { screen_of, tons_field }
 import ./main { play }
@@ -20,8 +20,7 @@ fn begin_closing(sale: Sale, round: Int) -> BrowserTab {
 
 test "a buyer who is sold all the tons that he gave up was warned of that" {
   play(() => {
-    sale = sale_in_round_two()
-    sale.play_round(2, 700, 500, 200)
+    sale = usual_sale(:after_round_two)
     since = checkpoint()
     sale.open(3, 12)
     sale.tick(sale.bo)
@@ -48,7 +47,7 @@ test "a buyer who is sold all the tons that he gave up was warned of that" {
 test "the auctioneer's question warns of a remainder from round 2 on" {
   play(() => {
     round = each(1, 2)
-    desk = begin_closing(if round == 1 { started_sale() } else { sale_in_round_two() }, round)
+    desk = begin_closing(if round == 1 { started_sale() } else { usual_sale(:in_round_two) }, round)
     expect desk.texts(css("dialog p"))
       .join(" ")
       .ends_with(
@@ -61,7 +60,7 @@ test "the auctioneer's question warns of a remainder from round 2 on" {
 test "every warning of the remainder says that it may be some or all of the tons given up" {
   play(() => {
     since = checkpoint()
-    sale = sale_in_round_two()
+    sale = usual_sale(:in_round_two)
     wait(20s)
     var places = List<List<Text>>()
     places.push([last_mail("cy", since)])
@@ -86,7 +85,7 @@ test "every warning of the remainder says that it may be some or all of the tons
 
 test "the warnings don't push the Answer button down" {
   play(() => {
-    sale = sale_in_round_two()
+    sale = usual_sale(:in_round_two)
     tab = screen_of(sale.ann, sale)
 
     // The lowest that its top may be at each width, as she keeps her tons and as she cuts back.

@@ -46,8 +46,7 @@ test "steps that are refused leave the schedule as it was" {
     }
 
     sale.start()
-    sale.play_round(1, 800, 600, 300)
-    sale.open(2, 11)
+    sale.play_to(:in_round_two)
     expect sale.save(sale.ann, steps_of([(800, 10.99)])) fails e
       and e.message.starts_with("Step 1 needs a price of at least $11.00")
     expect sale.schedule_of(sale.ann) == as_saved(anns_steps)

@@ -2,7 +2,7 @@
 import test_tabs { BrowserTab, css, open_blank_tab }
 import server/scenarios { wait }
 import ./helpers/readings { figures_of }
-import ./helpers/sales { Sale, sale_in_round_two }
+import ./helpers/sales { Sale, usual_sale }
 import ./helpers/screens { answer_fields, standing_field, tons_field }
 import ./helpers/users { sign_in_by_form }
 import ./main { play }
@@ -34,7 +34,7 @@ fn swipe_up(tab: BrowserTab, x: F64, y: F64, drift: F64) {
 
 test "a swipe up to the Answer button leaves the tons as they were" {
   play(() => {
-    sale = sale_in_round_two()
+    sale = usual_sale(:in_round_two)
     tab = anns_phone(sale)
     wanted = each(800, 500)
     if wanted != 800 { tab.type(tons_field, "{wanted}") }
@@ -51,7 +51,7 @@ test "a swipe up to the Answer button leaves the tons as they were" {
 test "no swipe or turn of the wheel, anywhere on the board, changes a field or saves anything" {
   set_time_limit(5m)
   play(() => {
-    sale = sale_in_round_two()
+    sale = usual_sale(:in_round_two)
     sale.ann.send(Server.rounds.answer(sale.id, 2, 450, 20))  // This centers the slider's handle.
     saved = figures_of(sale.ann, sale.id)
     tab = anns_phone(sale, reports_touch: each(true, false))
@@ -79,14 +79,14 @@ test "no swipe or turn of the wheel, anywhere on the board, changes a field or s
 
 test "a touch screen has no slider" {
   play(() => {
-    tab = anns_phone(sale_in_round_two())
+    tab = anns_phone(usual_sale(:in_round_two))
     expect tab.is_visible(tons_field) and not tab.is_visible(slider)
   })
 }
 
 test "the slider ignores a finger, and then still follows the keys and a mouse" {
   play(() => {
-    tab = anns_phone(sale_in_round_two(), reports_touch: false)
+    tab = anns_phone(usual_sale(:in_round_two), reports_touch: false)
     tab.tap(slider)
     expect (tab.value(tons_field), tab.value(slider)) == ("800", "800")
     tab.press_in(slider, "left")

@@ -4,16 +4,14 @@ import ../share/lots { total_cost }
 import ../share/units { Dollars }
 import ./account { UserName }
 import ./helpers/readings { bills, figures_of, sales_sheet }
-import ./helpers/sales { buyer_names, sale_between, started_sale }
+import ./helpers/sales { buyer_names, sale_between, usual_sale }
 import ./helpers/screens { rows, screen_of }
 import ./helpers/users { joined }
 import ./main { play }
 
 test "an auctioneer downloads every sale, a buyer their own, and anyone else none" with scenarios {
   play(() => {
-    sale = started_sale()
-    sale.play_round(1, 800, 600, 300)
-    sale.open(2, 11)
+    sale = usual_sale(:in_round_two)
     sale.play_round(2, 700, 250, 0)
 
     // Cuts of 100, 350 and 300 share 50 tons.
@@ -61,8 +59,7 @@ test "whatever buyers call themselves, the sheet bills each address for just its
   play(() => {
     sale = sale_between(joined("ann", one), joined("bo", one), joined("cy", other))
     sale.start()
-    sale.play_round(1, 800, 600, 300)
-    sale.open(2, 11)
+    sale.play_to(:in_round_two)
     sale.play_round(2, 700, 250, 0)
 
     var bills = Map<Text, Dollars>()

@@ -5,7 +5,7 @@ import server/scenarios { TestClient, checkpoint, kill, start, wait }
 import ../share/units { Price }
 import ./helpers/mailboxes { last_mail, mail_counts }
 import ./helpers/readings { desk_of, figures_of, sales_sheet, winnings }
-import ./helpers/sales { Sale, limestone, ready_sale, started_sale }
+import ./helpers/sales { Sale, limestone, ready_sale, started_sale, usual_sale }
 import ./helpers/screens { screen_of, stats }
 import ./helpers/users { id_of, joined }
 import ./main { play }
@@ -57,18 +57,9 @@ test "after any rounds, the auctioneer can end it, and everyone keeps what they 
   })
 }
 
-// Round 2 has closed, with 400 t secured.
-fn after_round_two() -> Sale {
-  sale = started_sale()
-  sale.play_round(1, 800, 600, 300)
-  sale.open(2, 11)
-  sale.play_round(2, 700, 500, 200)
-  sale
-}
-
 test "a stop sells just the secured tons, tells every buyer, and is the end" {
   play(() => {
-    sale = after_round_two()
+    sale = usual_sale(:after_round_two)
     wait(20s)
     since = checkpoint()
     sale.office.send(Server.rounds.stop(sale.id, 2))
@@ -129,7 +120,7 @@ test "a stop is refused before round 1, from a buyer, in an open round and from 
 
 test "a buyer who is made an auctioneer can't stop the auction, and gets People once it's stopped" {
   play(() => {
-    sale = after_round_two()
+    sale = usual_sale(:after_round_two)
     sale.office.send(Server.people.set_role(id_of(sale.office, "bo"), :auctioneer))
     expect refusal(sale, sale.bo, 2) == "You entered this auction as a buyer, so you can't run it."
     expect sale.bo.send(Server.people.list()) fails e and e.kind is :forbidden
@@ -140,7 +131,7 @@ test "a buyer who is made an auctioneer can't stop the auction, and gets People 
 
 test "if a stop races the next round, just one of them happens" {
   play(() => {
-    sale = after_round_two()
+    sale = usual_sale(:after_round_two)
     moves = [Server.rounds.stop(sale.id, 2), Server.rounds.open(sale.id, 3, 12, 10)]
     replies = simulate(only: [], () => tasks.map_index(2, i => sale.office.post_call(moves[i])))
     (statuses, round) = (replies.map(reply => reply.status()), desk_of(sale).round)
@@ -156,7 +147,7 @@ test "if a stop races the next round, just one of them happens" {
 
 test "the auctioneer confirms the stop, and each person then sees what's theirs to see" {
   play(() => {
-    (sale, di) = (after_round_two(), joined("di"))
+    (sale, di) = (usual_sale(:after_round_two), joined("di"))
     desk = screen_of(sale.office, sale)
     desk.click("Stop the auction")
     expect desk.has_text(css("dialog"), "after round 2, with 400 t sold and 600 t unsold.")

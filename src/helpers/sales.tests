@@ -48,11 +48,35 @@ pub fn started_sale(terms: Terms = limestone) -> Sale {
   sale
 }
 
-// Round 2 is open at $11, after Ann, Bo and Cy asked for 800, 600 and 300 t.
-pub fn sale_in_round_two() -> Sale {
-  sale = started_sale()
-  sale.play_round(1, 800, 600, 300)
-  sale.open(2, 11)
+// ## The usual auction
+// Ann, Bo and Cy ask for 800, 600 and 300 t at $10, and for 700, 500 and 200 t at $11. By then Ann
+// has secured 300 t and Bo 100 t, and round 3 opens at $12. Scenes often end it with answers of
+// 500, 400 and 0 t, whose cuts of 200, 100 and 200 t leave a remainder of 100 t.
+
+pub type Point = in_round_two | after_round_two | in_round_three
+
+pub fn usual_sale(point: Point, terms: Terms = limestone) -> Sale {
+  sale = started_sale(terms)
+  sale.play_to(point)
+  sale
+}
+
+// For a scene that has something to do first. Round 1 has to be open.
+pub fn Sale.play_to(self, point: Point) {
+  @play_round(1, 800, 600, 300)
+  @open(2, 11)
+  if point is :in_round_two { return }
+  @play_round(2, 700, 500, 200)
+  if point is :in_round_three { @open(3, 12) }
+}
+
+// For checking a screen's sums, which round figures could get right by luck. Round 3 is open at
+// $12.50, so the price has cents and its two rises differ. Ann secured 100 t at $10 and 250 t at
+// $11, and Bo 150 t at $11.
+pub fn uneven_sale(terms: Terms = limestone) -> Sale {
+  sale = usual_sale(:in_round_two, terms)
+  sale.play_round(2, 700, 500, 150)
+  sale.open(3, 12.50)
   sale
 }
 
