@@ -1,4 +1,4 @@
-import test_tabs { open_tab }
+import test_tabs { css, open_tab }
 import server/scenarios { anonymous, checkpoint }
 import ./helpers/mailboxes { mailed_code }
 import ./helpers/users { joined, post_join, sign_in_by_form }
@@ -26,5 +26,25 @@ test "nobody joins without the code that was mailed to their address" with scena
     refusal = if anyone_may_join { "That code is wrong" } else { "You need an invitation" }
     expect post_join("bo", code).contains(refusal)
     expect anonymous().send(Server.account.sign_in("bo@example.com", "a-password")) fails _
+  })
+}
+
+test "a visitor registers as a buyer, with the code that's mailed to her"
+    with scenarios, test_tabs {
+  play(() => {
+    (tab, since) = (open_tab("/"), checkpoint())
+    tab.click("Create an account")
+    tab.type("Email", "di@example.com")
+    tab.type("Company", "Di Roads")
+    tab.type("Password", "a-password")
+    tab.click("Join")
+    code = mailed_code("di", since)
+    tab.type("Code", "aaaa-bbbb-cccc")
+    tab.click("Join")
+    expect tab.has_text(css("form"), "That code is wrong or has expired.")
+    tab.type("Code", code)
+    tab.click("Join")
+    expect tab.has_text(css(".account"), "Di Roads")
+    expect tab.texts(css("h1")) == ["Auctions"] and not tab.is_visible("New auction")
   })
 }

@@ -135,6 +135,26 @@ test "a screen that hasn't heard of a change sends what it shows" {
   })
 }
 
+test "an edit that she hasn't sent doesn't carry over to the next round" {
+  play(() => {
+    sale = started_sale()
+    sale.play_round(1, 800, 600, 0)
+    sale.open(2, 11)
+    laptop = screen_of(sale.ann, sale)
+    laptop.type(tons_field, "650")
+    laptop.type(standing_field, "20")
+    answer_by_phone(sale, 700, none)
+    sale.bo.send(Server.rounds.answer(sale.id, 2, 600))
+    sale.close(2)
+    wait(each(0s, 2s))  // The laptop may not hear of the close before round 3 opens.
+    sale.open(3, 12)
+    wait(2s)
+    expect laptop.is_visible("Answer at $12.00") and answer_fields(laptop) == ("700", "")
+    laptop.reload()
+    expect answer_fields(laptop) == ("700", "")
+  })
+}
+
 // ## Any order of events
 
 // A field has what she typed for as long as that's unsent and differs from what's saved.

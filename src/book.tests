@@ -1,5 +1,6 @@
 import random
 import ../share/units { Dollars, max_tons }
+import ./helpers/readings { answers, ticks }
 
 const start = Moment.epoch()
 

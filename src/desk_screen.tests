@@ -1,13 +1,15 @@
 // The auctioneer's screen, read back against figures that were worked out by hand.
 import test_tabs { css }
-import server/scenarios { wait }
+import server/scenarios { checkpoint, wait }
 import ./entries
-import ./helpers/readings { desk_of }
-import ./helpers/sales { ready_sale, started_sale, uneven_sale }
+import ./helpers/mailboxes { last_mail, mail_counts }
+import ./helpers/readings { answers, desk_of, winnings }
+import ./helpers/sales { limestone, ready_sale, started_sale, uneven_sale, usual_sale }
 import ./helpers/screens { height, price_field, rows, screen_of, stats }
 import ./helpers/users { joined }
 import ./main { play }
 import ./rounds
+import ./terms { Terms }
 
 with scenarios, test_tabs
 
@@ -130,5 +132,55 @@ test "the suggested price repeats the latest rise" {
     sale = uneven_sale()
     sale.play_round(3, 700, 500, 150)
     expect screen_of(sale.office, sale).value(price_field) == "14.00"
+  })
+}
+
+test "when demand matches the supply exactly, it's all sold with no remainder" {
+  play(() => {
+    sale = usual_sale(:in_round_two)
+    sale.play_round(2, 600, 400, 0)
+    desk = screen_of(sale.office, sale)
+    expect desk.is_visible("Finished in round 2")
+    expect desk.is_visible("Demand matched the supply exactly, and it's all sold.")
+    expect stats(desk) == ["1,000 t", "0 t", "$10,900.00", "$10.90"]
+    expect winnings(sale) == ["100 at 10.00, 500 at 11.00", "400 at 11.00", ""]
+    expect screen_of(sale.ann, sale).is_visible("You won 600 t for $6,500.00.")
+    expect screen_of(sale.bo, sale).is_visible("You won 400 t for $4,400.00.")
+    expect screen_of(sale.cy, sale).texts(css(".results .empty")) == ["None."]
+  })
+}
+
+test "the first suggested rise is rounded up, and none passes the highest price" {
+  play(() => {
+    sale = started_sale(Terms { ..limestone, opening_price: 10.01 })
+    sale.play_round(1, 800, 600, 300)
+    tab = screen_of(sale.office, sale)
+    expect tab.value(price_field) == "10.52"
+    tab.type(price_field, "9000")
+    tab.click("Open round 2")
+    tab.click("Announce")
+    sale.play_round(2, 800, 600, 300)
+    wait(2s)
+    expect tab.is_visible("Open round 3") and tab.value(price_field) == ""
+  })
+}
+
+test "a round of a day is mailed as 24 hours, gets an hour more, and takes no blank answer" {
+  play(() => {
+    sale = ready_sale()
+    (desk, since) = (screen_of(sale.office, sale), checkpoint())
+    desk.type("Time to answer", "1 day")
+    desk.click("Open round 1 at $10.00")
+    desk.click("Start")
+    expect mail_counts(since) == [1, 1, 1]
+    expect last_mail("ann", since).contains("you have 24 hours to answer")
+
+    deadline = desk_of(sale).round.deadline
+    desk.click("+1 hour")
+    expect desk_of(sale).round.deadline == deadline + 1h
+
+    ann = screen_of(sale.ann, sale)
+    ann.click("Answer at $10.00")
+    expect ann.is_visible("This is required.") and answers(sale) == [none, none, none]
   })
 }

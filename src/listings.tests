@@ -1,8 +1,9 @@
 import test_tabs { css }
 import server/scenarios { wait }
+import ./auctions
 import ./entries
-import ./helpers/sales { ready_sale }
-import ./helpers/users { joined }
+import ./helpers/sales { limestone, ready_sale }
+import ./helpers/users { joined, signed_in }
 import ./main { play }
 
 test "the list follows an auction, and says where each person stands" with scenarios, test_tabs {
@@ -29,4 +30,22 @@ test "the list follows an auction, and says where each person stands" with scena
 fn notes(tabs: [test_tabs.BrowserTab]) -> List<Text> {
   wait(2s)
   tabs.flat_map(tab => tab.texts(css(".listing .badge")))
+}
+
+test "an auction with no applicants can't start, and the list marks a buyer who is declined"
+    with scenarios, test_tabs {
+  play(() => {
+    (office, ann, cy) = (signed_in("admin"), joined("ann"), joined("cy"))
+    id = office.send(Server.auctions.add(limestone))
+    desk = office.open_tab("/auctions/{id}")
+    expect desk.has_text(css(".empty"), "Nobody has asked to take part yet.")
+    expect desk.is_disabled("Open round 1 at $10.00")
+    tabs = [ann.open_tab("/"), cy.open_tab("/")]
+    expect notes(tabs) == ["Ask to take part", "Ask to take part"]
+
+    cy.send(Server.entries.enter(id))
+    wait(2s)
+    desk.click("Decline cy")
+    expect notes(tabs) == ["Ask to take part", "Not admitted"]
+  })
 }

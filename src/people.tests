@@ -1,8 +1,8 @@
-import test_tabs
+import test_tabs { open_tab }
 import server/scenarios { anonymous, checkpoint }
 import ./helpers/mailboxes { mailed_code }
 import ./helpers/sales { started_sale }
-import ./helpers/users { id_of, invited, signed_in }
+import ./helpers/users { id_of, invited, joined, sign_in_by_form, signed_in }
 import ./main { play }
 import ./people
 import ./reset
@@ -25,6 +25,19 @@ test "an admin invites someone as staff, demotes them, and disables them"
     expect ann.send(Server.people.list()) fails e and e.kind is :forbidden
     office.click("Disable ann@example.com")
     expect ann.send(Server.people.list()) fails e and e.kind is :signed_out
+  })
+}
+
+test "a buyer who is disabled can't sign in until they're enabled" with scenarios, test_tabs {
+  play(() => {
+    _ = joined("bo")
+    (office, bo) = (signed_in("admin").open_tab("/people"), open_tab("/"))
+    office.click("Disable bo@example.com")
+    sign_in_by_form(bo, "bo", "a-password")
+    expect bo.is_visible("That account has been disabled.") and not bo.is_visible("Sign out")
+    office.click("Enable bo@example.com")
+    sign_in_by_form(bo, "bo", "a-password")
+    expect bo.is_visible("Sign out")
   })
 }
 

@@ -6,7 +6,9 @@ import ./entries
 import ./helpers/readings { figures_of }
 import ./helpers/sales { limestone, ready_sale, started_sale }
 import ./helpers/sample_steps { anns_steps, as_saved, cys_steps, staircase, steps_of }
-import ./helpers/screens { schedule_form_of, screen_of, standing_field, tons_field, type_step }
+import ./helpers/screens {
+  remainder_box, schedule_form_of, screen_of, standing_field, tons_field, type_step,
+}
 import ./helpers/users { id_of }
 import ./main { play }
 import ./rounds
@@ -112,6 +114,23 @@ test "the screen says that a schedule is on hold, before the start and after it"
     expect tab.has_text(css(".schedule"), "It answers nothing until you save it again.")
     sale.start()
     expect status(tab) == "Your schedule is on hold, so it won't answer for you."
+  })
+}
+
+test "a buyer who has stopped bidding isn't offered a schedule, and the board ignores one" {
+  play(() => {
+    sale = started_sale()
+    sale.play_round(1, 800, 600, 0)
+    sale.open(2, 11)
+    tab = screen_of(sale.cy, sale)
+    expect tab.is_visible("You've stopped bidding, so there's nothing more to answer.")
+    expect tab.is_enabled(remainder_box) and tab.count(css(".board button")) == 0
+    expect tab.count(css(".schedule")) == 0
+
+    board = tab.texts(css(".controls"))
+    sale.save(sale.cy, steps_of([(300, 12)]))
+    expect status(tab) == "" and tab.texts(css(".controls")) == board
+    expect tab.texts(css(".schedule li")) == ["300 t up to $12.00"]
   })
 }
 
