@@ -6,7 +6,7 @@ import server/scenarios { wait }
 import ../share/units { Dollars }
 import ./helpers/sales { Sale, ready_sale }
 import ./helpers/sample_steps { anns_steps, as_saved, steps_of }
-import ./helpers/screens { schedule_form_of, step_fields, type_step }
+import ./helpers/screens { schedule_form_of, screen_of, step_fields, type_step }
 import ./main { play }
 import ./rounds
 import ./schedules
@@ -121,6 +121,23 @@ test "a step that's left blank stops the save" {
     type_step(tab, 1, "300", price)
     tab.click("Save schedule")
     expect tab.has_text(css(".schedule-form"), reason) and sale.schedule_of(sale.ann) is none
+  })
+}
+
+// What a released page stored on Ann's device, once she had removed step 1 and added another.
+const unsaved_steps: Str = embed "samples/unsaved_steps.json"
+
+test "steps that an earlier release left unsaved on a device still open" {
+  play(() => {
+    sale = ready_sale()
+    sale.save(sale.ann, anns_steps)
+    tab = screen_of(sale.ann, sale)
+    key = "stet-draft/9bbc500e-0ed0-4122-92dc-017f5541ee7c"
+    tab.store(:unsent, key, unsaved_steps.replace("AUCTION", sale.id))
+    tab.visit("/auctions/{sale.id}/schedule")
+    expect step_fields(tab) == [("700", "11.00"), ("500", "13.00"), ("100", "20")]
+    tab.click("Save schedule")
+    expect sale.schedule_of(sale.ann) == as_saved(steps_of([(700, 11), (500, 13), (100, 20)]))
   })
 }
 
