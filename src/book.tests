@@ -1,6 +1,5 @@
 import random
 import ../share/units { Dollars, max_tons }
-import ./helpers/readings { answers, ticks }
 
 const start = Moment.epoch()
 

@@ -6,7 +6,9 @@ import ../share/units { Price }
 import ./entries { Limit }
 import ./helpers/mailboxes { last_mail }
 import ./helpers/readings { figures_of }
-import ./helpers/sales { Sale, buyer_names, limestone, lineup, ready_sale, started_sale, uneven_sale }
+import ./helpers/sales {
+  Sale, buyer_names, limestone, lineup, ready_sale, started_sale, uneven_sale,
+}
 import ./helpers/screens { height, rows, screen_of, standing_field, stats, tons_field }
 import ./main { play }
 import ./rounds

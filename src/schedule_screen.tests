@@ -6,7 +6,9 @@ import ./entries
 import ./helpers/readings { figures_of }
 import ./helpers/sales { limestone, ready_sale, started_sale }
 import ./helpers/sample_steps { anns_steps, as_saved, cys_steps, staircase, steps_of }
-import ./helpers/screens { remainder_box, schedule_form_of, screen_of, standing_field, tons_field, type_step }
+import ./helpers/screens {
+  remainder_box, schedule_form_of, screen_of, standing_field, tons_field, type_step,
+}
 import ./helpers/users { id_of }
 import ./main { play }
 import ./rounds

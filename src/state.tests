@@ -2,7 +2,6 @@
 // would notice if a rule were weakened or removed. The same works for a rule that you add.
 import ../share/schedule { Step }
 import ../share/units { Tons }
-import ./helpers/readings { shares, ticks }
 
 const summer = Auction { terms: Terms { title: "Summer", supply: 100, opening_price: 10 } }
 const auctioneer = Role.auctioneer.rank()
