@@ -1,14 +1,11 @@
 // Mail to buyers who aren't at their screens: that a round needs their answer, or that the auction
 // has finished. It never has a quantity in it.
-import error
 import json { Json }
-import smtp
 import server/backend { Tx }
 import server/jobs
-import server/mail
 import ./access
 import ./book { Book }
-import ./mail_settings { Mailer }
+import ./buyer_mail { Letter }
 import ./state { database, State }
 
 data Notice { auction_id: Text, buyer_id: Text, round: Int, is_result: Bool }
@@ -34,59 +31,25 @@ pub fn queue(edit tx: Tx, auction_id: Str, book: Book) {
   }
 }
 
-// The usual waits between tries grow to ten minutes, which is longer than many rounds.
-pub const retries = jobs.Options { waits: [1s, 5s, 15s, 30s] }
-
-// Runs until the server stops. account_mail.stet logs what's wrong if the settings are.
 pub fn send_queued() {
-  mailer = mail_settings.mailer() catch _ { return }
-  site_url = mail_settings.site_url() catch _ { return }
-  Notices {}.run_calls(database, :one_peer, job => send(mailer, site_url, job.value), retries)
+  buyer_mail.send_queued(Notices {}, notice => compose(database.state(), notice, Clock.now()))
 }
 
-// A try may come long after the notice was queued, so this goes by the auction as it is now.
-fn send(mailer: Mailer, site_url: Href, notice: Notice) {
-  (subject, text) = compose(notice, Clock.now()) else return
-  send_to_buyer(mailer, site_url, notice.buyer_id, notice.auction_id, subject, text)
-}
+fn compose(db: State, notice: Notice, now: Moment) -> Letter? {
+  Notice { auction_id, buyer_id, round, is_result } = notice
+  if not is_result { return reminder(db, buyer_id, auction_id, round, now) }
 
-// Ends the text with a link to the auction.
-pub fn send_to_buyer(
-  mailer: Mailer,
-  site_url: Href,
-  buyer_id: Str,
-  auction_id: Str,
-  subject: Str,
-  text: Str,
-) {
-  member = database.members().get(buyer_id) else return
-  if member.disabled { return }
-  address =
-    smtp.Address.parse_international(member.name) else fail jobs.give_up(error.other("bad address"))
-
-  link: Href = "{site_url}/auctions/{auction_id}"
-  message = smtp.Mail {
-    sender: smtp.Mailbox { name: "Quarry Clock", address: mailer.sender },
-    to: [smtp.Mailbox { name: "", address }],
-    subject,
-    text: "{text}\n\n{link}\n",
+  title = try db.auctions.get(auction_id)?.terms.title
+  Letter {
+    buyer_id,
+    auction_id,
+    subject: "{title} has finished",
+    text: "The auction is over. See what you won, and at what prices:",
   }
-
-  jobs.require_sent(mail.try_send_smtp(mailer.relay, "", message))
-}
-
-// Returns the subject and the text, or none if it's too late for them to be of use.
-fn compose(notice: Notice, now: Moment) -> (Text, Text)? {
-  if notice.is_result {
-    title = try database.state().auctions.get(notice.auction_id)?.terms.title
-    return ("{title} has finished", "The auction is over. See what you won, and at what prices:")
-  }
-
-  reminder(database.state(), notice.buyer_id, notice.auction_id, notice.round, now)
 }
 
 // The only mail that's made from a book.
-pub fn reminder(db: State, buyer_id: Str, id: Str, number: Int, now: Moment) -> (Text, Text)? {
+pub fn reminder(db: State, buyer_id: Str, id: Str, number: Int, now: Moment) -> Letter? {
   title = try db.auctions.get(id)?.terms.title
   figures = try access.buyer_figures(db, buyer_id, id)
   round = figures.round
@@ -98,10 +61,12 @@ pub fn reminder(db: State, buyer_id: Str, id: Str, number: Int, now: Moment) -> 
     ""
   }
 
-  (
-    "Round {round.number} of {title} is open",
-    "The price is ${round.price} a ton, and you have {in_words(round.deadline - now)} to answer. If you don't, your demand falls to the tons that you've secured.{remainder}",
-  )
+  Letter {
+    buyer_id,
+    auction_id: id,
+    subject: "Round {round.number} of {title} is open",
+    text: "The price is ${round.price} a ton, and you have {in_words(round.deadline - now)} to answer. If you don't, your demand falls to the tons that you've secured.{remainder}",
+  }
 }
 
 fn in_words(left: Duration) -> Text {
