@@ -5,13 +5,13 @@ import server/backend { Staff, Tx }
 import server/members
 import server/private_rows { Private }
 import ../share/schedule { Schedule }
+import ../share/terms { Terms }
 import ../share/units { SomeTons }
 import ./book { Book }
 import ./figures { BuyerFigures, DeskFigures, Phase }
 import ./position { Position }
 import ./roles { Role }
 import ./state { Entry, State }
-import ./terms { Terms }
 
 // Every user may read an auction's terms.
 pub fn terms(db: State, id: Str) -> Terms {

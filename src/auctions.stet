@@ -2,10 +2,10 @@
 import calls { Edit, Seen }
 import server/backend { Staff, Tx }
 import ../share/schedule { Schedule }
+import ../share/terms { Terms }
 import ./access { saved_schedule }
 import ./hold_mail
 import ./state { Auction, State }
-import ./terms { Terms }
 
 export mutation add(_staff: Staff, edit db: State, edit tx: Tx, terms: Terms) -> Text {
   check_start(terms, tx.now)
@@ -33,7 +33,7 @@ export mutation update(
   db.auctions.put(id, Auction { terms })
 
   // A schedule is an offer on the terms that its buyer saw.
-  if terms != (Terms { ..saved, starts: terms.starts }) { hold_schedules(edit db, edit tx, id) }
+  if terms.without_start() != saved.without_start() { hold_schedules(edit db, edit tx, id) }
   terms
 }
 

@@ -1,11 +1,11 @@
 // How one saved book may follow another. `State.rules` holds every change to these. They don't call
 // the functions that change a book, since a slip in one of those would then be in the rule too.
 import ../share/schedule { Schedule }
+import ../share/terms { Terms }
 import ../share/units { Price, Tons }
 import ./book { Book }
 import ./position { Position }
 import ./remainder { is_fair_share }
-import ./terms { Terms }
 
 // Closed rounds are never rewritten, so secured tons keep their price, and a finished auction never
 // changes. Each position's own rule then keeps demand from rising in the rounds that are added.

@@ -2,6 +2,7 @@
 import calls { Edit }
 import test_tabs { BrowserTab, css }
 import server/scenarios { checkpoint, wait }
+import ../share/terms { Terms }
 import ../share/units { Price }
 import ./entries { Limit }
 import ./helpers/mailboxes { last_mail }
@@ -12,7 +13,6 @@ import ./helpers/sales {
 import ./helpers/screens { height, rows, screen_of, standing_field, stats, tons_field }
 import ./main { play }
 import ./rounds
-import ./terms { Terms }
 
 with scenarios, test_tabs
 

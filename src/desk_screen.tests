@@ -1,6 +1,7 @@
 // The auctioneer's screen, read back against figures that were worked out by hand.
 import test_tabs { css }
 import server/scenarios { checkpoint, wait }
+import ../share/terms { Terms }
 import ./entries
 import ./helpers/mailboxes { last_mail, mail_counts }
 import ./helpers/readings { answers, desk_of, winnings }
@@ -9,7 +10,6 @@ import ./helpers/screens { height, price_field, rows, screen_of, stats }
 import ./helpers/users { joined }
 import ./main { play }
 import ./rounds
-import ./terms { Terms }
 
 with scenarios, test_tabs
 

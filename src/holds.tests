@@ -3,6 +3,7 @@ import calls { Edit, Seen }
 import tasks
 import test_tabs { css }
 import server/scenarios { checkpoint, kill, set_peer, start, wait }
+import ../share/terms { Terms }
 import ./auctions
 import ./entries
 import ./helpers/mailboxes { last_mail, mail_counts }
@@ -13,7 +14,6 @@ import ./helpers/users { id_of, joined }
 import ./main { play }
 import ./rounds
 import ./schedules
-import ./terms { Terms }
 
 with scenarios
 

@@ -1,11 +1,11 @@
 // The list of auctions, with where the user stands in each.
 import server/backend { User }
 import ../share/lots { total_tons }
+import ../share/terms { Terms }
 import ./admission { Admission }
 import ./figures { Phase }
 import ./rooms { Part }
 import ./state { State }
-import ./terms { Terms }
 
 // The one thing that this user most needs to know about an auction.
 pub type Standing =

@@ -4,6 +4,7 @@
 import calls { Seen }
 import random
 import server/scenarios { wait }
+import ../share/terms { Terms }
 import ../share/units { Dollars, Price, Tons }
 import ./helpers/sales { Sale, limestone, ready_sale }
 import ./main { play }
@@ -11,7 +12,6 @@ import ./rooms
 import ./rounds
 import ./schedules
 import ./steps { SentStep }
-import ./terms { Terms }
 
 const supply = 12
 const small_sale = Terms { ..limestone, supply, opening_price: 10 }

@@ -4,6 +4,7 @@
 import calls { Seen }
 import server/backend { Staff, Tx, User }
 import server/private_rows { Private }
+import ../share/terms { Terms }
 import ../share/units { Price, SomeTons, Tons }
 import ./access
 import ./book { Book }
@@ -18,7 +19,6 @@ import ./schedules
 import ./state { Entry, State }
 import ./statement
 import ./steps { SentStep }
-import ./terms { Terms }
 
 // ## What's hidden
 // These don't call access.stet or figures.stet, or a slip there would change the rule too.

@@ -1,11 +1,11 @@
 import server/scenarios { checkpoint, kill, set_peer, start, wait }
+import ../share/terms { Terms }
 import ./helpers/mailboxes { last_mail, mail_counts }
 import ./helpers/readings { figures_of }
 import ./helpers/sales { limestone, ready_sale, started_sale }
 import ./main { play }
 import ./people
 import ./rounds
-import ./terms { Terms }
 
 test "buyers are mailed when a round needs their answer, and when it's all over" with scenarios {
   play(() => {

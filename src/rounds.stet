@@ -4,13 +4,13 @@
 import calls { Seen }
 import server/backend { Staff, Tx, User }
 import server/private_rows { Private }
+import ../share/terms { Terms }
 import ../share/units { max_tons, Price, SomeTons, Tons }
 import ./access
 import ./book { Book, Buyer }
 import ./book_rules
 import ./round_mail
 import ./state { Entry, State }
-import ./terms { Terms }
 
 pub type Minutes = Int where 1 <= it <= 10_080, "Allow from one minute to one week."
 

@@ -2,13 +2,13 @@
 // calls this code.
 import calls { Seen }
 import server/backend { Tx, User }
+import ../share/terms { Terms }
 import ./access { saved_book, saved_schedule }
 import ./position { Position }
 import ./round_claims { saved_position }
 import ./schedules
 import ./state { State }
 import ./steps { are_acceptable, is_as_sent, SentStep }
-import ./terms { Terms }
 
 // Whether the buyer is waiting or admitted, or has a seat in an auction that hasn't finished.
 spec fn has_a_say(db: State, id: Str, buyer_id: Str) -> Bool {

@@ -5,6 +5,7 @@ import calls { Edit, Seen }
 import server/backend { Staff, Tx, User }
 import server/private_rows { Private }
 import ../share/schedule { Schedule }
+import ../share/terms { Terms }
 import ../share/units { Price, Tons }
 import ./admission { Admission }
 import ./auctions
@@ -19,7 +20,6 @@ import ./schedules
 import ./state { State }
 import ./statement
 import ./steps { SentStep }
-import ./terms { Terms }
 
 // A schedule that the user mustn't learn of, in the auction with this id.
 pub data Secret { db: State, user: User, id: Text, owner_id: Text, schedule: Schedule }

@@ -3,6 +3,7 @@ import calls { Seen }
 import test_tabs
 import server/scenarios { Reply, TestClient, anonymous, checkpoint, wait }
 import server/two_worlds
+import ../share/terms { Terms }
 import ../share/units { Dollars, Price }
 import ./auctions
 import ./entries
@@ -13,7 +14,6 @@ import ./helpers/screens { screen_of }
 import ./helpers/users { id_of, joined }
 import ./main { play }
 import ./schedules
-import ./terms { Terms }
 
 with scenarios
 

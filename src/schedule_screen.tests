@@ -2,6 +2,7 @@
 import calls { Seen }
 import test_tabs { BrowserTab, css }
 import server/scenarios { wait }
+import ../share/terms { Terms }
 import ./entries
 import ./helpers/readings { figures_of }
 import ./helpers/sales { limestone, ready_sale, started_sale }
@@ -12,7 +13,6 @@ import ./helpers/screens {
 import ./helpers/users { id_of }
 import ./main { play }
 import ./rounds
-import ./terms { Terms }
 
 with scenarios, test_tabs
 

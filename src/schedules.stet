@@ -2,10 +2,10 @@
 import calls { Seen }
 import server/backend { Tx, User }
 import server/private_rows { Private }
+import ../share/terms { Terms }
 import ./access
 import ./state { State }
 import ./steps { SentStep, to_schedule }
-import ./terms { Terms }
 
 // A schedule is an offer on the terms that its buyer saw, whatever their start time.
 export mutation save(
@@ -18,8 +18,8 @@ export mutation save(
 ) {
   seated = access.book_to_schedule_in(db, tx, id)
   terms = access.terms(db, id)
-  seen.check_unchanged(
-    Terms { ..terms, starts: seen.value.starts },
+  Seen.of(seen.value.without_start()).check_unchanged(
+    terms.without_start(),
     "The terms have just changed. Look them over, and save again.",
   )
 

@@ -2,6 +2,7 @@
 import calls { Edit, Seen }
 import test_tabs { BrowserTab }
 import server/scenarios { TestClient, wait }
+import ../share/terms { Terms }
 import ../share/units { SomeTons }
 import ./admission { Admission }
 import ./auctions
@@ -10,7 +11,6 @@ import ./helpers/sales { change_limit, limestone }
 import ./helpers/users { invited, signed_in }
 import ./main { play }
 import ./rooms
-import ./terms { Terms }
 
 with scenarios, test_tabs
 

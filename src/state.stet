@@ -5,12 +5,12 @@ import server/private_rows { Private }
 import server/saved_state
 import server/store
 import ../share/schedule { Schedule }
+import ../share/terms { Terms }
 import ../share/units { Price, SomeTons }
 import ./admission { Admission }
 import ./book { Book }
 import ./book_rules
 import ./roles { Role }
-import ./terms { Terms }
 
 // A form shows the message that follows each `where`.
 pub type UserName = Text

@@ -2,6 +2,7 @@
 import tasks
 import test_tabs { css }
 import server/scenarios { TestClient, checkpoint, kill, start, wait }
+import ../share/terms { Terms }
 import ../share/units { Price }
 import ./helpers/mailboxes { last_mail, mail_counts }
 import ./helpers/readings { desk_of, figures_of, sales_sheet, winnings }
@@ -12,7 +13,6 @@ import ./main { play }
 import ./people
 import ./rooms
 import ./rounds
-import ./terms { Terms }
 
 with scenarios, test_tabs
 

@@ -4,12 +4,12 @@ import calls
 import editing { Draft }
 import router
 import widgets/dialog
+import ../../share/terms { Terms }
 import ../../share/units { SomeTons }
 import ../../src/auctions
 import ../../src/entries { Limit }
 import ../../src/rooms { Applicant }
 import ../../src/rounds { Lineup }
-import ../../src/terms { Terms }
 import ./layout { Field }
 import ./round_controls { StartForm }
 import ./show { tons }

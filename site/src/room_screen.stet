@@ -1,8 +1,8 @@
 // An auction's screen. What's on it depends on the part that the user plays, and it follows the
 // auction from stage to stage without a reload.
 import locale
+import ../../share/terms { Terms }
 import ../../src/rooms
-import ../../src/terms { Terms }
 import ./admitting { Admitting }
 import ./bidding { Bidding }
 import ./entering { Entering }

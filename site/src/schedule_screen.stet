@@ -12,7 +12,6 @@ import ../../share/units { Dollars, Price }
 import ../../src/rooms { Room }
 import ../../src/schedules
 import ../../src/steps { SentStep }
-import ../../src/terms { Terms }
 import ./layout { Shell }
 import ./room_screen { RoomHeader, SaleTerms }
 import ./schedule_card { HoldWarning, may_change_schedule, RemainderNote }
@@ -37,7 +36,7 @@ view ScheduleScreen(id: Text) at "/auctions/{id}/schedule" in Shell {
 view ScheduleForm(room: Room) {
   // allow(unchecked-edit): only its buyer writes the steps, and a save is meant to replace them.
   var draft = Draft.of(untouched_versions(room.schedule))
-  live decision = calls.deciding_on(Terms { ..room.terms, starts: none })
+  live decision = calls.deciding_on(room.terms.without_start())
 
   fn save(versions: List<Version>) {
     sent = steps_to_send(versions, shown_in(@draft))

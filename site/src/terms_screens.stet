@@ -1,8 +1,8 @@
 // The screens where an auctioneer writes an auction's terms.
 import editing { Draft }
 import router
+import ../../share/terms { Terms }
 import ../../src/auctions
-import ../../src/terms { Terms }
 import ./layout { Field, Shell }
 
 view NewAuctionScreen() at "/auctions/new" in Shell {

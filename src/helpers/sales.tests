@@ -2,6 +2,7 @@
 import calls { Edit, Seen }
 import server/scenarios { TestClient }
 import ../../share/schedule { Schedule }
+import ../../share/terms { Terms }
 import ../../share/units { Price, SomeTons, Tons }
 import ../auctions
 import ../entries { Limit }
@@ -9,7 +10,6 @@ import ../rooms { Applicant }
 import ../rounds { Lineup }
 import ../schedules
 import ../steps { SentStep }
-import ../terms { Terms }
 import ./sample_steps { anns_steps, bos_steps, cys_steps }
 import ./users { joined, signed_in }
 

@@ -14,3 +14,7 @@ pub data Terms {
   starts: Moment? = none,            // Round 1 can't open before this.
   shows_total_demand: Bool = false,  // Whether buyers learn each closed round's total.
 }
+
+// What a schedule is an offer on. Terms that differ only in their start time are the same offer.
+// The store's rules and the claims spell this out for themselves, so that they'd catch a slip here.
+pub fn Terms.without_start(self) -> Terms { Terms { ..self, starts: none } }
