@@ -5,10 +5,11 @@ import server/backend { Staff, Tx }
 import server/members
 import server/private_rows { Private }
 import ../share/schedule { Schedule }
+import ../share/shown { BuyerFigures, DeskFigures, Phase }
 import ../share/terms { Terms }
 import ../share/units { SomeTons }
 import ./book { Book }
-import ./figures { BuyerFigures, DeskFigures, Phase }
+import ./figures
 import ./position { Position }
 import ./roles { Role }
 import ./state { Entry, State }

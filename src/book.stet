@@ -3,15 +3,14 @@
 part closing
 
 import calls
+import ../share/history { Line, Stage }
 import ../share/schedule { Schedule }
 import ../share/securing { secured_tons }
 import ../share/units { max_buyers, Price, SomeTons, Tons }
-import ./position { Line, Position }
+import ./position { Position }
 import ./remainder { Cut, is_fair_share, share_by_preference }
 
 pub data Buyer { id: Text, limit: Tons }
-
-pub type Stage = open | between_rounds | finished
 
 // `round`, `price` and `deadline` are the latest round's. A buyer's seat is their place in
 // `positions`. Each function below claims that it never panics, which proves that it keeps the

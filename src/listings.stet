@@ -1,9 +1,9 @@
 // The list of auctions, with where the user stands in each.
 import server/backend { User }
 import ../share/lots { total_tons }
+import ../share/shown { Phase }
 import ../share/terms { Terms }
 import ./admission { Admission }
-import ./figures { Phase }
 import ./rooms { Part }
 import ./state { State }
 

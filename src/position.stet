@@ -1,11 +1,8 @@
 // One buyer's part in an auction: what they've asked for and secured in each round.
+import ../share/history { Line }
 import ../share/lots { Lot }
 import ../share/schedule { Schedule }
 import ../share/units { Price, Tons }
-
-// How a round ended for one buyer. `secured` is a running total, so the tons that cost this line's
-// price are those that it has over the line before.
-pub data Line { price: Price, asked: Tons, secured: Tons } where secured <= asked
 
 pub data Position {
   buyer_id: Text,

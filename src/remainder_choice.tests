@@ -2,8 +2,8 @@
 import tasks
 import server/scenarios { anonymous, wait }
 import ../share/lots { total_tons }
+import ../share/shown { BuyerFigures }
 import ./entries
-import ./figures { BuyerFigures }
 import ./helpers/readings { bills, desk_of, figures_of, sales_sheet, shares, ticks }
 import ./helpers/sales { ready_sale, sale_between, started_sale, usual_sale }
 import ./helpers/sample_steps { as_saved, bos_steps }

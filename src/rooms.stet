@@ -1,12 +1,12 @@
 // An auction's screen, as each kind of person may see it.
 import server/backend { Now, User }
 import ../share/schedule { Schedule }
+import ../share/shown { BuyerFigures, DeskFigures, Phase }
 import ../share/terms { Terms }
 import ../share/units { SomeTons }
 import ./access
 import ./account
 import ./admission { Admission }
-import ./figures { BuyerFigures, DeskFigures, Phase }
 import ./state { State }
 
 pub data Applicant {

@@ -2,8 +2,8 @@
 import calls
 import editing { Draft }
 import ../../share/lots { total_cost }
+import ../../share/shown { BuyerFigures }
 import ../../share/units { Dollars, Price, Tons }
-import ../../src/figures { BuyerFigures }
 import ../../src/rounds
 import ./layout { Field }
 import ./show { money, tons }

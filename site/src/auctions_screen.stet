@@ -1,8 +1,8 @@
 // The first screen, which lists the auctions.
 import icons { Icon }
 import locale
+import ../../share/shown { Phase }
 import ../../src/account
-import ../../src/figures { Phase }
 import ../../src/listings { Listing, Standing }
 import ./layout { Shell }
 import ./show { money, tons }

@@ -1,6 +1,6 @@
 // What a buyer sees from round 1 on.
 import ../../share/lots { average_price, total_cost, total_tons }
-import ../../src/figures { BuyerFigures }
+import ../../share/shown { BuyerFigures }
 import ../../src/rooms { Room }
 import ../../src/rounds
 import ./answer_form { AnswerForm, RemainderWarning, StandingPromise, standing_price }

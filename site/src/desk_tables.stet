@@ -3,10 +3,10 @@
 import fields
 import extra/data_table
 import widgets/tabs
+import ../../share/history { Line }
 import ../../share/lots { total_cost, total_tons }
+import ../../share/shown { Bidder, DeskFigures }
 import ../../share/units { Dollars }
-import ../../src/figures { Bidder, DeskFigures }
-import ../../src/position { Line }
 import ./show { how_won, money, tons }
 
 table Sheet | label: Str {

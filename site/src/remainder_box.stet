@@ -1,5 +1,5 @@
 // Where a buyer says that they'd rather not have any of the remainder.
-import ../../src/figures { BuyerFigures }
+import ../../share/shown { BuyerFigures }
 import ../../src/rounds
 
 // This goes below the answer form, so that it doesn't move its button.

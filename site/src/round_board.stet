@@ -1,6 +1,6 @@
 // The board that shows the round, its price and the time that's left.
 import locale
-import ../../src/figures { Round }
+import ../../share/shown { Round }
 import ./server_clock
 import ./show { money }
 

@@ -2,8 +2,8 @@
 import calls
 import locale
 import widgets/dialog
+import ../../share/shown { DeskFigures }
 import ../../share/units { Dollars, Price }
-import ../../src/figures { DeskFigures }
 import ../../src/rounds { Lineup, Minutes }
 import ./layout { Field }
 import ./round_board { takes_answers }

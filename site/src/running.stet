@@ -1,6 +1,6 @@
 // What an auctioneer sees from round 1 on.
 import ../../share/lots { average_price, total_cost, total_tons }
-import ../../src/figures { DeskFigures }
+import ../../share/shown { DeskFigures }
 import ./desk_tables { DeskTables }
 import ./download_link { DownloadLink }
 import ./round_board { RoundBoard }

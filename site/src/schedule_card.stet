@@ -1,7 +1,7 @@
 // A buyer's saved schedule, and what it means for the open round.
 import widgets/dialog
 import ../../share/schedule { Schedule }
-import ../../src/figures { BuyerFigures }
+import ../../share/shown { BuyerFigures }
 import ../../src/rooms { Room }
 import ../../src/schedules
 import ./show { money, tons }

@@ -2,8 +2,8 @@
 import calls { Seen }
 import server/scenarios { TestClient }
 import ../../share/lots { total_cost, total_tons }
+import ../../share/shown { BuyerFigures, DeskFigures }
 import ../../share/units { Dollars, Tons }
-import ../figures { BuyerFigures, DeskFigures }
 import ../listings
 import ../rooms
 import ../rounds
