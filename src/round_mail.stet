@@ -55,8 +55,8 @@ pub fn reminder(db: State, buyer_id: Str, id: Str, number: Int, now: Moment) -> 
   round = figures.round
   if round.number != number or not figures.owes_answer() or now >= round.deadline { return none }
 
-  remainder = if figures.history.last() is some(last) {
-    " If this round is the last, you may still be sold some or all of the tons you give up, at ${last.price}."
+  remainder = if figures.remainder_price() is some(price) {
+    " If this round is the last, you may still be sold some or all of the tons you give up, at ${price}."
   } else {
     ""
   }

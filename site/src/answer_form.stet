@@ -111,10 +111,10 @@ pub view StandingPromise(figures: BuyerFigures, highest: Price) {
 
 // Silence counts as cutting back, so it shares in any remainder. Round 1 has none.
 pub view RemainderWarning(figures: BuyerFigures) {
-  last = figures.history.last() else return
+  price = figures.remainder_price() else return
 
   <p class="muted">
-    "If this round is the last, you may still be sold some or all of the tons you give up, at {money(last.price)}."
+    "If this round is the last, you may still be sold some or all of the tons you give up, at {money(price)}."
   </p>
 }
 
@@ -125,8 +125,8 @@ view Outlook(figures: BuyerFigures, wanted: Tons) {
     "If you got it all at this price, your bill would be {money(bill(figures, wanted))}."
     if wanted < figures.demand {
       " In later rounds you can't ask for the other {tons(figures.demand - wanted)} again."
-      if figures.history.last() is some(last) {
-        " If this is the last, you may be sold some or all of them at {money(last.price)}."
+      if figures.remainder_price() is some(price) {
+        " If this is the last, you may be sold some or all of them at {money(price)}."
       }
     }
   </p>

@@ -57,7 +57,7 @@ view NextMove(id: Text, figures: BuyerFigures, has_schedule: Bool) {
         }
       </p>
     }
-  } else if figures.demand == figures.secured {
+  } else if figures.has_stopped_bidding() {
     <p role="status">"You've stopped bidding, so there's nothing more to answer."</p>
   } else if figures.round.stage is :between_rounds {
     if figures.lots.last() is some(lot) and lot.round == figures.round.number {

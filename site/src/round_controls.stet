@@ -75,7 +75,7 @@ pub view OpenRoundControls(id: Text, desk: DeskFigures) {
     disabled={@must_wait}
     on.click={
       (closing, silent) = (@round, copy @awaited)
-      if silent.is_empty() or await confirm_closing_without(silent, remainder_price(desk)) {
+      if silent.is_empty() or await confirm_closing_without(silent, desk.remainder_price()) {
         await Server.rounds.close(id, closing)
       }
     }
@@ -88,9 +88,6 @@ pub view OpenRoundControls(id: Text, desk: DeskFigures) {
     <button class="small" on.click={await Server.rounds.extend(id, @round, 60)}>"+1 hour"</button>
   </div>
 }
-
-// What any remainder would cost, if the open round were the last. Round 1 has none.
-fn remainder_price(desk: DeskFigures) -> Price? { (try desk.bidders.first()).history.last()?.price }
 
 fn confirm_closing_without(silent: [Text], price: Price?) -> Bool {
   remainder = if price is some(earlier) {
@@ -155,8 +152,7 @@ pub view StopButton(id: Text, round: Int, sold: Int, unsold: Int) {
 
 // The same rise as last time, or about 5% after round 1.
 fn suggested_price(desk: DeskFigures) -> Price? {
-  history = (try desk.bidders.first()).history
-  last = Dollars(desk.round.price)
-  rise = if history.size > 1 { last - history[history.size - 2].price } else { last.div(20, :up) }
+  (round, last) = (desk.round.number, Dollars(desk.round.price))
+  rise = if round > 1 { last - desk.closed_price(round - 1) } else { last.div(20, :up) }
   Price.of(last + rise)
 }

@@ -53,7 +53,7 @@ pub view Running(id: Text, supply: Int, desk: DeskFigures) {
 
 fn demand_columns(desk: DeskFigures) -> List<Column> {
   List.filled_by(desk.total_demands.size, i => Column {
-    price: desk.bidders[0].history[i].price,
+    price: desk.closed_price(i + 1),
     asked: desk.total_demands[i],
     secured: desk.bidders.sum(bidder => bidder.history[i].secured),
   })

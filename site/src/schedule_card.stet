@@ -12,7 +12,7 @@ pub fn may_change_schedule(room: Room) -> Bool {
 }
 
 pub view ScheduleCard(room: Room) {
-  live has_stopped_bidding = room.part is :bidding(figures) and figures.secured == figures.demand
+  live has_stopped_bidding = room.part is :bidding(figures) and figures.has_stopped_bidding()
 
   if room.schedule is some(saved) {
     <div class="card stack schedule">
@@ -81,7 +81,7 @@ view RemoveButton(id: Text) {
 pub view ScheduleStatus(schedule: Schedule?, figures: BuyerFigures) {
   saved = schedule else return
 
-  if figures.round.stage is :finished or figures.secured == figures.demand { return }
+  if figures.round.stage is :finished or figures.has_stopped_bidding() { return }
   <div class="schedule-status" role="status">
     match saved.answer(figures.round.price, figures.secured, figures.demand) {
       none => <p class="alert warning">"Your schedule is on hold, so it won't answer for you."</p>
