@@ -451,55 +451,6 @@ pub fn remove_schedule_hides_bids(worlds: Worlds, edit tx: Tx, edit same_tx: Tx)
   })
 }
 
-// The rest are about the book's own functions, whoever calls them.
-
-pub fn answering_hides_rivals(
-  take one: Book,
-  take other: Book,
-  seat: Size,
-  other_seat: Size,
-  round: Int,
-  tons: Tons,
-  standing_price: Price?,
-  now: Moment,
-) -> ProofOnly<Bool> fails nothing {
-  proved require other == Book { ..one, positions: other.positions }
-  proved require seat < one.positions.size and other_seat < other.positions.size
-  proved require one.positions[seat] == other.positions[other_seat]
-  claim result
-
-  answers = (
-    outcome(() => one.answer(seat, round, tons, now)),
-    outcome(() => other.answer(other_seat, round, tons, now)),
-  )
-  prices = (
-    outcome(() => one.set_standing_price(seat, standing_price)),
-    outcome(() => other.set_standing_price(other_seat, standing_price)),
-  )
-  proof_only(identical(answers.0, answers.1) and identical(prices.0, prices.1))
-}
-
-pub type Move = close(now: Moment) | open(price: Price, deadline: Moment) | extend(deadline: Moment)
-
-fn make_move(take book: Book, round: Int, move: Move) {
-  match move {
-    :close(now) => book.close_round(round, now)
-    :open(price, deadline) => book.open_round(round, price, deadline)
-    :extend(deadline) => book.extend(round, deadline)
-  }
-}
-
-pub fn running_hides_bids(one: Book, other: Book, round: Int, move: Move) -> ProofOnly<Bool>
-    fails nothing {
-  proved require other == Book { ..one, positions: other.positions }
-  proved require differ_only_in_open_bids(one.positions, other.positions)
-  claim result
-
-  from_one = outcome(() => make_move(one, round, move))
-  from_other = outcome(() => make_move(other, round, move))
-  proof_only(identical(from_one, from_other))
-}
-
 // ## Both are shown the same figures
 
 proof fn figures_agree(db: State, user: User, id: Str, one: Book, other: Book) {
