@@ -15,12 +15,13 @@ import server/private_rows
 import server/saved_state
 import ./access
 import ./auctions
+import ./bid_privacy
 import ./entries
+import ./entry_privacy
 import ./hold_mail
 import ./people
-import ./privacy
-import ./round_claims
 import ./rooms
+import ./round_claims
 import ./rounds
 import ./routes
 import ./schedule_claims
@@ -43,8 +44,8 @@ claim never uses private_rows.read_as except [
   state.State.rules,
 ]
 
-// Only these get a whole book. privacy.stet proves that their refusals don't give a bid away, so
-// add a proof there for any that you add here.
+// Only these get a whole book. bid_privacy.stet proves that their refusals don't give a bid away,
+// so add a proof there for any that you add here.
 claim never uses access.book_to_run except [rounds.close, rounds.open, rounds.extend, rounds.stop]
 
 claim never uses access.book_to_bid_in except [

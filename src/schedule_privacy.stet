@@ -1,6 +1,5 @@
-// Proves that what a person is sent doesn't depend on anyone else's schedule. Each proof asks, and
-// then saves any schedule for someone else, in place of any that they had, and asks again. The
-// answers that it gives are in the book, which privacy.stet covers. Nothing calls this code.
+// Proves that what a person is sent doesn't depend on anyone else's schedule. privacy.stet says
+// how. The answers that a schedule gives are in the book, which bid_privacy.stet covers.
 import calls { Edit, Seen }
 import server/backend { Staff, Tx, User }
 import server/private_rows { Private }
@@ -12,7 +11,7 @@ import ./auctions
 import ./entries
 import ./hold_mail
 import ./listings
-import ./privacy { outcome }
+import ./privacy { are_sent_by, Worlds }
 import ./rooms
 import ./round_mail
 import ./rounds { Lineup, Minutes }
@@ -21,47 +20,51 @@ import ./state { State }
 import ./statement
 import ./steps { SentStep }
 
-// A schedule that the user mustn't learn of, in the auction with this id.
-pub data Secret { db: State, user: User, id: Text, owner_id: Text, schedule: Schedule }
-  where owner_id != user.id
+// Whether its owner has this schedule, in place of any other, in the auction with this id.
+pub data HiddenSchedule { db: State, user: User, id: Text, owner_id: Text, schedule: Schedule }
 
-fn Secret.once_saved(self) -> State {
+fn HiddenSchedule.worlds(self) -> Worlds {
   var changed = copy @db
   changed.schedules.put((@id, @owner_id), Private(@owner_id, @schedule))
-  changed
+  Worlds { first: copy @db, second: changed }
 }
+
+// It's hidden from everyone else, including the auctioneer.
+spec fn HiddenSchedule.is_hidden(self) -> Bool { @owner_id != @user.id }
 
 // ## Replies and mail
 
-inline fn Secret.is_kept_from<T, E>(self, ask: fn(State) -> T fails E) -> ProofOnly<Bool> {
-  changed = @once_saved()
-  (from_first, from_second) = (outcome(() => ask(@db)), outcome(() => ask(changed)))
-  proof_only(identical(from_first, from_second))
-}
-
-pub fn room_hides_schedules(secret: Secret, id: Text) -> ProofOnly<Bool> fails nothing {
+pub fn room_hides_schedules(secret: HiddenSchedule, id: Text) -> ProofOnly<Bool> fails nothing {
+  proved require secret.is_hidden()
   claim result
 
-  secret.is_kept_from(db => rooms.one(secret.user, db, id))
+  secret.worlds().read_alike(db => rooms.one(secret.user, db, id))
 }
 
-pub fn listing_hides_schedules(secret: Secret, id: Text) -> ProofOnly<Bool> fails nothing {
+pub fn listing_hides_schedules(secret: HiddenSchedule, id: Text) -> ProofOnly<Bool> fails nothing {
+  proved require secret.is_hidden()
   claim result
 
-  secret.is_kept_from(db => listings.listing(secret.user, db, id))
+  secret.worlds().read_alike(db => listings.listing(secret.user, db, id))
 }
 
-pub fn sales_hides_schedules(secret: Secret, id: Text) -> ProofOnly<Bool> fails nothing {
+pub fn sales_hides_schedules(secret: HiddenSchedule, id: Text) -> ProofOnly<Bool> fails nothing {
+  proved require secret.is_hidden()
   claim result
 
-  secret.is_kept_from(db => statement.winnings(db, secret.user.id, secret.user.role, id))
+  secret.worlds().read_alike(db => statement.winnings(db, secret.user.id, secret.user.role, id))
 }
 
-pub fn mail_hides_schedules(secret: Secret, id: Text, round: Int, now: Moment) -> ProofOnly<Bool>
-    fails nothing {
+pub fn mail_hides_schedules(
+  secret: HiddenSchedule,
+  id: Text,
+  round: Int,
+  now: Moment,
+) -> ProofOnly<Bool> fails nothing {
+  proved require secret.is_hidden()
   claim result
 
-  secret.is_kept_from(
+  secret.worlds().read_alike(
     db => (
       round_mail.reminder(db, secret.user.id, id, round, now),
       hold_mail.compose(db, secret.user.id, id),
@@ -71,77 +74,59 @@ pub fn mail_hides_schedules(secret: Secret, id: Text, round: Int, now: Moment) -
 
 // ## The calls that look at a schedule
 
-spec fn Secret.is_callers(self, tx: Tx, same_tx: Tx) -> Bool {
-  tx.user_id == @user.id
-    and (same_tx.user_id, same_tx.role, same_tx.now) == (tx.user_id, tx.role, tx.now)
-}
-
-// Whether `call` ends in the same way, with the schedule or without it.
-inline fn Secret.is_kept_by<T, E>(
-  self,
-  edit tx: Tx,
-  edit same_tx: Tx,
-  call: fn(edit State, edit Tx) -> T fails E,
-) -> ProofOnly<Bool> {
-  var first = copy @db, second = @once_saved()
-
-  // allow(lost-edit): only how it ends is compared.
-  from_first = outcome(() => call(edit first, edit tx))
-
-  // allow(lost-edit): likewise.
-  from_second = outcome(() => call(edit second, edit same_tx))
-  proof_only(identical(from_first, from_second))
+spec fn HiddenSchedule.is_hidden_from_sender(self, tx: Tx, same_tx: Tx) -> Bool {
+  @is_hidden() and are_sent_by(@user, tx, same_tx)
 }
 
 pub fn update_hides_schedules(
-  secret: Secret,
+  secret: HiddenSchedule,
   staff: Staff,
   edit tx: Tx,
   edit same_tx: Tx,
   change: Edit<Terms>,
 ) -> ProofOnly<Bool> fails nothing {
-  proved require secret.is_callers(tx, same_tx)
+  proved require secret.is_hidden_from_sender(tx, same_tx)
   claim result
 
-  secret.is_kept_by(edit tx, edit same_tx, (db, its_tx) => {
+  secret.worlds().reply_alike(edit tx, edit same_tx, (db, its_tx) => {
     auctions.update(staff, edit db, edit its_tx, secret.id, change)
   })
 }
 
 pub fn decline_hides_schedules(
-  secret: Secret,
+  secret: HiddenSchedule,
   staff: Staff,
   edit tx: Tx,
   edit same_tx: Tx,
   buyer_id: Text,
   seen: Seen<Admission>,
 ) -> ProofOnly<Bool> fails nothing {
-  proved require secret.is_callers(tx, same_tx)
+  proved require secret.is_hidden_from_sender(tx, same_tx)
   claim result
 
-  secret.is_kept_by(edit tx, edit same_tx, (db, its_tx) => {
+  secret.worlds().reply_alike(edit tx, edit same_tx, (db, its_tx) => {
     entries.decline(staff, edit db, edit its_tx, secret.id, buyer_id, seen)
   })
 }
 
 pub fn start_hides_schedules(
-  secret: Secret,
+  secret: HiddenSchedule,
   staff: Staff,
   edit tx: Tx,
   edit same_tx: Tx,
   seen: Seen<Lineup>,
   minutes: Minutes,
 ) -> ProofOnly<Bool> fails nothing {
-  proved require secret.is_callers(tx, same_tx)
+  proved require secret.is_hidden_from_sender(tx, same_tx)
   claim result
 
-  secret.is_kept_by(edit tx, edit same_tx, (db, its_tx) => {
+  secret.worlds().reply_alike(edit tx, edit same_tx, (db, its_tx) => {
     rounds.start(staff, edit db, edit its_tx, secret.id, seen, minutes)
   })
 }
 
 pub fn open_hides_schedules(
-  secret: Secret,
+  secret: HiddenSchedule,
   staff: Staff,
   edit tx: Tx,
   edit same_tx: Tx,
@@ -149,57 +134,57 @@ pub fn open_hides_schedules(
   price: Price,
   minutes: Minutes,
 ) -> ProofOnly<Bool> fails nothing {
-  proved require secret.is_callers(tx, same_tx)
+  proved require secret.is_hidden_from_sender(tx, same_tx)
   claim result
 
-  secret.is_kept_by(edit tx, edit same_tx, (db, its_tx) => {
+  secret.worlds().reply_alike(edit tx, edit same_tx, (db, its_tx) => {
     rounds.open(staff, edit db, edit its_tx, secret.id, round, price, minutes)
   })
 }
 
 pub fn extend_hides_schedules(
-  secret: Secret,
+  secret: HiddenSchedule,
   staff: Staff,
   edit tx: Tx,
   edit same_tx: Tx,
   round: Int,
   minutes: Minutes,
 ) -> ProofOnly<Bool> fails nothing {
-  proved require secret.is_callers(tx, same_tx)
+  proved require secret.is_hidden_from_sender(tx, same_tx)
   claim result
 
-  secret.is_kept_by(edit tx, edit same_tx, (db, its_tx) => {
+  secret.worlds().reply_alike(edit tx, edit same_tx, (db, its_tx) => {
     rounds.extend(staff, edit db, edit its_tx, secret.id, round, minutes)
   })
 }
 
 pub fn answer_hides_schedules(
-  secret: Secret,
+  secret: HiddenSchedule,
   edit tx: Tx,
   edit same_tx: Tx,
   round: Int,
   tons: Tons,
   standing_price: Price?,
 ) -> ProofOnly<Bool> fails nothing {
-  proved require secret.is_callers(tx, same_tx)
+  proved require secret.is_hidden_from_sender(tx, same_tx)
   claim result
 
-  secret.is_kept_by(edit tx, edit same_tx, (db, its_tx) => {
+  secret.worlds().reply_alike(edit tx, edit same_tx, (db, its_tx) => {
     rounds.answer(secret.user, edit db, edit its_tx, secret.id, round, tons, standing_price)
   })
 }
 
 pub fn save_hides_schedules(
-  secret: Secret,
+  secret: HiddenSchedule,
   edit tx: Tx,
   edit same_tx: Tx,
   seen: Seen<Terms>,
   steps: List<SentStep>,
 ) -> ProofOnly<Bool> fails nothing {
-  proved require secret.is_callers(tx, same_tx)
+  proved require secret.is_hidden_from_sender(tx, same_tx)
   claim result
 
-  secret.is_kept_by(edit tx, edit same_tx, (db, its_tx) => {
+  secret.worlds().reply_alike(edit tx, edit same_tx, (db, its_tx) => {
     schedules.save(secret.user, edit db, edit its_tx, secret.id, seen, steps)
   })
 }
