@@ -1,5 +1,6 @@
 // A call gets the same reply in two auctions that differ only in bids that its caller can't see.
-// privacy.stet proves that of its refusals, but can't see a panic or a guarded rule of the store.
+// bid_privacy.stet proves that of its refusals, but can't see a panic or a guarded rule of the
+// store.
 import calls { Seen }
 import server/scenarios
 import ../share/units { Price, Tons }
